@@ -1,0 +1,56 @@
+# Notes
+
+## Open questions for the owner
+
+- **Who counts as a regular?** Anyone who can confirm an email address can join, so one person with
+  two addresses gets two allowances. Staff can disable an account and free its squares. To admit
+  only those whom staff invite, set `anyone_may_join` to false in share/joining.stet.
+- **Does overtime count?** The brief speaks only of quarters, so the last prize goes by the score at
+  the end of the fourth quarter.
+- **May staff play?** They enter the scores, so they can't claim squares. A customer who is made
+  staff keeps the squares that they already hold.
+- **What if a game is abandoned after the lock?** It stays unfinished, and its remaining prizes stay
+  undecided. Deleting it would be a way to draw the digits again.
+
+## Rules that always hold
+
+Who may see and do what:
+
+- A visitor sees nothing until they sign in.
+- Everyone who is signed in sees every board, the names on it, and who entered each score.
+- A customer claims squares, gives their own back, and sees their own prizes.
+- Staff claim and free squares for customers, enter scores, hand over prizes and invite customers.
+- The manager does all that staff do. Only a manager sets up, edits, deletes or locks a game, or
+  gives someone a role.
+- A customer's email address and phone number are seen only by that customer and the staff.
+
+The contest:
+
+- A square has one owner, even when two people claim it at once.
+- Nobody claims more squares than the game's allowance.
+- Only its owner or the staff can free a square, and staff can't claim one for themselves.
+- Once the grid is locked, no square is claimed or freed.
+- The digits are drawn once, as the grid is locked. Each edge has each of 0 to 9 exactly once.
+- A locked game is never unlocked or deleted, and its teams and prizes don't change.
+- There's no score until the grid is locked, and a team's score never falls from one quarter to the
+  next.
+- Every change to a score is written in a log, which nobody can alter.
+- The last digits of the score at the end of a quarter pick its winning square.
+- If that square is unclaimed, the quarter's prizes pass to the next quarter. After the fourth they
+  go unawarded. No prize is won twice.
+- A prize is handed over once, to the person who won it. No correction can then move it.
+
+## Other things that a user would notice
+
+- The home team's digits run along the top, and the away team's down the side. Squares are numbered
+  1 to 100, row by row.
+- A quarter's score is the total on the scoreboard, and not just the points from that quarter.
+- Only the lock closes claims. The kickoff time is for information, and can't be set in the past.
+- A grid with no claims can't be locked.
+- Lowering the allowance takes nobody's squares away, but stops those over it from claiming more.
+- Deleting an open game removes its claims.
+- Staff can correct any quarter's score, or reopen the last quarter that ended, and the winners
+  follow. If that would move a prize that's been handed over, they have to undo the handover first.
+- If two staff enter the same play at once, it counts once, and the second is told.
+- Someone who holds a square can be disabled, but their invitation can't be deleted. A disabled
+  customer's squares stay theirs, and can still win.
