@@ -1,0 +1,31 @@
+// What the manager fills in to set up a game. A form shows the message that follows each `where`.
+import unicode
+
+pub type Title = Text
+  where not it.is_blank() and it.char_count() <= 60, "Enter a title of up to 60 characters."
+
+pub type TeamName = Text
+  where not it.is_blank() and it.char_count() <= 24, "Enter a team of up to 24 characters."
+
+pub type Prize = Text
+  where not it.is_blank() and it.char_count() <= 60, "Enter a prize of up to 60 characters."
+
+// How many squares each customer may claim.
+pub type Allowance = Int where 1 <= it <= 100, "Choose from 1 to 100 squares."
+
+pub data Teams { home: TeamName, away: TeamName }
+
+// Each quarter's own prize, before any is passed on to it.
+pub data Prizes { first: Prize, second: Prize, third: Prize, fourth: Prize }
+
+pub data Details {
+  title: Title,
+  teams: Teams,
+  kickoff: Moment,
+  allowance: Allowance,
+  prizes: Prizes,
+}
+
+pub fn Teams.matchup(self) -> Text { "{@away} at {@home}" }
+
+pub fn Teams.are_alike(self) -> Bool { unicode.name_key(@home) == unicode.name_key(@away) }

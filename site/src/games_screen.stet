@@ -1,0 +1,27 @@
+// The first screen, which has a card for each game.
+import locale
+import ../../src/games { Summary }
+import ./layout { Shell }
+
+view GamesScreen(before: Text? = none) at "/" in Shell {
+  live page = await Server.games.list(before)
+
+  <header><h1>"Games"</h1></header>
+  if @page.games.is_empty() {
+    <p class="empty">"There's no game yet. It will show here once the manager has set one up."</p>
+  }
+  <ul class="game-cards">
+    for game in @page.games { <GameCard game={game}/> }
+  </ul>
+  <nav class="row">
+    if before is not none { <a href="/">"Newest games"</a> }
+    if @page.next is some(next) { <a href="/?before={next}" class="end">"Older games"</a> }
+  </nav>
+}
+
+view GameCard(game: Summary) {
+  <li class="card">
+    <h3>{game.details.teams.matchup()}</h3>
+    <p class="muted">"{game.details.title} · {locale.date_time(game.details.kickoff)}"</p>
+  </li>
+}
