@@ -33,3 +33,12 @@ const games_per_page = 24
 pub fn newest_games(db: State, cursor: Str) -> store.Page<(Text, Game)> {
   db.games.all().reversed().page(cursor, games_per_page, (id, game) => (id, game))
 }
+
+pub fn game(db: State, id: Str) -> Game {
+  db.games.get(id) else fail calls.not_found("That game isn't here. It may have been deleted.")
+}
+
+pub fn game_to_run(db: State, rank: Int, id: Str) -> Game {
+  permit(rank, :run_games)
+  game(db, id)
+}

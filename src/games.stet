@@ -1,7 +1,7 @@
 // The list of games, and what the manager does to set one up.
-import calls
+import calls { Edit, Seen }
 import server/backend { Tx, User }
-import ../share/details { Details }
+import ../share/details { Allowance, Details }
 import ./access
 import ./state { Game, State }
 
@@ -17,6 +17,12 @@ export query list(_user: User, db: State, before: Text?) -> GamePage {
   GamePage { games, next: page.next }
 }
 
+// What a new game's form starts with, which is the last game's allowance.
+export query usual_allowance(user: User, db: State) -> Allowance {
+  access.permit(user.role, :run_games)
+  access.newest_games(db, "").items.first().map(((_, game)) => game.details.allowance) else 5
+}
+
 // Returns the new game's id.
 export mutation create(edit db: State, edit tx: Tx, details: Details) -> Text {
   access.permit(tx.role, :run_games)
@@ -25,6 +31,29 @@ export mutation create(edit db: State, edit tx: Tx, details: Details) -> Text {
   id = tx.new_id()
   db.games.insert(id, Game { details })
   id
+}
+
+// A game as the manager saw it when they chose to delete it.
+pub data Setup { key id: Text, details: Details }
+
+export query setup(user: User, db: State, id: Text) -> Setup {
+  Setup { id, details: access.game_to_run(db, user.role, id).details }
+}
+
+export mutation update(edit db: State, edit tx: Tx, id: Text, change: Edit<Details>) -> Details {
+  game = access.game_to_run(db, tx.role, id)
+  details = change.over(game.details)
+  check_teams(details)
+  if details.kickoff != game.details.kickoff { check_kickoff(details, tx.now) }
+  db.games.put(id, Game { ..game, details })
+  details
+}
+
+export mutation delete(edit db: State, edit tx: Tx, seen: Seen<Setup>) {
+  id = seen.value.id
+  game = access.game_to_run(db, tx.role, id)
+  seen.check_unchanged(Setup { id, details: game.details })
+  db.games.remove(id)
 }
 
 fn check_teams(details: Details) {

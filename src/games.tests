@@ -64,3 +64,68 @@ test "a customer sees that there's no game, and then the new one" with scenarios
     expect tab.texts(css("h3")) == ["Packers at Bears"]
   })
 }
+
+pub fn edit_game(manager: TestClient, id: Str, change: fn(edit Details)) {
+  saved = manager.send(Server.games.setup(id)).details
+  var changed = copy saved
+  change(edit changed)
+  _ = manager.send(Server.games.update(id, Edit.of(saved, changed)))
+}
+
+test "the manager sets up a game, edits it and deletes it" with scenarios, test_tabs {
+  play(() => {
+    tab = signed_in("manager").open_tab("/")
+    tab.click("Set up a game")
+    tab.type("Away team", "Lions")
+    tab.type("Home team", "lions")
+    tab.type("Title", "Week 12")
+    tab.type("Kickoff", "2027-03-07T13:00")
+    for quarter in ["1st", "2nd", "3rd", "4th"] { tab.type("{quarter} quarter", "Hat") }
+    tab.click("Open the grid")
+    expect tab.is_visible("The two teams need different names.")
+    tab.type("Home team", "Bears")
+    tab.click("Open the grid")
+    expect tab.texts(css("h1")) == ["Lions at Bears"]
+
+    tab.click("Edit")
+    expect tab.value("Squares for each customer") == "5"
+    tab.type("Squares for each customer", "0")
+    tab.click("Save")
+    expect tab.is_visible("Choose from 1 to 100 squares.")
+    tab.type("Squares for each customer", "2")
+    tab.type("Away team", "Vikings")
+    tab.click("Save")
+    expect tab.texts(css("h1")) == ["Vikings at Bears"]
+
+    tab.click("Edit")
+    tab.click("Delete this game")
+    tab.click("Delete")
+    expect tab.address() == "/" and tab.has_text(css("main"), "There's no game yet.")
+  })
+}
+
+test "a screen that's out of date can't overwrite or delete an edited game" with scenarios {
+  play(() => {
+    manager = signed_in("manager")
+    id = new_game(manager)
+    seen = manager.send(Server.games.setup(id))
+    edit_game(manager, id, details => details.allowance = 9)
+
+    late_edit = Edit.of(seen.details, Details { ..seen.details, title: "Week 1" })
+    expect manager.send(Server.games.update(id, late_edit)) fails e and e.kind is :invalid
+    expect manager.send(Server.games.delete(Seen.of(seen))) fails e
+      and e.code == "changed_elsewhere"
+    expect manager.send(Server.games.usual_allowance()) == 9
+  })
+}
+
+test "a game can be edited after its kickoff, but not moved into the past" with scenarios {
+  play(() => {
+    id = new_game(signed_in("manager"))
+    wait(168h)
+    manager = signed_in("manager")
+    edit_game(manager, id, details => details.allowance = 9)
+    expect edit_game(manager, id, details => details.kickoff = details.kickoff + 1h) fails e
+      and e.message == "That time has already passed."
+  })
+}

@@ -1,12 +1,20 @@
 // The first screen, which has a card for each game.
+import icons { Icon }
 import locale
+import ../../src/account
 import ../../src/games { Summary }
 import ./layout { Shell }
 
 view GamesScreen(before: Text? = none) at "/" in Shell {
   live page = await Server.games.list(before)
+  live me = await Server.account.me()
 
-  <header><h1>"Games"</h1></header>
+  <header>
+    <h1>"Games"</h1>
+    if @me.may.has(:run_games) {
+      <a class="button primary" href="/new-game"><Icon name={icons.plus}/>"Set up a game"</a>
+    }
+  </header>
   if @page.games.is_empty() {
     <p class="empty">"There's no game yet. It will show here once the manager has set one up."</p>
   }
@@ -21,7 +29,7 @@ view GamesScreen(before: Text? = none) at "/" in Shell {
 
 view GameCard(game: Summary) {
   <li class="card">
-    <h3>{game.details.teams.matchup()}</h3>
+    <h3><a href="/games/{game.id}">{game.details.teams.matchup()}</a></h3>
     <p class="muted">"{game.details.title} · {locale.date_time(game.details.kickoff)}"</p>
   </li>
 }

@@ -1,0 +1,103 @@
+// The manager's screens for setting up a game and editing one.
+import calls
+import editing { Draft }
+import router
+import widgets/dialog
+import ../../share/details { Details }
+import ../../src/games
+import ./layout { Field, Shell }
+
+view NewGame() at "/new-game" in Shell {
+  live allowance = await Server.games.usual_allowance()
+  var draft = Draft<Details>.blank().preset((edit new) => new.allowance.set(@allowance))
+
+  <title>"Set up a game"</title>
+  <form
+    class="game-form"
+    edits={edit @draft}
+    key={1}
+    on.submit={
+      id = await Server.games.create(form)
+      form.reset()
+      router.push("/games/{id}")
+    }
+  >
+    <h1>"Set up a game"</h1>
+    <GameFields details={edit @draft}/>
+    <footer>
+      <button class="primary">"Open the grid"</button>
+      <button type="button" on.click={router.push("/")}>"Cancel"</button>
+    </footer>
+  </form>
+}
+
+view EditGame(id: Text) at "/games/{id}/edit" in Shell {
+  live setup = await Server.games.setup(id)
+  live decision = calls.deciding_on(@setup)
+  var draft = Draft.of(@setup.details)
+
+  action delete() {
+    skip if running
+
+    question = "Delete {@setup.details.teams.matchup()}?"
+    detail = "Any squares that have been claimed go with it."
+    if await dialog.confirm(question, detail, accept: "Delete", is_destructive: true) {
+      await Server.games.delete(@decision.seen)
+      router.push("/")
+    }
+  }
+
+  <title>"Edit the game"</title>
+  <form
+    class="game-form"
+    edits={edit @draft}
+    key={id}
+    on.submit={
+      await Server.games.update(id, form)
+      router.push("/games/{id}")
+    }
+  >
+    <h1>"Edit the game"</h1>
+    <GameFields details={edit @draft}/>
+    <footer>
+      <button class="primary">"Save"</button>
+      <button type="button" on.click={router.push("/games/{id}")}>"Cancel"</button>
+      <button type="button" class="ghost danger end" on.click={delete()}>"Delete this game"</button>
+    </footer>
+  </form>
+}
+
+view GameFields(edit details: Draft<Details>) {
+  <section class="card">
+    <h2>"The game"</h2>
+    <div class="pair">
+      <Field label="Away team" value={edit @details.teams.away} required/>
+      <Field label="Home team" value={edit @details.teams.home} required/>
+      <Field label="Title" placeholder="Week 12" value={edit @details.title} required/>
+      <Field label="Kickoff" type="datetime-local" value={edit @details.kickoff} required/>
+      <Field
+        label="Squares for each customer"
+        type="number"
+        value={edit @details.allowance}
+        required
+      />
+    </div>
+  </section>
+  <section class="card">
+    <hgroup>
+      <h2>"The prizes"</h2>
+      <p>"If nobody has claimed a winning square, its prize passes to the next quarter."</p>
+    </hgroup>
+    <div class="pair">
+      <Field
+        label="1st quarter"
+        placeholder="Box of donuts"
+        value={edit @details.prizes.first}
+        required
+      />
+      <Field label="2nd quarter" value={edit @details.prizes.second} required/>
+      <Field label="3rd quarter" value={edit @details.prizes.third} required/>
+      <Field label="4th quarter" value={edit @details.prizes.fourth} required/>
+    </div>
+  </section>
+}
