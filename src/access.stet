@@ -1,19 +1,23 @@
 // Who may see and do what. Queries and mutations ask these functions, and don't test the user
 // themselves.
 import calls
-import server/backend { User }
+import server/backend { Tx, User }
 import server/store
 import ./roles
 import ./roles { Role }
-import ./state { Game, State }
+import ./state { Claim, Game, SquareKey, State }
 
-pub type Action = run_games | give_roles
+pub type Action = play | help_customers | run_games | give_roles
 
 // The first row that matches wins.
 table refusal(action: Action, role: Role) -> Str? {
-  :run_games or :give_roles | :manager => none
-  :run_games                | _        => "Only the counter manager can set up or lock a game."
-  :give_roles               | _        => "Only the counter manager can give someone a role."
+  :play                     | :customer => none
+  :play                     | _         => "Staff can't claim squares for themselves, since they enter the scores."
+  :help_customers           | :customer => "Only the counter staff can do that for someone else."
+  :help_customers           | _         => none
+  :run_games or :give_roles | :manager  => none
+  :run_games                | _         => "Only the counter manager can set up or lock a game."
+  :give_roles               | _         => "Only the counter manager can give someone a role."
 }
 
 // The page asks for this, so that it offers only what the server would allow.
@@ -25,8 +29,12 @@ pub fn permit(rank: Int, action: Action) {
   if refusal(action, roles.with_rank(rank)) is some(reason) { fail calls.forbidden(reason) }
 }
 
+pub fn permit_acting_for(tx: Tx, customer_id: Str) {
+  if customer_id != tx.user_id { permit(tx.role, :help_customers) }
+}
+
 // ## Games
-// Everyone who is signed in may see every game.
+// Everyone who is signed in may see every game, and who has each square.
 
 const games_per_page = 24
 
@@ -41,4 +49,9 @@ pub fn game(db: State, id: Str) -> Game {
 pub fn game_to_run(db: State, rank: Int, id: Str) -> Game {
   permit(rank, :run_games)
   game(db, id)
+}
+
+// They're in the order of their numbers.
+pub fn claims(db: State, game_id: Str) -> List<(SquareKey, Claim)> {
+  db.squares.all().under(game_id).to_list()
 }

@@ -5,6 +5,7 @@ import ./account { joined, signed_in }
 import ./games { new_game }
 import ./main { play }
 import ./people { invited }
+import ./squares { claim_all }
 
 // This fails if a user can see or change what's another's, or use what's only for staff. It finds
 // each export by itself, so this lists only what's meant to be shared.
@@ -15,6 +16,10 @@ test "each route keeps users apart" with scenarios {
     :shared("/_calls/reset/*"),
     :shared("/_calls/games/list"),
     :shared("/_calls/board/*"),
+
+    // Everyone plays in the same games, and a refusal names whoever has the square.
+    :shared_input("/_calls/squares/*", "game_id"),
+    :shared_reply("/_calls/squares/*"),
   ])
 }
 
@@ -46,7 +51,7 @@ fn set_up_users(name: Str) -> Customer {
   expect signed_out.post("/_calls/sign_out", "").status() == 204
   ((clerk, _), (leaver, leaver_id)) =
     (invited("clerk-{name}", :staff), invited("left-{name}", :staff))
-  _ = new_game(manager)
+  claim_all(user, new_game(manager), [7])
   Customer {
     people: [user],
     staff: [copy manager, copy clerk],  // They may see every user's data.

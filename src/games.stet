@@ -53,6 +53,7 @@ export mutation delete(edit db: State, edit tx: Tx, seen: Seen<Setup>) {
   id = seen.value.id
   game = access.game_to_run(db, tx.role, id)
   seen.check_unchanged(Setup { id, details: game.details })
+  _ = db.squares.remove_range(:under(id))
   db.games.remove(id)
 }
 

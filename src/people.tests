@@ -11,10 +11,10 @@ pub fn invited(name: Str, role: Role = :customer) -> (TestClient, Text) {
   (manager, since) = (signed_in("manager"), checkpoint())
   manager.send(Server.people.invite(name, "{name}@example.com", role))
   anonymous().send(Server.reset.set_password(mailed_code(name, since), "a-password"))
-  (signed_in(name), id_of(manager, name))
+  (signed_in(name), listed_id(manager, name))
 }
 
-fn id_of(staff: TestClient, name: Str) -> Text {
+fn listed_id(staff: TestClient, name: Str) -> Text {
   everyone = staff.send(Server.people.list())
   copy (everyone.first_where(it => it.email == "{name}@example.com") else panic("not listed")).id
 }
@@ -53,7 +53,7 @@ test "staff can't give a role, or change their equals or a manager" with scenari
 test "a manager can disable another, even the first, but not themselves" with scenarios {
   play(() => {
     ((ann, ann_id), first) = (invited("ann", :manager), signed_in("manager"))
-    ann.send(Server.people.set_disabled(id_of(ann, "manager"), true))
+    ann.send(Server.people.set_disabled(listed_id(ann, "manager"), true))
     expect first.send(Server.people.list()) fails e and e.kind is :signed_out
     expect ann.send(Server.people.set_disabled(ann_id, true)) fails e and e.kind is :forbidden
   })

@@ -4,7 +4,9 @@ import server/members
 import server/saved_state
 import server/store
 import ../share/details { Details }
+import ../share/grid { Square }
 import ./roles { Role }
+import ./rules
 
 // A form shows the message that follows each `where`.
 pub type UserName = Text
@@ -12,10 +14,23 @@ pub type UserName = Text
 
 pub data Game { details: Details }
 
+pub data Claim { owner_id: Text }
+
+// A game's id and a square's number. A key has one row, so a square can't have two owners.
+pub type SquareKey = (Text, Square)
+
+// `holder` is the owner's id and then the game's.
+pub data ClaimIndexes { holder: store.Index<(Text, Text)> }
+
+pub ClaimIndexes is store.Indexes<SquareKey, Claim> {
+  fn add_keys(edit self, key: SquareKey, held: Claim) { @holder.add((held.owner_id, key.0)) }
+}
+
 pub type State {
   // By user id. These are shown to others, and email addresses aren't.
   pub names: store.Table<Text, UserName> = store.Table(),
   pub games: store.Table<Text, Game> = store.Table(),  // by id
+  pub squares: store.Table<SquareKey, Claim, store.InMemory, ClaimIndexes> = store.Table(),
 }
 
 pub State is store.Tables
@@ -41,7 +56,7 @@ pub State is saved_state.Stored {
   // nothing is saved. Each `proved require` has `stet prove` show that no mutation breaks its rule.
   fn rules(before: State, after: State, edit tx: saved_state.Tx) {
     // A new table won't compile until it's listed here.
-    State { names, games } = after
+    State { names, games, squares: _ } = after
     is_staff = tx.role >= Role.staff.rank()
     is_manager = tx.role >= Role.manager.rank()
 
@@ -51,5 +66,26 @@ pub State is saved_state.Stored {
     same_games = games.all_changes(before.games, (_, _, _) => false)
     kept_manager = tx.keeps_rule("only a manager sets up a game", is_manager or same_games)
     proved require kept_manager
+
+    kept_owners = tx.keeps_rule("a square has one owner", rules.owners_stay(before, after))
+    proved require kept_owners
+
+    kept_allowance = tx.keeps_rule(
+      "nobody claims more than the allowance",
+      rules.claims_are_within_allowance(before, after),
+    )
+    proved require kept_allowance
+
+    kept_own = tx.keeps_rule(
+      "a customer changes only their own squares",
+      is_staff or rules.only_own_squares_change(before, after, tx.user_id),
+    )
+    proved require kept_own
+
+    kept_fair = tx.keeps_rule(
+      "staff can't claim a square for themselves",
+      not is_staff or rules.only_others_gain_squares(before, after, tx.user_id),
+    )
+    proved require kept_fair
   }
 }

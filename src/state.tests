@@ -2,11 +2,16 @@
 // would notice if a rule were weakened or removed.
 import ./games { sample_details }
 
-// There's one game, which is open.
+// There's one game, which is open. Ann has used her allowance of three squares in it.
 fn sample_state() -> State {
   var sample = State {}
   sample.games.insert("open", Game { details: sample_details() })
+  for square in 1..=3 { give(edit sample, square, "ann") }
   sample
+}
+
+fn give(edit db: State, square: Square, owner_id: Str, game_id: Str = "open") {
+  db.squares.put((game_id, square), Claim { owner_id })
 }
 
 // Returns the name of the first rule that this edit breaks, or "" if it's allowed. Sam is staff,
@@ -34,4 +39,25 @@ test "only a manager sets up a game" {
   game = Game { details: sample_details() }
   expect broken_by("max", db => db.games.put("new", game)) == ""
   expect broken_by(each("ann", "sam"), db => db.games.put("new", game)).contains("only a manager")
+}
+
+test "a square has one owner" {
+  expect broken_by(each("bo", "max"), db => give(edit db, 1, "bo")).contains("one owner")
+}
+
+test "nobody claims more than the allowance" {
+  expect broken_by(each("ann", "max"), db => give(edit db, 4, "ann")).contains("allowance")
+  expect broken_by("bo", db => give(edit db, 4, "bo", "no such game")).contains("allowance")
+}
+
+test "a customer changes only their own squares" {
+  expect broken_by(each("bo", "sam"), db => give(edit db, 4, "bo")) == ""
+  expect broken_by(each("ann", "sam"), db => db.squares.remove(("open", 1))) == ""
+  expect broken_by("cy", db => give(edit db, 4, "bo")).contains("their own squares")
+  expect broken_by("cy", db => db.squares.remove(("open", 1))).contains("their own squares")
+}
+
+test "staff can't claim a square for themselves" {
+  staff_id = each("sam", "max")
+  expect broken_by(staff_id, db => give(edit db, 4, staff_id)).contains("for themselves")
 }

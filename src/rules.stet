@@ -1,0 +1,29 @@
+// The tests behind `State.rules`. Each compares the State before a change with the State after it,
+// and looks only at the rows that changed.
+import ./state { State }
+
+// ## Squares
+
+// A square can be claimed or freed, but never passes straight from one person to another.
+pub fn owners_stay(before: State, after: State) -> Bool {
+  after.squares.all_changes(before.squares, (_, was, now) => was is none or now is none)
+}
+
+// The manager may lower the allowance, so only a new claim is held to it.
+pub fn claims_are_within_allowance(before: State, after: State) -> Bool {
+  after.squares.all_changes(before.squares, ((game_id, _), _, now) => {
+    claimed = now else return true
+    after.games.get(game_id) is some(game)
+      and after.squares.count_by(it => it.holder, (claimed.owner_id, game_id))
+        <= game.details.allowance
+  })
+}
+
+pub fn only_own_squares_change(before: State, after: State, user_id: Str) -> Bool {
+  after.squares.all_old_rows(before.squares, square => square.owner_id == user_id)
+    and after.squares.all_new_values(before.squares, square => square.owner_id, id => id == user_id)
+}
+
+pub fn only_others_gain_squares(before: State, after: State, user_id: Str) -> Bool {
+  after.squares.all_new_values(before.squares, square => square.owner_id, id => id != user_id)
+}

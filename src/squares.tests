@@ -1,0 +1,113 @@
+import tasks
+import server/scenarios { TestClient, anonymous, kill, start }
+import ./account { id_of, joined, signed_in }
+import ./games { edit_game, new_game }
+import ./main { play }
+import ./people { invited }
+import ./board
+
+pub fn claim_all(customer: TestClient, game_id: Str, squares: [Square]) {
+  for square in squares { customer.send(Server.squares.claim_own(game_id, square)) }
+}
+
+// Lists the claimed squares, as in "7 ann".
+pub fn owners(viewer: TestClient, game_id: Str) -> List<Text> {
+  viewer.send(Server.board.show(game_id)).claims.map(held => "{held.square} {held.name}")
+}
+
+test "five customers claim one square at once, and exactly one gets it" with scenarios {
+  play(() => {
+    simulate(only: [], () => {
+      id = new_game(signed_in("manager"))
+      names: List<Text> = ["ann", "bo", "cy", "di", "ed"]
+      customers = names.map(name => joined(name))
+      replies = tasks.map_index(5, i => customers[i].post_call(Server.squares.claim_own(id, 7)))
+      winner = names[replies.find_where(reply => reply.status() == 200) else never]
+      expect owners(customers[0], id) == ["7 {winner}"]
+      expect replies.count(reply => reply.contains("{winner} got to square 7 first.")) == 4
+    })
+  })
+}
+
+test "a customer who claims six squares at once gets only their allowance" with scenarios {
+  play(() => {
+    simulate(only: [], () => {
+      (id, ann) = (new_game(signed_in("manager")), joined("ann"))
+      replies = tasks.map_index(6, i => ann.post_call(Server.squares.claim_own(id, i + 1)))
+      expect replies.count(reply => reply.contains("The allowance is 3 squares each.")) == 3
+      expect owners(ann, id).size == 3
+    })
+  })
+}
+
+test "each customer has their own allowance in each game, and gets back what they free"
+    with scenarios {
+  play(() => {
+    (manager, ann, bo) = (signed_in("manager"), joined("ann"), joined("bo"))
+    (first, second) = (new_game(manager), new_game(manager))
+    claim_all(ann, first, [1, 2, 100, 100])
+    claim_all(ann, second, [1])
+    claim_all(bo, first, [3])
+    ann.send(Server.squares.free(first, 2, id_of(ann)))
+    claim_all(ann, first, [50])
+    expect owners(bo, first) == ["1 ann", "3 bo", "50 ann", "100 ann"]
+    expect owners(bo, second) == ["1 ann"]
+  })
+}
+
+test "a lower allowance takes no square away, but stops new claims" with scenarios {
+  play(() => {
+    (manager, ann) = (signed_in("manager"), joined("ann"))
+    id = new_game(manager)
+    claim_all(ann, id, [1, 2])
+    edit_game(manager, id, details => details.allowance = 1)
+    expect claim_all(ann, id, [3]) fails e and e.message.contains("1 square each")
+    expect owners(ann, id) == ["1 ann", "2 ann"]
+  })
+}
+
+test "a customer can't free someone else's square, whoever they say it belongs to" with scenarios {
+  play(() => {
+    (id, ann, bo) = (new_game(signed_in("manager")), joined("ann"), joined("bo"))
+    claim_all(ann, id, [7])
+    expect bo.send(Server.squares.free(id, 7, id_of(ann))) fails e and e.kind is :forbidden
+    expect bo.send(Server.squares.free(id, 7, id_of(bo))) fails e
+      and e.message == "Square 7 now belongs to ann."
+    expect owners(bo, id) == ["7 ann"]
+  })
+}
+
+test "staff and visitors can't claim a square" with scenarios {
+  play(() => {
+    manager = signed_in("manager")
+    id = new_game(manager)
+    for staff in [manager, invited("sam", :staff).0] {
+      expect claim_all(staff, id, [7]) fails e and e.message.contains("Staff can't claim")
+    }
+
+    expect claim_all(anonymous(), id, [7]) fails e and e.kind is :signed_out
+  })
+}
+
+test "a claim is saved once through crashes, and lasts through a restart" with scenarios {
+  play(() => {
+    (id, ann) = (new_game(signed_in("manager")), joined("ann"))
+    same_call = ann.with_header("idempotency-key", "first-claim")
+    _ = simulate(() => same_call.post_call(Server.squares.claim_own(id, 7)))
+    claim_all(same_call, id, [7])
+    kill()
+    start([])
+    expect owners(ann, id) == ["7 ann"]
+  })
+}
+
+test "deleting a game leaves the other games' squares alone" with scenarios {
+  play(() => {
+    (manager, ann) = (signed_in("manager"), joined("ann"))
+    (deleted, kept) = (new_game(manager), new_game(manager))
+    for id in [copy deleted, copy kept] { claim_all(ann, id, [7]) }
+    manager.send(Server.games.delete(calls.Seen.of(manager.send(Server.games.setup(deleted)))))
+    expect claim_all(ann, deleted, [8]) fails e and e.kind is :not_found
+    expect owners(ann, kept) == ["7 ann"]
+  })
+}
