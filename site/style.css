@@ -8,9 +8,28 @@
   --steel: #27516f;
   --night: #14222e;
   --amber: #ffc53d;
+  --marked: #2a6ea3;
 }
 
 .account { display: flex; align-items: center; gap: 0.5rem; color: inherit; text-decoration: none }
+
+.card h2 { font-size: 1rem }
+.card.stack { --gap: 0.75rem }
+
+/* On a phone, the panel that leads goes above the grid, and the rest go below it. */
+.game-layout {
+  display: grid;
+  grid-template: "grid lead" auto "grid panels" 1fr / minmax(0, 1fr) 21rem;
+  align-items: start;
+  gap: 1rem 1.5rem;
+}
+.lead { grid-area: lead }
+.grid-area { grid-area: grid }
+.panels { grid-area: panels }
+
+@media (max-width: 62rem) {
+  .game-layout { grid-template: "lead" "grid" "panels" / minmax(0, 1fr) }
+}
 
 .welcome { display: grid; grid-template-columns: 1fr 1fr; align-items: center; min-height: 100dvh }
 .pitch {
@@ -25,8 +44,9 @@
     linear-gradient(90deg, #ffffff0d 2px, transparent 0) 0 0 / 4rem 4rem,
     var(--night);
 }
+.pitch p { margin: 0; font-size: 1.1rem }
 .pitch .brand { display: flex; align-items: center; gap: 0.5rem; color: var(--amber); font-weight: 700 }
-.slogan { color: white; font-size: clamp(1.6rem, 3.6vw, 3rem); font-weight: 800; line-height: 1.1 }
+.pitch .slogan { color: white; font-size: clamp(1.6rem, 3.6vw, 3rem); font-weight: 800; line-height: 1.1 }
 
 @media (max-width: 48rem) {
   .welcome { grid-template-columns: 1fr; align-content: start; gap: 1.5rem; padding-bottom: 1.5rem }

@@ -3,6 +3,7 @@ import icons { Icon }
 import locale
 import ../../src/account
 import ../../src/board
+import ./claiming { OpenBoard }
 import ./layout { Shell }
 
 view BoardScreen(id: Text) at "/games/{id}" in Shell {
@@ -22,4 +23,5 @@ view BoardScreen(id: Text) at "/games/{id}" in Shell {
       }
     </div>
   </header>
+  <OpenBoard game={@game} me={@me}/>
 }

@@ -68,7 +68,7 @@ view EditGame(id: Text) at "/games/{id}/edit" in Shell {
 }
 
 view GameFields(edit details: Draft<Details>) {
-  <section class="card">
+  <section class="card stack">
     <h2>"The game"</h2>
     <div class="pair">
       <Field label="Away team" value={edit @details.teams.away} required/>
@@ -83,7 +83,7 @@ view GameFields(edit details: Draft<Details>) {
       />
     </div>
   </section>
-  <section class="card">
+  <section class="card stack">
     <hgroup>
       <h2>"The prizes"</h2>
       <p>"If nobody has claimed a winning square, its prize passes to the next quarter."</p>

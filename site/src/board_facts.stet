@@ -1,0 +1,52 @@
+// What the screens work out from a board.
+import locale
+import ../../share/grid { Square }
+import ../../src/board { Board, Holding }
+
+pub fn holding_at(game: Board, square: Square) -> Holding? {
+  game.claims.first_where(held => held.square == square)
+}
+
+pub fn squares_of(game: Board, owner_id: Str) -> List<Square> {
+  game.claims.filter(held => held.owner_id == owner_id).map(held => held.square)
+}
+
+pub fn free_squares(game: Board) -> List<Square> {
+  var free = List<Square>()
+  for square in 1..=100 {
+    if holding_at(game, square) is none { free.push(square) }
+  }
+
+  free
+}
+
+pub data Player { key id: Text, name: Text, square_count: Int }
+
+// Everyone who has a square, by name.
+pub fn players(game: Board) -> List<Player> {
+  var by_id = Map<Text, Player>()
+  for held in game.claims {
+    newcomer = Player { id: held.owner_id, name: held.name, square_count: 0 }
+    by_id.get_or_insert(held.owner_id, newcomer).square_count += 1
+  }
+
+  var everyone = by_id.values()
+  locale.sort_by(edit everyone, player => player.name)
+  everyone
+}
+
+// What a square shows on a phone, where a name doesn't fit.
+pub fn initials(name: Str) -> Text {
+  var letters = ""
+  for word in name.split(' ') {
+    for letter in word.chars {
+      if letter is '&' | '(' | '-' { continue }
+      if letters.char_count() < 2 { letters.push_char(letter) }
+      break
+    }
+  }
+
+  letters
+}
+
+expect initials("Ortiz & Sons Plumbing") == "OS" and initials(" Éamon") == "É"

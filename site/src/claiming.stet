@@ -1,0 +1,76 @@
+// The board while claims are open.
+import icons { Icon }
+import widgets/dialog
+import widgets/toasts
+import ../../share/grid { Square }
+import ../../src/account { Me }
+import ../../src/board { Board, Holding }
+import ../../src/squares
+import ./board_facts { free_squares, holding_at, players, squares_of }
+import ./grid_view { Grid }
+
+pub view OpenBoard(game: Board, me: Me) {
+  fn pick(square: Square) {
+    held = holding_at(game, square) else return await Server.squares.claim_own(game.id, square)
+    if held.owner_id == me.id {
+      await ask_to_free(game.id, held, "Give back square {square}?", "Give it back")
+    } else {
+      toasts.show("Square {square} belongs to {held.name}.")
+    }
+  }
+
+  fn pick_at_random() {
+    free = free_squares(game)
+    await pick(free.get(Random.below(free.size)) else return)
+  }
+
+  <div class="game-layout">
+    <section class="card stack lead">
+      <h2>"Your squares"</h2>
+      <Allowance game={game} customer_id={me.id} on.pick_at_random={await pick_at_random()}/>
+    </section>
+    <div class="grid-area"><Grid game={game} marked_id={me.id} on.pick={await pick(value)}/></div>
+    <div class="stack panels"><Players game={game}/></div>
+  </div>
+}
+
+fn ask_to_free(game_id: Text, held: Holding, question: Text, accept: Text) {
+  if await dialog.confirm(question, "Anyone can then claim it.", accept: accept) {
+    await Server.squares.free(game_id, held.square, held.owner_id)
+  }
+}
+
+view Allowance(game: Board, customer_id: Str, on.pick_at_random) {
+  live held = squares_of(game, customer_id)
+  live left = min(game.details.allowance - @held.size, 100 - game.claims.size)
+
+  <p class="allowance"><strong>"{@held.size}"</strong> " of {game.details.allowance} claimed"</p>
+  if @left > 0 {
+    <p class="muted">
+      "Tap any free square. There's no best one, since the digits aren't drawn yet."
+    </p>
+    <button class="primary" on.click={await on.pick_at_random()}>
+      <Icon name={icons.dices}/>
+      "Pick one at random"
+    </button>
+  } else if game.claims.size == 100 {
+    <p class="muted">"The grid is full. The digits are drawn when the manager locks it."</p>
+  } else {
+    <p class="muted">"That's the whole allowance. To swap a square, tap it to give it back."</p>
+  }
+}
+
+view Players(game: Board) {
+  <section class="card stack">
+    <h2>"Who's in"</h2>
+    <label>
+      "{game.claims.size} of 100 squares claimed"
+      <progress max="100" value={game.claims.size}></progress>
+    </label>
+    <ul class="row players">
+      for player in players(game) {
+        <li class="badge">"{player.name} × {player.square_count}"</li>
+      }
+    </ul>
+  </section>
+}

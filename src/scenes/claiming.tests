@@ -1,0 +1,62 @@
+import test_tabs { css }
+import server/scenarios { wait }
+import ../account { joined, signed_in }
+import ../games { new_game }
+import ../main { play }
+import ../squares { claim_all, owners }
+
+with scenarios, test_tabs
+
+test "a customer claims squares up to the allowance, and gives one back" {
+  play(() => {
+    (id, ann, bo) = (new_game(signed_in("manager")), joined("ann"), joined("bo"))
+    claim_all(bo, id, [1, 2])
+    tab = ann.open_tab("/games/{id}")
+    tab.click("Square 12, free")
+    expect tab.is_visible("1 of 3 claimed")
+    expect tab.texts(css("tbody tr:nth-child(2) td:nth-of-type(2) .name")) == ["ann"]
+    for _ in 0..2 { tab.click("Pick one at random") }
+    expect tab.count(css(".square.marked")) == 3 and not tab.is_visible("Pick one at random")
+    expect tab.is_visible("5 of 100 squares claimed")
+    expect tab.texts(css(".players li")) == ["ann × 3", "bo × 2"]
+
+    tab.click("Square 1, bo")
+    expect tab.is_visible("Square 1 belongs to bo.")
+    tab.click("Square 12, ann")
+    tab.click("Give it back")
+    expect tab.is_visible("Square 12, free") and tab.is_visible("2 of 3 claimed")
+  })
+}
+
+test "of two customers who both see a square as free, the second is told who has it" {
+  play(() => {
+    address = "/games/{new_game(signed_in("manager"))}"
+    (ann, bo) = (joined("ann").open_tab(address), joined("bo").open_tab(address))
+    bo.set_network(:late_request(2s))
+    bo.click("Square 7, free")
+    ann.click("Square 7, free")
+    wait(5s)
+    expect bo.is_visible("ann got to square 7 first.") and bo.is_visible("Square 7, ann")
+    expect bo.is_visible("0 of 3 claimed") and ann.is_visible("1 of 3 claimed")
+  })
+}
+
+test "a claim is made once, whatever the network does" {
+  play(() => {
+    (id, ann) = (new_game(signed_in("manager")), joined("ann"))
+    tab = ann.open_tab("/games/{id}")
+    tab.set_network(each(:lost_request(1), :lost_reply(1), :repeat(5s)))
+    tab.click("Pick one at random")
+    wait(45s)
+    expect owners(ann, id).size == 1 and tab.is_visible("1 of 3 claimed")
+  })
+}
+
+test "the arrow keys move round the grid, and stop at its edges" {
+  play(() => {
+    tab = joined("ann").open_tab("/games/{new_game(signed_in("manager"))}")
+    tab.focus("Square 1, free")
+    for key in ["up", "left", "down", "down", "right", "enter"] { tab.press(key) }
+    expect tab.is_focused("Square 22, ann")
+  })
+}
