@@ -2,6 +2,7 @@
 // themselves.
 import calls
 import server/backend { Tx, User }
+import server/members { Member }
 import server/store
 import ./roles
 import ./roles { Role }
@@ -31,6 +32,18 @@ pub fn permit(rank: Int, action: Action) {
 
 pub fn permit_acting_for(tx: Tx, customer_id: Str) {
   if customer_id != tx.user_id { permit(tx.role, :help_customers) }
+}
+
+pub fn may_be_given_squares(member: Member) -> Bool {
+  not member.disabled and roles.with_rank(member.role) is :customer
+}
+
+pub fn permit_claiming_for(tx: Tx, customer_id: Str) {
+  permit(tx.role, :help_customers)
+  member = tx.members.get(customer_id) else fail calls.not_found("That customer isn't here.")
+  if customer_id == tx.user_id or not may_be_given_squares(member) {
+    fail calls.invalid("Only a customer whose account is enabled can be given a square.")
+  }
 }
 
 // ## Games

@@ -41,7 +41,7 @@ test "only staff can tell what a member's email address is" with scenarios {
 // List what a lower role may use after `except`, so that a route that's added later is refused too.
 const only_for_managers = """
   /_calls/people/* /_calls/games/* except /_calls/people/list /_calls/people/invite
-  /_calls/people/withdraw /_calls/people/set_disabled /_calls/games/list
+  /_calls/people/withdraw /_calls/people/set_disabled /_calls/games/list /_calls/people/customers
   """
 
 // This is called for each of two users, on one server. If the test can't make an export work, it
@@ -55,7 +55,11 @@ fn set_up_users(name: Str) -> Customer {
   Customer {
     people: [user],
     staff: [copy manager, copy clerk],  // They may see every user's data.
-    staff_only: ["/_calls/people/*", "/_calls/games/* except /_calls/games/list"],
+    staff_only: [
+      "/_calls/people/*",
+      "/_calls/games/* except /_calls/games/list",
+      "/_calls/squares/claim_for",
+    ],
     refused: [(signed_out, "/_calls/account/me"), (clerk, only_for_managers)],
     leavers: [(leaver, manager.new_call(Server.people.set_disabled(leaver_id, true)))],
   }

@@ -4,6 +4,7 @@
 //
 // Nothing here sets a password or an address, since whoever can do that can sign in as anyone, and
 // read what's private to them. People choose their own passwords, by a link that's mailed to them.
+import calls
 import server/backend { After, Staff, Tx }
 import server/members
 import server/password_reset
@@ -52,6 +53,17 @@ export query list(staff: Staff) -> List<Person> {
   })
 }
 
+pub data Customer { key id: Text, name: Text, email: Text }
+
+// Those whom staff may claim a square for.
+export query customers(_: Staff) -> List<Customer> {
+  database.members().list().items.filter(access.may_be_given_squares).map(member => Customer {
+    id: member.id,
+    name: account.name_of(database.state(), member.id),
+    email: member.name,
+  })
+}
+
 // Adds an account, and mails them a link. Until they've used it, inviting them again sends a new
 // one. Checking the mail settings needs a port, which a transaction can't use. So this returns
 // `After`, and Invitation's `save` is the transaction.
@@ -74,6 +86,12 @@ Invitation is backend.Change {
 // Removes someone who hasn't accepted, which ends their link and frees their address.
 export mutation withdraw(staff: Staff, edit db: State, edit tx: Tx, id: Text) {
   members.withdraw_invitation(edit tx, id, members.as_staff(staff), database)
+  if db.squares.all_by(it => it.holder).under(id).count() > 0 {
+    fail calls.invalid(
+      "They have squares, so their name has to stay. You can disable them instead."
+    )
+  }
+
   db.names.remove(id)
 }
 

@@ -14,7 +14,7 @@ pub fn invited(name: Str, role: Role = :customer) -> (TestClient, Text) {
   (signed_in(name), listed_id(manager, name))
 }
 
-fn listed_id(staff: TestClient, name: Str) -> Text {
+pub fn listed_id(staff: TestClient, name: Str) -> Text {
   everyone = staff.send(Server.people.list())
   copy (everyone.first_where(it => it.email == "{name}@example.com") else panic("not listed")).id
 }

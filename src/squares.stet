@@ -11,6 +11,18 @@ export mutation claim_own(edit db: State, edit tx: Tx, game_id: Text, square: Sq
   add_claim(edit db, game_id, square, tx.user_id)
 }
 
+// For a customer who is at the counter or on the phone, even one who has only been invited.
+export mutation claim_for(
+  edit db: State,
+  edit tx: Tx,
+  game_id: Text,
+  square: Square,
+  customer_id: Text,
+) {
+  access.permit_claiming_for(tx, customer_id)
+  add_claim(edit db, game_id, square, customer_id)
+}
+
 // `owner_id` is whose square the caller saw. If it has changed hands since, it isn't freed.
 export mutation free(edit db: State, edit tx: Tx, game_id: Text, square: Square, owner_id: Text) {
   access.permit_acting_for(tx, owner_id)

@@ -3,7 +3,7 @@ import server/scenarios { TestClient, anonymous, kill, start }
 import ./account { id_of, joined, signed_in }
 import ./games { edit_game, new_game }
 import ./main { play }
-import ./people { invited }
+import ./people { invited, listed_id }
 import ./board
 
 pub fn claim_all(customer: TestClient, game_id: Str, squares: [Square]) {
@@ -109,5 +109,43 @@ test "deleting a game leaves the other games' squares alone" with scenarios {
     manager.send(Server.games.delete(calls.Seen.of(manager.send(Server.games.setup(deleted)))))
     expect claim_all(ann, deleted, [8]) fails e and e.kind is :not_found
     expect owners(ann, kept) == ["7 ann"]
+  })
+}
+
+test "staff claim for a customer within the allowance, and never for staff" with scenarios {
+  play(() => {
+    (manager, (sam, sam_id), (ann, ann_id)) =
+      (signed_in("manager"), invited("sam", :staff), invited("ann"))
+    id = new_game(manager)
+    claim_all(ann, id, [1, 2])
+    sam.send(Server.squares.claim_for(id, 3, ann_id))
+    expect sam.send(Server.squares.claim_for(id, 4, ann_id)) fails e
+      and e.message.contains("allowance")
+
+    bo_id = invited("bo").1
+    expect ann.send(Server.squares.claim_for(id, 4, bo_id)) fails e and e.kind is :forbidden
+    sam.send(Server.people.set_disabled(bo_id, true))
+    for barred in [sam_id, id_of(manager), bo_id] {
+      expect sam.send(Server.squares.claim_for(id, 4, barred)) fails e
+        and e.message.contains("Only a customer")
+    }
+
+    expect owners(ann, id) == ["1 ann", "2 ann", "3 ann"]
+    expect sam.send(Server.people.customers()).map(it => it.name) == ["ann"]
+  })
+}
+
+test "an invitation can't be deleted while it has squares" with scenarios {
+  play(() => {
+    manager = signed_in("manager")
+    manager.send(Server.people.invite("Lou", "lou@example.com", :customer))
+    (id, lou_id) = (new_game(manager), listed_id(manager, "lou"))
+    manager.send(Server.squares.claim_for(id, 7, lou_id))
+    expect manager.send(Server.people.withdraw(lou_id)) fails e
+      and e.message.contains("They have squares")
+    expect owners(manager, id) == ["7 Lou"]
+
+    manager.send(Server.games.delete(calls.Seen.of(manager.send(Server.games.setup(id)))))
+    manager.send(Server.people.withdraw(lou_id))
   })
 }

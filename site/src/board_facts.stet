@@ -11,13 +11,14 @@ pub fn squares_of(game: Board, owner_id: Str) -> List<Square> {
   game.claims.filter(held => held.owner_id == owner_id).map(held => held.square)
 }
 
-pub fn free_squares(game: Board) -> List<Square> {
+// Returns none if the grid is full.
+pub fn random_free_square(game: Board) -> Square? {
   var free = List<Square>()
   for square in 1..=100 {
     if holding_at(game, square) is none { free.push(square) }
   }
 
-  free
+  free.get(Random.below(free.size))
 }
 
 pub data Player { key id: Text, name: Text, square_count: Int }

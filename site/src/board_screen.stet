@@ -4,6 +4,7 @@ import locale
 import ../../src/account
 import ../../src/board
 import ./claiming { OpenBoard }
+import ./counter_claims { CounterBoard }
 import ./layout { Shell }
 
 view BoardScreen(id: Text) at "/games/{id}" in Shell {
@@ -23,5 +24,9 @@ view BoardScreen(id: Text) at "/games/{id}" in Shell {
       }
     </div>
   </header>
-  <OpenBoard game={@game} me={@me}/>
+  if @me.may.has(:help_customers) {
+    <CounterBoard game={@game}/>
+  } else {
+    <OpenBoard game={@game} me={@me}/>
+  }
 }

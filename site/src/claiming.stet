@@ -1,4 +1,4 @@
-// The board while claims are open.
+// The board while claims are open, as a customer sees it.
 import icons { Icon }
 import widgets/dialog
 import widgets/toasts
@@ -6,7 +6,7 @@ import ../../share/grid { Square }
 import ../../src/account { Me }
 import ../../src/board { Board, Holding }
 import ../../src/squares
-import ./board_facts { free_squares, holding_at, players, squares_of }
+import ./board_facts { holding_at, players, random_free_square, squares_of }
 import ./grid_view { Grid }
 
 pub view OpenBoard(game: Board, me: Me) {
@@ -19,28 +19,27 @@ pub view OpenBoard(game: Board, me: Me) {
     }
   }
 
-  fn pick_at_random() {
-    free = free_squares(game)
-    await pick(free.get(Random.below(free.size)) else return)
-  }
-
   <div class="game-layout">
     <section class="card stack lead">
       <h2>"Your squares"</h2>
-      <Allowance game={game} customer_id={me.id} on.pick_at_random={await pick_at_random()}/>
+      <Allowance
+        game={game}
+        customer_id={me.id}
+        on.pick_at_random={await pick(random_free_square(game) else return)}
+      />
     </section>
     <div class="grid-area"><Grid game={game} marked_id={me.id} on.pick={await pick(value)}/></div>
     <div class="stack panels"><Players game={game}/></div>
   </div>
 }
 
-fn ask_to_free(game_id: Text, held: Holding, question: Text, accept: Text) {
+pub fn ask_to_free(game_id: Text, held: Holding, question: Text, accept: Text) {
   if await dialog.confirm(question, "Anyone can then claim it.", accept: accept) {
     await Server.squares.free(game_id, held.square, held.owner_id)
   }
 }
 
-view Allowance(game: Board, customer_id: Str, on.pick_at_random) {
+pub view Allowance(game: Board, customer_id: Str, on.pick_at_random) {
   live held = squares_of(game, customer_id)
   live left = min(game.details.allowance - @held.size, 100 - game.claims.size)
 
@@ -60,7 +59,7 @@ view Allowance(game: Board, customer_id: Str, on.pick_at_random) {
   }
 }
 
-view Players(game: Board) {
+pub view Players(game: Board) {
   <section class="card stack">
     <h2>"Who's in"</h2>
     <label>

@@ -1,4 +1,4 @@
-import test_tabs { css }
+import test_tabs { css, role }
 import server/scenarios { wait }
 import ../account { joined, signed_in }
 import ../games { new_game }
@@ -58,5 +58,26 @@ test "the arrow keys move round the grid, and stop at its edges" {
     tab.focus("Square 1, free")
     for key in ["up", "left", "down", "down", "right", "enter"] { tab.press(key) }
     expect tab.is_focused("Square 22, ann")
+  })
+}
+
+test "staff claim a square for the customer that they choose, and free it again" {
+  play(() => {
+    (manager, _, bo) = (signed_in("manager"), joined("ann"), joined("bo"))
+    id = new_game(manager)
+    tab = manager.open_tab("/games/{id}")
+    tab.click("Square 7, free")
+    expect tab.is_visible("First choose the customer that it's for.")
+    tab.type("Customer", "bo@")
+    expect tab.texts(role(:option)) == ["bo bo@example.com"]
+    tab.press("enter")
+    tab.click("Square 7, free")
+    expect owners(bo, id) == ["7 bo"] and tab.is_visible("1 of 3 claimed")
+
+    tab.type("Customer", "an")
+    tab.click("Square 8, free")
+    tab.click("Square 7, bo")
+    tab.click("Free it")
+    expect owners(bo, id).is_empty()
   })
 }
