@@ -29,3 +29,8 @@ pub data Details {
 pub fn Teams.matchup(self) -> Text { "{@away} at {@home}" }
 
 pub fn Teams.are_alike(self) -> Bool { unicode.name_key(@home) == unicode.name_key(@away) }
+
+// The terms are what people claimed their squares on, so they're fixed once the grid is locked.
+pub fn Details.has_same_terms(self, other: Details) -> Bool {
+  @teams == other.teams and @prizes == other.prizes and @allowance == other.allowance
+}

@@ -59,6 +59,15 @@ pub fn game(db: State, id: Str) -> Game {
   db.games.get(id) else fail calls.not_found("That game isn't here. It may have been deleted.")
 }
 
+pub fn game_to_claim_in(db: State, id: Str) -> Game {
+  found = game(db, id)
+  if found.is_locked() {
+    fail calls.invalid("Claims have closed, since the grid is locked.")
+  }
+
+  found
+}
+
 pub fn game_to_run(db: State, rank: Int, id: Str) -> Game {
   permit(rank, :run_games)
   game(db, id)

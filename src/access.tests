@@ -40,8 +40,9 @@ test "only staff can tell what a member's email address is" with scenarios {
 
 // List what a lower role may use after `except`, so that a route that's added later is refused too.
 const only_for_managers = """
-  /_calls/people/* /_calls/games/* except /_calls/people/list /_calls/people/invite
-  /_calls/people/withdraw /_calls/people/set_disabled /_calls/games/list /_calls/people/customers
+  /_calls/people/* /_calls/games/* /_calls/locking/*
+  except /_calls/people/list /_calls/people/customers /_calls/people/invite /_calls/people/withdraw
+  /_calls/people/set_disabled /_calls/games/list
   """
 
 // This is called for each of two users, on one server. If the test can't make an export work, it
@@ -59,6 +60,7 @@ fn set_up_users(name: Str) -> Customer {
       "/_calls/people/*",
       "/_calls/games/* except /_calls/games/list",
       "/_calls/squares/claim_for",
+      "/_calls/locking/*",
     ],
     refused: [(signed_out, "/_calls/account/me"), (clerk, only_for_managers)],
     leavers: [(leaver, manager.new_call(Server.people.set_disabled(leaver_id, true)))],

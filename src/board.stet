@@ -4,15 +4,15 @@ import ../share/details { Details }
 import ../share/grid { Square }
 import ./access
 import ./account
-import ./state { State }
+import ./state { Play, State }
 
 pub data Holding { key square: Square, owner_id: Text, name: Text }
 
-pub data Board { key id: Text, details: Details, claims: List<Holding> }
+pub data Board { key id: Text, details: Details, claims: List<Holding>, play: Play? }
 
 export query show(_user: User, db: State, id: Text) -> Board {
   game = access.game(db, id)
-  Board { id, details: game.details, claims: holdings(db, id) }
+  Board { id, details: game.details, claims: holdings(db, id), play: game.play }
 }
 
 fn holdings(db: State, game_id: Str) -> List<Holding> {

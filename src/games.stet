@@ -33,16 +33,24 @@ export mutation create(edit db: State, edit tx: Tx, details: Details) -> Text {
   id
 }
 
-// A game as the manager saw it when they chose to delete it.
-pub data Setup { key id: Text, details: Details }
+// A game as the manager saw it when they chose to lock or delete it.
+pub data Setup { key id: Text, details: Details, is_locked: Bool }
+
+pub fn Setup.new(id: Str, game: Game) -> Setup {
+  Setup { id, details: game.details, is_locked: game.is_locked() }
+}
 
 export query setup(user: User, db: State, id: Text) -> Setup {
-  Setup { id, details: access.game_to_run(db, user.role, id).details }
+  Setup(id, access.game_to_run(db, user.role, id))
 }
 
 export mutation update(edit db: State, edit tx: Tx, id: Text, change: Edit<Details>) -> Details {
   game = access.game_to_run(db, tx.role, id)
   details = change.over(game.details)
+  if game.is_locked() and not details.has_same_terms(game.details) {
+    fail calls.invalid("The grid is locked, so only the title and the kickoff can change.")
+  }
+
   check_teams(details)
   if details.kickoff != game.details.kickoff { check_kickoff(details, tx.now) }
   db.games.put(id, Game { ..game, details })
@@ -52,7 +60,11 @@ export mutation update(edit db: State, edit tx: Tx, id: Text, change: Edit<Detai
 export mutation delete(edit db: State, edit tx: Tx, seen: Seen<Setup>) {
   id = seen.value.id
   game = access.game_to_run(db, tx.role, id)
-  seen.check_unchanged(Setup { id, details: game.details })
+  if game.is_locked() {
+    fail calls.invalid("The digits have been drawn, so it can't be deleted.")
+  }
+
+  seen.check_unchanged(Setup(id, game))
   _ = db.squares.remove_range(:under(id))
   db.games.remove(id)
 }

@@ -5,6 +5,7 @@ import ./account
 import ./account_mail
 import ./board
 import ./games
+import ./locking
 import ./people
 import ./reset
 import ./squares
@@ -22,6 +23,7 @@ pub fn add(edit router: backend.Router) {
   account.add_routes(edit router)
   board.add_routes(edit router)
   games.add_routes(edit router)
+  locking.add_routes(edit router)
   people.add_routes(edit router)
   reset.add_routes(edit router)
   squares.add_routes(edit router)

@@ -2,7 +2,27 @@
 // and looks only at the rows that changed.
 import ./state { State }
 
+// ## Games
+
+// This also stops a locked game from being unlocked or deleted.
+pub fn locked_games_stand(before: State, after: State) -> Bool {
+  after.games.all_changes(before.games, (_, was, now) => {
+    old_game = was else return true
+    old_play = old_game.play else return true
+    now is some(game)
+      and game.play?.draw == old_play.draw
+      and game.details.has_same_terms(old_game.details)
+  })
+}
+
 // ## Squares
+
+// The game has to be open at both ends, so a square can't change along with the draw either.
+pub fn squares_change_only_while_open(before: State, after: State) -> Bool {
+  after.squares.all_changes(before.squares, ((game_id, _), _, _) => {
+    before.games.get(game_id)?.play is none and after.games.get(game_id)?.play is none
+  })
+}
 
 // A square can be claimed or freed, but never passes straight from one person to another.
 pub fn owners_stay(before: State, after: State) -> Bool {

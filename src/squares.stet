@@ -26,7 +26,7 @@ export mutation claim_for(
 // `owner_id` is whose square the caller saw. If it has changed hands since, it isn't freed.
 export mutation free(edit db: State, edit tx: Tx, game_id: Text, square: Square, owner_id: Text) {
   access.permit_acting_for(tx, owner_id)
-  _ = access.game(db, game_id)
+  _ = access.game_to_claim_in(db, game_id)
   held = db.squares.get((game_id, square)) else return
   if held.owner_id != owner_id {
     fail calls.invalid("Square {square} now belongs to {account.name_of(db, held.owner_id)}.")
@@ -36,7 +36,7 @@ export mutation free(edit db: State, edit tx: Tx, game_id: Text, square: Square,
 }
 
 fn add_claim(edit db: State, game_id: Str, square: Square, owner_id: Str) {
-  game = access.game(db, game_id)
+  game = access.game_to_claim_in(db, game_id)
   if db.squares.get((game_id, square)) is some(held) {
     if held.owner_id == owner_id { return }
     fail calls.invalid("{account.name_of(db, held.owner_id)} got to square {square} first.")

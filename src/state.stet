@@ -4,6 +4,7 @@ import server/members
 import server/saved_state
 import server/store
 import ../share/details { Details }
+import ../share/draw { Draw }
 import ../share/grid { Square }
 import ./roles { Role }
 import ./rules
@@ -12,7 +13,12 @@ import ./rules
 pub type UserName = Text
   where not it.is_blank() and it.char_count() <= 100, "Enter a name of up to 100 characters."
 
-pub data Game { details: Details }
+// What a game has only once its grid is locked.
+pub data Play { draw: Draw }
+
+pub data Game { details: Details, play: Play? = none }
+
+pub fn Game.is_locked(self) -> Bool { @play is not none }
 
 pub data Claim { owner_id: Text }
 
@@ -64,8 +70,20 @@ pub State is saved_state.Stored {
     tx.guard_rule("only staff can set someone else's name", only_own_name or is_staff)
 
     same_games = games.all_changes(before.games, (_, _, _) => false)
-    kept_manager = tx.keeps_rule("only a manager sets up a game", is_manager or same_games)
+    kept_manager = tx.keeps_rule("only a manager sets up or locks a game", is_manager or same_games)
     proved require kept_manager
+
+    kept_draw = tx.keeps_rule(
+      "a locked game keeps its digits and its terms",
+      rules.locked_games_stand(before, after),
+    )
+    proved require kept_draw
+
+    kept_closed = tx.keeps_rule(
+      "no square changes once there are digits",
+      rules.squares_change_only_while_open(before, after),
+    )
+    proved require kept_closed
 
     kept_owners = tx.keeps_rule("a square has one owner", rules.owners_stay(before, after))
     proved require kept_owners

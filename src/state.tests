@@ -1,13 +1,22 @@
 // These tests break each rule in `State.rules` on purpose. The mutations never do, so nothing else
 // would notice if a rule were weakened or removed.
+import ../share/details
+import ../share/draw
 import ./games { sample_details }
 
-// There's one game, which is open. Ann has used her allowance of three squares in it.
+// One game is open, and Ann has used her allowance of three squares in it. The other is locked,
+// and she has square 1.
 fn sample_state() -> State {
   var sample = State {}
   sample.games.insert("open", Game { details: sample_details() })
   for square in 1..=3 { give(edit sample, square, "ann") }
+  sample.games.insert("locked", locked_game())
+  give(edit sample, 1, "ann", "locked")
   sample
+}
+
+fn locked_game(seed: u64 = 1) -> Game {
+  Game { details: sample_details(), play: Play { draw: draw.shuffled(seed) } }
 }
 
 fn give(edit db: State, square: Square, owner_id: Str, game_id: Str = "open") {
@@ -35,10 +44,29 @@ test "only staff can set someone else's name" {
   expect broken_by("bo", db => db.names.put("ann", "Ann")).contains("someone else's name")
 }
 
-test "only a manager sets up a game" {
-  game = Game { details: sample_details() }
-  expect broken_by("max", db => db.games.put("new", game)) == ""
-  expect broken_by(each("ann", "sam"), db => db.games.put("new", game)).contains("only a manager")
+test "only a manager sets up or locks a game" {
+  (id, game) = each(("new", Game { details: sample_details() }), ("open", locked_game()))
+  expect broken_by("max", db => db.games.put(id, game)) == ""
+  expect broken_by(each("ann", "sam"), db => db.games.put(id, game)).contains("only a manager")
+}
+
+test "a locked game keeps its digits and its terms" {
+  var swapped = locked_game()
+  swapped.details.teams = details.Teams { home: "Packers", away: "Bears" }
+  changed = each(locked_game(seed: 2), Game { details: sample_details() }, swapped)
+  expect broken_by("max", db => db.games.put("locked", changed)).contains("keeps its digits")
+  expect broken_by("max", db => db.games.remove("locked")).contains("keeps its digits")
+}
+
+test "no square changes once there are digits" {
+  expect broken_by("max", db => give(edit db, 2, "bo", "locked")).contains("once there are digits")
+  expect broken_by("ann", db => db.squares.remove(("locked", 1))).contains("once there are digits")
+  with_the_draw = broken_by("max", db => {
+    db.games.put("open", locked_game())
+    give(edit db, 4, "bo")
+  })
+
+  expect with_the_draw.contains("once there are digits")
 }
 
 test "a square has one owner" {

@@ -1,0 +1,18 @@
+test "an edge can't miss a digit or repeat one" {
+  expect Edge.of([9, 8, 7, 6, 5, 4, 3, 2, 1, 0]) is not none
+  expect Edge.of([0, 1, 2, 3, 4, 5, 6, 7, 8, 8]) is none
+  expect Edge.of([0, 1, 2, 3, 4, 5, 6, 7, 8]) is none
+}
+
+// Each count should be near 200, and five standard deviations is 70.
+test "no square is more likely than another to get a pair of digits" {
+  (home_digit, away_digit) = each((0, 0), (7, 0), (9, 3))
+  var counts = List.filled(100, 0)
+  for seed in 0..20_000 {
+    drawn = shuffled(u64(seed))
+    (column, row) = (drawn.home.find(home_digit) else never, drawn.away.find(away_digit) else never)
+    counts[row * 10 + column] += 1
+  }
+
+  expect counts.all(count => 130 <= count <= 270)
+}

@@ -1,0 +1,32 @@
+// Locking a grid, which closes its claims and draws its digits in one transaction.
+import calls { Seen }
+import server/backend { After, Tx, User }
+import ../share/draw
+import ./access
+import ./games { Setup }
+import ./state { Game, Play, State }
+
+// A transaction can't ask for a random number, so this does that first. The seed is never saved or
+// shown, and there are no digits until `save` has closed the claims.
+export mutation lock(_user: User, seen: Seen<Setup>) -> After<Lock, ()> {
+  After(Lock { seen, seed: Random.bytes(8).load_le64(0) })
+}
+
+data Lock { seen: Seen<Setup>, seed: u64 }
+
+Lock is backend.Change {
+  fn save(self, _user: User, edit db: State, edit tx: Tx) {
+    id = @seen.value.id
+    game = access.game_to_run(db, tx.role, id)
+    if game.is_locked() {
+      fail calls.invalid("The grid is already locked, and its digits stand.")
+    }
+
+    @seen.check_unchanged(Setup(id, game))
+    if db.squares.count_under(id) == 0 {
+      fail calls.invalid("Nobody has claimed a square yet, so nobody could win.")
+    }
+
+    db.games.put(id, Game { ..game, play: Play { draw: draw.shuffled(@seed) } })
+  }
+}
