@@ -6,19 +6,20 @@ import server/members { Member }
 import server/store
 import ./roles
 import ./roles { Role }
-import ./state { Claim, Game, SquareKey, State }
+import ./state { Claim, Game, Play, SquareKey, State }
 
-pub type Action = play | help_customers | run_games | give_roles
+pub type Action = play | help_customers | keep_score | run_games | give_roles
 
 // The first row that matches wins.
 table refusal(action: Action, role: Role) -> Str? {
-  :play                     | :customer => none
-  :play                     | _         => "Staff can't claim squares for themselves, since they enter the scores."
-  :help_customers           | :customer => "Only the counter staff can do that for someone else."
-  :help_customers           | _         => none
-  :run_games or :give_roles | :manager  => none
-  :run_games                | _         => "Only the counter manager can set up or lock a game."
-  :give_roles               | _         => "Only the counter manager can give someone a role."
+  :play                          | :customer => none
+  :play                          | _         => "Staff can't claim squares for themselves, since they enter the scores."
+  :help_customers                | :customer => "Only the counter staff can do that for someone else."
+  :keep_score                    | :customer => "Only the counter staff can enter a score."
+  :help_customers or :keep_score | _         => none
+  :run_games or :give_roles      | :manager  => none
+  :run_games                     | _         => "Only the counter manager can set up or lock a game."
+  :give_roles                    | _         => "Only the counter manager can give someone a role."
 }
 
 // The page asks for this, so that it offers only what the server would allow.
@@ -71,6 +72,11 @@ pub fn game_to_claim_in(db: State, id: Str) -> Game {
 pub fn game_to_run(db: State, rank: Int, id: Str) -> Game {
   permit(rank, :run_games)
   game(db, id)
+}
+
+pub fn play_to_score(db: State, rank: Int, id: Str) -> Play {
+  permit(rank, :keep_score)
+  game(db, id).play else fail calls.invalid("The manager has to lock the grid first.")
 }
 
 // They're in the order of their numbers.

@@ -3,8 +3,10 @@ import server/scenarios { anonymous }
 import server/two_worlds
 import ./account { joined, signed_in }
 import ./games { new_game }
+import ./locking { lock_grid }
 import ./main { play }
 import ./people { invited }
+import ./scoring { finish_quarter }
 import ./squares { claim_all }
 
 // This fails if a user can see or change what's another's, or use what's only for staff. It finds
@@ -53,6 +55,10 @@ fn set_up_users(name: Str) -> Customer {
   ((clerk, _), (leaver, leaver_id)) =
     (invited("clerk-{name}", :staff), invited("left-{name}", :staff))
   claim_all(user, new_game(manager), [7])
+  in_play = new_game(manager)
+  claim_all(user, in_play, [7])
+  lock_grid(manager, in_play)
+  finish_quarter(clerk, in_play)
   Customer {
     people: [user],
     staff: [copy manager, copy clerk],  // They may see every user's data.
@@ -61,6 +67,7 @@ fn set_up_users(name: Str) -> Customer {
       "/_calls/games/* except /_calls/games/list",
       "/_calls/squares/claim_for",
       "/_calls/locking/*",
+      "/_calls/scoring/*",
     ],
     refused: [(signed_out, "/_calls/account/me"), (clerk, only_for_managers)],
     leavers: [(leaver, manager.new_call(Server.people.set_disabled(leaver_id, true)))],

@@ -2,9 +2,10 @@
 import calls { Seen }
 import server/backend { After, Tx, User }
 import ../share/draw
+import ../share/scoresheet { Scoresheet }
 import ./access
 import ./games { Setup }
-import ./state { Game, Play, State }
+import ./state { Play, State }
 
 // A transaction can't ask for a random number, so this does that first. The seed is never saved or
 // shown, and there are no digits until `save` has closed the claims.
@@ -27,6 +28,6 @@ Lock is backend.Change {
       fail calls.invalid("Nobody has claimed a square yet, so nobody could win.")
     }
 
-    db.games.put(id, Game { ..game, play: Play { draw: draw.shuffled(@seed) } })
+    db.save_play(tx, id, Play { draw: draw.shuffled(@seed), sheet: Scoresheet() }, :locked)
   }
 }

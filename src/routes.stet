@@ -8,6 +8,7 @@ import ./games
 import ./locking
 import ./people
 import ./reset
+import ./scoring
 import ./squares
 import ./state { database }
 
@@ -26,6 +27,7 @@ pub fn add(edit router: backend.Router) {
   locking.add_routes(edit router)
   people.add_routes(edit router)
   reset.add_routes(edit router)
+  scoring.add_routes(edit router)
   squares.add_routes(edit router)
   backend.add_sign_out(edit router, database)
   router.background(() => account_mail.send_codes(database))

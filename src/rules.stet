@@ -4,6 +4,29 @@ import ./state { State }
 
 // ## Games
 
+pub fn no_game_changes(before: State, after: State) -> Bool {
+  after.games.all_changes(before.games, (_, _, _) => false)
+}
+
+pub fn only_scores_change(before: State, after: State) -> Bool {
+  after.games.all_changes(before.games, (_, was, now) => {
+    was?.details == now?.details and was?.play?.draw == now?.play?.draw
+  })
+}
+
+// A new score is the game's next entry, under the name of whoever gave it, and no entry is ever
+// edited or removed.
+pub fn scores_are_logged(before: State, after: State, user_id: Str) -> Bool {
+  is_logged = after.games.all_changes(before.games, (id, was, now) => {
+    sheet = now?.play?.sheet else return true
+    if was?.play?.sheet == sheet { return true }
+    entry = after.log.get((id, before.log.count_under(id))) else return false
+    entry.sheet == sheet and entry.staff_id == user_id
+  })
+
+  is_logged and after.log.all_old_rows(before.log, _ => false)
+}
+
 // This also stops a locked game from being unlocked or deleted.
 pub fn locked_games_stand(before: State, after: State) -> Bool {
   after.games.all_changes(before.games, (_, was, now) => {

@@ -6,6 +6,7 @@ import server/store
 import ../share/details { Details }
 import ../share/draw { Draw }
 import ../share/grid { Square }
+import ../share/scoresheet { Points, Scoresheet, Side }
 import ./roles { Role }
 import ./rules
 
@@ -14,7 +15,7 @@ pub type UserName = Text
   where not it.is_blank() and it.char_count() <= 100, "Enter a name of up to 100 characters."
 
 // What a game has only once its grid is locked.
-pub data Play { draw: Draw }
+pub data Play { draw: Draw, sheet: Scoresheet }
 
 pub data Game { details: Details, play: Play? = none }
 
@@ -32,14 +33,30 @@ pub ClaimIndexes is store.Indexes<SquareKey, Claim> {
   fn add_keys(edit self, key: SquareKey, held: Claim) { @holder.add((held.owner_id, key.0)) }
 }
 
+pub type Event = locked | scored(Side, Points) | quarter_ended | quarter_reopened | corrected
+
+// `sheet` is how the event left the score.
+pub data LogEntry { event: Event, sheet: Scoresheet, staff_id: Text, at: Moment }
+
 pub type State {
   // By user id. These are shown to others, and email addresses aren't.
   pub names: store.Table<Text, UserName> = store.Table(),
   pub games: store.Table<Text, Game> = store.Table(),  // by id
   pub squares: store.Table<SquareKey, Claim, store.InMemory, ClaimIndexes> = store.Table(),
+
+  // By game id, and then in order from 0.
+  pub log: store.Table<(Text, Int), LogEntry> = store.Table(),
 }
 
 pub State is store.Tables
+
+// Every change to a game's digits or score goes through here, so that it's logged.
+pub fn State.save_play(edit self, tx: saved_state.Tx, game_id: Str, play: Play, event: Event) {
+  game = @games.get(game_id) else panic("the caller has just found it")
+  @games.put(game_id, Game { ..game, play })
+  entry = LogEntry { event, sheet: play.sheet, staff_id: tx.user_id, at: tx.now }
+  @log.insert((game_id, @log.count_under(game_id)), entry)
+}
 
 pub const database = saved_state.Database<State>.new()
 
@@ -62,15 +79,17 @@ pub State is saved_state.Stored {
   // nothing is saved. Each `proved require` has `stet prove` show that no mutation breaks its rule.
   fn rules(before: State, after: State, edit tx: saved_state.Tx) {
     // A new table won't compile until it's listed here.
-    State { names, games, squares: _ } = after
+    State { names, games: _, squares: _, log: _ } = after
     is_staff = tx.role >= Role.staff.rank()
     is_manager = tx.role >= Role.manager.rank()
 
     only_own_name = names.all_changes(before.names, (id, _, _) => id == tx.user_id)
     tx.guard_rule("only staff can set someone else's name", only_own_name or is_staff)
 
-    same_games = games.all_changes(before.games, (_, _, _) => false)
-    kept_manager = tx.keeps_rule("only a manager sets up or locks a game", is_manager or same_games)
+    kept_manager = tx.keeps_rule(
+      "only a manager sets up or locks a game",
+      is_manager or rules.only_scores_change(before, after),
+    )
     proved require kept_manager
 
     kept_draw = tx.keeps_rule(
@@ -78,6 +97,16 @@ pub State is saved_state.Stored {
       rules.locked_games_stand(before, after),
     )
     proved require kept_draw
+
+    kept_scorer =
+      tx.keeps_rule("only staff change a score", is_staff or rules.no_game_changes(before, after))
+    proved require kept_scorer
+
+    kept_log = tx.keeps_rule(
+      "each score is logged for good",
+      rules.scores_are_logged(before, after, tx.user_id),
+    )
+    proved require kept_log
 
     kept_closed = tx.keeps_rule(
       "no square changes once there are digits",

@@ -10,13 +10,19 @@ fn sample_state() -> State {
   var sample = State {}
   sample.games.insert("open", Game { details: sample_details() })
   for square in 1..=3 { give(edit sample, square, "ann") }
-  sample.games.insert("locked", locked_game())
+  sample.games.insert("locked", Game { details: sample_details() })
+  save_as(edit sample, "max", "locked", Scoresheet())
   give(edit sample, 1, "ann", "locked")
   sample
 }
 
 fn locked_game(seed: u64 = 1) -> Game {
-  Game { details: sample_details(), play: Play { draw: draw.shuffled(seed) } }
+  Game { details: sample_details(), play: Play { draw: draw.shuffled(seed), sheet: Scoresheet() } }
+}
+
+fn save_as(edit db: State, user_id: Str, game_id: Str, sheet: Scoresheet) {
+  tx = saved_state.fake_tx(user_id, Moment.epoch())
+  db.save_play(tx, game_id, Play { draw: draw.shuffled(1), sheet }, :corrected)
 }
 
 fn give(edit db: State, square: Square, owner_id: Str, game_id: Str = "open") {
@@ -45,9 +51,12 @@ test "only staff can set someone else's name" {
 }
 
 test "only a manager sets up or locks a game" {
-  (id, game) = each(("new", Game { details: sample_details() }), ("open", locked_game()))
-  expect broken_by("max", db => db.games.put(id, game)) == ""
-  expect broken_by(each("ann", "sam"), db => db.games.put(id, game)).contains("only a manager")
+  game = Game { details: sample_details() }
+  expect broken_by("max", db => db.games.put("new", game)) == ""
+  other = each("ann", "sam")
+  expect broken_by(other, db => db.games.put("new", game)).contains("only a manager")
+  expect broken_by(other, db => save_as(edit db, other, "open", Scoresheet()))
+    .contains("only a manager")
 }
 
 test "a locked game keeps its digits and its terms" {
@@ -58,11 +67,25 @@ test "a locked game keeps its digits and its terms" {
   expect broken_by("max", db => db.games.remove("locked")).contains("keeps its digits")
 }
 
+test "only staff change a score" {
+  later = Scoresheet().with_quarter_ended()
+  expect broken_by("sam", db => save_as(edit db, "sam", "locked", later)) == ""
+  expect broken_by("ann", db => save_as(edit db, "ann", "locked", later)).contains("only staff")
+}
+
+test "each score is logged for good" {
+  later = Scoresheet().with_quarter_ended()
+  unlogged = Game { ..locked_game(), play: Play { draw: draw.shuffled(1), sheet: later } }
+  expect broken_by("sam", db => db.games.put("locked", unlogged)).contains("logged")
+  expect broken_by("sam", db => save_as(edit db, "max", "locked", later)).contains("logged")
+  expect broken_by("max", db => db.log.remove(("locked", 0))).contains("logged")
+}
+
 test "no square changes once there are digits" {
   expect broken_by("max", db => give(edit db, 2, "bo", "locked")).contains("once there are digits")
   expect broken_by("ann", db => db.squares.remove(("locked", 1))).contains("once there are digits")
   with_the_draw = broken_by("max", db => {
-    db.games.put("open", locked_game())
+    save_as(edit db, "max", "open", Scoresheet())
     give(edit db, 4, "bo")
   })
 

@@ -1,0 +1,81 @@
+// Entering the score by hand. Each step is checked against the sheet that the person saw, so a play
+// that two people enter at once counts once.
+import calls { Edit, Seen }
+import server/backend { Tx }
+import ../share/scoresheet { Score, Scoresheet, Side }
+import ./access
+import ./state { Event, Play, State }
+
+pub data GameScore { game_id: Text, sheet: Scoresheet }
+
+pub type Gain = Int where 1 <= it <= 8, "One play scores from 1 to 8 points."
+
+export mutation add_points(
+  edit db: State,
+  edit tx: Tx,
+  seen: Seen<GameScore>,
+  side: Side,
+  points: Gain,
+) {
+  sheet = sheet_as_seen(db, tx, seen)
+  check_in_play(sheet)
+  raised = sheet.with_points(side, points) else fail calls.invalid("A score can't go over 999.")
+  save(edit db, tx, seen.value.game_id, raised, :scored(side, points))
+}
+
+export mutation end_quarter(edit db: State, edit tx: Tx, seen: Seen<GameScore>) {
+  sheet = sheet_as_seen(db, tx, seen)
+  check_in_play(sheet)
+  save(edit db, tx, seen.value.game_id, sheet.with_quarter_ended(), :quarter_ended)
+}
+
+export mutation reopen_quarter(edit db: State, edit tx: Tx, seen: Seen<GameScore>) {
+  sheet = sheet_as_seen(db, tx, seen)
+  if sheet.quarters_ended() == 0 { fail calls.invalid("No quarter has ended yet.") }
+  save(edit db, tx, seen.value.game_id, sheet.with_quarter_reopened(), :quarter_reopened)
+}
+
+// Replaces the score of every quarter that has begun.
+export mutation correct(
+  edit db: State,
+  edit tx: Tx,
+  game_id: Text,
+  change: Edit<List<Score>>,
+) -> List<Score> {
+  sheet = access.play_to_score(db, tx.role, game_id).sheet
+  scores = change.over(sheet.scores)
+  if scores.size != sheet.scores.size {
+    fail calls.invalid("Give one score for each quarter that has begun.")
+  }
+
+  if not scoresheet.never_falls(scores) {
+    fail calls.invalid(
+      "These are running totals, so a team's can't fall from one quarter to the next."
+    )
+  }
+
+  if scores != sheet.scores {
+    save(edit db, tx, game_id, Scoresheet { scores, is_final: sheet.is_final }, :corrected)
+  }
+
+  scores
+}
+
+fn sheet_as_seen(db: State, tx: Tx, seen: Seen<GameScore>) -> Scoresheet {
+  game_id = seen.value.game_id
+  sheet = access.play_to_score(db, tx.role, game_id).sheet
+  message = "The score has changed since you saw it. Check it, and press again if you need to."
+  seen.check_unchanged(GameScore { game_id, sheet }, message)
+  sheet
+}
+
+fn check_in_play(sheet: Scoresheet) {
+  if sheet.is_final {
+    fail calls.invalid("The game is over. You can still correct its score.")
+  }
+}
+
+fn save(edit db: State, tx: Tx, game_id: Str, sheet: Scoresheet, event: Event) {
+  play = access.play_to_score(db, tx.role, game_id)
+  db.save_play(tx, game_id, Play { ..play, sheet }, event)
+}
