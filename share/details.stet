@@ -1,5 +1,6 @@
 // What the manager fills in to set up a game. A form shows the message that follows each `where`.
 import unicode
+import ./scoresheet { Quarter }
 
 pub type Title = Text
   where not it.is_blank() and it.char_count() <= 60, "Enter a title of up to 60 characters."
@@ -17,6 +18,11 @@ pub data Teams { home: TeamName, away: TeamName }
 
 // Each quarter's own prize, before any is passed on to it.
 pub data Prizes { first: Prize, second: Prize, third: Prize, fourth: Prize }
+
+pub fn Prizes.of_quarters(self, first: Quarter, last: Quarter) -> List<Text> {
+  in_order: List<Text> = [@first, @second, @third, @fourth]
+  in_order[first - 1..last].list()
+}
 
 pub data Details {
   title: Title,

@@ -16,3 +16,10 @@ test "no square is more likely than another to get a pair of digits" {
 
   expect counts.all(count => 130 <= count <= 270)
 }
+
+test "the home team's last digit picks the column, and the away team's the row" {
+  drawn = Draw { home: [3, 1, 4, 0, 5, 9, 2, 6, 8, 7], away: [2, 7, 1, 8, 0, 3, 4, 5, 9, 6] }
+  expect drawn.square_for(Score { home: 0, away: 0 }) == 44
+  expect drawn.square_for(Score { home: 17, away: 3 }) == 60
+  expect drawn.square_for(Score { home: 3, away: 117 }) == 11
+}

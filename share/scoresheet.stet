@@ -4,6 +4,8 @@ pub type Quarter = Int where 1 <= it <= 4
 pub type Points = Int where 0 <= it <= 999, "Enter a score from 0 to 999."
 pub type Side = away | home
 
+pub const quarters: List<Quarter> = [1, 2, 3, 4]
+
 pub data Score { away: Points, home: Points }
 
 pub fn Score.of_side(self, side: Side) -> Points {

@@ -2,17 +2,39 @@
 import server/backend { User }
 import ../share/details { Details }
 import ../share/grid { Square }
+import ../share/scoresheet { Quarter }
 import ./access
 import ./account
-import ./state { Play, State }
+import ./payouts { Outcome }
+import ./state { Game, Play, State }
 
 pub data Holding { key square: Square, owner_id: Text, name: Text }
 
-pub data Board { key id: Text, details: Details, claims: List<Holding>, play: Play? }
+// `prizes` includes any that were passed on to it. `winner` is a name, or "" if there's none.
+pub data QuarterResult { key quarter: Quarter, outcome: Outcome, winner: Text, prizes: List<Text> }
+
+pub data Board {
+  key id: Text,
+  details: Details,
+  claims: List<Holding>,
+  play: Play?,
+  quarters: List<QuarterResult>,
+}
 
 export query show(_user: User, db: State, id: Text) -> Board {
   game = access.game(db, id)
-  Board { id, details: game.details, claims: holdings(db, id), play: game.play }
+  quarters = scoresheet.quarters.map(quarter => quarter_result(db, id, game, quarter))
+  Board { id, details: game.details, claims: holdings(db, id), play: game.play, quarters }
+}
+
+fn quarter_result(db: State, id: Str, game: Game, quarter: Quarter) -> QuarterResult {
+  payout = payouts.of_quarter(db, id, quarter)
+  QuarterResult {
+    quarter,
+    outcome: payout.outcome,
+    winner: if payout.outcome is :won(owner_id) { account.name_of(db, owner_id) } else { "" },
+    prizes: game.details.prizes.of_quarters(payout.first_prize, quarter),
+  }
 }
 
 fn holdings(db: State, game_id: Str) -> List<Holding> {

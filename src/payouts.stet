@@ -1,0 +1,80 @@
+// Who wins each quarter, and which prizes go with it. Nothing here is saved, so correcting a score
+// corrects the winners too.
+import ../share/scoresheet { Quarter }
+import ./state { Play, State }
+
+pub type Outcome = undecided | won(owner_id: Text) | passed_on | unawarded
+
+// A quarter is played for the prizes of the quarters from `first_prize` through its own.
+pub data Payout { outcome: Outcome, first_prize: Quarter }
+
+pub fn of_quarter(db: State, game_id: Str, quarter: Quarter) -> Payout {
+  play = db.games.get(game_id)?.play else return payout([], quarter)
+  payout(winning_owners(db, game_id, play), quarter)
+}
+
+// For each quarter that's over, gives the owner of its winning square, or none if that's unclaimed.
+fn winning_owners(db: State, game_id: Str, play: Play) -> List<Text?> {
+  claim every quarter: Quarter {
+    if play.sheet.score_after(quarter) is some(score) {
+      quarter <= result.size
+        and result[quarter - 1] == db.squares.row((game_id, play.draw.square_for(score)))?.owner_id
+    } else {
+      quarter > result.size
+    }
+  }
+
+  ended = play.sheet.scores[..play.sheet.quarters_ended()]
+  ended.map(score => db.squares.get((game_id, play.draw.square_for(score)))?.owner_id)
+}
+
+fn payout(owners: [Text?], quarter: Quarter) -> Payout {
+  claim match result.outcome {
+    :undecided => quarter > owners.size
+    :won(owner_id) => quarter <= owners.size and owners[quarter - 1] == owner_id
+    :passed_on => went_unclaimed(owners, quarter) and quarter < 4
+    :unawarded => went_unclaimed(owners, quarter) and quarter == 4
+  }
+
+  // A prize is played for here just if every quarter from its own until this one went unclaimed.
+  claim every prize in 1..=quarter {
+    (prize >= result.first_prize)
+      == every earlier in prize..quarter { earlier <= owners.size and owners[earlier - 1] is none }
+  }
+
+  outcome: Outcome = match owners.get(quarter - 1) {
+    none => :undecided
+    some(some(owner_id)) => :won(owner_id)
+    some(none) => if quarter < 4 { :passed_on } else { :unawarded }
+  }
+
+  var first_prize = quarter
+  while first_prize > 1 and went_unclaimed(owners, first_prize - 1) { first_prize -= 1 }
+  Payout { outcome, first_prize }
+}
+
+fn went_unclaimed(owners: [Text?], quarter: Quarter) -> Bool {
+  quarter <= owners.size and owners[quarter - 1] is none
+}
+
+// Whether this quarter is where that prize ends up, whether it's won or goes unawarded.
+spec fn settles(owners: [Text?], quarter: Quarter, prize: Quarter) -> Bool {
+  paid = payout(owners, quarter)
+  paid.outcome is :won(_) | :unawarded and paid.first_prize <= prize <= quarter
+}
+
+// The shop never owes one prize to two people, and no prize gets lost along the way.
+pub proof fn each_prize_is_settled_once(owners: [Text?], prize: Quarter) {
+  claim every first: Quarter {
+    every second: Quarter {
+      if settles(owners, first, prize) and settles(owners, second, prize) { first == second }
+    }
+  }
+
+  claim if owners.size == 4 {
+    settles(owners, 1, prize)
+      or settles(owners, 2, prize)
+      or settles(owners, 3, prize)
+      or settles(owners, 4, prize)
+  }
+}
