@@ -1,6 +1,6 @@
 // What the manager fills in to set up a game. A form shows the message that follows each `where`.
 import unicode
-import ./scoresheet { Quarter }
+import ./scoresheet { Quarter, Side }
 
 pub type Title = Text
   where not it.is_blank() and it.char_count() <= 60, "Enter a title of up to 60 characters."
@@ -30,6 +30,10 @@ pub data Details {
   kickoff: Moment,
   allowance: Allowance,
   prizes: Prizes,
+}
+
+pub fn Teams.name_of(self, side: Side) -> Text {
+  if side is :home { @home } else { @away }
 }
 
 pub fn Teams.matchup(self) -> Text { "{@away} at {@home}" }

@@ -5,11 +5,19 @@
 
 :root {
   --copper: #b4501e;
-  --steel: #27516f;
+  --steel: #2f6a94;
   --night: #14222e;
   --amber: #ffc53d;
-  --marked: #2a6ea3;
+  --marked: #6a4bb0;
+  --marked-text: light-dark(var(--marked), #bda8f0);
+  --won: #1f7a4a;
 }
+
+.home { --team: var(--copper) }
+.away { --team: var(--steel) }
+
+.chips { --gap: 0.375rem; margin: 0; padding: 0 }
+.chips li { max-width: 100%; margin: 0; overflow-wrap: anywhere; white-space: normal }
 
 .account { display: flex; align-items: center; gap: 0.5rem; color: inherit; text-decoration: none }
 

@@ -1,11 +1,16 @@
 // One game's screen.
+import calls
 import icons { Icon }
 import locale
+import widgets/dialog
 import ../../src/account
-import ../../src/board
+import ../../src/board { Board }
+import ../../src/games { Setup }
+import ../../src/locking
 import ./claiming { OpenBoard }
 import ./counter_claims { CounterBoard }
 import ./layout { Shell }
+import ./locked_board { LockedBoard }
 
 view BoardScreen(id: Text) at "/games/{id}" in Shell {
   live game = await Server.board.show(id)
@@ -21,12 +26,29 @@ view BoardScreen(id: Text) at "/games/{id}" in Shell {
     <div class="row">
       if @me.may.has(:run_games) {
         <a class="button ghost" href="/games/{id}/edit"><Icon name={icons.pencil}/>"Edit"</a>
+        if @game.play is none { <LockButton game={@game}/> }
       }
     </div>
   </header>
-  if @me.may.has(:help_customers) {
+  if @game.play is some(play) {
+    <LockedBoard game={@game} sheet={play.sheet} me={@me}/>
+  } else if @me.may.has(:help_customers) {
     <CounterBoard game={@game}/>
   } else {
     <OpenBoard game={@game} me={@me}/>
   }
+}
+
+view LockButton(game: Board) {
+  live decision = calls.deciding_on(Setup { id: game.id, details: game.details, is_locked: false })
+
+  fn lock() {
+    unclaimed = (100 - game.claims.size).with_noun("square is", "squares are")
+    detail = "{unclaimed} still unclaimed. Claims close for good, and the digits are drawn once."
+    if await dialog.confirm("Lock the grid?", detail, accept: "Lock and draw") {
+      await Server.locking.lock(@decision.seen)
+    }
+  }
+
+  <button class="primary" on.click={await lock()}><Icon name={icons.lock}/>"Lock the grid"</button>
 }

@@ -8,6 +8,7 @@ import ../../src/board { Board, Holding }
 import ../../src/squares
 import ./board_facts { holding_at, players, random_free_square, squares_of }
 import ./grid_view { Grid }
+import ./quarters { Quarters }
 
 pub view OpenBoard(game: Board, me: Me) {
   fn pick(square: Square) {
@@ -29,7 +30,7 @@ pub view OpenBoard(game: Board, me: Me) {
       />
     </section>
     <div class="grid-area"><Grid game={game} marked_id={me.id} on.pick={await pick(value)}/></div>
-    <div class="stack panels"><Players game={game}/></div>
+    <div class="stack panels"><Quarters game={game}/><Players game={game}/></div>
   </div>
 }
 
@@ -66,7 +67,7 @@ pub view Players(game: Board) {
       "{game.claims.size} of 100 squares claimed"
       <progress max="100" value={game.claims.size}></progress>
     </label>
-    <ul class="row players">
+    <ul class="row chips players">
       for player in players(game) {
         <li class="badge">"{player.name} × {player.square_count}"</li>
       }

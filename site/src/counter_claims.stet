@@ -10,6 +10,7 @@ import ../../src/squares
 import ./board_facts { holding_at, random_free_square }
 import ./claiming { Allowance, Players, ask_to_free }
 import ./grid_view { Grid }
+import ./quarters { Quarters }
 
 pub view CounterBoard(game: Board) {
   var chosen: Customer? = none
@@ -46,7 +47,7 @@ pub view CounterBoard(game: Board) {
     <div class="grid-area">
       <Grid game={game} marked_id={@chosen?.id else ""} on.pick={await pick(value)}/>
     </div>
-    <div class="stack panels"><Players game={game}/></div>
+    <div class="stack panels"><Quarters game={game}/><Players game={game}/></div>
   </div>
 }
 

@@ -58,27 +58,35 @@ view EditGame(id: Text) at "/games/{id}/edit" in Shell {
     }
   >
     <h1>"Edit the game"</h1>
-    <GameFields details={edit @draft}/>
+    if @setup.is_locked {
+      <p class="alert">"The grid is locked, so only the title and the kickoff can change."</p>
+    }
+    <GameFields details={edit @draft} is_locked={@setup.is_locked}/>
     <footer>
       <button class="primary">"Save"</button>
       <button type="button" on.click={router.push("/games/{id}")}>"Cancel"</button>
-      <button type="button" class="ghost danger end" on.click={delete()}>"Delete this game"</button>
+      if not @setup.is_locked {
+        <button type="button" class="ghost danger end" on.click={delete()}>
+          "Delete this game"
+        </button>
+      }
     </footer>
   </form>
 }
 
-view GameFields(edit details: Draft<Details>) {
+view GameFields(edit details: Draft<Details>, is_locked: Bool = false) {
   <section class="card stack">
     <h2>"The game"</h2>
     <div class="pair">
-      <Field label="Away team" value={edit @details.teams.away} required/>
-      <Field label="Home team" value={edit @details.teams.home} required/>
+      <Field label="Away team" value={edit @details.teams.away} disabled={is_locked} required/>
+      <Field label="Home team" value={edit @details.teams.home} disabled={is_locked} required/>
       <Field label="Title" placeholder="Week 12" value={edit @details.title} required/>
       <Field label="Kickoff" type="datetime-local" value={edit @details.kickoff} required/>
       <Field
         label="Squares for each customer"
         type="number"
         value={edit @details.allowance}
+        disabled={is_locked}
         required
       />
     </div>
@@ -93,11 +101,12 @@ view GameFields(edit details: Draft<Details>) {
         label="1st quarter"
         placeholder="Box of donuts"
         value={edit @details.prizes.first}
+        disabled={is_locked}
         required
       />
-      <Field label="2nd quarter" value={edit @details.prizes.second} required/>
-      <Field label="3rd quarter" value={edit @details.prizes.third} required/>
-      <Field label="4th quarter" value={edit @details.prizes.fourth} required/>
+      <Field label="2nd quarter" value={edit @details.prizes.second} disabled={is_locked} required/>
+      <Field label="3rd quarter" value={edit @details.prizes.third} disabled={is_locked} required/>
+      <Field label="4th quarter" value={edit @details.prizes.fourth} disabled={is_locked} required/>
     </div>
   </section>
 }

@@ -23,8 +23,6 @@
 }
 .team.home { grid-area: home; margin: 0 2px 0 6cqw }
 .team.away { --across: to right; grid-area: away; margin: 4.9cqw 0 2px; writing-mode: vertical-rl; rotate: 180deg }
-.home { --team: var(--copper) }
-.away { --team: var(--steel) }
 
 table { grid-area: grid; width: 100%; table-layout: fixed; border-collapse: separate; border-spacing: clamp(1px, 0.4cqw, 4px) }
 th, td { padding: 0; border: 0; background: none }
@@ -41,6 +39,8 @@ thead td { width: 5.2cqw }
   text-align: center;
   vertical-align: middle;
 }
+
+.lit { background: var(--team); color: white }
 
 .square {
   position: relative;
@@ -62,9 +62,23 @@ thead td { width: 5.2cqw }
 .claimed { border-color: transparent; background: light-dark(#e4e9ed, #2b353e) }
 .marked { background: var(--marked); color: white; font-weight: 700 }
 
+.holder { background: var(--amber); color: var(--night); font-weight: 800 }
+.square.holder { z-index: 1; box-shadow: 0 0 0 2px var(--night), 0 0 1em 0.3em var(--amber) }
+.field-goal { box-shadow: 0 0 0 2px var(--background), 0 0 0 4px var(--team) }
+.square.field-goal { z-index: 1 }
+
+.tag { position: absolute; z-index: 2; padding: 0 0.35em; border-radius: 1em; color: white; font-size: 0.9em; font-weight: 700; line-height: 1.35; white-space: nowrap }
+.kick { top: -0.7em; right: -0.5em; background: var(--team) }
+.ended { bottom: -0.5em; left: -0.2em; background: var(--won) }
+
 .numeral { color: var(--muted-foreground) }
 .name { display: -webkit-box; max-width: 100%; overflow: hidden; overflow-wrap: anywhere; white-space: normal; -webkit-box-orient: vertical; -webkit-line-clamp: 3 }
 .initials { display: none; font-weight: 600; text-transform: uppercase }
+
+.legend { --gap: 0.5em 1.25em; justify-content: center; margin: 0; padding: 0; font-size: 0.9em; print-color-adjust: exact }
+.legend li { display: flex; align-items: center; gap: 0.5em; margin: 0 }
+.swatch { flex: none; width: 1em; height: 1em; border: 1px solid var(--border); border-radius: 3px }
+.swatch.field-goal { border: 2px solid var(--team); box-shadow: none }
 
 @media (width < 40rem) {
   .square { height: 9cqw; font-size: 0.72rem }

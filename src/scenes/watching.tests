@@ -1,0 +1,113 @@
+import test_tabs { BrowserTab, css }
+import server/scenarios { wait }
+import ../account { joined, signed_in }
+import ../board { RowGame, row_game }
+import ../games { new_game }
+import ../locking { draw_of }
+import ../main { play }
+import ../scoring { correct_to }
+import ../squares { claim_all }
+
+with scenarios, test_tabs
+
+test "the manager locks the grid, and a customer's screen shows the digits" {
+  play(() => {
+    (manager, ann) = (signed_in("manager"), joined("ann"))
+    id = new_game(manager)
+    claim_all(ann, id, [12])
+    (office, phone) = (manager.open_tab("/games/{id}"), ann.open_tab("/games/{id}"))
+    expect phone.texts(css(".digit")) == List.filled(20, "?")
+      and not phone.is_visible("Lock the grid")
+    expect phone.texts(css(".prizes")) == ["Tape", "Wrench", "Cutter", "Torch"]
+    office.click("Lock the grid")
+    expect office.has_text(css("dialog"), "99 squares are still unclaimed")
+    office.click("Lock and draw")
+    wait(1s)
+
+    drawn = draw_of(ann, id) else never
+    expect phone.texts(css("thead .digit")) == drawn.home.map(digit => "{digit}")
+    expect phone.texts(css("tbody .digit")) == drawn.away.map(digit => "{digit}")
+    expect phone.texts(css(".own-digits li")) == ["Packers {drawn.away[1]}, Bears {drawn.home[1]}"]
+    expect not office.is_visible("Lock the grid")
+    office.click("Edit")
+    expect office.is_disabled("Home team") and not office.is_visible("Delete this game")
+  })
+}
+
+// Finds a square as a person would, by reading along the edges, and says how it's drawn.
+fn look_at(tab: BrowserTab, away: Int, home: Int) -> Text {
+  column = tab.texts(css("thead .digit")).find("{home}") else never
+  row = tab.texts(css("tbody .digit")).find("{away}") else never
+  square = css("tbody tr:nth-child({row + 1}) td:nth-of-type({column + 1}) button")
+  "{tab.attribute(square, "class") else ""}: {tab.name_of(square)}"
+}
+
+test "the board highlights the holder, and the two squares that are a field goal away" {
+  play(() => {
+    game = row_game()
+    correct_to(game.manager, game.id, [(18, 24)])
+    tab = game.ann.open_tab("/games/{game.id}")
+    expect tab.texts(css(".side")) == ["Packers 18", "Bears 24"]
+    expect tab.texts(css(".digit.lit")) == ["4", "8"]
+    expect tab.count(css(".square.holder")) == 1 and tab.count(css(".square.field-goal")) == 2
+    expect look_at(tab, 8, 4).contains("holder") and look_at(tab, 8, 4).ends_with("holding now")
+    expect look_at(tab, 1, 4).contains("field-goal")
+      and look_at(tab, 1, 4).ends_with("a Packers field goal away")
+    expect look_at(tab, 8, 7).contains("field-goal")
+      and look_at(tab, 8, 7).ends_with("a Bears field goal away")
+  })
+}
+
+test "the next scores name whoever they would favor" {
+  play(() => {
+    game = row_game()
+    tab = game.ann.open_tab("/games/{game.id}")
+    gains = [3, 7, 6, 8, 2, 1]
+    for gain in gains {
+      // The away team is put that many points short of Bo's row.
+      correct_to(game.manager, game.id, [(10 + game.draw.away[1] - gain, 0)])
+      wait(1s)
+      expect tab.texts(css(".next-scores .away li")).filter(it => it.ends_with(" bo"))
+        == ["+{gain} bo"]
+    }
+
+    // The home team's scores only move along the row.
+    game.land_on(["ann"])
+    wait(1s)
+    expect tab.texts(css(".next-scores .home li.mine")) == gains.map(gain => "+{gain} ann")
+  })
+}
+
+test "the scoreboard says who holds the quarter, and for which prizes" {
+  play(() => {
+    game = row_game()
+    game.play_out(["nobody"])
+    tab = game.ann.open_tab("/games/{game.id}")
+    expect tab.is_visible("2nd quarter")
+    expect tab.texts(css(".holding > *"))
+      == ["Holding now", "Nobody", "Tape and Wrench would pass on"]
+    game.land_on(["nobody", "bo"])
+    wait(1s)
+    expect tab.texts(css(".holding > *")) == ["Holding now", "bo", "for Tape and Wrench"]
+  })
+}
+
+test "a finished game shows each quarter's result, and no holder" {
+  play(() => {
+    game = row_game()
+    game.play_out(["nobody", "bo", "ann", "nobody"])
+    tab = game.ann.open_tab("/games/{game.id}")
+    expect tab.texts(css(".quarters div > *")) == [
+      "Unclaimed, passed on", "Tape",
+      "bo", "Tape and Wrench",
+      "ann", "Cutter",
+      "Unclaimed, not awarded", "Torch",
+    ]
+    away = game.draw.away
+    expect tab.texts(css(".quarters .number"))
+      == ["{away[2]}–0", "{10 + away[1]}–0", "{20 + away[0]}–0", "{30 + away[2]}–0"]
+    expect look_at(tab, away[1], 0).ends_with("bo, 2nd quarter's square")
+    expect tab.texts(css(".square .ended")) == ["Q3", "Q2", "Q1 Q4"]
+    expect tab.is_visible("Final") and tab.count(css(".holder, .field-goal, .next-scores")) == 0
+  })
+}
