@@ -1,6 +1,6 @@
 // What the manager fills in to set up a game. A form shows the message that follows each `where`.
 import unicode
-import ./scoresheet { Quarter, Side }
+import ./scoresheet { Quarter, Score, Side }
 
 pub type Title = Text
   where not it.is_blank() and it.char_count() <= 60, "Enter a title of up to 60 characters."
@@ -37,6 +37,8 @@ pub fn Teams.name_of(self, side: Side) -> Text {
 }
 
 pub fn Teams.matchup(self) -> Text { "{@away} at {@home}" }
+
+pub fn Teams.with_score(self, score: Score) -> Text { "{@away} {score.away}, {@home} {score.home}" }
 
 pub fn Teams.are_alike(self) -> Bool { unicode.name_key(@home) == unicode.name_key(@away) }
 

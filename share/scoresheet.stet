@@ -12,6 +12,8 @@ pub fn Score.of_side(self, side: Side) -> Points {
   if side is :home { @home } else { @away }
 }
 
+pub fn Score.text(self) -> Text { "{@away}–{@home}" }
+
 // Returns none if that would be more than a scoreboard holds.
 pub fn Score.plus(self, side: Side, points: Points) -> Score? {
   match side {

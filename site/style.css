@@ -27,16 +27,17 @@
 /* On a phone, the panel that leads goes above the grid, and the rest go below it. */
 .game-layout {
   display: grid;
-  grid-template: "grid lead" auto "grid panels" 1fr / minmax(0, 1fr) 21rem;
+  grid-template: "grid lead" min-content "grid panels" min-content "under panels" 1fr / minmax(0, 1fr) 21rem;
   align-items: start;
   gap: 1rem 1.5rem;
 }
 .lead { grid-area: lead }
 .grid-area { grid-area: grid }
 .panels { grid-area: panels }
+.under-grid { grid-area: under }
 
 @media (max-width: 62rem) {
-  .game-layout { grid-template: "lead" "grid" "panels" / minmax(0, 1fr) }
+  .game-layout { grid-template: "lead" "grid" "panels" "under" / minmax(0, 1fr) }
 }
 
 .welcome { display: grid; grid-template-columns: 1fr 1fr; align-items: center; min-height: 100dvh }

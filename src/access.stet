@@ -6,7 +6,7 @@ import server/members { Member }
 import server/store
 import ./roles
 import ./roles { Role }
-import ./state { Claim, Game, Play, SquareKey, State }
+import ./state { Claim, Game, LogEntry, Play, SquareKey, State }
 
 pub type Action = play | help_customers | keep_score | run_games | give_roles
 
@@ -82,4 +82,9 @@ pub fn play_to_score(db: State, rank: Int, id: Str) -> Play {
 // They're in the order of their numbers.
 pub fn claims(db: State, game_id: Str) -> List<(SquareKey, Claim)> {
   db.squares.all().under(game_id).to_list()
+}
+
+// A game has a few dozen entries, so the limit is only there to bound a reply.
+pub fn newest_log_entries(db: State, game_id: Str) -> List<((Text, Int), LogEntry)> {
+  db.log.all().under(game_id).reversed().limit(500).to_list()
 }

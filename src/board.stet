@@ -2,11 +2,11 @@
 import server/backend { User }
 import ../share/details { Details }
 import ../share/grid { Square }
-import ../share/scoresheet { Quarter }
+import ../share/scoresheet { Quarter, Scoresheet }
 import ./access
 import ./account
 import ./payouts { Outcome }
-import ./state { Game, Play, State }
+import ./state { Event, Game, Play, State }
 
 pub data Holding { key square: Square, owner_id: Text, name: Text }
 
@@ -42,5 +42,17 @@ fn holdings(db: State, game_id: Str) -> List<Holding> {
     square: key.1,
     owner_id: held.owner_id,
     name: account.name_of(db, held.owner_id),
+  })
+}
+
+pub data Logged { key number: Int, event: Event, sheet: Scoresheet, staff: Text, at: Moment }
+
+export query log(_user: User, db: State, game_id: Text) -> List<Logged> {
+  access.newest_log_entries(db, game_id).map(((key, entry)) => Logged {
+    number: key.1,
+    event: entry.event,
+    sheet: entry.sheet,
+    staff: account.name_of(db, entry.staff_id),
+    at: entry.at,
   })
 }

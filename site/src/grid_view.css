@@ -60,6 +60,7 @@ thead td { width: 5.2cqw }
 .square:hover { border-color: var(--primary) }
 .square[aria-busy] { opacity: 0.5 }
 .claimed { border-color: transparent; background: light-dark(#e4e9ed, #2b353e) }
+.field-goal { background: color-mix(in srgb, var(--team) 28%, var(--card)); font-weight: 700 }
 .marked { background: var(--marked); color: white; font-weight: 700 }
 
 .holder { background: var(--amber); color: var(--night); font-weight: 800 }

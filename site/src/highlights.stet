@@ -1,6 +1,6 @@
 // Which squares the score picks out.
 import ../../share/grid { Square }
-import ../../share/scoresheet { Points, Quarter, Scoresheet, Side }
+import ../../share/scoresheet { Points, Quarter, Score, Scoresheet, Side }
 import ../../src/board { Board }
 import ./board_facts { holding_at }
 
@@ -60,6 +60,6 @@ pub fn describe(game: Board, square: Square) -> Text {
 // The last digits that a square needs, as in "Packers 3, Bears 7".
 pub fn digits_of(game: Board, square: Square) -> Text {
   draw = game.play?.draw else return ""
-  teams = game.details.teams
-  "{teams.away} {draw.away[grid.row_of(square)]}, {teams.home} {draw.home[grid.column_of(square)]}"
+  digits = Score { away: draw.away[grid.row_of(square)], home: draw.home[grid.column_of(square)] }
+  game.details.teams.with_score(digits)
 }

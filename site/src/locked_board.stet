@@ -8,6 +8,8 @@ import ./board_facts { holding_at, squares_of }
 import ./grid_view { Grid, Legend }
 import ./highlights { digits_of }
 import ./quarters { Quarters }
+import ./score_log { ScoreLog }
+import ./score_pad { ScorePad }
 import ./scoreboard { NextScores, Scoreboard }
 
 pub view LockedBoard(game: Board, sheet: Scoresheet, me: Me) {
@@ -16,15 +18,21 @@ pub view LockedBoard(game: Board, sheet: Scoresheet, me: Me) {
   }
 
   <div class="game-layout">
-    <div class="stack lead"><Scoreboard game={game} sheet={sheet}/></div>
+    <div class="stack lead">
+      <Scoreboard game={game} sheet={sheet}/>
+      if me.may.has(:keep_score) { <ScorePad game={game} sheet={sheet}/> }
+    </div>
     <div class="stack grid-area">
       <Grid game={game} marked_id={me.id} on.pick={explain(value)}/>
       <Legend game={game} marked_id={me.id}/>
-      <OwnDigits game={game} my_id={me.id}/>
     </div>
     <div class="stack panels">
       if not sheet.is_final { <NextScores game={game} my_id={me.id}/> }
       <Quarters game={game}/>
+    </div>
+    <div class="stack under-grid">
+      <OwnDigits game={game} my_id={me.id}/>
+      <ScoreLog game_id={game.id} teams={game.details.teams}/>
     </div>
   </div>
 }

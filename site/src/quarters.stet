@@ -28,7 +28,7 @@ view QuarterRow(game: Board, result: QuarterResult) {
       </span>
     </div>
     if game.play?.sheet is some(sheet) and sheet.score_after(result.quarter) is some(score) {
-      <span class="number">"{score.away}–{score.home}"</span>
+      <span class="number">{score.text()}</span>
     }
   </li>
 }

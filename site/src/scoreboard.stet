@@ -43,7 +43,7 @@ table NextScore      | label: Str           | points: Points {
   touchdown          | "Touchdown alone"    | 6
   touchdown_and_two  | "Touchdown and two"  | 8
   safety             | "Safety"             | 2
-  extra_point | "Extra point" | 1
+  extra_point        | "Extra point"        | 1
 }
 
 pub view NextScores(game: Board, my_id: Str) {

@@ -1,0 +1,124 @@
+// Where staff enter the score.
+import calls
+import editing { Draft }
+import widgets/dialog
+import ../../share/details { Teams }
+import ../../share/scoresheet { Score, Scoresheet, Side, ordinal }
+import ../../src/board { Board }
+import ../../src/scoring { Gain, GameScore }
+import ./board_facts { holding_at }
+import ./highlights
+
+const gains: List<Gain> = [1, 2, 3, 6, 7]
+
+pub view ScorePad(game: Board, sheet: Scoresheet) {
+  // If a colleague has just entered the same play, the next press is stopped once.
+  live decision = calls.deciding_on(GameScore { game_id: game.id, sheet })
+  var is_correcting = false
+
+  fn end_quarter() {
+    question = "End the {ordinal(sheet.quarter())} quarter?"
+    if await dialog.confirm(question, what_ending_means(game, sheet), accept: "End it") {
+      await Server.scoring.end_quarter(@decision.seen)
+    }
+  }
+
+  fn reopen_quarter() {
+    question = "Reopen the {ordinal(sheet.quarters_ended())} quarter?"
+    if await dialog.confirm(
+      question,
+      "It has no winner until it's ended again.",
+      accept: "Reopen it",
+    ) {
+      await Server.scoring.reopen_quarter(@decision.seen)
+    }
+  }
+
+  <section class="card stack score-pad">
+    <h2>
+      if sheet.is_final { "Spotted a mistake?" } else { "Enter the score" }
+    </h2>
+    if not sheet.is_final {
+      for side in Side.all {
+        team = game.details.teams.name_of(side)
+        <div class="gains {side.name}">
+          <span>{team}</span>
+          for gain in gains {
+            <button
+              aria-label="{team} +{gain}"
+              on.click={await Server.scoring.add_points(@decision.seen, side, gain)}
+            >
+              "+{gain}"
+            </button>
+          }
+        </div>
+      }
+      <button class="primary" on.click={await end_quarter()}>
+        "End the {ordinal(sheet.quarter())} quarter"
+      </button>
+    }
+    <div class="row">
+      <button class="link" on.click={@is_correcting = true}>"Correct the score"</button>
+      if sheet.quarters_ended() > 0 {
+        <button class="link end" on.click={await reopen_quarter()}>
+          "Reopen Q{sheet.quarters_ended()}"
+        </button>
+      }
+    </div>
+  </section>
+  if @is_correcting {
+    <Correction
+      game_id={game.id}
+      teams={game.details.teams}
+      scores={sheet.scores}
+      on.close={@is_correcting = false}
+    />
+  }
+}
+
+fn what_ending_means(game: Board, sheet: Scoresheet) -> Text {
+  score = game.details.teams.with_score(sheet.score())
+  if highlights.holding_square(game) is some(square) and holding_at(game, square) is some(held) {
+    return "At {score}, {held.name} wins."
+  }
+
+  "At {score}, the winning square is unclaimed."
+}
+
+view Correction(game_id: Text, teams: Teams, scores: List<Score>, on.close) {
+  var draft = Draft.of(scores)
+
+  <dialog.Dialog aria-label="Correct the score" on.close={on.close()}>
+    <form
+      edits={edit @draft}
+      key={game_id}
+      on.submit={
+        await Server.scoring.correct(game_id, form)
+        await on.close()
+      }
+    >
+      <hgroup>
+        <h2>"Correct the score"</h2>
+        <p>"Give the totals on the scoreboard, and not just each quarter's points."</p>
+      </hgroup>
+      for i, _ in @draft key i {
+        <div class="totals">
+          <div>
+            <label>
+              "{teams.away}, Q{i + 1}" <input type="number" value={edit @draft[i].away} required/>
+            </label>
+          </div>
+          <div>
+            <label>
+              "{teams.home}, Q{i + 1}" <input type="number" value={edit @draft[i].home} required/>
+            </label>
+          </div>
+        </div>
+      }
+      <footer>
+        <button class="primary">"Save"</button>
+        <button type="button" on.click={on.close()}>"Cancel"</button>
+      </footer>
+    </form>
+  </dialog.Dialog>
+}

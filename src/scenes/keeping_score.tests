@@ -1,0 +1,88 @@
+import test_tabs { css }
+import server/scenarios { wait }
+import ../board { RowGame, row_game }
+import ../main { play }
+import ../people { invited }
+
+with scenarios, test_tabs
+
+test "staff enter plays, end a quarter, correct it and reopen it, and a customer sees each" {
+  play(() => {
+    game = row_game()
+    (till, phone) =
+      (invited("sam", :staff).0.open_tab("/games/{game.id}"), game.ann.open_tab("/games/{game.id}"))
+    expect not phone.is_visible("Enter the score") and not till.is_visible("Edit")
+    for button in ["Bears +6", "Bears +1", "Packers +3", "End the 1st quarter"] {
+      till.click(button)
+    }
+
+    expect till.has_text(css("dialog"), "At Packers 3, Bears 7,")
+    till.click("End it")
+
+    till.click("Correct the score")
+    till.type("Bears, Q1", "8")
+    till.click("Save")
+    expect till.has_text(css("dialog"), "can't fall from one quarter to the next")
+    till.type("Bears, Q2", "10")
+    till.click("Save")
+    till.click("Reopen Q1")
+    till.click("Reopen it")
+
+    wait(1s)
+    expect phone.texts(css(".side")) == ["Packers 3", "Bears 10"]
+      and phone.is_visible("1st quarter")
+    expect phone.texts(css(".score-log .event")) == [
+      "1st quarter reopened",
+      "Corrected to 3–8, 3–10",
+      "End of the 1st quarter",
+      "Packers +3",
+      "Bears +1",
+      "Bears +6",
+      "Grid locked and digits drawn",
+    ]
+    expect phone.texts(css(".score-log .number"))
+      == ["3–10", "3–10", "3–7", "3–7", "0–7", "0–6", "0–0"]
+    by = phone.texts(css(".score-log small"))
+    expect by[0].starts_with("sam ·") and by[6].starts_with("Counter manager ·")
+  })
+}
+
+test "staff are told who wins before they end a quarter" {
+  play(() => {
+    game = row_game()
+    (row, warning) = each(("bo", "bo wins."), ("nobody", "the winning square is unclaimed."))
+    game.land_on([row])
+    tab = game.manager.open_tab("/games/{game.id}")
+    tab.click("End the 1st quarter")
+    expect tab.has_text(css("dialog"), warning)
+  })
+}
+
+test "a touchdown that a colleague has just entered isn't entered again by one press" {
+  play(() => {
+    game = row_game()
+    (office, till) = (
+      game.manager.open_tab("/games/{game.id}"),
+      invited("sam", :staff).0.open_tab("/games/{game.id}"),
+    )
+    office.click("Bears +7")
+    wait(2s)
+    till.click("Bears +7")
+    expect till.has_text(css("body"), "has changed since")
+    expect till.texts(css(".side")) == ["Packers 0", "Bears 7"]
+    till.click("Packers +3")
+    expect till.texts(css(".side")) == ["Packers 3", "Bears 7"]
+  })
+}
+
+test "points are added once, whatever the network does" {
+  play(() => {
+    game = row_game()
+    tab = game.manager.open_tab("/games/{game.id}")
+    tab.set_network(each(:lost_request(1), :lost_reply(1), :repeat(5s)))
+    tab.click("Bears +3")
+    wait(45s)
+    expect tab.texts(css(".side")) == ["Packers 0", "Bears 3"]
+    expect not tab.has_text(css("body"), "has changed since")
+  })
+}
