@@ -3,23 +3,25 @@
 import calls
 import server/backend { Tx, User }
 import server/members { Member }
+import server/private_rows
 import server/store
 import ./roles
 import ./roles { Role }
-import ./state { Claim, Game, LogEntry, Play, SquareKey, State }
+import ./state { Claim, Game, LogEntry, Phone, Play, SquareKey, State }
 
-pub type Action = play | help_customers | keep_score | run_games | give_roles
+pub type Action = play | help_customers | see_people | keep_score | run_games | give_roles
 
 // The first row that matches wins.
 table refusal(action: Action, role: Role) -> Str? {
-  :play                          | :customer => none
-  :play                          | _         => "Staff can't claim squares for themselves, since they enter the scores."
-  :help_customers                | :customer => "Only the counter staff can do that for someone else."
-  :keep_score                    | :customer => "Only the counter staff can enter a score."
-  :help_customers or :keep_score | _         => none
-  :run_games or :give_roles      | :manager  => none
-  :run_games                     | _         => "Only the counter manager can set up or lock a game."
-  :give_roles                    | _         => "Only the counter manager can give someone a role."
+  :play                                         | :customer => none
+  :play                                         | _         => "Staff can't claim squares for themselves, since they enter the scores."
+  :help_customers                               | :customer => "Only the counter staff can do that for someone else."
+  :keep_score                                   | :customer => "Only the counter staff can enter a score."
+  :see_people                                   | :customer => "Only the counter staff can see the list of people."
+  :help_customers or :see_people or :keep_score | _         => none
+  :run_games or :give_roles                     | :manager  => none
+  :run_games                                    | _         => "Only the counter manager can set up or lock a game."
+  :give_roles                                   | _         => "Only the counter manager can give someone a role."
 }
 
 // The page asks for this, so that it offers only what the server would allow.
@@ -35,6 +37,13 @@ pub fn permit_acting_for(tx: Tx, customer_id: Str) {
   if customer_id != tx.user_id { permit(tx.role, :help_customers) }
 }
 
+// ## People
+
+// This only decides which buttons are drawn, since server/members enforces the same itself.
+pub fn may_change_account(user: User, member: Member) -> Bool {
+  member.role < user.role or (user.role >= Role.manager.rank() and member.id != user.id)
+}
+
 pub fn may_be_given_squares(member: Member) -> Bool {
   not member.disabled and roles.with_rank(member.role) is :customer
 }
@@ -45,6 +54,17 @@ pub fn permit_claiming_for(tx: Tx, customer_id: Str) {
   if customer_id == tx.user_id or not may_be_given_squares(member) {
     fail calls.invalid("Only a customer whose account is enabled can be given a square.")
   }
+}
+
+// Returns none if they've given no number, or if it isn't for this user to see.
+pub fn phone(db: State, user: User, owner_id: Str) -> Phone? {
+  claim if result is not none {
+    db.phones.row(owner_id)?.owner == user.id or user.role >= Role.staff.rank()
+  }
+
+  stored = try db.phones.get(owner_id)
+  is_staff = refusal(:see_people, roles.with_rank(user.role)) is none
+  stored.read(private_rows.read_as(if is_staff { stored.owner } else { user.id }))
 }
 
 // ## Games

@@ -2,10 +2,12 @@ import server/access_test { Customer }
 import server/scenarios { anonymous }
 import server/two_worlds
 import ./account { joined, signed_in }
+import ./board { RowGame, row_game }
 import ./games { new_game }
 import ./locking { lock_grid }
 import ./main { play }
 import ./people { invited }
+import ./profile { set_phone_call }
 import ./scoring { finish_quarter }
 import ./squares { claim_all }
 
@@ -36,6 +38,20 @@ test "only staff can tell what a member's email address is" with scenarios {
       outsiders: [bo, anonymous()],
       () => manager.post_call(Server.people.invite("Ann", "ann@example.com", :customer)),
       () => manager.post_call(Server.people.invite("Ann", "amy@example.com", :customer)),
+    )
+  })
+}
+
+test "only staff can tell what a customer's phone number is" with scenarios {
+  set_time_limit(5m)
+  two_worlds.run(play, worlds => {
+    game = row_game()
+    game.play_out(["ann"])
+    saving = set_phone_call(game.ann, "555 0142")
+    _ = worlds.secretly(
+      owner: game.ann,
+      outsiders: [copy game.bo, anonymous()],
+      () => game.ann.post_call(saving),
     )
   })
 }

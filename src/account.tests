@@ -44,7 +44,7 @@ pub fn join_by_form(tab: BrowserTab, name: Str) {
 
   tab.click("Create an account")
   tab.type("Email", "{name}@example.com")
-  tab.type("Name", name)
+  tab.type("Name on the board", name)
   tab.type("Password", "a-password")
   since = checkpoint()
   tab.click("Join")

@@ -5,7 +5,7 @@
 // Nothing here sets a password or an address, since whoever can do that can sign in as anyone, and
 // read what's private to them. People choose their own passwords, by a link that's mailed to them.
 import calls
-import server/backend { After, Staff, Tx }
+import server/backend { After, Staff, Tx, User }
 import server/members
 import server/password_reset
 import ./access
@@ -32,31 +32,32 @@ pub data Person {
   key id: Text,
   name: Text,
   email: Text,
+  phone: Text?,
   role: Role,
   is_invited: Bool,
   is_disabled: Bool,
   may_change: Bool,
 }
 
-export query list(staff: Staff) -> List<Person> {
+export query list(user: User) -> List<Person> {
+  access.permit(user.role, :see_people)
   database.members().list().items.map(member => Person {
     id: member.id,
     name: account.name_of(database.state(), member.id),
     email: member.name,
+    phone: access.phone(database.state(), user, member.id),
     role: roles.with_rank(member.role),
     is_invited: member.invited,
     is_disabled: member.disabled,
-    may_change: member.role < staff.role
-      or (member.role == staff.role
-        and staff.role >= Role.manager.rank()
-        and member.id != staff.id),
+    may_change: access.may_change_account(user, member),
   })
 }
 
 pub data Customer { key id: Text, name: Text, email: Text }
 
 // Those whom staff may claim a square for.
-export query customers(_: Staff) -> List<Customer> {
+export query customers(user: User) -> List<Customer> {
+  access.permit(user.role, :see_people)
   database.members().list().items.filter(access.may_be_given_squares).map(member => Customer {
     id: member.id,
     name: account.name_of(database.state(), member.id),

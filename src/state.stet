@@ -1,6 +1,7 @@
 // What the server saves, and the rules that it follows. Rows are held in memory, and each change is
 // synced to a log on disk before the reply is sent.
 import server/members
+import server/private_rows { Private }
 import server/saved_state
 import server/store
 import ../share/details { Details }
@@ -13,6 +14,9 @@ import ./rules
 // A form shows the message that follows each `where`.
 pub type UserName = Text
   where not it.is_blank() and it.char_count() <= 100, "Enter a name of up to 100 characters."
+
+pub type Phone = Text
+  where not it.is_blank() and it.char_count() <= 30, "Enter a number of up to 30 characters."
 
 // What a game has only once its grid is locked.
 pub data Play { draw: Draw, sheet: Scoresheet }
@@ -41,7 +45,8 @@ pub data LogEntry { event: Event, sheet: Scoresheet, staff_id: Text, at: Moment 
 pub type State {
   // By user id. These are shown to others, and email addresses aren't.
   pub names: store.Table<Text, UserName> = store.Table(),
-  pub games: store.Table<Text, Game> = store.Table(),  // by id
+  pub phones: store.Table<Text, Private<Phone>> = store.Table(),  // by user id
+  pub games: store.Table<Text, Game> = store.Table(),             // by id
   pub squares: store.Table<SquareKey, Claim, store.InMemory, ClaimIndexes> = store.Table(),
 
   // By game id, and then in order from 0.
@@ -79,12 +84,19 @@ pub State is saved_state.Stored {
   // nothing is saved. Each `proved require` has `stet prove` show that no mutation breaks its rule.
   fn rules(before: State, after: State, edit tx: saved_state.Tx) {
     // A new table won't compile until it's listed here.
-    State { names, games: _, squares: _, log: _ } = after
+    State { names, phones, games: _, squares: _, log: _ } = after
     is_staff = tx.role >= Role.staff.rank()
     is_manager = tx.role >= Role.manager.rank()
 
     only_own_name = names.all_changes(before.names, (id, _, _) => id == tx.user_id)
     tx.guard_rule("only staff can set someone else's name", only_own_name or is_staff)
+
+    only_own_phone = phones.all_changes(before.phones, (id, _, now) => {
+      id == tx.user_id and (now?.owner else id) == id
+    })
+
+    kept_phones = tx.keeps_rule("only its owner sets a phone number", only_own_phone)
+    proved require kept_phones
 
     kept_manager = tx.keeps_rule(
       "only a manager sets up or locks a game",

@@ -50,6 +50,13 @@ test "only staff can set someone else's name" {
   expect broken_by("bo", db => db.names.put("ann", "Ann")).contains("someone else's name")
 }
 
+test "only its owner sets a phone number" {
+  anns = Private<Phone>("ann", "555 0142")
+  expect broken_by("ann", db => db.phones.put("ann", anns)) == ""
+  expect broken_by(each("bo", "max"), db => db.phones.put("ann", anns)).contains("phone number")
+  expect broken_by("bo", db => db.phones.put("bo", anns)).contains("phone number")
+}
+
 test "only a manager sets up or locks a game" {
   game = Game { details: sample_details() }
   expect broken_by("max", db => db.games.put("new", game)) == ""

@@ -1,0 +1,32 @@
+import test_tabs
+import server/scenarios { TestClient }
+import ./account { joined, signed_in }
+import ./games { new_game }
+import ./main { play }
+import ./people
+import ./profile
+import ./squares { claim_all, owners }
+
+pub fn set_phone_call(person: TestClient, phone: Phone) -> calls.ExportCall<Profile> {
+  saved = person.send(Server.profile.own())
+  Server.profile.update(Edit.of(saved, Profile { ..saved, phone }))
+}
+
+test "a customer's new name shows on the board, and staff see their number until it's removed"
+    with scenarios, test_tabs {
+  play(() => {
+    (manager, ann) = (signed_in("manager"), joined("ann"))
+    id = new_game(manager)
+    claim_all(ann, id, [7])
+    tab = ann.open_tab("/account")
+    tab.type("Name on the board", "Ann's Drains")
+    tab.type("Phone", "555 0142")
+    tab.click("Save")
+    expect owners(manager, id) == ["7 Ann's Drains"]
+    expect manager.send(Server.people.list()).filter_map(person => person.phone) == ["555 0142"]
+
+    tab.type("Phone", "")
+    tab.click("Save")
+    expect manager.send(Server.people.list()).all(person => person.phone is none)
+  })
+}
