@@ -5,32 +5,47 @@ import server/backend { Tx, User }
 import server/members { Member }
 import server/private_rows
 import server/store
+import ../share/scoresheet
+import ./payouts { Win }
 import ./roles
 import ./roles { Role }
 import ./state { Claim, Game, LogEntry, Phone, Play, SquareKey, State }
 
-pub type Action = play | help_customers | see_people | keep_score | run_games | give_roles
+pub type Action =
+  | play
+  | help_customers
+  | see_people
+  | keep_score
+  | hand_over_prizes
+  | run_games
+  | give_roles
 
 // The first row that matches wins.
-table refusal(action: Action, role: Role) -> Str? {
-  :play                                         | :customer => none
-  :play                                         | _         => "Staff can't claim squares for themselves, since they enter the scores."
-  :help_customers                               | :customer => "Only the counter staff can do that for someone else."
-  :keep_score                                   | :customer => "Only the counter staff can enter a score."
-  :see_people                                   | :customer => "Only the counter staff can see the list of people."
-  :help_customers or :see_people or :keep_score | _         => none
-  :run_games or :give_roles                     | :manager  => none
-  :run_games                                    | _         => "Only the counter manager can set up or lock a game."
-  :give_roles                                   | _         => "Only the counter manager can give someone a role."
+table may(role: Role, action: Action) -> Bool {
+  :customer | :play                     => true
+  :customer | _                         => false
+  _         | :play                     => false
+  :staff    | :run_games or :give_roles => false
+  _         | _                         => true
+}
+
+table refusal(action: Action) -> Str {
+  :play             => "Staff can't claim squares for themselves, since they enter the scores."
+  :help_customers   => "Only the counter staff can do that for someone else."
+  :see_people       => "Only the counter staff can see the list of people."
+  :keep_score       => "Only the counter staff can enter a score."
+  :hand_over_prizes => "Only the counter staff can hand over prizes."
+  :run_games        => "Only the counter manager can set up or lock a game."
+  :give_roles       => "Only the counter manager can give someone a role."
 }
 
 // The page asks for this, so that it offers only what the server would allow.
 pub fn allowed(user: User) -> List<Action> {
-  Action.all.filter(action => refusal(action, roles.with_rank(user.role)) is none)
+  Action.all.filter(action => may(roles.with_rank(user.role), action))
 }
 
 pub fn permit(rank: Int, action: Action) {
-  if refusal(action, roles.with_rank(rank)) is some(reason) { fail calls.forbidden(reason) }
+  if not may(roles.with_rank(rank), action) { fail calls.forbidden(refusal(action)) }
 }
 
 pub fn permit_acting_for(tx: Tx, customer_id: Str) {
@@ -63,7 +78,7 @@ pub fn phone(db: State, user: User, owner_id: Str) -> Phone? {
   }
 
   stored = try db.phones.get(owner_id)
-  is_staff = refusal(:see_people, roles.with_rank(user.role)) is none
+  is_staff = may(roles.with_rank(user.role), :see_people)
   stored.read(private_rows.read_as(if is_staff { stored.owner } else { user.id }))
 }
 
@@ -107,4 +122,22 @@ pub fn claims(db: State, game_id: Str) -> List<(SquareKey, Claim)> {
 // A game has a few dozen entries, so the limit is only there to bound a reply.
 pub fn newest_log_entries(db: State, game_id: Str) -> List<((Text, Int), LogEntry)> {
   db.log.all().under(game_id).reversed().limit(500).to_list()
+}
+
+// ## Prizes
+// Who won is on the board, but whether they've collected is between them and the staff.
+
+pub fn own_wins(db: State, user: User) -> List<Win> {
+  newest_wins(db).filter(win => win.winner_id == user.id)
+}
+
+pub fn all_wins(db: State, user: User) -> List<Win> {
+  permit(user.role, :hand_over_prizes)
+  newest_wins(db)
+}
+
+fn newest_wins(db: State) -> List<Win> {
+  db.games.all().reversed().keys().flat_map(id => {
+    scoresheet.quarters.filter_map(quarter => payouts.win(db, id, quarter))
+  })
 }

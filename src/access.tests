@@ -1,14 +1,16 @@
+import calls { Seen }
 import server/access_test { Customer }
-import server/scenarios { anonymous }
+import server/scenarios { TestClient, anonymous }
 import server/two_worlds
 import ./account { joined, signed_in }
 import ./board { RowGame, row_game }
 import ./games { new_game }
-import ./locking { lock_grid }
+import ./locking { draw_of, lock_grid }
 import ./main { play }
 import ./people { invited }
+import ./prizes { hand_over_call }
 import ./profile { set_phone_call }
-import ./scoring { finish_quarter }
+import ./scoring { correct_to, finish_quarter, seen_score }
 import ./squares { claim_all }
 
 // This fails if a user can see or change what's another's, or use what's only for staff. It finds
@@ -27,33 +29,52 @@ test "each route keeps users apart" with scenarios {
   ])
 }
 
-// The test above lets a `:shared` route send anything. This one plays a scene twice, changing only
-// a secret, and fails if any route then sends an outsider something different.
-test "only staff can tell what a member's email address is" with scenarios {
+// The test above lets a `:shared` route send anything. These play a scene twice, changing only a
+// secret, and fail if any route then sends an outsider something different.
+test "only staff can tell what a customer's email address is" with scenarios {
   set_time_limit(5m)
   two_worlds.run(play, worlds => {
-    (manager, (bo, _)) = (signed_in("manager"), invited("bo"))
+    game = game_that_ann_has_won()
     _ = worlds.secretly_either(
-      owner: manager,
-      outsiders: [bo, anonymous()],
-      () => manager.post_call(Server.people.invite("Ann", "ann@example.com", :customer)),
-      () => manager.post_call(Server.people.invite("Ann", "amy@example.com", :customer)),
+      owner: game.manager,
+      outsiders: [copy game.bo, anonymous()],
+      () => game.manager.post_call(Server.people.invite("Cy", "cy@example.com", :customer)),
+      () => game.manager.post_call(Server.people.invite("Cy", "si@example.com", :customer)),
     )
+    try_as_outsiders(game)
   })
 }
 
 test "only staff can tell what a customer's phone number is" with scenarios {
   set_time_limit(5m)
   two_worlds.run(play, worlds => {
-    game = row_game()
-    game.play_out(["ann"])
+    game = game_that_ann_has_won()
     saving = set_phone_call(game.ann, "555 0142")
     _ = worlds.secretly(
       owner: game.ann,
       outsiders: [copy game.bo, anonymous()],
       () => game.ann.post_call(saving),
     )
+    try_as_outsiders(game)
   })
+}
+
+fn game_that_ann_has_won() -> RowGame {
+  game = row_game()
+  game.play_out(["ann"])
+  game
+}
+
+// two_worlds can't make up the arguments for these calls.
+fn try_as_outsiders(game: RowGame) {
+  for outsider in [copy game.bo, anonymous()] {
+    seen = seen_score(game.bo, game.id)
+    expect outsider.send(Server.scoring.add_points(seen, :home, 3)) fails _
+    expect outsider.send(Server.scoring.reopen_quarter(seen)) fails _
+    expect outsider.send(hand_over_call(game.ann)) fails _
+  }
+
+  _ = invited("di")  // A visitor chooses a password, with a link that works.
 }
 
 // List what a lower role may use after `except`, so that a route that's added later is refused too.
@@ -70,11 +91,7 @@ fn set_up_users(name: Str) -> Customer {
   expect signed_out.post("/_calls/sign_out", "").status() == 204
   ((clerk, _), (leaver, leaver_id)) =
     (invited("clerk-{name}", :staff), invited("left-{name}", :staff))
-  claim_all(user, new_game(manager), [7])
-  in_play = new_game(manager)
-  claim_all(user, in_play, [7])
-  lock_grid(manager, in_play)
-  finish_quarter(clerk, in_play)
+  set_up_games(manager, user)
   Customer {
     people: [user],
     staff: [copy manager, copy clerk],  // They may see every user's data.
@@ -84,8 +101,24 @@ fn set_up_users(name: Str) -> Customer {
       "/_calls/squares/claim_for",
       "/_calls/locking/*",
       "/_calls/scoring/*",
+      "/_calls/prizes/* except /_calls/prizes/own",
     ],
     refused: [(signed_out, "/_calls/account/me"), (clerk, only_for_managers)],
     leavers: [(leaver, manager.new_call(Server.people.set_disabled(leaver_id, true)))],
   }
+}
+
+// Leaves a game that's open, one in which `user` has won two quarters and collected for one, and
+// one that has just been locked.
+fn set_up_games(manager: TestClient, user: TestClient) {
+  _ = user.send(set_phone_call(user, "555 {user.send(Server.account.me()).name}"))
+  ids = List.filled_by(3, _ => new_game(manager))
+  for id in ids { claim_all(user, id, [1]) }
+  lock_grid(manager, ids[1])
+  drawn = draw_of(manager, ids[1]) else never
+  correct_to(manager, ids[1], [(drawn.away[0], drawn.home[0])])
+  for _ in 0..2 { finish_quarter(manager, ids[1]) }
+  newest = manager.send(Server.prizes.desk())[0].prize.win
+  manager.send(Server.prizes.hand_over(Seen.of(newest)))
+  lock_grid(manager, ids[2])
 }

@@ -13,6 +13,22 @@ pub fn of_quarter(db: State, game_id: Str, quarter: Quarter) -> Payout {
   payout(winning_owners(db, game_id, play), quarter)
 }
 
+pub data Win { game_id: Text, quarter: Quarter, winner_id: Text, first_prize: Quarter }
+
+pub fn win(db: State, game_id: Str, quarter: Quarter) -> Win? {
+  paid = of_quarter(db, game_id, quarter)
+  :won(winner_id) = paid.outcome else return none
+  Win { game_id, quarter, winner_id, first_prize: paid.first_prize }
+}
+
+// Whether whatever has been handed over for this quarter is just what the score says was won.
+pub fn handover_stands(db: State, game_id: Str, quarter: Quarter) -> Bool {
+  handover = db.handovers.get((game_id, quarter)) else return true
+  win(db, game_id, quarter) is some(won)
+    and won.winner_id == handover.winner_id
+    and won.first_prize == handover.first_prize
+}
+
 // For each quarter that's over, gives the owner of its winning square, or none if that's unclaimed.
 fn winning_owners(db: State, game_id: Str, play: Play) -> List<Text?> {
   claim every quarter: Quarter {

@@ -7,6 +7,7 @@ import ./board
 import ./games
 import ./locking
 import ./people
+import ./prizes
 import ./profile
 import ./reset
 import ./scoring
@@ -27,6 +28,7 @@ pub fn add(edit router: backend.Router) {
   games.add_routes(edit router)
   locking.add_routes(edit router)
   people.add_routes(edit router)
+  prizes.add_routes(edit router)
   profile.add_routes(edit router)
   reset.add_routes(edit router)
   scoring.add_routes(edit router)

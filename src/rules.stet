@@ -1,5 +1,7 @@
 // The tests behind `State.rules`. Each compares the State before a change with the State after it,
 // and looks only at the rows that changed.
+import ../share/scoresheet
+import ./payouts
 import ./state { State }
 
 // ## Games
@@ -69,4 +71,22 @@ pub fn only_own_squares_change(before: State, after: State, user_id: Str) -> Boo
 
 pub fn only_others_gain_squares(before: State, after: State, user_id: Str) -> Bool {
   after.squares.all_new_values(before.squares, square => square.owner_id, id => id != user_id)
+}
+
+// ## Prizes
+
+// Either a wrong handover or a later change to the score could break this. A locked game's squares
+// and digits can't, since other rules fix those.
+pub fn handovers_stand(before: State, after: State) -> Bool {
+  are_right = after.handovers.all_changes(before.handovers, ((game_id, quarter), _, _) => {
+    payouts.handover_stands(after, game_id, quarter)
+  })
+
+  stay_right = after.games.all_changes(before.games, (id, was, now) => {
+    was?.play is none
+      or was?.play == now?.play
+      or scoresheet.quarters.all(quarter => payouts.handover_stands(after, id, quarter))
+  })
+
+  are_right and stay_right
 }

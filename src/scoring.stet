@@ -4,6 +4,8 @@ import calls { Edit, Seen }
 import server/backend { Tx }
 import ../share/scoresheet { Score, Scoresheet, Side }
 import ./access
+import ./account
+import ./payouts
 import ./state { Event, Play, State }
 
 pub data GameScore { game_id: Text, sheet: Scoresheet }
@@ -78,4 +80,14 @@ fn check_in_play(sheet: Scoresheet) {
 fn save(edit db: State, tx: Tx, game_id: Str, sheet: Scoresheet, event: Event) {
   play = access.play_to_score(db, tx.role, game_id)
   db.save_play(tx, game_id, Play { ..play, sheet }, event)
+
+  // Failing undoes the save.
+  moved =
+    scoresheet.quarters.first_where(quarter => not payouts.handover_stands(db, game_id, quarter))
+  if moved is some(quarter) {
+    winner = account.name_of(db, db.handovers.get((game_id, quarter))?.winner_id else "")
+    fail calls.invalid(
+      "The {scoresheet.ordinal(quarter)} quarter's prize has been handed to {winner}, and this would change that win. Undo the handover under Prizes first."
+    )
+  }
 }

@@ -7,7 +7,7 @@ import server/store
 import ../share/details { Details }
 import ../share/draw { Draw }
 import ../share/grid { Square }
-import ../share/scoresheet { Points, Scoresheet, Side }
+import ../share/scoresheet { Points, Quarter, Scoresheet, Side }
 import ./roles { Role }
 import ./rules
 
@@ -42,6 +42,9 @@ pub type Event = locked | scored(Side, Points) | quarter_ended | quarter_reopene
 // `sheet` is how the event left the score.
 pub data LogEntry { event: Event, sheet: Scoresheet, staff_id: Text, at: Moment }
 
+// The winner was given the prizes of the quarters from `first_prize` through the one that they won.
+pub data Handover { winner_id: Text, first_prize: Quarter, staff_id: Text, at: Moment }
+
 pub type State {
   // By user id. These are shown to others, and email addresses aren't.
   pub names: store.Table<Text, UserName> = store.Table(),
@@ -51,6 +54,9 @@ pub type State {
 
   // By game id, and then in order from 0.
   pub log: store.Table<(Text, Int), LogEntry> = store.Table(),
+
+  // By game id and the quarter that was won.
+  pub handovers: store.Table<(Text, Quarter), Handover> = store.Table(),
 }
 
 pub State is store.Tables
@@ -84,7 +90,7 @@ pub State is saved_state.Stored {
   // nothing is saved. Each `proved require` has `stet prove` show that no mutation breaks its rule.
   fn rules(before: State, after: State, edit tx: saved_state.Tx) {
     // A new table won't compile until it's listed here.
-    State { names, phones, games: _, squares: _, log: _ } = after
+    State { names, phones, games: _, squares: _, log: _, handovers } = after
     is_staff = tx.role >= Role.staff.rank()
     is_manager = tx.role >= Role.manager.rank()
 
@@ -146,5 +152,18 @@ pub State is saved_state.Stored {
       not is_staff or rules.only_others_gain_squares(before, after, tx.user_id),
     )
     proved require kept_fair
+
+    only_once = handovers.all_changes(
+      before.handovers,
+      (_, was, now) => is_staff and (was is none or now is none),
+    )
+    kept_once = tx.keeps_rule("only staff hand a prize over, and only once", only_once)
+    proved require kept_once
+
+    kept_handovers = tx.keeps_rule(
+      "a prize that's handed over is the winner's",
+      rules.handovers_stand(before, after),
+    )
+    proved require kept_handovers
   }
 }

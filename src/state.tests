@@ -2,6 +2,7 @@
 // would notice if a rule were weakened or removed.
 import ../share/details
 import ../share/draw
+import ../share/scoresheet { Score }
 import ./games { sample_details }
 
 // One game is open, and Ann has used her allowance of three squares in it. The other is locked,
@@ -31,18 +32,21 @@ fn give(edit db: State, square: Square, owner_id: Str, game_id: Str = "open") {
 
 // Returns the name of the first rule that this edit breaks, or "" if it's allowed. Sam is staff,
 // Max is the manager, and anyone else is a customer.
-fn broken_by(user_id: Str, make_edit: fn(edit State)) -> Text {
+fn broken_from(before: State, user_id: Str, make_edit: fn(edit State)) -> Text {
   role: Role = match user_id {
     "max" => :manager
     "sam" => :staff
     else => :customer
   }
 
-  before = sample_state()
   var after = copy before, tx = saved_state.fake_tx(user_id, Moment.epoch(), role.rank())
   make_edit(edit after)
   saved_state.run_rules(before, after, edit tx)
   tx.broken_rule.map(rule => "{rule.text()}") else ""
+}
+
+fn broken_by(user_id: Str, make_edit: fn(edit State)) -> Text {
+  broken_from(sample_state(), user_id, make_edit)
 }
 
 test "only staff can set someone else's name" {
@@ -118,4 +122,32 @@ test "a customer changes only their own squares" {
 test "staff can't claim a square for themselves" {
   staff_id = each("sam", "max")
   expect broken_by(staff_id, db => give(edit db, 4, staff_id)).contains("for themselves")
+}
+
+// Ends the locked game's first quarter on a score that picks this square of the top row.
+fn end_first_quarter_on(edit db: State, square: Square) {
+  drawn = draw.shuffled(1)
+  score = Score { away: drawn.away[0], home: drawn.home[square - 1] }
+  save_as(edit db, "sam", "locked", Scoresheet { scores: [score, score], is_final: false })
+}
+
+fn hand_to(edit db: State, winner_id: Str, staff_id: Str = "sam") {
+  db.handovers.put(("locked", 1), Handover {
+    winner_id,
+    first_prize: 1,
+    staff_id,
+    at: Moment.epoch(),
+  })
+}
+
+test "a prize is handed over once, by staff, and to its winner" {
+  var won = sample_state()
+  end_first_quarter_on(edit won, 1)
+  expect broken_from(won, "sam", db => hand_to(edit db, "ann")) == ""
+  expect broken_from(won, "ann", db => hand_to(edit db, "ann")).contains("only staff hand")
+  expect broken_from(won, "sam", db => hand_to(edit db, "bo")).contains("the winner's")
+
+  hand_to(edit won, "ann")
+  expect broken_from(won, "max", db => hand_to(edit db, "ann", "max")).contains("only once")
+  expect broken_from(won, "sam", db => end_first_quarter_on(edit db, 2)).contains("the winner's")
 }

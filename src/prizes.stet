@@ -1,0 +1,70 @@
+// The prizes that have been won, and handing them over at the counter.
+import calls { Seen }
+import server/backend { Tx, User }
+import ./access
+import ./account
+import ./payouts { Win }
+import ./state { database, Handover, State }
+
+pub data Receipt { staff: Text, at: Moment }
+
+pub data WonPrize { win: Win, game: Text, kickoff: Moment, prizes: List<Text>, receipt: Receipt? }
+
+export query own(user: User, db: State) -> List<WonPrize> {
+  access.own_wins(db, user).map(win => describe(db, win))
+}
+
+// Names can be alike, so staff get the winner's address too.
+pub data DeskEntry { prize: WonPrize, winner: Text, email: Text, phone: Text? }
+
+export query desk(user: User) -> List<DeskEntry> {
+  db = database.state()
+  access.all_wins(db, user).map(win => DeskEntry {
+    prize: describe(db, win),
+    winner: account.name_of(db, win.winner_id),
+    email: database.members().get(win.winner_id)?.name else "",
+    phone: access.phone(db, user, win.winner_id),
+  })
+}
+
+fn describe(db: State, win: Win) -> WonPrize {
+  details = access.game(db, win.game_id).details
+  handover = db.handovers.get((win.game_id, win.quarter))
+  WonPrize {
+    win,
+    game: details.teams.matchup(),
+    kickoff: details.kickoff,
+    prizes: details.prizes.of_quarters(win.first_prize, win.quarter),
+    receipt: handover.map(it => Receipt { staff: account.name_of(db, it.staff_id), at: it.at }),
+  }
+}
+
+export mutation hand_over(edit db: State, edit tx: Tx, seen: Seen<Win>) {
+  access.permit(tx.role, :hand_over_prizes)
+  key = (seen.value.game_id, seen.value.quarter)
+  if db.handovers.get(key) is some(earlier) {
+    fail calls.invalid("{account.name_of(db, earlier.staff_id)} has already handed that over.")
+  }
+
+  message = "The score has been changed, so check who has won what before you hand it over."
+  win = payouts.win(db, key.0, key.1) else fail calls.invalid(message)
+  seen.check_unchanged(win, message)
+  db.handovers.insert(key, Handover {
+    winner_id: win.winner_id,
+    first_prize: win.first_prize,
+    staff_id: tx.user_id,
+    at: tx.now,
+  })
+}
+
+// `at` says which handover is meant, so that an old screen can't undo a newer one.
+export mutation undo_handover(edit db: State, edit tx: Tx, win: Win, at: Moment) {
+  access.permit(tx.role, :hand_over_prizes)
+  key = (win.game_id, win.quarter)
+  handover = db.handovers.get(key) else return
+  if handover.at != at {
+    fail calls.invalid("That has been handed over again since you looked.")
+  }
+
+  db.handovers.remove(key)
+}
