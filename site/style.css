@@ -19,6 +19,9 @@
 .chips { --gap: 0.375rem; margin: 0; padding: 0 }
 .chips li { max-width: 100%; margin: 0; overflow-wrap: anywhere; white-space: normal }
 
+.two-lines { display: inline-grid; justify-items: start; line-height: 1.35 }
+.two-lines small { color: var(--muted-foreground) }
+
 .account { display: flex; align-items: center; gap: 0.5rem; color: inherit; text-decoration: none }
 
 .card h2 { font-size: 1rem }

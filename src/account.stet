@@ -5,19 +5,16 @@ import ../share/joining { anyone_may_join }
 import ./access
 import ./access { Action }
 import ./account_mail
-import ./roles
-import ./roles { Role }
 import ./state { database, State }
 
 pub type UserName = state.UserName
 
 pub fn name_of(db: State, user_id: Str) -> Text { db.names.get(user_id) else "" }
 
-pub data Me { id: Text, name: Text, role: Role, may: List<Action> }
+pub data Me { id: Text, name: Text, may: List<Action> }
 
 export query me(user: User, db: State) -> Me {
-  role = roles.with_rank(user.role)
-  Me { id: user.id, name: name_of(db, user.id), role, may: access.allowed(user) }
+  Me { id: user.id, name: name_of(db, user.id), may: access.allowed(user) }
 }
 
 // The page calls this twice: the first call mails a code, and the second brings it. Without that, a

@@ -8,6 +8,8 @@ import ./board_screen
 import ./game_form
 import ./games_screen
 import ./people_screen
+import ./prize_desk
+import ./prizes_screen
 import ./reset_screens
 import ./sign_in { Welcome }
 

@@ -3,11 +3,14 @@ import icons { Icon }
 import locale
 import ../../src/account
 import ../../src/games { Summary }
+import ../../src/prizes
 import ./layout { Shell }
+import ./prizes_screen { PrizesWaiting }
 
 view GamesScreen(before: Text? = none) at "/" in Shell {
   live page = await Server.games.list(before)
   live me = await Server.account.me()
+  live won = await Server.prizes.own()
 
   <header>
     <h1>"Games"</h1>
@@ -15,6 +18,7 @@ view GamesScreen(before: Text? = none) at "/" in Shell {
       <a class="button primary" href="/new-game"><Icon name={icons.plus}/>"Set up a game"</a>
     }
   </header>
+  <PrizesWaiting won={@won}/>
   if @page.games.is_empty() {
     <p class="empty">"There's no game yet. It will show here once the manager has set one up."</p>
   }

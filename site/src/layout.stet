@@ -29,7 +29,6 @@ pub view Narrow(children: view()) in Layout { <main class="flow narrow">children
 // Goes around the screens that need an account.
 pub view Shell(children: view()) in Layout {
   live me = await Server.account.me()
-  live section = router.segments().first() else "games"
 
   task live { await Server.follow_changes() }
 
@@ -37,15 +36,19 @@ pub view Shell(children: view()) in Layout {
     <header>
       <a class="brand" href="/"><Icon name={icons.grid_3x3}/>"Trade Counter Squares"</a>
       <nav>
-        <a href="/" aria-current={if @section == "games" { "page" }}>
-          <Icon name={icons.layout_grid}/>
-          "Games"
-        </a>
-        if @me.role is not :customer {
-          <a href="/people" aria-current={if @section == "people" { "page" }}>
-            <Icon name={icons.users}/>
-            "People"
-          </a>
+        <NavLink href="/" section="games"><Icon name={icons.layout_grid}/>"Games"</NavLink>
+        if @me.may.has(:play) {
+          <NavLink href="/prizes" section="prizes">
+            <Icon name={icons.trophy}/>"Your prizes"
+          </NavLink>
+        }
+        if @me.may.has(:hand_over_prizes) {
+          <NavLink href="/prize-desk" section="prize-desk">
+            <Icon name={icons.trophy}/>"Prize desk"
+          </NavLink>
+        }
+        if @me.may.has(:see_people) {
+          <NavLink href="/people" section="people"><Icon name={icons.users}/>"People"</NavLink>
         }
       </nav>
       <div class="row">
@@ -65,6 +68,15 @@ pub view Shell(children: view()) in Layout {
     </header>
     <main class="flow">children()</main>
   </div>
+}
+
+// It's marked as current on every screen whose path begins with `section`.
+view NavLink(section: Str, children: view(), ...a) {
+  live is_current = (router.segments().first() else "games") == section
+
+  <a aria-current={if @is_current { "page" }} ...>
+    children()
+  </a>
 }
 
 // An input and its label. If what's typed is refused, Stet puts the reason after the label, inside

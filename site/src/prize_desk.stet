@@ -1,0 +1,121 @@
+// The staff's list of winners, where they record each handover.
+import calls
+import fields
+import locale
+import extra/data_table { DataTable }
+import widgets/dialog
+import widgets/toasts
+import ../../src/prizes { DeskEntry, Receipt }
+import ./layout { Shell }
+
+type Status = waiting | collected
+
+// The text that the table sorts and searches.
+data Line {
+  entry_id: Text,
+  winner: Text,
+  contact: Text,
+  prizes: Text,
+  game: Text,
+  status: Status,
+  position: Int,
+}
+
+Line is fields.Fields
+
+const columns = [
+  data_table.column("winner", "Winner", also_shows: ["contact"]),
+  data_table.column("prizes", "Prize", cell_class: "wrap"),
+  data_table.column("game", "Game"),
+  data_table.column("status", "Status", filter: true),
+  data_table.actions_column("Hand over", width: 130),
+]
+
+fn Line.new(position: Int, entry: DeskEntry) -> Line {
+  prize = entry.prize
+  Line {
+    entry_id: "{prize.win.game_id} {prize.win.quarter}",
+    winner: entry.winner,
+    contact: if entry.phone is some(phone) { "{entry.email} · {phone}" } else { entry.email },
+    prizes: locale.list(prize.prizes),
+    game: "{prize.game}, Q{prize.win.quarter}",
+    status: if prize.receipt is none { :waiting } else { :collected },
+    position,
+  }
+}
+
+view PrizeDesk() at "/prize-desk" in Shell {
+  live entries = await Server.prizes.desk()
+  live lines = List.filled_by(@entries.size, i => Line(i, @entries[i]))
+  live table = data_table.table(@lines, line => line.entry_id, columns, default_sort: "status")
+
+  <title>"Prize desk"</title>
+  <hgroup>
+    <h1>"Prize desk"</h1>
+    <p>
+      "{@lines.count(line => line.status is :waiting).with_noun("win is", "wins are")} waiting to be collected."
+    </p>
+  </hgroup>
+  <DataTable table={@table} label="Winners" empty="Nobody has won a quarter yet.">
+    view cell(line, field) {
+      entry = @entries.get(line.position) else return
+      match field {
+        "winner" => <span class="two-lines">
+          <strong>{line.winner}</strong> <small>{line.contact}</small>
+        </span>
+        "game" => <span class="two-lines">
+          <a href="/games/{entry.prize.win.game_id}">{line.game}</a>
+          <small>{locale.moment_date(entry.prize.kickoff)}</small>
+        </span>
+        "status" => <StatusCell receipt={entry.prize.receipt}/>
+        "actions" => <HandoverButton entry={entry} prizes={line.prizes}/>
+        else => "{@table.cell_text(line, field)}"
+      }
+    }
+  </DataTable>
+}
+
+view StatusCell(receipt: Receipt?) {
+  if receipt is some(given) {
+    <span class="two-lines">
+      "Collected" <small>"{given.staff} · {locale.moment_date(given.at)}"</small>
+    </span>
+  } else {
+    <span class="badge warning">"Waiting"</span>
+  }
+}
+
+view HandoverButton(entry: DeskEntry, prizes: Text) {
+  live decision = calls.deciding_on(entry.prize.win)
+
+  fn hand_over() {
+    done = "{prizes} handed to {entry.winner}."
+    await Server.prizes.hand_over(@decision.seen)
+    toasts.show(done, kind: :success)
+  }
+
+  fn undo(receipt: Receipt) {
+    detail = "{prizes} will show as waiting for {entry.winner} again."
+    if await dialog.confirm("Undo this handover?", detail, accept: "Undo it") {
+      await Server.prizes.undo_handover(entry.prize.win, receipt.at)
+    }
+  }
+
+  if entry.prize.receipt is some(receipt) {
+    <button
+      class="small ghost"
+      aria-label="Undo handing {prizes} to {entry.winner}"
+      on.click={await undo(receipt)}
+    >
+      "Undo"
+    </button>
+  } else {
+    <button
+      class="small"
+      aria-label="Hand over {prizes} to {entry.winner}"
+      on.click={await hand_over()}
+    >
+      "Hand over"
+    </button>
+  }
+}
