@@ -2,19 +2,40 @@
 import calls { Edit, Seen }
 import server/backend { Tx, User }
 import ../share/details { Allowance, Details }
+import ../share/grid { Square }
+import ../share/scoresheet { Scoresheet }
 import ./access
 import ./state { Game, State }
 
-pub data Summary { key id: Text, details: Details }
+// `sheet` is none until the grid is locked. `own` is those of the claimed squares that are the
+// user's.
+pub data Summary {
+  key id: Text,
+  details: Details,
+  sheet: Scoresheet?,
+  claimed: List<Square>,
+  own: List<Square>,
+}
 
 // `next` is what to pass as `before` for the following page, if there is one.
 pub data GamePage { games: List<Summary>, next: Text? }
 
 // Gives the games that were set up last first.
-export query list(_user: User, db: State, before: Text?) -> GamePage {
+export query list(user: User, db: State, before: Text?) -> GamePage {
   page = access.newest_games(db, before else "")
-  games = page.items.map(((id, game)) => Summary { id, details: game.details })
+  games = page.items.map(((id, game)) => summarize(db, user, id, game))
   GamePage { games, next: page.next }
+}
+
+fn summarize(db: State, user: User, id: Str, game: Game) -> Summary {
+  claims = access.claims(db, id)
+  Summary {
+    id,
+    details: game.details,
+    sheet: game.play?.sheet,
+    claimed: claims.map(((key, _)) => key.1),
+    own: claims.filter(((_, held)) => held.owner_id == user.id).map(((key, _)) => key.1),
+  }
 }
 
 // What a new game's form starts with, which is the last game's allowance.

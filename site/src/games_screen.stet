@@ -1,9 +1,9 @@
 // The first screen, which has a card for each game.
 import icons { Icon }
-import locale
 import ../../src/account
 import ../../src/games { Summary }
 import ../../src/prizes
+import ./game_card { GameCard }
 import ./layout { Shell }
 import ./prizes_screen { PrizesWaiting }
 
@@ -11,6 +11,9 @@ view GamesScreen(before: Text? = none) at "/" in Shell {
   live page = await Server.games.list(before)
   live me = await Server.account.me()
   live won = await Server.prizes.own()
+  live by_kickoff = @page.games.sorted_by(game => game.details.kickoff)
+  live to_come = @by_kickoff.filter(game => game.sheet?.is_final != true)
+  live finished = @by_kickoff.filter(game => game.sheet?.is_final == true).reversed()
 
   <header>
     <h1>"Games"</h1>
@@ -22,18 +25,44 @@ view GamesScreen(before: Text? = none) at "/" in Shell {
   if @page.games.is_empty() {
     <p class="empty">"There's no game yet. It will show here once the manager has set one up."</p>
   }
-  <ul class="game-cards">
-    for game in @page.games { <GameCard game={game}/> }
-  </ul>
-  <nav class="row">
-    if before is not none { <a href="/">"Newest games"</a> }
-    if @page.next is some(next) { <a href="/?before={next}" class="end">"Older games"</a> }
-  </nav>
+  <Cards games={@to_come} is_player={@me.may.has(:play)}/>
+  if not @finished.is_empty() {
+    <h2>"Finished"</h2>
+    <Cards games={@finished} is_player={@me.may.has(:play)}/>
+  }
+  if before is not none or @page.next is not none {
+    <nav class="row">
+      if before is not none { <a href="/">"Newest games"</a> }
+      if @page.next is some(next) { <a href="/?before={next}" class="end">"Older games"</a> }
+    </nav>
+  }
+  <HowItWorks/>
 }
 
-view GameCard(game: Summary) {
-  <li class="card">
-    <h3><a href="/games/{game.id}">{game.details.teams.matchup()}</a></h3>
-    <p class="muted">"{game.details.title} · {locale.date_time(game.details.kickoff)}"</p>
-  </li>
+view Cards(games: List<Summary>, is_player: Bool) {
+  if not games.is_empty() {
+    <ul class="game-cards">
+      for game in games { <GameCard game={game} is_player={is_player}/> }
+    </ul>
+  }
+}
+
+view HowItWorks() {
+  <section>
+    <h2>"How it works"</h2>
+    <ol class="how">
+      <li>
+        <strong>"1. Claim your squares"</strong>
+        "It's free. Pick any that are open, up to the game's allowance."
+      </li>
+      <li>
+        <strong>"2. The digits are drawn"</strong>
+        "When the manager locks the grid, 0 to 9 are shuffled along each team's edge."
+      </li>
+      <li>
+        <strong>"3. Each quarter has a winner"</strong>
+        "The score's last digits pick the square. If it's unclaimed, its prize passes to the next quarter, and after the fourth it isn't awarded."
+      </li>
+    </ol>
+  </section>
 }

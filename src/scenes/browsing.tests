@@ -1,0 +1,32 @@
+import test_tabs { css }
+import server/scenarios { wait }
+import ../board { RowGame, row_game }
+import ../games { edit_game, new_game }
+import ../main { play }
+import ../scoring { correct_to }
+import ../squares { claim_all }
+
+with scenarios, test_tabs
+
+test "each card has its game's stage and standing, with the next kickoff first" {
+  play(() => {
+    game = row_game()
+    correct_to(game.manager, game.id, [(3, 14)])
+    later = new_game(game.manager)
+    edit_game(game.manager, later, details => details.kickoff = details.kickoff + 168h)
+    claim_all(game.ann, later, [24])
+    claim_all(game.bo, later, [1, 2])
+
+    tab = game.ann.open_tab("/")
+    expect tab.texts(css(".game-card .badge")) == ["1st quarter", "Claims open"]
+    expect tab.texts(css(".standing")) == ["Packers 3, Bears 14", "97 squares left"]
+    expect tab.texts(css(".own")) == ["You have 10 squares", "You've claimed 1 of your 3"]
+    own_tile = css(".game-card:nth-child(2) rect.marked")
+    expect tab.attribute(own_tile, "x") == "41" and tab.attribute(own_tile, "y") == "31"
+    expect tab.count(css(".game-card:nth-child(2) rect.claimed")) == 3
+
+    game.play_out(["bo", "bo", "bo", "bo"])
+    wait(1s)
+    expect tab.texts(css(".game-card .badge")) == ["Claims open", "Final"]
+  })
+}
