@@ -1,4 +1,4 @@
-import test_tabs { open_tab }
+import test_tabs { css }
 import server/scenarios { TestClient, anonymous, checkpoint }
 import ./account { mailed_code, signed_in }
 import ./main { play }
@@ -24,6 +24,7 @@ test "a manager invites someone as staff, demotes them, and disables them"
   play(() => {
     (office, since) = (signed_in("manager").open_tab("/"), checkpoint())
     office.click("People")
+    office.click("Invite someone")
     office.type("Their name", "ann")
     office.type("Their email", "ann@example.com")
     office.type("Their role", "staff")
@@ -32,9 +33,15 @@ test "a manager invites someone as staff, demotes them, and disables them"
 
     ann = signed_in("ann")
     expect ann.send(Server.people.list()).size == 2
-    office.click("Make ann@example.com customer")
+    office.click("Change ann@example.com")
+    office.click("Make customer")
     expect ann.send(Server.people.list()) fails e and e.kind is :forbidden
-    office.click("Disable ann@example.com")
+    office.click("Change ann@example.com")
+    office.click("Disable")
+    expect office.texts(css("tbody td")).filter(text => not text.is_blank()) == [
+      "ann Disabled", "ann@example.com", "Customer", "Counter manager", "manager@example.com",
+      "Manager",
+    ]
     expect ann.send(Server.people.list()) fails e and e.kind is :signed_out
   })
 }
