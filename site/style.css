@@ -43,6 +43,8 @@
   .game-layout { grid-template: "lead" "grid" "panels" "under" / minmax(0, 1fr) }
 }
 
+@media print { .screen-only, .shell > header > .row { display: none } }
+
 .welcome { display: grid; grid-template-columns: 1fr 1fr; align-items: center; min-height: 100dvh }
 .pitch {
   display: grid;

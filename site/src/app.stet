@@ -12,6 +12,7 @@ import ./prize_desk
 import ./prizes_screen
 import ./reset_screens
 import ./sign_in { Welcome }
+import ./tv_screen
 
 const config = site.Config {}
 

@@ -16,6 +16,7 @@ view BoardScreen(id: Text) at "/games/{id}" in Shell {
   live game = await Server.board.show(id)
   live me = await Server.account.me()
   live details = @game.details
+  var opened_at = Clock.now()
 
   <title>{@details.teams.matchup()}</title>
   <header>
@@ -23,13 +24,18 @@ view BoardScreen(id: Text) at "/games/{id}" in Shell {
       <h1>{@details.teams.matchup()}</h1>
       <p>"{@details.title} · {locale.date_time(@details.kickoff)}"</p>
     </hgroup>
-    <div class="row">
+    <div class="row screen-only">
+      <a class="button ghost wide-only" href="/games/{id}/tv"><Icon name={icons.tv}/>"TV view"</a>
+      <button class="ghost wide-only" on.click={Window.print()}><Icon name={icons.printer}/>"Print"</button>
       if @me.may.has(:run_games) {
         <a class="button ghost" href="/games/{id}/edit"><Icon name={icons.pencil}/>"Edit"</a>
         if @game.play is none { <LockButton game={@game}/> }
       }
     </div>
   </header>
+  if @game.play is none and @details.kickoff < @opened_at {
+    <p class="alert warning">"Kickoff has passed. Claims stay open, and there's no score, until the manager locks the grid."</p>
+  }
   if @game.play is some(play) {
     <LockedBoard game={@game} sheet={play.sheet} me={@me}/>
   } else if @me.may.has(:help_customers) {

@@ -21,7 +21,7 @@ pub view OpenBoard(game: Board, me: Me) {
   }
 
   <div class="game-layout">
-    <section class="card stack lead">
+    <section class="card stack lead screen-only">
       <h2>"Your squares"</h2>
       <Allowance
         game={game}

@@ -27,7 +27,7 @@ pub view CounterBoard(game: Board) {
   }
 
   <div class="game-layout">
-    <section class="card stack lead">
+    <section class="card stack lead screen-only">
       <h2>"Claim for a customer"</h2>
       <CustomerPicker on.choose={@chosen = value}/>
       if @chosen is some(customer) {

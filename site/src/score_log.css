@@ -1,4 +1,2 @@
 .list { max-height: 18rem; overflow-y: auto }
 .number { padding-inline-end: 0.5rem; font-weight: 700 }
-
-@media print { .score-log { display: none } }

@@ -7,7 +7,7 @@ import ../../src/board { Logged }
 pub view ScoreLog(game_id: Text, teams: Teams) {
   live lines = Server.board.log(game_id)
 
-  <section class="card stack score-log">
+  <section class="card stack score-log screen-only">
     <h2>"Score log"</h2>
     <ol class="list" tabindex="0" aria-label="Score log">
       for line in @lines else [] {

@@ -34,7 +34,7 @@ pub view ScorePad(game: Board, sheet: Scoresheet) {
     }
   }
 
-  <section class="card stack score-pad">
+  <section class="card stack score-pad screen-only">
     <h2>
       if sheet.is_final { "Spotted a mistake?" } else { "Enter the score" }
     </h2>

@@ -81,3 +81,17 @@ test "staff claim a square for the customer that they choose, and free it again"
     expect owners(bo, id).is_empty()
   })
 }
+
+test "claims stay open after kickoff, and the board says why" {
+  play(() => {
+    id = new_game(signed_in("manager"))
+    early = joined("bo").open_tab("/games/{id}")
+    expect early.count(css(".alert")) == 0
+    early.close()
+    wait(168h)
+    tab = joined("ann").open_tab("/games/{id}")
+    expect tab.has_text(css(".alert"), "Kickoff has passed.")
+    tab.click("Square 7, free")
+    expect tab.is_visible("Square 7, ann")
+  })
+}

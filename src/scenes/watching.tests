@@ -3,7 +3,7 @@ import server/scenarios { wait }
 import ../account { joined, signed_in }
 import ../board { RowGame, row_game }
 import ../games { new_game }
-import ../locking { draw_of }
+import ../locking { draw_of, lock_grid }
 import ../main { play }
 import ../scoring { correct_to }
 import ../squares { claim_all }
@@ -109,5 +109,19 @@ test "a finished game shows each quarter's result, and no holder" {
     expect look_at(tab, away[1], 0).ends_with("bo, 2nd quarter's square")
     expect tab.texts(css(".square .ended")) == ["Q3", "Q2", "Q1 Q4"]
     expect tab.is_visible("Final") and tab.count(css(".holder, .field-goal, .next-scores")) == 0
+  })
+}
+
+test "the TV view follows a game from its claims to its score" {
+  play(() => {
+    (manager, ann) = (signed_in("manager"), joined("ann"))
+    id = new_game(manager)
+    claim_all(ann, id, [12])
+    tv = ann.open_tab("/games/{id}/tv")
+    expect tv.is_visible("99 squares left") and tv.count(css(".square.marked")) == 0
+    lock_grid(manager, id)
+    correct_to(manager, id, [(10, 7)])
+    wait(1s)
+    expect tv.texts(css(".side")) == ["Packers 10", "Bears 7"]
   })
 }

@@ -1,0 +1,23 @@
+/* Everything is sized by the window, since nobody scrolls a television. */
+.tv {
+  display: grid;
+  grid-template-columns: minmax(0, 115vh) minmax(20em, 1fr);
+  align-items: center;
+  gap: 2em;
+  min-height: 100dvh;
+  padding: 1em 2em;
+  background: var(--background);
+  color: var(--foreground);
+  font-size: max(0.7rem, min(1.75vh, 1vw));
+}
+.wall, .beside { display: grid; gap: 0.8em }
+.tv :global(.card) { --gap: 0.6em; padding: 1em 1.25em }
+.tv :global(.card h2) { font-size: 1.1em }
+h1 { margin: 0; font-size: 1.6em; text-align: center }
+h1 a { color: inherit; text-decoration: none }
+.invitation { font-size: 1.3em; text-align: center }
+.invitation strong { color: var(--amber); font-size: 2.4em }
+
+@media (orientation: portrait) {
+  .tv { grid-template-columns: minmax(0, 1fr); align-content: start; padding: 1em; font-size: max(0.85rem, 1.6vw) }
+}
