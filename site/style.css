@@ -5,7 +5,7 @@
 
 :root {
   --copper: #b4501e;
-  --steel: #2f6a94;
+  --steel: light-dark(#2f6a94, #337ab0);
   --night: #14222e;
   --amber: #ffc53d;
   --marked: #6a4bb0;
@@ -25,6 +25,7 @@
 .account { display: flex; align-items: center; gap: 0.5rem; color: inherit; text-decoration: none }
 
 .card h2 { font-size: 1rem }
+form.card { align-content: start }
 .card.stack { --gap: 0.75rem }
 
 /* On a phone, the panel that leads goes above the grid, and the rest go below it. */

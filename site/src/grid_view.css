@@ -60,17 +60,18 @@ thead td { width: 5.2cqw }
 .square:hover { border-color: var(--primary) }
 .square[aria-busy] { opacity: 0.5 }
 .claimed { border-color: transparent; background: light-dark(#e4e9ed, #2b353e) }
-.field-goal { background: color-mix(in srgb, var(--team) 28%, var(--card)); font-weight: 700 }
+.winner { background: color-mix(in srgb, var(--won) 28%, var(--card)); font-weight: 700 }
+.field-goal { background: color-mix(in srgb, var(--team) 35%, var(--card)); font-weight: 700 }
 .marked { background: var(--marked); color: white; font-weight: 700 }
 
 .holder { background: var(--amber); color: var(--night); font-weight: 800 }
 .square.holder { z-index: 1; box-shadow: 0 0 0 2px var(--night), 0 0 1em 0.3em var(--amber) }
 .field-goal { box-shadow: 0 0 0 2px var(--background), 0 0 0 4px var(--team) }
-.square.field-goal { z-index: 1 }
 
 .tag { position: absolute; z-index: 2; padding: 0 0.35em; border-radius: 1em; color: white; font-size: 0.9em; font-weight: 700; line-height: 1.35; white-space: nowrap }
 .kick { top: -0.7em; right: -0.5em; background: var(--team) }
-.ended { bottom: -0.5em; left: -0.2em; background: var(--won) }
+.ended { bottom: -0.5em; left: -0.2em; background: #66707a }
+.winner .ended { background: var(--won) }
 
 .numeral { color: var(--muted-foreground) }
 .name { display: -webkit-box; max-width: 100%; overflow: hidden; overflow-wrap: anywhere; white-space: normal; -webkit-box-orient: vertical; -webkit-line-clamp: 3 }

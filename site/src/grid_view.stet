@@ -82,6 +82,7 @@ view Cell(game: Board, square: Square, marked_id: Str, ...button) {
     class="plain square {@kicker?.name else ""}"
     class.claimed={@held is not none}
     class.marked={@held?.owner_id == marked_id}
+    class.winner={@held is not none and not @ended.is_empty()}
     class.holder={highlights.holding_square(game) == square}
     class.field-goal={@kicker is not none}
     aria-label={highlights.describe(game, square)}

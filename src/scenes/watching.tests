@@ -108,6 +108,7 @@ test "a finished game shows each quarter's result, and no holder" {
       == ["{away[2]}–0", "{10 + away[1]}–0", "{20 + away[0]}–0", "{30 + away[2]}–0"]
     expect look_at(tab, away[1], 0).ends_with("bo, 2nd quarter's square")
     expect tab.texts(css(".square .ended")) == ["Q3", "Q2", "Q1 Q4"]
+    expect tab.texts(css(".winner .name")) == ["ann", "bo"]
     expect tab.is_visible("Final") and tab.count(css(".holder, .field-goal, .next-scores")) == 0
   })
 }
