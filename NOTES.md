@@ -19,7 +19,8 @@ Who may see and do what:
 - A visitor sees nothing until they sign in.
 - Everyone who is signed in sees every board, the names on it, and who entered each score.
 - A customer claims squares, gives their own back, and sees their own prizes.
-- Staff claim and free squares for customers, enter scores, hand over prizes and invite customers.
+- Staff claim and free squares for customers, enter scores, hand over prizes, and invite,
+  rename and disable customers.
 - The manager does all that staff do. Only a manager sets up, edits, deletes or locks a game, or
   gives someone a role.
 - A customer's email address and phone number are seen only by that customer and the staff.

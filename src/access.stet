@@ -54,9 +54,17 @@ pub fn permit_acting_for(tx: Tx, customer_id: Str) {
 
 // ## People
 
-// This only decides which buttons are drawn, since server/members enforces the same itself.
+// For a role or a disabled account, server/members enforces the same itself.
 pub fn may_change_account(user: User, member: Member) -> Bool {
   member.role < user.role or (user.role >= Role.manager.rank() and member.id != user.id)
+}
+
+pub fn permit_renaming(user: User, tx: Tx, id: Str) {
+  permit(tx.role, :help_customers)
+  member = tx.members.get(id) else fail calls.not_found("That account isn't here.")
+  if not may_change_account(user, member) {
+    fail calls.forbidden("That name isn't yours to change.")
+  }
 }
 
 pub fn may_be_given_squares(member: Member) -> Bool {

@@ -81,7 +81,7 @@ fn try_as_outsiders(game: RowGame) {
 const only_for_managers = """
   /_calls/people/* /_calls/games/* /_calls/locking/*
   except /_calls/people/list /_calls/people/customers /_calls/people/invite /_calls/people/withdraw
-  /_calls/people/set_disabled /_calls/games/list
+  /_calls/people/set_disabled /_calls/people/rename /_calls/games/list
   """
 
 // This is called for each of two users, on one server. If the test can't make an export work, it

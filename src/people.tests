@@ -65,3 +65,19 @@ test "a manager can disable another, even the first, but not themselves" with sc
     expect ann.send(Server.people.set_disabled(ann_id, true)) fails e and e.kind is :forbidden
   })
 }
+
+test "staff can rename a customer, but not the manager" with scenarios, test_tabs {
+  play(() => {
+    ((sam, _), (ann, _)) = (invited("sam", :staff), invited("ann"))
+    tab = sam.open_tab("/people")
+    expect not tab.is_visible("Change manager@example.com")
+    tab.click("Change ann@example.com")
+    tab.click("Rename")
+    tab.type("Name on the board", "Ann Lee")
+    tab.click("Save")
+    expect ann.send(Server.account.me()).name == "Ann Lee"
+
+    renaming = Server.people.rename(listed_id(sam, "manager"), Edit.of("Counter manager", "Boss"))
+    for other in [sam, ann] { expect other.send(renaming) fails e and e.kind is :forbidden }
+  })
+}

@@ -3,13 +3,13 @@ import calls { Edit }
 import server/backend { Tx, User }
 import server/private_rows { Private }
 import ./access
+import ./account
 import ./state { Phone, State, UserName }
 
 pub data Profile { name: UserName, phone: Phone? }
 
 export query own(user: User, db: State) -> Profile {
-  name = db.names.get(user.id) else panic("every account is given a name")
-  Profile { name, phone: access.phone(db, user, user.id) }
+  Profile { name: account.name_of(db, user.id), phone: access.phone(db, user, user.id) }
 }
 
 export mutation update(user: User, edit db: State, edit tx: Tx, change: Edit<Profile>) -> Profile {

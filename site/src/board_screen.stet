@@ -26,7 +26,9 @@ view BoardScreen(id: Text) at "/games/{id}" in Shell {
     </hgroup>
     <div class="row screen-only">
       <a class="button ghost wide-only" href="/games/{id}/tv"><Icon name={icons.tv}/>"TV view"</a>
-      <button class="ghost wide-only" on.click={Window.print()}><Icon name={icons.printer}/>"Print"</button>
+      <button class="ghost wide-only" on.click={Window.print()}>
+        <Icon name={icons.printer}/>"Print"
+      </button>
       if @me.may.has(:run_games) {
         <a class="button ghost" href="/games/{id}/edit"><Icon name={icons.pencil}/>"Edit"</a>
         if @game.play is none { <LockButton game={@game}/> }
@@ -34,7 +36,9 @@ view BoardScreen(id: Text) at "/games/{id}" in Shell {
     </div>
   </header>
   if @game.play is none and @details.kickoff < @opened_at {
-    <p class="alert warning">"Kickoff has passed. Claims stay open, and there's no score, until the manager locks the grid."</p>
+    <p class="alert warning">
+      "Kickoff has passed. Claims stay open, and there's no score, until the manager locks the grid."
+    </p>
   }
   if @game.play is some(play) {
     <LockedBoard game={@game} sheet={play.sheet} me={@me}/>

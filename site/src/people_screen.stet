@@ -1,13 +1,12 @@
 // The staff's list of accounts. For anyone else the query is refused, and they get the error page.
 import icons { Icon }
 import extra/data_table { DataTable }
-import widgets/dialog
 import widgets/menus { Menu, MenuItem }
-import widgets/toasts
 import ../../src/account
 import ../../src/people { Person }
 import ../../src/roles { Role }
-import ./layout { Field, Shell }
+import ./layout { Shell }
+import ./people_dialogs { Invitation, Renaming }
 
 const columns = [
   data_table.column("name", "Name"),
@@ -57,8 +56,11 @@ view PersonName(person: Person) {
 }
 
 view AccountMenu(person: Person, gives_roles: Bool) {
+  var is_renaming = false
+
   <Menu class="ghost icon small" aria-label="Change {person.email}">
     view label() { <Icon name={icons.ellipsis}/> }
+    <MenuItem on.click={@is_renaming = true}>"Rename"</MenuItem>
     for role in Role.all.filter(it => gives_roles and it != person.role) key role {
       <MenuItem on.click={await Server.people.set_role(person.id, role)}>
         "Make {role.name}"
@@ -73,40 +75,7 @@ view AccountMenu(person: Person, gives_roles: Bool) {
       </MenuItem>
     }
   </Menu>
-}
-
-view Invitation(gives_roles: Bool, on.close) {
-  <dialog.Dialog aria-label="Invite someone" on.close={on.close()}>
-    <form
-      on.submit={
-        await Server.people.invite(form)
-        toasts.show("The invitation is on its way.", kind: :success)
-        await on.close()
-      }
-    >
-      <hgroup>
-        <h2>"Invite someone"</h2>
-        <p>
-          "They're emailed a link to choose a password. You can claim a customer's squares right away."
-        </p>
-      </hgroup>
-      <Field label="Their name" name="name" required autocomplete="off"/>
-      <Field label="Their email" name="email" type="email" required autocomplete="off"/>
-      <label>
-        "Their role"
-        <select name="role">
-          for role in Role.all.filter(it => gives_roles or it is :customer) key role {
-            <option value={role}>{role.name}</option>
-          }
-        </select>
-      </label>
-      if gives_roles {
-        <p class="muted">"A manager can demote or disable any other manager, including you."</p>
-      }
-      <footer>
-        <button class="primary">"Invite"</button>
-        <button type="button" on.click={on.close()}>"Cancel"</button>
-      </footer>
-    </form>
-  </dialog.Dialog>
+  if @is_renaming {
+    <Renaming person={person} on.close={@is_renaming = false} key={person.id}/>
+  }
 }

@@ -35,7 +35,9 @@ view Invitation(game: Board) {
 
   <section class="card invitation">
     <strong>"{@left.with_noun("square", "squares")} left"</strong>
-    if @left > 0 { <p>"It's free, with up to {game.details.allowance} each. Ask at the counter."</p> }
+    if @left > 0 {
+      <p>"It's free, with up to {game.details.allowance} each. Ask at the counter."</p>
+    }
     <p class="muted">"Kickoff is {locale.date_time(game.details.kickoff)}."</p>
   </section>
 }
