@@ -36,6 +36,8 @@ fn line_with(edge: Edge, digit: Digit) -> Line {
 }
 
 pub fn shuffled(seed: u64) -> Draw {
+  claim never panics  // So each edge is known to pass the test on its type.
+
   var generator = random.new(seed)
   Draw { home: shuffled_edge(edit generator), away: shuffled_edge(edit generator) }
 }

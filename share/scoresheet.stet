@@ -61,6 +61,9 @@ pub fn Scoresheet.quarters_ended(self) -> Int {
 
 // Returns none until that quarter is over.
 pub fn Scoresheet.score_after(self, quarter: Quarter) -> Score? {
+  claim (result is not none) == (quarter < @scores.size or @is_final)
+  claim if result is some(score) { score == @scores[quarter - 1] }
+
   if quarter <= @quarters_ended() { @scores[quarter - 1] } else { none }
 }
 

@@ -16,6 +16,14 @@ pub fn of_quarter(db: State, game_id: Str, quarter: Quarter) -> Payout {
 pub data Win { game_id: Text, quarter: Quarter, winner_id: Text, first_prize: Quarter }
 
 pub fn win(db: State, game_id: Str, quarter: Quarter) -> Win? {
+  // A quarter is won by whoever owns the square that its closing score picks, and by nobody else.
+  claim if db.games.row(game_id)?.play is some(play)
+      and play.sheet.score_after(quarter) is some(score) {
+    result?.winner_id == db.squares.row((game_id, play.draw.square_for(score)))?.owner_id
+  } else {
+    result is none
+  }
+
   paid = of_quarter(db, game_id, quarter)
   :won(winner_id) = paid.outcome else return none
   Win { game_id, quarter, winner_id, first_prize: paid.first_prize }

@@ -36,7 +36,9 @@ pub fn locked_games_stand(before: State, after: State) -> Bool {
     old_play = old_game.play else return true
     now is some(game)
       and game.play?.draw == old_play.draw
-      and game.details.has_same_terms(old_game.details)
+      and game.details.teams == old_game.details.teams
+      and game.details.prizes == old_game.details.prizes
+      and game.details.allowance == old_game.details.allowance
   })
 }
 

@@ -36,6 +36,15 @@ export mutation free(edit db: State, edit tx: Tx, game_id: Text, square: Square,
 }
 
 fn add_claim(edit db: State, game_id: Str, square: Square, owner_id: Str) {
+  // The rules would all hold if every claim were refused, so this says that a fair one goes
+  // through.
+  spec is_fair = (old db).games.row(game_id) is some(open)
+    and open.play is none
+    and (old db).squares.row((game_id, square)) is none
+    and (old db).squares.count_by(it => it.holder, (owner_id, game_id)) < open.details.allowance
+  claim if is_fair { succeeds }
+  claim if succeeds { db.squares.row((game_id, square))?.owner_id == owner_id }
+
   game = access.game_to_claim_in(db, game_id)
   if db.squares.get((game_id, square)) is some(held) {
     if held.owner_id == owner_id { return }

@@ -6,7 +6,7 @@ import ./board_facts { holding_at }
 
 pub const field_goal = 3
 
-pub fn stage(sheet: Scoresheet?) -> Text {
+pub fn stage(sheet: read Scoresheet?) -> Text {
   drawn = sheet else return "Claims open"
   if drawn.is_final { return "Final" }
   if drawn == Scoresheet() {

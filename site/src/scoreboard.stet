@@ -7,7 +7,7 @@ import ./highlights { field_goal }
 
 pub view Scoreboard(game: Board, sheet: Scoresheet) {
   <section class="scoreboard" aria-label="Scoreboard" aria-live="polite">
-    <p class="stage">{highlights.stage(game.play?.sheet)}</p>
+    <p class="stage">{highlights.stage(sheet)}</p>
     for side in Side.all {
       points = sheet.score().of_side(side)
       <p class="side {side.name}">
