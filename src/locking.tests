@@ -44,9 +44,9 @@ test "there are no digits until the manager locks the grid, and nobody else can"
 
 test "two locks at once make one draw, which lasts through a restart" {
   play(() => {
+    (manager, ann, id) = open_game()
+    call = lock_call(manager, id)
     simulate(only: [], () => {
-      (manager, ann, id) = open_game()
-      call = lock_call(manager, id)
       replies = tasks.map_index(2, _ => manager.post_call(call))
       expect replies.count(reply => reply.contains("already locked")) == 1
       drawn = draw_of(ann, id)
@@ -70,9 +70,9 @@ test "each game gets its own digits" {
 
 test "a claim that races the lock is either on the board or refused" {
   play(() => {
+    (manager, ann, id) = open_game()
+    locking = lock_call(manager, id)
     simulate(only: [], () => {
-      (manager, ann, id) = open_game()
-      locking = lock_call(manager, id)
       replies = tasks.map_index(2, i => {
         if i == 0 {
           manager.post_call(locking)

@@ -34,10 +34,10 @@ test "a customer sees only their own prizes, and can't mark one as handed over" 
 
 test "of two staff who hand over one prize at once, the second is stopped" {
   play(() => {
+    game = row_game()
+    game.play_out(["ann"])
+    (staff, call) = ([copy game.manager, invited("sam", :staff).0], hand_over_call(game.ann))
     simulate(only: [], () => {
-      game = row_game()
-      game.play_out(["ann"])
-      (staff, call) = ([copy game.manager, invited("sam", :staff).0], hand_over_call(game.ann))
       replies = tasks.map_index(2, i => staff[i].post_call(call))
       expect replies.count(reply => reply.contains("has already handed that over")) == 1
     })

@@ -78,10 +78,10 @@ test "a customer can't touch the score, and there's none before the lock" {
 
 test "a touchdown or a quarter's end that two people enter at once counts once" {
   play(() => {
+    (manager, ann, id) = locked_game()
+    staff = [manager, invited("sam", :staff).0]
+    touchdown = Server.scoring.add_points(seen_score(ann, id), :home, 7)
     simulate(only: [], () => {
-      (manager, ann, id) = locked_game()
-      staff = [manager, invited("sam", :staff).0]
-      touchdown = Server.scoring.add_points(seen_score(ann, id), :home, 7)
       replies = tasks.map_index(2, i => staff[i].post_call(touchdown))
       expect replies.count(reply => reply.contains("The score has changed")) == 1
 

@@ -17,10 +17,10 @@ pub fn owners(viewer: TestClient, game_id: Str) -> List<Text> {
 
 test "five customers claim one square at once, and exactly one gets it" with scenarios {
   play(() => {
+    id = new_game(signed_in("manager"))
+    names: List<Text> = ["ann", "bo", "cy", "di", "ed"]
+    customers = names.map(name => joined(name))
     simulate(only: [], () => {
-      id = new_game(signed_in("manager"))
-      names: List<Text> = ["ann", "bo", "cy", "di", "ed"]
-      customers = names.map(name => joined(name))
       replies = tasks.map_index(5, i => customers[i].post_call(Server.squares.claim_own(id, 7)))
       winner = names[replies.find_where(reply => reply.status() == 200) else never]
       expect owners(customers[0], id) == ["7 {winner}"]
@@ -31,8 +31,8 @@ test "five customers claim one square at once, and exactly one gets it" with sce
 
 test "a customer who claims six squares at once gets only their allowance" with scenarios {
   play(() => {
+    (id, ann) = (new_game(signed_in("manager")), joined("ann"))
     simulate(only: [], () => {
-      (id, ann) = (new_game(signed_in("manager")), joined("ann"))
       replies = tasks.map_index(6, i => ann.post_call(Server.squares.claim_own(id, i + 1)))
       expect replies.count(reply => reply.contains("The allowance is 3 squares each.")) == 3
       expect owners(ann, id).size == 3
