@@ -80,12 +80,14 @@ test "the manager sets up a game, edits it and deletes it" with scenarios, test_
     tab.type("Home team", "lions")
     tab.type("Title", "Week 12")
     tab.type("Kickoff", "2027-03-07T13:00")
-    for quarter in ["1st", "2nd", "3rd", "4th"] { tab.type("{quarter} quarter", "Hat") }
+    for quarter in ["1st", "2nd", "3rd", "4th"] { tab.type("{quarter} quarter", "{quarter} hat") }
     tab.click("Open the grid")
     expect tab.is_visible("The two teams need different names.")
     tab.type("Home team", "Bears")
     tab.click("Open the grid")
     expect tab.texts(css("h1")) == ["Lions at Bears"]
+    expect tab.is_visible("Week 12 · Mar 7, 2027, 1:00 PM")
+    expect tab.texts(css(".prizes")) == ["1st hat", "2nd hat", "3rd hat", "4th hat"]
 
     tab.click("Edit")
     expect tab.value("Squares for each customer") == "5"

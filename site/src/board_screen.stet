@@ -53,8 +53,14 @@ view LockButton(game: Board) {
   live decision = calls.deciding_on(Setup { id: game.id, details: game.details, is_locked: false })
 
   fn lock() {
-    unclaimed = (100 - game.claims.size).with_noun("square is", "squares are")
-    detail = "{unclaimed} still unclaimed. Claims close for good, and the digits are drawn once."
+    left = 100 - game.claims.size
+    standing = if left == 0 {
+      "Every square is claimed"
+    } else {
+      "{left.with_noun("square is", "squares are")} still unclaimed"
+    }
+
+    detail = "{standing}. Claims close for good, and the digits are drawn once."
     if await dialog.confirm("Lock the grid?", detail, accept: "Lock and draw") {
       await Server.locking.lock(@decision.seen)
     }

@@ -2,13 +2,14 @@ import test_tabs { css }
 import server/scenarios { wait }
 import ../board { RowGame, row_game }
 import ../games { edit_game, new_game }
+import ../locking { lock_grid }
 import ../main { play }
-import ../scoring { correct_to }
+import ../scoring { correct_to, finish_quarter }
 import ../squares { claim_all }
 
 with scenarios, test_tabs
 
-test "each card has its game's stage and standing, with the next kickoff first" {
+test "each card has its game's stage and standing, with the next to play and the last to finish first" {
   play(() => {
     game = row_game()
     correct_to(game.manager, game.id, [(3, 14)])
@@ -28,5 +29,10 @@ test "each card has its game's stage and standing, with the next kickoff first" 
     game.play_out(["bo", "bo", "bo", "bo"])
     wait(1s)
     expect tab.texts(css(".game-card .badge")) == ["Claims open", "Final"]
+
+    lock_grid(game.manager, later)
+    for _ in 0..4 { finish_quarter(game.manager, later) }
+    wait(1s)
+    expect tab.texts(css(".own")) == ["You have 1 square", "You have 10 squares"]
   })
 }

@@ -1,7 +1,8 @@
 import test_tabs { css, role }
 import server/scenarios { wait }
+import ../../share/grid { Square }
 import ../account { joined, signed_in }
-import ../games { new_game }
+import ../games { edit_game, new_game }
 import ../main { play }
 import ../squares { claim_all, owners }
 
@@ -93,5 +94,20 @@ test "claims stay open after kickoff, and the board says why" {
     expect tab.has_text(css(".alert"), "Kickoff has passed.")
     tab.click("Square 7, free")
     expect tab.is_visible("Square 7, ann")
+  })
+}
+
+test "a full grid offers no more squares, even to someone with some allowance left" {
+  play(() => {
+    (manager, ann) = (signed_in("manager"), joined("ann"))
+    id = new_game(manager)
+    edit_game(manager, id, details => details.allowance = 100)
+    claim_all(ann, id, List.filled_by(100, i => Square(i + 1)))
+    tab = joined("bo").open_tab("/games/{id}")
+    expect tab.has_text(css("main"), "The grid is full.")
+      and not tab.is_visible("Pick one at random")
+    office = manager.open_tab("/games/{id}")
+    office.click("Lock the grid")
+    expect office.has_text(css("dialog"), "Every square is claimed.")
   })
 }

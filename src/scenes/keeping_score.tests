@@ -12,6 +12,7 @@ test "staff enter plays, end a quarter, correct it and reopen it, and a customer
     (till, phone) =
       (invited("sam", :staff).0.open_tab("/games/{game.id}"), game.ann.open_tab("/games/{game.id}"))
     expect not phone.is_visible("Enter the score") and not till.is_visible("Edit")
+    expect till.texts(css(".gains.home button")) == ["+1", "+2", "+3", "+6", "+7"]
     for button in ["Bears +6", "Bears +1", "Packers +3", "End the 1st quarter"] {
       till.click(button)
     }

@@ -14,7 +14,7 @@ test "the manager locks the grid, and a customer's screen shows the digits" {
   play(() => {
     (manager, ann) = (signed_in("manager"), joined("ann"))
     id = new_game(manager)
-    claim_all(ann, id, [12])
+    claim_all(ann, id, [13])
     (office, phone) = (manager.open_tab("/games/{id}"), ann.open_tab("/games/{id}"))
     expect phone.texts(css(".digit")) == List.filled(20, "?")
       and not phone.is_visible("Lock the grid")
@@ -27,7 +27,9 @@ test "the manager locks the grid, and a customer's screen shows the digits" {
     drawn = draw_of(ann, id) else never
     expect phone.texts(css("thead .digit")) == drawn.home.map(digit => "{digit}")
     expect phone.texts(css("tbody .digit")) == drawn.away.map(digit => "{digit}")
-    expect phone.texts(css(".own-digits li")) == ["Packers {drawn.away[1]}, Bears {drawn.home[1]}"]
+    expect phone.texts(css(".own-digits li")) == ["Packers {drawn.away[1]}, Bears {drawn.home[2]}"]
+    phone.click(css("#square-13"))
+    expect phone.is_visible("ann has Packers {drawn.away[1]}, Bears {drawn.home[2]}.")
     expect not office.is_visible("Lock the grid")
     office.click("Edit")
     expect office.is_disabled("Home team") and not office.is_visible("Delete this game")
@@ -89,6 +91,15 @@ test "the scoreboard says who holds the quarter, and for which prizes" {
     game.land_on(["nobody", "bo"])
     wait(1s)
     expect tab.texts(css(".holding > *")) == ["Holding now", "bo", "for Tape and Wrench"]
+  })
+}
+
+test "in the fourth quarter, the scoreboard warns that an unclaimed square's prize would be lost" {
+  play(() => {
+    game = row_game()
+    game.play_out(["ann", "ann", "ann"])
+    game.land_on(["ann", "ann", "ann", "nobody"])
+    expect game.ann.open_tab("/games/{game.id}").is_visible("Torch would go unawarded")
   })
 }
 
