@@ -25,6 +25,8 @@
 .account { display: flex; align-items: center; gap: 0.5rem; color: inherit; text-decoration: none }
 
 .card h2 { font-size: 1rem }
+.alert { max-width: none }
+.list small { white-space: normal }
 form.card { align-content: start }
 .card.stack { --gap: 0.75rem }
 

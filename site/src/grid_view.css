@@ -84,6 +84,9 @@ thead td { width: 5.2cqw }
 
 @media (width < 40rem) {
   .square { height: 9cqw; font-size: 0.72rem }
+  .tag { padding: 0 0.25em; font-size: 0.75em }
+  .ended { bottom: -0.2em }
+  .kick { top: -0.45em }
   .name { display: none }
   .initials { display: block }
 }

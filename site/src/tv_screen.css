@@ -2,7 +2,8 @@
 .tv {
   display: grid;
   grid-template-columns: minmax(0, 115vh) minmax(20em, 1fr);
-  align-items: center;
+  place-content: center;
+  align-items: start;
   gap: 2em;
   min-height: 100dvh;
   padding: 1em 2em;
@@ -10,9 +11,13 @@
   color: var(--foreground);
   font-size: max(0.7rem, min(1.75vh, 1vw));
 }
-.wall, .beside { display: grid; gap: 0.8em }
+.wall, .beside { display: grid; grid-template-columns: minmax(0, 1fr); gap: 0.8em }
 .tv :global(.card) { --gap: 0.6em; padding: 1em 1.25em }
 .tv :global(.card h2) { font-size: 1.1em }
+
+/* Prizes that have piled up get one line each, so that the last quarter stays on the screen. */
+.tv :global(.prizes), .tv :global(.holding small), h1 { overflow: hidden; text-overflow: ellipsis; white-space: nowrap }
+
 h1 { margin: 0; font-size: 1.6em; text-align: center }
 h1 a { color: inherit; text-decoration: none }
 .invitation { font-size: 1.3em; text-align: center }
