@@ -19,6 +19,8 @@ pub fn has_each_digit_once(edge: [Digit]) -> Bool {
 pub data Draw { home: Edge, away: Edge }
 
 pub fn Draw.square_for(self, score: Score) -> Square {
+  claim never panics  // So every score has a square.
+
   // It's the one square whose column and row have the score's last digits.
   claim every square: Square {
     (square == result)

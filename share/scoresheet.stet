@@ -6,6 +6,8 @@ pub type Side = away | home
 
 pub const quarters: List<Quarter> = [1, 2, 3, 4]
 
+claim every quarter: Quarter { quarters.has(quarter) }
+
 pub data Score { away: Points, home: Points }
 
 pub fn Score.of_side(self, side: Side) -> Points {

@@ -31,6 +31,12 @@ pub fn win(db: State, game_id: Str, quarter: Quarter) -> Win? {
 
 // Whether whatever has been handed over for this quarter is just what the score says was won.
 pub fn handover_stands(db: State, game_id: Str, quarter: Quarter) -> Bool {
+  // A rule and the code both call this, so only this claim would notice a mistake in it.
+  claim if result and db.handovers.row((game_id, quarter)) is some(given) {
+    win(db, game_id, quarter)
+      == Win { game_id, quarter, winner_id: given.winner_id, first_prize: given.first_prize }
+  }
+
   handover = db.handovers.get((game_id, quarter)) else return true
   win(db, game_id, quarter) is some(won)
     and won.winner_id == handover.winner_id
