@@ -76,6 +76,7 @@ test "staff claim a square for the customer that they choose, and free it again"
     expect owners(bo, id) == ["7 bo"] and tab.is_visible("1 of 3 claimed")
 
     tab.type("Customer", "an")
+    tab.press("tab")
     tab.click("Square 8, free")
     tab.click("Square 7, bo")
     tab.click("Free it")
