@@ -53,5 +53,7 @@ The contest:
 - Staff can correct any quarter's score, or reopen the last quarter that ended, and the winners
   follow. If that would move a prize that's been handed over, they have to undo the handover first.
 - If two staff enter the same play at once, it counts once, and the second is told.
+- People can change their name at any time, and it changes on every board. Two people may share a
+  name, so staff are shown email addresses too.
 - Someone who holds a square can be disabled, but their invitation can't be deleted. A disabled
   customer's squares stay theirs, and can still win.
