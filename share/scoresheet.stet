@@ -55,9 +55,15 @@ pub fn Scoresheet.new() -> Scoresheet {
 // The quarter that's being played, or the fourth once the game is over.
 pub fn Scoresheet.quarter(self) -> Quarter { @scores.size }
 
-pub fn Scoresheet.score(self) -> Score { @scores[@scores.size - 1] }
+pub fn Scoresheet.score(self) -> Score {
+  claim result == @scores.last()
+
+  @scores[@scores.size - 1]
+}
 
 pub fn Scoresheet.quarters_ended(self) -> Int {
+  claim every quarter: Quarter { (quarter <= result) == (quarter < @scores.size or @is_final) }
+
   if @is_final { 4 } else { @scores.size - 1 }
 }
 
@@ -69,12 +75,19 @@ pub fn Scoresheet.score_after(self, quarter: Quarter) -> Score? {
   if quarter <= @quarters_ended() { @scores[quarter - 1] } else { none }
 }
 
-// Adding points never changes how an earlier quarter ended.
+// Returns none if that would be more than a scoreboard holds.
 pub fn Scoresheet.with_points(self, side: Side, points: Points) -> Scoresheet? {
   require not @is_final
+  spec away = @score().away + if side is :away { points } else { 0 }
+  spec home = @score().home + if side is :home { points } else { 0 }
+  claim (result is none) == (away > 999 or home > 999)
+
+  // That team gains those points, and the other team gains nothing.
+  claim if result is some(sheet) { sheet.score().away == away and sheet.score().home == home }
+
+  // No quarter ends, and none that has ended changes.
   claim if result is some(sheet) {
-    sheet.score().of_side(side) == @score().of_side(side) + points
-      and every quarter: Quarter { sheet.score_after(quarter) == @score_after(quarter) }
+    every quarter: Quarter { sheet.score_after(quarter) == @score_after(quarter) }
   }
 
   var scores = copy @scores
@@ -98,7 +111,25 @@ pub fn Scoresheet.with_quarter_reopened(self) -> Scoresheet {
   require @quarters_ended() > 0
   claim result.quarters_ended() == @quarters_ended() - 1 and result.score() == @score()
 
+  // The quarters before it end as they did, so they keep their winners.
+  claim every quarter: Quarter {
+    if quarter < @quarters_ended() { result.score_after(quarter) == @score_after(quarter) }
+  }
+
   var scores = copy @scores
   if not @is_final { _ = scores.remove(scores.size - 2) }
   Scoresheet { scores, is_final: false }
+}
+
+// Ending a quarter by mistake does no harm that reopening it doesn't undo.
+pub proof fn reopening_undoes_an_end(sheet: Scoresheet) {
+  require not sheet.is_final
+  claim sheet.with_quarter_ended().with_quarter_reopened() == sheet
+}
+
+// This would notice if the test on the type were loosened.
+pub proof fn no_total_falls(sheet: Scoresheet, earlier: Quarter, later: Quarter) {
+  require earlier < later <= sheet.scores.size
+  claim sheet.scores[earlier - 1].away <= sheet.scores[later - 1].away
+  claim sheet.scores[earlier - 1].home <= sheet.scores[later - 1].home
 }

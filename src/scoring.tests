@@ -118,3 +118,19 @@ test "a quarter that was ended too soon is reopened with the points entered sinc
       and e.message == "No quarter has ended yet."
   })
 }
+
+test "each quarter can be reopened in turn, and those before it end as they did" {
+  play(() => {
+    (manager, ann, id) = locked_game()
+    for points in [3, 7, 2, 6] {
+      score(manager, id, :away, points)
+      score(manager, id, :home, 1)
+      finish_quarter(manager, id)
+    }
+
+    for left in ["3-1 10-2 12-3 18-4", "3-1 10-2 18-4", "3-1 18-4", "18-4"] {
+      manager.send(Server.scoring.reopen_quarter(seen_score(ann, id)))
+      expect totals(ann, id) == left and not seen_score(ann, id).value.sheet.is_final
+    }
+  })
+}
