@@ -19,7 +19,26 @@ pub data Teams { home: TeamName, away: TeamName }
 // Each quarter's own prize, before any is passed on to it.
 pub data Prizes { first: Prize, second: Prize, third: Prize, fourth: Prize }
 
+pub spec fn Prizes.of_quarter(self, quarter: Quarter) -> Text {
+  match quarter {
+    1 => @first
+    2 => @second
+    3 => @third
+    4 => @fourth
+  }
+}
+
+// Whether `names` is the prizes of the quarters from `first` through `last`, in that order.
+pub spec fn Prizes.are_listed(self, names: [Text], first: Quarter, last: Quarter) -> Bool {
+  names.size == last - first + 1 and every quarter: Quarter {
+    if first <= quarter <= last { names[quarter - first] == @of_quarter(quarter) }
+  }
+}
+
 pub fn Prizes.of_quarters(self, first: Quarter, last: Quarter) -> List<Text> {
+  require first <= last
+  claim @are_listed(result, first, last)
+
   in_order: List<Text> = [@first, @second, @third, @fourth]
   in_order[first - 1..last].list()
 }

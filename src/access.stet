@@ -5,7 +5,6 @@ import server/backend { Tx, User }
 import server/members { Member }
 import server/private_rows
 import server/store
-import ../share/scoresheet
 import ./payouts { Win }
 import ./roles
 import ./roles { Role }
@@ -136,16 +135,40 @@ pub fn newest_log_entries(db: State, game_id: Str) -> List<((Text, Int), LogEntr
 // Who won is on the board, but whether they've collected is between them and the staff.
 
 pub fn own_wins(db: State, user: User) -> List<Win> {
+  claim every won in result { won.is_due(db) and won.winner_id == user.id }
+  claim every won: Win {
+    if won.is_due(db) and won.winner_id == user.id { result.has(won) }
+  }
+
   newest_wins(db).filter(win => win.winner_id == user.id)
 }
 
 pub fn all_wins(db: State, user: User) -> List<Win> {
+  claim succeeds == (user.role >= Role.staff.rank())
+  claim if succeeds {
+    every won in result { won.is_due(db) }
+  }
+
+  claim if succeeds {
+    every won: Win {
+      if won.is_due(db) { result.has(won) }
+    }
+  }
+
   permit(user.role, :hand_over_prizes)
   newest_wins(db)
 }
 
 fn newest_wins(db: State) -> List<Win> {
-  db.games.all().reversed().keys().flat_map(id => {
-    scoresheet.quarters.filter_map(quarter => payouts.win(db, id, quarter))
-  })
+  claim every won in result { won.is_due(db) }
+  claim every won: Win {
+    if won.is_due(db) { result.has(won) }
+  }
+
+  ids = db.games.all().reversed().keys()
+  prove every won: Win {
+    if won.is_due(db) { ids.has(won.game_id) }
+  }
+
+  ids.flat_map(id => payouts.wins_in(db, id))
 }

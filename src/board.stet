@@ -22,6 +22,41 @@ pub data Board {
 }
 
 export query show(_user: User, db: State, id: Text) -> Board {
+  claim succeeds == (db.games.row(id) is not none)
+  claim if succeeds {
+    db.games.row(id) is some(saved)
+      and result.details == saved.details
+      and result.play == saved.play
+  }
+
+  // The board has every claim in this game, under its owner, and no others.
+  claim if succeeds {
+    every held in result.claims {
+      db.squares.row((id, held.square))?.owner_id == held.owner_id
+        and held.name == account.name_of(db, held.owner_id)
+    }
+  }
+
+  claim if succeeds {
+    every square: Square {
+      if db.squares.row((id, square)) is not none {
+        any held in result.claims { held.square == square }
+      }
+    }
+  }
+
+  // Each quarter shows how it turned out, and names just the prizes that it's played for.
+  claim if succeeds {
+    result.quarters.size == 4 and every quarter: Quarter {
+      shown = result.quarters[quarter - 1]
+      first_prize = payouts.due_first_prize(db, id, quarter)
+      shown.quarter == quarter
+        and shown.outcome == payouts.due_outcome(db, id, quarter)
+        and (if shown.outcome is :won(owner_id) { shown.winner == account.name_of(db, owner_id) })
+        and result.details.prizes.are_listed(shown.prizes, first_prize, quarter)
+    }
+  }
+
   game = access.game(db, id)
   quarters = scoresheet.quarters.map(quarter => quarter_result(db, id, game, quarter))
   Board { id, details: game.details, claims: holdings(db, id), play: game.play, quarters }

@@ -8,12 +8,40 @@ pub type Outcome = undecided | won(owner_id: Text) | passed_on | unawarded
 // A quarter is played for the prizes of the quarters from `first_prize` through its own.
 pub data Payout { outcome: Outcome, first_prize: Quarter }
 
+// The brief's rule for how a quarter turns out, in terms of the saved rows.
+pub spec fn due_outcome(db: State, game_id: Str, quarter: Quarter) -> Outcome {
+  play = db.games.row(game_id)?.play else return :undecided
+  score = play.sheet.score_after(quarter) else return :undecided
+  match db.squares.row((game_id, play.draw.square_for(score))) {
+    some(held) => :won(held.owner_id)
+    none => if quarter < 4 { :passed_on } else { :unawarded }
+  }
+}
+
+// The brief's rule for passing prizes on: a quarter takes over the prizes of the unbroken run of
+// unclaimed quarters just before it.
+pub spec fn due_first_prize(db: State, game_id: Str, quarter: Quarter) -> Quarter {
+  if quarter == 1 or due_outcome(db, game_id, quarter - 1) is not :passed_on { return quarter }
+  if quarter == 2 or due_outcome(db, game_id, quarter - 2) is not :passed_on { return quarter - 1 }
+  if quarter == 3 or due_outcome(db, game_id, quarter - 3) is not :passed_on { return quarter - 2 }
+  1
+}
+
 pub fn of_quarter(db: State, game_id: Str, quarter: Quarter) -> Payout {
+  claim result.outcome == due_outcome(db, game_id, quarter)
+  claim result.first_prize == due_first_prize(db, game_id, quarter)
+
   play = db.games.get(game_id)?.play else return payout([], quarter)
   payout(winning_owners(db, game_id, play), quarter)
 }
 
 pub data Win { game_id: Text, quarter: Quarter, winner_id: Text, first_prize: Quarter }
+
+// Whether the brief's rules give this person this quarter, with just these prizes.
+pub spec fn Win.is_due(self, db: State) -> Bool {
+  due_outcome(db, @game_id, @quarter) == :won(@winner_id)
+    and @first_prize == due_first_prize(db, @game_id, @quarter)
+}
 
 pub fn win(db: State, game_id: Str, quarter: Quarter) -> Win? {
   // A quarter is won by whoever owns the square that its closing score picks, and by nobody else.
@@ -24,18 +52,35 @@ pub fn win(db: State, game_id: Str, quarter: Quarter) -> Win? {
     result is none
   }
 
+  // The winner gets that quarter's prize, and those that were passed on to it.
+  claim if result is some(won) {
+    won.game_id == game_id and won.quarter == quarter and won.is_due(db)
+  }
+
   paid = of_quarter(db, game_id, quarter)
   :won(winner_id) = paid.outcome else return none
   Win { game_id, quarter, winner_id, first_prize: paid.first_prize }
 }
 
+pub fn wins_in(db: State, game_id: Str) -> List<Win> {
+  claim every won in result { won.is_due(db) and won.game_id == game_id }
+  claim every won: Win {
+    if won.is_due(db) and won.game_id == game_id { result.has(won) }
+  }
+
+  scoresheet.quarters.filter_map(quarter => win(db, game_id, quarter))
+}
+
 // Whether whatever has been handed over for this quarter is just what the score says was won.
 pub fn handover_stands(db: State, game_id: Str, quarter: Quarter) -> Bool {
   // A rule and the code both call this, so only this claim would notice a mistake in it.
-  claim if result and db.handovers.row((game_id, quarter)) is some(given) {
-    win(db, game_id, quarter)
-      == Win { game_id, quarter, winner_id: given.winner_id, first_prize: given.first_prize }
-  }
+  claim result
+    == if db.handovers.row((game_id, quarter)) is some(given) {
+      win(db, game_id, quarter)
+        == Win { game_id, quarter, winner_id: given.winner_id, first_prize: given.first_prize }
+    } else {
+      true
+    }
 
   handover = db.handovers.get((game_id, quarter)) else return true
   win(db, game_id, quarter) is some(won)
@@ -106,5 +151,13 @@ pub proof fn each_prize_is_settled_once(owners: [Text?], prize: Quarter) {
       or settles(owners, 2, prize)
       or settles(owners, 3, prize)
       or settles(owners, 4, prize)
+  }
+}
+
+// The same of a saved game, so that the prize desk never offers one prize in two wins.
+pub proof fn no_prize_is_won_twice(db: State, game_id: Str, earlier: Quarter, later: Quarter) {
+  require earlier < later
+  claim if win(db, game_id, earlier) is not none and win(db, game_id, later) is some(won) {
+    earlier < won.first_prize <= later
   }
 }

@@ -4,13 +4,31 @@ import server/backend { Tx, User }
 import ./access
 import ./account
 import ./payouts { Win }
+import ./roles { Role }
 import ./state { database, Handover, State }
 
 pub data Receipt { staff: Text, at: Moment }
 
 pub data WonPrize { win: Win, game: Text, kickoff: Moment, prizes: List<Text>, receipt: Receipt? }
 
+// Whether the score says that this was won, and it names that win's prizes and says truly whether
+// they've been collected.
+spec fn WonPrize.is_true_of(self, db: State) -> Bool {
+  @win.is_due(db)
+    and db.games.row(@win.game_id) is some(game)
+    and game.details.prizes.are_listed(@prizes, @win.first_prize, @win.quarter)
+    and @receipt?.at == db.handovers.row((@win.game_id, @win.quarter))?.at
+}
+
 export query own(user: User, db: State) -> List<WonPrize> {
+  claim succeeds
+    and every prize in result { prize.win.winner_id == user.id and prize.is_true_of(db) }
+  claim succeeds and every won: Win {
+    if won.is_due(db) and won.winner_id == user.id {
+      any prize in result { prize.win == won }
+    }
+  }
+
   access.own_wins(db, user).map(win => describe(db, win))
 }
 
@@ -19,15 +37,35 @@ pub data DeskEntry { prize: WonPrize, winner: Text, email: Text, phone: Text? }
 
 export query desk(user: User) -> List<DeskEntry> {
   db = database.state()
-  access.all_wins(db, user).map(win => DeskEntry {
-    prize: describe(db, win),
-    winner: account.name_of(db, win.winner_id),
-    email: database.members().get(win.winner_id)?.name else "",
-    phone: access.phone(db, user, win.winner_id),
+  desk_prizes(db, user).map(prize => DeskEntry {
+    prize,
+    winner: account.name_of(db, prize.win.winner_id),
+    email: database.members().get(prize.win.winner_id)?.name else "",
+    phone: access.phone(db, user, prize.win.winner_id),
   })
 }
 
+fn desk_prizes(db: State, user: User) -> List<WonPrize> {
+  claim succeeds == (user.role >= Role.staff.rank())
+  claim if succeeds {
+    every prize in result { prize.is_true_of(db) }
+  }
+
+  claim if succeeds {
+    every won: Win {
+      if won.is_due(db) {
+        any prize in result { prize.win == won }
+      }
+    }
+  }
+
+  access.all_wins(db, user).map(win => describe(db, win))
+}
+
 fn describe(db: State, win: Win) -> WonPrize {
+  proved require win.is_due(db)
+  claim succeeds and result.win == win and result.is_true_of(db)
+
   details = access.game(db, win.game_id).details
   handover = db.handovers.get((win.game_id, win.quarter))
   WonPrize {

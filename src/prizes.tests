@@ -85,3 +85,30 @@ test "an old screen can't undo a newer handover" {
     expect game.manager.send(undoing) fails e and e.message.contains("handed over again")
   })
 }
+
+// The proofs don't say that a win is listed only once, or whose name and address go with it.
+test "the desk and each winner list each win once, whichever quarters go unclaimed" {
+  play(() => {
+    game = row_game()
+    game.play_out(["ann", "ann", "ann", "ann"])
+    for claimed in 0..16 {
+      var rows = List<Text>(), pot = List<Text>(), due = List<Text>()
+      for i, prize in ["Tape", "Wrench", "Cutter", "Torch"] {
+        pot.push(prize)
+        name = if (claimed >> i) % 2 == 0 { "nobody" } else if i == 2 { "bo" } else { "ann" }
+        rows.push(name)
+        if name == "nobody" { continue }
+        due.push("{name} {name}@example.com {pot.join("+")}")
+        pot.clear()
+      }
+
+      game.land_on(rows.map(row => row[..]))
+      desk = game.manager.send(Server.prizes.desk())
+      expect desk.map(it => "{it.winner} {it.email} {it.prize.prizes.join("+")}") == due
+      for (name, winner) in [("ann", copy game.ann), ("bo", copy game.bo)] {
+        expect winner.send(Server.prizes.own())
+          == desk.filter(it => it.winner == name).map(it => it.prize)
+      }
+    }
+  })
+}
