@@ -4,6 +4,11 @@ import ../../share/grid { Square }
 import ../../src/board { Board, Holding }
 
 pub fn holding_at(game: Board, square: Square) -> Holding? {
+  claim match result {
+    some(held) => held.square == square and game.claims.has(held)
+    none => every other in game.claims { other.square != square }
+  }
+
   game.claims.first_where(held => held.square == square)
 }
 

@@ -1,8 +1,9 @@
 import test_tabs { BrowserTab, css }
 import server/scenarios { wait }
+import ../../share/grid { Square }
 import ../account { joined, signed_in }
 import ../board { RowGame, row_game }
-import ../games { new_game }
+import ../games { edit_game, new_game }
 import ../locking { draw_of, lock_grid }
 import ../main { play }
 import ../scoring { correct_to }
@@ -78,6 +79,53 @@ test "the next scores name whoever they would favor" {
     wait(1s)
     expect tab.texts(css(".next-scores .home li.mine")) == gains.map(gain => "+{gain} ann")
   })
+}
+
+// The claims in highlights.stet stop short of the markup, so this reads the screen. Each square's
+// owner differs from those beside it, above it and below it.
+test "the holder, the field goals and the next scores are right at every pair of last digits" {
+  set_time_limit(2m)
+  play(() => {
+    manager = signed_in("manager")
+    id = new_game(manager)
+    edit_game(manager, id, details => details.allowance = 15)
+    names = ["Nobody", "ann", "bo", "cy", "di", "ed", "flo"]
+    for remainder in 1..7 {
+      squares = List.filled_by(100, i => Square(i + 1)).filter(square => square % 7 == remainder)
+      claim_all(joined(names[remainder]), id, squares)
+    }
+
+    lock_grid(manager, id)
+    tab = manager.open_tab("/games/{id}/tv")
+    for pair in 0..100 {
+      (away, home) = (20 + pair / 10, 100 + pair % 10)
+      correct_to(manager, id, [(away, home)])
+      wait(1s)
+      edges = (tab.texts(css("tbody .digit")), tab.texts(css("thead .digit")))
+      holder = read_off(edges, away, home)
+      expect tab.attribute(css(".square.holder"), "id") == "square-{holder}"
+      expect tab.texts(css(".holding strong")) == [names[holder % 7]]
+      expect tab.texts(css(".digit.lit")) == ["{home % 10}", "{away % 10}"]
+      expect tab.attribute(css(".square.field-goal.away"), "id")
+        == "square-{read_off(edges, away + 3, home)}"
+      expect tab.attribute(css(".square.field-goal.home"), "id")
+        == "square-{read_off(edges, away, home + 3)}"
+      expect tab.count(css(".square.field-goal")) == 2
+
+      gains = [3, 7, 6, 8, 2, 1]
+      expect tab.texts(css(".next-scores .away li"))
+        == gains.map(gain => "+{gain} {names[read_off(edges, away + gain, home) % 7]}")
+      expect tab.texts(css(".next-scores .home li"))
+        == gains.map(gain => "+{gain} {names[read_off(edges, away, home + gain) % 7]}")
+    }
+  })
+}
+
+// Gives the number of a score's square, from the digits shown down the side and along the top.
+fn read_off(edges: (List<Text>, List<Text>), away: Int, home: Int) -> Int {
+  row = edges.0.find("{away % 10}") else never
+  column = edges.1.find("{home % 10}") else never
+  row * 10 + column + 1
 }
 
 test "the scoreboard says who holds the quarter, and for which prizes" {
