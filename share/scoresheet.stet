@@ -49,6 +49,8 @@ pub fn never_falls(scores: [Score]) -> Bool {
 }
 
 pub fn Scoresheet.new() -> Scoresheet {
+  claim result.quarters_ended() == 0 and result.score() == Score { away: 0, home: 0 }
+
   Scoresheet { scores: [Score { away: 0, home: 0 }], is_final: false }
 }
 

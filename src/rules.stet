@@ -1,8 +1,8 @@
 // The tests behind `State.rules`. Each compares the State before a change with the State after it,
 // and looks only at the rows that changed.
-import ../share/scoresheet
+import ../share/scoresheet { Scoresheet }
 import ./payouts
-import ./state { State }
+import ./state { Event, State }
 
 // ## Games
 
@@ -27,6 +27,31 @@ pub fn scores_are_logged(before: State, after: State, user_id: Str) -> Bool {
   })
 
   is_logged and after.log.all_old_rows(before.log, _ => false)
+}
+
+// A new entry is its game's next, and tells truly what has just happened to the score, who did it
+// and when. So there's no entry without a new score, which only staff can give.
+pub fn entries_are_true(before: State, after: State, user_id: Str, time: Moment) -> Bool {
+  after.log.all_changes(before.log, ((game_id, number), _, now) => {
+    entry = now else return true
+    number == before.log.count_under(game_id)
+      and entry.staff_id == user_id
+      and entry.at == time
+      and after.games.get(game_id)?.play?.sheet == entry.sheet
+      and is_what_happened(entry.event, before.games.get(game_id)?.play?.sheet, entry.sheet)
+  })
+}
+
+// The claims in scoresheet.stet say just what each of these steps does to a sheet.
+fn is_what_happened(event: Event, earlier: Scoresheet?, now: Scoresheet) -> Bool {
+  was = earlier else return event is :locked and now == Scoresheet()
+  now != was and match event {
+    :locked => false
+    :scored(side, points) => not was.is_final and was.with_points(side, points) == now
+    :quarter_ended => not was.is_final and was.with_quarter_ended() == now
+    :quarter_reopened => was.quarters_ended() > 0 and was.with_quarter_reopened() == now
+    :corrected => was.quarters_ended() == now.quarters_ended()
+  }
 }
 
 // This also stops a locked game from being unlocked or deleted.

@@ -126,6 +126,12 @@ pub State is saved_state.Stored {
     )
     proved require kept_log
 
+    kept_truth = tx.keeps_rule(
+      "the log tells only what happened",
+      rules.entries_are_true(before, after, tx.user_id, tx.now),
+    )
+    proved require kept_truth
+
     kept_closed = tx.keeps_rule(
       "no square changes once there are digits",
       rules.squares_change_only_while_open(before, after),
@@ -159,6 +165,13 @@ pub State is saved_state.Stored {
     )
     kept_once = tx.keeps_rule("only staff hand a prize over, and only once", only_once)
     proved require kept_once
+
+    signed = handovers.all_changes(before.handovers, (_, _, now) => {
+      now is none or (now?.staff_id == tx.user_id and now?.at == tx.now)
+    })
+
+    kept_signed = tx.keeps_rule("a handover says who made it and when", signed)
+    proved require kept_signed
 
     kept_handovers = tx.keeps_rule(
       "a prize that's handed over is the winner's",

@@ -12,7 +12,7 @@ fn sample_state() -> State {
   sample.games.insert("open", Game { details: sample_details() })
   for square in 1..=3 { give(edit sample, square, "ann") }
   sample.games.insert("locked", Game { details: sample_details() })
-  save_as(edit sample, "max", "locked", Scoresheet())
+  save_as(edit sample, "max", "locked", Scoresheet(), :locked)
   give(edit sample, 1, "ann", "locked")
   sample
 }
@@ -21,9 +21,9 @@ fn locked_game(seed: u64 = 1) -> Game {
   Game { details: sample_details(), play: Play { draw: draw.shuffled(seed), sheet: Scoresheet() } }
 }
 
-fn save_as(edit db: State, user_id: Str, game_id: Str, sheet: Scoresheet) {
+fn save_as(edit db: State, user_id: Str, game_id: Str, sheet: Scoresheet, event: Event) {
   tx = saved_state.fake_tx(user_id, Moment.epoch())
-  db.save_play(tx, game_id, Play { draw: draw.shuffled(1), sheet }, :corrected)
+  db.save_play(tx, game_id, Play { draw: draw.shuffled(1), sheet }, event)
 }
 
 fn give(edit db: State, square: Square, owner_id: Str, game_id: Str = "open") {
@@ -66,7 +66,7 @@ test "only a manager sets up or locks a game" {
   expect broken_by("max", db => db.games.put("new", game)) == ""
   other = each("ann", "sam")
   expect broken_by(other, db => db.games.put("new", game)).contains("only a manager")
-  expect broken_by(other, db => save_as(edit db, other, "open", Scoresheet()))
+  expect broken_by(other, db => save_as(edit db, other, "open", Scoresheet(), :locked))
     .contains("only a manager")
 }
 
@@ -80,23 +80,86 @@ test "a locked game keeps its digits and its terms" {
 
 test "only staff change a score" {
   later = Scoresheet().with_quarter_ended()
-  expect broken_by("sam", db => save_as(edit db, "sam", "locked", later)) == ""
-  expect broken_by("ann", db => save_as(edit db, "ann", "locked", later)).contains("only staff")
+  expect broken_by("sam", db => save_as(edit db, "sam", "locked", later, :quarter_ended)) == ""
+  expect broken_by("ann", db => save_as(edit db, "ann", "locked", later, :quarter_ended))
+    .contains("only staff")
 }
 
 test "each score is logged for good" {
   later = Scoresheet().with_quarter_ended()
   unlogged = Game { ..locked_game(), play: Play { draw: draw.shuffled(1), sheet: later } }
   expect broken_by("sam", db => db.games.put("locked", unlogged)).contains("logged")
-  expect broken_by("sam", db => save_as(edit db, "max", "locked", later)).contains("logged")
+  expect broken_by("sam", db => save_as(edit db, "max", "locked", later, :quarter_ended))
+    .contains("logged")
   expect broken_by("max", db => db.log.remove(("locked", 0))).contains("logged")
+  rewritten = broken_by("max", db => {
+    _ = db.log.update(("locked", 0), entry => { entry.staff_id = "sam" })
+  })
+
+  expect rewritten.contains("logged")
+}
+
+fn sheet_of(totals: [(Int, Int)]) -> Scoresheet {
+  Scoresheet { scores: totals.map(((away, home)) => Score { away, home }), is_final: false }
+}
+
+test "nobody adds to the log unless the score changes" {
+  user_id = each("ann", "sam", "max")
+  event: Event = each(:locked, :scored(:home, 0), :quarter_ended, :quarter_reopened, :corrected)
+  game_id = each("locked", "open", "no such game")
+  entry = LogEntry { event, sheet: Scoresheet(), staff_id: user_id, at: Moment.epoch() }
+  broken = broken_by(user_id, db => db.log.put((game_id, db.log.count_under(game_id)), entry))
+  expect broken.contains("only what happened")
+}
+
+test "an entry's event has to be what happened to the score" {
+  var before = sample_state()
+  save_as(edit before, "sam", "locked", sheet_of([(0, 7), (3, 7)]), :corrected)
+  events: List<Event> = [
+    :locked, :scored(:home, 3), :scored(:home, 7), :scored(:away, 3), :quarter_ended,
+    :quarter_reopened, :corrected,
+  ]
+
+  // Points can also be given by a correction.
+  (totals, true_events): (List<(Int, Int)>, List<Event>) = each(
+    ([(0, 7), (3, 10)], [:scored(:home, 3), :corrected]),
+    ([(0, 7), (6, 10)], [:corrected]),
+    ([(0, 6), (3, 10)], [:corrected]),
+    ([(0, 7), (3, 7), (3, 7)], [:quarter_ended]),
+    ([(0, 7), (3, 7), (3, 10)], []),
+    ([(3, 7)], [:quarter_reopened]),
+    ([(0, 7)], []),
+  )
+  for event in events {
+    broken =
+      broken_from(before, "sam", db => save_as(edit db, "sam", "locked", sheet_of(totals), event))
+    expect broken == if true_events.has(event) { "" } else { "the log tells only what happened" }
+  }
+}
+
+test "a game starts at 0 to 0, and its first entry is the lock" {
+  expect broken_by("max", db => save_as(edit db, "max", "open", Scoresheet(), :locked)) == ""
+  (sheet, event) = each((sheet_of([(0, 3)]), Event.locked), (Scoresheet(), Event.corrected))
+  expect broken_by("max", db => save_as(edit db, "max", "open", sheet, event))
+    .contains("only what happened")
+}
+
+test "a true entry can't be misdated, or bring a second one with it" {
+  sheet = Scoresheet().with_quarter_ended()
+  (number, at) = each((1, Moment.epoch() + 1h), (2, Moment.epoch()))
+  broken = broken_by("sam", db => {
+    save_as(edit db, "sam", "locked", sheet, :quarter_ended)
+    db.log.put(("locked", number), LogEntry { event: :quarter_ended, sheet, staff_id: "sam", at })
+  })
+
+  expect broken.contains("only what happened")
 }
 
 test "no square changes once there are digits" {
   expect broken_by("max", db => give(edit db, 2, "bo", "locked")).contains("once there are digits")
   expect broken_by("ann", db => db.squares.remove(("locked", 1))).contains("once there are digits")
   with_the_draw = broken_by("max", db => {
-    save_as(edit db, "max", "open", Scoresheet())
+    save_as(edit db, "max", "open", Scoresheet(), :locked)
     give(edit db, 4, "bo")
   })
 
@@ -124,11 +187,17 @@ test "staff can't claim a square for themselves" {
   expect broken_by(staff_id, db => give(edit db, 4, staff_id)).contains("for themselves")
 }
 
-// Ends the locked game's first quarter on a score that picks this square of the top row.
-fn end_first_quarter_on(edit db: State, square: Square) {
+// Corrects the locked game's first quarter to a score that picks this square of the top row.
+fn move_first_quarter_to(edit db: State, square: Square) {
   drawn = draw.shuffled(1)
   score = Score { away: drawn.away[0], home: drawn.home[square - 1] }
-  save_as(edit db, "sam", "locked", Scoresheet { scores: [score, score], is_final: false })
+  save_as(
+    edit db,
+    "sam",
+    "locked",
+    Scoresheet { scores: [score, score], is_final: false },
+    :corrected,
+  )
 }
 
 fn hand_to(edit db: State, winner_id: Str, staff_id: Str = "sam") {
@@ -142,12 +211,25 @@ fn hand_to(edit db: State, winner_id: Str, staff_id: Str = "sam") {
 
 test "a prize is handed over once, by staff, and to its winner" {
   var won = sample_state()
-  end_first_quarter_on(edit won, 1)
+  save_as(edit won, "sam", "locked", Scoresheet().with_quarter_ended(), :quarter_ended)
+  move_first_quarter_to(edit won, 1)
   expect broken_from(won, "sam", db => hand_to(edit db, "ann")) == ""
   expect broken_from(won, "ann", db => hand_to(edit db, "ann")).contains("only staff hand")
   expect broken_from(won, "sam", db => hand_to(edit db, "bo")).contains("the winner's")
+  expect broken_from(won, "sam", db => hand_to(edit db, "ann", "max")).contains("who made it")
+  backdated = Handover {
+    winner_id: "ann",
+    first_prize: 1,
+    staff_id: "sam",
+    at: Moment.epoch() - 1h,
+  }
+
+  expect broken_from(won, "sam", db => db.handovers.put(("locked", 1), backdated))
+    .contains("and when")
 
   hand_to(edit won, "ann")
+  expect broken_from(won, "ann", db => db.handovers.remove(("locked", 1)))
+    .contains("only staff hand")
   expect broken_from(won, "max", db => hand_to(edit db, "ann", "max")).contains("only once")
-  expect broken_from(won, "sam", db => end_first_quarter_on(edit db, 2)).contains("the winner's")
+  expect broken_from(won, "sam", db => move_first_quarter_to(edit db, 2)).contains("the winner's")
 }
