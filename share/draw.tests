@@ -23,3 +23,12 @@ test "the home team's last digit picks the column, and the away team's the row" 
   expect drawn.square_for(Score { home: 17, away: 3 }) == 60
   expect drawn.square_for(Score { home: 3, away: 117 }) == 11
 }
+
+// If only a few bits counted, there would be few enough draws to list them all beforehand.
+test "every bit of the seed changes both edges" {
+  seed: u64 = 0x5eed_0123_4567_89ab
+  for bit in 0..64 {
+    other = shuffled(seed ^ (u64(1) << bit))
+    expect other.home != shuffled(seed).home and other.away != shuffled(seed).away
+  }
+}

@@ -10,6 +10,14 @@ import ./state { Play, State }
 // A transaction can't ask for a random number, so this does that first. The seed is never saved or
 // shown, and there are no digits until `save` has closed the claims.
 export mutation lock(_user: User, seen: Seen<Setup>) -> After<Lock, ()> {
+  // The seed is drawn by this very request, so nothing that's known beforehand can give it away.
+  claim succeeds
+    and any Random.bytes(size) returned bytes {
+      size == 8 and result.value.seed == bytes.load_le64(0)
+    }
+
+  claim succeeds and result.value.seen.value == seen.value
+
   After(Lock { seen, seed: Random.bytes(8).load_le64(0) })
 }
 
@@ -17,6 +25,11 @@ data Lock { seen: Seen<Setup>, seed: u64 }
 
 Lock is backend.Change {
   fn save(self, _user: User, edit db: State, edit tx: Tx) {
+    // The digits come from that seed alone.
+    claim if succeeds {
+      db.games.row(@seen.value.id)?.play?.draw == draw.shuffled(@seed)
+    }
+
     id = @seen.value.id
     game = access.game_to_run(db, tx.role, id)
     if game.is_locked() {

@@ -1,12 +1,15 @@
 import tasks
+import server/saved_state
 import server/scenarios { TestClient, kill, start }
 import ../share/draw { Draw }
 import ./account { id_of, joined, signed_in }
 import ./board
-import ./games { edit_game, new_game }
+import ./games { edit_game, new_game, sample_details }
 import ./locking
 import ./main { play }
 import ./people { invited }
+import ./roles { Role }
+import ./state { Claim, Game }
 import ./squares { claim_all, owners }
 
 with scenarios
@@ -66,6 +69,22 @@ test "each game gets its own digits" {
     for id in [copy first, copy second] { lock_grid(manager, id) }
     expect draw_of(ann, first) != draw_of(ann, second)
   })
+}
+
+// The game, its id, its claims, the manager and the time are the same in each try.
+test "nothing that's known before the lock decides the digits" {
+  var open = State {}, draws = List<Draw>()
+  open.games.insert("game", Game { details: sample_details() })
+  open.squares.insert(("game", 7), Claim { owner_id: "ann" })
+  seen = Seen.of(Setup { id: "game", details: sample_details(), is_locked: false })
+  for _ in 0..100 {
+    var db = copy open, tx = saved_state.fake_tx("max", Moment.epoch(), Role.manager.rank())
+    manager = backend.fake_user("max")
+    lock(manager, seen).value.save(manager, edit db, edit tx)
+    drawn = db.games.get("game")?.play?.draw else never
+    expect not draws.has(drawn)
+    draws.push(drawn)
+  }
 }
 
 test "a claim that races the lock is either on the board or refused" {
