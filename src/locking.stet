@@ -2,10 +2,12 @@
 import calls { Seen }
 import server/backend { After, Tx, User }
 import ../share/draw
+import ../share/grid { Square }
 import ../share/scoresheet { Scoresheet }
 import ./access
 import ./games { Setup }
-import ./state { Play, State }
+import ./roles { Role }
+import ./state { Game, Play, State }
 
 // A transaction can't ask for a random number, so this does that first. The seed is never saved or
 // shown, and there are no digits until `save` has closed the claims.
@@ -25,6 +27,13 @@ data Lock { seen: Seen<Setup>, seed: u64 }
 
 Lock is backend.Change {
   fn save(self, _user: User, edit db: State, edit tx: Tx) {
+    // A manager can lock any open grid that has a claim, if they've seen its details as they are.
+    spec is_fair = (old tx).role >= Role.manager.rank()
+      and (old db).games.row(@seen.value.id) == Game { details: @seen.value.details, play: none }
+      and not @seen.value.is_locked
+      and any square: Square { (old db).squares.row((@seen.value.id, square)) is not none }
+    claim succeeds == is_fair
+
     // The digits come from that seed alone.
     claim if succeeds {
       db.games.row(@seen.value.id)?.play?.draw == draw.shuffled(@seed)

@@ -88,6 +88,16 @@ pub fn handover_stands(db: State, game_id: Str, quarter: Quarter) -> Bool {
     and won.first_prize == handover.first_prize
 }
 
+pub spec fn handovers_are_due(db: State, game_id: Str) -> Bool {
+  every quarter: Quarter {
+    if db.handovers.row((game_id, quarter)) is some(given) {
+      Win { game_id, quarter, winner_id: given.winner_id, first_prize: given.first_prize }.is_due(
+        db
+      )
+    }
+  }
+}
+
 // For each quarter that's over, gives the owner of its winning square, or none if that's unclaimed.
 fn winning_owners(db: State, game_id: Str, play: Play) -> List<Text?> {
   claim every quarter: Quarter {

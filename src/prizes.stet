@@ -78,6 +78,13 @@ fn describe(db: State, win: Win) -> WonPrize {
 }
 
 export mutation hand_over(edit db: State, edit tx: Tx, seen: Seen<Win>) {
+  spec place = (seen.value.game_id, seen.value.quarter)
+  claim succeeds
+    == ((old tx).role >= Role.staff.rank()
+      and seen.value.is_due(old db)
+      and (old db).handovers.row(place) is none)
+  claim if succeeds { db.handovers.row(place)?.winner_id == seen.value.winner_id }
+
   access.permit(tx.role, :hand_over_prizes)
   key = (seen.value.game_id, seen.value.quarter)
   if db.handovers.get(key) is some(earlier) {
@@ -97,6 +104,11 @@ export mutation hand_over(edit db: State, edit tx: Tx, seen: Seen<Win>) {
 
 // `at` says which handover is meant, so that an old screen can't undo a newer one.
 export mutation undo_handover(edit db: State, edit tx: Tx, win: Win, at: Moment) {
+  spec place = (win.game_id, win.quarter)
+  spec given = (old db).handovers.row(place)
+  claim succeeds == ((old tx).role >= Role.staff.rank() and (given is none or given?.at == at))
+  claim if succeeds { db.handovers.row(place) is none }
+
   access.permit(tx.role, :hand_over_prizes)
   key = (win.game_id, win.quarter)
   handover = db.handovers.get(key) else return

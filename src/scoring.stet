@@ -6,11 +6,19 @@ import ../share/scoresheet { Score, Scoresheet, Side }
 import ./access
 import ./account
 import ./payouts
+import ./roles { Role }
 import ./state { Event, Play, State }
 
 pub data GameScore { game_id: Text, sheet: Scoresheet }
 
 pub type Gain = Int where 1 <= it <= 8, "One play scores from 1 to 8 points."
+
+spec fn saved_sheet(db: State, game_id: Str) -> Scoresheet? { db.games.row(game_id)?.play?.sheet }
+
+// Whether the caller is staff, and saw the score of a locked game as it is now.
+spec fn may_score(db: State, tx: Tx, seen: GameScore) -> Bool {
+  tx.role >= Role.staff.rank() and saved_sheet(db, seen.game_id) == seen.sheet
+}
 
 export mutation add_points(
   edit db: State,
@@ -19,6 +27,16 @@ export mutation add_points(
   side: Side,
   points: Gain,
 ) {
+  spec game_id = seen.value.game_id
+  spec was = seen.value.sheet
+  spec is_fair = may_score(old db, old tx, seen.value)
+    and not was.is_final
+    and was.score().of_side(side) + points <= 999
+  claim if payouts.handovers_are_due(old db, game_id) { succeeds == is_fair }
+  claim if succeeds {
+    is_fair and saved_sheet(db, game_id) == was.with_points(side, points)
+  }
+
   sheet = sheet_as_seen(db, tx, seen)
   check_in_play(sheet)
   raised = sheet.with_points(side, points) else fail calls.invalid("A score can't go over 999.")
@@ -26,12 +44,30 @@ export mutation add_points(
 }
 
 export mutation end_quarter(edit db: State, edit tx: Tx, seen: Seen<GameScore>) {
+  spec game_id = seen.value.game_id
+  spec was = seen.value.sheet
+  spec is_fair = may_score(old db, old tx, seen.value) and not was.is_final
+  claim if payouts.handovers_are_due(old db, game_id) { succeeds == is_fair }
+  claim if succeeds {
+    is_fair and saved_sheet(db, game_id) == was.with_quarter_ended()
+  }
+
   sheet = sheet_as_seen(db, tx, seen)
   check_in_play(sheet)
   save(edit db, tx, seen.value.game_id, sheet.with_quarter_ended(), :quarter_ended)
 }
 
 export mutation reopen_quarter(edit db: State, edit tx: Tx, seen: Seen<GameScore>) {
+  spec game_id = seen.value.game_id
+  spec was = seen.value.sheet
+  spec is_fair = may_score(old db, old tx, seen.value)
+    and was.quarters_ended() > 0
+    and (old db).handovers.row((game_id, was.quarters_ended())) is none
+  claim if payouts.handovers_are_due(old db, game_id) { succeeds == is_fair }
+  claim if succeeds {
+    is_fair and saved_sheet(db, game_id) == was.with_quarter_reopened()
+  }
+
   sheet = sheet_as_seen(db, tx, seen)
   if sheet.quarters_ended() == 0 { fail calls.invalid("No quarter has ended yet.") }
   save(edit db, tx, seen.value.game_id, sheet.with_quarter_reopened(), :quarter_reopened)
@@ -44,6 +80,8 @@ export mutation correct(
   game_id: Text,
   change: Edit<List<Score>>,
 ) -> List<Score> {
+  claim if succeeds { saved_sheet(db, game_id)?.scores == result }
+
   sheet = access.play_to_score(db, tx.role, game_id).sheet
   scores = change.over(sheet.scores)
   if scores.size != sheet.scores.size {
