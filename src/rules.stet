@@ -1,5 +1,5 @@
 // The tests behind `State.rules`. Each compares the State before a change with the State after it,
-// and looks only at the rows that changed.
+// and looks only at the rows that changed. The last, for `State.invariants`, looks at them all.
 import ../share/scoresheet { Scoresheet }
 import ./payouts
 import ./state { Event, State }
@@ -116,4 +116,13 @@ pub fn handovers_stand(before: State, after: State) -> Bool {
   })
 
   are_right and stay_right
+}
+
+// ## All the rows
+
+pub fn all_rows_are_valid(db: State) -> Bool {
+  claim result == db.is_valid()
+
+  db.squares.all().keys().all(key => db.games.has(key.0))
+    and db.handovers.all().keys().all(key => payouts.handover_stands(db, key.0, key.1))
 }

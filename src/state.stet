@@ -8,6 +8,7 @@ import ../share/details { Details }
 import ../share/draw { Draw }
 import ../share/grid { Square }
 import ../share/scoresheet { Points, Quarter, Scoresheet, Side }
+import ./payouts
 import ./roles { Role }
 import ./rules
 
@@ -68,6 +69,15 @@ pub fn State.save_play(edit self, tx: saved_state.Tx, game_id: Str, play: Play, 
   entry = LogEntry { event, sheet: play.sheet, staff_id: tx.user_id, at: tx.now }
   @log.insert((game_id, @log.count_under(game_id)), entry)
 }
+
+// What's true of all the saved rows, and not just of each change.
+pub spec fn State.is_valid(self) -> Bool {
+  (every game_id: Text { payouts.handovers_are_due(self, game_id) }) and every key: SquareKey {
+    if @squares.row(key) is not none { @games.row(key.0) is not none }
+  }
+}
+
+pub proof fn new_state_is_valid() { claim State {}.is_valid() }
 
 pub const database = saved_state.Database<State>.new()
 
@@ -178,5 +188,13 @@ pub State is saved_state.Stored {
       rules.handovers_stand(before, after),
     )
     proved require kept_handovers
+  }
+
+  // A new build starts by running this with an empty `before`. From then on, the last line proves
+  // that every change keeps the rows valid, so they needn't be walked again.
+  fn invariants(before: State, after: State, edit checks: saved_state.Checks) {
+    are_valid = before.games.size() > 0 or rules.all_rows_are_valid(after)
+    checks.guard_rule("each square has a game, and each handover is its winner's", are_valid)
+    proved require if before.is_valid() and checks.have_passed() and are_valid { after.is_valid() }
   }
 }

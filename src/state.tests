@@ -233,3 +233,13 @@ test "a prize is handed over once, by staff, and to its winner" {
   expect broken_from(won, "max", db => hand_to(edit db, "ann", "max")).contains("only once")
   expect broken_from(won, "sam", db => move_first_quarter_to(edit db, 2)).contains("the winner's")
 }
+
+test "a new build won't start on a square with no game, or on a handover that isn't the winner's" {
+  var saved = sample_state()
+  save_as(edit saved, "sam", "locked", Scoresheet().with_quarter_ended(), :quarter_ended)
+  move_first_quarter_to(edit saved, 1)
+  hand_to(edit saved, "ann")
+  expect rules.all_rows_are_valid(saved)
+  if each(true, false) { saved.games.remove("open") } else { hand_to(edit saved, "bo") }
+  expect not rules.all_rows_are_valid(saved)
+}
