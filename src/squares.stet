@@ -4,9 +4,25 @@ import server/backend { Tx }
 import ../share/grid { Square }
 import ./access
 import ./account
+import ./allowance { index_counts_squares, is_kept, one_square_counts_once, squares_held }
+import ./roles { Role }
 import ./state { Claim, State }
 
+// The rules would all hold if every claim were refused, so this says which go through. Asking again
+// for one's own square is harmless.
+spec fn may_claim(db: State, game_id: Str, square: Square, owner_id: Str) -> Bool {
+  db.games.row(game_id) is some(game)
+    and game.play is none
+    and match db.squares.row((game_id, square)) {
+      some(held) => held.owner_id == owner_id
+      none => squares_held(db, game_id, owner_id) < game.details.allowance
+    }
+}
+
 export mutation claim_own(edit db: State, edit tx: Tx, game_id: Text, square: Square) {
+  claim succeeds == (tx.role < Role.staff.rank() and may_claim(old db, game_id, square, tx.user_id))
+  claim if succeeds { db.squares.row((game_id, square))?.owner_id == tx.user_id }
+
   access.permit(tx.role, :play)
   add_claim(edit db, game_id, square, tx.user_id)
 }
@@ -19,12 +35,26 @@ export mutation claim_for(
   square: Square,
   customer_id: Text,
 ) {
+  spec is_customer = (old tx).members.get(customer_id) is some(member)
+    and not member.disabled
+    and member.role < Role.staff.rank()
+  spec is_staff = (old tx).role >= Role.staff.rank() and (old tx).user_id != customer_id
+  claim succeeds == (is_staff and is_customer and may_claim(old db, game_id, square, customer_id))
+  claim if succeeds { db.squares.row((game_id, square))?.owner_id == customer_id }
+
   access.permit_claiming_for(tx, customer_id)
   add_claim(edit db, game_id, square, customer_id)
 }
 
 // `owner_id` is whose square the caller saw. If it has changed hands since, it isn't freed.
 export mutation free(edit db: State, edit tx: Tx, game_id: Text, square: Square, owner_id: Text) {
+  spec is_open = (old db).games.row(game_id) is some(game) and game.play is none
+  spec is_as_seen = ((old db).squares.row((game_id, square))?.owner_id else owner_id) == owner_id
+  claim succeeds
+    == ((tx.user_id == owner_id or tx.role >= Role.staff.rank()) and is_open and is_as_seen)
+  claim if succeeds { db.squares.row((game_id, square)) is none }
+  claim db.squares.differs_only_at((old db).squares, (game_id, square))
+
   access.permit_acting_for(tx, owner_id)
   _ = access.game_to_claim_in(db, game_id)
   held = db.squares.get((game_id, square)) else return
@@ -36,15 +66,12 @@ export mutation free(edit db: State, edit tx: Tx, game_id: Text, square: Square,
 }
 
 fn add_claim(edit db: State, game_id: Str, square: Square, owner_id: Str) {
-  // The rules would all hold if every claim were refused, so this says that a fair one goes
-  // through.
-  spec is_fair = (old db).games.row(game_id) is some(open)
-    and open.play is none
-    and (old db).squares.row((game_id, square)) is none
-    and (old db).squares.count_by(it => it.holder, (owner_id, game_id)) < open.details.allowance
-  claim if is_fair { succeeds }
+  claim succeeds == may_claim(old db, game_id, square, owner_id)
   claim if succeeds { db.squares.row((game_id, square))?.owner_id == owner_id }
+  claim db.squares.differs_only_at((old db).squares, (game_id, square))
+  claim is_kept(old db, db)
 
+  proof index_counts_squares(db, game_id, owner_id)
   game = access.game_to_claim_in(db, game_id)
   if db.squares.get((game_id, square)) is some(held) {
     if held.owner_id == owner_id { return }
@@ -58,4 +85,5 @@ fn add_claim(edit db: State, game_id: Str, square: Square, owner_id: Str) {
   }
 
   db.squares.insert((game_id, square), Claim { owner_id })
+  proof one_square_counts_once(old db, db, game_id, square, owner_id, 100)
 }

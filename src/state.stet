@@ -8,6 +8,7 @@ import ../share/details { Details }
 import ../share/draw { Draw }
 import ../share/grid { Square }
 import ../share/scoresheet { Points, Quarter, Scoresheet, Side }
+import ./allowance
 import ./payouts
 import ./roles { Role }
 import ./rules
@@ -156,6 +157,9 @@ pub State is saved_state.Stored {
       rules.claims_are_within_allowance(before, after),
     )
     proved require kept_allowance
+
+    // That rule counts with an index. This is the same rule, by the squares themselves.
+    proved require tx.skips_proof or allowance.is_kept(before, after)
 
     kept_own = tx.keeps_rule(
       "a customer changes only their own squares",
