@@ -9,7 +9,7 @@ import ./games { new_game }
 import ./locking { draw_of, lock_grid }
 import ./main { play }
 import ./people { invited }
-import ./prizes { hand_over_call }
+import ./prizes { first_prize, hand_over_call }
 import ./profile { set_phone_call }
 import ./scoring { correct_to, finish_quarter, seen_score }
 import ./squares { claim_all }
@@ -62,6 +62,28 @@ test "only staff can tell what a customer's phone number is" with scenarios {
       () => game.ann.post_call(saving),
     )
     try_as_outsiders(game)
+  })
+}
+
+// Bo has won a quarter too, so his own list of prizes isn't empty.
+test "only a winner and the staff can tell whether they've collected" with scenarios {
+  set_time_limit(5m)
+  two_worlds.run(play, worlds => {
+    game = row_game()
+    game.play_out(["ann", "bo"])
+    handing_over = hand_over_call(game.ann)
+    _ = worlds.secretly(
+      owner: game.ann,
+      outsiders: [copy game.bo, anonymous()],
+      () => game.manager.post_call(handing_over),
+    )
+    try_as_outsiders(game)
+
+    // Nor can Bo tell from a try at undoing it, or from what happens at the counter afterwards.
+    undoing = Server.prizes.undo_handover(first_prize(game.ann).win, Moment.epoch())
+    expect game.bo.send(undoing) fails _
+    game.manager.send(hand_over_call(game.bo))
+    claim_all(game.bo, new_game(game.manager), [1])
   })
 }
 
