@@ -44,6 +44,12 @@ pub fn allowed(user: User) -> List<Action> {
 }
 
 pub fn permit(rank: Int, action: Action) {
+  claim succeeds == match action {
+    :play => rank < Role.staff.rank()
+    :help_customers | :see_people | :keep_score | :hand_over_prizes => rank >= Role.staff.rank()
+    :run_games | :give_roles => rank >= Role.manager.rank()
+  }
+
   if not may(roles.with_rank(rank), action) { fail calls.forbidden(refusal(action)) }
 }
 

@@ -3,7 +3,7 @@ import server/access_test { Customer }
 import server/request_search
 import server/scenarios { TestClient, anonymous }
 import server/two_worlds
-import ./account { joined, signed_in }
+import ./account { id_of, joined, signed_in }
 import ./board { RowGame, row_game }
 import ./games { new_game }
 import ./locking { draw_of, lock_grid }
@@ -35,6 +35,16 @@ test "no request breaks a rule or panics" (seed: request_search.Seed) with scena
   request_search.run(play, seed, set_up_users)
 }
 
+// The first test doesn't mind who calls a route that's `:shared`.
+test "a visitor sees no game, board or log" with scenarios {
+  play(() => {
+    id = game_that_ann_has_won().id
+    expect anonymous().send(Server.games.list(none)) fails e and e.kind is :signed_out
+    expect anonymous().send(Server.board.show(id)) fails e and e.kind is :signed_out
+    expect anonymous().send(Server.board.log(id)) fails e and e.kind is :signed_out
+  })
+}
+
 // The first test lets a `:shared` route send anything. These play a scene twice, changing only a
 // secret, and fail if any route then sends an outsider something different.
 test "only staff can tell what a customer's email address is" with scenarios {
@@ -47,6 +57,7 @@ test "only staff can tell what a customer's email address is" with scenarios {
       () => game.manager.post_call(Server.people.invite("Cy", "cy@example.com", :customer)),
       () => game.manager.post_call(Server.people.invite("Cy", "si@example.com", :customer)),
     )
+    put_on_the_board(game, "Cy")
     try_as_outsiders(game)
   })
 }
@@ -91,6 +102,31 @@ fn game_that_ann_has_won() -> RowGame {
   game = row_game()
   game.play_out(["ann"])
   game
+}
+
+// Gives that customer a win, and a square that Bo is then refused, since those show their name.
+fn put_on_the_board(game: RowGame, name: Str) {
+  customers = game.manager.send(Server.people.customers())
+  customer_id = customers.first_where(it => it.name == name)?.id else never
+  (open, won) = (new_game(game.manager), new_game(game.manager))
+  for id in [copy open, copy won] {
+    game.manager.send(Server.squares.claim_for(id, 1, customer_id))
+  }
+
+  expect claim_all(game.bo, open, [1]) fails _
+  expect game.bo.send(Server.squares.free(open, 1, id_of(game.bo))) fails _
+  for outsider in [copy game.bo, anonymous()] {
+    expect outsider.send(Server.people.withdraw(customer_id)) fails _
+  }
+
+  lock_grid(game.manager, won)
+  win_first_quarter_on_square_one(game.manager, won)
+}
+
+fn win_first_quarter_on_square_one(manager: TestClient, id: Str) {
+  drawn = draw_of(manager, id) else never
+  correct_to(manager, id, [(drawn.away[0], drawn.home[0])])
+  finish_quarter(manager, id)
 }
 
 // two_worlds can't make up the arguments for these calls.
@@ -143,9 +179,8 @@ fn set_up_games(manager: TestClient, user: TestClient) {
   ids = List.filled_by(3, _ => new_game(manager))
   for id in ids { claim_all(user, id, [1]) }
   lock_grid(manager, ids[1])
-  drawn = draw_of(manager, ids[1]) else never
-  correct_to(manager, ids[1], [(drawn.away[0], drawn.home[0])])
-  for _ in 0..2 { finish_quarter(manager, ids[1]) }
+  win_first_quarter_on_square_one(manager, ids[1])
+  finish_quarter(manager, ids[1])
   newest = manager.send(Server.prizes.desk())[0].prize.win
   manager.send(Server.prizes.hand_over(Seen.of(newest)))
   lock_grid(manager, ids[2])
