@@ -130,6 +130,7 @@ test "a locked game can be retitled or postponed, but keeps its teams and prizes
       and e.kind is :invalid
     expect edit_game(manager, id, details => details.prizes.third = "Gum") fails e
       and e.kind is :invalid
+    expect edit_game(manager, id, details => details.allowance = 4) fails e and e.kind is :invalid
     deleting = Server.games.delete(Seen.of(manager.send(Server.games.setup(id))))
     expect manager.send(deleting) fails e and e.message.contains("can't be deleted")
   })

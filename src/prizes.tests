@@ -1,5 +1,8 @@
+import calls { Edit }
 import tasks
 import server/scenarios { TestClient, wait }
+import ../share/scoresheet { Score }
+import ./account { id_of }
 import ./board { RowGame, row_game }
 import ./main { play }
 import ./people { invited }
@@ -41,6 +44,43 @@ test "of two staff who hand over one prize at once, the second is stopped" {
       replies = tasks.map_index(2, i => staff[i].post_call(call))
       expect replies.count(reply => reply.contains("has already handed that over")) == 1
     })
+  })
+}
+
+test "of a handover and a correction that would move it, sent at once, just one is saved" {
+  play(() => {
+    game = row_game()
+    game.play_out(["ann"])
+    (sam, handing_over) = (invited("sam", :staff).0, hand_over_call(game.ann))
+    to_bo = Score { away: game.draw.away[1], home: 0 }
+    saved = seen_score(sam, game.id).value.sheet.scores
+    correcting = Server.scoring.correct(game.id, Edit.of(saved, [to_bo, to_bo]))
+    simulate(only: [], () => {
+      replies = tasks.map_index(2, i => {
+        if i == 0 { game.manager.post_call(handing_over) } else { sam.post_call(correcting) }
+      })
+
+      expect replies.count(reply => reply.status() == 200) == 1
+      desk = sam.send(Server.prizes.desk()).map(it => (it.winner, it.prize.receipt is not none))
+      expect desk == if replies[0].status() == 200 { [("ann", true)] } else { [("bo", false)] }
+    })
+  })
+}
+
+test "a customer who is disabled, made staff or given another's name still wins with their squares" {
+  play(() => {
+    game = row_game()
+    ann_id = id_of(game.ann)
+    match each("disabled", "staff", "renamed") {
+      "disabled" => game.manager.send(Server.people.set_disabled(ann_id, true))
+      "staff" => game.manager.send(Server.people.set_role(ann_id, :staff))
+      else => _ = game.manager.send(Server.people.rename(ann_id, Edit.of("ann", "bo")))
+    }
+
+    game.play_out(["ann"])
+    [entry] = game.manager.send(Server.prizes.desk()) else never
+    expect entry.email == "ann@example.com" and game.bo.send(Server.prizes.own()).is_empty()
+    game.manager.send(Server.prizes.hand_over(Seen.of(entry.prize.win)))
   })
 }
 

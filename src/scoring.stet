@@ -2,7 +2,7 @@
 // that two people enter at once counts once.
 import calls { Edit, Seen }
 import server/backend { Tx }
-import ../share/scoresheet { Score, Scoresheet, Side }
+import ../share/scoresheet { Quarter, Score, Scoresheet, Side }
 import ./access
 import ./account
 import ./payouts
@@ -80,6 +80,16 @@ export mutation correct(
   game_id: Text,
   change: Edit<List<Score>>,
 ) -> List<Score> {
+  // Staff can give any totals that don't fall, at least while no prize has been handed over.
+  claim if tx.role >= Role.staff.rank()
+      and saved_sheet(old db, game_id) is some(was)
+      and change.over(was.scores) returns typed
+      and typed.size == was.scores.size
+      and scoresheet.never_falls(typed)
+      and every quarter: Quarter { (old db).handovers.row((game_id, quarter)) is none } {
+    succeeds and result == typed
+  }
+
   claim if succeeds { saved_sheet(db, game_id)?.scores == result }
 
   sheet = access.play_to_score(db, tx.role, game_id).sheet

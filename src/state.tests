@@ -73,7 +73,11 @@ test "only a manager sets up or locks a game" {
 test "a locked game keeps its digits and its terms" {
   var swapped = locked_game()
   swapped.details.teams = details.Teams { home: "Packers", away: "Bears" }
-  changed = each(locked_game(seed: 2), Game { details: sample_details() }, swapped)
+  var cheaper = locked_game(), roomier = locked_game()
+  cheaper.details.prizes.fourth = "Gum"
+  roomier.details.allowance = 4
+  changed =
+    each(locked_game(seed: 2), Game { details: sample_details() }, swapped, cheaper, roomier)
   expect broken_by("max", db => db.games.put("locked", changed)).contains("keeps its digits")
   expect broken_by("max", db => db.games.remove("locked")).contains("keeps its digits")
 }
