@@ -55,6 +55,7 @@ proof fn rows_are_counted(
   }
 }
 
+// Changing one square adds at most one to anyone's count.
 pub proof fn one_square_counts_once(
   before: State,
   after: State,

@@ -88,12 +88,13 @@ pub fn handover_stands(db: State, game_id: Str, quarter: Quarter) -> Bool {
     and won.first_prize == handover.first_prize
 }
 
+// Whether all that's been handed over in this game went to its winner. `State.is_valid` has this
+// for every game, so a claim that supposes it leaves out no state that the server can be in.
 pub spec fn handovers_are_due(db: State, game_id: Str) -> Bool {
   every quarter: Quarter {
     if db.handovers.row((game_id, quarter)) is some(given) {
-      Win { game_id, quarter, winner_id: given.winner_id, first_prize: given.first_prize }.is_due(
-        db
-      )
+      won = Win { game_id, quarter, winner_id: given.winner_id, first_prize: given.first_prize }
+      won.is_due(db)
     }
   }
 }
