@@ -33,6 +33,8 @@ Lock is backend.Change {
       and not @seen.value.is_locked
       and any square: Square { (old db).squares.row((@seen.value.id, square)) is not none }
     claim succeeds == is_fair
+    claim if succeeds { db.games.row(@seen.value.id)?.details == @seen.value.details }
+    claim db.games.differs_only_at((old db).games, @seen.value.id)
 
     // The digits come from that seed alone.
     claim if succeeds {

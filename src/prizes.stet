@@ -84,6 +84,7 @@ export mutation hand_over(edit db: State, edit tx: Tx, seen: Seen<Win>) {
       and seen.value.is_due(old db)
       and (old db).handovers.row(place) is none)
   claim if succeeds { db.handovers.row(place)?.winner_id == seen.value.winner_id }
+  claim db.handovers.differs_only_at((old db).handovers, place)
 
   access.permit(tx.role, :hand_over_prizes)
   key = (seen.value.game_id, seen.value.quarter)
@@ -108,6 +109,7 @@ export mutation undo_handover(edit db: State, edit tx: Tx, win: Win, at: Moment)
   spec given = (old db).handovers.row(place)
   claim succeeds == ((old tx).role >= Role.staff.rank() and (given is none or given?.at == at))
   claim if succeeds { db.handovers.row(place) is none }
+  claim db.handovers.differs_only_at((old db).handovers, place)
 
   access.permit(tx.role, :hand_over_prizes)
   key = (win.game_id, win.quarter)

@@ -37,6 +37,8 @@ export mutation add_points(
     is_fair and saved_sheet(db, game_id) == was.with_points(side, points)
   }
 
+  claim db.games.differs_only_at((old db).games, game_id)
+
   sheet = sheet_as_seen(db, tx, seen)
   check_in_play(sheet)
   raised = sheet.with_points(side, points) else fail calls.invalid("A score can't go over 999.")
@@ -51,6 +53,8 @@ export mutation end_quarter(edit db: State, edit tx: Tx, seen: Seen<GameScore>) 
   claim if succeeds {
     is_fair and saved_sheet(db, game_id) == was.with_quarter_ended()
   }
+
+  claim db.games.differs_only_at((old db).games, game_id)
 
   sheet = sheet_as_seen(db, tx, seen)
   check_in_play(sheet)
@@ -67,6 +71,8 @@ export mutation reopen_quarter(edit db: State, edit tx: Tx, seen: Seen<GameScore
   claim if succeeds {
     is_fair and saved_sheet(db, game_id) == was.with_quarter_reopened()
   }
+
+  claim db.games.differs_only_at((old db).games, game_id)
 
   sheet = sheet_as_seen(db, tx, seen)
   if sheet.quarters_ended() == 0 { fail calls.invalid("No quarter has ended yet.") }
@@ -91,6 +97,7 @@ export mutation correct(
   }
 
   claim if succeeds { saved_sheet(db, game_id)?.scores == result }
+  claim db.games.differs_only_at((old db).games, game_id)
 
   sheet = access.play_to_score(db, tx.role, game_id).sheet
   scores = change.over(sheet.scores)
