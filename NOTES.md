@@ -24,6 +24,7 @@ Who may see and do what:
 - The manager does all that staff do. Only a manager sets up, edits, deletes or locks a game, or
   gives someone a role.
 - A customer's email address and phone number are seen only by that customer and the staff.
+- Whether a winner has collected is seen only by that winner and the staff.
 
 The contest:
 
@@ -32,10 +33,12 @@ The contest:
 - Only its owner or the staff can free a square, and staff can't claim one for themselves.
 - Once the grid is locked, no square is claimed or freed.
 - The digits are drawn once, as the grid is locked. Each edge has each of 0 to 9 exactly once.
+  Nobody can work them out beforehand.
 - A locked game is never unlocked or deleted, and its teams and prizes don't change.
 - There's no score until the grid is locked, and a team's score never falls from one quarter to the
   next.
-- Every change to a score is written in a log, which nobody can alter.
+- Every change to a score is written in a log, which nobody can alter. The log has nothing else, and
+  each entry says what happened, who did it and when.
 - The last digits of the score at the end of a quarter pick its winning square.
 - If that square is unclaimed, the quarter's prizes pass to the next quarter. After the fourth they
   go unawarded. No prize is won twice.
@@ -46,6 +49,7 @@ The contest:
 - The home team's digits run along the top, and the away team's down the side. Squares are numbered
   1 to 100, row by row.
 - A quarter's score is the total on the scoreboard, and not just the points from that quarter.
+- A team's score stops at 999, and the board highlights no next score that would go past that.
 - Only the lock closes claims. The kickoff time is for information, and can't be set in the past.
 - A grid with no claims can't be locked.
 - Lowering the allowance takes nobody's squares away, but stops those over it from claiming more.

@@ -12,33 +12,57 @@ To check it, run `stet prove --thorough` and `stet test --thorough --scripts`. A
 
 ## What's proved
 
-These hold for every change that the server can make, and are also checked before each is saved (src/state.stet and src/rules.stet):
+The proofs take Stet's store and its sign-in at their word, and are about calls that don't panic.
 
-- A square has one owner, and never passes straight to another. No new claim takes someone over the allowance, going by an index of their squares that's only tested.
+**Of every change that the server can make** (src/state.stet and src/rules.stet). These are also checked before each change is saved:
+
+- A square has one owner, and never passes straight to another.
+- No new claim takes someone over the allowance. The proof counts the squares themselves, and the check uses an index that's proved to agree (src/allowance.stet).
 - A customer changes only their own squares, and staff can't claim one for themselves.
 - No square changes once there are digits. A locked game keeps its digits, teams, prizes and allowance, and can't be unlocked or deleted.
 - Only a manager sets up or locks a game, and only staff change a score or record a handover.
-- Each new score is logged under whoever entered it, and no entry is changed.
-- A handover isn't overwritten, and matches what the score says was won. Each correction is tested for that, and refused if it would move a prize that's been handed over.
+- Each new score gets one log entry, and there are no others. It says truly what happened, who did it and when, and is never changed. A game starts at 0 to 0.
+- A handover says who made it and when, isn't overwritten, and matches what the score says was won. Each correction is checked for that when it's made, and refused if it would move a prize that's been handed over.
+- Only its owner sets a phone number.
 
-These are proved of the functions that decide them:
+No change can leave a square without its game, or an earlier handover with anyone but its winner. Rows that an older build saved are checked for both when the server starts.
 
-- A claim for a free square, in an open game and within the allowance, is accepted.
-- A shuffle puts each digit on each edge exactly once, and a score picks the one square that has its last digits.
-- A quarter is won by that square's owner once it has ended, and by nobody else.
-- Given who owns each winning square, an unclaimed quarter's prizes pass to the next, and go unawarded after the fourth. Each prize of a finished game is settled exactly once.
+**Of which requests are accepted.** Each of these is accepted just when it's fair, and then saves what was asked for:
+
+- Claiming a square, for oneself or for a customer, and freeing one.
+- Locking a grid, adding points, and ending or reopening a quarter. Points change only that team's total, and ending or reopening a quarter leaves those before it as they ended.
+- Handing a prize over, and undoing that.
+
+A correction from an up-to-date screen, with totals that don't fall, is proved to be accepted and saved while none of that game's prizes has been handed over. After that it's only tested.
+
+**Of the draw.** The digits come from eight random bytes that the lock's own request asks the system for, and from nothing else. A shuffle puts each digit on each edge exactly once, and a score picks the one square that has its last digits. That every draw is about as likely, and that every bit of those bytes counts, are only tested.
+
+**Of the winners and their prizes:**
+
+- A quarter is won by the owner of the square that its closing score picks, and by nobody else. If that's unclaimed, its prizes pass to the next quarter, and go unawarded after the fourth. No prize is won twice, and none is lost on the way.
+- The board that the server sends has that game's digits, score and claims, and each quarter's winner and prizes by those rules.
+- A customer's list of prizes has all their wins and no others, and the prize desk's has everyone's. Each names the right prizes, and says truly whether they've been collected. That a win is listed only once is only tested, and so are the name, address and number that the desk puts beside it.
+
+**Of the highlights** (site/src/highlights.stet). For any board, the functions that the page asks give the holder, the squares a field goal away, the square that any next score would favor, and the squares that quarters ended on. The holder's square is the quarter's if it ends there and then. Drawing their answers is only tested, at all 100 pairs of last digits for the first three.
+
+**Of what's private:**
+
+- Whether a winner has collected makes no difference to the list of games, a board, a score log or anyone else's list of prizes (src/privacy.stet). For the other queries and the mutations, that's only tested. Neither covers timing, such as an open page's refreshing after each save.
 - The one function that can read a phone number gives it only to its owner or to staff.
 
-A score's range, and that totals never fall, are checked whenever a scoresheet is made.
+## What's checked as it runs
+
+- A score's range, and that totals never fall, whenever a scoresheet is made.
+- That only staff set someone else's name, before each change is saved.
 
 ## What's only tested
 
-Everything else is only tested. That includes all that the pages show, the highlights, turning a win into the names of its prizes, the fairness of the shuffle, who may call each query, and that no reply gives away an email address or a phone number. The tests also cover people acting at once, screens that are out of date, lost replies, crashes and restarts.
+Everything else is only tested. That includes all that the pages show, accounts and giving roles, which details a game may be given, the list of games, reading the log, that a visitor sees nothing, and that no reply gives away an email address or a phone number. What each role may do is proved of the function that decides it, but for the calls that aren't named above, it's only tested that they ask. The tests also cover people acting at once, screens that are out of date, lost replies, crashes and restarts, and search for a request that panics.
 
 ## Finding your way
 
 - share/ has the grid, the draw and the scoresheet, which both sides use.
-- src/ is the server. Start at state.stet, access.stet and payouts.stet. src/scenes/ tests the pages with several people at once.
+- src/ is the server. Start at state.stet, access.stet and payouts.stet. allowance.stet and privacy.stet have only proofs. src/scenes/ tests the pages with several people at once.
 - site/ is the page, which starts in site/src/app.stet.
 
 The prize desk and the list of people use extra/data_table. The grid doesn't, since it's a fixed board with a heading on two edges and no records to sort or filter. Nor does it use that package's cell cursor, which is for editing text. The short lists beside it are plain lists.
