@@ -32,7 +32,7 @@ pub fn correct_to(staff: TestClient, id: Str, totals: [(Int, Int)]) {
   )
 }
 
-fn totals(viewer: TestClient, id: Str) -> Text {
+pub fn totals(viewer: TestClient, id: Str) -> Text {
   seen_score(viewer, id).value.sheet.scores.map(it => "{it.away}-{it.home}").join(" ")
 }
 

@@ -1,8 +1,9 @@
-import test_tabs { css }
+import test_tabs { BrowserTab, css }
 import server/scenarios { wait }
 import ../board { RowGame, row_game }
 import ../main { play }
 import ../people { invited }
+import ../scoring { finish_quarter, score, totals }
 
 with scenarios, test_tabs
 
@@ -85,5 +86,30 @@ test "points are added once, whatever the network does" {
     wait(45s)
     expect tab.texts(css(".side")) == ["Packers 0", "Bears 3"]
     expect not tab.has_text(css("body"), "has changed since")
+  })
+}
+
+// Presses Save as a person would who stands by what they typed, and returns whether they were asked
+// to choose between that and a colleague's entry.
+fn save_correction(tab: BrowserTab) -> Bool {
+  tab.click("Save")
+  was_asked = tab.is_visible("Keep mine")
+  if was_asked { tab.click("Keep mine") }
+  if tab.is_visible("Save") { tab.click("Save") }
+  was_asked
+}
+
+test "correcting the first quarter doesn't erase a field goal that a colleague enters meanwhile" {
+  play(() => {
+    game = row_game()
+    score(game.manager, game.id, :home, 7)
+    finish_quarter(game.manager, game.id)
+    till = invited("sam", :staff).0.open_tab("/games/{game.id}")
+    till.click("Correct the score")
+    till.type("Bears, Q1", "6")
+    score(game.manager, game.id, :away, 3)
+    wait(2s)
+    _ = save_correction(till)
+    expect totals(game.ann, game.id) == "0-6 3-7"
   })
 }
