@@ -1,9 +1,10 @@
 import test_tabs { BrowserTab, css }
 import server/scenarios { wait }
+import ../../share/scoresheet { Side }
 import ../board { RowGame, row_game }
 import ../main { play }
 import ../people { invited }
-import ../scoring { finish_quarter, score, totals }
+import ../scoring { correct_to, finish_quarter, score, seen_score, totals }
 
 with scenarios, test_tabs
 
@@ -111,5 +112,33 @@ test "correcting the first quarter doesn't erase a field goal that a colleague e
     wait(2s)
     _ = save_correction(till)
     expect totals(game.ann, game.id) == "0-6 3-7"
+  })
+}
+
+test "a correction and a colleague's entry both count, and staff choose only if it's the same total" {
+  play(() => {
+    game = row_game()
+    finish_quarter(game.manager, game.id)
+    correct_to(game.manager, game.id, [(3, 7), (10, 14)])
+    till = invited("sam", :staff).0.open_tab("/games/{game.id}")
+    before = seen_score(game.ann, game.id).value.sheet.scores
+    (i, side) = (each(0, 1), each(Side.away, Side.home))
+    typed = before[i].of_side(side) - 1
+    till.click("Correct the score")
+    till.type("{if side is :home { "Bears" } else { "Packers" }}, Q{i + 1}", "{typed}")
+
+    match each("away points", "home points", "quarter's end", "correction") {
+      "away points" => score(game.manager, game.id, :away, 3)
+      "home points" => score(game.manager, game.id, :home, 7)
+      "quarter's end" => finish_quarter(game.manager, game.id)
+      else => correct_to(game.manager, game.id, [(0, 7), (10, 14)])
+    }
+
+    var due = copy seen_score(game.ann, game.id).value.sheet.scores
+    is_same_total = due[i].of_side(side) != before[i].of_side(side)
+    if side is :home { due[i].home = typed } else { due[i].away = typed }
+    wait(2s)
+    expect save_correction(till) == is_same_total
+    expect seen_score(game.ann, game.id).value.sheet.scores == due
   })
 }
