@@ -56,6 +56,8 @@ The contest:
 - Deleting an open game removes its claims.
 - Staff can correct any quarter's score, or reopen the last quarter that ended, and the winners
   follow. If that would move a prize that's been handed over, they have to undo the handover first.
+- Whatever a colleague enters while a correction is being typed is kept too. Staff are asked to
+  choose only if both have changed the same total, or if that quarter has been taken away.
 - If two staff enter the same play at once, it counts once, and the second is told.
 - People can change their name at any time, and it changes on every board. Two people may share a
   name, so staff are shown email addresses too.

@@ -24,6 +24,17 @@ pub fn Score.plus(self, side: Side, points: Points) -> Score? {
   }
 }
 
+// A form merges two people's changes to a list only if its rows have a key.
+pub data QuarterScore { key quarter: Quarter, score: Score }
+
+pub fn by_quarter(scores: [Score]) -> List<QuarterScore> {
+  require scores.size <= 4
+  claim result.size == scores.size
+    and every i in 0..scores.size { result[i].quarter == i + 1 and result[i].score == scores[i] }
+
+  List.filled_by(scores.size, i => QuarterScore { quarter: i + 1, score: scores[i] })
+}
+
 pub table ordinal(quarter: Quarter) -> Str {
   1 => "1st"
   2 => "2nd"

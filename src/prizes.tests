@@ -7,7 +7,7 @@ import ./board { RowGame, row_game }
 import ./main { play }
 import ./people { invited }
 import ./prizes
-import ./scoring { seen_score }
+import ./scoring { correct_call, seen_score }
 
 with scenarios
 
@@ -53,8 +53,7 @@ test "of a handover and a correction that would move it, sent at once, just one 
     game.play_out(["ann"])
     (sam, handing_over) = (invited("sam", :staff).0, hand_over_call(game.ann))
     to_bo = Score { away: game.draw.away[1], home: 0 }
-    saved = seen_score(sam, game.id).value.sheet.scores
-    correcting = Server.scoring.correct(game.id, Edit.of(saved, [to_bo, to_bo]))
+    correcting = correct_call(sam, game.id, [to_bo, to_bo])
     simulate(only: [], () => {
       replies = tasks.map_index(2, i => {
         if i == 0 { game.manager.post_call(handing_over) } else { sam.post_call(correcting) }

@@ -2,7 +2,7 @@
 // that two people enter at once counts once.
 import calls { Edit, Seen }
 import server/backend { Tx }
-import ../share/scoresheet { Quarter, Score, Scoresheet, Side }
+import ../share/scoresheet { Quarter, QuarterScore, Scoresheet, Side, by_quarter }
 import ./access
 import ./account
 import ./payouts
@@ -84,24 +84,29 @@ export mutation correct(
   edit db: State,
   edit tx: Tx,
   game_id: Text,
-  change: Edit<List<Score>>,
-) -> List<Score> {
+  change: Edit<List<QuarterScore>>,
+) -> List<QuarterScore> {
   // Staff can give any totals that don't fall, at least while no prize has been handed over.
   claim if tx.role >= Role.staff.rank()
       and saved_sheet(old db, game_id) is some(was)
-      and change.over(was.scores) returns typed
+      and change.over(by_quarter(was.scores)) returns typed
       and typed.size == was.scores.size
-      and scoresheet.never_falls(typed)
+      and (every i in 0..typed.size { typed[i].quarter == i + 1 })
+      and scoresheet.never_falls(typed.map(row => row.score))
       and every quarter: Quarter { (old db).handovers.row((game_id, quarter)) is none } {
     succeeds and result == typed
   }
 
-  claim if succeeds { saved_sheet(db, game_id)?.scores == result }
+  claim if succeeds {
+    saved_sheet(db, game_id)?.scores == result.map(row => row.score)
+  }
+
   claim db.games.differs_only_at((old db).games, game_id)
 
   sheet = access.play_to_score(db, tx.role, game_id).sheet
-  scores = change.over(sheet.scores)
-  if scores.size != sheet.scores.size {
+  rows = change.over(by_quarter(sheet.scores))
+  scores = rows.map(row => row.score)
+  if scores.size != sheet.scores.size or rows != by_quarter(scores) {
     fail calls.invalid("Give one score for each quarter that has begun.")
   }
 
@@ -115,7 +120,7 @@ export mutation correct(
     save(edit db, tx, game_id, Scoresheet { scores, is_final: sheet.is_final }, :corrected)
   }
 
-  scores
+  rows
 }
 
 fn sheet_as_seen(db: State, tx: Tx, seen: Seen<GameScore>) -> Scoresheet {

@@ -1,5 +1,6 @@
 import tasks
 import server/scenarios { TestClient, kill, start }
+import ../share/scoresheet { Score }
 import ./account { joined, signed_in }
 import ./board
 import ./games { new_game }
@@ -24,12 +25,19 @@ pub fn finish_quarter(staff: TestClient, id: Str) {
   staff.send(Server.scoring.end_quarter(seen_score(staff, id)))
 }
 
+pub fn correct_call(
+  viewer: TestClient,
+  id: Str,
+  scores: [Score],
+) -> calls.ExportCall<List<QuarterScore>> {
+  saved = seen_score(viewer, id).value.sheet.scores
+  Server.scoring.correct(id, Edit.of(by_quarter(saved), by_quarter(scores)))
+}
+
 // Each pair is the away team's total and then the home team's.
 pub fn correct_to(staff: TestClient, id: Str, totals: [(Int, Int)]) {
   scores = totals.map(((away, home)) => Score { away, home })
-  _ = staff.send(
-    Server.scoring.correct(id, Edit.of(seen_score(staff, id).value.sheet.scores, scores))
-  )
+  _ = staff.send(correct_call(staff, id, scores))
 }
 
 pub fn totals(viewer: TestClient, id: Str) -> Text {
@@ -100,6 +108,9 @@ test "a correction can change any quarter, but can't make a total fall or add a 
     expect correct_to(manager, id, [(0, 7), (0, 6)]) fails e and e.message.contains("can't fall")
     expect correct_to(manager, id, [(3, 7), (0, 7)]) fails e and e.message.contains("can't fall")
     expect correct_to(manager, id, [(0, 7), (0, 7), (0, 7)]) fails e
+      and e.message.contains("one score")
+    saved = by_quarter(seen_score(ann, id).value.sheet.scores)
+    expect manager.send(Server.scoring.correct(id, Edit.of(saved, saved.reversed()))) fails e
       and e.message.contains("one score")
     correct_to(manager, id, [(0, 6), (999, 6)])
     expect score(manager, id, :away, 1) fails e and e.message == "A score can't go over 999."

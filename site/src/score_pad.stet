@@ -3,7 +3,7 @@ import calls
 import editing { Draft }
 import widgets/dialog
 import ../../share/details { Teams }
-import ../../share/scoresheet { Score, Scoresheet, Side, ordinal }
+import ../../share/scoresheet { Score, Scoresheet, Side, by_quarter, ordinal }
 import ../../src/board { Board }
 import ../../src/scoring { Gain, GameScore }
 import ./board_facts { holding_at }
@@ -86,7 +86,7 @@ fn what_ending_means(game: Board, sheet: Scoresheet) -> Text {
 }
 
 view Correction(game_id: Text, teams: Teams, scores: List<Score>, on.close) {
-  var draft = Draft.of(scores)
+  var draft = Draft.of(by_quarter(scores))
 
   <dialog.Dialog aria-label="Correct the score" on.close={on.close()}>
     <form
@@ -101,16 +101,16 @@ view Correction(game_id: Text, teams: Teams, scores: List<Score>, on.close) {
         <h2>"Correct the score"</h2>
         <p>"Give the totals on the scoreboard, and not just each quarter's points."</p>
       </hgroup>
-      for i, _ in @draft key i {
+      for i, _row in @draft {
         <div class="totals">
           <div>
             <label>
-              "{teams.away}, Q{i + 1}" <input type="number" value={edit @draft[i].away} required/>
+              "{teams.away}, Q{i + 1}" <input type="number" value={edit @draft[i].score.away} required/>
             </label>
           </div>
           <div>
             <label>
-              "{teams.home}, Q{i + 1}" <input type="number" value={edit @draft[i].home} required/>
+              "{teams.home}, Q{i + 1}" <input type="number" value={edit @draft[i].score.home} required/>
             </label>
           </div>
         </div>
