@@ -12,6 +12,11 @@ pub fn set_phone_call(person: TestClient, phone: Phone) -> calls.ExportCall<Prof
   Server.profile.update(Edit.of(saved, Profile { ..saved, phone }))
 }
 
+pub fn take_name(person: TestClient, name: UserName) {
+  saved = person.send(Server.profile.own())
+  _ = person.send(Server.profile.update(Edit.of(saved, Profile { ..saved, name })))
+}
+
 test "a customer's new name shows on the board, and staff see their number until it's removed"
     with scenarios, test_tabs {
   play(() => {
