@@ -1,10 +1,12 @@
 import test_tabs { css }
 import server/scenarios { wait }
+import ../account { id_of }
 import ../board { RowGame, row_game }
 import ../main { play }
 import ../people { invited }
+import ../prizes { hand_over_call }
 import ../profile { take_name }
-import ../scoring { correct_to }
+import ../scoring { correct_to, finish_quarter }
 
 with scenarios, test_tabs
 
@@ -15,5 +17,31 @@ test "staff can't pass their correction off as the manager's by taking that name
     take_name(sam, "Counter manager")
     office = game.manager.open_tab("/games/{game.id}")
     expect office.texts(css(".score-log li"))[0].contains("sam@example.com")
+  })
+}
+
+test "staff can tell who entered each score and handed each prize over, whatever became of them" {
+  play(() => {
+    (game, (sam, sam_id)) = (row_game(), invited("sam", :staff))
+    (office, phone) =
+      (game.manager.open_tab("/games/{game.id}"), game.ann.open_tab("/games/{game.id}"))
+    fate = each("renamed before", "renamed after", "demoted", "disabled")
+    if fate == "renamed before" { take_name(sam, "Counter manager") }
+    game.land_on(["ann"])
+    finish_quarter(sam, game.id)
+    sam.send(hand_over_call(game.ann))
+    if fate == "demoted" { game.manager.send(Server.people.set_role(sam_id, :customer)) }
+    take_name(sam, "Counter manager")
+    if fate == "disabled" { game.manager.send(Server.people.set_disabled(sam_id, true)) }
+
+    wait(3s)
+    expect office.texts(css(".score-log .email"))
+      == ["sam@example.com", "manager@example.com", "manager@example.com"]
+    office.click("Prize desk")
+    expect office.texts(css("tbody .email")) == ["sam@example.com"]
+
+    // Customers get no addresses, since the author may be a customer by now.
+    phone.click("Your prizes")
+    expect not phone.received_text().contains("@example.com")
   })
 }
