@@ -60,6 +60,7 @@ The contest:
   choose only if both have changed the same total, or if that quarter has been taken away.
 - If two staff enter the same play at once, it counts once, and the second is told.
 - People can change their name at any time, and it changes on every board. Two people may share a
-  name, so staff are shown email addresses too.
+  name, so staff are shown email addresses too, including that of whoever entered a score or handed
+  a prize over. Customers see only the name.
 - Someone who holds a square can be disabled, but their invitation can't be deleted. A disabled
   customer's squares stay theirs, and can still win.

@@ -137,6 +137,12 @@ pub fn newest_log_entries(db: State, game_id: Str) -> List<((Text, Int), LogEntr
   db.log.all().under(game_id).reversed().limit(500).to_list()
 }
 
+// The ids of those who are in this game's log.
+pub fn scorers(db: State, user: User, game_id: Str) -> Set<Text> {
+  permit(user.role, :see_people)
+  Set.of(db.log.all().under(game_id).map(row => row.value().staff_id))
+}
+
 // ## Prizes
 // Who won is on the board, but whether they've collected is between them and the staff.
 

@@ -11,6 +11,9 @@ pub type UserName = state.UserName
 
 pub fn name_of(db: State, user_id: Str) -> UserName { db.names.get(user_id) else "Someone" }
 
+// People choose their own names, so staff go by this to tell them apart.
+pub fn email_of(user_id: Str) -> Text { database.members().get(user_id)?.name else "" }
+
 pub data Me { id: Text, name: Text, may: List<Action> }
 
 export query me(user: User, db: State) -> Me {

@@ -80,13 +80,14 @@ fn holdings(db: State, game_id: Str) -> List<Holding> {
   })
 }
 
-pub data Logged { key number: Int, event: Event, sheet: Scoresheet, staff: Text, at: Moment }
+pub data Logged { key number: Int, event: Event, sheet: Scoresheet, staff_id: Text, staff: Text, at: Moment }
 
 export query log(_user: User, db: State, game_id: Text) -> List<Logged> {
   access.newest_log_entries(db, game_id).map(((key, entry)) => Logged {
     number: key.1,
     event: entry.event,
     sheet: entry.sheet,
+    staff_id: entry.staff_id,
     staff: account.name_of(db, entry.staff_id),
     at: entry.at,
   })

@@ -32,16 +32,24 @@ export query own(user: User, db: State) -> List<WonPrize> {
   access.own_wins(db, user).map(win => describe(db, win))
 }
 
-// Names can be alike, so staff get the winner's address too.
-pub data DeskEntry { prize: WonPrize, winner: Text, email: Text, phone: Text? }
+// Names can be alike, so staff get the addresses of the winner and of whoever handed it over.
+pub data DeskEntry {
+  prize: WonPrize,
+  winner: Text,
+  email: Text,
+  phone: Text?,
+  staff_email: Text?,
+}
 
 export query desk(user: User) -> List<DeskEntry> {
   db = database.state()
   desk_prizes(db, user).map(prize => DeskEntry {
     prize,
     winner: account.name_of(db, prize.win.winner_id),
-    email: database.members().get(prize.win.winner_id)?.name else "",
+    email: account.email_of(prize.win.winner_id),
     phone: access.phone(db, user, prize.win.winner_id),
+    staff_email: db.handovers.get((prize.win.game_id, prize.win.quarter))
+      .map(it => account.email_of(it.staff_id)),
   })
 }
 

@@ -1,13 +1,13 @@
 // Entering the score by hand. Each step is checked against the sheet that the person saw, so a play
 // that two people enter at once counts once.
 import calls { Edit, Seen }
-import server/backend { Tx }
+import server/backend { Tx, User }
 import ../share/scoresheet { Quarter, QuarterScore, Scoresheet, Side, by_quarter }
 import ./access
 import ./account
 import ./payouts
 import ./roles { Role }
-import ./state { Event, Play, State }
+import ./state { database, Event, Play, State }
 
 pub data GameScore { game_id: Text, sheet: Scoresheet }
 
@@ -121,6 +121,15 @@ export mutation correct(
   }
 
   rows
+}
+
+pub data Scorer { key id: Text, email: Text }
+
+// Anyone can take any name, so staff get the address of each person in the log.
+export query scorers(user: User, game_id: Text) -> List<Scorer> {
+  access.scorers(database.state(), user, game_id)
+    .keys()
+    .map(id => Scorer { id, email: account.email_of(id) })
 }
 
 fn sheet_as_seen(db: State, tx: Tx, seen: Seen<GameScore>) -> Scoresheet {

@@ -32,7 +32,11 @@ pub view LockedBoard(game: Board, sheet: Scoresheet, me: Me) {
     </div>
     <div class="stack under-grid">
       <OwnDigits game={game} my_id={me.id}/>
-      <ScoreLog game_id={game.id} teams={game.details.teams}/>
+      <ScoreLog
+        game_id={game.id}
+        teams={game.details.teams}
+        shows_emails={me.may.has(:see_people)}
+      />
     </div>
   </div>
 }

@@ -67,7 +67,7 @@ view PrizeDesk() at "/prize-desk" in Shell {
           <a href="/games/{entry.prize.win.game_id}">{line.game}</a>
           <small>{locale.moment_date(entry.prize.kickoff)}</small>
         </span>
-        "status" => <StatusCell receipt={entry.prize.receipt}/>
+        "status" => <StatusCell entry={entry}/>
         "actions" => <HandoverButton entry={entry} prizes={line.prizes}/>
         else => "{@table.cell_text(line, field)}"
       }
@@ -75,10 +75,12 @@ view PrizeDesk() at "/prize-desk" in Shell {
   </DataTable>
 }
 
-view StatusCell(receipt: Receipt?) {
-  if receipt is some(given) {
+view StatusCell(entry: DeskEntry) {
+  if entry.prize.receipt is some(given) {
     <span class="two-lines">
-      "Collected" <small>"{given.staff} · {locale.moment_date(given.at)}"</small>
+      "Collected"
+      <small>"{given.staff} · {locale.moment_date(given.at)}"</small>
+      <small class="email">{entry.staff_email else ""}</small>
     </span>
   } else {
     <span class="badge warning">"Waiting"</span>

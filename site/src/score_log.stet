@@ -3,8 +3,23 @@ import locale
 import ../../share/details { Teams }
 import ../../share/scoresheet { ordinal }
 import ../../src/board { Logged }
+import ../../src/scoring { Scorer }
 
-pub view ScoreLog(game_id: Text, teams: Teams) {
+pub view ScoreLog(game_id: Text, teams: Teams, shows_emails: Bool) {
+  if shows_emails {
+    <LogForStaff game_id={game_id} teams={teams}/>
+  } else {
+    <Log game_id={game_id} teams={teams} scorers={[]}/>
+  }
+}
+
+view LogForStaff(game_id: Text, teams: Teams) {
+  live scorers = Server.scoring.scorers(game_id)
+
+  <Log game_id={game_id} teams={teams} scorers={@scorers else []}/>
+}
+
+view Log(game_id: Text, teams: Teams, scorers: List<Scorer>) {
   live lines = Server.board.log(game_id)
 
   <section class="card stack score-log screen-only">
@@ -15,6 +30,9 @@ pub view ScoreLog(game_id: Text, teams: Teams) {
           <div>
             <span class="event">{what_happened(line, teams)}</span>
             <small>"{line.staff} · {locale.date_time(line.at)}"</small>
+            if scorers.first_where(it => it.id == line.staff_id) is some(scorer) {
+              <small class="email">{scorer.email}</small>
+            }
           </div>
           <span class="number">{line.sheet.score().text()}</span>
         </li>
