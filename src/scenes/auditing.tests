@@ -45,3 +45,15 @@ test "staff can tell who entered each score and handed each prize over, whatever
     expect not phone.received_text().contains("@example.com")
   })
 }
+
+test "a correction can't be buried under later ones" {
+  set_time_limit(2m)
+  play(() => {
+    game = row_game()
+    correct_to(game.manager, game.id, [(77, 0)])
+    for i in 0..500 { correct_to(game.manager, game.id, [(i % 2, 0)]) }
+    tab = game.ann.open_tab("/games/{game.id}")
+    if tab.is_visible("Earlier entries") { tab.click("Earlier entries") }
+    expect tab.is_visible("Corrected to 77–0")
+  })
+}
