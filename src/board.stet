@@ -6,7 +6,7 @@ import ../share/scoresheet { Quarter, Scoresheet }
 import ./access
 import ./account
 import ./payouts { Outcome }
-import ./state { Event, Game, Play, State }
+import ./state { Event, Game, LogEntry, Play, State }
 
 pub data Holding { key square: Square, owner_id: Text, name: Text }
 
@@ -80,9 +80,31 @@ fn holdings(db: State, game_id: Str) -> List<Holding> {
   })
 }
 
-pub data Logged { key number: Int, event: Event, sheet: Scoresheet, staff_id: Text, staff: Text, at: Moment }
+pub data Logged {
+  key number: Int,
+  event: Event,
+  sheet: Scoresheet,
+  staff_id: Text,
+  staff: Text,
+  at: Moment,
+}
+
+spec fn Logged.is_true_of(self, db: State, game_id: Str) -> Bool {
+  db.log.row((game_id, @number))
+      == LogEntry { event: @event, sheet: @sheet, staff_id: @staff_id, at: @at }
+    and @staff == account.name_of(db, @staff_id)
+}
 
 export query log(_user: User, db: State, game_id: Text) -> List<Logged> {
+  claim succeeds and every line in result { line.is_true_of(db, game_id) }
+
+  // No entry is out of reach.
+  claim succeeds and every number in 0..db.log.count_under(game_id) {
+    if db.log.row((game_id, number)) is not none {
+      any line in result { line.number == number }
+    }
+  }
+
   access.newest_log_entries(db, game_id).map(((key, entry)) => Logged {
     number: key.1,
     event: entry.event,
