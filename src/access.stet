@@ -132,9 +132,17 @@ pub fn claims(db: State, game_id: Str) -> List<(SquareKey, Claim)> {
   db.squares.all().under(game_id).to_list()
 }
 
-// A game has a few dozen entries, so the limit is only there to bound a reply.
-pub fn newest_log_entries(db: State, game_id: Str) -> List<((Text, Int), LogEntry)> {
-  db.log.all().under(game_id).reversed().limit(500).to_list()
+// A game usually has a few dozen entries, which fit on one page.
+const entries_per_page = 500
+
+pub fn log_page(db: State, game_id: Str, before: Size?) -> List<(Size, LogEntry)> {
+  end = before else db.log.count_under(game_id)
+  numbers = List.filled_by(min(end, entries_per_page), i => Size(end - 1 - i))
+  prove every number in end - numbers.size..end {
+    numbers[end - 1 - number] == number and numbers.has(Size(number))
+  }
+
+  numbers.filter_map(number => db.log.get((game_id, number)).map(entry => (number, entry)))
 }
 
 // The ids of those who are in this game's log.

@@ -41,7 +41,7 @@ test "a visitor sees no game, board or log" with scenarios {
     id = game_that_ann_has_won().id
     expect anonymous().send(Server.games.list(none)) fails e and e.kind is :signed_out
     expect anonymous().send(Server.board.show(id)) fails e and e.kind is :signed_out
-    expect anonymous().send(Server.board.log(id)) fails e and e.kind is :signed_out
+    expect anonymous().send(Server.board.log(id, none)) fails e and e.kind is :signed_out
   })
 }
 

@@ -81,7 +81,7 @@ fn holdings(db: State, game_id: Str) -> List<Holding> {
 }
 
 pub data Logged {
-  key number: Int,
+  key number: Size,
   event: Event,
   sheet: Scoresheet,
   staff_id: Text,
@@ -95,18 +95,21 @@ spec fn Logged.is_true_of(self, db: State, game_id: Str) -> Bool {
     and @staff == account.name_of(db, @staff_id)
 }
 
-export query log(_user: User, db: State, game_id: Text) -> List<Logged> {
+// Gives a page of the entries whose numbers are below `before`, or else of all of them, newest
+// first.
+export query log(_user: User, db: State, game_id: Text, before: Size?) -> List<Logged> {
   claim succeeds and every line in result { line.is_true_of(db, game_id) }
 
-  // No entry is out of reach.
-  claim succeeds and every number in 0..db.log.count_under(game_id) {
+  // No entry is out of reach, since the next page can start where this one ends.
+  spec end = before else db.log.count_under(game_id)
+  claim succeeds and every number in max(0, end - 500)..end {
     if db.log.row((game_id, number)) is not none {
       any line in result { line.number == number }
     }
   }
 
-  access.newest_log_entries(db, game_id).map(((key, entry)) => Logged {
-    number: key.1,
+  access.log_page(db, game_id, before).map(((number, entry)) => Logged {
+    number,
     event: entry.event,
     sheet: entry.sheet,
     staff_id: entry.staff_id,

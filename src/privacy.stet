@@ -48,13 +48,18 @@ pub fn board_hides_it(edit db: State, user: User, id: Text, secret: Secret) -> P
   proof_only(identical(before, after))
 }
 
-pub fn log_hides_it(edit db: State, user: User, id: Text, secret: Secret) -> ProofOnly<Bool>
-    fails nothing {
+pub fn log_hides_it(
+  edit db: State,
+  user: User,
+  id: Text,
+  page: Size?,
+  secret: Secret,
+) -> ProofOnly<Bool> fails nothing {
   claim result
 
-  before = reply(() => board.log(user, db, id))
+  before = reply(() => board.log(user, db, id, page))
   secret.save(edit db)
-  after = reply(() => board.log(user, db, id))
+  after = reply(() => board.log(user, db, id, page))
   proof_only(identical(before, after))
 }
 

@@ -33,13 +33,7 @@ export query own(user: User, db: State) -> List<WonPrize> {
 }
 
 // Names can be alike, so staff get the addresses of the winner and of whoever handed it over.
-pub data DeskEntry {
-  prize: WonPrize,
-  winner: Text,
-  email: Text,
-  phone: Text?,
-  staff_email: Text?,
-}
+pub data DeskEntry { prize: WonPrize, winner: Text, email: Text, phone: Text?, staff_email: Text? }
 
 export query desk(user: User) -> List<DeskEntry> {
   db = database.state()

@@ -20,7 +20,9 @@ view LogForStaff(game_id: Text, teams: Teams) {
 }
 
 view Log(game_id: Text, teams: Teams, scorers: List<Scorer>) {
-  live lines = Server.board.log(game_id)
+  var before: Size? = none
+  live lines = Server.board.log(game_id, @before)
+  live oldest = @lines?.last()?.number else 0
 
   <section class="card stack score-log screen-only">
     <h2>"Score log"</h2>
@@ -38,6 +40,16 @@ view Log(game_id: Text, teams: Teams, scorers: List<Scorer>) {
         </li>
       }
     </ol>
+    if @oldest > 0 or @before is not none {
+      <div class="row">
+        <button class="link" disabled={@before is none} on.click={@before = none}>
+          "Latest entries"
+        </button>
+        <button class="link end" disabled={@oldest == 0} on.click={@before = @oldest}>
+          "Earlier entries"
+        </button>
+      </div>
+    }
   </section>
 }
 

@@ -105,12 +105,14 @@ view Correction(game_id: Text, teams: Teams, scores: List<Score>, on.close) {
         <div class="totals">
           <div>
             <label>
-              "{teams.away}, Q{i + 1}" <input type="number" value={edit @draft[i].score.away} required/>
+              "{teams.away}, Q{i + 1}"
+              <input type="number" value={edit @draft[i].score.away} required/>
             </label>
           </div>
           <div>
             <label>
-              "{teams.home}, Q{i + 1}" <input type="number" value={edit @draft[i].score.home} required/>
+              "{teams.home}, Q{i + 1}"
+              <input type="number" value={edit @draft[i].score.home} required/>
             </label>
           </div>
         </div>

@@ -53,7 +53,12 @@ test "a correction can't be buried under later ones" {
     correct_to(game.manager, game.id, [(77, 0)])
     for i in 0..500 { correct_to(game.manager, game.id, [(i % 2, 0)]) }
     tab = game.ann.open_tab("/games/{game.id}")
-    if tab.is_visible("Earlier entries") { tab.click("Earlier entries") }
-    expect tab.is_visible("Corrected to 77–0")
+    expect tab.count(css(".score-log li")) == 500
+    tab.click("Earlier entries")
+    expect tab.texts(css(".score-log .event"))
+      == ["Corrected to 77–0", "Grid locked and digits drawn"]
+    expect tab.is_disabled("Earlier entries")
+    tab.click("Latest entries")
+    expect tab.count(css(".score-log li")) == 500
   })
 }
