@@ -112,3 +112,15 @@ test "a full grid offers no more squares, even to someone with some allowance le
     expect office.has_text(css("dialog"), "Every square is claimed.")
   })
 }
+
+test "someone who is over a lowered allowance isn't told to give a square back to swap it" {
+  play(() => {
+    (manager, ann) = (signed_in("manager"), joined("ann"))
+    id = new_game(manager)
+    claim_all(ann, id, [1, 2, 3])
+    edit_game(manager, id, details => details.allowance = 2)
+    tab = ann.open_tab("/games/{id}")
+    expect not tab.has_text(css(".lead"), "To swap a square")
+    expect tab.has_text(css(".lead"), "one that's given back can't be replaced")
+  })
+}
