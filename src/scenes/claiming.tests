@@ -1,7 +1,7 @@
-import test_tabs { css, role }
-import server/scenarios { wait }
+import test_tabs { BrowserTab, css, role }
+import server/scenarios { TestClient, wait }
 import ../../share/grid { Square }
-import ../account { joined, signed_in }
+import ../account { id_of, joined, signed_in }
 import ../games { edit_game, new_game }
 import ../main { play }
 import ../squares { claim_all, owners }
@@ -123,4 +123,34 @@ test "someone who is over a lowered allowance isn't told to give a square back t
     expect not tab.has_text(css(".lead"), "To swap a square")
     expect tab.has_text(css(".lead"), "one that's given back can't be replaced")
   })
+}
+
+test "the board and a refusal offer a swap just when it would work" {
+  play(() => {
+    (manager, ann) = (signed_in("manager"), joined("ann"))
+    id = new_game(manager)
+    claim_all(ann, id, [1, 2, 3])
+    allowance = each(1, 2, 3)
+    edit_game(manager, id, details => details.allowance = allowance)
+    tab = if each(true, false) {
+      ann.open_tab("/games/{id}")
+    } else {
+      counter_for(manager, id, "ann")
+    }
+
+    tab.click("Square 9, free")
+    expect tab.has_text(css("body"), "The allowance is")
+    offers = [tab.has_text(css(".lead"), "To swap"), tab.has_text(css("body"), "to pick another")]
+
+    ann.send(Server.squares.free(id, 1, id_of(ann)))
+    has_swapped = ann.post_call(Server.squares.claim_own(id, 9)).status() == 200
+    expect offers == [has_swapped, has_swapped]
+  })
+}
+
+fn counter_for(staff: TestClient, game_id: Str, customer: Str) -> BrowserTab {
+  tab = staff.open_tab("/games/{game_id}")
+  tab.type("Customer", "{customer}@")
+  tab.press("enter")
+  tab
 }
