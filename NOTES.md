@@ -52,7 +52,8 @@ The contest:
 - A team's score stops at 999, and the board highlights no next score that would go past that.
 - Only the lock closes claims. The kickoff time is for information, and can't be set in the past.
 - A grid with no claims can't be locked.
-- Lowering the allowance takes nobody's squares away, but stops those over it from claiming more.
+- Lowering the allowance takes nobody's squares away, but stops those over it from claiming more,
+  even to replace one that they give back. Their board warns them.
 - Deleting an open game removes its claims.
 - Staff can correct any quarter's score, or reopen the last quarter that ended, and the winners
   follow. If that would move a prize that's been handed over, they have to undo the handover first.

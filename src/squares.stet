@@ -79,9 +79,11 @@ fn add_claim(edit db: State, game_id: Str, square: Square, owner_id: Str) {
   }
 
   allowance = game.details.allowance
-  if db.squares.count_by(it => it.holder, (owner_id, game_id)) >= allowance {
+  held_count = db.squares.count_by(it => it.holder, (owner_id, game_id))
+  if held_count >= allowance {
     limit = allowance.with_noun("square", "squares")
-    fail calls.invalid("The allowance is {limit} each. Give one back to pick another.")
+    advice = if held_count == allowance { " Give one back to pick another." } else { "" }
+    fail calls.invalid("The allowance is {limit} each.{advice}")
   }
 
   db.squares.insert((game_id, square), Claim { owner_id })

@@ -53,6 +53,10 @@ pub view Allowance(game: Board, customer_id: Str, on.pick_at_random) {
       <Icon name={icons.dices}/>
       "Pick one at random"
     </button>
+  } else if @held.size > game.details.allowance {
+    <p class="muted">
+      "The allowance has been lowered. These squares stay, but one that's given back can't be replaced."
+    </p>
   } else if game.claims.size == 100 {
     <p class="muted">"The grid is full. The digits are drawn when the manager locks it."</p>
   } else {
