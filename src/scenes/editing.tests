@@ -1,0 +1,31 @@
+import test_tabs { BrowserTab }
+import server/scenarios { TestClient, wait }
+import ../account { joined, signed_in }
+import ../games { new_game, sample_details }
+import ../locking { lock_grid }
+import ../main { play }
+import ../squares { claim_all }
+
+with scenarios, test_tabs
+
+// The manager types a new title and one other field, and the grid is then locked from another
+// screen.
+fn edit_as_it_locks(manager: TestClient, field: Str, text: Str) -> (BrowserTab, Text) {
+  id = new_game(manager)
+  claim_all(joined("ann"), id, [1])
+  tab = manager.open_tab("/games/{id}/edit")
+  tab.type("Title", "The replay")
+  tab.type(field, text)
+  lock_grid(manager, id)
+  wait(2s)
+  (tab, id)
+}
+
+test "a prize that was being retyped as the grid was locked doesn't block the form" {
+  play(() => {
+    (tab, id) = edit_as_it_locks(signed_in("manager"), "1st quarter", "Gum")
+    expect tab.value("1st quarter") == "Tape"
+    tab.click("Save")
+    expect tab.address() == "/games/{id}"
+  })
+}
