@@ -1,5 +1,6 @@
 import test_tabs { BrowserTab }
 import server/scenarios { TestClient, wait }
+import ../../share/details { Details }
 import ../account { joined, signed_in }
 import ../games { new_game, sample_details }
 import ../locking { lock_grid }
@@ -27,5 +28,26 @@ test "a prize that was being retyped as the grid was locked doesn't block the fo
     expect tab.value("1st quarter") == "Tape"
     tab.click("Save")
     expect tab.address() == "/games/{id}"
+  })
+}
+
+test "after a lock, each field shows what will be saved, and the rest of the edit goes through" {
+  play(() => {
+    manager = signed_in("manager")
+    (field, text) = each(
+      ("Away team", "Lions"),
+      ("Home team", "Lions"),
+      ("Squares for each customer", "9"),
+      ("Squares for each customer", ""),
+      ("1st quarter", "Gum"),
+      ("2nd quarter", "Gum"),
+      ("3rd quarter", "Gum"),
+      ("4th quarter", ""),
+    )
+    (tab, id) = edit_as_it_locks(manager, field, text)
+    expect tab.value(field) == manager.open_tab("/games/{id}/edit").value(field)
+    tab.click("Save")
+    expect manager.send(Server.games.setup(id)).details
+      == Details { ..sample_details(), title: "The replay" }
   })
 }
