@@ -36,6 +36,15 @@ view EditGame(id: Text) at "/games/{id}/edit" in Shell {
   live decision = calls.deciding_on(@setup)
   var draft = Draft.of(@setup.details)
 
+  // Disabling a field doesn't take back what was typed in it.
+  task restore_locked_terms {
+    run while @setup.is_locked
+
+    @draft.teams.set(@setup.details.teams)
+    @draft.allowance.set(@setup.details.allowance)
+    @draft.prizes.set(@setup.details.prizes)
+  }
+
   action delete() {
     skip if running
 
