@@ -36,3 +36,12 @@ test "each card has its game's stage and standing, with the next to play and the
     expect tab.texts(css(".own")) == ["You have 1 square", "You have 10 squares"]
   })
 }
+
+test "the game that's being played is on the first screen, with the whole season set up" {
+  play(() => {
+    game = row_game()
+    correct_to(game.manager, game.id, [(3, 14)])
+    for _ in 0..24 { _ = new_game(game.manager) }
+    expect game.ann.open_tab("/").is_visible("Packers 3, Bears 14")
+  })
+}
