@@ -3,8 +3,11 @@ import time
 import server/scenarios { TestClient, anonymous, wait }
 import ../share/details { Prizes, Teams }
 import ./account { joined, signed_in }
+import ./locking { lock_grid }
 import ./main { play }
 import ./people { invited }
+import ./scoring { finish_quarter }
+import ./squares { claim_all }
 
 // A scene starts on the Monday before this game.
 pub fn sample_details() -> Details {
@@ -52,6 +55,32 @@ test "the second page of games starts where the first one ends" with scenarios {
     expect first.games.size == 24 and first.games[23].details.title == "Week 3"
     second = manager.send(Server.games.list(first.next))
     expect second.games.map(game => game.details.title) == ["Week 2", "Week 1"]
+  })
+}
+
+fn finish_game(manager: TestClient, customer: TestClient, id: Str) {
+  claim_all(customer, id, [1])
+  lock_grid(manager, id)
+  for _ in 0..4 { finish_quarter(manager, id) }
+}
+
+test "every unfinished game is on the first page, and each game is on just one page"
+    with scenarios {
+  play(() => {
+    (manager, ann) = (signed_in("manager"), joined("ann"))
+    ids = List.filled_by(30, _ => new_game(manager))
+    finished = each(ids[..0].list(), ids[..25].list(), ids[5..].list(), ids[2..26].list())
+    for id in finished { finish_game(manager, ann, id) }
+
+    var page = ann.send(Server.games.list(none))
+    var listed = page.games.map(game => game.id)
+    expect ids.all(id => finished.has(id) or listed.has(id))
+    while page.next is not none {
+      page = ann.send(Server.games.list(page.next))
+      listed += page.games.map(game => game.id)
+    }
+
+    expect listed.sorted() == ids.sorted()
   })
 }
 
