@@ -51,6 +51,7 @@ The contest:
 - A quarter's score is the total on the scoreboard, and not just the points from that quarter.
 - A team's score stops at 999, and the board highlights no next score that would go past that.
 - Only the lock closes claims. The kickoff time is for information, and can't be set in the past.
+- The first screen has every game that isn't finished, and the last 24 to be set up of those that are.
 - A grid with no claims can't be locked.
 - Lowering the allowance takes nobody's squares away, but stops those over it from claiming more,
   even to replace one that they give back. Their board warns them.

@@ -100,9 +100,17 @@ pub fn phone(db: State, user: User, owner_id: Str) -> Phone? {
 
 const games_per_page = 24
 
-pub fn newest_games(db: State, cursor: Str) -> store.Page<(Text, Game)> {
-  db.games.all().reversed().page(cursor, games_per_page, (id, game) => (id, game))
+pub fn unfinished_games(db: State) -> List<(Text, Game)> {
+  db.games.all().reversed().to_list().filter(((_, game)) => not game.is_finished())
 }
+
+pub fn finished_games(db: State, cursor: Str) -> store.Page<(Text, Game)> {
+  db.games.all().reversed().page(cursor, games_per_page, (id, game) => {
+    if game.is_finished() { some((copy id, copy game)) } else { none }
+  })
+}
+
+pub fn newest_game(db: State) -> Game? { db.games.all().reversed().limit(1).values().first() }
 
 pub fn game(db: State, id: Str) -> Game {
   db.games.get(id) else fail calls.not_found("That game isn't here. It may have been deleted.")

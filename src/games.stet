@@ -20,10 +20,12 @@ pub data Summary {
 // `next` is what to pass as `before` for the following page, if there is one.
 pub data GamePage { games: List<Summary>, next: Text? }
 
-// Gives the games that were set up last first.
+// Only finished games are paged, so the first page has all the others. In each group, those that
+// were set up last come first.
 export query list(user: User, db: State, before: Text?) -> GamePage {
-  page = access.newest_games(db, before else "")
-  games = page.items.map(((id, game)) => summarize(db, user, id, game))
+  unfinished = if before is none { access.unfinished_games(db) } else { [] }
+  page = access.finished_games(db, before else "")
+  games = (unfinished + page.items).map(((id, game)) => summarize(db, user, id, game))
   GamePage { games, next: page.next }
 }
 
@@ -41,7 +43,7 @@ fn summarize(db: State, user: User, id: Str, game: Game) -> Summary {
 // What a new game's form starts with, which is the last game's allowance.
 export query usual_allowance(user: User, db: State) -> Allowance {
   access.permit(user.role, :run_games)
-  access.newest_games(db, "").items.first().map(((_, game)) => game.details.allowance) else 5
+  access.newest_game(db)?.details.allowance else 5
 }
 
 // Returns the new game's id.

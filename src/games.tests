@@ -44,11 +44,12 @@ test "a game needs two different teams, and a kickoff that's still to come" with
   })
 }
 
-test "the second page of games starts where the first one ends" with scenarios {
+test "the second page of finished games starts where the first one ends" with scenarios {
   play(() => {
-    manager = signed_in("manager")
+    (manager, ann) = (signed_in("manager"), joined("ann"))
     for week in 1..=26 {
-      _ = manager.send(Server.games.create(Details { ..sample_details(), title: "Week {week}" }))
+      id = manager.send(Server.games.create(Details { ..sample_details(), title: "Week {week}" }))
+      finish_game(manager, ann, id)
     }
 
     first = manager.send(Server.games.list(none))

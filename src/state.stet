@@ -26,6 +26,7 @@ pub data Play { draw: Draw, sheet: Scoresheet }
 pub data Game { details: Details, play: Play? = none }
 
 pub fn Game.is_locked(self) -> Bool { @play is not none }
+pub fn Game.is_finished(self) -> Bool { @play?.sheet.is_final == true }
 
 pub data Claim { owner_id: Text }
 
