@@ -1,9 +1,18 @@
 // These measure the page, so they run in Chromium.
 import test_tabs { BrowserTab, css }
 import server/scenarios
+import server/scenarios { TestClient }
+import ../../share/details { Prizes, Teams }
+import ../account { joined, signed_in }
 import ../board { RowGame, row_game }
+import ../games { edit_game, new_game }
+import ../locking { lock_grid }
 import ../main { play }
-import ../profile { take_name }
+import ../prizes { hand_over_call }
+import ../profile { set_phone_call, take_name }
+import ../scoring { finish_quarter }
+import ../squares { claim_all }
+import ../../share/grid { Square }
 
 with scenarios, test_tabs
 
@@ -24,5 +33,59 @@ test "a firm's long name doesn't push the winners off the TV" {
     tv = game.manager.open_tab("/games/{game.id}/tv")
     tv.resize(1920, 1080)
     expect is_on_screen(tv, css(".quarters li"), 1920, 1080)
+  })
+}
+
+fn widest(size: Int) -> Text { "W".repeat(size) }
+
+// Every text is as long as it may be, and one customer has every square.
+fn widest_game(quarters_ended: Int) -> (TestClient, TestClient, Text) {
+  (manager, ann) = (signed_in("manager"), joined("ann"))
+  id = new_game(manager)
+  edit_game(manager, id, details => {
+    details.title = widest(60)
+    details.teams = Teams { home: widest(24), away: "M{widest(23)}" }
+    details.allowance = 100
+    details.prizes = Prizes {
+      first: widest(60),
+      second: widest(60),
+      third: widest(60),
+      fourth: widest(60),
+    }
+  })
+
+  _ = ann.send(set_phone_call(ann, widest(30)))
+  for person in [copy manager, copy ann] { take_name(person, widest(100)) }
+  claim_all(ann, id, List.filled_by(100, i => Square(i + 1)))
+  lock_grid(manager, id)
+  for _ in 0..quarters_ended { finish_quarter(manager, id) }
+  (manager, ann, id)
+}
+
+test "all of the TV view fits, whatever people have typed" {
+  set_time_limit(2m)
+  play(() => {
+    (manager, _, id) = widest_game(each(3, 4))
+    tv = manager.open_tab("/games/{id}/tv")
+    for (width, height) in [(1920, 1080), (1280, 720), (1080, 1920)] {
+      tv.resize(width, height)
+      expect is_on_screen(
+        tv,
+        css(".square, .scoreboard, .next-scores li, .quarters li"),
+        width,
+        height,
+      )
+    }
+  })
+}
+
+test "the staff's tables keep their buttons in view, whatever people have typed" {
+  set_time_limit(2m)
+  play(() => {
+    (manager, ann, _) = widest_game(2)
+    manager.send(hand_over_call(ann))
+    tab = manager.open_tab(each("/prize-desk", "/people"))
+    tab.resize(1280, 2000)
+    expect is_on_screen(tab, css("tbody button"), 1280, 2000)
   })
 }
