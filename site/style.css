@@ -22,6 +22,9 @@
 .two-lines { display: inline-grid; justify-items: start; line-height: 1.35 }
 .two-lines small { color: var(--muted-foreground) }
 
+/* A column of what people have typed, which mustn't push a table's buttons out of view. */
+td.typed { min-width: 9rem; white-space: normal; overflow-wrap: anywhere }
+
 .account { display: flex; align-items: center; gap: 0.5rem; color: inherit; text-decoration: none }
 
 .card h2 { font-size: 1rem }

@@ -9,9 +9,9 @@ import ./layout { Shell }
 import ./people_dialogs { Invitation, Renaming }
 
 const columns = [
-  data_table.column("name", "Name"),
-  data_table.column("email", "Email"),
-  data_table.column("phone", "Phone"),
+  data_table.column("name", "Name", cell_class: "typed"),
+  data_table.column("email", "Email", cell_class: "typed"),
+  data_table.column("phone", "Phone", cell_class: "typed"),
   data_table.column("role", "Role", filter: true),
   data_table.actions_column("Change"),
 ]

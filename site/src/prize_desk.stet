@@ -24,10 +24,10 @@ data Line {
 Line is fields.Fields
 
 const columns = [
-  data_table.column("winner", "Winner", also_shows: ["contact"]),
-  data_table.column("prizes", "Prize", cell_class: "wrap"),
-  data_table.column("game", "Game"),
-  data_table.column("status", "Status", filter: true),
+  data_table.column("winner", "Winner", cell_class: "typed", also_shows: ["contact"]),
+  data_table.column("prizes", "Prize", cell_class: "typed"),
+  data_table.column("game", "Game", cell_class: "typed"),
+  data_table.column("status", "Status", filter: true, cell_class: "typed"),
   data_table.actions_column("Hand over", width: 130),
 ]
 

@@ -22,7 +22,7 @@
 .next-scores { display: grid; grid-template-columns: repeat(2, minmax(0, 1fr)); gap: 0.75em }
 h3 { margin: 0 0 0.5em; padding-bottom: 0.25em; border-bottom: 2px solid var(--team); font-size: 0.9em; overflow-wrap: anywhere }
 ul { display: grid; gap: 0.45em; margin: 0; padding: 0; list-style: none }
-li { display: flex; align-items: baseline; gap: 0.4em; margin: 0; font-size: 0.93em; line-height: 1.3; overflow-wrap: anywhere }
+li { display: flex; align-items: baseline; gap: 0.4em; min-width: 0; margin: 0; font-size: 0.93em; line-height: 1.3; overflow-wrap: anywhere }
 li.mine { color: var(--marked-text); font-weight: 700 }
 .gain { flex: none; width: 2em; border-radius: 4px; background: var(--muted); color: var(--foreground); font-weight: 700; text-align: center }
 

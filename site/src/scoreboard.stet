@@ -59,7 +59,8 @@ pub view NextScores(game: Board, my_id: Str) {
                 holding_at(game, highlights.square_after(game, side, next.points) else continue)
               <li class.mine={held?.owner_id == my_id} class.muted={held is none}>
                 <span class="gain" data-tip={next.label}>"+{next.points}"</span>
-                " {held?.name else "Nobody"}"
+                " "
+                <span class="favored">{held?.name else "Nobody"}</span>
               </li>
             }
           </ul>

@@ -15,8 +15,14 @@
 .tv :global(.card) { --gap: 0.6em; padding: 1em 1.25em }
 .tv :global(.card h2) { font-size: 1.1em }
 
-/* Prizes that have piled up get one line each, so that the last quarter stays on the screen. */
-.tv :global(.prizes), .tv :global(.holding small), h1 { overflow: hidden; text-overflow: ellipsis; white-space: nowrap }
+/* Whatever people have typed gets one line, so that the last quarter stays on the screen. */
+h1,
+.tv :global(.team-name),
+.tv :global(.holding > *),
+.tv :global(.next-scores h3),
+.tv :global(.favored),
+.tv :global(.quarters strong),
+.tv :global(.prizes) { overflow: hidden; text-overflow: ellipsis; white-space: nowrap }
 
 h1 { margin: 0; font-size: 1.6em; text-align: center }
 h1 a { color: inherit; text-decoration: none }
