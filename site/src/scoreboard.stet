@@ -58,7 +58,7 @@ pub view NextScores(game: Board, my_id: Str) {
               held =
                 holding_at(game, highlights.square_after(game, side, next.points) else continue)
               <li class.mine={held?.owner_id == my_id} class.muted={held is none}>
-                <span class="gain" data-tip={next.label}>"+{next.points}"</span>
+                <span class="gain" tabindex="0" data-tip={next.label}>"+{next.points}"</span>
                 " "
                 <span class="favored">{held?.name else "Nobody"}</span>
               </li>
