@@ -5,7 +5,7 @@ import ../share/details { Allowance, Details }
 import ../share/grid { Square }
 import ../share/scoresheet { Scoresheet }
 import ./access
-import ./state { Game, State }
+import ./state { Game, SquareKey, State }
 
 // `sheet` is none until the grid is locked. `own` is those of the claimed squares that are the
 // user's.
@@ -68,6 +68,10 @@ export query setup(user: User, db: State, id: Text) -> Setup {
 }
 
 export mutation update(edit db: State, edit tx: Tx, id: Text, change: Edit<Details>) -> Details {
+  // The rules let a manager free anyone's square, so only this stops an edit from doing that.
+  claim every key: SquareKey { db.squares.row(key) == (old db).squares.row(key) }
+  claim db.games.differs_only_at((old db).games, id)
+
   game = access.game_to_run(db, tx.role, id)
   details = change.over(game.details)
   if game.is_locked() and not details.has_same_terms(game.details) {
@@ -81,6 +85,13 @@ export mutation update(edit db: State, edit tx: Tx, id: Text, change: Edit<Detai
 }
 
 export mutation delete(edit db: State, edit tx: Tx, seen: Seen<Setup>) {
+  claim every key: SquareKey {
+    key.0 == seen.value.id or db.squares.row(key) == (old db).squares.row(key)
+  }
+
+  claim if succeeds { db.games.row(seen.value.id) is none }
+  claim db.games.differs_only_at((old db).games, seen.value.id)
+
   id = seen.value.id
   game = access.game_to_run(db, tx.role, id)
   if game.is_locked() {

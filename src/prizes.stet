@@ -36,6 +36,10 @@ export query own(user: User, db: State) -> List<WonPrize> {
 pub data DeskEntry { prize: WonPrize, winner: Text, email: Text, phone: Text?, staff_email: Text? }
 
 export query desk(user: User) -> List<DeskEntry> {
+  claim if succeeds {
+    any desk_prizes() returned prizes { result.map(entry => entry.prize) == prizes }
+  }
+
   db = database.state()
   desk_prizes(db, user).map(prize => DeskEntry {
     prize,

@@ -10,6 +10,10 @@ pub table Role.rank(self) -> Int {
   :manager  => 5
 }
 
+// The claims about who may do what go by these ranks, so a slip in one would change them too.
+// Whoever joins has rank 0.
+claim 0 == Role.customer.rank() < Role.staff.rank() < Role.manager.rank()
+
 pub fn with_rank(rank: Int) -> Role {
   if rank >= Role.manager.rank() { return :manager }
   if rank >= Role.staff.rank() { :staff } else { :customer }

@@ -86,15 +86,27 @@ export mutation correct(
   game_id: Text,
   change: Edit<List<QuarterScore>>,
 ) -> List<QuarterScore> {
-  // Staff can give any totals that don't fall, at least while no prize has been handed over.
+  // Staff can give any totals that don't fall, at least if they leave each quarter as it was up to
+  // the last one whose prize has been handed over.
   claim if tx.role >= Role.staff.rank()
+      and payouts.handovers_are_due(old db, game_id)
       and saved_sheet(old db, game_id) is some(was)
       and change.over(by_quarter(was.scores)) returns typed
       and typed.size == was.scores.size
       and (every i in 0..typed.size { typed[i].quarter == i + 1 })
       and scoresheet.never_falls(typed.map(row => row.score))
-      and every quarter: Quarter { (old db).handovers.row((game_id, quarter)) is none } {
-    succeeds and result == typed
+      and every quarter: Quarter {
+        (old db).handovers.row((game_id, quarter)) is none
+          or every i in 0..min(quarter, typed.size) { typed[i].score == was.scores[i] }
+      } {
+    succeeds
+  }
+
+  // Nothing is saved but what was typed over the score as it stands.
+  claim if succeeds {
+    saved_sheet(old db, game_id) is some(was)
+      and change.over(by_quarter(was.scores)) returns typed
+      and result == typed
   }
 
   claim if succeeds {
