@@ -7,7 +7,7 @@ import ./board { RowGame, row_game }
 import ./main { play }
 import ./people { invited }
 import ./prizes
-import ./scoring { correct_call, seen_score }
+import ./scoring { correct_call, correct_to, seen_score }
 
 with scenarios
 
@@ -109,6 +109,20 @@ test "no correction moves a prize that's been handed over, until that's undone" 
     game.manager.send(undo_call(game.ann))
     game.land_on(["nobody", "bo", "bo"])
     expect game.ann.send(Server.prizes.own()).is_empty()
+  })
+}
+
+test "quarters up to a handover can still be corrected, if that leaves its win as it was" {
+  play(() => {
+    game = row_game()
+    game.play_out(["nobody", "ann"])
+    game.manager.send(hand_over_call(game.ann))
+    collected = first_prize(game.ann)
+
+    // These are another unclaimed square, and then another of Ann's.
+    (unclaimed, anns) = (game.draw.away[5], 30 + game.draw.away[0])
+    correct_to(game.manager, game.id, [(unclaimed, 3), (anns, 7), (anns, 7)])
+    expect game.ann.send(Server.prizes.own()) == [collected]
   })
 }
 
