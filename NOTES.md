@@ -2,15 +2,29 @@
 
 ## Open questions for the owner
 
-- **Who counts as a regular?** Anyone who can confirm an email address can join, so one person with
-  two addresses gets two allowances. Staff can disable an account and free its squares. To admit
-  only those whom staff invite, set `anyone_may_join` to false in share/joining.stet.
-- **Does overtime count?** The brief speaks only of quarters, so the last prize goes by the score at
-  the end of the fourth quarter.
-- **May staff play?** They enter the scores, so they can't claim squares. A customer who is made
-  staff keeps the squares that they already hold.
-- **What if a game is abandoned after the lock?** It stays unfinished, and its remaining prizes stay
-  undecided. Deleting it would be a way to draw the digits again.
+Please decide the first three before real prizes are at stake, since each lets someone cheat.
+
+- **May staff play?** They enter the scores, so they can't claim squares. But a customer who is made
+  staff keeps the squares that they hold, and can then enter a score that lands on one and hand
+  themselves the prize. The log shows it, and nothing stops it. The alternative is to refuse the
+  role until their games are over, or to keep staff from scoring a game that they're in.
+- **Who counts as a regular?** Anyone who can confirm an email address can join, and each address
+  gets an allowance, even ann+1@ and ann+2@ for one mailbox. So one person, or one of the staff, can
+  take the whole grid. Staff can disable an account, but can free its squares only before the lock,
+  and after that they can still win. To admit only those whom staff invite, set `anyone_may_join` to
+  false in share/joining.stet.
+- **Who may undo a handover?** Any of the staff can, at any time, and no screen shows that they did.
+  The prize is then waiting again, so it can be given out twice. The alternative is to leave that to
+  the manager, or to list each undoing at the desk.
+- **Should names be vetted?** People can take any name, such as another customer's, "Nobody", "Counter
+  manager" or one that's invisible, and can change it back if staff rename them. Staff can go by
+  email addresses, but customers and the TV have only the name, even in the score log. The
+  alternative is that only staff change a name.
+- **Does overtime count?** The brief speaks only of quarters, so the last prize goes by the score
+  when staff end the fourth quarter. To count overtime, they can wait until it's over.
+- **What if a game is abandoned after the lock?** It stays unfinished, on the first screen, and its
+  remaining prizes stay undecided. Deleting it would be a way to draw the digits again, and ending
+  its quarters gives them all to whoever holds the last score.
 
 ## Rules that always hold
 
@@ -51,13 +65,18 @@ The contest:
 - A quarter's score is the total on the scoreboard, and not just the points from that quarter.
 - A team's score stops at 999, and the board highlights no next score that would go past that.
 - Only the lock closes claims. The kickoff time is for information, and can't be set in the past.
-- The first screen has every game that isn't finished, and the last 24 to be set up of those that are.
+- The first screen has every unfinished game. Finished ones come 24 to a page.
+- The TV view cuts a long name or prize to one line.
 - A grid with no claims can't be locked.
 - Lowering the allowance takes nobody's squares away, but stops those over it from claiming more,
   even to replace one that they give back. Their board warns them.
+- Until the lock, the manager can change the teams and prizes, and staff can free any square. Those
+  who have claimed aren't told.
 - Deleting an open game removes its claims.
 - Staff can correct any quarter's score, or reopen the last quarter that ended, and the winners
   follow. If that would move a prize that's been handed over, they have to undo the handover first.
+- A reopened quarter takes in the points entered since it ended, and its old closing score is then
+  only in the log.
 - Whatever a colleague enters while a correction is being typed is kept too. Staff are asked to
   choose only if both have changed the same total, or if that quarter has been taken away.
 - If two staff enter the same play at once, it counts once, and the second is told.

@@ -8,7 +8,7 @@ A free football squares contest for a plumbing wholesaler's regulars. Customers 
 
 Open http://127.0.0.1:8081, sign in with those details as the counter manager, and set up a game. Customers join with a code that's mailed to them, which `stet run` prints. Give staff their role under People. Managers can demote or disable each other. The server also starts with no settings, but then has no manager. This needs Node 22.15 or later.
 
-To check it, run `stet prove --thorough` and `stet test --thorough --scripts`. After changing a saved type, run `stet accept`.
+To check it, run `stet prove --thorough` and `stet test --thorough --scripts`, whose tests of the layout need Chromium. After changing a saved type, run `stet accept`.
 
 ## What's proved
 
@@ -21,8 +21,8 @@ The proofs take Stet's store and its sign-in at their word, and are about calls 
 - A customer changes only their own squares, and staff can't claim one for themselves.
 - No square changes once there are digits. A locked game keeps its digits, teams, prizes and allowance, and can't be unlocked or deleted.
 - Only a manager sets up or locks a game, and only staff change a score or record a handover.
-- Each new score gets one log entry, and there are no others. It says truly what happened, who did it and when, and is never changed. A game starts at 0 to 0.
-- A handover says who made it and when, isn't overwritten, and matches what the score says was won. Each correction is checked for that when it's made, and refused if it would move a prize that's been handed over.
+- Each new score gets one log entry, and there are no others. It says truly what happened, which account did it and when, and is never changed. The name that's shown for an account is whatever it has now. A game starts at 0 to 0.
+- A handover says which account made it and when, isn't overwritten, and matches what the score says was won. Each correction is checked for that when it's made, and refused if it would move a prize that's been handed over.
 - Only its owner sets a phone number.
 
 No change can leave a square without its game, or an earlier handover with anyone but its winner. Rows that an older build saved are checked for both when the server starts.
@@ -33,7 +33,9 @@ No change can leave a square without its game, or an earlier handover with anyon
 - Locking a grid, adding points, and ending or reopening a quarter. Points change only that team's total, and ending or reopening a quarter leaves those before it as they ended.
 - Handing a prize over, and undoing that.
 
-A correction from an up-to-date screen, with totals that don't fall, is proved to be accepted and saved while none of that game's prizes has been handed over. After that it's only tested.
+A correction saves only what was typed over the score as it stands. One from an up-to-date screen, with totals that don't fall, is proved to be accepted unless it changes a quarter up to the last one whose prize has been handed over. That a harmless change to those is accepted too is only tested.
+
+Editing a game changes no square and no other game. Deleting one leaves the other games and their squares alone.
 
 **Of the draw.** The digits come from eight random bytes that the lock's own request asks the system for, and from nothing else. A shuffle puts each digit on each edge exactly once, and a score picks the one square that has its last digits. That every draw is about as likely, and that every bit of those bytes counts, are only tested.
 
@@ -41,7 +43,9 @@ A correction from an up-to-date screen, with totals that don't fall, is proved t
 
 - A quarter is won by the owner of the square that its closing score picks, and by nobody else. If that's unclaimed, its prizes pass to the next quarter, and go unawarded after the fourth. No prize is won twice, and none is lost on the way.
 - The board that the server sends has that game's digits, score and claims, and each quarter's winner and prizes by those rules.
-- A customer's list of prizes has all their wins and no others, and the prize desk's has everyone's. Each names the right prizes, and says truly whether they've been collected. That a win is listed only once is only tested, and so are the name, address and number that the desk puts beside it.
+- A customer's list of prizes has all their wins and no others, and the prize desk's has everyone's. Each names the right prizes, and says truly whether they've been collected. That a win is listed only once is only tested, and so are the names, addresses and number that the desk puts beside it.
+
+**Of reading the log.** Each line that the server sends is a saved entry, and no page leaves out any of the 500 before its start. The buttons that turn the pages, and the addresses that staff see there, are only tested.
 
 **Of the highlights** (site/src/highlights.stet). For any board, the functions that the page asks give the holder, the squares a field goal away, the square that any next score would favor, and the squares that quarters ended on. The holder's square is the quarter's if it ends there and then. Drawing their answers is only tested, at all 100 pairs of last digits for the first three.
 
@@ -57,7 +61,7 @@ A correction from an up-to-date screen, with totals that don't fall, is proved t
 
 ## What's only tested
 
-Everything else is only tested. That includes all that the pages show, accounts and giving roles, which details a game may be given, the list of games, reading the log, that a visitor sees nothing, and that no reply gives away an email address or a phone number. What each role may do is proved of the function that decides it, but for the calls that aren't named above, it's only tested that they ask. The tests also cover people acting at once, screens that are out of date, lost replies, crashes and restarts, and search for a request that panics.
+Everything else is only tested. That includes all that the pages show, accounts and giving roles, which details a game may be given, the list of games, merging a correction with a colleague's entry, that a visitor sees nothing, and that no reply gives away an email address or a phone number. What each role may do is proved of the function that decides it, but for the calls that aren't named above, it's only tested that they ask. The tests also cover people acting at once, screens that are out of date, lost replies, crashes and restarts, and search for a request that panics.
 
 ## Finding your way
 
