@@ -17,7 +17,7 @@ pub fn hand_over_call(winner: TestClient) -> calls.ExportCall<()> {
   Server.prizes.hand_over(Seen.of(first_prize(winner).win))
 }
 
-fn undo_call(winner: TestClient) -> calls.ExportCall<()> {
+pub fn undo_call(winner: TestClient) -> calls.ExportCall<()> {
   prize = first_prize(winner)
   Server.prizes.undo_handover(prize.win, prize.receipt?.at else never)
 }
