@@ -118,6 +118,21 @@ pub fn handovers_stand(before: State, after: State) -> Bool {
   are_right and stay_right
 }
 
+// ## Staff who play
+
+// Whoever changes a locked game's score or its handovers has no stake in it. The lock itself isn't
+// held to this, since nobody chooses the digits.
+pub fn worker_holds_no_square(before: State, after: State, user_id: Str) -> Bool {
+  are_scores_fair = after.games.all_changes(before.games, (id, was, now) => {
+    was?.play is none or was?.play == now?.play or not before.holds_square(user_id, id)
+  })
+
+  are_scores_fair
+    and after.handovers.all_changes(before.handovers, ((game_id, _), _, _) => {
+      not before.holds_square(user_id, game_id)
+    })
+}
+
 // ## All the rows
 
 pub fn all_rows_are_valid(db: State) -> Bool {

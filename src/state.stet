@@ -72,6 +72,13 @@ pub fn State.save_play(edit self, tx: saved_state.Tx, game_id: Str, play: Play, 
   @log.insert((game_id, @log.count_under(game_id)), entry)
 }
 
+pub fn State.holds_square(self, user_id: Str, game_id: Str) -> Bool {
+  // A rule and the code both call this, so only this claim would notice a mistake in it.
+  claim result == any square: Square { @squares.row((game_id, square))?.owner_id == user_id }
+
+  @squares.count_by(it => it.holder, (user_id, game_id)) > 0
+}
+
 // What's true of all the saved rows, and not just of each change.
 pub spec fn State.is_valid(self) -> Bool {
   (every game_id: Text { payouts.handovers_are_due(self, game_id) }) and every key: SquareKey {
@@ -193,6 +200,12 @@ pub State is saved_state.Stored {
       rules.handovers_stand(before, after),
     )
     proved require kept_handovers
+
+    kept_neutral = tx.keeps_rule(
+      "nobody works a game in which they hold a square",
+      rules.worker_holds_no_square(before, after, tx.user_id),
+    )
+    proved require kept_neutral
   }
 
   // A new build starts by running this with an empty `before`. From then on, the last line proves

@@ -204,6 +204,14 @@ fn move_first_quarter_to(edit db: State, square: Square) {
   )
 }
 
+// Ann has won the locked game's first quarter.
+fn won_state() -> State {
+  var won = sample_state()
+  save_as(edit won, "sam", "locked", Scoresheet().with_quarter_ended(), :quarter_ended)
+  move_first_quarter_to(edit won, 1)
+  won
+}
+
 fn hand_to(edit db: State, winner_id: Str, staff_id: Str = "sam") {
   db.handovers.put(("locked", 1), Handover {
     winner_id,
@@ -214,9 +222,7 @@ fn hand_to(edit db: State, winner_id: Str, staff_id: Str = "sam") {
 }
 
 test "a prize is handed over once, by staff, and to its winner" {
-  var won = sample_state()
-  save_as(edit won, "sam", "locked", Scoresheet().with_quarter_ended(), :quarter_ended)
-  move_first_quarter_to(edit won, 1)
+  var won = won_state()
   expect broken_from(won, "sam", db => hand_to(edit db, "ann")) == ""
   expect broken_from(won, "ann", db => hand_to(edit db, "ann")).contains("only staff hand")
   expect broken_from(won, "sam", db => hand_to(edit db, "bo")).contains("the winner's")
@@ -238,10 +244,28 @@ test "a prize is handed over once, by staff, and to its winner" {
   expect broken_from(won, "sam", db => move_first_quarter_to(edit db, 2)).contains("the winner's")
 }
 
+test "nobody works a game in which they hold a square" {
+  (game_id, due) = each(("open", ""), ("locked", "nobody works a game in which they hold a square"))
+  var won = won_state()
+  give(edit won, each(2, 100), "max", game_id)
+  later = won.games.get("locked")?.play?.sheet.with_quarter_ended() else never
+  expect broken_from(won, "max", db => save_as(edit db, "max", "locked", later, :quarter_ended))
+    == due
+  expect broken_from(won, "max", db => hand_to(edit db, "ann", "max")) == due
+  hand_to(edit won, "ann")
+  expect broken_from(won, "max", db => db.handovers.remove(("locked", 1))) == due
+
+  // Setting up and locking are still allowed.
+  expect broken_from(won, "max", db => save_as(edit db, "max", "open", Scoresheet(), :locked)) == ""
+  retitled = broken_from(won, "max", db => {
+    _ = db.games.update("locked", game => { game.details.title = "The replay" })
+  })
+
+  expect retitled == ""
+}
+
 test "a new build won't start on a square with no game, or on a handover that isn't the winner's" {
-  var saved = sample_state()
-  save_as(edit saved, "sam", "locked", Scoresheet().with_quarter_ended(), :quarter_ended)
-  move_first_quarter_to(edit saved, 1)
+  var saved = won_state()
   hand_to(edit saved, "ann")
   expect rules.all_rows_are_valid(saved)
   if each(true, false) { saved.games.remove("open") } else { hand_to(edit saved, "bo") }
