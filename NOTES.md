@@ -2,12 +2,8 @@
 
 ## Open questions for the owner
 
-Please decide the first three before real prizes are at stake, since each lets someone cheat.
+Please decide the first two before real prizes are at stake, since each lets someone cheat.
 
-- **May staff play?** They enter the scores, so they can't claim squares. But a customer who is made
-  staff keeps the squares that they hold, and can then enter a score that lands on one and hand
-  themselves the prize. The log shows it, and nothing stops it. The alternative is to refuse the
-  role until their games are over, or to keep staff from scoring a game that they're in.
 - **Who counts as a regular?** Anyone who can confirm an email address can join, and each address
   gets an allowance, even ann+1@ and ann+2@ for one mailbox. So one person, or one of the staff, can
   take the whole grid. Staff can disable an account, but can free its squares only before the lock,
@@ -37,6 +33,8 @@ Who may see and do what:
   rename and disable customers.
 - The manager does all that staff do. Only a manager sets up, edits, deletes or locks a game, or
   gives someone a role.
+- Nobody changes a score, hands over a prize or undoes a handover in a game in which they hold a
+  square. That goes for a manager too, whoever the winner is, and after the game is finished.
 - A customer's email address and phone number are seen only by that customer and the staff.
 - Whether a winner has collected is seen only by that winner and the staff.
 
@@ -83,5 +81,9 @@ The contest:
 - People can change their name at any time, and it changes on every board. Two people may share a
   name, so staff are shown email addresses too, including that of whoever entered a score or handed
   a prize over. Customers see only the name.
+- Someone who holds squares can still be made staff or a manager. Their squares stay theirs and can
+  win, and a colleague hands the prize over. Their board and the prize desk say why they can't.
+- Such a person works other games as usual, including one whose squares they gave back before the
+  lock. A manager can set up and lock a game in which they hold a square.
 - Someone who holds a square can be disabled, but their invitation can't be deleted. A disabled
   customer's squares stay theirs, and can still win.

@@ -130,8 +130,19 @@ pub fn game_to_run(db: State, rank: Int, id: Str) -> Game {
   game(db, id)
 }
 
-pub fn play_to_score(db: State, rank: Int, id: Str) -> Play {
-  permit(rank, :keep_score)
+// For the score and the prizes, a role isn't enough, since a player may have been given one.
+pub fn permit_working(db: State, tx: Tx, action: Action, game_id: Str) {
+  permit(tx.role, action)
+  if db.holds_square(tx.user_id, game_id) {
+    fail calls.forbidden("You have a square in this game, so a colleague has to do that.")
+  }
+}
+
+// The prize desk asks for this, so that it offers only what `permit_working` would allow.
+pub fn is_playing(db: State, user: User, game_id: Str) -> Bool { db.holds_square(user.id, game_id) }
+
+pub fn play_to_score(db: State, tx: Tx, id: Str) -> Play {
+  permit_working(db, tx, :keep_score, id)
   game(db, id).play else fail calls.invalid("The manager has to lock the grid first.")
 }
 

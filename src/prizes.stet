@@ -33,7 +33,15 @@ export query own(user: User, db: State) -> List<WonPrize> {
 }
 
 // Names can be alike, so staff get the addresses of the winner and of whoever handed it over.
-pub data DeskEntry { prize: WonPrize, winner: Text, email: Text, phone: Text?, staff_email: Text? }
+// `is_playing` says whether the user has a square in that game.
+pub data DeskEntry {
+  prize: WonPrize,
+  winner: Text,
+  email: Text,
+  phone: Text?,
+  staff_email: Text?,
+  is_playing: Bool,
+}
 
 export query desk(user: User) -> List<DeskEntry> {
   claim if succeeds {
@@ -48,6 +56,7 @@ export query desk(user: User) -> List<DeskEntry> {
     phone: access.phone(db, user, prize.win.winner_id),
     staff_email: db.handovers.get((prize.win.game_id, prize.win.quarter))
       .map(it => account.email_of(it.staff_id)),
+    is_playing: access.is_playing(db, user, prize.win.game_id),
   })
 }
 
@@ -87,12 +96,13 @@ export mutation hand_over(edit db: State, edit tx: Tx, seen: Seen<Win>) {
   spec place = (seen.value.game_id, seen.value.quarter)
   claim succeeds
     == ((old tx).role >= Role.staff.rank()
+      and not (old db).holds_square((old tx).user_id, seen.value.game_id)
       and seen.value.is_due(old db)
       and (old db).handovers.row(place) is none)
   claim if succeeds { db.handovers.row(place)?.winner_id == seen.value.winner_id }
   claim db.handovers.differs_only_at((old db).handovers, place)
 
-  access.permit(tx.role, :hand_over_prizes)
+  access.permit_working(db, tx, :hand_over_prizes, seen.value.game_id)
   key = (seen.value.game_id, seen.value.quarter)
   if db.handovers.get(key) is some(earlier) {
     fail calls.invalid("{account.name_of(db, earlier.staff_id)} has already handed that over.")
@@ -113,11 +123,14 @@ export mutation hand_over(edit db: State, edit tx: Tx, seen: Seen<Win>) {
 export mutation undo_handover(edit db: State, edit tx: Tx, win: Win, at: Moment) {
   spec place = (win.game_id, win.quarter)
   spec given = (old db).handovers.row(place)
-  claim succeeds == ((old tx).role >= Role.staff.rank() and (given is none or given?.at == at))
+  claim succeeds
+    == ((old tx).role >= Role.staff.rank()
+      and not (old db).holds_square((old tx).user_id, win.game_id)
+      and (given is none or given?.at == at))
   claim if succeeds { db.handovers.row(place) is none }
   claim db.handovers.differs_only_at((old db).handovers, place)
 
-  access.permit(tx.role, :hand_over_prizes)
+  access.permit_working(db, tx, :hand_over_prizes, win.game_id)
   key = (win.game_id, win.quarter)
   handover = db.handovers.get(key) else return
   if handover.at != at {

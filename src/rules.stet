@@ -127,10 +127,9 @@ pub fn worker_holds_no_square(before: State, after: State, user_id: Str) -> Bool
     was?.play is none or was?.play == now?.play or not before.holds_square(user_id, id)
   })
 
-  are_scores_fair
-    and after.handovers.all_changes(before.handovers, ((game_id, _), _, _) => {
-      not before.holds_square(user_id, game_id)
-    })
+  are_scores_fair and after.handovers.all_changes(before.handovers, ((game_id, _), _, _) => {
+    not before.holds_square(user_id, game_id)
+  })
 }
 
 // ## All the rows

@@ -15,9 +15,11 @@ pub type Gain = Int where 1 <= it <= 8, "One play scores from 1 to 8 points."
 
 spec fn saved_sheet(db: State, game_id: Str) -> Scoresheet? { db.games.row(game_id)?.play?.sheet }
 
-// Whether the caller is staff, and saw the score of a locked game as it is now.
+// Whether the caller is staff with no square in the game, and saw its score as it is now.
 spec fn may_score(db: State, tx: Tx, seen: GameScore) -> Bool {
-  tx.role >= Role.staff.rank() and saved_sheet(db, seen.game_id) == seen.sheet
+  tx.role >= Role.staff.rank()
+    and not db.holds_square(tx.user_id, seen.game_id)
+    and saved_sheet(db, seen.game_id) == seen.sheet
 }
 
 export mutation add_points(
@@ -86,9 +88,10 @@ export mutation correct(
   game_id: Text,
   change: Edit<List<QuarterScore>>,
 ) -> List<QuarterScore> {
-  // Staff can give any totals that don't fall, at least if they leave each quarter as it was up to
-  // the last one whose prize has been handed over.
+  // Staff who aren't playing can give any totals that don't fall, at least if they leave each
+  // quarter as it was up to the last one whose prize has been handed over.
   claim if tx.role >= Role.staff.rank()
+      and not (old db).holds_square(tx.user_id, game_id)
       and payouts.handovers_are_due(old db, game_id)
       and saved_sheet(old db, game_id) is some(was)
       and change.over(by_quarter(was.scores)) returns typed
@@ -115,7 +118,7 @@ export mutation correct(
 
   claim db.games.differs_only_at((old db).games, game_id)
 
-  sheet = access.play_to_score(db, tx.role, game_id).sheet
+  sheet = access.play_to_score(db, tx, game_id).sheet
   rows = change.over(by_quarter(sheet.scores))
   scores = rows.map(row => row.score)
   if scores.size != sheet.scores.size or rows != by_quarter(scores) {
@@ -146,7 +149,7 @@ export query scorers(user: User, game_id: Text) -> List<Scorer> {
 
 fn sheet_as_seen(db: State, tx: Tx, seen: Seen<GameScore>) -> Scoresheet {
   game_id = seen.value.game_id
-  sheet = access.play_to_score(db, tx.role, game_id).sheet
+  sheet = access.play_to_score(db, tx, game_id).sheet
   message = "The score has changed since you saw it. Check it, and press again if you need to."
   seen.check_unchanged(GameScore { game_id, sheet }, message)
   sheet
@@ -159,7 +162,7 @@ fn check_in_play(sheet: Scoresheet) {
 }
 
 fn save(edit db: State, tx: Tx, game_id: Str, sheet: Scoresheet, event: Event) {
-  play = access.play_to_score(db, tx.role, game_id)
+  play = access.play_to_score(db, tx, game_id)
   db.save_play(tx, game_id, Play { ..play, sheet }, event)
 
   // Failing undoes the save.

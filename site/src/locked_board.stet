@@ -20,7 +20,15 @@ pub view LockedBoard(game: Board, sheet: Scoresheet, me: Me) {
   <div class="game-layout">
     <div class="stack lead">
       <Scoreboard game={game} sheet={sheet}/>
-      if me.may.has(:keep_score) { <ScorePad game={game} sheet={sheet}/> }
+      if me.may.has(:keep_score) {
+        if squares_of(game, me.id).is_empty() {
+          <ScorePad game={game} sheet={sheet}/>
+        } else {
+          <p class="alert screen-only">
+            "You have a square in this game, so a colleague has to enter its score and hand over its prizes."
+          </p>
+        }
+      }
     </div>
     <div class="stack grid-area">
       <Grid game={game} marked_id={me.id} on.pick={explain(value)}/>

@@ -103,7 +103,9 @@ view HandoverButton(entry: DeskEntry, prizes: Text) {
     }
   }
 
-  if entry.prize.receipt is some(receipt) {
+  if entry.is_playing {
+    <small class="muted why-not">"You have a square in this game, so ask a colleague."</small>
+  } else if entry.prize.receipt is some(receipt) {
     <button
       class="small ghost"
       aria-label="Undo handing {prizes} to {entry.winner}"

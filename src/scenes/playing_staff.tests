@@ -1,4 +1,5 @@
 // Customers who are made staff while they hold squares.
+import tasks
 import test_tabs { css }
 import server/scenarios { TestClient }
 import ../../share/grid { Square }
@@ -93,5 +94,47 @@ test "someone whose square was freed before the lock works that game as usual" {
     lock_grid(manager, id)
     score(di, id, :home, 3)
     expect totals(bo, id) == "0-3"
+  })
+}
+
+test "a player is still kept out once the game is over, and the board and the desk say why" {
+  play(() => {
+    game = shop()
+    game.manager.send(Server.people.set_role(id_of(game.ann), each(:staff, :manager)))
+    game.play_out([1, 2, 3, 3])
+    game.sam.send(hand_over_call(game.ann))
+    expect game.correct(game.ann, [1, 2, 1, 1]) fails e and e.message.contains(reason)
+    reopening = Server.scoring.reopen_quarter(seen_score(game.ann, game.id))
+    expect game.ann.send(reopening) fails e and e.message.contains(reason)
+    tab = game.ann.open_tab("/games/{game.id}")
+    expect tab.count(css(".score-pad button")) == 0 and tab.has_text(css("main"), reason)
+    expect not game.bo.open_tab("/games/{game.id}").has_text(css("main"), reason)
+
+    // Bo also wins a quarter of a game that she isn't in.
+    other = Shop { ..game, id: new_game(game.manager) }
+    claim_all(game.bo, other.id, [2])
+    lock_grid(game.manager, other.id)
+    other.play_out([3, 2])
+    tab.click("Prize desk")
+    expect tab.texts(css("tbody tr")).map(row => row.contains(reason)) == [false, true, true]
+    expect tab.count(css("tbody button")) == 1
+    tab.click("Hand over Tape and Wrench to bo")
+    expect first_prize(game.bo).receipt?.staff == "ann"
+  })
+}
+
+test "a player who is made staff just as they send a score is refused either way" {
+  play(() => {
+    game = shop()
+    promoting = Server.people.set_role(id_of(game.bo), :staff)
+    scoring_call = Server.scoring.add_points(seen_score(game.bo, game.id), :home, 3)
+    simulate(only: [], () => {
+      replies = tasks.map_index(2, i => {
+        if i == 0 { game.manager.post_call(promoting) } else { game.bo.post_call(scoring_call) }
+      })
+
+      expect replies.map(reply => reply.status()) == [200, 403]
+      expect totals(game.ann, game.id) == "0-0"
+    })
   })
 }
