@@ -1,9 +1,10 @@
 // Scenes get their users from `joined`, `signed_in` and `join_by_form`, and from people.tests.
-import test_tabs { BrowserTab, open_tab }
+import test_tabs { BrowserTab, css, open_tab }
 import server/scenarios {
-  Checkpoint, Reply, TestClient, anonymous, as_user, becomes_true, checkpoint, last_as_reply,
+  Checkpoint, Reply, TestClient, anonymous, as_user, becomes_true, checkpoint, last_as_reply, wait,
 }
 import ./main { play }
+import ./people
 import ./people { invited }
 
 // `Server.FILE.NAME(…)` makes the call that the page would. A client's `send` sends it and returns
@@ -80,5 +81,20 @@ test "nobody joins without the code that was mailed to their address" with scena
     refusal = if anyone_may_join { "That code is wrong" } else { "You need an invitation" }
     expect post_join("bo", code).contains(refusal)
     expect anonymous().send(Server.account.sign_in("bo@example.com", "a-password")) fails _
+  })
+}
+
+test "a visitor can't join, and is told to ask at the counter" with scenarios, test_tabs {
+  play(() => {
+    since = checkpoint()
+    expect post_join(each("cy", "cy+1"), each(none, "123456")).contains("You need an invitation")
+    wait(1m)
+    expect since.outgoing_calls("MAIL").is_empty()
+    everyone = signed_in("manager").send(Server.people.list())
+    expect everyone.map(person => person.email) == ["manager@example.com"]
+
+    tab = open_tab("/")
+    expect tab.texts(css("button, a")) == ["Sign in", "Forgot your password?"]
+    expect tab.has_text(css(".sign-in"), "Ask at the counter")
   })
 }
