@@ -4,12 +4,15 @@
 import cores
 import settings
 import system
+import server/account as passwords
 import server/backend
 import server/built_page
 import server/compression
 import server/config
 import server/earlier_pages
 import server/http
+import server/members
+import server/password_reset
 import server/private_rows
 import server/saved_state
 import ./access
@@ -20,6 +23,16 @@ import ./state { database }
 
 // Only access.phone can look at a saved phone number.
 claim never uses private_rows.read_as except [access.phone]
+
+// These are the ways to make an account. Nobody signs up, so each comes from an invitation, which
+// only staff can save, or from the server's settings.
+claim never uses passwords.sign_up_with_rules
+claim never uses members.sign_up_with_identity
+claim never uses members.sign_up_as_guest
+claim never uses members.add_account
+claim never uses password_reset.invite_by_hand
+claim never uses password_reset.invite except [people.Invitation.save]
+claim never uses members.add_admin_from_env_with except [people.add_first_manager]
 
 fn main() {
   system.private_file_modes()  // so that this machine's other users can't read what it saves
