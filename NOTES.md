@@ -2,13 +2,8 @@
 
 ## Open questions for the owner
 
-Please decide the first two before real prizes are at stake, since each lets someone cheat.
+Please decide the first before real prizes are at stake, since it lets someone cheat.
 
-- **Who counts as a regular?** Anyone who can confirm an email address can join, and each address
-  gets an allowance, even ann+1@ and ann+2@ for one mailbox. So one person, or one of the staff, can
-  take the whole grid. Staff can disable an account, but can free its squares only before the lock,
-  and after that they can still win. To admit only those whom staff invite, set `anyone_may_join` to
-  false in share/joining.stet.
 - **Who may undo a handover?** Any of the staff can, at any time, and no screen shows that they did.
   The prize is then waiting again, so it can be given out twice. The alternative is to leave that to
   the manager, or to list each undoing at the desk.
@@ -26,6 +21,8 @@ Please decide the first two before real prizes are at stake, since each lets som
 
 Who may see and do what:
 
+- Apart from a manager who is added by the server's settings, nobody gets an account without an
+  invitation from the staff.
 - A visitor sees nothing until they sign in.
 - Everyone who is signed in sees every board, the names on it, and who entered each score.
 - A customer claims squares, gives their own back, and sees their own prizes.
@@ -78,6 +75,8 @@ The contest:
 - Whatever a colleague enters while a correction is being typed is kept too. Staff are asked to
   choose only if both have changed the same total, or if that quarter has been taken away.
 - If two staff enter the same play at once, it counts once, and the second is told.
+- The sign-in screen tells a newcomer to ask at the counter. Those who joined by themselves, when
+  that was possible, keep their accounts, squares and prizes.
 - People can change their name at any time, and it changes on every board. Two people may share a
   name, so staff are shown email addresses too, including that of whoever entered a score or handed
   a prize over. Customers see only the name.

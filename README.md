@@ -6,7 +6,9 @@ A free football squares contest for a plumbing wholesaler's regulars. Customers 
 
     ADMIN_EMAIL=you@example.com ADMIN_PASSWORD=a-long-password stet run --watch
 
-Open http://127.0.0.1:8081, sign in with those details as the counter manager, and set up a game. Customers join with a code that's mailed to them, which `stet run` prints. Give staff their role under People. Managers can demote or disable each other. The server also starts with no settings, but then has no manager. This needs Node 22.15 or later.
+Open http://127.0.0.1:8081, sign in with those details as the counter manager, and set up a game. Invite customers and staff under People. Each is mailed a link to choose a password, which `stet run` prints. Managers can demote or disable each other. The server also starts with no settings, but then has no manager. This needs Node 22.15 or later.
+
+Nobody can join by themselves. **The app can't tell whether two invited addresses are one person,** even cy@ and cy+1@, and each gets its own allowance. It's up to the staff to invite each regular only once, and not to invite themselves as a customer.
 
 To check it, run `stet prove --thorough` and `stet test --thorough --scripts`, whose tests of the layout need Chromium. After changing a saved type, run `stet accept`.
 

@@ -1,57 +1,36 @@
-// Scenes get their users from `joined`, `signed_in` and `join_by_form`, and from people.tests.
+// Scenes get their users from `joined` and `signed_in`, and from people.tests.
 import test_tabs { BrowserTab, css, open_tab }
 import server/scenarios {
   Checkpoint, Reply, TestClient, anonymous, as_user, becomes_true, checkpoint, last_as_reply, wait,
 }
+import ./games { new_game }
 import ./main { play }
 import ./people
 import ./people { invited }
+import ./reset
+import ./squares { owners }
 
-// `Server.FILE.NAME(…)` makes the call that the page would. A client's `send` sends it and returns
-// the result, or fails as it would on the page. `post_call` returns the whole reply.
-pub fn joined(name: Str) -> TestClient {
-  if not anyone_may_join { return invited(name).0 }
-  since = checkpoint()
-  _ = post_join(name, none)
-  as_user(name).with_login(post_join(name, mailed_code(name, since)))
-}
+// A customer who has accepted an invitation.
+pub fn joined(name: Str) -> TestClient { invited(name).0 }
 
-fn post_join(name: Str, code: Text?) -> Reply {
-  anonymous().post_call(Server.account.join(name, "{name}@example.com", "a-password", code))
-}
-
-// Returns the code in the newest mail to them, which starts with that or with a link that ends in
-// it.
+// Returns the code in the newest mail to them, which starts with a link that ends in it.
 pub fn mailed_code(name: Str, since: Checkpoint) -> Text {
   to_them: Text = "MAIL {name.lower_ascii()}@example.com"
   expect becomes_true(20s, () => not since.outgoing_calls(to_them).is_empty())
   line = copy last_as_reply(since.outgoing_calls(to_them)).body.lines()[0]
-  Text(line.cut('#').1 else line)
+  Text(line.cut('#').1 else never)
 }
 
 // The settings in `play` add a manager, who is `signed_in("manager")`.
+//
+// `Server.FILE.NAME(…)` makes the call that the page would. A client's `send` sends it and returns
+// the result, or fails as it would on the page. `post_call` returns the whole reply.
 pub fn signed_in(name: Str) -> TestClient {
   signing_in = Server.account.sign_in("{name}@example.com", "a-password")
   as_user(name).with_login(anonymous().post_call(signing_in))
 }
 
 pub fn id_of(person: TestClient) -> Text { person.send(Server.account.me()).id }
-
-pub fn join_by_form(tab: BrowserTab, name: Str) {
-  if not anyone_may_join {
-    _ = invited(name)
-    return sign_in_by_form(tab, name, "a-password")
-  }
-
-  tab.click("Create an account")
-  tab.type("Email", "{name}@example.com")
-  tab.type("Name on the board", name)
-  tab.type("Password", "a-password")
-  since = checkpoint()
-  tab.click("Join")
-  tab.type("Code", mailed_code(name, since))
-  tab.click("Join")
-}
 
 pub fn sign_in_by_form(tab: BrowserTab, name: Str, password: Str) {
   tab.type("Email", "{name}@example.com")
@@ -73,21 +52,16 @@ test "signing in takes the right password, which its owner can change" with scen
   })
 }
 
-test "nobody joins without the code that was mailed to their address" with scenarios {
-  play(() => {
-    since = checkpoint()
-    _ = post_join("ann", none)
-    code = if anyone_may_join { mailed_code("ann", since) } else { "" }
-    refusal = if anyone_may_join { "That code is wrong" } else { "You need an invitation" }
-    expect post_join("bo", code).contains(refusal)
-    expect anonymous().send(Server.account.sign_in("bo@example.com", "a-password")) fails _
-  })
-}
-
 test "a visitor can't join, and is told to ask at the counter" with scenarios, test_tabs {
   play(() => {
     since = checkpoint()
-    expect post_join(each("cy", "cy+1"), each(none, "123456")).contains("You need an invitation")
+    (email, code) = (each("cy@example.com", "cy+1@example.com"), each("null", `"123456"`))
+
+    // This is what a page from before the invitations would send.
+    body = "\{\"name\":\"Cy\",\"email\":\"{email}\",\"password\":\"a-password\",\"code\":{code}\}"
+    reply = anonymous().post("/_calls/account/join", body)
+    expect reply.status() == 400 and reply.contains("This page is out of date.")
+    anonymous().send(Server.reset.send_link(email))
     wait(1m)
     expect since.outgoing_calls("MAIL").is_empty()
     everyone = signed_in("manager").send(Server.people.list())
@@ -96,5 +70,33 @@ test "a visitor can't join, and is told to ask at the counter" with scenarios, t
     tab = open_tab("/")
     expect tab.texts(css("button, a")) == ["Sign in", "Forgot your password?"]
     expect tab.has_text(css(".sign-in"), "Ask at the counter")
+  })
+}
+
+test "a newcomer whom staff invite sets a password and claims a square" with scenarios, test_tabs {
+  play(() => {
+    (manager, (sam, _)) = (signed_in("manager"), invited("sam", :staff))
+    (id, till, since) = (new_game(manager), sam.open_tab("/people"), checkpoint())
+    till.click("Invite someone")
+    till.type("Their name", "Cy")
+    till.type("Their email", "cy@example.com")
+    till.click("Invite")
+
+    phone = open_tab("/reset#{mailed_code("cy", since)}", browser: "phone")
+    phone.type("Password", "cys-password")
+    phone.click("Set password")
+    phone.click("Sign in with it")
+    sign_in_by_form(phone, "cy", "cys-password")
+    phone.visit("/games/{id}")
+    phone.click(css("#square-7"))
+    expect owners(sam, id) == ["7 Cy"]
+  })
+}
+
+test "a customer can't invite anyone" with scenarios {
+  play(() => {
+    inviting = Server.people.invite("Cy", "cy+1@example.com", :customer)
+    expect joined("cy").send(inviting) fails e and e.kind is :forbidden
+    expect anonymous().send(inviting) fails e and e.kind is :signed_out
   })
 }

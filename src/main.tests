@@ -1,16 +1,48 @@
 // Scenes run the real main on a simulated network, disk and clock.
+import server/rules
 import server/scenarios
 import ./account { joined }  // so that stet eval has it
+import ./account { signed_in }
+import ./games
+import ./games { new_game }
+import ./squares { claim_all }
 
-// Starts the server and runs a scene.
-pub fn play(scene: fn()) {
-  settings: [Str] = [
+fn test_settings() -> List<Text> {
+  [
     "ADMIN_EMAIL=manager@example.com",
     "ADMIN_PASSWORD=a-password",
     "SMTP={scenarios.mail_relay_address("smtp")}",
     "MAIL_FROM=app@example.com",
     "SITE_URL=https://app.example",
   ]
+}
 
-  scenarios.run(main, settings: settings, scene)
+// Starts the server and runs a scene.
+pub fn play(scene: fn()) {
+  scenarios.run(main, settings: test_settings().map(it => it[..]), scene)
+}
+
+// Saves an account as joining used to, with a password and a confirmed address but no invitation.
+fn add_old_account() {
+  with saved_state.Store = database.open(state.store_options) {
+    hash = members.hash_password("a-password", database)
+    database.change(rules.no_caller(), (_, tx) => {
+      member = members.add_account(edit tx, "ann@example.com", hash, database)
+      members.confirm_address(edit tx, member.id, member.name, members.allowed_by_app(), database)
+    })
+  }
+}
+
+fn main_with_old_account() -> u8 {
+  add_old_account() catch _ { return 1 }
+  main()
+}
+
+test "a customer who joined by themselves still signs in, and has their squares" with scenarios {
+  scenarios.run(main_with_old_account, settings: test_settings().map(it => it[..]), () => {
+    (manager, ann) = (signed_in("manager"), signed_in("ann"))
+    id = new_game(manager)
+    claim_all(ann, id, [7])
+    expect ann.send(Server.games.list(none)).games[0].own == [7]
+  })
 }

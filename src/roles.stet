@@ -11,7 +11,7 @@ pub table Role.rank(self) -> Int {
 }
 
 // The claims about who may do what go by these ranks, so a slip in one would change them too.
-// Whoever joins has rank 0.
+// A new account has rank 0.
 claim 0 == Role.customer.rank() < Role.staff.rank() < Role.manager.rank()
 
 pub fn with_rank(rank: Int) -> Role {
