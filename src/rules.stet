@@ -2,7 +2,7 @@
 // and looks only at the rows that changed. The last, for `State.invariants`, looks at them all.
 import ../share/scoresheet { Scoresheet }
 import ./payouts
-import ./state { Event, State }
+import ./state { Event, State, Undoing }
 
 // ## Games
 
@@ -116,6 +116,27 @@ pub fn handovers_stand(before: State, after: State) -> Bool {
   })
 
   are_right and stay_right
+}
+
+// A handover that goes is the next undoing, just as it was, with who undid it and when. No undoing
+// is ever edited or removed.
+pub fn undoings_are_kept(before: State, after: State, user_id: Str, time: Moment) -> Bool {
+  is_recorded = after.handovers.all_changes(before.handovers, ((game_id, quarter), was, _) => {
+    handover = was else return true
+    after.undoings.get(before.undoings.size())
+      == Undoing { game_id, quarter, handover, manager_id: user_id, at: time }
+  })
+
+  is_recorded and after.undoings.all_old_rows(before.undoings, _ => false)
+}
+
+// A new undoing is the next, and its handover has just gone. The rule above then says what's in it.
+pub fn undoings_are_true(before: State, after: State) -> Bool {
+  after.undoings.all_changes(before.undoings, (number, _, now) => {
+    undoing = now else return true
+    key = (undoing.game_id, undoing.quarter)
+    number == before.undoings.size() and before.handovers.has(key) and not after.handovers.has(key)
+  })
 }
 
 // ## Staff who play

@@ -48,6 +48,15 @@ pub data LogEntry { event: Event, sheet: Scoresheet, staff_id: Text, at: Moment 
 // The winner was given the prizes of the quarters from `first_prize` through the one that they won.
 pub data Handover { winner_id: Text, first_prize: Quarter, staff_id: Text, at: Moment }
 
+// `handover` is as it was when the manager undid it.
+pub data Undoing {
+  game_id: Text,
+  quarter: Quarter,
+  handover: Handover,
+  manager_id: Text,
+  at: Moment,
+}
+
 pub type State {
   // By user id. These are shown to others, and email addresses aren't.
   pub names: store.Table<Text, UserName> = store.Table(),
@@ -60,6 +69,7 @@ pub type State {
 
   // By game id and the quarter that was won.
   pub handovers: store.Table<(Text, Quarter), Handover> = store.Table(),
+  pub undoings: store.Table<Int, Undoing> = store.Table(),  // in order from 0
 }
 
 pub State is store.Tables
@@ -109,7 +119,7 @@ pub State is saved_state.Stored {
   // nothing is saved. Each `proved require` has `stet prove` show that no mutation breaks its rule.
   fn rules(before: State, after: State, edit tx: saved_state.Tx) {
     // A new table won't compile until it's listed here.
-    State { names, phones, games: _, squares: _, log: _, handovers } = after
+    State { names, phones, games: _, squares: _, log: _, handovers, undoings: _ } = after
     is_staff = tx.role >= Role.staff.rank()
     is_manager = tx.role >= Role.manager.rank()
 
@@ -206,6 +216,22 @@ pub State is saved_state.Stored {
       rules.worker_holds_no_square(before, after, tx.user_id),
     )
     proved require kept_neutral
+
+    kept_undoer = tx.keeps_rule(
+      "only a manager undoes a handover",
+      is_manager or handovers.all_old_rows(before.handovers, _ => false),
+    )
+    proved require kept_undoer
+
+    kept_undoings = tx.keeps_rule(
+      "each undoing is kept for good",
+      rules.undoings_are_kept(before, after, tx.user_id, tx.now),
+    )
+    proved require kept_undoings
+
+    kept_only_undoings =
+      tx.keeps_rule("only what was undone is listed", rules.undoings_are_true(before, after))
+    proved require kept_only_undoings
   }
 
   // A new build starts by running this with an empty `before`. From then on, the last line proves

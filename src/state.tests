@@ -221,6 +221,16 @@ fn hand_to(edit db: State, winner_id: Str, staff_id: Str = "sam") {
   })
 }
 
+fn true_undoing(db: State, manager_id: Str) -> Undoing {
+  handover = db.handovers.get(("locked", 1)) else never
+  Undoing { game_id: "locked", quarter: 1, handover, manager_id, at: Moment.epoch() }
+}
+
+fn undo_as(edit db: State, manager_id: Str) {
+  db.undoings.insert(db.undoings.size(), true_undoing(db, manager_id))
+  db.handovers.remove(("locked", 1))
+}
+
 test "a prize is handed over once, by staff, and to its winner" {
   var won = won_state()
   expect broken_from(won, "sam", db => hand_to(edit db, "ann")) == ""
@@ -253,7 +263,7 @@ test "nobody works a game in which they hold a square" {
     == due
   expect broken_from(won, "max", db => hand_to(edit db, "ann", "max")) == due
   hand_to(edit won, "ann")
-  expect broken_from(won, "max", db => db.handovers.remove(("locked", 1))) == due
+  expect broken_from(won, "max", db => undo_as(edit db, "max")) == due
 
   // Setting up and locking are still allowed.
   expect broken_from(won, "max", db => save_as(edit db, "max", "open", Scoresheet(), :locked)) == ""
@@ -262,6 +272,61 @@ test "nobody works a game in which they hold a square" {
   })
 
   expect retitled == ""
+}
+
+// Ann's prize has been handed over, that's been undone, and it's been handed over again.
+fn twice_handed_state() -> State {
+  var handed = won_state()
+  hand_to(edit handed, "ann")
+  undo_as(edit handed, "max")
+  hand_to(edit handed, "ann")
+  handed
+}
+
+test "only a manager undoes a handover" {
+  expect broken_from(twice_handed_state(), "max", db => undo_as(edit db, "max")) == ""
+  expect broken_from(twice_handed_state(), "sam", db => undo_as(edit db, "sam"))
+    == "only a manager undoes a handover"
+}
+
+test "an undoing is recorded just as it happened" {
+  before = twice_handed_state()
+  var undoing = true_undoing(before, "max"), number: Int? = 1
+  match each(0..10) {
+    0 => number = none
+    1 => number = each(0, 2)
+    2 => undoing.game_id = "open"
+    3 => undoing.quarter = 2
+    4 => undoing.handover.winner_id = "bo"
+    5 => undoing.handover.first_prize = 2
+    6 => undoing.handover.staff_id = "max"
+    7 => undoing.handover.at += 1h
+    8 => undoing.manager_id = "sam"
+    else => undoing.at += 1h
+  }
+
+  broken = broken_from(before, "max", db => {
+    db.handovers.remove(("locked", 1))
+    if number is some(key) { db.undoings.put(key, undoing) }
+  })
+
+  expect broken == "each undoing is kept for good"
+}
+
+test "no undoing is edited, removed or made up" {
+  (before, kept, listed) =
+    (twice_handed_state(), "each undoing is kept for good", "only what was undone is listed")
+  expect broken_from(before, "max", db => db.undoings.remove(0)) == kept
+  expect broken_from(before, "max", db => db.undoings.put(0, true_undoing(db, "sam"))) == kept
+
+  made_up = Undoing { ..true_undoing(before, "max"), quarter: each(1, 2) }
+  expect broken_from(before, "max", db => db.undoings.put(1, made_up)) == listed
+  twice = broken_from(before, "max", db => {
+    undo_as(edit db, "max")
+    db.undoings.put(2, made_up)
+  })
+
+  expect twice == listed
 }
 
 test "a new build won't start on a square with no game, or on a handover that isn't the winner's" {
