@@ -2,11 +2,6 @@
 
 ## Open questions for the owner
 
-Please decide the first before real prizes are at stake, since it lets someone cheat.
-
-- **Who may undo a handover?** Any of the staff can, at any time, and no screen shows that they did.
-  The prize is then waiting again, so it can be given out twice. The alternative is to leave that to
-  the manager, or to list each undoing at the desk.
 - **Should names be vetted?** People can take any name, such as another customer's, "Nobody", "Counter
   manager" or one that's invisible, and can change it back if staff rename them. Staff can go by
   email addresses, but customers and the TV have only the name, even in the score log. The
@@ -28,12 +23,13 @@ Who may see and do what:
 - A customer claims squares, gives their own back, and sees their own prizes.
 - Staff claim and free squares for customers, enter scores, hand over prizes, and invite,
   rename and disable customers.
-- The manager does all that staff do. Only a manager sets up, edits, deletes or locks a game, or
-  gives someone a role.
+- The manager does all that staff do. Only a manager sets up, edits, deletes or locks a game,
+  undoes a handover, or gives someone a role.
 - Nobody changes a score, hands over a prize or undoes a handover in a game in which they hold a
   square. That goes for a manager too, whoever the winner is, and after the game is finished.
 - A customer's email address and phone number are seen only by that customer and the staff.
-- Whether a winner has collected is seen only by that winner and the staff.
+- Whether a winner has collected is seen only by that winner and the staff. Only the staff see the
+  list of undoings.
 
 The contest:
 
@@ -51,7 +47,10 @@ The contest:
 - The last digits of the score at the end of a quarter pick its winning square.
 - If that square is unclaimed, the quarter's prizes pass to the next quarter. After the fourth they
   go unawarded. No prize is won twice.
-- A prize is handed over once, to the person who won it. No correction can then move it.
+- A prize is handed over once, to the person who won it. No correction can then move it, and it isn't
+  handed over again, unless a manager undoes the handover.
+- Each undoing stays on record, unaltered, whatever then happens to that win. The record has nothing
+  else, so an undo that's refused or changes nothing adds no entry.
 
 ## Other things that a user would notice
 
@@ -69,7 +68,11 @@ The contest:
   who have claimed aren't told.
 - Deleting an open game removes its claims.
 - Staff can correct any quarter's score, or reopen the last quarter that ended, and the winners
-  follow. If that would move a prize that's been handed over, they have to undo the handover first.
+  follow. If that would move a prize that's been handed over, they're told that a manager has to undo
+  the handover first.
+- The prize desk lists the undoings, newest first. Each gives the game, the quarter, the winner and
+  the prizes as they were handed over, who handed them over and when, and who undid that and when.
+  It shows those three people's addresses, and the names that they have now.
 - A reopened quarter takes in the points entered since it ended, and its old closing score is then
   only in the log.
 - Whatever a colleague enters while a correction is being typed is kept too. Staff are asked to

@@ -8,7 +8,7 @@ import server/store
 import ./payouts { Win }
 import ./roles
 import ./roles { Role }
-import ./state { Claim, Game, LogEntry, Phone, Play, SquareKey, State }
+import ./state { Claim, Game, LogEntry, Phone, Play, SquareKey, State, Undoing }
 
 pub type Action =
   | play
@@ -16,16 +16,17 @@ pub type Action =
   | see_people
   | keep_score
   | hand_over_prizes
+  | undo_handovers
   | run_games
   | give_roles
 
 // The first row that matches wins.
 table may(role: Role, action: Action) -> Bool {
-  :customer | :play                     => true
-  :customer | _                         => false
-  _         | :play                     => false
-  :staff    | :run_games or :give_roles => false
-  _         | _                         => true
+  :customer | :play => true
+  :customer | _     => false
+  _         | :play => false
+  :staff    | :undo_handovers or :run_games or :give_roles => false
+  _         | _     => true
 }
 
 table refusal(action: Action) -> Str {
@@ -34,6 +35,7 @@ table refusal(action: Action) -> Str {
   :see_people       => "Only the counter staff can see the list of people."
   :keep_score       => "Only the counter staff can enter a score."
   :hand_over_prizes => "Only the counter staff can hand over prizes."
+  :undo_handovers   => "Only a manager can undo a handover."
   :run_games        => "Only the counter manager can set up or lock a game."
   :give_roles       => "Only the counter manager can give someone a role."
 }
@@ -47,7 +49,7 @@ pub fn permit(rank: Int, action: Action) {
   claim succeeds == match action {
     :play => rank < Role.staff.rank()
     :help_customers | :see_people | :keep_score | :hand_over_prizes => rank >= Role.staff.rank()
-    :run_games | :give_roles => rank >= Role.manager.rank()
+    :undo_handovers | :run_games | :give_roles => rank >= Role.manager.rank()
   }
 
   if not may(roles.with_rank(rank), action) { fail calls.forbidden(refusal(action)) }
@@ -196,6 +198,12 @@ pub fn all_wins(db: State, user: User) -> List<Win> {
 
   permit(user.role, :hand_over_prizes)
   newest_wins(db)
+}
+
+// The newest is first.
+pub fn undoings(db: State, user: User) -> List<(Int, Undoing)> {
+  permit(user.role, :hand_over_prizes)
+  db.undoings.all().to_list().reversed()
 }
 
 fn newest_wins(db: State) -> List<Win> {

@@ -9,9 +9,9 @@ import ./games { new_game }
 import ./locking { draw_of, lock_grid }
 import ./main { play }
 import ./people { invited }
-import ./prizes { first_prize, hand_over_call }
+import ./prizes { first_prize, hand_over_call, undo_call }
 import ./profile { set_phone_call }
-import ./scoring { correct_to, finish_quarter, seen_score }
+import ./scoring { correct_to, finish_quarter, score, seen_score }
 import ./squares { claim_all }
 
 // This fails if a user can see or change what's another's, or use what's only for staff. It finds
@@ -97,6 +97,27 @@ test "only a winner and the staff can tell whether they've collected" with scena
   })
 }
 
+// The prize is waiting either way, so not even its winner should see a difference.
+test "only staff can tell who undid a handover" with scenarios {
+  set_time_limit(5m)
+  two_worlds.run(play, worlds => {
+    game = game_that_ann_has_won()
+    game.manager.send(hand_over_call(game.ann))
+    (other, _) = invited("max", :manager)
+    undoing = undo_call(game.ann)
+    _ = worlds.secretly_either(
+      owner: game.manager,
+      outsiders: [copy game.ann, copy game.bo, anonymous()],
+      () => game.manager.post_call(undoing),
+      () => other.post_call(undoing),
+    )
+    try_as_outsiders(game)
+    seen = seen_score(game.ann, game.id)
+    expect game.ann.send(Server.scoring.add_points(seen, :home, 3)) fails _
+    expect game.ann.send(Server.scoring.reopen_quarter(seen)) fails _
+  })
+}
+
 fn game_that_ann_has_won() -> RowGame {
   game = row_game()
   game.play_out(["ann"])
@@ -142,9 +163,10 @@ fn try_as_outsiders(game: RowGame) {
 
 // List what a lower role may use after `except`, so that a route that's added later is refused too.
 const only_for_managers = """
-  /_calls/people/* /_calls/games/* /_calls/locking/*
+  /_calls/people/* /_calls/games/* /_calls/locking/* /_calls/prizes/*
   except /_calls/people/list /_calls/people/customers /_calls/people/invite /_calls/people/withdraw
   /_calls/people/set_disabled /_calls/people/rename /_calls/games/list
+  /_calls/prizes/own /_calls/prizes/desk /_calls/prizes/undoings /_calls/prizes/hand_over
   """
 
 // This is called for each of two users, on one server. If the test can't make an export work, it
@@ -171,8 +193,8 @@ fn set_up_users(name: Str) -> Customer {
   }
 }
 
-// Leaves a game that's open, one in which `user` has won two quarters and collected for one, and
-// one that has just been locked.
+// Leaves a game that's open, one in which `user` has won two quarters and collected for one after
+// an undoing, and one that has just had its first points.
 fn set_up_games(manager: TestClient, user: TestClient) {
   _ = user.send(set_phone_call(user, "555 {user.send(Server.account.me()).name}"))
   ids = List.filled_by(3, _ => new_game(manager))
@@ -180,7 +202,10 @@ fn set_up_games(manager: TestClient, user: TestClient) {
   lock_grid(manager, ids[1])
   win_first_quarter_on_square_one(manager, ids[1])
   finish_quarter(manager, ids[1])
-  newest = manager.send(Server.prizes.desk())[0].prize.win
-  manager.send(Server.prizes.hand_over(Seen.of(newest)))
+  manager.send(hand_over_call(user))
+  manager.send(undo_call(user))
+  second = manager.send(Server.prizes.desk())[1].prize.win
+  manager.send(Server.prizes.hand_over(Seen.of(second)))
   lock_grid(manager, ids[2])
+  score(manager, ids[2], :home, 3)
 }

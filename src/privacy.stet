@@ -1,20 +1,25 @@
 // Proves that whether someone has collected a prize makes no difference to what another customer is
-// told. Nothing calls this code. Each function asks, changes that handover, and asks again.
+// told, and that the record of undoings makes none to any customer. Nothing calls this code. Each
+// function asks, changes that secret, and asks again.
 import server/backend { User }
 import ../share/scoresheet { Quarter }
 import ./board
 import ./games
 import ./payouts
 import ./prizes
-import ./state { Handover, State }
+import ./state { Handover, State, Undoing }
 
-// Records a handover, changes it or undoes it.
-pub data Secret { game_id: Text, quarter: Quarter, handover: Handover? }
+// Adds a row, changes it or removes it.
+pub type Secret =
+  | handover(game_id: Text, quarter: Quarter, row: Handover?)
+  | undoing(number: Int, row: Undoing?)
 
 fn Secret.save(self, edit db: State) {
-  match @handover {
-    some(handover) => db.handovers.put((@game_id, @quarter), handover)
-    none => db.handovers.remove((@game_id, @quarter))
+  match self {
+    :handover(game_id, quarter, some(row)) => db.handovers.put((game_id, quarter), row)
+    :handover(game_id, quarter, none) => db.handovers.remove((game_id, quarter))
+    :undoing(number, some(row)) => db.undoings.put(number, row)
+    :undoing(number, none) => db.undoings.remove(number)
   }
 }
 
@@ -28,7 +33,8 @@ pub fn own_prizes_hide_it(edit db: State, user: User, secret: Secret) -> ProofOn
     fails nothing {
   claim result
 
-  if payouts.win(db, secret.game_id, secret.quarter)?.winner_id == user.id {
+  if secret is :handover(game_id, quarter, _)
+      and payouts.win(db, game_id, quarter)?.winner_id == user.id {
     return proof_only(true)
   }
 

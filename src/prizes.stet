@@ -1,11 +1,12 @@
 // The prizes that have been won, and handing them over at the counter.
 import calls { Seen }
 import server/backend { Tx, User }
+import ../share/scoresheet { Quarter }
 import ./access
 import ./account
 import ./payouts { Win }
 import ./roles { Role }
-import ./state { database, Handover, State }
+import ./state { database, Handover, State, Undoing }
 
 pub data Receipt { staff: Text, at: Moment }
 
@@ -124,13 +125,13 @@ export mutation undo_handover(edit db: State, edit tx: Tx, win: Win, at: Moment)
   spec place = (win.game_id, win.quarter)
   spec given = (old db).handovers.row(place)
   claim succeeds
-    == ((old tx).role >= Role.staff.rank()
+    == ((old tx).role >= Role.manager.rank()
       and not (old db).holds_square((old tx).user_id, win.game_id)
       and (given is none or given?.at == at))
   claim if succeeds { db.handovers.row(place) is none }
   claim db.handovers.differs_only_at((old db).handovers, place)
 
-  access.permit_working(db, tx, :hand_over_prizes, win.game_id)
+  access.permit_working(db, tx, :undo_handovers, win.game_id)
   key = (win.game_id, win.quarter)
   handover = db.handovers.get(key) else return
   if handover.at != at {
@@ -138,4 +139,85 @@ export mutation undo_handover(edit db: State, edit tx: Tx, win: Win, at: Moment)
   }
 
   db.handovers.remove(key)
+  undoing = Undoing { game_id: key.0, quarter: key.1, handover, manager_id: tx.user_id, at: tx.now }
+  db.undoings.insert(db.undoings.size(), undoing)
+}
+
+pub data Undone {
+  number: Int,
+  game_id: Text,
+  game: Text,
+  kickoff: Moment,
+  quarter: Quarter,
+  prizes: List<Text>,
+  winner_id: Text,
+  staff_id: Text,
+  handed_at: Moment,
+  manager_id: Text,
+  undone_at: Moment,
+}
+
+// The score has no part in this, so no correction can change what an entry says.
+spec fn Undone.is_true_of(self, db: State, saved: Undoing) -> Bool {
+  (@game_id, @quarter, @manager_id, @undone_at)
+      == (saved.game_id, saved.quarter, saved.manager_id, saved.at)
+    and (@winner_id, @staff_id, @handed_at)
+      == (saved.handover.winner_id, saved.handover.staff_id, saved.handover.at)
+    and db.games.row(@game_id) is some(game)
+    and game.details.prizes.are_listed(@prizes, saved.handover.first_prize, @quarter)
+}
+
+pub data Party { name: Text, email: Text }
+
+pub data UndoneEntry { undone: Undone, winner: Party, staff: Party, manager: Party }
+
+export query undoings(user: User) -> List<UndoneEntry> {
+  claim if succeeds {
+    any all_undone() returned listed { result.map(entry => entry.undone) == listed }
+  }
+
+  db = database.state()
+  all_undone(db, user).map(undone => UndoneEntry {
+    undone,
+    winner: party(db, undone.winner_id),
+    staff: party(db, undone.staff_id),
+    manager: party(db, undone.manager_id),
+  })
+}
+
+fn party(db: State, id: Str) -> Party {
+  Party { name: account.name_of(db, id), email: account.email_of(id) }
+}
+
+fn all_undone(db: State, user: User) -> List<Undone> {
+  claim succeeds == (user.role >= Role.staff.rank())
+
+  // Each undoing is listed once, and the newest is first.
+  spec saved = db.undoings.entries()
+  claim if succeeds {
+    result.size == saved.size
+      and every i in 0..saved.size { result[i].is_true_of(db, saved[saved.size - 1 - i].1) }
+  }
+
+  access.undoings(db, user).map(((number, undoing)) => describe_undoing(db, number, undoing))
+}
+
+fn describe_undoing(db: State, number: Int, undoing: Undoing) -> Undone {
+  claim result.is_true_of(db, undoing)
+
+  Undoing { game_id, quarter, handover, manager_id, at } = undoing
+  details = db.games.get(game_id)?.details else panic("a locked game is never deleted")
+  Undone {
+    number,
+    game_id,
+    game: details.teams.matchup(),
+    kickoff: details.kickoff,
+    quarter,
+    prizes: details.prizes.of_quarters(handover.first_prize, quarter),
+    winner_id: handover.winner_id,
+    staff_id: handover.staff_id,
+    handed_at: handover.at,
+    manager_id,
+    undone_at: at,
+  }
 }

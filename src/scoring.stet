@@ -171,7 +171,7 @@ fn save(edit db: State, tx: Tx, game_id: Str, sheet: Scoresheet, event: Event) {
   if moved is some(quarter) {
     winner = account.name_of(db, db.handovers.get((game_id, quarter))?.winner_id else "")
     fail calls.invalid(
-      "The {scoresheet.ordinal(quarter)} quarter's prize has been handed to {winner}, and this would change that win. Undo the handover under Prizes first."
+      "The {scoresheet.ordinal(quarter)} quarter's prize has been handed to {winner}, and this would change that win. A manager has to undo the handover at the prize desk first."
     )
   }
 }

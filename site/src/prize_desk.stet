@@ -5,8 +5,10 @@ import locale
 import extra/data_table { DataTable }
 import widgets/dialog
 import widgets/toasts
+import ../../src/account
 import ../../src/prizes { DeskEntry, Receipt }
 import ./layout { Shell }
+import ./undone_handovers { UndoneHandovers }
 
 type Status = waiting | collected
 
@@ -46,6 +48,8 @@ fn Line.new(position: Int, entry: DeskEntry) -> Line {
 
 view PrizeDesk() at "/prize-desk" in Shell {
   live entries = await Server.prizes.desk()
+  live undone = await Server.prizes.undoings()
+  live me = await Server.account.me()
   live lines = List.filled_by(@entries.size, i => Line(i, @entries[i]))
   live table = data_table.table(@lines, line => line.entry_id, columns, default_sort: "status")
 
@@ -68,11 +72,16 @@ view PrizeDesk() at "/prize-desk" in Shell {
           <small>{locale.moment_date(entry.prize.kickoff)}</small>
         </span>
         "status" => <StatusCell entry={entry}/>
-        "actions" => <HandoverButton entry={entry} prizes={line.prizes}/>
+        "actions" => <HandoverButton
+          entry={entry}
+          prizes={line.prizes}
+          may_undo={@me.may.has(:undo_handovers)}
+        />
         else => "{@table.cell_text(line, field)}"
       }
     }
   </DataTable>
+  <UndoneHandovers entries={@undone}/>
 }
 
 view StatusCell(entry: DeskEntry) {
@@ -87,7 +96,7 @@ view StatusCell(entry: DeskEntry) {
   }
 }
 
-view HandoverButton(entry: DeskEntry, prizes: Text) {
+view HandoverButton(entry: DeskEntry, prizes: Text, may_undo: Bool) {
   live decision = calls.deciding_on(entry.prize.win)
 
   fn hand_over() {
@@ -97,7 +106,8 @@ view HandoverButton(entry: DeskEntry, prizes: Text) {
   }
 
   fn undo(receipt: Receipt) {
-    detail = "{prizes} will show as waiting for {entry.winner} again."
+    detail =
+      "{prizes} will show as waiting for {entry.winner} again, and the undoing stays on record."
     if await dialog.confirm("Undo this handover?", detail, accept: "Undo it") {
       await Server.prizes.undo_handover(entry.prize.win, receipt.at)
     }
@@ -106,6 +116,7 @@ view HandoverButton(entry: DeskEntry, prizes: Text) {
   if entry.is_playing {
     <small class="muted why-not">"You have a square in this game, so ask a colleague."</small>
   } else if entry.prize.receipt is some(receipt) {
+    if not may_undo { return }
     <button
       class="small ghost"
       aria-label="Undo handing {prizes} to {entry.winner}"

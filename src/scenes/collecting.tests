@@ -33,8 +33,10 @@ test "a winner is told, staff hand the prize over, and both screens follow" {
     expect phone.texts(css("main li strong")) == ["Tape and Wrench", "Torch"]
     expect phone.texts(css("main li .badge")) == ["Collected Mar 1, 2027", "Waiting at the counter"]
 
-    till.click("Undo handing Tape and Wrench to ann")
-    till.click("Undo it")
+    office = game.manager.open_tab("/prize-desk")
+    office.click("Undo handing Tape and Wrench to ann")
+    office.click("Undo it")
+    wait(2s)
     expect till.is_visible("3 wins are waiting to be collected.")
   })
 }

@@ -8,7 +8,7 @@ import ../board { RowGame, row_game }
 import ../games { edit_game, new_game }
 import ../locking { lock_grid }
 import ../main { play }
-import ../prizes { hand_over_call }
+import ../prizes { hand_over_call, undo_call }
 import ../profile { set_phone_call, take_name }
 import ../scoring { finish_quarter }
 import ../squares { claim_all }
@@ -84,8 +84,10 @@ test "the staff's tables keep their buttons in view, whatever people have typed"
   play(() => {
     (manager, ann, _) = widest_game(2)
     manager.send(hand_over_call(ann))
+    manager.send(undo_call(ann))
+    manager.send(hand_over_call(ann))
     tab = manager.open_tab(each("/prize-desk", "/people"))
     tab.resize(1280, 2000)
-    expect is_on_screen(tab, css("tbody button"), 1280, 2000)
+    expect is_on_screen(tab, css("tbody button, .undone td"), 1280, 2000)
   })
 }

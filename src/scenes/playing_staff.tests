@@ -116,7 +116,8 @@ test "a player is still kept out once the game is over, and the board and the de
     lock_grid(game.manager, other.id)
     other.play_out([3, 2])
     tab.click("Prize desk")
-    expect tab.texts(css("tbody tr")).map(row => row.contains(reason)) == [false, true, true]
+    expect tab.texts(css("tbody tr:has(strong)")).map(row => row.contains(reason))
+      == [false, true, true]
     expect tab.count(css("tbody button")) == 1
     tab.click("Hand over Tape and Wrench to bo")
     expect first_prize(game.bo).receipt?.staff == "ann"

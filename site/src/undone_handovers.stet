@@ -1,0 +1,78 @@
+// The prize desk's list of handovers that were undone.
+import fields
+import locale
+import extra/data_table { DataTable }
+import ../../src/prizes { Party, UndoneEntry }
+
+// The text that the table searches.
+data Line {
+  number: Int,
+  winner: Text,
+  email: Text,
+  prizes: Text,
+  game: Text,
+  handed: Text,
+  undone: Text,
+  position: Int,
+}
+
+Line is fields.Fields
+
+// None sorts, so the newest is always first.
+const columns = [
+  data_table.column("winner", "Winner", sortable: false, cell_class: "typed", also_shows: [
+    "email",
+  ]),
+  data_table.column("prizes", "Prize", sortable: false, cell_class: "typed"),
+  data_table.column("game", "Game", sortable: false, cell_class: "typed"),
+  data_table.column("handed", "Handed over by", sortable: false, cell_class: "typed"),
+  data_table.column("undone", "Undone by", sortable: false, cell_class: "typed"),
+]
+
+fn Line.new(position: Int, entry: UndoneEntry) -> Line {
+  undone = entry.undone
+  Line {
+    number: undone.number,
+    winner: entry.winner.name,
+    email: entry.winner.email,
+    prizes: locale.list(undone.prizes),
+    game: "{undone.game}, Q{undone.quarter}",
+    handed: "{entry.staff.name} {entry.staff.email}",
+    undone: "{entry.manager.name} {entry.manager.email}",
+    position,
+  }
+}
+
+pub view UndoneHandovers(entries: List<UndoneEntry>) {
+  live lines = List.filled_by(entries.size, i => Line(i, entries[i]))
+  live table = data_table.table(@lines, line => "{line.number}", columns)
+
+  <section class="undone">
+    <h2>"Undone handovers"</h2>
+    <DataTable table={@table} label="Undone handovers" empty="No handover has been undone.">
+      view cell(line, field) {
+        entry = entries.get(line.position) else return
+        match field {
+          "winner" => <span class="two-lines">
+            <strong>{line.winner}</strong> <small class="email">{line.email}</small>
+          </span>
+          "game" => <span class="two-lines">
+            <a href="/games/{entry.undone.game_id}">{line.game}</a>
+            <small>{locale.moment_date(entry.undone.kickoff)}</small>
+          </span>
+          "handed" => <WhoAndWhen person={entry.staff} at={entry.undone.handed_at}/>
+          "undone" => <WhoAndWhen person={entry.manager} at={entry.undone.undone_at}/>
+          else => "{@table.cell_text(line, field)}"
+        }
+      }
+    </DataTable>
+  </section>
+}
+
+view WhoAndWhen(person: Party, at: Moment) {
+  <span class="two-lines">
+    {person.name}
+    <small class="email">{person.email}</small>
+    <small>{locale.date_time(at)}</small>
+  </span>
+}
