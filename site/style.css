@@ -24,7 +24,7 @@
 
 /* A column of what people have typed, which mustn't push a table's buttons out of view. */
 td.typed { min-width: 9rem; white-space: normal; overflow-wrap: anywhere }
-.why-not { display: block; white-space: normal; line-height: 1.35 }
+.why-not { display: block; padding-block: 0.375rem; white-space: normal; line-height: 1.35 }
 
 .account { display: flex; align-items: center; gap: 0.5rem; color: inherit; text-decoration: none }
 
