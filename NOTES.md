@@ -2,15 +2,7 @@
 
 ## Open questions for the owner
 
-- **Should names be vetted?** People can take any name, such as another customer's, "Nobody", "Counter
-  manager" or one that's invisible, and can change it back if staff rename them. Staff can go by
-  email addresses, but customers and the TV have only the name, even in the score log. The
-  alternative is that only staff change a name.
-- **Does overtime count?** The brief speaks only of quarters, so the last prize goes by the score
-  when staff end the fourth quarter. To count overtime, they can wait until it's over.
-- **What if a game is abandoned after the lock?** It stays unfinished, on the first screen, and its
-  remaining prizes stay undecided. Deleting it would be a way to draw the digits again, and ending
-  its quarters gives them all to whoever holds the last score.
+There are none.
 
 ## Rules that always hold
 
@@ -57,6 +49,9 @@ The contest:
 - The home team's digits run along the top, and the away team's down the side. Squares are numbered
   1 to 100, row by row.
 - A quarter's score is the total on the scoreboard, and not just the points from that quarter.
+- Overtime doesn't count. The last prize goes by the score when the fourth quarter's clock runs out.
+  "How it works" says so, and so does the question that staff are asked before they end that quarter.
+- A game that's abandoned after its lock stays unfinished, and its remaining prizes stay undecided.
 - A team's score stops at 999, and the board highlights no next score that would go past that.
 - Only the lock closes claims. The kickoff time is for information, and can't be set in the past.
 - The first screen has every unfinished game. Finished ones come 24 to a page.
@@ -78,11 +73,14 @@ The contest:
 - Whatever a colleague enters while a correction is being typed is kept too. Staff are asked to
   choose only if both have changed the same total, or if that quarter has been taken away.
 - If two staff enter the same play at once, it counts once, and the second is told.
+- A regular is someone whom staff have invited. The app doesn't guess whether two invited addresses
+  are one person.
 - The sign-in screen tells a newcomer to ask at the counter. Those who joined by themselves, when
   that was possible, keep their accounts, squares and prizes.
 - People can change their name at any time, and it changes on every board. Two people may share a
   name, so staff are shown email addresses too, including that of whoever entered a score or handed
   a prize over. Customers see only the name.
+- Names aren't vetted. Staff can rename or disable someone who abuses theirs.
 - Someone who holds squares can still be made staff or a manager. Their squares stay theirs and can
   win, and a colleague hands the prize over. Their board and the prize desk say why they can't.
 - Such a person works other games as usual, including one whose squares they gave back before the

@@ -63,6 +63,10 @@ view HowItWorks() {
         <strong>"3. Each quarter has a winner"</strong>
         "The score's last digits pick the square. If it's unclaimed, its prize passes to the next quarter, and after the fourth it isn't awarded."
       </li>
+      <li>
+        <strong>"4. Overtime doesn't count"</strong>
+        "The last prize goes by the score when the fourth quarter's clock runs out."
+      </li>
     </ol>
   </section>
 }

@@ -11,6 +11,9 @@ import ./highlights
 
 const gains: List<Gain> = [1, 2, 3, 6, 7]
 
+const no_overtime =
+  "Overtime doesn't count, so the last prize goes by the score when this quarter's clock runs out."
+
 pub view ScorePad(game: Board, sheet: Scoresheet) {
   // If a colleague has just entered the same play, the next press is stopped once.
   live decision = calls.deciding_on(GameScore { game_id: game.id, sheet })
@@ -18,7 +21,9 @@ pub view ScorePad(game: Board, sheet: Scoresheet) {
 
   fn end_quarter() {
     question = "End the {ordinal(sheet.quarter())} quarter?"
-    if await dialog.confirm(question, what_ending_means(game, sheet), accept: "End it") {
+    detail = what_ending_means(game, sheet)
+      + if sheet.quarter() == 4 { " {no_overtime}" } else { "" }
+    if await dialog.confirm(question, detail, accept: "End it") {
       await Server.scoring.end_quarter(@decision.seen)
     }
   }

@@ -61,6 +61,24 @@ test "staff are told who wins before they end a quarter" {
   })
 }
 
+test "only the question for the fourth quarter says that overtime doesn't count" {
+  play(() => {
+    game = row_game()
+    correct_to(game.manager, game.id, [(20, 20)])
+    tab = invited("sam", :staff).0.open_tab("/games/{game.id}")
+    for quarter in ["1st", "2nd", "3rd"] {
+      tab.click("End the {quarter} quarter")
+      expect not tab.has_text(css("dialog"), "Overtime")
+      tab.click("End it")
+    }
+
+    tab.click("End the 4th quarter")
+    expect tab.has_text(css("dialog"), "At Packers 20, Bears 20,")
+    expect tab.has_text(css("dialog"), "Overtime doesn't count")
+    expect game.ann.open_tab("/").has_text(css(".how"), "Overtime doesn't count")
+  })
+}
+
 test "a touchdown that a colleague has just entered isn't entered again by one press" {
   play(() => {
     game = row_game()
