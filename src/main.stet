@@ -30,6 +30,7 @@ claim never uses passwords.sign_up_with_rules
 claim never uses members.sign_up_with_identity
 claim never uses members.sign_up_as_guest
 claim never uses members.add_account
+claim never uses members.add_admin_from_env
 claim never uses password_reset.invite_by_hand
 claim never uses password_reset.invite except [people.Invitation.save]
 claim never uses members.add_admin_from_env_with except [people.add_first_manager]
