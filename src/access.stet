@@ -22,11 +22,12 @@ pub type Action =
 
 // The first row that matches wins.
 table may(role: Role, action: Action) -> Bool {
-  :customer | :play => true
-  :customer | _     => false
-  _         | :play => false
-  :staff    | :undo_handovers or :run_games or :give_roles => false
-  _         | _     => true
+  :customer | :play                     => true
+  :customer | _                         => false
+  _         | :play                     => false
+  :staff    | :undo_handovers           => false
+  :staff    | :run_games or :give_roles => false
+  _         | _                         => true
 }
 
 table refusal(action: Action) -> Str {
