@@ -1,12 +1,12 @@
 # Trade Counter Squares
 
-A free football squares contest for a plumbing wholesaler's regulars. Customers claim squares on their phones, or have staff do it at the counter. The manager locks the grid, which draws the digits. Staff then enter the score, and every screen shows who holds the quarter, who is a field goal away and who has won. There's also a view for the shop's TV, and a desk for handing prizes over. NOTES.md has the rules, and some open questions.
+A free football squares contest for a plumbing wholesaler's regulars. Customers claim squares on their phones, or have staff do it at the counter. The manager locks the grid, which draws the digits. Staff then enter the score, and every screen shows who holds the quarter, who is a field goal away and who has won. There's also a view for the shop's TV, and a desk for handing prizes over. NOTES.md has the rules.
 
 ## Starting it
 
     ADMIN_EMAIL=you@example.com ADMIN_PASSWORD=a-long-password stet run --watch
 
-Open http://127.0.0.1:8081, sign in with those details as the counter manager, and set up a game. Invite customers and staff under People. Each is mailed a link to choose a password, which `stet run` prints. Managers can demote or disable each other. The server also starts with no settings, but then has no manager. This needs Node 22.15 or later.
+Open http://127.0.0.1:8081, sign in with those details as the counter manager, and set up a game. Invite customers and staff under People, where you also change their roles. Each is mailed a link to choose a password, which `stet run` prints. Managers can demote or disable each other. The server also starts with no settings, but then has no manager. This needs Node 22.15 or later.
 
 Nobody can join by themselves. **The app can't tell whether two invited addresses are one person,** even cy@ and cy+1@, and each gets its own allowance. It's up to the staff to invite each regular only once, and not to invite themselves as a customer.
 
@@ -23,11 +23,15 @@ The proofs take Stet's store and its sign-in at their word, and are about calls 
 - A customer changes only their own squares, and staff can't claim one for themselves.
 - No square changes once there are digits. A locked game keeps its digits, teams, prizes and allowance, and can't be unlocked or deleted.
 - Only a manager sets up or locks a game, and only staff change a score or record a handover.
+- Nobody changes a score, hands over a prize or undoes a handover in a game in which their account holds a square.
 - Each new score gets one log entry, and there are no others. It says truly what happened, which account did it and when, and is never changed. The name that's shown for an account is whatever it has now. A game starts at 0 to 0.
 - A handover says which account made it and when, isn't overwritten, and matches what the score says was won. Each correction is checked for that when it's made, and refused if it would move a prize that's been handed over.
+- Only a manager undoes a handover. Each undoing gets one entry, which has that handover as it was, which account undid it and when. There are no other entries, and none is ever changed or removed.
 - Only its owner sets a phone number.
 
 No change can leave a square without its game, or an earlier handover with anyone but its winner. Rows that an older build saved are checked for both when the server starts.
+
+**Of accounts** (src/main.stet). The compiler checks that the server never signs anyone up, and calls the library's other ways to add an account only to save an invitation, or to add the manager from its settings. The list of those ways is written by hand. That only staff can send an invitation is left to Stet's sign-in, and tested.
 
 **Of which requests are accepted.** Each of these is accepted just when it's fair, and then saves what was asked for:
 
@@ -35,7 +39,7 @@ No change can leave a square without its game, or an earlier handover with anyon
 - Locking a grid, adding points, and ending or reopening a quarter. Points change only that team's total, and ending or reopening a quarter leaves those before it as they ended.
 - Handing a prize over, and undoing that.
 
-A correction saves only what was typed over the score as it stands. One from an up-to-date screen, with totals that don't fall, is proved to be accepted unless it changes a quarter up to the last one whose prize has been handed over. That a harmless change to those is accepted too is only tested.
+A correction saves only what was typed over the score as it stands. One by staff who have no square in the game, from an up-to-date screen and with totals that don't fall, is proved to be accepted unless it changes a quarter up to the last one whose prize has been handed over. That a harmless change to those is accepted too is only tested.
 
 Editing a game changes no square and no other game. Deleting one leaves the other games and their squares alone.
 
@@ -46,6 +50,7 @@ Editing a game changes no square and no other game. Deleting one leaves the othe
 - A quarter is won by the owner of the square that its closing score picks, and by nobody else. If that's unclaimed, its prizes pass to the next quarter, and go unawarded after the fourth. No prize is won twice, and none is lost on the way.
 - The board that the server sends has that game's digits, score and claims, and each quarter's winner and prizes by those rules.
 - A customer's list of prizes has all their wins and no others, and the prize desk's has everyone's. Each names the right prizes, and says truly whether they've been collected. That a win is listed only once is only tested, and so are the names, addresses and number that the desk puts beside it.
+- The desk's list of undoings is given just to staff and managers, and has each entry once, newest first. Each has the accounts, the times and the prizes of that handover, whatever the score is now. The teams, names and addresses that it puts beside those are only tested.
 
 **Of reading the log.** Each line that the server sends is a saved entry, and no page leaves out any of the 500 before its start. The buttons that turn the pages, and the addresses that staff see there, are only tested.
 
@@ -53,7 +58,7 @@ Editing a game changes no square and no other game. Deleting one leaves the othe
 
 **Of what's private:**
 
-- Whether a winner has collected makes no difference to the list of games, a board, a score log or anyone else's list of prizes (src/privacy.stet). For the other queries and the mutations, that's only tested. Neither covers timing, such as an open page's refreshing after each save.
+- Whether a winner has collected makes no difference to the list of games, a board, a score log or anyone else's list of prizes (src/privacy.stet). The record of undoings makes none to those, or to the winner's own list. For the other queries and the mutations, that's only tested. Neither covers timing, such as an open page's refreshing after each save.
 - The one function that can read a phone number gives it only to its owner or to staff.
 
 ## What's checked as it runs
@@ -63,7 +68,7 @@ Editing a game changes no square and no other game. Deleting one leaves the othe
 
 ## What's only tested
 
-Everything else is only tested. That includes all that the pages show, accounts and giving roles, which details a game may be given, the list of games, merging a correction with a colleague's entry, that a visitor sees nothing, and that no reply gives away an email address or a phone number. What each role may do is proved of the function that decides it, but for the calls that aren't named above, it's only tested that they ask. The tests also cover people acting at once, screens that are out of date, lost replies, crashes and restarts, and search for a request that panics.
+Everything else is only tested. That includes all that the pages show, signing in, invitations and giving roles, which details a game may be given, the list of games, merging a correction with a colleague's entry, that a visitor sees nothing, and that no reply gives away an email address or a phone number. What each role may do is proved of the function that decides it, but for the calls that aren't named above, it's only tested that they ask. The tests also cover people acting at once, screens that are out of date, lost replies, crashes and restarts, and search for a request that panics.
 
 ## Finding your way
 
@@ -71,7 +76,7 @@ Everything else is only tested. That includes all that the pages show, accounts 
 - src/ is the server. Start at state.stet, access.stet and payouts.stet. allowance.stet and privacy.stet have only proofs. src/scenes/ tests the pages with several people at once.
 - site/ is the page, which starts in site/src/app.stet.
 
-The prize desk and the list of people use extra/data_table. The grid doesn't, since it's a fixed board with a heading on two edges and no records to sort or filter. Nor does it use that package's cell cursor, which is for editing text. The short lists beside it are plain lists.
+The prize desk's two lists and the list of people use extra/data_table. The grid doesn't, since it's a fixed board with a heading on two edges and no records to sort or filter. Nor does it use that package's cell cursor, which is for editing text. The short lists beside it are plain lists.
 
 ## Putting it online
 Stet's pages are experimental.
@@ -81,4 +86,4 @@ For a hosting service, run `stet release --verify --target x86_64-linux-gnu` and
 - STET_BEHIND_PROXY=https says that a proxy in front of it handles TLS. With no proxy, as on a local network, set it to `none`. Passwords and cookies then travel unencrypted.
 - DATA is the folder that it saves in, which has to be on a disk that lasts. After the first start, set DATA_THERE=1, so that it won't start empty if that disk is missing. Back it up with `out/backup --from FOLDER --to NEW_FOLDER`, and never with cp.
 - ADMIN_EMAIL and ADMIN_PASSWORD add a manager. Use an address that's yours, since its mail can reset the password. If no manager can sign in, a new address adds another.
-- SMTP is the mail relay's HOST:PORT, and SMTP_LOGIN is user:password@HOST if it needs a login. MAIL_FROM is the sender's address, and SITE_URL is where a mail's links lead.
+- SMTP is the mail relay's HOST:PORT, and SMTP_LOGIN is user:password@HOST if it needs a login. MAIL_FROM is the sender's address, and SITE_URL is where a mail's links lead. Without mail, nobody can be invited.
