@@ -2,7 +2,10 @@
 
 ## Open questions for the owner
 
-There are none.
+- If the mail relay is given a whole mail and then never says whether it took it, should it be sent
+  again? Only a crash may repeat a mail, so for now it isn't, and the prize desk marks it as
+  unconfirmed. Sending it again would risk a second copy, and not sending it risks a lost mail, even
+  one that takes a prize back.
 
 ## Rules that always hold
 
@@ -16,26 +19,28 @@ Who may see and do what:
 - Staff claim and free squares for customers, enter scores, hand over prizes, and invite,
   rename and disable customers.
 - The manager does all that staff do. Only a manager sets up, edits, deletes or locks a game,
-  undoes a handover, or gives someone a role.
+  undoes a handover, or gives someone a role. A grid also locks itself at its closing time.
 - Nobody changes a score, hands over a prize or undoes a handover in a game in which they hold a
   square. That goes for a manager too, whoever the winner is, and after the game is finished.
 - A customer's email address and phone number are seen only by that customer and the staff.
 - Whether a winner has collected is seen only by that winner and the staff. Only the staff see the
-  list of undoings.
+  list of undoings, and whether a winner's mail has gone.
+- Only a person themselves turns their mail about games off or on.
 
 The contest:
 
 - A square has one owner, even when two people claim it at once.
 - Nobody claims more squares than the game's allowance.
 - Only its owner or the staff can free a square, and staff can't claim one for themselves.
-- Once the grid is locked, no square is claimed or freed.
-- The digits are drawn once, as the grid is locked. Each edge has each of 0 to 9 exactly once.
-  Nobody can work them out beforehand.
-- A locked game is never unlocked or deleted, and its teams and prizes don't change.
+- Once the grid is locked, or its closing time has come, no square is claimed or freed.
+- The digits are drawn once, after claims close, however the grid is locked. Each edge has each of 0
+  to 9 exactly once. Nobody can work them out beforehand.
+- A locked game is never unlocked or deleted, and its teams, prizes, allowance and closing time don't
+  change. The same goes for a game with a claim in it from its closing time on.
 - There's no score until the grid is locked, and a team's score never falls from one quarter to the
   next.
 - Every change to a score is written in a log, which nobody can alter. The log has nothing else, and
-  each entry says what happened, who did it and when.
+  each entry says what happened, who did it and when. If the grid locked itself, it names nobody.
 - The last digits of the score at the end of a quarter pick its winning square.
 - If that square is unclaimed, the quarter's prizes pass to the next quarter. After the fourth they
   go unawarded. No prize is won twice.
@@ -43,6 +48,16 @@ The contest:
   handed over again, unless a manager undoes the handover.
 - Each undoing stays on record, unaltered, whatever then happens to that win. The record has nothing
   else, so an undo that's refused or changes nothing adds no entry.
+
+Mail about games:
+
+- A mail about wins is true when it's sent, and tells nothing of anyone else.
+- Whoever was mailed about a prize that's then taken away is told so, if they still get mail.
+- Handovers make no difference to any mail.
+- Nobody who is disabled or has turned these mails off gets one. A game that was locked before there
+  were such mails sends none.
+- Trouble with mail never holds up a lock, a score or anyone else's mail.
+- Nothing but a crash during sending repeats a mail.
 
 ## Other things that a user would notice
 
@@ -53,10 +68,16 @@ The contest:
   "How it works" says so, and so does the question that staff are asked before they end that quarter.
 - A game that's abandoned after its lock stays unfinished, and its remaining prizes stay undecided.
 - A team's score stops at 999, and the board highlights no next score that would go past that.
-- Only the lock closes claims. The kickoff time is for information, and can't be set in the past.
+- Claims close at the lock, or at the game's closing time if it has one. Neither that time nor the
+  kickoff can be set in the past, and until the lock the closing time can't be after the kickoff.
+- A new game's form closes claims at kickoff, unless the manager chooses another time or none.
+  Moving the kickoff later on doesn't move the closing time.
+- A grid locks itself within a minute of its closing time, or of the server's coming back. The
+  manager can still lock it by hand in between.
 - The first screen has every unfinished game. Finished ones come 24 to a page.
 - The TV view cuts a long name or prize to one line.
-- A grid with no claims can't be locked.
+- A grid with no claims can't be locked. At its closing time it closes and says why. The manager can
+  still edit or delete it, and moving or removing the time opens it again.
 - Lowering the allowance takes nobody's squares away, but stops those over it from claiming more,
   even to replace one that they give back. Their board warns them.
 - Until the lock, the manager can change the teams and prizes, and staff can free any square. Those
@@ -87,3 +108,17 @@ The contest:
   lock. A manager can set up and lock a game in which they hold a square.
 - Someone who holds a square can be disabled, but their invitation can't be deleted. A disabled
   customer's squares stay theirs, and can still win.
+- At either kind of lock, each holder is mailed their squares and each square's digits, even if they
+  haven't accepted their invitation.
+- Someone is mailed all their wins in a game once those have stood for ten minutes, if they differ
+  from what was last mailed. It names any prize that they were mailed about and no longer have. A
+  reopened quarter counts as a correction, and a prize that only moves to another of their quarters
+  isn't taken back.
+- A mail that can't be sent yet waits for as long as it takes, and is dropped if a correction
+  overtakes it. One whose address is rejected is dropped, and so is one that's due while the site's
+  mail settings are missing or incomplete.
+- Mail that's due while someone is disabled or has it turned off is never sent. If their wins change
+  again afterwards, that mail lists them all, as usual.
+- If a crash leaves it unknown whether a mail about a prize went, and the prize is then taken away,
+  they're told of the correction anyway.
+- The time beside a win at the prize desk is that of the latest mail that listed it.
