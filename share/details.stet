@@ -49,6 +49,7 @@ pub data Details {
   kickoff: Moment,
   allowance: Allowance,
   prizes: Prizes,
+  closing_time: Moment? = none,
 }
 
 pub fn Teams.name_of(self, side: Side) -> Text {
@@ -61,7 +62,7 @@ pub fn Teams.with_score(self, score: Score) -> Text { "{@away} {score.away}, {@h
 
 pub fn Teams.are_alike(self) -> Bool { unicode.name_key(@home) == unicode.name_key(@away) }
 
-// The terms are what people claimed their squares on, so they're fixed once the grid is locked.
+// The terms are what people claimed their squares on, so they're fixed once claims have closed.
 pub fn Details.has_same_terms(self, other: Details) -> Bool {
-  @teams == other.teams and @prizes == other.prizes and @allowance == other.allowance
+  @teams == other.teams and @prizes == other.prizes and @allowance == other.allowance and @closing_time == other.closing_time
 }

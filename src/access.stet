@@ -119,10 +119,14 @@ pub fn game(db: State, id: Str) -> Game {
   db.games.get(id) else fail calls.not_found("That game isn't here. It may have been deleted.")
 }
 
-pub fn game_to_claim_in(db: State, id: Str) -> Game {
+pub fn game_to_claim_in(db: State, id: Str, now: Moment) -> Game {
   found = game(db, id)
   if found.is_locked() {
     fail calls.invalid("Claims have closed, since the grid is locked.")
+  }
+
+  if not found.is_open(now) {
+    fail calls.invalid("Claims have closed, since the closing time has come.")
   }
 
   found

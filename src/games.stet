@@ -51,6 +51,8 @@ export mutation create(edit db: State, edit tx: Tx, details: Details) -> Text {
   access.permit(tx.role, :run_games)
   check_teams(details)
   check_kickoff(details, tx.now)
+  check_closing_is_to_come(details, tx.now)
+  check_closes_by_kickoff(details)
   id = tx.new_id()
   db.games.insert(id, Game { details })
   id
@@ -74,12 +76,15 @@ export mutation update(edit db: State, edit tx: Tx, id: Text, change: Edit<Detai
 
   game = access.game_to_run(db, tx.role, id)
   details = change.over(game.details)
-  if game.is_locked() and not details.has_same_terms(game.details) {
-    fail calls.invalid("The grid is locked, so only the title and the kickoff can change.")
+  if db.has_fixed_terms(id, tx.now) and not details.has_same_terms(game.details) {
+    reason = if game.is_locked() { "The grid is locked" } else { "Claims have closed" }
+    fail calls.invalid("{reason}, so only the title and the kickoff can change.")
   }
 
   check_teams(details)
   if details.kickoff != game.details.kickoff { check_kickoff(details, tx.now) }
+  if details.closing_time != game.details.closing_time { check_closing_is_to_come(details, tx.now) }
+  if not game.is_locked() { check_closes_by_kickoff(details) }
   db.games.put(id, Game { ..game, details })
   details
 }
@@ -98,6 +103,10 @@ export mutation delete(edit db: State, edit tx: Tx, seen: Seen<Setup>) {
     fail calls.invalid("The digits have been drawn, so it can't be deleted.")
   }
 
+  if db.has_fixed_terms(id, tx.now) {
+    fail calls.invalid("Claims have closed, so it can't be deleted.")
+  }
+
   seen.check_unchanged(Setup(id, game))
   _ = db.squares.remove_range(:under(id))
   db.games.remove(id)
@@ -112,5 +121,17 @@ fn check_teams(details: Details) {
 fn check_kickoff(details: Details, now: Moment) {
   if details.kickoff < now {
     fail calls.invalid("That time has already passed.", field: "kickoff")
+  }
+}
+
+fn check_closing_is_to_come(details: Details, now: Moment) {
+  if details.closing_time is some(time) and time <= now {
+    fail calls.invalid("That time has already passed.", field: "closing_time")
+  }
+}
+
+fn check_closes_by_kickoff(details: Details) {
+  if details.closing_time is some(time) and time > details.kickoff {
+    fail calls.invalid("The closing time can't be later than the kickoff.", field: "closing_time")
   }
 }

@@ -1,6 +1,7 @@
 // Scenes run the real main on a simulated network, disk and clock.
+import time
 import server/rules
-import server/scenarios
+import server/scenarios { TestClient, checkpoint, move_clock, wait }
 import ./account { joined }  // so that stet eval has it
 import ./account { signed_in }
 import ./games
@@ -20,6 +21,21 @@ fn test_settings() -> List<Text> {
 // Starts the server and runs a scene.
 pub fn play(scene: fn()) {
   scenarios.run(main, settings: test_settings().map(it => it[..]), scene)
+}
+
+// A time on the sample game's day, such as "17:30".
+pub fn sunday(clock: Str) -> Moment { time.parse("2027-03-07T{clock}:00Z") else never }
+
+pub fn server_time() -> Moment { Moment.checked_from_ms(checkpoint().at) else never }
+
+pub fn wait_until(moment: Moment) { wait(moment - server_time()) }
+
+// Runs a scene from that time, and gives it the manager.
+pub fn on_sunday(clock: Str, scene: fn(TestClient)) {
+  play(() => {
+    move_clock(sunday(clock) - server_time())
+    scene(signed_in("manager"))
+  })
 }
 
 // Saves an account as joining used to, with a password and a confirmed address but no invitation.

@@ -2,7 +2,7 @@
 // and looks only at the rows that changed. The last, for `State.invariants`, looks at them all.
 import ../share/scoresheet { Scoresheet }
 import ./payouts
-import ./state { Event, State, Undoing }
+import ./state { Event, Game, State, Undoing }
 
 // ## Games
 
@@ -59,12 +59,28 @@ pub fn locked_games_stand(before: State, after: State) -> Bool {
   after.games.all_changes(before.games, (_, was, now) => {
     old_game = was else return true
     old_play = old_game.play else return true
-    now is some(game)
-      and game.play?.draw == old_play.draw
-      and game.details.teams == old_game.details.teams
-      and game.details.prizes == old_game.details.prizes
-      and game.details.allowance == old_game.details.allowance
+    now is some(game) and game.play?.draw == old_play.draw and keeps_terms(old_game, game)
   })
+}
+
+// This covers the time between the closing and the lock, however long the server was down.
+pub fn closed_games_stand(before: State, after: State, time: Moment) -> Bool {
+  after.games.all_changes(before.games, (id, was, now) => {
+    old_game = was else return true
+    if not is_past_closing(before, id, time) or before.squares.count_under(id) == 0 { return true }
+    now is some(game) and keeps_terms(old_game, game)
+  })
+}
+
+fn keeps_terms(was: Game, now: Game) -> Bool {
+  now.details.teams == was.details.teams
+    and now.details.prizes == was.details.prizes
+    and now.details.allowance == was.details.allowance
+    and now.details.closing_time == was.details.closing_time
+}
+
+fn is_past_closing(db: State, game_id: Str, time: Moment) -> Bool {
+  db.games.get(game_id)?.details.closing_time is some(closing_time) and time >= closing_time
 }
 
 // ## Squares
@@ -73,6 +89,12 @@ pub fn locked_games_stand(before: State, after: State) -> Bool {
 pub fn squares_change_only_while_open(before: State, after: State) -> Bool {
   after.squares.all_changes(before.squares, ((game_id, _), _, _) => {
     before.games.get(game_id)?.play is none and after.games.get(game_id)?.play is none
+  })
+}
+
+pub fn squares_change_only_in_time(before: State, after: State, time: Moment) -> Bool {
+  after.squares.all_changes(before.squares, ((game_id, _), _, _) => {
+    not is_past_closing(before, game_id, time) and not is_past_closing(after, game_id, time)
   })
 }
 

@@ -10,9 +10,9 @@ import ./state { Claim, State }
 
 // The rules would all hold if every claim were refused, so this says which go through. Asking again
 // for one's own square is harmless.
-spec fn may_claim(db: State, game_id: Str, square: Square, owner_id: Str) -> Bool {
+spec fn may_claim(db: State, game_id: Str, square: Square, owner_id: Str, now: Moment) -> Bool {
   db.games.row(game_id) is some(game)
-    and game.play is none
+    and game.is_open(now)
     and match db.squares.row((game_id, square)) {
       some(held) => held.owner_id == owner_id
       none => squares_held(db, game_id, owner_id) < game.details.allowance
@@ -20,11 +20,11 @@ spec fn may_claim(db: State, game_id: Str, square: Square, owner_id: Str) -> Boo
 }
 
 export mutation claim_own(edit db: State, edit tx: Tx, game_id: Text, square: Square) {
-  claim succeeds == (tx.role < Role.staff.rank() and may_claim(old db, game_id, square, tx.user_id))
+  claim succeeds == (tx.role < Role.staff.rank() and may_claim(old db, game_id, square, tx.user_id, tx.now))
   claim if succeeds { db.squares.row((game_id, square))?.owner_id == tx.user_id }
 
   access.permit(tx.role, :play)
-  add_claim(edit db, game_id, square, tx.user_id)
+  add_claim(edit db, game_id, square, tx.user_id, tx.now)
 }
 
 // For a customer who is at the counter or on the phone, even one who has only been invited.
@@ -39,16 +39,16 @@ export mutation claim_for(
     and not member.disabled
     and member.role < Role.staff.rank()
   spec is_staff = (old tx).role >= Role.staff.rank() and (old tx).user_id != customer_id
-  claim succeeds == (is_staff and is_customer and may_claim(old db, game_id, square, customer_id))
+  claim succeeds == (is_staff and is_customer and may_claim(old db, game_id, square, customer_id, tx.now))
   claim if succeeds { db.squares.row((game_id, square))?.owner_id == customer_id }
 
   access.permit_claiming_for(tx, customer_id)
-  add_claim(edit db, game_id, square, customer_id)
+  add_claim(edit db, game_id, square, customer_id, tx.now)
 }
 
 // `owner_id` is whose square the caller saw. If it has changed hands since, it isn't freed.
 export mutation free(edit db: State, edit tx: Tx, game_id: Text, square: Square, owner_id: Text) {
-  spec is_open = (old db).games.row(game_id) is some(game) and game.play is none
+  spec is_open = (old db).games.row(game_id) is some(game) and game.is_open((old tx).now)
   spec is_as_seen = ((old db).squares.row((game_id, square))?.owner_id else owner_id) == owner_id
   claim succeeds
     == ((tx.user_id == owner_id or tx.role >= Role.staff.rank()) and is_open and is_as_seen)
@@ -56,7 +56,7 @@ export mutation free(edit db: State, edit tx: Tx, game_id: Text, square: Square,
   claim db.squares.differs_only_at((old db).squares, (game_id, square))
 
   access.permit_acting_for(tx, owner_id)
-  _ = access.game_to_claim_in(db, game_id)
+  _ = access.game_to_claim_in(db, game_id, tx.now)
   held = db.squares.get((game_id, square)) else return
   if held.owner_id != owner_id {
     fail calls.invalid("Square {square} now belongs to {account.name_of(db, held.owner_id)}.")
@@ -65,14 +65,14 @@ export mutation free(edit db: State, edit tx: Tx, game_id: Text, square: Square,
   db.squares.remove((game_id, square))
 }
 
-fn add_claim(edit db: State, game_id: Str, square: Square, owner_id: Str) {
-  claim succeeds == may_claim(old db, game_id, square, owner_id)
+fn add_claim(edit db: State, game_id: Str, square: Square, owner_id: Str, now: Moment) {
+  claim succeeds == may_claim(old db, game_id, square, owner_id, now)
   claim if succeeds { db.squares.row((game_id, square))?.owner_id == owner_id }
   claim db.squares.differs_only_at((old db).squares, (game_id, square))
   claim is_kept(old db, db)
 
   proof index_counts_squares(db, game_id, owner_id)
-  game = access.game_to_claim_in(db, game_id)
+  game = access.game_to_claim_in(db, game_id, now)
   if db.squares.get((game_id, square)) is some(held) {
     if held.owner_id == owner_id { return }
     fail calls.invalid("{account.name_of(db, held.owner_id)} got to square {square} first.")

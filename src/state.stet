@@ -28,6 +28,10 @@ pub data Game { details: Details, play: Play? = none }
 pub fn Game.is_locked(self) -> Bool { @play is not none }
 pub fn Game.is_finished(self) -> Bool { @play?.sheet.is_final == true }
 
+pub fn Game.is_open(self, now: Moment) -> Bool {
+  not @is_locked() and not (@details.closing_time is some(time) and time <= now)
+}
+
 pub data Claim { owner_id: Text }
 
 // A game's id and a square's number. A key has one row, so a square can't have two owners.
@@ -87,6 +91,12 @@ pub fn State.holds_square(self, user_id: Str, game_id: Str) -> Bool {
   claim result == any square: Square { @squares.row((game_id, square))?.owner_id == user_id }
 
   @squares.count_by(it => it.holder, (user_id, game_id)) > 0
+}
+
+// A grid that has closed with no claims has promised nothing to anyone.
+pub fn State.has_fixed_terms(self, game_id: Str, now: Moment) -> Bool {
+  game = @games.get(game_id) else return false
+  game.is_locked() or (not game.is_open(now) and @squares.count_under(game_id) > 0)
 }
 
 // What's true of all the saved rows, and not just of each change.
@@ -166,6 +176,18 @@ pub State is saved_state.Stored {
       rules.squares_change_only_while_open(before, after),
     )
     proved require kept_closed
+
+    kept_deadline = tx.keeps_rule(
+      "no square changes once the closing time has come",
+      rules.squares_change_only_in_time(before, after, tx.now),
+    )
+    proved require kept_deadline
+
+    kept_terms = tx.keeps_rule(
+      "a game that has closed with claims keeps its terms",
+      rules.closed_games_stand(before, after, tx.now),
+    )
+    proved require kept_terms
 
     kept_owners = tx.keeps_rule("a square has one owner", rules.owners_stay(before, after))
     proved require kept_owners

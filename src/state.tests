@@ -170,6 +170,33 @@ test "no square changes once there are digits" {
   expect with_the_draw.contains("once there are digits")
 }
 
+// Every change in these tests is made at the epoch, so the open game closes `delay` after it.
+fn closing_state(delay: Duration) -> State {
+  var closing = sample_state()
+  _ = closing.games.update("open", game => { game.details.closing_time = Moment.epoch() + delay })
+  closing
+}
+
+test "no square changes once the closing time has come" {
+  (delay, due) = each((1ms, ""), (0s, "no square changes once the closing time has come"))
+  expect broken_from(closing_state(delay), "max", db => give(edit db, 4, "bo")) == due
+  expect broken_from(closing_state(delay), "ann", db => db.squares.remove(("open", 1))) == due
+}
+
+test "a game that has closed with claims keeps its terms" {
+  (delay, due) = each((1ms, ""), (0s, "a game that has closed with claims keeps its terms"))
+  before = closing_state(delay)
+  var game = before.games.get("open") else never
+  match each(0..4) {
+    0 => game.details.teams.home = "Lions"
+    1 => game.details.prizes.first = "Gum"
+    2 => game.details.allowance = 4
+    else => game.details.closing_time = none
+  }
+
+  expect broken_from(before, "max", db => db.games.put("open", game)) == due
+}
+
 test "a square has one owner" {
   expect broken_by(each("bo", "max"), db => give(edit db, 1, "bo")).contains("one owner")
 }
