@@ -174,7 +174,7 @@ pub fn log_page(db: State, game_id: Str, before: Size?) -> List<(Size, LogEntry)
 // The ids of those who are in this game's log.
 pub fn scorers(db: State, user: User, game_id: Str) -> Set<Text> {
   permit(user.role, :see_people)
-  Set.of(db.log.all().under(game_id).map(row => row.value().staff_id))
+  Set.of(db.log.all().under(game_id).map(row => row.value().staff_id).filter(id => id != ""))
 }
 
 // ## Prizes

@@ -80,19 +80,20 @@ fn holdings(db: State, game_id: Str) -> List<Holding> {
   })
 }
 
+// `staff` is a name, or none if the grid locked itself.
 pub data Logged {
   key number: Size,
   event: Event,
   sheet: Scoresheet,
   staff_id: Text,
-  staff: Text,
+  staff: Text?,
   at: Moment,
 }
 
 spec fn Logged.is_true_of(self, db: State, game_id: Str) -> Bool {
   db.log.row((game_id, @number))
       == LogEntry { event: @event, sheet: @sheet, staff_id: @staff_id, at: @at }
-    and @staff == account.name_of(db, @staff_id)
+    and if @event is :locked_itself { @staff is none } else { @staff == account.name_of(db, @staff_id) }
 }
 
 // Gives a page of the entries whose numbers are below `before`, or else of all of them, newest
@@ -113,7 +114,7 @@ export query log(_user: User, db: State, game_id: Text, before: Size?) -> List<L
     event: entry.event,
     sheet: entry.sheet,
     staff_id: entry.staff_id,
-    staff: account.name_of(db, entry.staff_id),
+    staff: if entry.event is :locked_itself { none } else { account.name_of(db, entry.staff_id) },
     at: entry.at,
   })
 }

@@ -83,9 +83,10 @@ export mutation update(edit db: State, edit tx: Tx, id: Text, change: Edit<Detai
 
   check_teams(details)
   if details.kickoff != game.details.kickoff { check_kickoff(details, tx.now) }
-  if details.closing_time != game.details.closing_time { check_closing_is_to_come(details, tx.now) }
+  is_rescheduled = details.closing_time != game.details.closing_time
+  if is_rescheduled { check_closing_is_to_come(details, tx.now) }
   if not game.is_locked() { check_closes_by_kickoff(details) }
-  db.games.put(id, Game { ..game, details })
+  db.games.put(id, Game { ..game, details, closed_empty: game.closed_empty and not is_rescheduled })
   details
 }
 

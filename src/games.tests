@@ -1,5 +1,6 @@
 import test_tabs { css }
 import time
+import server/saved_state
 import server/scenarios { TestClient, anonymous, wait }
 import ../share/details { Prizes, Teams }
 import ./account { joined, signed_in }
@@ -7,7 +8,9 @@ import ./locking { lock_grid }
 import ./main { play }
 import ./people { invited }
 import ./scoring { finish_quarter }
+import ./roles { Role }
 import ./squares { claim_all }
+import ./state { Claim }
 
 // A scene starts on the Monday before this game.
 pub fn sample_details() -> Details {
@@ -160,4 +163,17 @@ test "a game can be edited after its kickoff, but not moved into the past" with 
     expect edit_game(manager, id, details => details.kickoff = details.kickoff + 1h) fails e
       and e.message == "That time has already passed."
   })
+}
+
+// A running server locks such a grid at once, so a scene can't get in between.
+test "a game's terms are already fixed between its closing time and its lock" {
+  saved = Details { ..sample_details(), closing_time: Moment.epoch() }
+  var db = State {}, tx = saved_state.fake_tx("max", Moment.epoch(), Role.manager.rank())
+  db.games.insert("game", Game { details: saved })
+  db.squares.insert(("game", 7), Claim { owner_id: "ann" })
+  changed = each(Details { ..saved, closing_time: none }, Details { ..saved, allowance: 9 })
+  expect update(edit db, edit tx, "game", Edit.of(saved, changed)) fails _
+  seen = Seen.of(Setup { id: "game", details: saved, is_locked: false })
+  expect delete(edit db, edit tx, seen) fails _
+  _ = update(edit db, edit tx, "game", Edit.of(saved, Details { ..saved, title: "The replay" }))
 }

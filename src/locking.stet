@@ -1,16 +1,16 @@
 // Locking a grid, which closes its claims and draws its digits in one transaction.
 import calls { Seen }
 import server/backend { After, Tx, User }
+import server/jobs
 import ../share/draw
 import ../share/grid { Square }
 import ../share/scoresheet { Scoresheet }
 import ./access
 import ./games { Setup }
 import ./roles { Role }
-import ./state { Game, Play, State }
+import ./state { database, Game, Play, State }
 
-// A transaction can't ask for a random number, so this does that first. The seed is never saved or
-// shown, and there are no digits until `save` has closed the claims.
+// The seed is never saved or shown, and there are no digits until `save` has closed the claims.
 export mutation lock(_user: User, seen: Seen<Setup>) -> After<Lock, ()> {
   // The seed is drawn by this very request, so nothing that's known beforehand can give it away.
   claim succeeds
@@ -29,7 +29,9 @@ Lock is backend.Change {
   fn save(self, _user: User, edit db: State, edit tx: Tx) {
     // A manager can lock any open grid that has a claim, if they've seen its details as they are.
     spec is_fair = (old tx).role >= Role.manager.rank()
-      and (old db).games.row(@seen.value.id) == Game { details: @seen.value.details, play: none }
+      and (old db).games.row(@seen.value.id) is some(saved)
+      and saved.details == @seen.value.details
+      and saved.play is none
       and not @seen.value.is_locked
       and any square: Square { (old db).squares.row((@seen.value.id, square)) is not none }
     claim succeeds == is_fair
@@ -54,4 +56,37 @@ Lock is backend.Change {
 
     db.save_play(tx, id, Play { draw: draw.shuffled(@seed), sheet: Scoresheet() }, :locked)
   }
+}
+
+// Runs until the server stops, and begins with any grid whose time came while it was down.
+pub fn close_grids_on_time() {
+  jobs.when_due(database, db => db.games.times(it => it.closes), close)
+}
+
+fn close(edit db: State, edit tx: Tx, id: Str) {
+  spec has_claim = any square: Square { (old db).squares.row((id, square)) is not none }
+  claim db.games.row(id) is some(closed)
+    and closed.is_locked() == has_claim
+    and (has_claim or closed.closed_empty)
+
+  // As in a lock by hand, the digits come from a seed that's drawn there and then.
+  claim if has_claim {
+    any Random.bytes(size) returned bytes {
+      size == 8 and db.games.row(id)?.play?.draw == draw.shuffled(bytes.load_le64(0))
+    }
+  }
+
+  game = db.games.get(id) else panic("a game that's due is there")
+  is_due = not game.is_locked() and game.details.closing_time is some(time) and time <= tx.now
+  if not is_due or tx.user_id != "" {
+    panic("only the clock closes a grid, and only when it's due")
+  }
+
+  if db.squares.count_under(id) == 0 {
+    db.games.put(id, Game { ..game, closed_empty: true })
+    return
+  }
+
+  drawn = draw.shuffled(Random.bytes(8).load_le64(0))
+  db.save_play(tx, id, Play { draw: drawn, sheet: Scoresheet() }, :locked_itself)
 }

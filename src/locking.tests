@@ -1,6 +1,7 @@
 import tasks
 import server/saved_state
 import server/scenarios { TestClient, kill, start }
+import ../share/details { Details }
 import ../share/draw { Draw }
 import ./account { id_of, joined, signed_in }
 import ./board
@@ -74,13 +75,21 @@ test "each game gets its own digits" {
 // The game, its id, its claims, the manager and the time are the same in each try.
 test "nothing that's known before the lock decides the digits" {
   var open = State {}, draws = List<Draw>()
-  open.games.insert("game", Game { details: sample_details() })
+  details = Details { ..sample_details(), closing_time: Moment.epoch() }
+  is_by_hand = each(true, false)
+  open.games.insert("game", Game { details })
   open.squares.insert(("game", 7), Claim { owner_id: "ann" })
-  seen = Seen.of(Setup { id: "game", details: sample_details(), is_locked: false })
+  seen = Seen.of(Setup { id: "game", details, is_locked: false })
   for _ in 0..100 {
     var db = copy open, tx = saved_state.fake_tx("max", Moment.epoch(), Role.manager.rank())
     manager = backend.fake_user("max")
-    lock(manager, seen).value.save(manager, edit db, edit tx)
+    if is_by_hand {
+      lock(manager, seen).value.save(manager, edit db, edit tx)
+    } else {
+      saved_state.act_as(edit tx, "")
+      close(edit db, edit tx, "game")
+    }
+
     drawn = db.games.get("game")?.play?.draw else never
     expect not draws.has(drawn)
     draws.push(drawn)

@@ -35,6 +35,7 @@ pub fn add(edit router: backend.Router) {
   squares.add_routes(edit router)
   backend.add_sign_out(edit router, database)
   router.background(() => account_mail.send_links(database))
+  router.background(() => locking.close_grids_on_time())
 }
 
 // Says who sent each request.

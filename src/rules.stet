@@ -16,6 +16,21 @@ pub fn only_scores_change(before: State, after: State) -> Bool {
   })
 }
 
+// This is all that can happen to a game with nobody signed in. Once its closing time has come, it
+// locks itself if it has a claim, and otherwise it only closes.
+pub fn only_grids_close(before: State, after: State, time: Moment) -> Bool {
+  after.games.all_changes(before.games, (id, was, now) => {
+    is_past_closing(before, id, time)
+      and was?.play is none
+      and was?.details == now?.details
+      and if before.squares.count_under(id) == 0 {
+        now?.play is none
+      } else {
+        after.log.get((id, before.log.count_under(id)))?.event == Event.locked_itself
+      }
+  })
+}
+
 // A new score is the game's next entry, under the name of whoever gave it, and no entry is ever
 // edited or removed.
 pub fn scores_are_logged(before: State, after: State, user_id: Str) -> Bool {
@@ -36,6 +51,7 @@ pub fn entries_are_true(before: State, after: State, user_id: Str, time: Moment)
     entry = now else return true
     number == before.log.count_under(game_id)
       and entry.staff_id == user_id
+      and (entry.event is not :locked_itself or user_id == "")
       and entry.at == time
       and after.games.get(game_id)?.play?.sheet == entry.sheet
       and is_what_happened(entry.event, before.games.get(game_id)?.play?.sheet, entry.sheet)
@@ -44,9 +60,9 @@ pub fn entries_are_true(before: State, after: State, user_id: Str, time: Moment)
 
 // The claims in scoresheet.stet say just what each of these steps does to a sheet.
 fn is_what_happened(event: Event, earlier: Scoresheet?, now: Scoresheet) -> Bool {
-  was = earlier else return event is :locked and now == Scoresheet()
+  was = earlier else return event is :locked | :locked_itself and now == Scoresheet()
   now != was and match event {
-    :locked => false
+    :locked | :locked_itself => false
     :scored(side, points) => not was.is_final and was.with_points(side, points) == now
     :quarter_ended => not was.is_final and was.with_quarter_ended() == now
     :quarter_reopened => was.quarters_ended() > 0 and was.with_quarter_reopened() == now

@@ -23,13 +23,22 @@ pub type Phone = Text
 // What a game has only once its grid is locked.
 pub data Play { draw: Draw, sheet: Scoresheet }
 
-pub data Game { details: Details, play: Play? = none }
+// `closed_empty` says that its closing time came with no claims, so there was nothing to lock.
+pub data Game { details: Details, play: Play? = none, closed_empty: Bool = false }
 
 pub fn Game.is_locked(self) -> Bool { @play is not none }
 pub fn Game.is_finished(self) -> Bool { @play?.sheet.is_final == true }
 
 pub fn Game.is_open(self, now: Moment) -> Bool {
-  not @is_locked() and not (@details.closing_time is some(time) and time <= now)
+  not (@is_locked() or @closed_empty or (@details.closing_time is some(time) and time <= now))
+}
+
+pub data GameIndexes { closes: store.Due }
+
+pub GameIndexes is store.Indexes<Text, Game> {
+  fn add_keys(edit self, _id: Text, game: Game) {
+    if not game.is_locked() and not game.closed_empty { @closes.add(game.details.closing_time) }
+  }
 }
 
 pub data Claim { owner_id: Text }
@@ -44,9 +53,15 @@ pub ClaimIndexes is store.Indexes<SquareKey, Claim> {
   fn add_keys(edit self, key: SquareKey, held: Claim) { @holder.add((held.owner_id, key.0)) }
 }
 
-pub type Event = locked | scored(Side, Points) | quarter_ended | quarter_reopened | corrected
+pub type Event =
+  | locked
+  | scored(Side, Points)
+  | quarter_ended
+  | quarter_reopened
+  | corrected
+  | locked_itself
 
-// `sheet` is how the event left the score.
+// `sheet` is how the event left the score. `staff_id` is "" if the grid locked itself.
 pub data LogEntry { event: Event, sheet: Scoresheet, staff_id: Text, at: Moment }
 
 // The winner was given the prizes of the quarters from `first_prize` through the one that they won.
@@ -64,8 +79,8 @@ pub data Undoing {
 pub type State {
   // By user id. These are shown to others, and email addresses aren't.
   pub names: store.Table<Text, UserName> = store.Table(),
-  pub phones: store.Table<Text, Private<Phone>> = store.Table(),  // by user id
-  pub games: store.Table<Text, Game> = store.Table(),             // by id
+  pub phones: store.Table<Text, Private<Phone>> = store.Table(),                    // by user id
+  pub games: store.Table<Text, Game, store.InMemory, GameIndexes> = store.Table(),  // by id
   pub squares: store.Table<SquareKey, Claim, store.InMemory, ClaimIndexes> = store.Table(),
 
   // By game id, and then in order from 0.
@@ -143,9 +158,10 @@ pub State is saved_state.Stored {
     kept_phones = tx.keeps_rule("only its owner sets a phone number", only_own_phone)
     proved require kept_phones
 
+    is_closing = tx.user_id == "" and rules.only_grids_close(before, after, tx.now)
     kept_manager = tx.keeps_rule(
       "only a manager sets up or locks a game",
-      is_manager or rules.only_scores_change(before, after),
+      is_manager or is_closing or rules.only_scores_change(before, after),
     )
     proved require kept_manager
 
@@ -155,8 +171,10 @@ pub State is saved_state.Stored {
     )
     proved require kept_draw
 
-    kept_scorer =
-      tx.keeps_rule("only staff change a score", is_staff or rules.no_game_changes(before, after))
+    kept_scorer = tx.keeps_rule(
+      "only staff change a score",
+      is_staff or is_closing or rules.no_game_changes(before, after),
+    )
     proved require kept_scorer
 
     kept_log = tx.keeps_rule(

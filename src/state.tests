@@ -197,6 +197,28 @@ test "a game that has closed with claims keeps its terms" {
   expect broken_from(before, "max", db => db.games.put("open", game)) == due
 }
 
+fn lock_itself(edit db: State, user_id: Str = "") {
+  save_as(edit db, user_id, "open", Scoresheet(), :locked_itself)
+}
+
+test "a grid locks itself only once its time has come, with a claim, and in nobody's name" {
+  var empty = closing_state(0s)
+  for square in 1..=3 { empty.squares.remove(("open", square)) }
+  for before in [sample_state(), closing_state(1ms), empty] {
+    expect broken_from(before, "", db => lock_itself(edit db)).contains("only a manager")
+  }
+
+  due = closing_state(0s)
+  expect broken_from(due, "", db => lock_itself(edit db)) == ""
+  expect broken_from(due, "ann", db => lock_itself(edit db, "ann")).contains("only a manager")
+  expect broken_from(due, "max", db => lock_itself(edit db, "max")).contains("only what happened")
+  expect broken_from(due, "", db => save_as(edit db, "", "open", Scoresheet(), :locked))
+    .contains("only a manager")
+  later = Scoresheet().with_quarter_ended()
+  expect broken_from(due, "", db => save_as(edit db, "", "locked", later, :quarter_ended))
+    .contains("only staff")
+}
+
 test "a square has one owner" {
   expect broken_by(each("bo", "max"), db => give(edit db, 1, "bo")).contains("one owner")
 }

@@ -31,7 +31,10 @@ view Log(game_id: Text, teams: Teams, scorers: List<Scorer>) {
         <li>
           <div>
             <span class="event">{what_happened(line, teams)}</span>
-            <small>"{line.staff} · {locale.date_time(line.at)}"</small>
+            <small>
+              if line.staff is some(name) { "{name} · " }
+              {locale.date_time(line.at)}
+            </small>
             if scorers.first_where(it => it.id == line.staff_id) is some(scorer) {
               <small class="email">{scorer.email}</small>
             }
@@ -56,6 +59,7 @@ view Log(game_id: Text, teams: Teams, scorers: List<Scorer>) {
 fn what_happened(line: Logged, teams: Teams) -> Text {
   match line.event {
     :locked => "Grid locked and digits drawn"
+    :locked_itself => "The grid locked itself and drew its digits"
     :scored(side, points) => "{teams.name_of(side)} +{points}"
     :quarter_ended => "End of the {ordinal(line.sheet.quarters_ended())} quarter"
     :quarter_reopened => "{ordinal(line.sheet.quarter())} quarter reopened"

@@ -1,13 +1,18 @@
 // A game's closing time. The kickoff is on Sunday at 18:00.
 import calls { Seen }
+import sim
+import tasks
+import test_tabs { css }
 import time
-import server/scenarios { TestClient, checkpoint, move_clock, wait }
+import server/scenarios { TestClient, checkpoint, move_clock, send_sigterm, start, wait }
 import ../../share/details { Details }
 import ../account { id_of, joined, signed_in }
 import ../games
 import ../games { edit_game, new_game, sample_details }
-import ../locking { lock_grid }
-import ../main { on_sunday, sunday, wait_until }
+import ../board
+import ../locking { draw_of, lock_call, lock_grid }
+import ../main { on_sunday, server_time, sunday, wait_until }
+import ../state { Event }
 import ../people { invited }
 import ../squares
 import ../squares { claim_all, owners }
@@ -76,5 +81,83 @@ test "a grid that closed with no claims can still be edited or deleted" {
     edit_game(manager, id, details => details.prizes.first = "Gum")
     expect claim_all(ann, id, [1]) fails e and e.message.contains("Claims have closed")
     delete_game(manager, id)
+  })
+}
+
+fn log_of(viewer: TestClient, id: Str) -> List<(Event, Text?)> {
+  viewer.send(Server.board.log(id, none)).map(line => (line.event, line.staff))
+}
+
+test "the grid locks itself, and the log says so and names nobody" with test_tabs {
+  on_sunday("17:29", manager => {
+    (id, ann) = (game_closing_at(manager, "17:30"), joined("ann"))
+    claim_all(ann, id, [1])
+    wait_until(sunday("17:30") - 1s)
+    expect draw_of(ann, id) is none
+    wait_until(sunday("17:31"))
+    expect draw_of(ann, id) is not none
+    tab = each(manager, ann).open_tab("/games/{id}")
+    expect tab.texts(css(".score-log .event")) == ["The grid locked itself and drew its digits"]
+    expect tab.texts(css(".score-log small")) == ["Mar 7, 2027, 5:30 PM"]
+  })
+}
+
+test "a grid whose time came while the server was down locks when it's back, and just once" {
+  on_sunday("16:00", manager => {
+    (ids, ann) = (List.filled_by(3, _ => game_closing_at(manager, "17:30")), joined("ann"))
+    for id in ids { claim_all(ann, id, [1]) }
+    lock_grid(manager, ids[0])
+    by_hand = draw_of(ann, ids[0])
+    wait_until(sunday("16:30"))
+    close_at(manager, ids[1], none)
+    wait_until(sunday("17:00"))
+    send_sigterm()
+    wait_until(sunday("19:00"))
+    start([])
+
+    expect claim_all(ann, ids[2], [2]) fails e and e.message.contains("Claims have closed")
+    claim_all(ann, ids[1], [2])
+    wait_until(sunday("19:01"))
+    draws = ids.map(id => draw_of(ann, id))
+    expect draws[0] == by_hand and draws[1] is none and draws[2] is not none
+
+    start([])
+    wait(1m)
+    expect ids.map(id => draw_of(ann, id)) == draws
+    expect log_of(ann, ids[0]) == [(:locked, some("Counter manager"))]
+    expect log_of(ann, ids[2]) == [(:locked_itself, none)]
+  })
+}
+
+test "a grid with no claims doesn't lock, and moving or removing its time opens it again" {
+  on_sunday("17:29", manager => {
+    (id, ann) = (game_closing_at(manager, "17:30"), joined("ann"))
+    since = checkpoint()
+    wait_until(sunday("17:35"))
+    expect draw_of(ann, id) is none and since.outgoing_calls("MAIL").is_empty()
+    expect claim_all(ann, id, [1]) fails e and e.message.contains("Claims have closed")
+
+    later = each(some(sunday("17:50")), none)
+    close_at(manager, id, later)
+    claim_all(ann, id, [1])
+    wait_until(sunday("17:51"))
+    expect (draw_of(ann, id) is none) == (later is none)
+  })
+}
+
+test "a claim, a lock by hand and the closing time all at once make one draw" {
+  on_sunday("17:29", manager => {
+    (id, ann) = (new_game(manager), joined("ann"))
+    claim_all(ann, id, [1])
+    closing_time = server_time() + 2s
+    close_at(manager, id, closing_time)
+    racers = [(copy manager, lock_call(manager, id)), (copy ann, Server.squares.claim_own(id, 2))]
+    simulate(only: [], () => {
+      wait_until(closing_time - Duration.from_ms(Sim.below(3)))
+      replies = tasks.map_index(2, i => racers[i].0.post_call(racers[i].1))
+      wait(2s)
+      expect owners(ann, id).has("2 ann") != replies[1].contains("Claims have closed")
+      expect log_of(ann, id).size == 1
+    })
   })
 }
