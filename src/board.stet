@@ -1,5 +1,5 @@
 // One game's board, as everyone who is signed in sees it.
-import server/backend { User }
+import server/backend { Now, User }
 import ../share/details { Details }
 import ../share/grid { Square }
 import ../share/scoresheet { Quarter, Scoresheet }
@@ -16,16 +16,18 @@ pub data QuarterResult { key quarter: Quarter, outcome: Outcome, winner: Text, p
 pub data Board {
   key id: Text,
   details: Details,
+  is_open: Bool,
   claims: List<Holding>,
   play: Play?,
   quarters: List<QuarterResult>,
 }
 
-export query show(_user: User, db: State, id: Text) -> Board {
+export query show(_user: User, db: State, now: Now, id: Text) -> Board {
   claim succeeds == (db.games.row(id) is not none)
   claim if succeeds {
     db.games.row(id) is some(saved)
       and result.details == saved.details
+      and result.is_open == saved.is_open(now)
       and result.play == saved.play
   }
 
@@ -59,7 +61,7 @@ export query show(_user: User, db: State, id: Text) -> Board {
 
   game = access.game(db, id)
   quarters = scoresheet.quarters.map(quarter => quarter_result(db, id, game, quarter))
-  Board { id, details: game.details, claims: holdings(db, id), play: game.play, quarters }
+  Board { id, details: game.details, is_open: game.is_open(now), claims: holdings(db, id), play: game.play, quarters }
 }
 
 fn quarter_result(db: State, id: Str, game: Game, quarter: Quarter) -> QuarterResult {

@@ -1,6 +1,6 @@
 // The list of games, and what the manager does to set one up.
 import calls { Edit, Seen }
-import server/backend { Tx, User }
+import server/backend { Now, Tx, User }
 import ../share/details { Allowance, Details }
 import ../share/grid { Square }
 import ../share/scoresheet { Scoresheet }
@@ -12,6 +12,7 @@ import ./state { Game, SquareKey, State }
 pub data Summary {
   key id: Text,
   details: Details,
+  is_open: Bool,
   sheet: Scoresheet?,
   claimed: List<Square>,
   own: List<Square>,
@@ -22,18 +23,19 @@ pub data GamePage { games: List<Summary>, next: Text? }
 
 // Only finished games are paged, so the first page has all the others. In each group, those that
 // were set up last come first.
-export query list(user: User, db: State, before: Text?) -> GamePage {
+export query list(user: User, db: State, now: Now, before: Text?) -> GamePage {
   unfinished = if before is none { access.unfinished_games(db) } else { [] }
   page = access.finished_games(db, before else "")
-  games = (unfinished + page.items).map(((id, game)) => summarize(db, user, id, game))
+  games = (unfinished + page.items).map(((id, game)) => summarize(db, user, now, id, game))
   GamePage { games, next: page.next }
 }
 
-fn summarize(db: State, user: User, id: Str, game: Game) -> Summary {
+fn summarize(db: State, user: User, now: Moment, id: Str, game: Game) -> Summary {
   claims = access.claims(db, id)
   Summary {
     id,
     details: game.details,
+    is_open: game.is_open(now),
     sheet: game.play?.sheet,
     claimed: claims.map(((key, _)) => key.1),
     own: claims.filter(((_, held)) => held.owner_id == user.id).map(((key, _)) => key.1),

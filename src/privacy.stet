@@ -1,7 +1,7 @@
 // Proves that whether someone has collected a prize makes no difference to what another customer is
 // told, and that the record of undoings makes none to any customer. Nothing calls this code. Each
 // function asks, changes that secret, and asks again.
-import server/backend { User }
+import server/backend { Now, User }
 import ../share/scoresheet { Quarter }
 import ./board
 import ./games
@@ -44,13 +44,13 @@ pub fn own_prizes_hide_it(edit db: State, user: User, secret: Secret) -> ProofOn
   proof_only(identical(before, after))
 }
 
-pub fn board_hides_it(edit db: State, user: User, id: Text, secret: Secret) -> ProofOnly<Bool>
+pub fn board_hides_it(edit db: State, user: User, now: Now, id: Text, secret: Secret) -> ProofOnly<Bool>
     fails nothing {
   claim result
 
-  before = reply(() => board.show(user, db, id))
+  before = reply(() => board.show(user, db, now, id))
   secret.save(edit db)
-  after = reply(() => board.show(user, db, id))
+  after = reply(() => board.show(user, db, now, id))
   proof_only(identical(before, after))
 }
 
@@ -69,12 +69,12 @@ pub fn log_hides_it(
   proof_only(identical(before, after))
 }
 
-pub fn games_hide_it(edit db: State, user: User, cursor: Text?, secret: Secret) -> ProofOnly<Bool>
+pub fn games_hide_it(edit db: State, user: User, now: Now, cursor: Text?, secret: Secret) -> ProofOnly<Bool>
     fails nothing {
   claim result
 
-  before = reply(() => games.list(user, db, cursor))
+  before = reply(() => games.list(user, db, now, cursor))
   secret.save(edit db)
-  after = reply(() => games.list(user, db, cursor))
+  after = reply(() => games.list(user, db, now, cursor))
   proof_only(identical(before, after))
 }

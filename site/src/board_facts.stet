@@ -26,6 +26,15 @@ pub fn random_free_square(game: Board) -> Square? {
   free.get(Random.below(free.size))
 }
 
+// For a grid that has closed, but has no digits.
+pub fn why_closed(game: Board) -> Text {
+  if game.claims.is_empty() {
+    "Nobody had claimed a square by the closing time, so no digits were drawn."
+  } else {
+    "The closing time has come, and the digits are about to be drawn."
+  }
+}
+
 pub data Player { key id: Text, name: Text, square_count: Int }
 
 // Everyone who has a square, by name.

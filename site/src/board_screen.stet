@@ -7,10 +7,13 @@ import ../../src/account
 import ../../src/board { Board }
 import ../../src/games { Setup }
 import ../../src/locking
+import ./board_facts { why_closed }
 import ./claiming { OpenBoard }
 import ./counter_claims { CounterBoard }
+import ./grid_view { Grid }
 import ./layout { Shell }
 import ./locked_board { LockedBoard }
+import ./quarters { Quarters }
 
 view BoardScreen(id: Text) at "/games/{id}" in Shell {
   live game = await Server.board.show(id)
@@ -35,18 +38,33 @@ view BoardScreen(id: Text) at "/games/{id}" in Shell {
       }
     </div>
   </header>
-  if @game.play is none and @details.kickoff < @opened_at {
+  if @game.is_open and @details.closing_time is some(time) {
+    <p class="alert">"Claims close {locale.date_time(time)}, and the digits are drawn then."</p>
+  } else if @game.is_open and @details.kickoff < @opened_at {
     <p class="alert warning">
       "Kickoff has passed. Claims stay open, and there's no score, until the manager locks the grid."
     </p>
   }
   if @game.play is some(play) {
     <LockedBoard game={@game} sheet={play.sheet} me={@me}/>
+  } else if not @game.is_open {
+    <ClosedBoard game={@game}/>
   } else if @me.may.has(:help_customers) {
     <CounterBoard game={@game}/>
   } else {
     <OpenBoard game={@game} me={@me}/>
   }
+}
+
+view ClosedBoard(game: Board) {
+  <p class="alert warning">
+    "Claims have closed. {why_closed(game)}"
+    if game.claims.is_empty() { " The manager can open it again by moving or removing that time." }
+  </p>
+  <div class="game-layout">
+    <div class="grid-area"><Grid game={game} marked_id="" on.pick={}/></div>
+    <div class="lead"><Quarters game={game}/></div>
+  </div>
 }
 
 view LockButton(game: Board) {

@@ -58,7 +58,10 @@ pub view Allowance(game: Board, customer_id: Str, on.pick_at_random) {
       "The allowance has been lowered. These squares stay, but one that's given back can't be replaced."
     </p>
   } else if game.claims.size == 100 {
-    <p class="muted">"The grid is full. The digits are drawn when the manager locks it."</p>
+    <p class="muted">
+      "The grid is full. The digits are drawn when "
+      if game.details.closing_time is none { "the manager locks it." } else { "claims close." }
+    </p>
   } else {
     <p class="muted">"That's the whole allowance. To swap a square, tap it to give it back."</p>
   }

@@ -12,27 +12,32 @@ pub view GameCard(game: Summary, is_player: Bool) {
     <div>
       <span
         class="badge"
-        class.success={game.sheet is none}
+        class.success={game.is_open}
         class.warning={game.sheet?.is_final == false}
       >
-        {highlights.stage(game.sheet)}
+        if game.sheet is none and not game.is_open { "Claims closed" } else { {highlights.stage(game.sheet)} }
       </span>
       <h3><a href="/games/{game.id}">{@details.teams.matchup()}</a></h3>
       <p class="muted">"{@details.title} · {locale.date_time(@details.kickoff)}"</p>
       <p class="standing">
         if game.sheet is some(sheet) {
           {@details.teams.with_score(sheet.score())}
-        } else {
+        } else if game.is_open {
           "{(100 - game.claimed.size).with_noun("square", "squares")} left"
+        } else if game.claimed.is_empty() {
+          "Nobody claimed a square in time"
         }
       </p>
+      if game.is_open and @details.closing_time is some(time) {
+        <p>"Claims close {locale.date_time(time)}"</p>
+      }
       if is_player { <p class="own">{own_share(game)}</p> }
     </div>
   </li>
 }
 
 fn own_share(game: Summary) -> Text {
-  if game.sheet is none {
+  if game.is_open {
     return "You've claimed {game.own.size} of your {game.details.allowance}"
   }
 

@@ -7,9 +7,20 @@ import ../../share/details { Details }
 import ../../src/games
 import ./layout { Field, Shell }
 
+table Closing | label: Str {
+  at_kickoff | "At kickoff"
+  at_another_time | "At another time"
+  by_hand | "When I lock the grid"
+}
+
 view NewGame() at "/new-game" in Shell {
   live allowance = await Server.games.usual_allowance()
   var draft = Draft<Details>.blank().preset((edit new) => new.allowance.set(@allowance))
+  var closing = Closing.at_kickoff
+
+  fn with_closing_time(typed: Details) -> Details {
+    if @closing is :at_kickoff { Details { ..typed, closing_time: typed.kickoff } } else { typed }
+  }
 
   <title>"Set up a game"</title>
   <form
@@ -17,13 +28,23 @@ view NewGame() at "/new-game" in Shell {
     edits={edit @draft}
     key={1}
     on.submit={
-      id = await Server.games.create(form)
+      id = await Server.games.create(with_closing_time(form))
       form.reset()
       router.push("/games/{id}")
     }
   >
     <h1>"Set up a game"</h1>
-    <GameFields details={edit @draft}/>
+    <GameFields details={edit @draft}>
+      <label>
+        "Claims close"
+        <select value={edit @closing} on.change={@draft.closing_time.set(none)}>
+          for choice in Closing.all { <option value={choice.name}>{choice.label}</option> }
+        </select>
+      </label>
+      if @closing is :at_another_time {
+        <Field label="Closing time" type="datetime-local" value={edit @draft.closing_time} required/>
+      }
+    </GameFields>
     <footer>
       <button class="primary">"Open the grid"</button>
       <button type="button" on.click={router.push("/")}>"Cancel"</button>
@@ -43,6 +64,7 @@ view EditGame(id: Text) at "/games/{id}/edit" in Shell {
     @draft.teams.set(@setup.details.teams)
     @draft.allowance.set(@setup.details.allowance)
     @draft.prizes.set(@setup.details.prizes)
+    @draft.closing_time.set(@setup.details.closing_time)
   }
 
   action delete() {
@@ -70,7 +92,21 @@ view EditGame(id: Text) at "/games/{id}/edit" in Shell {
     if @setup.is_locked {
       <p class="alert">"The grid is locked, so only the title and the kickoff can change."</p>
     }
-    <GameFields details={edit @draft} is_locked={@setup.is_locked}/>
+    <GameFields details={edit @draft} is_locked={@setup.is_locked}>
+      <div class="stack closing">
+        <Field
+          label="Closing time"
+          type="datetime-local"
+          value={edit @draft.closing_time}
+          disabled={@setup.is_locked}
+        />
+        if not @setup.is_locked and @draft.closing_time.text() != "" {
+          <button type="button" class="link" on.click={@draft.closing_time.set(none)}>
+            "Remove the closing time"
+          </button>
+        }
+      </div>
+    </GameFields>
     <footer>
       <button class="primary">"Save"</button>
       <button type="button" on.click={router.push("/games/{id}")}>"Cancel"</button>
@@ -83,7 +119,8 @@ view EditGame(id: Text) at "/games/{id}/edit" in Shell {
   </form>
 }
 
-view GameFields(edit details: Draft<Details>, is_locked: Bool = false) {
+// `children` are the fields for the closing time.
+view GameFields(edit details: Draft<Details>, children: view(), is_locked: Bool = false) {
   <section class="card stack">
     <h2>"The game"</h2>
     <div class="pair">
@@ -98,6 +135,7 @@ view GameFields(edit details: Draft<Details>, is_locked: Bool = false) {
         disabled={is_locked}
         required
       />
+      children()
     </div>
   </section>
   <section class="card stack">

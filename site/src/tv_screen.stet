@@ -1,6 +1,7 @@
 // The board for a television behind the counter. It fills the window, and follows the score.
 import locale
 import ../../src/board { Board }
+import ./board_facts { why_closed }
 import ./grid_view { Grid, Legend }
 import ./layout { Layout }
 import ./quarters { Quarters }
@@ -22,8 +23,13 @@ view TvScreen(id: Text) at "/games/{id}/tv" in Layout {
       if @game.play is some(play) {
         <Scoreboard game={@game} sheet={play.sheet}/>
         if not play.sheet.is_final { <NextScores game={@game} my_id=""/> }
-      } else {
+      } else if @game.is_open {
         <Invitation game={@game}/>
+      } else {
+        <section class="card invitation">
+          <strong>"Claims closed"</strong>
+          <p>{why_closed(@game)}</p>
+        </section>
       }
       <Quarters game={@game}/>
     </div>
@@ -38,6 +44,7 @@ view Invitation(game: Board) {
     if @left > 0 {
       <p>"It's free, with up to {game.details.allowance} each. Ask at the counter."</p>
     }
+    if game.details.closing_time is some(time) { <p>"Claims close {locale.date_time(time)}."</p> }
     <p class="muted">"Kickoff is {locale.date_time(game.details.kickoff)}."</p>
   </section>
 }

@@ -39,6 +39,7 @@ test "after a lock, each field shows what will be saved, and the rest of the edi
       ("Home team", "Lions"),
       ("Squares for each customer", "9"),
       ("Squares for each customer", ""),
+      ("Closing time", "2027-03-07T17:30"),
       ("1st quarter", "Gum"),
       ("2nd quarter", "Gum"),
       ("3rd quarter", "Gum"),
