@@ -7,8 +7,9 @@ import ../share/grid { Square }
 import ../share/scoresheet { Scoresheet }
 import ./access
 import ./games { Setup }
+import ./mailings
 import ./roles { Role }
-import ./state { database, Game, Play, State }
+import ./state { database, Event, Game, Play, State }
 
 // The seed is never saved or shown, and there are no digits until `save` has closed the claims.
 export mutation lock(_user: User, seen: Seen<Setup>) -> After<Lock, ()> {
@@ -54,8 +55,13 @@ Lock is backend.Change {
       fail calls.invalid("Nobody has claimed a square yet, so nobody could win.")
     }
 
-    db.save_play(tx, id, Play { draw: draw.shuffled(@seed), sheet: Scoresheet() }, :locked)
+    draw_digits(edit db, edit tx, id, @seed, :locked)
   }
+}
+
+fn draw_digits(edit db: State, edit tx: Tx, id: Str, seed: u64, event: Event) {
+  db.save_play(tx, id, Play { draw: draw.shuffled(seed), sheet: Scoresheet() }, event)
+  mailings.start(edit db, edit tx, id)
 }
 
 // Runs until the server stops, and begins with any grid whose time came while it was down.
@@ -87,6 +93,5 @@ fn close(edit db: State, edit tx: Tx, id: Str) {
     return
   }
 
-  drawn = draw.shuffled(Random.bytes(8).load_le64(0))
-  db.save_play(tx, id, Play { draw: drawn, sheet: Scoresheet() }, :locked_itself)
+  draw_digits(edit db, edit tx, id, Random.bytes(8).load_le64(0), :locked_itself)
 }

@@ -4,6 +4,7 @@ import server/http
 import ./account
 import ./account_mail
 import ./board
+import ./game_mail
 import ./games
 import ./locking
 import ./people
@@ -36,6 +37,7 @@ pub fn add(edit router: backend.Router) {
   backend.add_sign_out(edit router, database)
   router.background(() => account_mail.send_links(database))
   router.background(() => locking.close_grids_on_time())
+  router.background(() => game_mail.send_queued())
 }
 
 // Says who sent each request.

@@ -76,6 +76,13 @@ pub data Undoing {
   at: Moment,
 }
 
+// A holder's id and then the game's.
+pub type MailingKey = (Text, Text)
+
+// The mail to one holder about one game. It's made by the lock, so a game that was locked before
+// there was such mail has none.
+pub data Mailing { owes_digits: Bool = true }
+
 pub type State {
   // By user id. These are shown to others, and email addresses aren't.
   pub names: store.Table<Text, UserName> = store.Table(),
@@ -89,6 +96,7 @@ pub type State {
   // By game id and the quarter that was won.
   pub handovers: store.Table<(Text, Quarter), Handover> = store.Table(),
   pub undoings: store.Table<Int, Undoing> = store.Table(),  // in order from 0
+  pub mailings: store.Table<MailingKey, Mailing> = store.Table(),
 }
 
 pub State is store.Tables
@@ -144,7 +152,7 @@ pub State is saved_state.Stored {
   // nothing is saved. Each `proved require` has `stet prove` show that no mutation breaks its rule.
   fn rules(before: State, after: State, edit tx: saved_state.Tx) {
     // A new table won't compile until it's listed here.
-    State { names, phones, games: _, squares: _, log: _, handovers, undoings: _ } = after
+    State { names, phones, games: _, squares: _, log: _, handovers, undoings: _, mailings: _ } = after
     is_staff = tx.role >= Role.staff.rank()
     is_manager = tx.role >= Role.manager.rank()
 

@@ -106,9 +106,11 @@ test "a grid whose time came while the server was down locks when it's back, and
   on_sunday("16:00", manager => {
     (ids, ann) = (List.filled_by(3, _ => game_closing_at(manager, "17:30")), joined("ann"))
     for id in ids { claim_all(ann, id, [1]) }
+    since = checkpoint()
     lock_grid(manager, ids[0])
     by_hand = draw_of(ann, ids[0])
     wait_until(sunday("16:30"))
+    expect since.outgoing_calls("MAIL").size == 1
     close_at(manager, ids[1], none)
     wait_until(sunday("17:00"))
     send_sigterm()
@@ -126,6 +128,8 @@ test "a grid whose time came while the server was down locks when it's back, and
     expect ids.map(id => draw_of(ann, id)) == draws
     expect log_of(ann, ids[0]) == [(:locked, some("Counter manager"))]
     expect log_of(ann, ids[2]) == [(:locked_itself, none)]
+    mails = since.outgoing_calls("MAIL")
+    expect ids.map(id => mails.count(mail => mail.body.contains(id))) == [1, 0, 1]
   })
 }
 
