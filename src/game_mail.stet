@@ -34,6 +34,7 @@ fn read_settings() -> (Mailer, Href)? {
 // Fails if it should be tried again.
 fn send(errand: Errand) {
   letter = mailings.letter(database.state(), errand) else return
+  if mailings.obstacle(database.state(), database.members(), errand.user_id) is not none { return }
   (mailer, site_url) = read_settings() else return
   address = smtp.Address.parse_international(account.email_of(errand.user_id)) else return
   email = smtp.Mail {

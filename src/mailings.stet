@@ -1,11 +1,12 @@
 // Which mail each player is owed. game_mail.stet sends it.
 import json { Json }
 import server/jobs
+import server/members { Members }
 import server/saved_state { Tx }
 import ../share/draw { Draw }
 import ../share/grid
 import ./letters { DrawnSquare, Letter, News }
-import ./state { Mailing, MailingKey, State }
+import ./state { Mailing, MailingKey, Obstacle, State }
 
 pub type Topic = digits
 
@@ -62,4 +63,19 @@ fn drawn_squares(db: State, key: MailingKey, draw: Draw) -> List<DrawnSquare> {
 
 pub fn finish(edit db: State, errand: Errand) {
   _ = db.mailings.update(errand.key(), mailing => { mailing.owes_digits = false })
+}
+
+// Returns none if they get mail.
+pub fn obstacle(db: State, everyone: Members, user_id: Str) -> Obstacle? {
+  if everyone.get(user_id)?.disabled != false { return :disabled }
+  if db.mail_turned_off.has(user_id) { :turned_off } else { none }
+}
+
+// Call this just before someone is enabled or turns their mail on. Mail that fell due meanwhile may
+// not have been tried yet, and they've missed that too.
+pub fn drop_missed(edit db: State, tx: Tx, user_id: Str) {
+  if obstacle(db, tx.members, user_id) is none { return }
+  for key in db.mailings.all().under(user_id).keys() {
+    _ = db.mailings.update(key, mailing => { mailing.owes_digits = false })
+  }
 }

@@ -12,6 +12,15 @@ pub fn set_phone_call(person: TestClient, phone: Phone) -> calls.ExportCall<Prof
   Server.profile.update(Edit.of(saved, Profile { ..saved, phone }))
 }
 
+pub fn set_mail_call(person: TestClient, wants_mail: Bool) -> calls.ExportCall<Profile> {
+  saved = person.send(Server.profile.own())
+  Server.profile.update(Edit.of(saved, Profile { ..saved, wants_mail }))
+}
+
+pub fn set_mail(person: TestClient, wants_mail: Bool) {
+  _ = person.send(set_mail_call(person, wants_mail))
+}
+
 pub fn take_name(person: TestClient, name: UserName) {
   saved = person.send(Server.profile.own())
   _ = person.send(Server.profile.update(Edit.of(saved, Profile { ..saved, name })))
@@ -33,5 +42,18 @@ test "a customer's new name shows on the board, and staff see their number until
     tab.type("Phone", "")
     tab.click("Save")
     expect manager.send(Server.people.list()).all(person => person.phone is none)
+  })
+}
+
+test "anyone turns their mail off and on again on their account page" with scenarios, test_tabs {
+  play(() => {
+    ann = joined("ann")
+    tab = ann.open_tab("/account")
+    expect tab.is_checked("Email me my digits and my wins")
+    for wants_mail in [false, true] {
+      tab.click("Email me my digits and my wins")
+      tab.click("Save")
+      expect ann.send(Server.profile.own()).wants_mail == wants_mail
+    }
   })
 }

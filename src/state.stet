@@ -79,6 +79,9 @@ pub data Undoing {
 // A holder's id and then the game's.
 pub type MailingKey = (Text, Text)
 
+// Why a mail won't go.
+pub type Obstacle = turned_off | disabled
+
 // The mail to one holder about one game. It's made by the lock, so a game that was locked before
 // there was such mail has none.
 pub data Mailing { owes_digits: Bool = true }
@@ -97,6 +100,9 @@ pub type State {
   pub handovers: store.Table<(Text, Quarter), Handover> = store.Table(),
   pub undoings: store.Table<Int, Undoing> = store.Table(),  // in order from 0
   pub mailings: store.Table<MailingKey, Mailing> = store.Table(),
+
+  // By user id. This is when they turned their mail about games off, if they have.
+  pub mail_turned_off: store.Table<Text, Moment> = store.Table(),
 }
 
 pub State is store.Tables
@@ -152,7 +158,18 @@ pub State is saved_state.Stored {
   // nothing is saved. Each `proved require` has `stet prove` show that no mutation breaks its rule.
   fn rules(before: State, after: State, edit tx: saved_state.Tx) {
     // A new table won't compile until it's listed here.
-    State { names, phones, games: _, squares: _, log: _, handovers, undoings: _, mailings: _ } = after
+    State {
+      names,
+      phones,
+      games: _,
+      squares: _,
+      log: _,
+      handovers,
+      undoings: _,
+      mailings: _,
+      mail_turned_off,
+    } = after
+
     is_staff = tx.role >= Role.staff.rank()
     is_manager = tx.role >= Role.manager.rank()
 
@@ -165,6 +182,12 @@ pub State is saved_state.Stored {
 
     kept_phones = tx.keeps_rule("only its owner sets a phone number", only_own_phone)
     proved require kept_phones
+
+    kept_choice = tx.keeps_rule(
+      "only its owner turns mail off or on",
+      mail_turned_off.all_changes(before.mail_turned_off, (id, _, _) => id == tx.user_id),
+    )
+    proved require kept_choice
 
     is_closing = tx.user_id == "" and rules.only_grids_close(before, after, tx.now)
     kept_manager = tx.keeps_rule(

@@ -61,6 +61,15 @@ test "only its owner sets a phone number" {
   expect broken_by("bo", db => db.phones.put("bo", anns)).contains("phone number")
 }
 
+test "only its owner turns mail off or on" {
+  var turned_off = sample_state()
+  turned_off.mail_turned_off.put("ann", Moment.epoch())
+  user_id = each("ann", "bo", "max")
+  due = if user_id == "ann" { "" } else { "only its owner turns mail off or on" }
+  expect broken_by(user_id, db => db.mail_turned_off.put("ann", Moment.epoch())) == due
+  expect broken_from(turned_off, user_id, db => db.mail_turned_off.remove("ann")) == due
+}
+
 test "only a manager sets up or locks a game" {
   game = Game { details: sample_details() }
   expect broken_by("max", db => db.games.put("new", game)) == ""

@@ -34,6 +34,11 @@ view ProfileForm(profile: Profile) {
     <p class="muted">
       "If you give a number, the counter can call you when you win. Only staff see it."
     </p>
+    <label>
+      <input type="checkbox" checked={edit @draft.wants_mail}/>
+      "Email me my digits and my wins"
+    </label>
+    <p class="muted">"A link to reset your password comes either way."</p>
     <button class="primary">"Save"</button>
   </form>
 }

@@ -1,12 +1,16 @@
 // The mail to the players.
 import calls
-import server/scenarios { Checkpoint, OutgoingCall, TestClient, checkpoint, start, wait }
+import server/scenarios {
+  Checkpoint, OutgoingCall, TestClient, anonymous, checkpoint, set_peer, start, wait,
+}
 import ../../share/draw { Draw }
-import ../account { joined }
+import ../account { joined, mailed_code }
 import ../locking { draw_of }
 import ../main { on_sunday, sunday, wait_until }
 import ../people
 import ../people { invited, listed_id }
+import ../profile { set_mail }
+import ../reset
 import ../squares
 import ../squares { claim_all }
 import ./closing { game_closing_at }
@@ -72,5 +76,44 @@ test "when the grid locks itself, each holder gets one mail with their own digit
     start([])
     wait(1m)
     expect pool.since.outgoing_calls("MAIL").size == 4
+  })
+}
+
+pub fn Pool.set_disabled(self, name: Str, is_disabled: Bool) {
+  @sam.send(Server.people.set_disabled(listed_id(@sam, name), is_disabled))
+}
+
+test "someone who is disabled or has turned mail off gets no digits, then or later" {
+  on_sunday("17:29", manager => {
+    pool = open_pool(manager)
+    set_mail(pool.bo, false)
+    pool.set_disabled("di", true)
+    wait_until(sunday("17:31"))
+    anonymous().send(Server.reset.send_link("bo@example.com"))
+    expect mailed_code("bo", pool.since) != ""
+
+    set_mail(pool.bo, true)
+    pool.set_disabled("di", false)
+    wait(2m)
+    expect mails_to("bo", pool.since).map(mail => mail.header("subject")) == ["Reset your password"]
+    expect mails_to("di", pool.since).is_empty() and mails_to("ann", pool.since).size == 1
+  })
+}
+
+test "digits wait through an outage and a restart, but not for someone who stopped getting mail" {
+  on_sunday("17:29", manager => {
+    pool = open_pool(manager)
+    set_peer("smtp", :down)
+    wait_until(sunday("17:35"))
+    for is_stopped in [true, false] {
+      set_mail(pool.bo, not is_stopped)
+      pool.set_disabled("di", is_stopped)
+    }
+
+    set_mail(pool.ann, true)
+    start([])
+    set_peer("smtp", :ok)
+    wait(1m)
+    expect ["ann", "bo", "cy", "di"].map(name => mails_to(name, pool.since).size) == [1, 0, 1, 0]
   })
 }
