@@ -4,7 +4,7 @@ import server/jobs { Queue }
 import server/mail
 import ./account
 import ./mail_settings { Mailer }
-import ./mailings { Errand, Errands }
+import ./mailings { Errand, Errands, Fate }
 import ./state { database }
 
 // Each person's mail about a game is paced by itself, so one that's stuck holds up nobody else's.
@@ -15,15 +15,13 @@ const options = jobs.Options {
   max_concurrent_per_owner: 1,
 }
 
-// Runs until the server stops.
+// This and `send_queued` run until the server stops.
+pub fn queue_settled_wins() {
+  jobs.when_due(database, db => db.mailings.times(it => it.wait_ends), mailings.end_wait)
+}
+
 pub fn send_queued() {
-  Errands {}.run(
-    database,
-    :peer_per_owner,
-    job => send(job.value),
-    (db, _, errand, _) => mailings.finish(edit db, errand),
-    options,
-  )
+  Errands {}.run(database, :peer_per_owner, job => send(job.value), mailings.finish, options)
 }
 
 fn read_settings() -> (Mailer, Href)? {
@@ -32,11 +30,12 @@ fn read_settings() -> (Mailer, Href)? {
 }
 
 // Fails if it should be tried again.
-fn send(errand: Errand) {
-  letter = mailings.letter(database.state(), errand) else return
-  if mailings.obstacle(database.state(), database.members(), errand.user_id) is not none { return }
-  (mailer, site_url) = read_settings() else return
-  address = smtp.Address.parse_international(account.email_of(errand.user_id)) else return
+fn send(errand: Errand) -> Fate {
+  letter = mailings.letter(database.state(), errand) else return :no_news
+  obstacle = mailings.obstacle(database.state(), database.members(), errand.user_id)
+  if obstacle is some(reason) { return :dropped(reason) }
+  (mailer, site_url) = read_settings() else return :dropped(:no_settings)
+  address = smtp.Address.parse_international(account.email_of(errand.user_id)) else return :dropped(:rejected)
   email = smtp.Mail {
     sender: smtp.Mailbox { name: "Trade Counter Squares", address: mailer.sender },
     to: [smtp.Mailbox { name: "", address }],
@@ -46,7 +45,9 @@ fn send(errand: Errand) {
 
   // A relay that has had the whole mail isn't given it again, even if it never answered.
   match mail.try_send_smtp(mailer.relay, "", email) {
-    :done(_) | :outcome_unknown(_) | :give_up(_, _) => {}
+    :done(_) => :sent(letter.news, Clock.now(), true)
+    :outcome_unknown(_) => :sent(letter.news, Clock.now(), false)
+    :give_up(_, _) => :dropped(:rejected)
     :retry(trouble) | :busy(trouble) => fail trouble
   }
 }

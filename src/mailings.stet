@@ -5,10 +5,15 @@ import server/members { Members }
 import server/saved_state { Tx }
 import ../share/draw { Draw }
 import ../share/grid
+import ../share/scoresheet
 import ./letters { DrawnSquare, Letter, News }
-import ./state { Mailing, MailingKey, Obstacle, State }
+import ./payouts { Win, has_prize }
+import ./state { Mailed, Mailing, MailingKey, Obstacle, State }
 
-pub type Topic = digits
+// This lets staff put a slip right unseen.
+const settling_time = 10m
+
+pub type Topic = digits | wins
 
 // A job says only where to look, and each try works out the mail afresh.
 pub data Errand { user_id: Text, game_id: Text, topic: Topic }
@@ -40,12 +45,28 @@ pub fn start(edit db: State, edit tx: Tx, game_id: Str) {
   }
 }
 
+// Call this when a game's score changes, with all its wins from before and after.
+pub fn restart_waits(edit db: State, before: [Win], after: [Win], now: Moment) {
+  changed = before.filter(won => not after.has(won)) + after.filter(won => not before.has(won))
+  for won in changed {
+    _ = db.mailings.update((won.winner_id, won.game_id), mailing => {
+      mailing.stage = :waiting_until(now + settling_time)
+    })
+  }
+}
+
+pub fn end_wait(edit db: State, edit tx: Tx, key: MailingKey) {
+  _ = db.mailings.update(key, mailing => { mailing.stage = :ready })
+  queue(edit tx, key, :wins)
+}
+
 // Returns none if there's nothing to send now.
 pub fn letter(db: State, errand: Errand) -> Letter? {
   mailing = try db.mailings.get(errand.key())
   game = try db.games.get(errand.game_id)
   news: News = match errand.topic {
     :digits if mailing.owes_digits => :digits(drawn_squares(db, errand.key(), try game.play?.draw))
+    :wins if mailing.stage is :ready => try news_of_wins(db, errand.key(), mailing)
     else => return none
   }
 
@@ -61,8 +82,30 @@ fn drawn_squares(db: State, key: MailingKey, draw: Draw) -> List<DrawnSquare> {
   })
 }
 
-pub fn finish(edit db: State, errand: Errand) {
-  _ = db.mailings.update(errand.key(), mailing => { mailing.owes_digits = false })
+// Returns none if their wins are just what they were last mailed.
+fn news_of_wins(db: State, key: MailingKey, mailing: Mailing) -> News? {
+  wins = payouts.wins_of(db, key.1, key.0)
+  mailed = mailing.last_mailed?.wins else []
+  if wins == mailed { return none }
+  lost = scoresheet.quarters.filter(prize => has_prize(mailed, prize) and not has_prize(wins, prize))
+  :wins(wins, lost)
+}
+
+// How a job ended.
+pub type Fate = no_news | sent(news: News, at: Moment, is_confirmed: Bool) | dropped(Obstacle)
+
+pub fn finish(edit db: State, edit _tx: Tx, errand: Errand, fate: Fate) {
+  var mailing = db.mailings.get(errand.key()) else panic("a mailing is never removed")
+  match fate {
+    :sent(:wins(wins, _), at, is_confirmed) => mailing.last_mailed = Mailed { wins, at, is_confirmed }
+    _ if errand.topic is :digits => mailing.owes_digits = false
+
+    // If their wins have changed meanwhile, the next mail gets a try of its own.
+    :dropped(reason) if mailing.stage is :ready => mailing.stage = :dropped(reason)
+    else => return
+  }
+
+  db.mailings.put(errand.key(), mailing)
 }
 
 // Returns none if they get mail.
@@ -74,8 +117,12 @@ pub fn obstacle(db: State, everyone: Members, user_id: Str) -> Obstacle? {
 // Call this just before someone is enabled or turns their mail on. Mail that fell due meanwhile may
 // not have been tried yet, and they've missed that too.
 pub fn drop_missed(edit db: State, tx: Tx, user_id: Str) {
-  if obstacle(db, tx.members, user_id) is none { return }
+  reason = obstacle(db, tx.members, user_id) else return
   for key in db.mailings.all().under(user_id).keys() {
-    _ = db.mailings.update(key, mailing => { mailing.owes_digits = false })
+    _ = db.mailings.update(key, mailing => {
+      mailing.owes_digits = false
+      is_still_to_come = mailing.stage is :waiting_until(time) and time > tx.now
+      if not is_still_to_come { mailing.stage = :dropped(reason) }
+    })
   }
 }

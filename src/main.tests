@@ -26,6 +26,8 @@ pub fn play(scene: fn()) {
 // A time on the sample game's day, such as "17:30".
 pub fn sunday(clock: Str) -> Moment { time.parse("2027-03-07T{clock}:00Z") else never }
 
+pub fn monday(clock: Str) -> Moment { sunday(clock) + 24h }
+
 pub fn server_time() -> Moment { Moment.checked_from_ms(checkpoint().at) else never }
 
 pub fn wait_until(moment: Moment) { wait(moment - server_time()) }

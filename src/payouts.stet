@@ -71,6 +71,15 @@ pub fn wins_in(db: State, game_id: Str) -> List<Win> {
   scoresheet.quarters.filter_map(quarter => win(db, game_id, quarter))
 }
 
+pub fn wins_of(db: State, game_id: Str, user_id: Str) -> List<Win> {
+  wins_in(db, game_id).filter(won => won.winner_id == user_id)
+}
+
+// A prize goes by its own quarter, since two may have the same name.
+pub fn has_prize(wins: [Win], prize: Quarter) -> Bool {
+  wins.any(won => won.first_prize <= prize <= won.quarter)
+}
+
 // Whether whatever has been handed over for this quarter is just what the score says was won.
 pub fn handover_stands(db: State, game_id: Str, quarter: Quarter) -> Bool {
   // A rule and the code both call this, so only this claim would notice a mistake in it.

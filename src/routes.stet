@@ -37,6 +37,7 @@ pub fn add(edit router: backend.Router) {
   backend.add_sign_out(edit router, database)
   router.background(() => account_mail.send_links(database))
   router.background(() => locking.close_grids_on_time())
+  router.background(() => game_mail.queue_settled_wins())
   router.background(() => game_mail.send_queued())
 }
 

@@ -5,6 +5,7 @@ import server/backend { Tx, User }
 import ../share/scoresheet { Quarter, QuarterScore, Scoresheet, Side, by_quarter }
 import ./access
 import ./account
+import ./mailings
 import ./payouts
 import ./roles { Role }
 import ./state { database, Event, Play, State }
@@ -163,7 +164,9 @@ fn check_in_play(sheet: Scoresheet) {
 
 fn save(edit db: State, tx: Tx, game_id: Str, sheet: Scoresheet, event: Event) {
   play = access.play_to_score(db, tx, game_id)
+  earlier_wins = payouts.wins_in(db, game_id)
   db.save_play(tx, game_id, Play { ..play, sheet }, event)
+  mailings.restart_waits(edit db, earlier_wins, payouts.wins_in(db, game_id), tx.now)
 
   // Failing undoes the save.
   moved =

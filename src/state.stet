@@ -9,7 +9,7 @@ import ../share/draw { Draw }
 import ../share/grid { Square }
 import ../share/scoresheet { Points, Quarter, Scoresheet, Side }
 import ./allowance
-import ./payouts
+import ./payouts { Win }
 import ./roles { Role }
 import ./rules
 
@@ -80,11 +80,25 @@ pub data Undoing {
 pub type MailingKey = (Text, Text)
 
 // Why a mail won't go.
-pub type Obstacle = turned_off | disabled
+pub type Obstacle = turned_off | disabled | rejected | no_settings
+
+// A mail about wins can go only while it's `ready`, and then only if there's news.
+pub type Stage = waiting_until(Moment) | ready | dropped(Obstacle)
+
+// If it isn't confirmed, the relay had the whole mail and never answered.
+pub data Mailed { wins: List<Win>, at: Moment, is_confirmed: Bool }
 
 // The mail to one holder about one game. It's made by the lock, so a game that was locked before
 // there was such mail has none.
-pub data Mailing { owes_digits: Bool = true }
+pub data Mailing { owes_digits: Bool = true, stage: Stage = :ready, last_mailed: Mailed? = none }
+
+pub data MailingIndexes { wait_ends: store.Due }
+
+pub MailingIndexes is store.Indexes<MailingKey, Mailing> {
+  fn add_keys(edit self, _key: MailingKey, mailing: Mailing) {
+    if mailing.stage is :waiting_until(time) { @wait_ends.add(time) }
+  }
+}
 
 pub type State {
   // By user id. These are shown to others, and email addresses aren't.
@@ -99,7 +113,7 @@ pub type State {
   // By game id and the quarter that was won.
   pub handovers: store.Table<(Text, Quarter), Handover> = store.Table(),
   pub undoings: store.Table<Int, Undoing> = store.Table(),  // in order from 0
-  pub mailings: store.Table<MailingKey, Mailing> = store.Table(),
+  pub mailings: store.Table<MailingKey, Mailing, store.InMemory, MailingIndexes> = store.Table(),
 
   // By user id. This is when they turned their mail about games off, if they have.
   pub mail_turned_off: store.Table<Text, Moment> = store.Table(),
