@@ -1,8 +1,11 @@
 // Sends the mail that players are owed about their games.
 import smtp
+import tasks
 import server/jobs { Queue }
 import server/mail
+import server/rules
 import ./account
+import ./letters { Letter }
 import ./mail_settings { Mailer }
 import ./mailings { Errand, Errands, Fate }
 import ./state { database }
@@ -21,7 +24,20 @@ pub fn queue_settled_wins() {
 }
 
 pub fn send_queued() {
-  Errands {}.run(database, :peer_per_owner, job => send(job.value), mailings.finish, options)
+  Errands {}.run(database, :peer_per_owner, run_errand, mailings.finish, options)
+}
+
+fn run_errand(job: jobs.Job<Errand>) -> Fate {
+  fate = send(job.value)
+
+  // The queue saves nothing for a job that a shutdown has canceled, which would repeat the mail.
+  if tasks.is_canceled() {
+    tasks.uncanceled(1s, () => {
+      database.change(rules.no_caller(), (db, tx) => mailings.finish(edit db, edit tx, job.value, fate))
+    })
+  }
+
+  fate
 }
 
 fn read_settings() -> (Mailer, Href)? {
@@ -43,11 +59,29 @@ fn send(errand: Errand) -> Fate {
     text: letter.body(site_url),
   }
 
-  // A relay that has had the whole mail isn't given it again, even if it never answered.
-  match mail.try_send_smtp(mailer.relay, "", email) {
-    :done(_) => :sent(letter.news, Clock.now(), true)
-    :outcome_unknown(_) => :sent(letter.news, Clock.now(), false)
+  deliver(mailer.relay, errand, letter, email)
+}
+
+fn deliver(relay: mail.Relay, errand: Errand, letter: Letter, take email: smtp.Mail) -> Fate {
+  // A relay may be slow to start, so the letter is checked again at the last moment.
+  var released_at: Moment? = none
+  verdict = mail.try_send_smtp_if(relay, "", email, () => {
+    released_at = database.change(rules.no_caller(), (db, tx) => {
+      if mailings.release(edit db, tx, errand, letter) { some(tx.now) } else { none }
+    })
+
+    released_at is not none
+  })
+
+  if released_at is some(at) {
+    // A relay that has had the whole mail isn't given it again, even if it never answered.
+    if verdict is :done(_) | :outcome_unknown(_) { return :sent(letter.news, at, verdict is :done(_)) }
+    database.change(rules.no_caller(), (db, _) => mailings.undo_release(edit db, errand))
+  }
+
+  match verdict {
     :give_up(_, _) => :dropped(:rejected)
-    :retry(trouble) | :busy(trouble) => fail trouble
+    :retry(trouble) | :busy(trouble) | :outcome_unknown(trouble) => fail trouble
+    :done(_) => panic("a mail goes only once it's released")
   }
 }

@@ -82,13 +82,37 @@ fn drawn_squares(db: State, key: MailingKey, draw: Draw) -> List<DrawnSquare> {
   })
 }
 
-// Returns none if their wins are just what they were last mailed.
+// Returns none if their wins are just what they were last mailed, whichever mail that was.
 fn news_of_wins(db: State, key: MailingKey, mailing: Mailing) -> News? {
   wins = payouts.wins_of(db, key.1, key.0)
-  mailed = mailing.last_mailed?.wins else []
-  if wins == mailed { return none }
-  lost = scoresheet.quarters.filter(prize => has_prize(mailed, prize) and not has_prize(wins, prize))
+  mailed = mailing.maybe_mailed + [mailing.last_mailed?.wins else []]
+  if mailed.all(listed => listed == wins) { return none }
+  lost = scoresheet.quarters.filter(prize => {
+    mailed.any(listed => has_prize(listed, prize)) and not has_prize(wins, prize)
+  })
+
   :wins(wins, lost)
+}
+
+// Call this just before the line that completes a mail, and drop the mail if it returns false. What
+// it says is saved first, so that a crash can't leave someone with a prize that's never taken back.
+pub fn release(edit db: State, tx: Tx, errand: Errand, written: Letter) -> Bool {
+  if letter(db, errand) != written or obstacle(db, tx.members, errand.user_id) is not none {
+    return false
+  }
+
+  if written.news is :wins(wins, _) {
+    _ = db.mailings.update(errand.key(), mailing => { mailing.maybe_mailed.push(wins) })
+  }
+
+  true
+}
+
+// For a mail that was released, and that the relay then refused.
+pub fn undo_release(edit db: State, errand: Errand) {
+  if errand.topic is :wins {
+    _ = db.mailings.update(errand.key(), mailing => { _ = mailing.maybe_mailed.pop() })
+  }
 }
 
 // How a job ended.
@@ -97,7 +121,10 @@ pub type Fate = no_news | sent(news: News, at: Moment, is_confirmed: Bool) | dro
 pub fn finish(edit db: State, edit _tx: Tx, errand: Errand, fate: Fate) {
   var mailing = db.mailings.get(errand.key()) else panic("a mailing is never removed")
   match fate {
-    :sent(:wins(wins, _), at, is_confirmed) => mailing.last_mailed = Mailed { wins, at, is_confirmed }
+    :sent(:wins(wins, _), at, is_confirmed) => {
+      mailing.last_mailed = Mailed { wins, at, is_confirmed }
+      mailing.maybe_mailed = []
+    }
     _ if errand.topic is :digits => mailing.owes_digits = false
 
     // If their wins have changed meanwhile, the next mail gets a try of its own.

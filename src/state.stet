@@ -90,7 +90,14 @@ pub data Mailed { wins: List<Win>, at: Moment, is_confirmed: Bool }
 
 // The mail to one holder about one game. It's made by the lock, so a game that was locked before
 // there was such mail has none.
-pub data Mailing { owes_digits: Bool = true, stage: Stage = :ready, last_mailed: Mailed? = none }
+pub data Mailing {
+  owes_digits: Bool = true,
+  stage: Stage = :ready,
+  last_mailed: Mailed? = none,
+
+  // The wins in each later mail that may have gone, since it's on its way or a crash cut it short.
+  maybe_mailed: List<List<Win>> = [],
+}
 
 pub data MailingIndexes { wait_ends: store.Due }
 

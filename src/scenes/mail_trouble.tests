@@ -1,0 +1,81 @@
+// The mail about wins, when the relay or the server is in trouble.
+import server/scenarios { Behavior, PeerResponse, kill, set_peer, set_peer_behavior, start, wait }
+import ./pool { collect, mails_to, on_monday, skip_to }
+
+with scenarios
+
+const won_tape: Text = "You won! Q1: Tape {collect}"
+const lost_tape = "Sorry, the score was corrected. Tape, the Q1 prize, is no longer yours. You now have no prize in this game."
+
+test "mail waits through an outage and a restart, unless a correction overtakes it" {
+  on_monday(pool => {
+    set_peer("smtp", each(:down, :status(451)))
+    skip_to("09:00")
+    pool.end_on([1])
+    skip_to("09:30")
+    skip_to("10:00")
+    pool.land_on([2])
+    skip_to("11:00")
+    start([])
+    skip_to("12:00")
+    set_peer("smtp", :ok)
+    wait(6m)
+    expect pool.told("bo", pool.since) == [won_tape]
+    expect pool.since.outgoing_calls("MAIL").size == 1
+  })
+}
+
+test "an address that's rejected or put off holds up nobody else's mail" {
+  on_monday(pool => {
+    (code, later_mails) = each((550, 0), (451, 1))
+    set_peer_behavior("smtp", Behavior { response: :status(code), path: "ann@example.com" })
+    pool.end_on([1])
+    pool.end_on([1, 2])
+    skip_to("09:06")
+    expect mails_to("bo", pool.since).size == 1 and mails_to("ann", pool.since).is_empty()
+    set_peer("smtp", :ok, optional: true)
+    wait(6m)
+    expect mails_to("ann", pool.since).size == later_mails
+  })
+}
+
+test "a mail that the relay has had isn't repeated, even if there's no answer or a shutdown" {
+  on_monday(pool => {
+    set_peer("smtp", each(:drop, :stall, :slow(20s)))
+    pool.end_on([1])
+    skip_to("09:06")
+    set_peer("smtp", :ok, optional: true)
+    if each(false, true) { start([]) }
+    wait(20m)
+    expect pool.told("ann", pool.since) == [won_tape]
+  })
+}
+
+test "a prize that's taken away while its mail is on its way is taken back, even after a crash" {
+  on_monday(pool => {
+    set_peer("smtp", each(:stall, :slow(20s)))
+    pool.end_on([1])
+    skip_to("09:06")
+    pool.land_on([100])
+    set_peer("smtp", :ok)
+    if each(false, true) {
+      kill()
+      start([])
+    }
+
+    wait(20m)
+    expect pool.told("ann", pool.since) == [won_tape, lost_tape]
+  })
+}
+
+test "whatever fails, someone who was mailed about a prize hears last that it's gone" {
+  set_time_limit(2m)
+  on_monday(pool => {
+    pool.end_on([1])
+    simulate(() => skip_to("09:06"))
+    pool.land_on([100])
+    wait(30m, jumps: 10)
+    told = pool.told("ann", pool.since)
+    expect told.is_empty() or told.last() == lost_tape
+  })
+}
