@@ -1,7 +1,7 @@
 import calls { Seen }
 import server/access_test { Customer }
 import server/request_search
-import server/scenarios { TestClient, anonymous }
+import server/scenarios { TestClient, anonymous, wait }
 import server/two_worlds
 import ./account { id_of, joined, signed_in }
 import ./board { RowGame, row_game }
@@ -10,7 +10,7 @@ import ./locking { draw_of, lock_grid }
 import ./main { play }
 import ./people { invited }
 import ./prizes { first_prize, hand_over_call, undo_call }
-import ./profile { set_phone_call }
+import ./profile { set_mail_call, set_phone_call }
 import ./scoring { correct_to, finish_quarter, score, seen_score }
 import ./squares { claim_all }
 
@@ -115,6 +115,21 @@ test "only staff can tell who undid a handover" with scenarios {
     seen = seen_score(game.ann, game.id)
     expect game.ann.send(Server.scoring.add_points(seen, :home, 3)) fails _
     expect game.ann.send(Server.scoring.reopen_quarter(seen)) fails _
+  })
+}
+
+test "other customers can't tell whether a winner was mailed" with scenarios {
+  set_time_limit(5m)
+  two_worlds.run(play, worlds => {
+    game = game_that_ann_has_won()
+    turning_off = set_mail_call(game.ann, false)
+    _ = worlds.secretly(
+      owner: game.ann,
+      outsiders: [copy game.bo, anonymous()],
+      () => game.ann.post_call(turning_off),
+    )
+    wait(11m, jumps: 11)
+    try_as_outsiders(game)
   })
 }
 

@@ -40,6 +40,8 @@ fn run_errand(job: jobs.Job<Errand>) -> Fate {
   fate
 }
 
+pub fn has_settings() -> Bool { read_settings() is not none }
+
 fn read_settings() -> (Mailer, Href)? {
   if mail_settings.has_no_settings() { return none }
   (mail_settings.mailer(), mail_settings.site_url()) catch _ { return none }

@@ -1,14 +1,17 @@
 // Scenes run the real main on a simulated network, disk and clock.
+import test_tabs { css }
 import time
 import server/rules
 import server/scenarios { TestClient, checkpoint, move_clock, wait }
 import ./account { joined }  // so that stet eval has it
 import ./account { signed_in }
+import ./board { row_game }
 import ./games
 import ./games { new_game }
+import ./scoring { finish_quarter }
 import ./squares { claim_all }
 
-fn test_settings() -> List<Text> {
+pub fn test_settings() -> List<Text> {
   [
     "ADMIN_EMAIL=manager@example.com",
     "ADMIN_PASSWORD=a-password",
@@ -62,5 +65,33 @@ test "a customer who joined by themselves still signs in, and has their squares"
     id = new_game(manager)
     claim_all(ann, id, [7])
     expect ann.send(Server.games.list(none)).games[0].own == [7]
+  })
+}
+
+// A game that was locked before there was mail differs only in having no mailings.
+fn forget_mailings() {
+  with saved_state.Store = database.open(state.store_options) {
+    database.change(rules.no_caller(), (db, _) => db.mailings.clear())
+  }
+}
+
+fn main_with_old_games() -> u8 {
+  forget_mailings() catch _ { return 1 }
+  main()
+}
+
+test "a game that was locked before there was mail sends none, and the desk says so"
+    with scenarios, test_tabs {
+  scenarios.run(main_with_old_games, settings: test_settings().map(it => it[..]), () => {
+    game = row_game()
+    game.play_out(["ann"])
+    wait(1s)
+    scenarios.start([])
+    since = checkpoint()
+    finish_quarter(game.manager, game.id)
+    wait(20m, jumps: 10)
+    expect since.outgoing_calls("MAIL").is_empty()
+    expect game.manager.open_tab("/prize-desk").texts(css("tbody .mail"))
+      == ["Won't go Locked before we sent mail", "Won't go Locked before we sent mail"]
   })
 }

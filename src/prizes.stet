@@ -4,6 +4,8 @@ import server/backend { Tx, User }
 import ../share/scoresheet { Quarter }
 import ./access
 import ./account
+import ./game_mail
+import ./mailings { MailStatus }
 import ./payouts { Win }
 import ./roles { Role }
 import ./state { database, Handover, State, Undoing }
@@ -42,6 +44,7 @@ pub data DeskEntry {
   phone: Text?,
   staff_email: Text?,
   is_playing: Bool,
+  mail: MailStatus,
 }
 
 export query desk(user: User) -> List<DeskEntry> {
@@ -49,7 +52,7 @@ export query desk(user: User) -> List<DeskEntry> {
     any desk_prizes() returned prizes { result.map(entry => entry.prize) == prizes }
   }
 
-  db = database.state()
+  (db, has_settings) = (database.state(), game_mail.has_settings())
   desk_prizes(db, user).map(prize => DeskEntry {
     prize,
     winner: account.name_of(db, prize.win.winner_id),
@@ -58,6 +61,7 @@ export query desk(user: User) -> List<DeskEntry> {
     staff_email: db.handovers.get((prize.win.game_id, prize.win.quarter))
       .map(it => account.email_of(it.staff_id)),
     is_playing: access.is_playing(db, user, prize.win.game_id),
+    mail: mailings.status(db, database.members(), prize.win, has_settings),
   })
 }
 

@@ -6,6 +6,7 @@ import extra/data_table { DataTable }
 import widgets/dialog
 import widgets/toasts
 import ../../src/account
+import ../../src/mailings { MailStatus }
 import ../../src/prizes { DeskEntry, Receipt }
 import ./layout { Shell }
 import ./undone_handovers { UndoneHandovers }
@@ -19,6 +20,7 @@ data Line {
   contact: Text,
   prizes: Text,
   game: Text,
+  mail: Text,
   status: Status,
   position: Int,
 }
@@ -29,6 +31,7 @@ const columns = [
   data_table.column("winner", "Winner", cell_class: "typed", also_shows: ["contact"]),
   data_table.column("prizes", "Prize", cell_class: "typed"),
   data_table.column("game", "Game", cell_class: "typed"),
+  data_table.column("mail", "Mail", cell_class: "typed"),
   data_table.column("status", "Status", filter: true, cell_class: "typed"),
   data_table.actions_column("Hand over", width: 130),
 ]
@@ -41,8 +44,23 @@ fn Line.new(position: Int, entry: DeskEntry) -> Line {
     contact: if entry.phone is some(phone) { "{entry.email} · {phone}" } else { entry.email },
     prizes: locale.list(prize.prizes),
     game: "{prize.game}, Q{prize.win.quarter}",
+    mail: describe_mail(entry.mail).0,
     status: if prize.receipt is none { :waiting } else { :collected },
     position,
+  }
+}
+
+// Gives what became of it, and then when or why.
+fn describe_mail(mail: MailStatus) -> (Text, Text) {
+  match mail {
+    :sent(at, true) => ("Sent", locale.date_time(at))
+    :sent(at, false) => ("Sent, but unconfirmed", locale.date_time(at))
+    :waiting => ("Waiting to go", "")
+    :wont_go(:turned_off) => ("Won't go", "They turned mail off")
+    :wont_go(:disabled) => ("Won't go", "They were disabled")
+    :wont_go(:rejected) => ("Won't go", "The address was rejected")
+    :wont_go(:no_settings) => ("Won't go", "Mail wasn't set up")
+    :older_game => ("Won't go", "Locked before we sent mail")
   }
 }
 
@@ -70,6 +88,9 @@ view PrizeDesk() at "/prize-desk" in Shell {
         "game" => <span class="two-lines">
           <a href="/games/{entry.prize.win.game_id}">{line.game}</a>
           <small>{locale.moment_date(entry.prize.kickoff)}</small>
+        </span>
+        "mail" => <span class="two-lines mail">
+          "{line.mail} " <small>{describe_mail(entry.mail).1}</small>
         </span>
         "status" => <StatusCell entry={entry}/>
         "actions" => <HandoverButton
