@@ -53,11 +53,11 @@ view HowItWorks() {
     <ol class="how">
       <li>
         <strong>"1. Claim your squares"</strong>
-        "It's free. Pick any that are open, up to the game's allowance."
+        "It's free. Pick any that are open, up to the game's allowance, before claims close."
       </li>
       <li>
         <strong>"2. The digits are drawn"</strong>
-        "When the manager locks the grid, 0 to 9 are shuffled along each team's edge."
+        "The grid locks at its closing time, or when the manager locks it. Then 0 to 9 are shuffled along each team's edge, and we email you your digits."
       </li>
       <li>
         <strong>"3. Each quarter has a winner"</strong>
@@ -66,6 +66,14 @@ view HowItWorks() {
       <li>
         <strong>"4. Overtime doesn't count"</strong>
         "The last prize goes by the score when the fourth quarter's clock runs out."
+      </li>
+      <li>
+        <strong>"5. Winners get an email"</strong>
+        "It comes about ten minutes after we enter the score, and we write again if a correction changes what you've won. You can turn these emails off on your account page."
+      </li>
+      <li>
+        <strong>"6. Collect at the counter"</strong>
+        "Your prize waits there for you, whether or not you got an email."
       </li>
     </ol>
   </section>

@@ -97,3 +97,11 @@ test "a grid that closed with no claims says why, until the manager opens it aga
     expect board.is_visible("Square 7, ann")
   })
 }
+
+test "how it works tells of the closing time and the mail" {
+  on_sunday("16:00", manager => {
+    tab = manager.open_tab("/")
+    expect tab.has_text(css(".how"), "The grid locks at its closing time")
+    expect tab.has_text(css(".how"), "You can turn these emails off")
+  })
+}
