@@ -72,8 +72,8 @@ Mail about games:
   kickoff can be set in the past, and until the lock the closing time can't be after the kickoff.
 - A new game's form closes claims at kickoff, unless the manager chooses another time or none.
   Moving the kickoff later on doesn't move the closing time.
-- A grid locks itself within a minute of its closing time, or of the server's coming back. The
-  manager can still lock it by hand in between.
+- A grid locks itself within a minute of its closing time, or of the server's coming back. A lock by
+  hand that arrives in between still counts.
 - The first screen has every unfinished game. Finished ones come 24 to a page.
 - The TV view cuts a long name or prize to one line.
 - A grid with no claims can't be locked. At its closing time it closes and says why. The manager can

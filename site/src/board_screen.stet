@@ -34,7 +34,7 @@ view BoardScreen(id: Text) at "/games/{id}" in Shell {
       </button>
       if @me.may.has(:run_games) {
         <a class="button ghost" href="/games/{id}/edit"><Icon name={icons.pencil}/>"Edit"</a>
-        if @game.play is none { <LockButton game={@game}/> }
+        if @game.is_open { <LockButton game={@game}/> }
       }
     </div>
   </header>

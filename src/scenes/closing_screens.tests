@@ -81,6 +81,7 @@ test "a grid that closed with no claims says why, until the manager opens it aga
     }
 
     expect not board.is_visible("Pick one at random")
+    expect not manager.open_tab("/games/{id}").is_visible("Lock the grid")
 
     office = manager.open_tab("/games/{id}/edit")
     later = each(some(sunday("17:50")), none)
