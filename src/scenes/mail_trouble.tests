@@ -1,5 +1,8 @@
 // The mail about wins, when the relay or the server is in trouble.
-import server/scenarios { Behavior, PeerResponse, kill, set_peer, set_peer_behavior, start, wait }
+import server/scenarios {
+  Behavior, PeerResponse, kill, listen_at, set_peer, set_peer_behavior, start, wait, write,
+}
+import ../main { test_settings }
 import ./pool { collect, mails_to, on_monday, skip_to }
 
 with scenarios
@@ -77,5 +80,37 @@ test "whatever fails, someone who was mailed about a prize hears last that it's 
     wait(30m, jumps: 10)
     told = pool.told("ann", pool.since)
     expect told.is_empty() or told.last() == lost_tape
+  })
+}
+
+// Plays a relay that the server is waiting on, up to the mail's end. Returns all that it was sent.
+fn take_mail_by_hand() -> Text {
+  var heard = ""
+  for line in ["220 hello", "250 hello", "250 sender ok", "250 recipient ok", "354 go ahead"] {
+    for reply in write("relay", "{line}\r\n", 1s) { heard += reply.body }
+  }
+
+  heard
+}
+
+test "a mail is dropped if a correction overtakes it midway, or after the relay has put it off" {
+  on_monday(pool => {
+    start(["SMTP=127.0.0.1:2525"])
+    listen_at("relay", 2525)
+    pool.end_on([1])
+    skip_to("09:06")
+    if each(true, false) {
+      pool.land_on([100])
+      heard = take_mail_by_hand()
+      expect heard.contains("DATA\r\n") and not heard.contains("\r\n.\r\n")
+    } else {
+      expect take_mail_by_hand().contains("\r\n.\r\n")
+      pool.land_on([100])
+      _ = write("relay", "451 try later\r\n", 1s)
+    }
+
+    start(test_settings())
+    wait(20m, jumps: 10)
+    expect pool.since.outgoing_calls("MAIL").is_empty()
   })
 }
