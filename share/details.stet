@@ -64,5 +64,8 @@ pub fn Teams.are_alike(self) -> Bool { unicode.name_key(@home) == unicode.name_k
 
 // The terms are what people claimed their squares on, so they're fixed once claims have closed.
 pub fn Details.has_same_terms(self, other: Details) -> Bool {
-  @teams == other.teams and @prizes == other.prizes and @allowance == other.allowance and @closing_time == other.closing_time
+  @teams == other.teams
+    and @prizes == other.prizes
+    and @allowance == other.allowance
+    and @closing_time == other.closing_time
 }

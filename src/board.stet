@@ -61,7 +61,14 @@ export query show(_user: User, db: State, now: Now, id: Text) -> Board {
 
   game = access.game(db, id)
   quarters = scoresheet.quarters.map(quarter => quarter_result(db, id, game, quarter))
-  Board { id, details: game.details, is_open: game.is_open(now), claims: holdings(db, id), play: game.play, quarters }
+  Board {
+    id,
+    details: game.details,
+    is_open: game.is_open(now),
+    claims: holdings(db, id),
+    play: game.play,
+    quarters,
+  }
 }
 
 fn quarter_result(db: State, id: Str, game: Game, quarter: Quarter) -> QuarterResult {
@@ -95,7 +102,11 @@ pub data Logged {
 spec fn Logged.is_true_of(self, db: State, game_id: Str) -> Bool {
   db.log.row((game_id, @number))
       == LogEntry { event: @event, sheet: @sheet, staff_id: @staff_id, at: @at }
-    and if @event is :locked_itself { @staff is none } else { @staff == account.name_of(db, @staff_id) }
+    and if @event is :locked_itself {
+      @staff is none
+    } else {
+      @staff == account.name_of(db, @staff_id)
+    }
 }
 
 // Gives a page of the entries whose numbers are below `before`, or else of all of them, newest

@@ -33,7 +33,10 @@ fn run_errand(job: jobs.Job<Errand>) -> Fate {
   // The queue saves nothing for a job that a shutdown has canceled, which would repeat the mail.
   if tasks.is_canceled() {
     tasks.uncanceled(1s, () => {
-      database.change(rules.no_caller(), (db, tx) => mailings.finish(edit db, edit tx, job.value, fate))
+      database.change(
+        rules.no_caller(),
+        (db, tx) => mailings.finish(edit db, edit tx, job.value, fate),
+      )
     })
   }
 
@@ -53,7 +56,8 @@ fn send(errand: Errand) -> Fate {
   obstacle = mailings.obstacle(database.state(), database.members(), errand.user_id)
   if obstacle is some(reason) { return :dropped(reason) }
   (mailer, site_url) = read_settings() else return :dropped(:no_settings)
-  address = smtp.Address.parse_international(account.email_of(errand.user_id)) else return :dropped(:rejected)
+  address = smtp.Address.parse_international(account.email_of(errand.user_id))
+    else return :dropped(:rejected)
   email = smtp.Mail {
     sender: smtp.Mailbox { name: "Trade Counter Squares", address: mailer.sender },
     to: [smtp.Mailbox { name: "", address }],
@@ -77,7 +81,10 @@ fn deliver(relay: mail.Relay, errand: Errand, letter: Letter, take email: smtp.M
 
   if released_at is some(at) {
     // A relay that has had the whole mail isn't given it again, even if it never answered.
-    if verdict is :done(_) | :outcome_unknown(_) { return :sent(letter.news, at, verdict is :done(_)) }
+    if verdict is :done(_) | :outcome_unknown(_) {
+      return :sent(letter.news, at, verdict is :done(_))
+    }
+
     database.change(rules.no_caller(), (db, _) => mailings.undo_release(edit db, errand))
   }
 

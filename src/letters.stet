@@ -50,12 +50,16 @@ fn digits_text(details: Details, squares: [DrawnSquare]) -> Text {
 }
 
 fn wins_text(prizes: Prizes, wins: [Win]) -> Text {
-  lines = wins.map(won => "Q{won.quarter}: {prizes.of_quarters(won.first_prize, won.quarter).join(" and ")}")
+  lines = wins.map(
+    won => "Q{won.quarter}: {prizes.of_quarters(won.first_prize, won.quarter).join(" and ")}"
+  )
   "{lines.join("\n")}\n\nCollect at the counter, if you haven't yet."
 }
 
 fn correction_text(prizes: Prizes, wins: [Win], lost: [Quarter]) -> Text {
-  lines = lost.map(prize => "{prizes.of_quarters(prize, prize)[0]}, the Q{prize} prize, is no longer yours.")
+  lines = lost.map(
+    prize => "{prizes.of_quarters(prize, prize)[0]}, the Q{prize} prize, is no longer yours."
+  )
   standing = if wins.is_empty() {
     "You now have no prize in this game."
   } else {

@@ -154,7 +154,11 @@ pub fn drop_missed(edit db: State, tx: Tx, user_id: Str) {
   }
 }
 
-pub type MailStatus = sent(at: Moment, is_confirmed: Bool) | waiting | wont_go(Obstacle) | older_game
+pub type MailStatus =
+  | sent(at: Moment, is_confirmed: Bool)
+  | waiting
+  | wont_go(Obstacle)
+  | older_game
 
 // A mail that's still to come is judged by how things stand now.
 pub fn status(db: State, everyone: Members, win: Win, has_settings: Bool) -> MailStatus {

@@ -44,8 +44,13 @@ pub fn own_prizes_hide_it(edit db: State, user: User, secret: Secret) -> ProofOn
   proof_only(identical(before, after))
 }
 
-pub fn board_hides_it(edit db: State, user: User, now: Now, id: Text, secret: Secret) -> ProofOnly<Bool>
-    fails nothing {
+pub fn board_hides_it(
+  edit db: State,
+  user: User,
+  now: Now,
+  id: Text,
+  secret: Secret,
+) -> ProofOnly<Bool> fails nothing {
   claim result
 
   before = reply(() => board.show(user, db, now, id))
@@ -69,8 +74,13 @@ pub fn log_hides_it(
   proof_only(identical(before, after))
 }
 
-pub fn games_hide_it(edit db: State, user: User, now: Now, cursor: Text?, secret: Secret) -> ProofOnly<Bool>
-    fails nothing {
+pub fn games_hide_it(
+  edit db: State,
+  user: User,
+  now: Now,
+  cursor: Text?,
+  secret: Secret,
+) -> ProofOnly<Bool> fails nothing {
   claim result
 
   before = reply(() => games.list(user, db, now, cursor))

@@ -20,7 +20,8 @@ spec fn may_claim(db: State, game_id: Str, square: Square, owner_id: Str, now: M
 }
 
 export mutation claim_own(edit db: State, edit tx: Tx, game_id: Text, square: Square) {
-  claim succeeds == (tx.role < Role.staff.rank() and may_claim(old db, game_id, square, tx.user_id, tx.now))
+  claim succeeds
+    == (tx.role < Role.staff.rank() and may_claim(old db, game_id, square, tx.user_id, tx.now))
   claim if succeeds { db.squares.row((game_id, square))?.owner_id == tx.user_id }
 
   access.permit(tx.role, :play)
@@ -39,7 +40,8 @@ export mutation claim_for(
     and not member.disabled
     and member.role < Role.staff.rank()
   spec is_staff = (old tx).role >= Role.staff.rank() and (old tx).user_id != customer_id
-  claim succeeds == (is_staff and is_customer and may_claim(old db, game_id, square, customer_id, tx.now))
+  claim succeeds
+    == (is_staff and is_customer and may_claim(old db, game_id, square, customer_id, tx.now))
   claim if succeeds { db.squares.row((game_id, square))?.owner_id == customer_id }
 
   access.permit_claiming_for(tx, customer_id)

@@ -59,7 +59,9 @@ view BoardScreen(id: Text) at "/games/{id}" in Shell {
 view ClosedBoard(game: Board) {
   <p class="alert warning">
     "Claims have closed. {why_closed(game)}"
-    if game.claims.is_empty() { " The manager can open it again by moving or removing that time." }
+    if game.claims.is_empty() {
+      " The manager can open it again by moving or removing that time."
+    }
   </p>
   <div class="game-layout">
     <div class="grid-area"><Grid game={game} marked_id="" on.pick={}/></div>

@@ -15,7 +15,11 @@ pub view GameCard(game: Summary, is_player: Bool) {
         class.success={game.is_open}
         class.warning={game.sheet?.is_final == false}
       >
-        if game.sheet is none and not game.is_open { "Claims closed" } else { {highlights.stage(game.sheet)} }
+        if game.sheet is none and not game.is_open {
+          "Claims closed"
+        } else {
+          {highlights.stage(game.sheet)}
+        }
       </span>
       <h3><a href="/games/{game.id}">{@details.teams.matchup()}</a></h3>
       <p class="muted">"{@details.title} · {locale.date_time(@details.kickoff)}"</p>

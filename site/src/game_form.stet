@@ -7,10 +7,10 @@ import ../../share/details { Details }
 import ../../src/games
 import ./layout { Field, Shell }
 
-table Closing | label: Str {
-  at_kickoff | "At kickoff"
+table Closing     | label: Str {
+  at_kickoff      | "At kickoff"
   at_another_time | "At another time"
-  by_hand | "When I lock the grid"
+  by_hand         | "When I lock the grid"
 }
 
 view NewGame() at "/new-game" in Shell {
@@ -42,7 +42,12 @@ view NewGame() at "/new-game" in Shell {
         </select>
       </label>
       if @closing is :at_another_time {
-        <Field label="Closing time" type="datetime-local" value={edit @draft.closing_time} required/>
+        <Field
+          label="Closing time"
+          type="datetime-local"
+          value={edit @draft.closing_time}
+          required
+        />
       }
     </GameFields>
     <footer>

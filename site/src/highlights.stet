@@ -93,9 +93,7 @@ pub proof fn the_favored_square_takes_over(game: Board, scored: Board, side: Sid
 // Says what a square's colors and tags show, for a screen reader.
 pub fn describe(game: Board, square: Square) -> Text {
   var parts: List<Text> = ["Square {square}"]
-  parts.push(
-    holding_at(game, square)?.name else if game.is_open { "free" } else { "unclaimed" }
-  )
+  parts.push(holding_at(game, square)?.name else if game.is_open { "free" } else { "unclaimed" })
   if holding_square(game) == square { parts.push("holding now") }
   if field_goal_side(game, square) is some(side) {
     parts.push("a {game.details.teams.name_of(side)} field goal away")
