@@ -50,6 +50,8 @@ export query usual_allowance(user: User, db: State) -> Allowance {
 
 // Returns the new game's id.
 export mutation create(edit db: State, edit tx: Tx, details: Details) -> Text {
+  claim if succeeds and details.closing_time is some(time) { tx.now < time <= details.kickoff }
+
   access.permit(tx.role, :run_games)
   check_teams(details)
   check_kickoff(details, tx.now)
@@ -75,6 +77,12 @@ export mutation update(edit db: State, edit tx: Tx, id: Text, change: Edit<Detai
   // The rules let a manager free anyone's square, so only this stops an edit from doing that.
   claim every key: SquareKey { db.squares.row(key) == (old db).squares.row(key) }
   claim db.games.differs_only_at((old db).games, id)
+  claim if succeeds
+      and db.games.row(id) is some(saved)
+      and saved.details.closing_time is some(time) {
+    (saved.is_locked() or time <= saved.details.kickoff)
+      and (time > tx.now or (old db).games.row(id)?.details.closing_time == time)
+  }
 
   game = access.game_to_run(db, tx.role, id)
   details = change.over(game.details)

@@ -4,11 +4,12 @@ import server/jobs
 import server/members { Members }
 import server/saved_state { Tx }
 import ../share/draw { Draw }
-import ../share/grid
-import ../share/scoresheet
+import ../share/grid { Square }
+import ../share/scoresheet { Quarter }
 import ./letters { DrawnSquare, Letter, News }
 import ./payouts { Win, has_prize }
-import ./state { Mailed, Mailing, MailingKey, Obstacle, State }
+import ./rules { waits_until }
+import ./state { Mailed, Mailing, MailingKey, Obstacle, Stage, State }
 
 // This lets staff put a slip right unseen.
 const settling_time = 10m
@@ -37,6 +38,12 @@ fn queue(edit tx: Tx, key: MailingKey, topic: Topic) {
 
 // Call this as the grid is locked.
 pub fn start(edit db: State, edit tx: Tx, game_id: Str) {
+  claim every square: Square {
+    if db.squares.row((game_id, square)) is some(claimed) {
+      db.mailings.row((claimed.owner_id, game_id)) is not none
+    }
+  }
+
   for held in db.squares.all().under(game_id).values() {
     key: MailingKey = (held.owner_id, game_id)
     if db.mailings.has(key) { continue }
@@ -45,14 +52,45 @@ pub fn start(edit db: State, edit tx: Tx, game_id: Str) {
   }
 }
 
-// Call this when a game's score changes, with all its wins from before and after.
-pub fn restart_waits(edit db: State, before: [Win], after: [Win], now: Moment) {
-  changed = before.filter(won => not after.has(won)) + after.filter(won => not before.has(won))
-  for won in changed {
-    _ = db.mailings.update((won.winner_id, won.game_id), mailing => {
-      mailing.stage = :waiting_until(now + settling_time)
-    })
+// Call this when a game's score has changed.
+pub fn restart_waits(edit db: State, before: State, game_id: Str, now: Moment) {
+  claim identical(db, State { ..old db, mailings: db.mailings })
+  claim every quarter: Quarter {
+    has_restarted(before, old db, db, game_id, quarter, now + 10m)
   }
+
+  spec scored = db
+  for quarter in 1..=4 {
+    invariant identical(db, State { ..scored, mailings: db.mailings })
+    invariant every done: Quarter {
+      if done < quarter { has_restarted(before, scored, db, game_id, done, now + 10m) }
+    }
+
+    (earlier, later) = (payouts.win(before, game_id, quarter), payouts.win(db, game_id, quarter))
+    if earlier != later {
+      start_wait(edit db, earlier, now + settling_time)
+      start_wait(edit db, later, now + settling_time)
+    }
+  }
+}
+
+spec fn has_restarted(
+  before: State,
+  scored: State,
+  db: State,
+  game_id: Str,
+  quarter: Quarter,
+  end: Moment,
+) -> Bool {
+  (earlier, later) = (payouts.win(before, game_id, quarter), payouts.win(scored, game_id, quarter))
+  earlier == later or (waits_until(db, earlier, end) and waits_until(db, later, end))
+}
+
+fn start_wait(edit db: State, win: Win?, end: Moment) {
+  won = win else return
+  _ = db.mailings.update((won.winner_id, won.game_id), mailing => {
+    mailing.stage = :waiting_until(end)
+  })
 }
 
 pub fn end_wait(edit db: State, edit tx: Tx, key: MailingKey) {
@@ -60,8 +98,57 @@ pub fn end_wait(edit db: State, edit tx: Tx, key: MailingKey) {
   queue(edit tx, key, :wins)
 }
 
+// Whether the last mail that they got may have said that this prize is theirs.
+spec fn was_promised(db: State, key: MailingKey, prize: Quarter) -> Bool {
+  db.mailings.row(key) is some(mailing)
+    and ((mailing.last_mailed is some(mailed) and has_prize(mailed.wins, prize))
+      or any listed in mailing.maybe_mailed { has_prize(listed, prize) })
+}
+
+// Whether it has all their squares or wins and nobody else's, and takes back just what it should.
+spec fn is_true(db: State, key: MailingKey, written: Letter) -> Bool {
+  written.game_id == key.1
+    and db.games.row(key.1) is some(game)
+    and written.details == game.details
+    and match written.news {
+      :digits(squares) => game.play is some(play) and are_their_digits(db, key, play.draw, squares)
+      :wins(wins, lost) => payouts.are_all_wins_of(db, wins, key.1, key.0)
+        and every prize: Quarter {
+          lost.has(prize) == (was_promised(db, key, prize) and not has_prize(wins, prize))
+        }
+    }
+}
+
+spec fn are_their_digits(db: State, key: MailingKey, draw: Draw, squares: [DrawnSquare]) -> Bool {
+  are_right = every drawn in squares {
+    db.squares.row((key.1, drawn.square))?.owner_id == key.0
+      and drawn.away == draw.away[(drawn.square - 1) / 10]
+      and drawn.home == draw.home[(drawn.square - 1) % 10]
+  }
+
+  are_right and every square: Square {
+    if db.squares.row((key.1, square))?.owner_id == key.0 {
+      any drawn in squares { drawn.square == square }
+    }
+  }
+}
+
 // Returns none if there's nothing to send now.
 pub fn letter(db: State, errand: Errand) -> Letter? {
+  claim if result is some(written) { is_true(db, errand.key(), written) }
+  claim if result?.news is some(:wins(_, _)) { db.mailings.row(errand.key())?.stage == Stage.ready }
+
+  // Once the wait is over, nobody is left believing in a prize that they no longer have.
+  claim every prize: Quarter {
+    if errand.topic is :wins
+        and db.games.row(errand.game_id) is not none
+        and db.mailings.row(errand.key())?.stage == Stage.ready
+        and was_promised(db, errand.key(), prize)
+        and not has_prize(payouts.wins_of(db, errand.game_id, errand.user_id), prize) {
+      result?.news is some(:wins(_, lost)) and lost.has(prize)
+    }
+  }
+
   mailing = try db.mailings.get(errand.key())
   game = try db.games.get(errand.game_id)
   news: News = match errand.topic {
@@ -74,12 +161,17 @@ pub fn letter(db: State, errand: Errand) -> Letter? {
 }
 
 fn drawn_squares(db: State, key: MailingKey, draw: Draw) -> List<DrawnSquare> {
-  claims = db.squares.all().under(key.1).to_list()
-  claims.filter(((_, held)) => held.owner_id == key.0).map((((_, square), _)) => DrawnSquare {
-    square,
-    away: draw.away[grid.row_of(square)],
-    home: draw.home[grid.column_of(square)],
-  })
+  claim are_their_digits(db, key, draw, result)
+
+  var squares = List<DrawnSquare>()
+  for square in 1..=100 {
+    if db.squares.get((key.1, square))?.owner_id == key.0 {
+      (away, home) = (draw.away[grid.row_of(square)], draw.home[grid.column_of(square)])
+      squares.push(DrawnSquare { square, away, home })
+    }
+  }
+
+  squares
 }
 
 // Returns none if their wins are just what they were last mailed, whichever mail that was.
@@ -97,6 +189,21 @@ fn news_of_wins(db: State, key: MailingKey, mailing: Mailing) -> News? {
 // Call this just before the line that completes a mail, and drop the mail if it returns false. What
 // it says is saved first, so that a crash can't leave someone with a prize that's never taken back.
 pub fn release(edit db: State, tx: Tx, errand: Errand, written: Letter) -> Bool {
+  claim if result { is_true(old db, errand.key(), written) }
+  claim if result {
+    tx.members.get(errand.user_id)?.disabled == false
+      and db.mail_turned_off.row(errand.user_id) is none
+      and db.mailings.row(errand.key()) is not none
+  }
+
+  claim if result and written.news is :wins(wins, _) {
+    every prize: Quarter {
+      if has_prize(wins, prize) or was_promised(old db, errand.key(), prize) {
+        was_promised(db, errand.key(), prize)
+      }
+    }
+  }
+
   if letter(db, errand) != written or obstacle(db, tx.members, errand.user_id) is not none {
     return false
   }

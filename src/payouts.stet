@@ -71,12 +71,23 @@ pub fn wins_in(db: State, game_id: Str) -> List<Win> {
   scoresheet.quarters.filter_map(quarter => win(db, game_id, quarter))
 }
 
+pub spec fn are_all_wins_of(db: State, wins: [Win], game_id: Str, user_id: Str) -> Bool {
+  every won: Win {
+    wins.has(won) == (won.is_due(db) and won.game_id == game_id and won.winner_id == user_id)
+  }
+}
+
 pub fn wins_of(db: State, game_id: Str, user_id: Str) -> List<Win> {
+  claim are_all_wins_of(db, result, game_id, user_id)
+
   wins_in(db, game_id).filter(won => won.winner_id == user_id)
 }
 
 // A prize goes by its own quarter, since two may have the same name.
 pub fn has_prize(wins: [Win], prize: Quarter) -> Bool {
+  // The code and its claims both call this, so only this claim would notice a mistake in it.
+  claim result == any won in wins { won.first_prize <= prize and prize <= won.quarter }
+
   wins.any(won => won.first_prize <= prize <= won.quarter)
 }
 

@@ -1,18 +1,21 @@
 // Proves that whether someone has collected a prize makes no difference to what another customer is
-// told, and that the record of undoings makes none to any customer. Nothing calls this code. Each
-// function asks, changes that secret, and asks again.
+// told, or to any mail, and that the records of undoings and of mail make none to any customer.
+// Nothing calls this code. Each function asks, changes that secret, and asks again.
 import server/backend { Now, User }
 import ../share/scoresheet { Quarter }
 import ./board
 import ./games
+import ./mailings { Errand }
 import ./payouts
 import ./prizes
-import ./state { Handover, State, Undoing }
+import ./state { Handover, Mailing, MailingKey, State, Undoing }
 
 // Adds a row, changes it or removes it.
 pub type Secret =
   | handover(game_id: Text, quarter: Quarter, row: Handover?)
   | undoing(number: Int, row: Undoing?)
+  | mailing(key: MailingKey, row: Mailing?)
+  | mail_turned_off(user_id: Text, row: Moment?)
 
 fn Secret.save(self, edit db: State) {
   match self {
@@ -20,6 +23,10 @@ fn Secret.save(self, edit db: State) {
     :handover(game_id, quarter, none) => db.handovers.remove((game_id, quarter))
     :undoing(number, some(row)) => db.undoings.put(number, row)
     :undoing(number, none) => db.undoings.remove(number)
+    :mailing(key, some(row)) => db.mailings.put(key, row)
+    :mailing(key, none) => db.mailings.remove(key)
+    :mail_turned_off(user_id, some(row)) => db.mail_turned_off.put(user_id, row)
+    :mail_turned_off(user_id, none) => db.mail_turned_off.remove(user_id)
   }
 }
 
@@ -87,4 +94,14 @@ pub fn games_hide_it(
   secret.save(edit db)
   after = reply(() => games.list(user, db, now, cursor))
   proof_only(identical(before, after))
+}
+
+pub fn mail_hides_it(edit db: State, errand: Errand, secret: Secret) -> ProofOnly<Bool>
+    fails nothing {
+  claim result
+
+  if secret is :mailing(_, _) { return proof_only(true) }
+  before = mailings.letter(db, errand)
+  secret.save(edit db)
+  proof_only(identical(before, mailings.letter(db, errand)))
 }

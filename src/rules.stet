@@ -1,7 +1,7 @@
 // The tests behind `State.rules`. Each compares the State before a change with the State after it,
 // and looks only at the rows that changed. The last, for `State.invariants`, looks at them all.
 import ../share/scoresheet { Scoresheet }
-import ./payouts
+import ./payouts { Win }
 import ./state { Event, Game, State, Undoing }
 
 // ## Games
@@ -188,6 +188,33 @@ pub fn worker_holds_no_square(before: State, after: State, user_id: Str) -> Bool
 
   are_scores_fair and after.handovers.all_changes(before.handovers, ((game_id, _), _, _) => {
     not before.holds_square(user_id, game_id)
+  })
+}
+
+// ## Mail
+
+// That goes for someone who loses a quarter as much as for someone who gains one.
+pub fn changed_wins_start_a_wait(before: State, after: State, time: Moment) -> Bool {
+  after.games.all_changes(before.games, (id, was, now) => {
+    was?.play is none or was?.play == now?.play or scoresheet.quarters.all(quarter => {
+      (earlier, later) = (payouts.win(before, id, quarter), payouts.win(after, id, quarter))
+      earlier == later
+        or (waits_until(after, earlier, time + 10m) and waits_until(after, later, time + 10m))
+    })
+  })
+}
+
+pub fn waits_until(db: State, win: Win?, time: Moment) -> Bool {
+  won = win else return true
+  mailing = db.mailings.get((won.winner_id, won.game_id)) else return true
+  mailing.stage == :waiting_until(time)
+}
+
+// So a game that was locked before there was mail never sends any.
+pub fn mail_starts_at_the_lock(before: State, after: State) -> Bool {
+  after.mailings.all_changes(before.mailings, ((_, game_id), was, _) => {
+    was is not none
+      or (before.games.get(game_id)?.play is none and after.games.get(game_id)?.play is not none)
   })
 }
 

@@ -164,9 +164,9 @@ fn check_in_play(sheet: Scoresheet) {
 
 fn save(edit db: State, tx: Tx, game_id: Str, sheet: Scoresheet, event: Event) {
   play = access.play_to_score(db, tx, game_id)
-  earlier_wins = payouts.wins_in(db, game_id)
+  before = copy db
   db.save_play(tx, game_id, Play { ..play, sheet }, event)
-  mailings.restart_waits(edit db, earlier_wins, payouts.wins_in(db, game_id), tx.now)
+  mailings.restart_waits(edit db, before, game_id, tx.now)
 
   // Failing undoes the save.
   moved =

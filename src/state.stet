@@ -30,6 +30,13 @@ pub fn Game.is_locked(self) -> Bool { @play is not none }
 pub fn Game.is_finished(self) -> Bool { @play?.sheet.is_final == true }
 
 pub fn Game.is_open(self, now: Moment) -> Bool {
+  // The code and its claims both call this, so only this claim would notice if it closed too soon.
+  claim result
+    == (@play is none and not @closed_empty and match @details.closing_time {
+      some(time) => now < time
+      none => true
+    })
+
   not (@is_locked() or @closed_empty or (@details.closing_time is some(time) and time <= now))
 }
 
@@ -324,6 +331,18 @@ pub State is saved_state.Stored {
     kept_only_undoings =
       tx.keeps_rule("only what was undone is listed", rules.undoings_are_true(before, after))
     proved require kept_only_undoings
+
+    kept_waits = tx.keeps_rule(
+      "whoever's wins change is due a mail ten minutes later",
+      rules.changed_wins_start_a_wait(before, after, tx.now),
+    )
+    proved require kept_waits
+
+    kept_old_games = tx.keeps_rule(
+      "only a game's lock starts its mail",
+      rules.mail_starts_at_the_lock(before, after),
+    )
+    proved require kept_old_games
   }
 
   // A new build starts by running this with an empty `before`. From then on, the last line proves

@@ -387,6 +387,31 @@ test "no undoing is edited, removed or made up" {
   expect twice == listed
 }
 
+test "whoever's wins change is due a mail ten minutes later" {
+  var won = won_state()
+  give(edit won, 2, "bo", "locked")
+  for name in ["ann", "bo"] { won.mailings.put((name, "locked"), Mailing {}) }
+  (anns_wait, bos_wait) = (each(0m, 10m), each(10m, 11m))
+  broken = broken_from(won, "sam", db => {
+    move_first_quarter_to(edit db, 2)
+    for (name, delay) in [("ann", anns_wait), ("bo", bos_wait)] {
+      db.mailings.put((name, "locked"), Mailing { stage: :waiting_until(Moment.epoch() + delay) })
+    }
+  })
+
+  expect broken
+    == if anns_wait == bos_wait {
+      ""
+    } else {
+      "whoever's wins change is due a mail ten minutes later"
+    }
+}
+
+test "only a game's lock starts its mail" {
+  expect broken_by("max", db => db.mailings.put(("ann", each("open", "locked")), Mailing {}))
+    == "only a game's lock starts its mail"
+}
+
 test "a new build won't start on a square with no game, or on a handover that isn't the winner's" {
   var saved = won_state()
   hand_to(edit saved, "ann")
