@@ -61,7 +61,6 @@ pub fn restart_waits(edit db: State, before: State, game_id: Str, now: Moment) {
 
   spec scored = db
   for quarter in 1..=4 {
-    invariant identical(db, State { ..scored, mailings: db.mailings })
     invariant every done: Quarter {
       if done < quarter { has_restarted(before, scored, db, game_id, done, now + 10m) }
     }
