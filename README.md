@@ -1,12 +1,12 @@
 # Trade Counter Squares
 
-A free football squares contest for a plumbing wholesaler's regulars. Customers claim squares on their phones, or have staff do it at the counter. The manager locks the grid, which draws the digits. Staff then enter the score, and every screen shows who holds the quarter, who is a field goal away and who has won. There's also a view for the shop's TV, and a desk for handing prizes over. NOTES.md has the rules.
+A free football squares contest for a plumbing wholesaler's regulars. Customers claim squares on their phones, or have staff do it at the counter. The grid locks itself at its closing time, or the manager locks it, which draws the digits. Staff then enter the score, and every screen shows who holds the quarter, who is a field goal away and who has won. Players are mailed their digits and their wins. There's also a view for the shop's TV, and a desk for handing prizes over. NOTES.md has the rules.
 
 ## Starting it
 
     ADMIN_EMAIL=you@example.com ADMIN_PASSWORD=a-long-password stet run --watch
 
-Open http://127.0.0.1:8081, sign in with those details as the counter manager, and set up a game. Invite customers and staff under People, where you also change their roles. Each is mailed a link to choose a password, which `stet run` prints. Managers can demote or disable each other. The server also starts with no settings, but then has no manager. This needs Node 22.15 or later.
+Open http://127.0.0.1:8081, sign in with those details as the counter manager, and set up a game. Invite customers and staff under People, where you also change their roles. Each is mailed a link to choose a password, which `stet run` prints. To have it print the mail about games too, set SMTP=log. Managers can demote or disable each other. The server also starts with no settings, but then has no manager. This needs Node 22.15 or later.
 
 Nobody can join by themselves. **The app can't tell whether two invited addresses are one person,** even cy@ and cy+1@, and each gets its own allowance. It's up to the staff to invite each regular only once, and not to invite themselves as a customer.
 
@@ -21,13 +21,14 @@ The proofs take Stet's store and its sign-in at their word, and are about calls 
 - A square has one owner, and never passes straight to another.
 - No new claim takes someone over the allowance. The proof counts the squares themselves, and the check uses an index that's proved to agree (src/allowance.stet).
 - A customer changes only their own squares, and staff can't claim one for themselves.
-- No square changes once there are digits. A locked game keeps its digits, teams, prizes and allowance, and can't be unlocked or deleted.
-- Only a manager sets up or locks a game, and only staff change a score or record a handover.
+- No square changes once there are digits, or once the closing time has come by the server's clock. A locked game keeps its digits, teams, prizes, allowance and closing time, and can't be unlocked or deleted. A game with a claim in it keeps those terms from its closing time on.
+- Only a manager sets up or locks a game, and only staff change a score or record a handover. The one exception is that a grid with a claim in it can lock itself once its closing time has come, which is logged as that, under no account.
 - Nobody changes a score, hands over a prize or undoes a handover in a game in which their account holds a square.
 - Each new score gets one log entry, and there are no others. It says truly what happened, which account did it and when, and is never changed. The name that's shown for an account is whatever it has now. A game starts at 0 to 0.
 - A handover says which account made it and when, isn't overwritten, and matches what the score says was won. Each correction is checked for that when it's made, and refused if it would move a prize that's been handed over.
 - Only a manager undoes a handover. Each undoing gets one entry, which has that handover as it was, which account undid it and when. There are no other entries, and none is ever changed or removed.
-- Only its owner sets a phone number.
+- Only its owner sets a phone number, or turns an account's mail off or on.
+- Only a game's lock starts its mail, so one that was locked by an older build sends none. In any other, each change to someone's wins starts their ten minutes afresh.
 
 No change can leave a square without its game, or an earlier handover with anyone but its winner. Rows that an older build saved are checked for both when the server starts.
 
@@ -41,9 +42,9 @@ No change can leave a square without its game, or an earlier handover with anyon
 
 A correction saves only what was typed over the score as it stands. One by staff who have no square in the game, from an up-to-date screen and with totals that don't fall, is proved to be accepted unless it changes a quarter up to the last one whose prize has been handed over. That a harmless change to those is accepted too is only tested.
 
-Editing a game changes no square and no other game. Deleting one leaves the other games and their squares alone.
+Editing a game changes no square and no other game. Deleting one leaves the other games and their squares alone. A closing time is only ever set in the future, and until the lock it's never after the kickoff. That a fair one is accepted is only tested.
 
-**Of the draw.** The digits come from eight random bytes that the lock's own request asks the system for, and from nothing else. A shuffle puts each digit on each edge exactly once, and a score picks the one square that has its last digits. That every draw is about as likely, and that every bit of those bytes counts, are only tested.
+**Of the draw.** The digits come from eight random bytes that the lock itself asks the system for, whether it's by hand or by the clock, and from nothing else. A shuffle puts each digit on each edge exactly once, and a score picks the one square that has its last digits. That every draw is about as likely, and that every bit of those bytes counts, are only tested.
 
 **Of the winners and their prizes:**
 
@@ -52,13 +53,21 @@ Editing a game changes no square and no other game. Deleting one leaves the othe
 - A customer's list of prizes has all their wins and no others, and the prize desk's has everyone's. Each names the right prizes, and says truly whether they've been collected. That a win is listed only once is only tested, and so are the names, addresses and number that the desk puts beside it.
 - The desk's list of undoings is given just to staff and managers, and has each entry once, newest first. Each has the accounts, the times and the prizes of that handover, whatever the score is now. The teams, names and addresses that it puts beside those are only tested.
 
+**Of the mail to players** (src/mailings.stet). These are about the facts that a mail is written from:
+
+- A mail about digits has all that person's squares and no others, each with its own digits.
+- A mail about wins has all that person's wins in the game and nobody else's. It takes back just the prizes that are on record as mailed to them and are no longer theirs, and once their wait is over there's always a mail to send for such a prize, unless it's been dropped.
+- A mail is checked again on every send, just before the line that completes it. It passes only if it's still true and its reader is enabled and wants mail, and its prizes then go on record.
+
+Putting those facts into words, addressing and sending the mail, ending the wait on time, recording how a send ended, deciding to drop one, and what the prize desk says of it are only tested.
+
 **Of reading the log.** Each line that the server sends is a saved entry, and no page leaves out any of the 500 before its start. The buttons that turn the pages, and the addresses that staff see there, are only tested.
 
 **Of the highlights** (site/src/highlights.stet). For any board, the functions that the page asks give the holder, the squares a field goal away, the square that any next score would favor, and the squares that quarters ended on. The holder's square is the quarter's if it ends there and then. Drawing their answers is only tested, at all 100 pairs of last digits for the first three.
 
 **Of what's private:**
 
-- Whether a winner has collected makes no difference to the list of games, a board, a score log or anyone else's list of prizes (src/privacy.stet). The record of undoings makes none to those, or to the winner's own list. For the other queries and the mutations, that's only tested. Neither covers timing, such as an open page's refreshing after each save.
+- Whether a winner has collected makes no difference to the list of games, a board, a score log or anyone else's list of prizes (src/privacy.stet). The records of undoings and of mail, and who has turned mail off, make none to those, or to the winner's own list. Handovers and undoings make none to what a mail says. For the other queries and the mutations, that's only tested. Neither covers timing, such as an open page's refreshing after each save.
 - The one function that can read a phone number gives it only to its owner or to staff.
 
 ## What's checked as it runs
@@ -68,12 +77,12 @@ Editing a game changes no square and no other game. Deleting one leaves the othe
 
 ## What's only tested
 
-Everything else is only tested. That includes all that the pages show, signing in, invitations and giving roles, which details a game may be given, the list of games, merging a correction with a colleague's entry, that a visitor sees nothing, and that no reply gives away an email address or a phone number. What each role may do is proved of the function that decides it, but for the calls that aren't named above, it's only tested that they ask. The tests also cover people acting at once, screens that are out of date, lost replies, crashes and restarts, and search for a request that panics.
+Everything else is only tested. That includes all that the pages show, that a grid locks itself on time, signing in, invitations and giving roles, which details a game may be given, the list of games, merging a correction with a colleague's entry, that a visitor sees nothing, and that no reply gives away an email address or a phone number. What each role may do is proved of the function that decides it, but for the calls that aren't named above, it's only tested that they ask. The tests also cover people acting at once, screens that are out of date, lost replies, crashes and restarts, and search for a request that panics. The mail about wins is compared with a plain model, and tried against a relay that's down, slow, silent or refusing.
 
 ## Finding your way
 
 - share/ has the grid, the draw and the scoresheet, which both sides use.
-- src/ is the server. Start at state.stet, access.stet and payouts.stet. allowance.stet and privacy.stet have only proofs. src/scenes/ tests the pages with several people at once.
+- src/ is the server. Start at state.stet, access.stet and payouts.stet. mailings.stet works out what mail is owed, letters.stet words it, and game_mail.stet sends it. allowance.stet and privacy.stet have only proofs. src/scenes/ tests the pages with several people at once.
 - site/ is the page, which starts in site/src/app.stet.
 
 The prize desk's two lists and the list of people use extra/data_table. The grid doesn't, since it's a fixed board with a heading on two edges and no records to sort or filter. Nor does it use that package's cell cursor, which is for editing text. The short lists beside it are plain lists.
@@ -86,4 +95,6 @@ For a hosting service, run `stet release --verify --target x86_64-linux-gnu` and
 - STET_BEHIND_PROXY=https says that a proxy in front of it handles TLS. With no proxy, as on a local network, set it to `none`. Passwords and cookies then travel unencrypted.
 - DATA is the folder that it saves in, which has to be on a disk that lasts. After the first start, set DATA_THERE=1, so that it won't start empty if that disk is missing. Back it up with `out/backup --from FOLDER --to NEW_FOLDER`, and never with cp.
 - ADMIN_EMAIL and ADMIN_PASSWORD add a manager. Use an address that's yours, since its mail can reset the password. If no manager can sign in, a new address adds another.
-- SMTP is the mail relay's HOST:PORT, and SMTP_LOGIN is user:password@HOST if it needs a login. MAIL_FROM is the sender's address, and SITE_URL is where a mail's links lead. Without mail, nobody can be invited.
+- SMTP is the mail relay's HOST:PORT, and SMTP_LOGIN is user:password@HOST if it needs a login. MAIL_FROM is the sender's address, and SITE_URL is where a mail's links lead. Without mail, nobody can be invited, and mail about games is dropped and isn't sent later.
+
+While the relay is down, mail about games waits, also through a restart. **A crash during sending may repeat a mail,** and so may restoring a backup, which forgets what has been sent since. If the relay is given a whole mail and never answers, it isn't sent again, and the prize desk calls it unconfirmed. "Sent" means that the relay took it, since the app doesn't see a later bounce.
