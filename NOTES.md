@@ -2,10 +2,11 @@
 
 ## Open questions for the owner
 
-- If the mail relay is given a whole mail and then never says whether it took it, should it be sent
-  again? Only a crash may repeat a mail, so for now it isn't, and the prize desk marks it as
-  unconfirmed. Sending it again would risk a second copy, and not sending it risks a lost mail, even
-  one that takes a prize back.
+- Should a copy ever go over the allowance? You asked that everyone gets the same numbers, but nobody
+  may claim more than the allowance. So for now the squares past it are left out, and the manager is
+  told. Raising the allowance and copying again adds them.
+- Should a copy give squares to someone who has since been made staff or a manager? Only customers
+  can be given a square, so for now theirs are left out, and the manager is told.
 
 ## Rules that always hold
 
@@ -19,7 +20,8 @@ Who may see and do what:
 - Staff claim and free squares for customers, enter scores, hand over prizes, and invite,
   rename and disable customers.
 - The manager does all that staff do. Only a manager sets up, edits, deletes or locks a game,
-  undoes a handover, or gives someone a role. A grid also locks itself at its closing time.
+  copies squares from another game, undoes a handover, or gives someone a role. A grid also locks
+  itself at its closing time.
 - Nobody changes a score, hands over a prize or undoes a handover in a game in which they hold a
   square. That goes for a manager too, whoever the winner is, and after the game is finished.
 - A customer's email address and phone number are seen only by that customer and the staff.
@@ -33,6 +35,10 @@ The contest:
 - Nobody claims more squares than the game's allowance.
 - Only its owner or the staff can free a square, and staff can't claim one for themselves.
 - Once the grid is locked, or its closing time has come, no square is claimed or freed.
+- A copied square is an ordinary claim, so those rules hold for it too.
+- Copying changes nothing in the game that's copied from, and takes no square from anyone. Each
+  square that it adds goes to the person who has that number in the other game.
+- What the manager is told of a copy is true, and no square is left out unmentioned.
 - The digits are drawn once, after claims close, however the grid is locked. Each edge has each of 0
   to 9 exactly once. Nobody can work them out beforehand.
 - A locked game is never unlocked or deleted, and its teams, prizes, allowance and closing time don't
@@ -71,7 +77,8 @@ Mail about games:
 - Claims close at the lock, or at the game's closing time if it has one. Neither that time nor the
   kickoff can be set in the past, and until the lock the closing time can't be after the kickoff.
 - A new game's form closes claims at kickoff, unless the manager chooses another time or none.
-  Moving the kickoff later on doesn't move the closing time.
+  Moving the kickoff later on doesn't move the closing time, and the edit form says so while there's
+  one that can be moved.
 - A grid locks itself within a minute of its closing time, or of the server's coming back. A lock by
   hand that arrives in between still counts.
 - The first screen has every unfinished game. Finished ones come 24 to a page.
@@ -83,6 +90,17 @@ Mail about games:
 - Until the lock, the manager can change the teams and prizes, and staff can free any square. Those
   who have claimed aren't told.
 - Deleting an open game removes its claims.
+- While claims are open, the manager can copy the squares of any other game that has claims, finished
+  or not. Those are offered with the latest kickoff first. It's the squares as they stand when the
+  manager confirms, and the copy is refused if that game has gone or has no claims by then.
+- A copy is one step, from square 1 to 100. It copies only squares, and sends no mail. Someone who
+  hasn't accepted their invitation is included.
+- A square is left out of a copy if someone else has it here, or its person is disabled, is now staff
+  or a manager, or has reached the allowance, counting all that they already had here. The manager is
+  given the first of those reasons that applies, with names and addresses. No other square is picked
+  in its place, and one that its person already has counts as neither added nor left out.
+- What the manager is told of a copy isn't kept. Copying again lists whatever is still left out, and
+  adds any square that's free again, even one that its person has given back.
 - Staff can correct any quarter's score, or reopen the last quarter that ended, and the winners
   follow. If that would move a prize that's been handed over, they're told that a manager has to undo
   the handover first.
@@ -119,6 +137,8 @@ Mail about games:
   mail settings are missing or incomplete.
 - Mail that's due while someone is disabled or has it turned off is never sent. If their wins change
   again afterwards, that mail lists them all, as usual.
+- A mail that the relay is given whole and never answers isn't sent again, and the prize desk calls
+  it unconfirmed. That counts as telling the person, for a correction too.
 - If a crash leaves it unknown whether a mail about a prize went, and the prize is then taken away,
   they're told of the correction anyway.
 - The time beside a win at the prize desk is that of the latest mail that listed it.
