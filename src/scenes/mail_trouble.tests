@@ -54,6 +54,26 @@ test "a mail that the relay has had isn't repeated, even if there's no answer or
   })
 }
 
+test "a correction that the relay has had counts as told, even if there's no answer" {
+  on_monday(pool => {
+    pool.end_on([1])
+    skip_to("09:06")
+    pool.land_on([100])
+    set_peer("smtp", :drop)
+    skip_to("09:17")
+    set_peer("smtp", :ok)
+    start([])
+    wait(20m, jumps: 10)
+    expect pool.told("ann", pool.since) == [won_tape, lost_tape]
+
+    // So her next mail doesn't take the tape back again.
+    pool.land_on([2])
+    pool.end_on([2, 1])
+    skip_to("10:00")
+    expect pool.told("ann", pool.since)[2..] == ["You won! Q2: Wrench {collect}"]
+  })
+}
+
 test "a prize that's taken away while its mail is on its way is taken back, even after a crash" {
   on_monday(pool => {
     set_peer("smtp", each(:stall, :slow(20s)))
