@@ -106,6 +106,7 @@ view EditGame(id: Text) at "/games/{id}/edit" in Shell {
           disabled={@setup.is_locked}
         />
         if not @setup.is_locked and @draft.closing_time.text() != "" {
+          <small class="muted">"Moving the kickoff doesn't move the closing time."</small>
           <button type="button" class="link" on.click={@draft.closing_time.set(none)}>
             "Remove the closing time"
           </button>

@@ -99,6 +99,37 @@ test "a grid that closed with no claims says why, until the manager opens it aga
   })
 }
 
+const stays_put = "Moving the kickoff doesn't move the closing time."
+
+test "the edit form says that the kickoff doesn't move the closing time, and it doesn't" {
+  on_sunday("17:58", manager => {
+    (id, ann) = (game_closing_at(manager, "18:00"), joined("ann"))
+    claim_all(ann, id, [1])
+    tab = manager.open_tab("/games/{id}/edit")
+    expect tab.is_visible(stays_put)
+    tab.type("Kickoff", "2027-03-08T18:00")
+    tab.click("Save")
+    expect tab.is_visible("Championship Sunday · Mar 8, 2027, 6:00 PM")
+    expect tab.has_text(css("main"), "Claims close Mar 7, 2027, 6:00 PM")
+
+    tab.click("Edit")
+    wait_until(sunday("18:01"))
+    expect claim_all(ann, id, [2]) fails e and e.message.contains("Claims have closed")
+    expect not tab.is_visible(stays_put)
+  })
+}
+
+test "the edit form says so for a grid that closed empty, but not without a closing time" {
+  on_sunday("17:29", manager => {
+    id = game_closing_at(manager, "17:30")
+    wait_until(sunday("17:31"))
+    tab = manager.open_tab("/games/{id}/edit")
+    expect tab.is_visible(stays_put)
+    tab.click("Remove the closing time")
+    expect not tab.is_visible(stays_put)
+  })
+}
+
 test "how it works tells of the closing time and the mail" {
   on_sunday("16:00", manager => {
     tab = manager.open_tab("/")
