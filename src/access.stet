@@ -19,6 +19,7 @@ pub type Action =
   | undo_handovers
   | run_games
   | give_roles
+  | copy_squares
 
 // The first row that matches wins.
 table may(role: Role, action: Action) -> Bool {
@@ -26,6 +27,7 @@ table may(role: Role, action: Action) -> Bool {
   :customer | _                         => false
   _         | :play                     => false
   :staff    | :undo_handovers           => false
+  :staff    | :copy_squares             => false
   :staff    | :run_games or :give_roles => false
   _         | _                         => true
 }
@@ -38,6 +40,7 @@ table refusal(action: Action) -> Str {
   :hand_over_prizes => "Only the counter staff can hand over prizes."
   :undo_handovers   => "Only a manager can undo a handover."
   :run_games        => "Only the counter manager can set up or lock a game."
+  :copy_squares     => "Only the counter manager can copy squares from another game."
   :give_roles       => "Only the counter manager can give someone a role."
 }
 
@@ -50,7 +53,7 @@ pub fn permit(rank: Int, action: Action) {
   claim succeeds == match action {
     :play => rank < Role.staff.rank()
     :help_customers | :see_people | :keep_score | :hand_over_prizes => rank >= Role.staff.rank()
-    :undo_handovers | :run_games | :give_roles => rank >= Role.manager.rank()
+    :undo_handovers | :run_games | :copy_squares | :give_roles => rank >= Role.manager.rank()
   }
 
   if not may(roles.with_rank(rank), action) { fail calls.forbidden(refusal(action)) }
@@ -79,10 +82,14 @@ pub fn may_be_given_squares(member: Member) -> Bool {
   not member.disabled and roles.with_rank(member.role) is :customer
 }
 
+pub fn may_claim_for(tx: Tx, id: Str) -> Bool {
+  id != tx.user_id and tx.members.get(id) is some(member) and may_be_given_squares(member)
+}
+
 pub fn permit_claiming_for(tx: Tx, customer_id: Str) {
   permit(tx.role, :help_customers)
-  member = tx.members.get(customer_id) else fail calls.not_found("That customer isn't here.")
-  if customer_id == tx.user_id or not may_be_given_squares(member) {
+  if tx.members.get(customer_id) is none { fail calls.not_found("That customer isn't here.") }
+  if not may_claim_for(tx, customer_id) {
     fail calls.invalid("Only a customer whose account is enabled can be given a square.")
   }
 }

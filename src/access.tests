@@ -13,6 +13,7 @@ import ./prizes { first_prize, hand_over_call, undo_call }
 import ./profile { set_mail_call, set_phone_call }
 import ./scoring { correct_to, finish_quarter, score, seen_score }
 import ./squares { claim_all }
+import ./copying
 
 // This fails if a user can see or change what's another's, or use what's only for staff. It finds
 // each export by itself, so this lists only what's meant to be shared.
@@ -178,7 +179,7 @@ fn try_as_outsiders(game: RowGame) {
 
 // List what a lower role may use after `except`, so that a route that's added later is refused too.
 const only_for_managers = """
-  /_calls/people/* /_calls/games/* /_calls/locking/* /_calls/prizes/*
+  /_calls/people/* /_calls/games/* /_calls/locking/* /_calls/prizes/* /_calls/copying/*
   except /_calls/people/list /_calls/people/customers /_calls/people/invite /_calls/people/withdraw
   /_calls/people/set_disabled /_calls/people/rename /_calls/games/list
   /_calls/prizes/own /_calls/prizes/desk /_calls/prizes/undoings /_calls/prizes/hand_over
@@ -199,6 +200,7 @@ fn set_up_users(name: Str) -> Customer {
       "/_calls/people/*",
       "/_calls/games/* except /_calls/games/list",
       "/_calls/squares/claim_for",
+      "/_calls/copying/*",
       "/_calls/locking/*",
       "/_calls/scoring/*",
       "/_calls/prizes/* except /_calls/prizes/own",
@@ -214,6 +216,8 @@ fn set_up_games(manager: TestClient, user: TestClient) {
   _ = user.send(set_phone_call(user, "555 {user.send(Server.account.me()).name}"))
   ids = List.filled_by(3, _ => new_game(manager))
   for id in ids { claim_all(user, id, [1]) }
+  claim_all(user, ids[2], [2])
+  _ = manager.send(Server.copying.copy_squares(ids[0], ids[2]))
   lock_grid(manager, ids[1])
   win_first_quarter_on_square_one(manager, ids[1])
   finish_quarter(manager, ids[1])

@@ -4,6 +4,7 @@ import server/http
 import ./account
 import ./account_mail
 import ./board
+import ./copying
 import ./game_mail
 import ./games
 import ./locking
@@ -26,6 +27,7 @@ pub fn config() -> http.Config {
 pub fn add(edit router: backend.Router) {
   account.add_routes(edit router)
   board.add_routes(edit router)
+  copying.add_routes(edit router)
   games.add_routes(edit router)
   locking.add_routes(edit router)
   people.add_routes(edit router)

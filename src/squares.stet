@@ -67,7 +67,7 @@ export mutation free(edit db: State, edit tx: Tx, game_id: Text, square: Square,
   db.squares.remove((game_id, square))
 }
 
-fn add_claim(edit db: State, game_id: Str, square: Square, owner_id: Str, now: Moment) {
+pub fn add_claim(edit db: State, game_id: Str, square: Square, owner_id: Str, now: Moment) {
   claim succeeds == may_claim(old db, game_id, square, owner_id, now)
   claim if succeeds { db.squares.row((game_id, square))?.owner_id == owner_id }
   claim db.squares.differs_only_at((old db).squares, (game_id, square))
