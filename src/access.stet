@@ -120,6 +120,10 @@ pub fn finished_games(db: State, cursor: Str) -> store.Page<(Text, Game)> {
   })
 }
 
+pub fn games_with_claims(db: State) -> List<(Text, Game)> {
+  db.games.all().to_list().filter(((id, _)) => db.squares.count_under(id) > 0)
+}
+
 pub fn newest_game(db: State) -> Game? { db.games.all().reversed().limit(1).values().first() }
 
 pub fn game(db: State, id: Str) -> Game {

@@ -1,13 +1,24 @@
 // Giving everyone the squares that they have in another game.
 import calls
-import server/backend { Tx }
+import server/backend { Tx, User }
 import server/members { Member }
+import ../share/details { Details }
 import ../share/grid { Square }
 import ./access
 import ./account
 import ./prizes { Party }
 import ./squares
 import ./state { Game, State }
+
+pub data Source { key id: Text, details: Details }
+
+// The games that this one can copy from, with the latest kickoff first.
+export query sources(user: User, db: State, game_id: Text) -> List<Source> {
+  access.permit(user.role, :copy_squares)
+  others = access.games_with_claims(db).filter(((id, _)) => id != game_id)
+  found = others.map(((id, game)) => Source { id, details: game.details })
+  found.sorted_by(source => source.details.kickoff).reversed()
+}
 
 pub type Reason = taken_by(Party) | disabled | now_staff | allowance_reached
 

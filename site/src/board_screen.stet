@@ -9,6 +9,7 @@ import ../../src/games { Setup }
 import ../../src/locking
 import ./board_facts { why_closed }
 import ./claiming { OpenBoard }
+import ./copy_dialog { CopyDialog }
 import ./counter_claims { CounterBoard }
 import ./grid_view { Grid }
 import ./layout { Shell }
@@ -20,6 +21,7 @@ view BoardScreen(id: Text) at "/games/{id}" in Shell {
   live me = await Server.account.me()
   live details = @game.details
   var opened_at = Clock.now()
+  var is_copying = false
 
   <title>{@details.teams.matchup()}</title>
   <header>
@@ -32,6 +34,11 @@ view BoardScreen(id: Text) at "/games/{id}" in Shell {
       <button class="ghost wide-only" on.click={Window.print()}>
         <Icon name={icons.printer}/>"Print"
       </button>
+      if @me.may.has(:copy_squares) and @game.is_open {
+        <button class="ghost" on.click={@is_copying = true}>
+          <Icon name={icons.copy_plus}/>"Copy squares from another game"
+        </button>
+      }
       if @me.may.has(:run_games) {
         <a class="button ghost" href="/games/{id}/edit"><Icon name={icons.pencil}/>"Edit"</a>
         if @game.is_open { <LockButton game={@game}/> }
@@ -54,6 +61,9 @@ view BoardScreen(id: Text) at "/games/{id}" in Shell {
   } else {
     <OpenBoard game={@game} me={@me}/>
   }
+
+  // It stays if the grid closes meanwhile, so that the manager can finish reading its report.
+  if @is_copying { <CopyDialog game_id={id} on.close={@is_copying = false}/> }
 }
 
 view ClosedBoard(game: Board) {

@@ -91,3 +91,26 @@ test "the staff's tables keep their buttons in view, whatever people have typed"
     expect is_on_screen(tab, css("tbody button, .undone td"), 1280, 2000)
   })
 }
+
+test "a copy's report lists a hundred squares within the screen's width, even if it's sent again" {
+  set_time_limit(2m)
+  play(() => {
+    (manager, _, _) = widest_game(0)
+    (id, bo) = (new_game(manager), joined("bo"))
+    edit_game(manager, id, details => details.allowance = 100)
+    take_name(bo, widest(100))
+    claim_all(bo, id, List.filled_by(100, i => Square(i + 1)))
+    tab = manager.open_tab("/games/{id}")
+    width = each(390, 1280)
+    tab.resize(width, 800)
+    tab.click("Copy squares from another game")
+    expect is_on_screen(tab, css(".source > *"), width, 800)
+    tab.click(css("[role=option]"))
+    tab.set_network(:lost_reply(1))
+    tab.click("Copy the squares")
+    scenarios.wait(10s)
+    expect tab.count(css("dialog tbody tr")) == 100
+    expect is_on_screen(tab, css("dialog h2"), width, 800)
+    expect is_on_screen(tab, css("dialog td"), width, 100_000)
+  })
+}
