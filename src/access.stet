@@ -121,6 +121,13 @@ pub fn finished_games(db: State, cursor: Str) -> store.Page<(Text, Game)> {
 }
 
 pub fn games_with_claims(db: State) -> List<(Text, Game)> {
+  claim every found in result { db.games.row(found.0) == found.1 and db.has_claims(found.0) }
+  claim every id: Text {
+    if db.games.row(id) is not none and db.has_claims(id) {
+      any found in result { found.0 == id }
+    }
+  }
+
   db.games.all().to_list().filter(((id, _)) => db.squares.count_under(id) > 0)
 }
 

@@ -34,6 +34,22 @@ pub proof fn index_counts_squares(db: State, game_id: Str, owner_id: Str) {
   rows_are_counted(db, game_id, owner_id, 100, rows)
 }
 
+pub spec fn index_agrees(db: State, game_id: Str, owner_id: Str) -> Bool {
+  if db.squares.count_by(it => it.holder, (owner_id, game_id)) returns count {
+    count == squares_held(db, game_id, owner_id)
+  }
+}
+
+pub proof fn index_counts_everyone(db: State, game_id: Str) {
+  claim every id: Text { index_agrees(db, game_id, id) }
+
+  prove every id: Text { index_agrees(db, game_id, id) } by {
+    if db.squares.count_by(it => it.holder, (id, game_id)) returns _ {
+      index_counts_squares(db, game_id, id)
+    }
+  }
+}
+
 // By induction, taking one square at a time out of `rows`.
 proof fn rows_are_counted(
   db: State,
@@ -55,7 +71,7 @@ proof fn rows_are_counted(
   }
 }
 
-// Changing one square adds at most one to anyone's count.
+// Claiming a free square adds one to its owner's count, and nothing to anyone else's.
 pub proof fn one_square_counts_once(
   before: State,
   after: State,
@@ -66,8 +82,11 @@ pub proof fn one_square_counts_once(
 ) {
   require 0 <= last <= 100
   require after.squares.differs_only_at(before.squares, (game_id, square))
+  require before.squares.row((game_id, square)) is none
+
+  spec is_counted = square <= last and after.squares.row((game_id, square))?.owner_id == owner_id
   claim held_through(after, game_id, owner_id, last)
-    <= held_through(before, game_id, owner_id, last) + if square <= last { 1 } else { 0 }
+    == held_through(before, game_id, owner_id, last) + if is_counted { 1 } else { 0 }
 
   if last > 0 {
     one_square_counts_once(before, after, game_id, square, owner_id, last - 1)

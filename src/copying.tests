@@ -1,6 +1,5 @@
 import calls { Seen }
 import tasks
-import server/saved_state
 import server/scenarios { TestClient, anonymous, checkpoint, kill, start, wait }
 import ../share/details { Details }
 import ./account { id_of, joined, signed_in }
@@ -9,11 +8,9 @@ import ./games { edit_game, new_game, sample_details }
 import ./locking { lock_call, lock_grid }
 import ./main { on_sunday, play, sunday, wait_until }
 import ./people { invited, listed_id }
-import ./roles { Role }
 import ./scoring { finish_quarter }
 import ./scenes/pool { mails_to }
 import ./squares { claim_all, owners }
-import ./state { Claim }
 
 with scenarios
 

@@ -72,6 +72,10 @@ pub fn add_claim(edit db: State, game_id: Str, square: Square, owner_id: Str, no
   claim if succeeds { db.squares.row((game_id, square))?.owner_id == owner_id }
   claim db.squares.differs_only_at((old db).squares, (game_id, square))
   claim is_kept(old db, db)
+  claim every id: Text {
+    is_gain = succeeds and id == owner_id and (old db).squares.row((game_id, square)) is none
+    squares_held(db, game_id, id) == squares_held(old db, game_id, id) + if is_gain { 1 } else { 0 }
+  }
 
   proof index_counts_squares(db, game_id, owner_id)
   game = access.game_to_claim_in(db, game_id, now)
@@ -89,5 +93,10 @@ pub fn add_claim(edit db: State, game_id: Str, square: Square, owner_id: Str, no
   }
 
   db.squares.insert((game_id, square), Claim { owner_id })
-  proof one_square_counts_once(old db, db, game_id, square, owner_id, 100)
+  prove every id: Text {
+    squares_held(db, game_id, id)
+      == squares_held(old db, game_id, id) + if id == owner_id { 1 } else { 0 }
+  } by {
+    one_square_counts_once(old db, db, game_id, square, id, 100)
+  }
 }

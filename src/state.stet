@@ -150,6 +150,10 @@ pub fn State.holds_square(self, user_id: Str, game_id: Str) -> Bool {
   @squares.count_by(it => it.holder, (user_id, game_id)) > 0
 }
 
+pub spec fn State.has_claims(self, game_id: Str) -> Bool {
+  any square: Square { @squares.row((game_id, square)) is not none }
+}
+
 // A grid that has closed with no claims has promised nothing to anyone.
 pub fn State.has_fixed_terms(self, game_id: Str, now: Moment) -> Bool {
   game = @games.get(game_id) else return false

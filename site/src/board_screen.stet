@@ -63,7 +63,9 @@ view BoardScreen(id: Text) at "/games/{id}" in Shell {
   }
 
   // It stays if the grid closes meanwhile, so that the manager can finish reading its report.
-  if @is_copying { <CopyDialog game_id={id} on.close={@is_copying = false}/> }
+  if @is_copying {
+    <CopyDialog game_id={id} on.close={@is_copying = false}/>
+  }
 }
 
 view ClosedBoard(game: Board) {

@@ -96,7 +96,9 @@ view Outcome(report: Report, on.close) {
   <div class="stack">
     <hgroup>
       // Focusing anything further down would scroll a long report past its start.
-      <h2 tabindex="-1" autofocus>"{report.added.with_noun("square was", "squares were")} added"</h2>
+      <h2 tabindex="-1" autofocus>
+        "{report.added.with_noun("square was", "squares were")} added"
+      </h2>
       if @lines.is_empty() {
         <p>"None was left out."</p>
       } else {

@@ -3,7 +3,6 @@ import calls { Seen }
 import sim
 import tasks
 import test_tabs { css }
-import time
 import server/scenarios { TestClient, checkpoint, move_clock, send_sigterm, start, wait }
 import ../../share/details { Details }
 import ../account { id_of, joined, signed_in }
