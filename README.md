@@ -1,6 +1,6 @@
 # Trade Counter Squares
 
-A free football squares contest for a plumbing wholesaler's regulars. Customers claim squares on their phones, or have staff do it at the counter. The grid locks itself at its closing time, or the manager locks it, which draws the digits. Staff then enter the score, and every screen shows who holds the quarter, who is a field goal away and who has won. Players are mailed their digits and their wins. There's also a view for the shop's TV, and a desk for handing prizes over. NOTES.md has the rules.
+A free football squares contest for a plumbing wholesaler's regulars. Customers claim squares on their phones, or have staff do it at the counter, and the manager can copy everyone's squares from another game. The grid locks itself at its closing time, or the manager locks it, which draws the digits. Staff then enter the score, and every screen shows who holds the quarter, who is a field goal away and who has won. Players are mailed their digits and their wins. There's also a view for the shop's TV, and a desk for handing prizes over. NOTES.md has the rules.
 
 ## Starting it
 
@@ -44,6 +44,14 @@ A correction saves only what was typed over the score as it stands. One by staff
 
 Editing a game changes no square and no other game. Deleting one leaves the other games and their squares alone. A closing time is only ever set in the future, and until the lock it's never after the kickoff. That a fair one is accepted is only tested.
 
+**Of copying squares** (src/copying.stet):
+
+- A copy is accepted just when a manager asks, claims here are open, and the other game is still there and has a claim. Those games are the ones that the server offers, with the latest kickoff first.
+- It changes nothing but free squares of this game, and queues no mail. Each square that it adds goes to the person who has that number in the other game, who is an enabled customer and stays within the allowance.
+- The report that the server sends counts the added squares truly. It lists once each square that its person still doesn't have here, and no others, with their name and address and a reason that's true. If that's the allowance, they were given no higher number.
+
+Which reason is given when several apply, and how the page words and shows the report, are only tested.
+
 **Of the draw.** The digits come from eight random bytes that the lock itself asks the system for, whether it's by hand or by the clock, and from nothing else. A shuffle puts each digit on each edge exactly once, and a score picks the one square that has its last digits. That every draw is about as likely, and that every bit of those bytes counts, are only tested.
 
 **Of the winners and their prizes:**
@@ -82,10 +90,10 @@ Everything else is only tested. That includes all that the pages show, that a gr
 ## Finding your way
 
 - share/ has the grid, the draw and the scoresheet, which both sides use.
-- src/ is the server. Start at state.stet, access.stet and payouts.stet. mailings.stet works out what mail is owed, letters.stet words it, and game_mail.stet sends it. allowance.stet and privacy.stet have only proofs. src/scenes/ tests the pages with several people at once.
+- src/ is the server. Start at state.stet, access.stet and payouts.stet. mailings.stet works out what mail is owed, letters.stet words it, and game_mail.stet sends it. allowance.stet, copy_terms.stet and privacy.stet have only proofs. src/scenes/ tests the pages with several people at once.
 - site/ is the page, which starts in site/src/app.stet.
 
-The prize desk's two lists and the list of people use extra/data_table. The grid doesn't, since it's a fixed board with a heading on two edges and no records to sort or filter. Nor does it use that package's cell cursor, which is for editing text. The short lists beside it are plain lists.
+The prize desk's two lists, the list of people and a copy's report use extra/data_table. The grid doesn't, since it's a fixed board with a heading on two edges and no records to sort or filter. Nor does it use that package's cell cursor, which is for editing text. The short lists beside it are plain lists.
 
 ## Putting it online
 Stet's pages are experimental.
