@@ -14,41 +14,41 @@ To check it, run `stet prove --thorough` and `stet test --thorough --scripts`, w
 
 ## What's proved
 
-The proofs take Stet's store and its sign-in at their word, and are about calls that don't panic.
+The proofs take Stet's store and its sign-in at their word, and are about calls that don't panic. They tell people apart by their accounts. The name that's shown for an account is whatever it has now, and looking that name up is only tested, whether it's for a board, the log, the prize desk or a copy's report.
 
 **Of every change that the server can make** (src/state.stet and src/rules.stet). These are also checked before each change is saved:
 
 - A square has one owner, and never passes straight to another.
-- No new claim takes someone over the allowance. The proof counts the squares themselves, and the check uses an index that's proved to agree (src/allowance.stet).
+- No new claim takes someone over the allowance (src/allowance.stet).
 - A customer changes only their own squares, and staff can't claim one for themselves.
 - No square changes once there are digits, or once the closing time has come by the server's clock. A locked game keeps its digits, teams, prizes, allowance and closing time, and can't be unlocked or deleted. A game with a claim in it keeps those terms from its closing time on.
 - Only a manager sets up or locks a game, and only staff change a score or record a handover. The one exception is that a grid with a claim in it can lock itself once its closing time has come, which is logged as that, under no account.
 - Nobody changes a score, hands over a prize or undoes a handover in a game in which their account holds a square.
-- Each new score gets one log entry, and there are no others. It says truly what happened, which account did it and when, and is never changed. The name that's shown for an account is whatever it has now. A game starts at 0 to 0.
-- A handover says which account made it and when, isn't overwritten, and matches what the score says was won. Each correction is checked for that when it's made, and refused if it would move a prize that's been handed over.
+- Each new score gets one log entry, and there are no others. It says truly what happened, which account did it and when, and is never changed. A game starts at 0 to 0.
+- A handover says which account made it and when, isn't overwritten, and matches what the score says was won. Each correction is checked when it's made, and refused if it would move a prize that's been handed over.
 - Only a manager undoes a handover. Each undoing gets one entry, which has that handover as it was, which account undid it and when. There are no other entries, and none is ever changed or removed.
 - Only its owner sets a phone number, or turns an account's mail off or on.
-- Only a game's lock starts its mail, so one that was locked by an older build sends none. In any other, each change to someone's wins starts their ten minutes afresh.
+- Only a game's lock can start its mail, so a game that was locked before there was mail sends none. Once it has started, each change to someone's wins restarts the ten-minute wait for their mail. That every lock does start the mail is only tested.
 
 No change can leave a square without its game, or an earlier handover with anyone but its winner. Rows that an older build saved are checked for both when the server starts.
 
 **Of accounts** (src/main.stet). The compiler checks that the server never signs anyone up, and calls the library's other ways to add an account only to save an invitation, or to add the manager from its settings. The list of those ways is written by hand. That only staff can send an invitation is left to Stet's sign-in, and tested.
 
-**Of which requests are accepted.** Each of these is accepted just when it's fair, and then saves what was asked for:
+**Of which requests are accepted.** Each of these is accepted whenever the rules in NOTES.md allow it, and never otherwise. It then saves what was asked for:
 
 - Claiming a square, for oneself or for a customer, and freeing one.
 - Locking a grid, adding points, and ending or reopening a quarter. Points change only that team's total, and ending or reopening a quarter leaves those before it as they ended.
 - Handing a prize over, and undoing that.
 
-A correction saves only what was typed over the score as it stands. One by staff who have no square in the game, from an up-to-date screen and with totals that don't fall, is proved to be accepted unless it changes a quarter up to the last one whose prize has been handed over. That a harmless change to those is accepted too is only tested.
+A correction saves only what was typed over the score as it stands. It's accepted if it's from staff with no square in the game, their screen is up to date, and no total falls. That isn't proved of a change to a quarter whose prize has been handed over, or to an earlier one. There it's only tested that a change which moves no prize is accepted.
 
-Editing a game changes no square and no other game. Deleting one leaves the other games and their squares alone. A closing time is only ever set in the future, and until the lock it's never after the kickoff. That a fair one is accepted is only tested.
+Editing a game changes no square and no other game. Deleting one leaves the other games and their squares alone. A closing time is only ever set in the future, and until the lock it's never after the kickoff. The rest of setting up and editing is only tested: that valid details are accepted and saved as typed, that an edit doesn't close claims early, and that moving the closing time opens an empty grid again.
 
 **Of copying squares** (src/copying.stet):
 
-- A copy is accepted just when a manager asks, claims here are open, and the other game is still there and has a claim. Those games are the ones that the server offers, with the latest kickoff first.
+- A copy is accepted just when a manager asks, claims here are open, and the other game is still there and has a claim. The server offers just those other games, with the latest kickoff first.
 - It changes nothing but free squares of this game, and queues no mail. Each square that it adds goes to the person who has that number in the other game, who is an enabled customer and stays within the allowance.
-- The report that the server sends counts the added squares truly. It lists once each square that its person still doesn't have here, and no others, with their name and address and a reason that's true. If that's the allowance, they were given no higher number.
+- The report that the server sends counts the added squares truly. It lists just the squares that were left out, once each, with whom each was for and a reason that's true. Someone who reaches the allowance gets their lowest numbers first.
 
 Which reason is given when several apply, and how the page words and shows the report, are only tested.
 
@@ -58,25 +58,30 @@ Which reason is given when several apply, and how the page words and shows the r
 
 - A quarter is won by the owner of the square that its closing score picks, and by nobody else. If that's unclaimed, its prizes pass to the next quarter, and go unawarded after the fourth. No prize is won twice, and none is lost on the way.
 - The board that the server sends has that game's digits, score and claims, and each quarter's winner and prizes by those rules.
-- A customer's list of prizes has all their wins and no others, and the prize desk's has everyone's. Each names the right prizes, and says truly whether they've been collected. That a win is listed only once is only tested, and so are the names, addresses and number that the desk puts beside it.
-- The desk's list of undoings is given just to staff and managers, and has each entry once, newest first. Each has the accounts, the times and the prizes of that handover, whatever the score is now. The teams, names and addresses that it puts beside those are only tested.
+- A customer's list of prizes has all their wins and no others, and the prize desk's has everyone's. Each names the right prizes, and says truly whether they've been collected. It's only tested that no win is listed twice, and that the teams, date, addresses and phone number beside it are right.
+- The desk's list of undoings is given just to staff and managers, and has each entry once, newest first. Each has the accounts, the times and the prizes of that handover, whatever the score is now. The teams and addresses that it puts beside those are only tested.
 
-**Of the mail to players** (src/mailings.stet). These are about the facts that a mail is written from:
+**Of the mail to players** (src/mailings.stet). These are about the facts that a mail is written from, and not about whether it's sent:
 
 - A mail about digits has all that person's squares and no others, each with its own digits.
-- A mail about wins has all that person's wins in the game and nobody else's. It takes back just the prizes that are on record as mailed to them and are no longer theirs, and once their wait is over there's always a mail to send for such a prize, unless it's been dropped.
-- A mail is checked again on every send, just before the line that completes it. It passes only if it's still true and its reader is enabled and wants mail, and its prizes then go on record.
+- A mail about wins has all that person's wins in the game and nobody else's. It takes back just the prizes that are on record as mailed to them and are no longer theirs.
+- If someone loses a prize that's on record as mailed to them, a correction is ready to send once their wait is over, unless it's been dropped.
+- The last check before a mail goes passes it only if it's still true, and its reader is enabled and wants mail. Its prizes then go on record as mailed.
 
-Putting those facts into words, addressing and sending the mail, ending the wait on time, recording how a send ended, deciding to drop one, and what the prize desk says of it are only tested.
+It's only tested that holders and winners are mailed at all, and that a mail goes only if it passes that last check. The same goes for a mail's wording and address, ending the wait on time, recording how a send ended, deciding to drop a mail, and what the prize desk says of it.
 
-**Of reading the log.** Each line that the server sends is a saved entry, and no page leaves out any of the 500 before its start. The buttons that turn the pages, and the addresses that staff see there, are only tested.
+**Of reading the log.** Each line that the server sends is a saved entry, and a page, which covers up to 500 entries, skips none of them. The buttons that turn the pages, and the addresses that staff see there, are only tested.
 
-**Of the highlights** (site/src/highlights.stet). For any board, the functions that the page asks give the holder, the squares a field goal away, the square that any next score would favor, and the squares that quarters ended on. The holder's square is the quarter's if it ends there and then. Drawing their answers is only tested, at all 100 pairs of last digits for the first three.
+**Of the highlights** (site/src/highlights.stet). For any board, the functions that the page asks give the holder, the squares a field goal away, the square that any next score would favor, and the squares that quarters ended on. The holder's square is the quarter's if it ends there and then. Showing those on the screen is only tested.
 
 **Of what's private:**
 
-- Whether a winner has collected makes no difference to the list of games, a board, a score log or anyone else's list of prizes (src/privacy.stet). The records of undoings and of mail, and who has turned mail off, make none to those, or to the winner's own list. Handovers and undoings make none to what a mail says. For the other queries and the mutations, that's only tested. Neither covers timing, such as an open page's refreshing after each save.
+- Whether a winner has collected makes no difference to the list of games, a board, a score log or anyone else's list of prizes (src/privacy.stet).
+- Undoings, the record of mail, and who has turned mail off make no difference to any of those, or to the winner's own list.
+- Handovers and undoings make no difference to what a mail says.
 - The one function that can read a phone number gives it only to its owner or to staff.
+
+That no other request gives those things away is only tested. Neither the proofs nor the tests cover timing, such as an open page's refreshing after each save.
 
 ## What's checked as it runs
 
