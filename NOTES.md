@@ -2,11 +2,7 @@
 
 ## Open questions for the owner
 
-- Should a copy ever go over the allowance? You asked that everyone gets the same numbers, but nobody
-  may claim more than the allowance. So for now the squares past it are left out, and the manager is
-  told. Raising the allowance and copying again adds them.
-- Should a copy give squares to someone who has since been made staff or a manager? Only customers
-  can be given a square, so for now theirs are left out, and the manager is told.
+None.
 
 ## Rules that always hold
 
