@@ -1,4 +1,4 @@
-// The game and the people that the scenes about mail share.
+// The game and the people that the scenes about mail, handovers and invitations share.
 import server/scenarios { Checkpoint, OutgoingCall, TestClient, checkpoint, move_clock, wait }
 import ../../share/grid { Square }
 import ../account { joined }
@@ -6,6 +6,7 @@ import ../locking { draw_of, lock_grid }
 import ../main { monday, on_sunday, server_time }
 import ../people
 import ../people { invited, listed_id }
+import ../prizes
 import ../scoring { correct_to, finish_quarter, seen_score }
 import ../squares
 import ../squares { claim_all }
@@ -98,4 +99,20 @@ pub fn Pool.play_out(self) {
     skip_to("09:0{i}")
     @end_on(squares[..i + 1])
   }
+}
+
+// Ann wins Tape, Bo Wrench, Cy Cutter and Di Torch, and nobody has collected.
+pub fn finished_pool(manager: TestClient) -> Pool {
+  pool = open_pool(manager)
+  lock_grid(manager, pool.id)
+  squares: List<Square> = [1, 2, 3, 4]
+  for i in 0..4 { pool.end_on(squares[..i + 1]) }
+  pool
+}
+
+// The wins that the prize desk has as collected or as waiting, as in "Tape for ann".
+pub fn Pool.wins(self, are_collected: Bool) -> List<Text> {
+  @sam.send(Server.prizes.desk())
+    .filter(entry => (entry.prize.receipt is not none) == are_collected)
+    .map(entry => "{entry.prize.prizes.join(" and ")} for {entry.winner}")
 }
