@@ -2,6 +2,8 @@
 // import that file here.
 import calls { CallError }
 import site
+import widgets/dialog
+import ../../src/prizes
 import ./layout { Layout }
 import ./account_screen
 import ./board_screen
@@ -13,6 +15,9 @@ import ./prizes_screen
 import ./reset_screens
 import ./sign_in { Welcome }
 import ./tv_screen
+
+// Staff can't undo a handover, so no screen records one until they've said yes to a question.
+claim before Server.prizes.hand_over(_) { dialog.confirm returned true }
 
 const config = site.Config {}
 

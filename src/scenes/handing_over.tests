@@ -1,8 +1,11 @@
 // The question that the prize desk asks before it records a handover.
+import calls { Seen }
 import test_tabs { BrowserTab, css }
 import server/scenarios { wait }
+import ../../share/grid { Square }
 import ../main { on_sunday }
-import ../prizes { hand_over_call }
+import ../prizes
+import ../prizes { DeskEntry, hand_over_call }
 import ./pool { Pool, finished_pool }
 
 with scenarios, test_tabs
@@ -50,5 +53,95 @@ test "confirming records the win that was asked about, unless a correction has m
     till.click(accept)
     expect till.has_text(css("body"), "The score has been changed")
     expect pool.wins(are_collected: false) == ["Cutter for cy", "Torch for ann"]
+  })
+}
+
+type Index = Int where 0 <= it <= 3
+
+table Holder | square: Square {
+  ann        | 1
+  bo         | 2
+  nobody     | 100
+}
+
+// What a colleague does, to the quarter that it gives.
+type Meddling = nothing | hands_over(Index) | undoes(Index) | corrects(Index, Holder)
+
+// Sam presses whichever button is in that place, and then answers. His desk may not have caught up
+// with what was done before he answers.
+data Turn { place: Index, before: Meddling, meanwhile: Meddling, has_caught_up: Bool, agrees: Bool }
+
+fn Pool.desk(self) -> List<DeskEntry> { @manager.send(Server.prizes.desk()) }
+
+// The server refuses some of these, which changes nothing.
+fn Pool.meddle(self, edit squares: List<Square>, meddling: Meddling) {
+  match meddling {
+    :nothing => {}
+    :hands_over(i) | :undoes(i) => {
+      prize = @desk().first_where(it => it.prize.win.quarter == i + 1)?.prize else return
+      _ = @manager.post_call(
+        if meddling is :hands_over(_) {
+          Server.prizes.hand_over(Seen.of(prize.win))
+        } else {
+          Server.prizes.undo_handover(prize.win, prize.receipt?.at else return)
+        }
+      )
+    }
+    :corrects(i, holder) => {
+      var corrected = copy squares
+      corrected[i] = holder.square
+      @land_on(corrected) catch e {
+        expect e.message.contains("has been handed to")
+        return
+      }
+
+      squares = corrected
+    }
+  }
+}
+
+fn question_about(entry: DeskEntry) -> List<Text> {
+  prize = entry.prize
+  prizes = if prize.prizes.size > 2 {
+    "{prize.prizes[..prize.prizes.size - 1].join(", ")}, and {prize.prizes.last() else never}"
+  } else {
+    prize.prizes.join(" and ")
+  }
+
+  [
+    "Hand over {prizes} to {entry.winner}?",
+    "{entry.email} won Q{prize.win.quarter} of Packers at Bears on Mar 7, 2027.",
+  ]
+}
+
+test "whatever colleagues do, Sam records just what he reads and agrees to" (turns: [Turn; 4]) {
+  set_time_limit(5m)
+  at_the_desk((pool, till) => {
+    var squares: List<Square> = [1, 2, 3, 4]
+    for turn in turns {
+      pool.meddle(edit squares, turn.before)
+      wait(2s)
+      (buttons, shown) = (till.count(css("tbody button")), pool.desk())
+      if buttons == 0 { continue }
+      till.click(css("tbody tr:nth-child({turn.place % buttons + 1}) button"))
+      expect pool.desk() == shown
+      question = till.texts(css("dialog h2, dialog p"))
+      expect shown.count(it => question_about(it) == question) == 1
+
+      if not turn.has_caught_up { till.set_network(:offline) }
+      pool.meddle(edit squares, turn.meanwhile)
+      wait(2s)
+      waiting = pool.desk().filter(it => it.prize.receipt is none)
+      till.click(if turn.agrees { accept } else { "Cancel" })
+      till.set_network(:ok)
+      wait(5s)
+
+      left = waiting.filter(it => not turn.agrees or question_about(it) != question)
+      expect pool.desk().filter(it => it.prize.receipt is none) == left
+      is_told = ["already handed that over", "The score has been changed"].any(
+        refusal => till.has_text(css("body"), refusal)
+      )
+      expect is_told == (turn.agrees and left == waiting)
+    }
   })
 }
