@@ -48,6 +48,8 @@ The contest:
   go unawarded. No prize is won twice.
 - A prize is handed over once, to the person who won it. No correction can then move it, and it isn't
   handed over again, unless a manager undoes the handover.
+- A prize is recorded as collected only when staff have confirmed that very prize for that very
+  person.
 - Each undoing stays on record, unaltered, whatever then happens to that win. The record has nothing
   else, so an undo that's refused or changes nothing adds no entry.
 
@@ -100,6 +102,10 @@ Mail about games:
 - Staff can correct any quarter's score, or reopen the last quarter that ended, and the winners
   follow. If that would move a prize that's been handed over, they're told that a manager has to undo
   the handover first.
+- "Hand over" asks first, giving the winner's name and address, the prizes, the game and the quarter.
+  The question stays as it was asked, however the rows move, and a double click doesn't answer it. If
+  by the answer that win is collected, or its winner or prizes differ, nothing is recorded and staff
+  are told.
 - The prize desk lists the undoings, newest first. Each gives the game, the quarter, the winner and
   the prizes as they were handed over, who handed them over and when, and who undid that and when.
   It shows those three people's addresses, and the names that they have now.

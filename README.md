@@ -34,6 +34,8 @@ No change can leave a square without its game, or an earlier handover with anyon
 
 **Of accounts** (src/main.stet). The compiler checks that the server never signs anyone up, and calls the library's other ways to add an account only to save an invitation, or to add the manager from its settings. The list of those ways is written by hand. That only staff can send an invitation is left to Stet's sign-in, and tested.
 
+**Of the page** (site/src/app.stet). The compiler checks that only the prize desk's question can send a handover. That it names the win that it sends, and sends it only on a yes, is only tested.
+
 **Of which requests are accepted.** Each of these is accepted whenever the rules in NOTES.md allow it, and never otherwise. It then saves what was asked for:
 
 - Claiming a square, for oneself or for a customer, and freeing one.
@@ -98,7 +100,7 @@ Everything else is only tested. That includes all that the pages show, that a gr
 - src/ is the server. Start at state.stet, access.stet and payouts.stet. mailings.stet works out what mail is owed, letters.stet words it, and game_mail.stet sends it. allowance.stet, copy_terms.stet and privacy.stet have only proofs. src/scenes/ tests the pages with several people at once.
 - site/ is the page, which starts in site/src/app.stet.
 
-The prize desk's two lists, the list of people and a copy's report use extra/data_table. The grid doesn't, since it's a fixed board with a heading on two edges and no records to sort or filter. Nor does it use that package's cell cursor, which is for editing text. The short lists beside it are plain lists.
+The prize desk's two lists, the list of people and a copy's report use extra/data_table. The grid doesn't, since it's a fixed board with a heading on two edges and no records to sort or filter. Nor does it use that package's cell cursor, which is for editing text. The short lists beside it are plain lists. The question before a handover is a `dialog.AlertDialog`, since one from `dialog.confirm` can vanish when the row that asked it moves or goes.
 
 ## Putting it online
 Stet's pages are experimental.

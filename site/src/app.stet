@@ -2,13 +2,13 @@
 // import that file here.
 import calls { CallError }
 import site
-import widgets/dialog
 import ../../src/prizes
 import ./layout { Layout }
 import ./account_screen
 import ./board_screen
 import ./game_form
 import ./games_screen
+import ./handover_question
 import ./people_screen
 import ./prize_desk
 import ./prizes_screen
@@ -16,8 +16,8 @@ import ./reset_screens
 import ./sign_in { Welcome }
 import ./tv_screen
 
-// Staff can't undo a handover, so no screen records one until they've said yes to a question.
-claim before Server.prizes.hand_over(_) { dialog.confirm returned true }
+// Staff can't undo a handover, so only the question that names its prizes and winner records one.
+claim never uses prizes.hand_over except [handover_question.HandoverQuestion]
 
 const config = site.Config {}
 

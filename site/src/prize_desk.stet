@@ -1,13 +1,12 @@
 // The staff's list of winners, where they record each handover.
-import calls
 import fields
 import locale
 import extra/data_table { DataTable }
 import widgets/dialog
-import widgets/toasts
 import ../../src/account
 import ../../src/mailings { MailStatus }
 import ../../src/prizes { DeskEntry, Receipt }
+import ./handover_question { HandoverQuestion }
 import ./layout { Shell }
 import ./undone_handovers { UndoneHandovers }
 
@@ -70,6 +69,7 @@ view PrizeDesk() at "/prize-desk" in Shell {
   live me = await Server.account.me()
   live lines = List.filled_by(@entries.size, i => Line(i, @entries[i]))
   live table = data_table.table(@lines, line => line.entry_id, columns, default_sort: "status")
+  var asked_about: DeskEntry? = none
 
   <title>"Prize desk"</title>
   <hgroup>
@@ -97,12 +97,16 @@ view PrizeDesk() at "/prize-desk" in Shell {
           entry={entry}
           prizes={line.prizes}
           may_undo={@me.may.has(:undo_handovers)}
+          on.hand_over={@asked_about = entry}
         />
         else => "{@table.cell_text(line, field)}"
       }
     }
   </DataTable>
   <UndoneHandovers entries={@undone}/>
+  if @asked_about is some(entry) {
+    <HandoverQuestion entry={entry} on.close={@asked_about = none}/>
+  }
 }
 
 view StatusCell(entry: DeskEntry) {
@@ -117,15 +121,7 @@ view StatusCell(entry: DeskEntry) {
   }
 }
 
-view HandoverButton(entry: DeskEntry, prizes: Text, may_undo: Bool) {
-  live decision = calls.deciding_on(entry.prize.win)
-
-  fn hand_over() {
-    done = "{prizes} handed to {entry.winner}."
-    await Server.prizes.hand_over(@decision.seen)
-    toasts.show(done, kind: :success)
-  }
-
+view HandoverButton(entry: DeskEntry, prizes: Text, may_undo: Bool, on.hand_over) {
   fn undo(receipt: Receipt) {
     detail =
       "{prizes} will show as waiting for {entry.winner} again, and the undoing stays on record."
@@ -149,7 +145,7 @@ view HandoverButton(entry: DeskEntry, prizes: Text, may_undo: Bool) {
     <button
       class="small"
       aria-label="Hand over {prizes} to {entry.winner}"
-      on.click={await hand_over()}
+      on.click={on.hand_over()}
     >
       "Hand over"
     </button>

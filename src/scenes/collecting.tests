@@ -23,6 +23,7 @@ test "a winner is told, staff hand the prize over, and both screens follow" {
     expect till.texts(css("tbody strong + small"))[..2]
       == ["ann@example.com · 555 0142", "bo@example.com"]
     till.click("Hand over Tape and Wrench to ann")
+    till.click("Hand it over")
     expect till.is_visible("2 wins are waiting to be collected.")
       and till.is_visible("sam · Mar 1, 2027")
     expect till.texts(css("tbody strong")) == ["bo", "ann", "ann"]

@@ -92,6 +92,16 @@ test "the staff's tables keep their buttons in view, whatever people have typed"
   })
 }
 
+test "the question before a handover fits a phone, whatever people have typed" {
+  set_time_limit(2m)
+  play(() => {
+    tab = widest_game(1).0.open_tab("/prize-desk")
+    tab.resize(390, 800)
+    tab.click(css("tbody button"))
+    expect is_on_screen(tab, css("dialog h2, dialog p, dialog button"), 390, 800)
+  })
+}
+
 test "a copy's report lists a hundred squares within the screen's width, even if it's sent again" {
   set_time_limit(2m)
   play(() => {

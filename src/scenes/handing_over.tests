@@ -56,6 +56,45 @@ test "confirming records the win that was asked about, unless a correction has m
   })
 }
 
+test "he's told if a colleague hands that win over, or it's taken away, while he's being asked" {
+  at_the_desk((pool, till) => {
+    till.click("Hand over Wrench to bo")
+    is_handed_over = each(true, false)
+    if is_handed_over {
+      pool.manager.send(hand_over_call(pool.bo))
+    } else {
+      pool.land_on([1, 100, 3, 4])
+    }
+
+    wait(2s)
+    before = pool.desk()
+    till.click(accept)
+    refusal = if is_handed_over {
+      "Counter manager has already"
+    } else {
+      "The score has been changed"
+    }
+
+    expect till.has_text(css("body"), refusal) and pool.desk() == before
+  })
+}
+
+test "a second press doesn't answer yes, however slow it is and however wide the screen" {
+  at_the_desk((pool, till) => {
+    for width in [320, 390, 640, 700, 1280] {
+      till.resize(width, 800)
+      button = till.bounding_box(top_button)
+      till.press_in(top_button, "enter")
+      yes = till.bounding_box(accept)
+      expect yes.x + yes.width < button.x
+      wait(600ms)
+      till.press("enter")
+    }
+
+    expect pool.wins(are_collected: true) == []
+  })
+}
+
 type Index = Int where 0 <= it <= 3
 
 table Holder | square: Square {

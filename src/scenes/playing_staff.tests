@@ -120,6 +120,7 @@ test "a player is still kept out once the game is over, and the board and the de
       == [false, true, true]
     expect tab.count(css("tbody button")) == 1
     tab.click("Hand over Tape and Wrench to bo")
+    tab.click("Hand it over")
     expect first_prize(game.bo).receipt?.staff == "ann"
   })
 }

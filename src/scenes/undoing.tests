@@ -53,6 +53,7 @@ test "the desk still shows an undoing once the prize has been handed over again"
     for _ in 0..2 { game.manager.send(undoing) }
     wait(25h)
     till.click("Hand over Tape and Wrench to bo")
+    till.click("Hand it over")
     expect till.is_visible("sam · Mar 2, 2027")
     expect till.texts(css(".undone td")) == [
       "bo bo@example.com",
