@@ -81,6 +81,18 @@ data Invitation { name: UserName, email: Text, role: Role }
 
 Invitation is backend.Change {
   fn save(self, staff: Staff, edit db: State, edit tx: Tx) {
+    // Whoever is already here keeps their name and their role, and nothing but names is touched.
+    claim every id: Text {
+      if (old db).names.row(id) is some(name) {
+        db.names.row(id) == name
+          and every given in tx.members.new_roles() {
+            given.id != id or (old tx).members.new_roles().has(given)
+          }
+      }
+    }
+
+    claim identical(db, State { ..old db, names: db.names })
+
     if @role is not :customer { access.permit(staff.role, :give_roles) }
     member = password_reset.invite(edit tx, @email, members.as_staff(staff), database)
     members.set_role(edit tx, member.id, @role.rank(), members.as_staff(staff), database)

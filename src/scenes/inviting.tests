@@ -2,12 +2,13 @@
 import calls { Edit }
 import tasks
 import test_tabs { css }
-import server/scenarios { Checkpoint, anonymous, checkpoint, wait }
+import server/scenarios { Checkpoint, anonymous, checkpoint, move_clock, wait }
 import ../account { mailed_code, signed_in }
 import ../main { on_sunday, play }
 import ../people
 import ../people { invited, listed_id }
 import ../reset
+import ../roles { Role }
 import ../squares { owners }
 import ./pool { Pool, finished_pool }
 
@@ -68,5 +69,44 @@ test "of two names that are invited at one address at once, just one is added" {
       wait(20s)
       expect since.outgoing_calls("MAIL").size == 1
     })
+  })
+}
+
+type Standing = pending | expired | accepted | disabled_pending | disabled_accepted
+
+test "no invitation changes an account that's there, whoever's it is and however it's typed" (
+  standing: Standing,
+  role: Role,
+  new_role: Role,
+  capitals: [Bool; 14],
+  is_from_staff: Bool,
+) {
+  set_time_limit(5m)
+  play(() => {
+    (manager, (sam, _)) = (signed_in("manager"), invited("sam", :staff))
+    if standing is :accepted | :disabled_accepted {
+      _ = invited("cy", role)
+    } else {
+      manager.send(Server.people.invite("cy", "cy@example.com", role))
+    }
+
+    wait(5s)
+    if standing is :expired { move_clock(192h) }
+    if standing is :disabled_pending | :disabled_accepted {
+      manager.send(Server.people.set_disabled(listed_id(manager, "cy"), true))
+    }
+
+    var typed = ""
+    for i, is_capital in capitals {
+      letter = "cy@example.com"[i..i + 1]
+      typed += if is_capital { letter.upper_ascii() } else { letter }
+    }
+
+    (before, since) = (manager.send(Server.people.list()), checkpoint())
+    (inviter, given) = if is_from_staff { (sam, Role.customer) } else { (copy manager, new_role) }
+    reply = inviter.post_call(Server.people.invite("Dee Walsh", typed, given))
+    wait(20s)
+    expect manager.send(Server.people.list()) == before
+    expect since.outgoing_calls("MAIL").is_empty() and reply.contains("That address is cy's.")
   })
 }
