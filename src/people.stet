@@ -69,9 +69,8 @@ export query customers(user: User) -> List<Customer> {
   })
 }
 
-// Adds an account, and mails them a link. Until they've used it, inviting them again sends a new
-// one. Checking the mail settings needs a port, which a transaction can't use. So this returns
-// `After`, and Invitation's `save` is the transaction.
+// Adds an account, and mails them a link. Checking the mail settings needs a port, which a
+// transaction can't use. So this returns `After`, and Invitation's `save` is the transaction.
 export mutation invite(_: Staff, name: UserName, email: Text, role: Role) -> After<Invitation, ()> {
   account_mail.check_can_send()
   After(Invitation { name, email, role })
@@ -84,19 +83,24 @@ Invitation is backend.Change {
     // Whoever is already here keeps their name and their role, and nothing but names is touched.
     claim every id: Text {
       if (old db).names.row(id) is some(name) {
-        db.names.row(id) == name
-          and every given in tx.members.new_roles() {
-            given.id != id or (old tx).members.new_roles().has(given)
-          }
+        db.names.row(id) == name and every given in tx.members.new_roles() {
+          given.id != id or (old tx).members.new_roles().has(given)
+        }
       }
     }
 
     claim identical(db, State { ..old db, names: db.names })
 
     if @role is not :customer { access.permit(staff.role, :give_roles) }
+
+    // The library would hand a pending account to the newcomer.
+    if tx.members.any_by_name(@email) is some(holder) {
+      fail calls.invalid("That address is {account.name_of(db, holder.id)}'s.", field: "email")
+    }
+
     member = password_reset.invite(edit tx, @email, members.as_staff(staff), database)
+    db.names.insert(member.id, @name)
     members.set_role(edit tx, member.id, @role.rank(), members.as_staff(staff), database)
-    db.names.put(member.id, @name)
   }
 }
 

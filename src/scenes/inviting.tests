@@ -2,7 +2,7 @@
 import calls { Edit }
 import tasks
 import test_tabs { css }
-import server/scenarios { Checkpoint, anonymous, checkpoint, move_clock, wait }
+import server/scenarios { Checkpoint, anonymous, becomes_true, checkpoint, move_clock, wait }
 import ../account { mailed_code, signed_in }
 import ../main { on_sunday, play }
 import ../people
@@ -37,7 +37,10 @@ test "an invitation to someone else's address is refused, and names them" {
     till.click("Invite someone")
     till.type("Their name", "Dee Walsh")
     for (email, name) in [
-      ("CY@Example.com", "Cy Ortiz"), ("ann@example.com", "ann"), ("di@example.com", "di"),
+      ("CY@Example.com", "Cy Ortiz"),
+      ("ann@example.com", "ann"),
+      ("di@example.com", "di"),
+      ("manager@example.com", "Counter manager"),
     ] {
       till.type("Their email", email)
       till.click("Invite")
@@ -69,6 +72,20 @@ test "of two names that are invited at one address at once, just one is added" {
       wait(20s)
       expect since.outgoing_calls("MAIL").size == 1
     })
+  })
+}
+
+test "an invitation that's sent again, since its reply was lost, isn't refused as taken" {
+  play(() => {
+    (office, since) = (signed_in("manager").open_tab("/people"), checkpoint())
+    office.click("Invite someone")
+    office.type("Their name", "Dee Walsh")
+    office.type("Their email", "dee@example.com")
+    office.set_network(:lost_reply(1))
+    office.click("Invite")
+    expect becomes_true(30s, () => office.is_visible("The invitation is on its way."))
+    wait(20s)
+    expect since.outgoing_calls("MAIL").size == 1
   })
 }
 
