@@ -10,7 +10,8 @@ Who may see and do what:
 
 - Apart from a manager who is added by the server's settings, nobody gets an account without an
   invitation from the staff.
-- No invitation changes the name, role, squares or prizes of an account that's already there.
+- No invitation or new link changes the name, role, squares or prizes of an account that's already
+  there.
 - A visitor sees nothing until they sign in.
 - Everyone who is signed in sees every board, the names on it, and who entered each score.
 - A customer claims squares, gives their own back, and sees their own prizes.
@@ -119,6 +120,8 @@ Mail about games:
   are one person.
 - Inviting an address that has an account is refused, whatever its capitals, and whether that person
   has accepted, hasn't, or is disabled. The refusal names them, and nobody is mailed.
+- Someone who hasn't accepted and isn't disabled can be sent a new link from People, by staff if
+  they're a customer and by a manager whoever they are. It lasts a week, and the old one ends at once.
 - The sign-in screen tells a newcomer to ask at the counter. Those who joined by themselves, when
   that was possible, keep their accounts, squares and prizes.
 - People can change their name at any time, and it changes on every board. Two people may share a

@@ -6,7 +6,7 @@ A free football squares contest for a plumbing wholesaler's regulars. Customers 
 
     ADMIN_EMAIL=you@example.com ADMIN_PASSWORD=a-long-password stet run --watch
 
-Open http://127.0.0.1:8081, sign in with those details as the counter manager, and set up a game. Invite customers and staff under People, where you also change their roles. Each is mailed a link to choose a password, which `stet run` prints. To have it print the mail about games too, set SMTP=log. Managers can demote or disable each other. The server also starts with no settings, but then has no manager. This needs Node 22.15 or later.
+Open http://127.0.0.1:8081, sign in with those details as the counter manager, and set up a game. Invite customers and staff under People, where you also change their roles. Each is mailed a link to choose a password, which `stet run` prints. If it's lost or has expired, choose "Send a new link" from their menu. To have it print the mail about games too, set SMTP=log. Managers can demote or disable each other. The server also starts with no settings, but then has no manager. This needs Node 22.15 or later.
 
 Nobody can join by themselves. **The app can't tell whether two invited addresses are one person,** even cy@ and cy+1@, and each gets its own allowance. It's up to the staff to invite each regular only once, and not to invite themselves as a customer.
 
@@ -33,6 +33,8 @@ The proofs take Stet's store and its sign-in at their word, and are about calls 
 No change can leave a square without its game, or an earlier handover with anyone but its winner. Rows that an older build saved are checked for both when the server starts.
 
 **Of accounts** (src/main.stet). The compiler checks that the server never signs anyone up, and calls the library's other ways to add an account only to save an invitation, or to add the manager from its settings. The list of those ways is written by hand. That only staff can send an invitation is left to Stet's sign-in, and tested.
+
+Neither an invitation nor a new link changes a square, a score or a handover, and a new link sets no name or role (src/people.stet). Nor does an invitation change the name or role of an account that has a name, which is checked on every call. That an address which has an account is refused, whatever its capitals, is only tested, and so is that a new link is mailed and ends the old one.
 
 **Of the page** (site/src/app.stet). The compiler checks that only the prize desk's question can send a handover. That it names the win that it sends, and sends it only on a yes, is only tested.
 

@@ -78,6 +78,30 @@ pub fn permit_renaming(user: User, tx: Tx, id: Str) {
   }
 }
 
+pub fn permit_new_link(user: User, tx: Tx, id: Str) {
+  claim succeeds
+    == (user.role >= Role.staff.rank()
+      and tx.members.get(id) is some(invitee)
+      and invitee.invited
+      and not invitee.disabled
+      and (invitee.role < user.role
+        or (user.role >= Role.manager.rank() and invitee.id != user.id)))
+
+  permit(user.role, :help_customers)
+  member = tx.members.get(id) else fail calls.not_found("That account isn't here.")
+  if not may_change_account(user, member) {
+    fail calls.forbidden("Only a manager can send them a new link.")
+  }
+
+  if not member.invited {
+    fail calls.invalid("They've already accepted their invitation.")
+  }
+
+  if member.disabled {
+    fail calls.invalid("They're disabled, so enable them first.")
+  }
+}
+
 pub fn may_be_given_squares(member: Member) -> Bool {
   not member.disabled and roles.with_rank(member.role) is :customer
 }

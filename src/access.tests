@@ -8,7 +8,7 @@ import ./board { RowGame, row_game }
 import ./games { new_game }
 import ./locking { draw_of, lock_grid }
 import ./main { play }
-import ./people { invited }
+import ./people { invited, listed_id }
 import ./prizes { first_prize, hand_over_call, undo_call }
 import ./profile { set_mail_call, set_phone_call }
 import ./scoring { correct_to, finish_quarter, score, seen_score }
@@ -181,7 +181,7 @@ fn try_as_outsiders(game: RowGame) {
 const only_for_managers = """
   /_calls/people/* /_calls/games/* /_calls/locking/* /_calls/prizes/* /_calls/copying/*
   except /_calls/people/list /_calls/people/customers /_calls/people/invite /_calls/people/withdraw
-  /_calls/people/set_disabled /_calls/people/rename /_calls/games/list
+  /_calls/people/set_disabled /_calls/people/rename /_calls/people/send_new_link /_calls/games/list
   /_calls/prizes/own /_calls/prizes/desk /_calls/prizes/undoings /_calls/prizes/hand_over
   """
 
@@ -192,6 +192,8 @@ fn set_up_users(name: Str) -> Customer {
   expect signed_out.post("/_calls/sign_out", "").status() == 204
   ((clerk, _), (leaver, leaver_id)) =
     (invited("clerk-{name}", :staff), invited("left-{name}", :staff))
+  manager.send(Server.people.invite("new-{name}", "new-{name}@example.com", :customer))
+  clerk.send(Server.people.send_new_link(listed_id(clerk, "new-{name}")))
   set_up_games(manager, user)
   Customer {
     people: [user],

@@ -104,6 +104,23 @@ Invitation is backend.Change {
   }
 }
 
+// For someone who hasn't accepted. It mails a fresh invitation, and ends their old link.
+export mutation send_new_link(_: User, id: Text) -> After<NewLink, ()> {
+  account_mail.check_can_send()
+  After(NewLink { id })
+}
+
+data NewLink { id: Text }
+
+NewLink is backend.Change {
+  fn save(self, user: User, edit db: State, edit tx: Tx) {
+    claim identical(db, old db) and tx.members.new_roles() == (old tx).members.new_roles()
+
+    access.permit_new_link(user, tx, @id)
+    password_reset.queue_code(edit tx, @id, database)
+  }
+}
+
 // Removes someone who hasn't accepted, which ends their link and frees their address.
 export mutation withdraw(staff: Staff, edit db: State, edit tx: Tx, id: Text) {
   members.withdraw_invitation(edit tx, id, members.as_staff(staff), database)

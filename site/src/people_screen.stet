@@ -2,6 +2,7 @@
 import icons { Icon }
 import extra/data_table { DataTable }
 import widgets/menus { Menu, MenuItem }
+import widgets/toasts
 import ../../src/account
 import ../../src/people { Person }
 import ../../src/roles { Role }
@@ -58,6 +59,11 @@ view PersonName(person: Person) {
 view AccountMenu(person: Person, gives_roles: Bool) {
   var is_renaming = false
 
+  fn send_new_link() {
+    await Server.people.send_new_link(person.id)
+    toasts.show("A new link is on its way to {person.email}.", kind: :success)
+  }
+
   <Menu class="ghost icon small" aria-label="Change {person.email}">
     view label() { <Icon name={icons.ellipsis}/> }
     <MenuItem on.click={@is_renaming = true}>"Rename"</MenuItem>
@@ -69,6 +75,9 @@ view AccountMenu(person: Person, gives_roles: Bool) {
     <MenuItem on.click={await Server.people.set_disabled(person.id, not person.is_disabled)}>
       if person.is_disabled { "Enable" } else { "Disable" }
     </MenuItem>
+    if person.is_invited and not person.is_disabled {
+      <MenuItem on.click={await send_new_link()}>"Send a new link"</MenuItem>
+    }
     if person.is_invited {
       <MenuItem on.click={await Server.people.withdraw(person.id)}>
         "Delete the invitation"

@@ -1,27 +1,31 @@
-// Inviting an address that already has an account.
+// Inviting an address that already has an account, and sending a new link instead.
 import calls { Edit }
 import tasks
-import test_tabs { css }
-import server/scenarios { Checkpoint, anonymous, becomes_true, checkpoint, move_clock, wait }
+import test_tabs { css, role }
+import server/scenarios {
+  Checkpoint, anonymous, becomes_true, checkpoint, move_clock, set_peer, start, wait,
+}
+import ../account
 import ../account { mailed_code, signed_in }
 import ../main { on_sunday, play }
 import ../people
 import ../people { invited, listed_id }
+import ../prizes
 import ../reset
 import ../roles { Role }
 import ../squares { owners }
-import ./pool { Pool, finished_pool }
+import ./pool { Pool, finished_pool, mails_to }
 
 with scenarios, test_tabs
 
 // Runs a scene once the game's mail has gone, and gives it the code in Cy's invitation.
 fn after_the_game(scene: fn(Pool, Text)) {
   on_sunday("17:00", manager => {
-    start = checkpoint()
+    at_first = checkpoint()
     pool = finished_pool(manager)
     _ = pool.sam.send(Server.people.rename(listed_id(manager, "cy"), Edit.of("cy", "Cy Ortiz")))
     wait(11m, jumps: 11)
-    invitation = copy start.outgoing_calls("MAIL cy@example.com")[0].body.lines()[0]
+    invitation = copy at_first.outgoing_calls("MAIL cy@example.com")[0].body.lines()[0]
     scene(Pool { ..pool, since: checkpoint() }, Text(invitation.cut('#').1 else never))
   })
 }
@@ -125,5 +129,81 @@ test "no invitation changes an account that's there, whoever's it is and however
     wait(20s)
     expect manager.send(Server.people.list()) == before
     expect since.outgoing_calls("MAIL").is_empty() and reply.contains("That address is cy's.")
+  })
+}
+
+test "after eight days only Cy's latest link works, and he's still Cy Ortiz with his prize" {
+  after_the_game((pool, first_code) => {
+    move_clock(192h)
+    sam = signed_in("sam")
+    (till, before) = (sam.open_tab("/people"), sam.send(Server.people.list()))
+    var codes: List<Text> = [copy first_code]
+    for _ in 0..2 {
+      since = checkpoint()
+      till.click("Change cy@example.com")
+      till.click("Send a new link")
+      expect till.is_visible("A new link is on its way to cy@example.com.")
+      codes.push(mailed_code("cy", since))
+      wait(10s)
+    }
+
+    expect pool.since.outgoing_calls("MAIL").map(mail => mail.header("subject"))
+      == ["You're invited", "You're invited"]
+    expect sam.send(Server.people.list()) == before
+    move_clock(167h)
+    expect codes.map(code => link_works(code)) == [false, false, true]
+    cy = signed_in("cy")
+    me = cy.send(Server.account.me())
+    expect me.name == "Cy Ortiz" and me.may == [:play]
+    expect cy.send(Server.prizes.own()).map(it => (it.prizes, it.receipt)) == [(["Cutter"], none)]
+  })
+}
+
+test "the old link ends at once, even while the new one can't go" {
+  after_the_game((pool, code) => {
+    set_peer("smtp", :down, optional: true)
+    pool.sam.send(Server.people.send_new_link(listed_id(pool.sam, "cy")))
+    expect not link_works(code)
+    set_peer("smtp", :ok)
+    expect link_works(mailed_code("cy", pool.since))
+  })
+}
+
+test "a site that can't send mail refuses a new link, and keeps the old one" {
+  after_the_game((pool, code) => {
+    start(["MAIL_FROM="])
+    expect pool.sam.send(Server.people.send_new_link(listed_id(pool.sam, "cy"))) fails e
+      and e.message == "This site can't send email yet."
+    expect link_works(code)
+  })
+}
+
+test "a new link is offered just when it would be sent, and changes nobody's role" {
+  set_time_limit(2m)
+  play(() => {
+    (manager, (sam, _), (ann, _)) = (signed_in("manager"), invited("sam", :staff), invited("ann"))
+    mos_role = each(Role.customer, Role.staff, Role.manager)
+    (has_accepted, is_disabled) = each((false, false), (true, false), (false, true))
+    if has_accepted {
+      _ = invited("mo", mos_role)
+    } else {
+      manager.send(Server.people.invite("mo", "mo@example.com", mos_role))
+    }
+
+    mo = listed_id(manager, "mo")
+    wait(5s)
+    if is_disabled { manager.send(Server.people.set_disabled(mo, true)) }
+    before = manager.send(Server.people.list())
+    for (sender, may) in [(ann, false), (sam, mos_role is :customer), (copy manager, true)] {
+      (is_due, since) = (may and not has_accepted and not is_disabled, checkpoint())
+      tab = sender.open_tab("/people")
+      if tab.is_visible("Change mo@example.com") { tab.click("Change mo@example.com") }
+      expect tab.texts(role(:menuitem)).has("Send a new link") == is_due
+
+      expect (sender.post_call(Server.people.send_new_link(mo)).status() == 200) == is_due
+      wait(20s)
+      expect mails_to("mo", since).size == if is_due { 1 } else { 0 }
+      expect manager.send(Server.people.list()) == before
+    }
   })
 }
