@@ -1,6 +1,6 @@
 // Choosing between two customers who have one name, at the counter's board.
 import test_tabs { BrowserTab, css, role }
-import server/scenarios { TestClient }
+import server/scenarios { TestClient, wait }
 import ../account { signed_in }
 import ../board
 import ../games { edit_game, new_game }
@@ -30,7 +30,7 @@ fn Counter.tap(self, square: Int) -> Text? {
   @sam.send(Server.people.customers()).first_where(it => it.id == held.owner_id)?.email
 }
 
-fn Counter.shown(self) -> Text? { @tab.texts(css(".chosen .email")).first() }
+fn Counter.shown(self) -> Text? { @tab.texts(css(".lead h2 .email")).first() }
 
 test "Enter keeps the Mike Smith who was chosen, and the board shows his address" {
   play(() => {
@@ -44,5 +44,65 @@ test "Enter keeps the Mike Smith who was chosen, and the board shows his address
     counter.tab.click("Customer")
     counter.tab.click(css("[role=option]", text: "Mike Smith mike1@example.com"))
     expect counter.shown() == "mike1@example.com" and counter.tap(6) == "mike1@example.com"
+  })
+}
+
+type Mike = Int where 1 <= it <= 2
+type Key = enter | escape | tab | home | end | left
+
+type Step =
+  | search(Mike)
+  | click_option(Mike)
+  | edit_the_text
+  | click_the_field
+  | press(Key)
+  | brush_past_the_list
+  | invite_another_mike
+
+test "a choice stays until it's edited or replaced, and squares go to the address that's shown" (
+  first: Mike,
+  steps: [Step; 8],
+) {
+  set_time_limit(5m)
+  play(() => {
+    counter = counter_with_two_mikes()
+    tab = counter.tab
+    var due: Text? = none
+    for i, step in [Step.search(first)] + steps.map(it => it) {
+      match step {
+        :search(mike) => {
+          tab.type("Customer", "mike{mike}")
+          tab.press("enter")
+          due = "mike{mike}@example.com"
+        }
+        :click_option(mike) => {
+          option = css("[role=option]", text: "Mike Smith mike{mike}@example.com")
+          tab.click("Customer")
+          tab.click(option)
+          due = "mike{mike}@example.com"
+        }
+        :edit_the_text => {
+          tab.type("Customer", "Mike")
+          tab.press("tab")
+          due = none
+        }
+        :click_the_field => tab.click("Customer")
+        :press(key) if due is not none => tab.press_in("Customer", key.name)
+        :press(_) => {}
+        :brush_past_the_list => if tab.is_visible(role(:option)) {
+          tab.hover(css("[role=option]:first-child"))
+          tab.hover("Customer")
+        }
+        :invite_another_mike => {
+          counter.sam.send(Server.people.invite("Mike Smith", "a{i}@example.com", :customer))
+          wait(2s)
+        }
+      }
+
+      expect counter.shown() == due
+    }
+
+    tab.press_in("Customer", "tab")
+    expect counter.tap(100) == due
   })
 }
