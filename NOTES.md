@@ -127,6 +127,8 @@ Mail about games:
 - People can change their name at any time, and it changes on every board. Two people may share a
   name, so staff are shown email addresses too, including that of whoever entered a score or handed
   a prize over. Customers see only the name.
+- While a customer is chosen at the counter's board, it shows their address. The choice stays until
+  staff edit the text, or pick someone else by a click or the arrow keys.
 - Names aren't vetted. Staff can rename or disable someone who abuses theirs.
 - Someone who holds squares can still be made staff or a manager. Their squares stay theirs and can
   win, and a colleague hands the prize over. Their board and the prize desk say why they can't.

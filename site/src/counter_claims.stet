@@ -28,8 +28,16 @@ pub view CounterBoard(game: Board) {
 
   <div class="game-layout">
     <section class="card stack lead screen-only">
-      <h2>"Claim for a customer"</h2>
-      <CustomerPicker on.choose={@chosen = value}/>
+      // Names can be alike. The address is above the field, where its open list can't cover it.
+      <h2 class="claiming-for">
+        "Claim for "
+        if @chosen is some(customer) {
+          <span class="email">{customer.email}</span>
+        } else {
+          "a customer"
+        }
+      </h2>
+      <CustomerPicker has_choice={@chosen is not none} on.choose={@chosen = value}/>
       if @chosen is some(customer) {
         <Allowance
           game={game}
@@ -52,7 +60,8 @@ pub view CounterBoard(game: Board) {
 }
 
 // Typing takes back the last choice, so a square never goes to someone other than the one shown.
-view CustomerPicker(on.choose: Customer?) {
+// Once there's a choice no option starts out active, or Enter would swap it for a namesake.
+view CustomerPicker(has_choice: Bool, on.choose: Customer?) {
   live customers = Server.people.customers()
   var typed = ""
 
@@ -60,7 +69,7 @@ view CustomerPicker(on.choose: Customer?) {
     id="customer"
     aria-label="Customer"
     placeholder="Name or email"
-    mode={:auto_highlight}
+    mode={if has_choice { :suggest } else { :auto_highlight }}
     no_options="No customer matches."
     text={@typed}
     options={matching(@customers else [], @typed)}

@@ -44,6 +44,10 @@ test "Enter keeps the Mike Smith who was chosen, and the board shows his address
     counter.tab.click("Customer")
     counter.tab.click(css("[role=option]", text: "Mike Smith mike1@example.com"))
     expect counter.shown() == "mike1@example.com" and counter.tap(6) == "mike1@example.com"
+
+    counter.tab.click("Customer")
+    for key in ["down", "down", "enter"] { counter.tab.press(key) }
+    expect counter.shown() == "mike2@example.com" and counter.tap(7) == "mike2@example.com"
   })
 }
 

@@ -1,0 +1,1 @@
+.claiming-for { overflow-wrap: anywhere }
