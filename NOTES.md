@@ -112,7 +112,8 @@ Mail about games:
   the prizes as they were handed over, who handed them over and when, and who undid that and when.
   It shows those three people's addresses, and the names that they have now.
 - A reopened quarter takes in the points entered since it ended, and its old closing score is then
-  only in the log.
+  only in the log. The question gives that score. If the total has changed since, it also says that
+  this total will take its place, and points to "Correct the score".
 - Whatever a colleague enters while a correction is being typed is kept too. Staff are asked to
   choose only if both have changed the same total, or if that quarter has been taken away.
 - If two staff enter the same play at once, it counts once, and the second is told.

@@ -30,11 +30,8 @@ pub view ScorePad(game: Board, sheet: Scoresheet) {
 
   fn reopen_quarter() {
     question = "Reopen the {ordinal(sheet.quarters_ended())} quarter?"
-    if await dialog.confirm(
-      question,
-      "It has no winner until it's ended again.",
-      accept: "Reopen it",
-    ) {
+    detail = what_reopening_means(game.details.teams, sheet)
+    if await dialog.confirm(question, detail, accept: "Reopen it") {
       await Server.scoring.reopen_quarter(@decision.seen)
     }
   }
@@ -88,6 +85,13 @@ fn what_ending_means(game: Board, sheet: Scoresheet) -> Text {
   }
 
   "At {score}, the winning square is unclaimed."
+}
+
+fn what_reopening_means(teams: Teams, sheet: Scoresheet) -> Text {
+  ended_at = sheet.scores[sheet.quarters_ended() - 1]
+  opening = "It ended at {teams.with_score(ended_at)}, and has no winner until it's ended again."
+  if sheet.score() == ended_at { return opening }
+  "{opening} The total is now {teams.with_score(sheet.score())}, which will take the place of that score. To fix how that quarter ended, use “Correct the score” instead."
 }
 
 view Correction(game_id: Text, teams: Teams, scores: List<Score>, on.close) {
