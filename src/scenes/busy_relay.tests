@@ -1,0 +1,109 @@
+// A full grid's digits, through a relay that limits its connections or stops answering.
+import net
+import streams
+import tasks
+import server/scenarios { start, wait }
+import ../../share/grid { Square }
+import ../account { signed_in }
+import ../games { new_game }
+import ../locking { lock_grid }
+import ../main { play }
+import ../people
+import ../squares
+
+type FakeRelay { open: Int = 0, recipients: List<Text> = [] }
+
+shared port Relay = FakeRelay { admit, leave, accept, mailed }
+
+fn FakeRelay.admit(edit self, limit: Int) -> Bool {
+  if @open >= limit { return false }
+  @open += 1
+  true
+}
+
+fn FakeRelay.leave(edit self) { @open -= 1 }
+fn FakeRelay.accept(edit self, address: Text) { @recipients.push(address) }
+fn FakeRelay.mailed(self) -> List<Text> { @recipients.sorted() }
+
+with scenarios, Relay = FakeRelay {}
+
+// It takes 0.3 s over each mail, and says no more once it's given an address that's `stuck`.
+fn serve(limit: Int, stuck: [Text]) {
+  listener = net.listen("127.0.0.1", 2525) catch _ { never }
+  tasks.workers(
+    () => listener.next_client(),
+    client => {
+      if not Relay.admit(limit) {
+        client.add("421 4.7.0 Error: too many connections\r\n") catch _ {}
+        return
+      }
+
+      converse(client, stuck) catch _ {}
+      Relay.leave()
+    },
+  )
+}
+
+fn converse(client: net.Conn, stuck: [Text]) {
+  var lines = streams.LineReader.new(1000), address = ""
+  client.add("220 hello\r\n")
+  while client.next_line(edit lines) {
+    line = lines.line().utf8_lossy()
+    if line.strip_prefix("RCPT TO:<") is some(rest) { address = rest.cut('>').0 }
+    if stuck.has(address) { continue }
+    if line.trim() == "DATA" {
+      client.add("354 go ahead\r\n")
+      while lines.line().trim() != ".".bytes {
+        if not client.next_line(edit lines) { return }
+      }
+
+      _ = tasks.sleep(300ms)
+      Relay.accept(address)
+    }
+
+    client.add(if line.trim() == "QUIT" { "221 bye\r\n" } else { "250 ok\r\n" })
+  }
+}
+
+fn address_of(square: Int) -> Text { "p{square.zero_pad(3)}@example.com" }
+
+// Locks a grid with 100 holders. All but those who have the `stuck` squares have to have had their
+// mail within a minute, and not get it again.
+fn expect_digits_in_time(limit: Int, stuck: [Int] = []) {
+  play(() => {
+    manager = signed_in("manager")
+    id = new_game(manager)
+    for square in 1..=100 {
+      manager.send(Server.people.invite("Pat", address_of(square), :customer))
+    }
+
+    for i, customer in manager.send(Server.people.customers()).sorted_by(it => copy it.email) {
+      manager.send(Server.squares.claim_for(id, Square(i + 1), customer.id))
+    }
+
+    wait(10s)
+    start(["SMTP=127.0.0.1:2525"])
+    due = List.filled_by(100, i => i + 1).filter(it => not stuck.has(it)).map(address_of)
+    tasks.cancel_when(
+      () => {
+        lock_grid(manager, id)
+        for _ in 0..2 {
+          wait(1m)
+          expect Relay.mailed().size == due.size
+          expect Relay.mailed() == due
+        }
+      },
+      () => serve(limit, stuck.map(address_of)),
+    )
+  })
+}
+
+test "a hundred holders have their digits within a minute, through three connections" {
+  set_time_limit(2m)
+  expect_digits_in_time(limit: 3)
+}
+
+test "ten addresses at which the relay stops answering hold up none of the other ninety" {
+  set_time_limit(2m)
+  expect_digits_in_time(limit: 1000, stuck: [1, 2, 3, 4, 5, 6, 7, 8, 9, 10])
+}
