@@ -11,11 +11,12 @@ import ../main { play }
 import ../people
 import ../squares
 
-type FakeRelay { open: Int = 0, recipients: List<Text> = [] }
+type FakeRelay { open: Int = 0, connections: Int = 0, recipients: List<Text> = [] }
 
-shared port Relay = FakeRelay { admit, leave, accept, mailed }
+shared port Relay = FakeRelay { admit, leave, accept, connection_count, mailed }
 
 fn FakeRelay.admit(edit self, limit: Int) -> Bool {
+  @connections += 1
   if @open >= limit { return false }
   @open += 1
   true
@@ -23,18 +24,19 @@ fn FakeRelay.admit(edit self, limit: Int) -> Bool {
 
 fn FakeRelay.leave(edit self) { @open -= 1 }
 fn FakeRelay.accept(edit self, address: Text) { @recipients.push(address) }
+fn FakeRelay.connection_count(self) -> Int { @connections }
 fn FakeRelay.mailed(self) -> List<Text> { @recipients.sorted() }
 
 with scenarios, Relay = FakeRelay {}
 
 // It takes 0.3 s over each mail, and says no more once it's given an address that's `stuck`.
-fn serve(limit: Int, stuck: [Text]) {
+fn serve(limit: Int, stuck: [Text], refusal: Str) {
   listener = net.listen("127.0.0.1", 2525) catch _ { never }
   tasks.workers(
     () => listener.next_client(),
     client => {
       if not Relay.admit(limit) {
-        client.add("421 4.7.0 Error: too many connections\r\n") catch _ {}
+        client.add(refusal) catch _ {}
         return
       }
 
@@ -65,11 +67,13 @@ fn converse(client: net.Conn, stuck: [Text]) {
   }
 }
 
+const too_many = "421 4.7.0 Error: too many connections\r\n"
+
 fn address_of(square: Int) -> Text { "p{square.zero_pad(3)}@example.com" }
 
 // Locks a grid with 100 holders. All but those who have the `stuck` squares have to have had their
 // mail within a minute, and not get it again.
-fn expect_digits_in_time(limit: Int, stuck: [Int] = []) {
+fn expect_digits_in_time(limit: Int, stuck: [Int] = [], refusal: Str = too_many) {
   play(() => {
     manager = signed_in("manager")
     id = new_game(manager)
@@ -93,7 +97,7 @@ fn expect_digits_in_time(limit: Int, stuck: [Int] = []) {
           expect Relay.mailed() == due
         }
       },
-      () => serve(limit, stuck.map(address_of)),
+      () => serve(limit, stuck.map(address_of), refusal),
     )
   })
 }
@@ -106,4 +110,19 @@ test "a hundred holders have their digits within a minute, through three connect
 test "ten addresses at which the relay stops answering hold up none of the other ninety" {
   set_time_limit(2m)
   expect_digits_in_time(limit: 1000, stuck: [1, 2, 3, 4, 5, 6, 7, 8, 9, 10])
+}
+
+test "while the relay has room for one mail, all but the stuck go in time and in few tries" {
+  set_time_limit(5m)
+  (limit, stuck_count) =
+    each((1, 0), (2, 0), (2, 1), (3, 2), (5, 1), (10, 0), (11, 10), (50, 10), (99, 0))
+
+  // Some relays just hang up.
+  refusal: Text = each(too_many, "")
+  expect_digits_in_time(
+    limit,
+    stuck: List.filled_by(stuck_count, i => 10 * i + 1),
+    refusal: refusal,
+  )
+  expect Relay.connection_count() <= 500
 }
