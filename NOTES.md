@@ -2,7 +2,10 @@
 
 ## Open questions for the owner
 
-None.
+- Should the app hang up sooner on a relay that has stopped answering? If a relay both limits its
+  connections and stops answering at as many addresses as it allows, those fill it for a minute at a
+  time, and everyone else's mail goes in the gaps, minutes late. Hanging up sooner would cut off a
+  relay that's only slow, so for now each mail still gets its minute.
 
 ## Rules that always hold
 
@@ -143,6 +146,8 @@ Mail about games:
   from what was last mailed. It names any prize that they were mailed about and no longer have. A
   reopened quarter counts as a correction, and a prize that only moves to another of their quarters
   isn't taken back.
+- A relay that allows only a few connections is sent mail about as fast as it can take it. With three,
+  at 0.3 seconds a mail, a full grid's digits go well within a minute.
 - A mail that can't be sent yet waits for as long as it takes, and is dropped if a correction
   overtakes it. One whose address is rejected is dropped, and so is one that's due while the site's
   mail settings are missing or incomplete.

@@ -94,7 +94,7 @@ That no other request gives those things away is only tested. Neither the proofs
 
 ## What's only tested
 
-Everything else is only tested. That includes all that the pages show, that a grid locks itself on time, signing in, invitations and giving roles, which details a game may be given, the list of games, merging a correction with a colleague's entry, that a visitor sees nothing, and that no reply gives away an email address or a phone number. What each role may do is proved of the function that decides it, but for the calls that aren't named above, it's only tested that they ask. The tests also cover people acting at once, screens that are out of date, lost replies, crashes and restarts, and search for a request that panics. The mail about wins is compared with a plain model, and tried against a relay that's down, slow, silent or refusing.
+Everything else is only tested. That includes all that the pages show and ask, which customer is chosen at the counter, that a grid locks itself on time, signing in, the rest of invitations, giving roles, which details a game may be given, the list of games, merging a correction with a colleague's entry, that a visitor sees nothing, and that no reply gives away an email address or a phone number. What each role may do is proved of the function that decides it, but for the calls that aren't named above, it's only tested that they ask. The tests also cover people acting at once, screens that are out of date, lost replies, crashes and restarts, and search for a request that panics. The mail about wins is compared with a plain model, and tried against a relay that's down, slow, silent or refusing. A full grid's digits are timed against one that limits its connections or stops answering at some addresses.
 
 ## Finding your way
 
@@ -114,4 +114,4 @@ For a hosting service, run `stet release --verify --target x86_64-linux-gnu` and
 - ADMIN_EMAIL and ADMIN_PASSWORD add a manager. Use an address that's yours, since its mail can reset the password. If no manager can sign in, a new address adds another.
 - SMTP is the mail relay's HOST:PORT, and SMTP_LOGIN is user:password@HOST if it needs a login. MAIL_FROM is the sender's address, and SITE_URL is where a mail's links lead. Without mail, nobody can be invited, and mail about games is dropped and isn't sent later.
 
-While the relay is down, mail about games waits, also through a restart. **A crash during sending may repeat a mail,** and so may restoring a backup, which forgets what has been sent since. If the relay is given a whole mail and never answers, it isn't sent again, and the prize desk calls it unconfirmed. "Sent" means that the relay took it, since the app doesn't see a later bounce.
+While the relay is down, mail about games waits, also through a restart. If it limits its connections, mail takes turns at those that it allows. **A crash during sending may repeat a mail,** and so may restoring a backup, which forgets what has been sent since. If the relay is given a whole mail and never answers, it isn't sent again, and the prize desk calls it unconfirmed. "Sent" means that the relay took it, since the app doesn't see a later bounce.

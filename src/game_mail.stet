@@ -18,6 +18,9 @@ const options = jobs.Options {
   max_concurrent_per_owner: 1,
 }
 
+// It's woken each time that a mail has finished with a connection to the relay.
+const relay_has_room = tasks.Notify.new()
+
 // This and `send_queued` run until the server stops.
 pub fn queue_settled_wins() {
   jobs.when_due(database, db => db.mailings.times(it => it.wait_ends), mailings.end_wait)
@@ -79,6 +82,7 @@ fn deliver(relay: mail.Relay, errand: Errand, letter: Letter, take email: smtp.M
     released_at is not none
   })
 
+  if verdict is not :busy(_) { relay_has_room.wake_one() }
   if released_at is some(at) {
     // A relay that has had the whole mail isn't given it again, even if it never answered.
     if verdict is :done(_) | :outcome_unknown(_) {
@@ -90,7 +94,15 @@ fn deliver(relay: mail.Relay, errand: Errand, letter: Letter, take email: smtp.M
 
   match verdict {
     :give_up(_, _) => :dropped(:rejected)
-    :retry(trouble) | :busy(trouble) | :outcome_unknown(trouble) => fail trouble
+    :busy(trouble) => fail if waits_for_room() { jobs.again_in(0s) } else { trouble }
+    :retry(trouble) | :outcome_unknown(trouble) => fail trouble
     :done(_) => panic("a mail goes only once it's released")
   }
+}
+
+// A mail that the relay has turned away takes over the next connection that another finishes with.
+// Returns false if none comes, as when the relay is down. The limit is random, so that mails which
+// were turned away together don't all come back together.
+fn waits_for_room() -> Bool {
+  relay_has_room.wait(Duration.from_ms(Random.below(10_000))) is :woke
 }
