@@ -94,7 +94,7 @@ Invitation is backend.Change {
     if @role is not :customer { access.permit(staff.role, :give_roles) }
 
     // The library would hand a pending account to the newcomer.
-    if tx.members.any_by_name(@email) is some(holder) {
+    if tx.members.by_name(@email) is some(holder) {
       fail calls.invalid("That address is {account.name_of(db, holder.id)}'s.", field: "email")
     }
 

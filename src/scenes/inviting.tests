@@ -93,7 +93,7 @@ test "an invitation that's sent again, since its reply was lost, isn't refused a
   })
 }
 
-type Standing = pending | expired | accepted | disabled_pending | disabled_accepted
+type Standing = pending | expired | accepted | disabled_pending | disabled_accepted | enabled_again
 
 test "no invitation changes an account that's there, whoever's it is and however it's typed" (
   standing: Standing,
@@ -113,9 +113,12 @@ test "no invitation changes an account that's there, whoever's it is and however
 
     wait(5s)
     if standing is :expired { move_clock(192h) }
-    if standing is :disabled_pending | :disabled_accepted {
-      manager.send(Server.people.set_disabled(listed_id(manager, "cy"), true))
+    cy = listed_id(manager, "cy")
+    if standing is :disabled_pending | :disabled_accepted | :enabled_again {
+      manager.send(Server.people.set_disabled(cy, true))
     }
+
+    if standing is :enabled_again { manager.send(Server.people.set_disabled(cy, false)) }
 
     var typed = ""
     for i, is_capital in capitals {
@@ -165,6 +168,14 @@ test "the old link ends at once, even while the new one can't go" {
     pool.sam.send(Server.people.send_new_link(listed_id(pool.sam, "cy")))
     expect not link_works(code)
     set_peer("smtp", :ok)
+    expect link_works(mailed_code("cy", pool.since))
+  })
+}
+
+test "someone who was disabled before they accepted can be enabled and sent a new link" {
+  after_the_game((pool, _) => {
+    for is_disabled in [true, false] { pool.set_disabled("cy", is_disabled) }
+    pool.sam.send(Server.people.send_new_link(listed_id(pool.sam, "cy")))
     expect link_works(mailed_code("cy", pool.since))
   })
 }
