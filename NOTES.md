@@ -1,12 +1,5 @@
 # Notes
 
-## Open questions for the owner
-
-- Should the app hang up sooner on a relay that has stopped answering? If a relay both limits its
-  connections and stops answering at as many addresses as it allows, those fill it for a minute at a
-  time, and everyone else's mail goes in the gaps, minutes late. Hanging up sooner would cut off a
-  relay that's only slow, so for now each mail still gets its minute.
-
 ## Rules that always hold
 
 Who may see and do what:
@@ -65,7 +58,9 @@ Mail about games:
 - Handovers make no difference to any mail.
 - Nobody who is disabled or has turned these mails off gets one. A game that was locked before there
   were such mails sends none.
-- Trouble with mail never holds up a lock, a score or anyone else's mail.
+- Trouble with mail never holds up a lock or a score. Nor does trouble with one person's mail hold
+  up anyone else's, unless the mails that the relay has stopped answering fill all the connections
+  that it allows.
 - Nothing but a crash during sending repeats a mail.
 
 ## Other things that a user would notice

@@ -114,4 +114,4 @@ For a hosting service, run `stet release --verify --target x86_64-linux-gnu` and
 - ADMIN_EMAIL and ADMIN_PASSWORD add a manager. Use an address that's yours, since its mail can reset the password. If no manager can sign in, a new address adds another.
 - SMTP is the mail relay's HOST:PORT, and SMTP_LOGIN is user:password@HOST if it needs a login. MAIL_FROM is the sender's address, and SITE_URL is where a mail's links lead. Without mail, nobody can be invited, and mail about games is dropped and isn't sent later.
 
-While the relay is down, mail about games waits, also through a restart. If it limits its connections, mail takes turns at those that it allows. **A crash during sending may repeat a mail,** and so may restoring a backup, which forgets what has been sent since. If the relay is given a whole mail and never answers, it isn't sent again, and the prize desk calls it unconfirmed. "Sent" means that the relay took it, since the app doesn't see a later bounce.
+While the relay is down, mail about games waits, also through a restart. If it limits its connections, mail takes turns at those that it allows. Each mail gets a minute, so a relay that stops answering at as many addresses as it allows connections makes everyone else's mail minutes late. **A crash during sending may repeat a mail,** and so may restoring a backup, which forgets what has been sent since. If the relay is given a whole mail and never answers, it isn't sent again, and the prize desk calls it unconfirmed. "Sent" means that the relay took it, since the app doesn't see a later bounce.
