@@ -3,17 +3,19 @@ import server/access_test { Customer }
 import server/request_search
 import server/scenarios { TestClient, anonymous, wait }
 import server/two_worlds
-import ./account { id_of, joined, signed_in }
+import ./account
 import ./board { RowGame, row_game }
+import ./copying
 import ./games { new_game }
 import ./locking { draw_of, lock_grid }
 import ./main { play }
-import ./people { invited, listed_id }
+import ./people
 import ./prizes { first_prize, hand_over_call, undo_call }
-import ./profile { set_mail_call, set_phone_call }
 import ./scoring { correct_to, finish_quarter, score, seen_score }
 import ./squares { claim_all }
-import ./copying
+import ./helpers/accounts {
+  id_of, invited, listed_id, new_customer, set_mail_call, set_phone_call, signed_in,
+}
 
 // This fails if a user can see or change what's another's, or use what's only for staff. It finds
 // each export by itself, so this lists only what's meant to be shared.
@@ -188,7 +190,8 @@ const only_for_managers = """
 // This is called for each of two users, on one server. If the test can't make an export work, it
 // prints a line to add here, and a release waits for that.
 fn set_up_users(name: Str) -> Customer {
-  (user, signed_out, manager) = (joined(name), joined("old-{name}"), signed_in("manager"))
+  (user, signed_out, manager) =
+    (new_customer(name), new_customer("old-{name}"), signed_in("manager"))
   expect signed_out.post("/_calls/sign_out", "").status() == 204
   ((clerk, _), (leaver, leaver_id)) =
     (invited("clerk-{name}", :staff), invited("left-{name}", :staff))

@@ -1,46 +1,16 @@
-// Scenes get their users from `joined` and `signed_in`, and from people.tests.
-import test_tabs { BrowserTab, css, open_tab }
-import server/scenarios {
-  Checkpoint, Reply, TestClient, anonymous, as_user, becomes_true, checkpoint, last_as_reply, wait,
-}
+import test_tabs { css, open_tab }
+import server/scenarios { anonymous, checkpoint, wait }
 import ./games { new_game }
 import ./main { play }
 import ./people
-import ./people { invited }
 import ./reset
 import ./squares { owners }
-
-// A customer who has accepted an invitation.
-pub fn joined(name: Str) -> TestClient { invited(name).0 }
-
-// Returns the code in the newest mail to them, which starts with a link that ends in it.
-pub fn mailed_code(name: Str, since: Checkpoint) -> Text {
-  to_them: Text = "MAIL {name.lower_ascii()}@example.com"
-  expect becomes_true(20s, () => not since.outgoing_calls(to_them).is_empty())
-  line = copy last_as_reply(since.outgoing_calls(to_them)).body.lines()[0]
-  Text(line.cut('#').1 else never)
-}
-
-// The settings in `play` add a manager, who is `signed_in("manager")`.
-//
-// `Server.FILE.NAME(…)` makes the call that the page would. A client's `send` sends it and returns
-// the result, or fails as it would on the page. `post_call` returns the whole reply.
-pub fn signed_in(name: Str) -> TestClient {
-  signing_in = Server.account.sign_in("{name}@example.com", "a-password")
-  as_user(name).with_login(anonymous().post_call(signing_in))
-}
-
-pub fn id_of(person: TestClient) -> Text { person.send(Server.account.me()).id }
-
-pub fn sign_in_by_form(tab: BrowserTab, name: Str, password: Str) {
-  tab.type("Email", "{name}@example.com")
-  tab.type("Password", password)
-  tab.click("Sign in")
-}
+import ./helpers/accounts { invited, new_customer, sign_in_by_form, signed_in }
+import ./helpers/mailbox { mailed_code }
 
 test "signing in takes the right password, which its owner can change" with scenarios, test_tabs {
   play(() => {
-    (_, tab) = (joined("ann"), open_tab("/"))
+    (_, tab) = (new_customer("ann"), open_tab("/"))
     sign_in_by_form(tab, "ann", "a-wrong-one")
     expect tab.is_visible("Those details don't match an account.")
     sign_in_by_form(tab, "ann", "a-password")
@@ -96,7 +66,7 @@ test "a newcomer whom staff invite sets a password and claims a square" with sce
 test "a customer can't invite anyone" with scenarios {
   play(() => {
     inviting = Server.people.invite("Cy", "cy+1@example.com", :customer)
-    expect joined("cy").send(inviting) fails e and e.kind is :forbidden
+    expect new_customer("cy").send(inviting) fails e and e.kind is :forbidden
     expect anonymous().send(inviting) fails e and e.kind is :signed_out
   })
 }

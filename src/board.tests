@@ -1,17 +1,17 @@
 import server/scenarios { TestClient }
 import ../share/draw { Draw }
-import ./account { joined, signed_in }
 import ./games { edit_game, new_game }
 import ./locking { draw_of, lock_grid }
 import ./main { play }
 import ./scoring { correct_to, finish_quarter }
 import ./squares { claim_all }
+import ./helpers/accounts { new_customer, signed_in }
 
 // A locked game in which Ann has the top row, Bo has the second, and the rest is unclaimed.
 pub data RowGame { id: Text, draw: Draw, manager: TestClient, ann: TestClient, bo: TestClient }
 
 pub fn row_game() -> RowGame {
-  (manager, ann, bo) = (signed_in("manager"), joined("ann"), joined("bo"))
+  (manager, ann, bo) = (signed_in("manager"), new_customer("ann"), new_customer("bo"))
   id = new_game(manager)
   edit_game(manager, id, details => details.allowance = 10)
   claim_all(ann, id, [1, 2, 3, 4, 5, 6, 7, 8, 9, 10])

@@ -1,16 +1,17 @@
-import calls { Seen }
+import calls
 import tasks
 import server/scenarios { TestClient, anonymous, checkpoint, kill, start, wait }
 import ../share/details { Details }
-import ./account { id_of, joined, signed_in }
 import ./board
 import ./games { edit_game, new_game, sample_details }
-import ./locking { lock_call, lock_grid }
-import ./main { on_sunday, play, sunday, wait_until }
-import ./people { invited, listed_id }
+import ./locking { lock_grid }
+import ./main { play }
+import ./people
 import ./scoring { finish_quarter }
-import ./scenes/pool { mails_to }
 import ./squares { claim_all, owners }
+import ./helpers/accounts { id_of, invited, listed_id, new_customer, signed_in }
+import ./helpers/calendar { on_sunday, sunday, wait_until }
+import ./helpers/mailbox { mails_to }
 
 with scenarios
 
@@ -32,7 +33,8 @@ pub fn later_game(manager: TestClient, title: Str, days_later: Int) -> Text {
 
 pub fn two_weeks() -> Weeks {
   (manager, (sam, _)) = (signed_in("manager"), invited("sam", :staff))
-  (ann, bo, di, ed) = (joined("ann"), joined("bo"), joined("di"), joined("ed"))
+  (ann, bo, di, ed) =
+    (new_customer("ann"), new_customer("bo"), new_customer("di"), new_customer("ed"))
   sam.send(Server.people.invite("cy", "cy@example.com", :customer))
   first = later_game(manager, "Week 1", 0)
   claim_all(ann, first, [12, 1])

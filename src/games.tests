@@ -3,14 +3,13 @@ import time
 import server/saved_state
 import server/scenarios { TestClient, anonymous, wait }
 import ../share/details { Prizes, Teams }
-import ./account { joined, signed_in }
 import ./locking { lock_grid }
 import ./main { play }
-import ./people { invited }
-import ./scoring { finish_quarter }
 import ./roles { Role }
+import ./scoring { finish_quarter }
 import ./squares { claim_all }
 import ./state { Claim }
+import ./helpers/accounts { invited, new_customer, signed_in }
 
 // A scene starts on the Monday before this game.
 pub fn sample_details() -> Details {
@@ -27,7 +26,7 @@ pub fn new_game(manager: TestClient) -> Text { manager.send(Server.games.create(
 
 test "only the manager sets up a game, and a visitor can't see it" with scenarios {
   play(() => {
-    for other in [joined("ann"), invited("sam", :staff).0] {
+    for other in [new_customer("ann"), invited("sam", :staff).0] {
       expect new_game(other) fails e and e.message.contains("Only the counter manager")
     }
 
@@ -49,7 +48,7 @@ test "a game needs two different teams, and a kickoff that's still to come" with
 
 test "the second page of finished games starts where the first one ends" with scenarios {
   play(() => {
-    (manager, ann) = (signed_in("manager"), joined("ann"))
+    (manager, ann) = (signed_in("manager"), new_customer("ann"))
     for week in 1..=26 {
       id = manager.send(Server.games.create(Details { ..sample_details(), title: "Week {week}" }))
       finish_game(manager, ann, id)
@@ -71,7 +70,7 @@ fn finish_game(manager: TestClient, customer: TestClient, id: Str) {
 test "every unfinished game is on the first page, and each game is on just one page"
     with scenarios {
   play(() => {
-    (manager, ann) = (signed_in("manager"), joined("ann"))
+    (manager, ann) = (signed_in("manager"), new_customer("ann"))
     ids = List.filled_by(30, _ => new_game(manager))
     finished = each(ids[..0].list(), ids[..25].list(), ids[5..].list(), ids[2..26].list())
     for id in finished { finish_game(manager, ann, id) }
@@ -90,7 +89,7 @@ test "every unfinished game is on the first page, and each game is on just one p
 
 test "a customer sees that there's no game, and then the new one" with scenarios, test_tabs {
   play(() => {
-    tab = joined("ann").open_tab("/")
+    tab = new_customer("ann").open_tab("/")
     expect tab.has_text(css("main"), "There's no game yet.")
     _ = new_game(signed_in("manager"))
     wait(1s)

@@ -3,15 +3,14 @@ import server/saved_state
 import server/scenarios { TestClient, kill, start }
 import ../share/details { Details }
 import ../share/draw { Draw }
-import ./account { id_of, joined, signed_in }
 import ./board
 import ./games { edit_game, new_game, sample_details }
 import ./locking
 import ./main { play }
-import ./people { invited }
 import ./roles { Role }
-import ./state { Claim, Game }
 import ./squares { claim_all, owners }
+import ./state { Claim, Game }
+import ./helpers/accounts { id_of, invited, new_customer, signed_in }
 
 with scenarios
 
@@ -27,7 +26,7 @@ pub fn draw_of(viewer: TestClient, id: Str) -> Draw? {
 
 // Returns the manager, Ann, and a game in which she has square 7.
 fn open_game() -> (TestClient, TestClient, Text) {
-  (manager, ann) = (signed_in("manager"), joined("ann"))
+  (manager, ann) = (signed_in("manager"), new_customer("ann"))
   id = new_game(manager)
   claim_all(ann, id, [7])
   (manager, ann, id)

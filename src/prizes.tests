@@ -2,12 +2,12 @@ import calls { Edit }
 import tasks
 import server/scenarios { TestClient, wait }
 import ../share/scoresheet { Score }
-import ./account { id_of }
-import ./board { RowGame, row_game }
+import ./board { row_game }
 import ./main { play }
-import ./people { invited }
+import ./people
 import ./prizes
 import ./scoring { correct_call, correct_to, seen_score }
+import ./helpers/accounts { id_of, invited }
 
 with scenarios
 

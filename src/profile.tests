@@ -1,35 +1,16 @@
 import test_tabs
-import server/scenarios { TestClient }
-import ./account { joined, signed_in }
+import server/scenarios
 import ./games { new_game }
 import ./main { play }
 import ./people
 import ./profile
 import ./squares { claim_all, owners }
-
-pub fn set_phone_call(person: TestClient, phone: Phone) -> calls.ExportCall<Profile> {
-  saved = person.send(Server.profile.own())
-  Server.profile.update(Edit.of(saved, Profile { ..saved, phone }))
-}
-
-pub fn set_mail_call(person: TestClient, wants_mail: Bool) -> calls.ExportCall<Profile> {
-  saved = person.send(Server.profile.own())
-  Server.profile.update(Edit.of(saved, Profile { ..saved, wants_mail }))
-}
-
-pub fn set_mail(person: TestClient, wants_mail: Bool) {
-  _ = person.send(set_mail_call(person, wants_mail))
-}
-
-pub fn take_name(person: TestClient, name: UserName) {
-  saved = person.send(Server.profile.own())
-  _ = person.send(Server.profile.update(Edit.of(saved, Profile { ..saved, name })))
-}
+import ./helpers/accounts { new_customer, signed_in }
 
 test "a customer's new name shows on the board, and staff see their number until it's removed"
     with scenarios, test_tabs {
   play(() => {
-    (manager, ann) = (signed_in("manager"), joined("ann"))
+    (manager, ann) = (signed_in("manager"), new_customer("ann"))
     id = new_game(manager)
     claim_all(ann, id, [7])
     tab = ann.open_tab("/account")
@@ -47,7 +28,7 @@ test "a customer's new name shows on the board, and staff see their number until
 
 test "anyone turns their mail off and on again on their account page" with scenarios, test_tabs {
   play(() => {
-    ann = joined("ann")
+    ann = new_customer("ann")
     tab = ann.open_tab("/account")
     expect tab.is_checked("Email me my digits and my wins")
     for wants_mail in [false, true] {

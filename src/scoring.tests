@@ -1,14 +1,13 @@
 import tasks
 import server/scenarios { TestClient, kill, start }
 import ../share/scoresheet { Score }
-import ./account { joined, signed_in }
 import ./board
 import ./games { new_game }
 import ./locking { lock_grid }
 import ./main { play }
-import ./people { invited }
 import ./scoring
 import ./squares { claim_all }
+import ./helpers/accounts { invited, new_customer, signed_in }
 
 with scenarios
 
@@ -46,7 +45,7 @@ pub fn totals(viewer: TestClient, id: Str) -> Text {
 
 // Returns the manager, Ann, and a locked game in which she has square 7.
 fn locked_game() -> (TestClient, TestClient, Text) {
-  (manager, ann) = (signed_in("manager"), joined("ann"))
+  (manager, ann) = (signed_in("manager"), new_customer("ann"))
   id = new_game(manager)
   claim_all(ann, id, [7])
   lock_grid(manager, id)

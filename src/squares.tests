@@ -1,10 +1,10 @@
 import tasks
 import server/scenarios { TestClient, anonymous, kill, start }
-import ./account { id_of, joined, signed_in }
+import ./board
 import ./games { edit_game, new_game }
 import ./main { play }
-import ./people { invited, listed_id }
-import ./board
+import ./people
+import ./helpers/accounts { id_of, invited, listed_id, new_customer, signed_in }
 
 pub fn claim_all(customer: TestClient, game_id: Str, squares: [Square]) {
   for square in squares { customer.send(Server.squares.claim_own(game_id, square)) }
@@ -19,7 +19,7 @@ test "five customers claim one square at once, and exactly one gets it" with sce
   play(() => {
     id = new_game(signed_in("manager"))
     names: List<Text> = ["ann", "bo", "cy", "di", "ed"]
-    customers = names.map(name => joined(name))
+    customers = names.map(name => new_customer(name))
     simulate(only: [], () => {
       replies = tasks.map_index(5, i => customers[i].post_call(Server.squares.claim_own(id, 7)))
       winner = names[replies.find_where(reply => reply.status() == 200) else never]
@@ -31,7 +31,7 @@ test "five customers claim one square at once, and exactly one gets it" with sce
 
 test "a customer who claims six squares at once gets only their allowance" with scenarios {
   play(() => {
-    (id, ann) = (new_game(signed_in("manager")), joined("ann"))
+    (id, ann) = (new_game(signed_in("manager")), new_customer("ann"))
     simulate(only: [], () => {
       replies = tasks.map_index(6, i => ann.post_call(Server.squares.claim_own(id, i + 1)))
       expect replies.count(reply => reply.contains("The allowance is 3 squares each.")) == 3
@@ -43,7 +43,7 @@ test "a customer who claims six squares at once gets only their allowance" with 
 test "each customer has their own allowance in each game, and gets back what they free"
     with scenarios {
   play(() => {
-    (manager, ann, bo) = (signed_in("manager"), joined("ann"), joined("bo"))
+    (manager, ann, bo) = (signed_in("manager"), new_customer("ann"), new_customer("bo"))
     (first, second) = (new_game(manager), new_game(manager))
     claim_all(ann, first, [1, 2, 100, 100])
     claim_all(ann, second, [1])
@@ -57,7 +57,7 @@ test "each customer has their own allowance in each game, and gets back what the
 
 test "a lower allowance takes no square away, but stops new claims" with scenarios {
   play(() => {
-    (manager, ann) = (signed_in("manager"), joined("ann"))
+    (manager, ann) = (signed_in("manager"), new_customer("ann"))
     id = new_game(manager)
     claim_all(ann, id, [1, 2])
     edit_game(manager, id, details => details.allowance = 1)
@@ -68,7 +68,7 @@ test "a lower allowance takes no square away, but stops new claims" with scenari
 
 test "a customer can't free someone else's square, whoever they say it belongs to" with scenarios {
   play(() => {
-    (id, ann, bo) = (new_game(signed_in("manager")), joined("ann"), joined("bo"))
+    (id, ann, bo) = (new_game(signed_in("manager")), new_customer("ann"), new_customer("bo"))
     claim_all(ann, id, [7])
     expect bo.send(Server.squares.free(id, 7, id_of(ann))) fails e and e.kind is :forbidden
     expect bo.send(Server.squares.free(id, 7, id_of(bo))) fails e
@@ -91,7 +91,7 @@ test "staff and visitors can't claim a square" with scenarios {
 
 test "a claim is saved once through crashes, and lasts through a restart" with scenarios {
   play(() => {
-    (id, ann) = (new_game(signed_in("manager")), joined("ann"))
+    (id, ann) = (new_game(signed_in("manager")), new_customer("ann"))
     same_call = ann.with_header("idempotency-key", "first-claim")
     _ = simulate(() => same_call.post_call(Server.squares.claim_own(id, 7)))
     claim_all(same_call, id, [7])
@@ -103,7 +103,7 @@ test "a claim is saved once through crashes, and lasts through a restart" with s
 
 test "deleting a game leaves the other games' squares alone" with scenarios {
   play(() => {
-    (manager, ann) = (signed_in("manager"), joined("ann"))
+    (manager, ann) = (signed_in("manager"), new_customer("ann"))
     (deleted, kept) = (new_game(manager), new_game(manager))
     for id in [copy deleted, copy kept] { claim_all(ann, id, [7]) }
     manager.send(Server.games.delete(calls.Seen.of(manager.send(Server.games.setup(deleted)))))

@@ -1,12 +1,11 @@
 import test_tabs { css }
 import server/scenarios { wait }
-import ../account { id_of }
-import ../board { RowGame, row_game }
+import ../board { row_game }
 import ../main { play }
-import ../people { invited }
+import ../people
 import ../prizes { hand_over_call }
-import ../profile { take_name }
 import ../scoring { correct_to, finish_quarter }
+import ../helpers/accounts { invited, take_name }
 
 with scenarios, test_tabs
 

@@ -1,6 +1,6 @@
 import test_tabs { css }
 import server/scenarios { wait }
-import ../board { RowGame, row_game }
+import ../board { row_game }
 import ../games { edit_game, new_game }
 import ../locking { lock_grid }
 import ../main { play }

@@ -4,12 +4,12 @@ import streams
 import tasks
 import server/scenarios { start, wait }
 import ../../share/grid { Square }
-import ../account { signed_in }
 import ../games { new_game }
 import ../locking { lock_grid }
 import ../main { play }
 import ../people
 import ../squares
+import ../helpers/accounts { signed_in }
 
 type FakeRelay { open: Int = 0, connections: Int = 0, recipients: List<Text> = [] }
 

@@ -1,12 +1,11 @@
 // Choosing between two customers who have one name, at the counter's board.
 import test_tabs { BrowserTab, css, role }
 import server/scenarios { TestClient, wait }
-import ../account { signed_in }
 import ../board
 import ../games { edit_game, new_game }
 import ../main { play }
 import ../people
-import ../people { invited }
+import ../helpers/accounts { invited, signed_in }
 
 with scenarios, test_tabs
 

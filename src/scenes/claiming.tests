@@ -1,16 +1,16 @@
 import test_tabs { BrowserTab, css, role }
 import server/scenarios { TestClient, wait }
 import ../../share/grid { Square }
-import ../account { id_of, joined, signed_in }
 import ../games { edit_game, new_game }
 import ../main { play }
 import ../squares { claim_all, owners }
+import ../helpers/accounts { id_of, new_customer, signed_in }
 
 with scenarios, test_tabs
 
 test "a customer claims squares up to the allowance, and gives one back" {
   play(() => {
-    (id, ann, bo) = (new_game(signed_in("manager")), joined("ann"), joined("bo"))
+    (id, ann, bo) = (new_game(signed_in("manager")), new_customer("ann"), new_customer("bo"))
     claim_all(bo, id, [1, 2])
     tab = ann.open_tab("/games/{id}")
     tab.click("Square 12, free")
@@ -32,7 +32,7 @@ test "a customer claims squares up to the allowance, and gives one back" {
 test "of two customers who both see a square as free, the second is told who has it" {
   play(() => {
     address = "/games/{new_game(signed_in("manager"))}"
-    (ann, bo) = (joined("ann").open_tab(address), joined("bo").open_tab(address))
+    (ann, bo) = (new_customer("ann").open_tab(address), new_customer("bo").open_tab(address))
     bo.set_network(:late_request(2s))
     bo.click("Square 7, free")
     ann.click("Square 7, free")
@@ -44,7 +44,7 @@ test "of two customers who both see a square as free, the second is told who has
 
 test "a claim is made once, whatever the network does" {
   play(() => {
-    (id, ann) = (new_game(signed_in("manager")), joined("ann"))
+    (id, ann) = (new_game(signed_in("manager")), new_customer("ann"))
     tab = ann.open_tab("/games/{id}")
     tab.set_network(each(:lost_request(1), :lost_reply(1), :repeat(5s)))
     tab.click("Pick one at random")
@@ -55,7 +55,7 @@ test "a claim is made once, whatever the network does" {
 
 test "the arrow keys move round the grid, and stop at its edges" {
   play(() => {
-    tab = joined("ann").open_tab("/games/{new_game(signed_in("manager"))}")
+    tab = new_customer("ann").open_tab("/games/{new_game(signed_in("manager"))}")
     tab.focus("Square 1, free")
     for key in ["up", "left", "down", "down", "right", "enter"] { tab.press(key) }
     expect tab.is_focused("Square 22, ann")
@@ -64,7 +64,7 @@ test "the arrow keys move round the grid, and stop at its edges" {
 
 test "staff claim a square for the customer that they choose, and free it again" {
   play(() => {
-    (manager, _, bo) = (signed_in("manager"), joined("ann"), joined("bo"))
+    (manager, _, bo) = (signed_in("manager"), new_customer("ann"), new_customer("bo"))
     id = new_game(manager)
     tab = manager.open_tab("/games/{id}")
     tab.click("Square 7, free")
@@ -87,11 +87,11 @@ test "staff claim a square for the customer that they choose, and free it again"
 test "claims stay open after kickoff, and the board says why" {
   play(() => {
     id = new_game(signed_in("manager"))
-    early = joined("bo").open_tab("/games/{id}")
+    early = new_customer("bo").open_tab("/games/{id}")
     expect early.count(css(".alert")) == 0
     early.close()
     wait(168h)
-    tab = joined("ann").open_tab("/games/{id}")
+    tab = new_customer("ann").open_tab("/games/{id}")
     expect tab.has_text(css(".alert"), "Kickoff has passed.")
     tab.click("Square 7, free")
     expect tab.is_visible("Square 7, ann")
@@ -100,11 +100,11 @@ test "claims stay open after kickoff, and the board says why" {
 
 test "a full grid offers no more squares, even to someone with some allowance left" {
   play(() => {
-    (manager, ann) = (signed_in("manager"), joined("ann"))
+    (manager, ann) = (signed_in("manager"), new_customer("ann"))
     id = new_game(manager)
     edit_game(manager, id, details => details.allowance = 100)
     claim_all(ann, id, List.filled_by(100, i => Square(i + 1)))
-    tab = joined("bo").open_tab("/games/{id}")
+    tab = new_customer("bo").open_tab("/games/{id}")
     expect tab.has_text(css("main"), "The grid is full.")
       and not tab.is_visible("Pick one at random")
     office = manager.open_tab("/games/{id}")
@@ -115,7 +115,7 @@ test "a full grid offers no more squares, even to someone with some allowance le
 
 test "someone who is over a lowered allowance isn't told to give a square back to swap it" {
   play(() => {
-    (manager, ann) = (signed_in("manager"), joined("ann"))
+    (manager, ann) = (signed_in("manager"), new_customer("ann"))
     id = new_game(manager)
     claim_all(ann, id, [1, 2, 3])
     edit_game(manager, id, details => details.allowance = 2)
@@ -127,7 +127,7 @@ test "someone who is over a lowered allowance isn't told to give a square back t
 
 test "the board and a refusal offer a swap just when it would work" {
   play(() => {
-    (manager, ann) = (signed_in("manager"), joined("ann"))
+    (manager, ann) = (signed_in("manager"), new_customer("ann"))
     id = new_game(manager)
     claim_all(ann, id, [1, 2, 3])
     allowance = each(1, 2, 3)

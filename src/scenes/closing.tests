@@ -3,18 +3,17 @@ import calls { Seen }
 import sim
 import tasks
 import test_tabs { css }
-import server/scenarios { TestClient, checkpoint, move_clock, send_sigterm, start, wait }
+import server/scenarios { TestClient, checkpoint, send_sigterm, start, wait }
 import ../../share/details { Details }
-import ../account { id_of, joined, signed_in }
-import ../games
-import ../games { edit_game, new_game, sample_details }
 import ../board
+import ../games { sample_details }
+import ../games { edit_game, new_game }
 import ../locking { draw_of, lock_call, lock_grid }
-import ../main { on_sunday, server_time, sunday, wait_until }
-import ../state { Event }
-import ../people { invited }
 import ../squares
 import ../squares { claim_all, owners }
+import ../state { Event }
+import ../helpers/accounts { id_of, invited, new_customer }
+import ../helpers/calendar { on_sunday, server_time, sunday, wait_until }
 
 with scenarios
 
@@ -42,7 +41,7 @@ test "a closing time is still to come when it's set, and until the lock it's by 
     expect edit_game(manager, id, details => details.kickoff = sunday("17:00")) fails e
       and e.message.contains("later than the kickoff")
 
-    claim_all(joined("ann"), id, [1])
+    claim_all(new_customer("ann"), id, [1])
     lock_grid(manager, id)
     expect close_at(manager, id, each(none, some(sunday("17:00")))) fails e
       and e.message.contains("The grid is locked")
@@ -52,7 +51,8 @@ test "a closing time is still to come when it's set, and until the lock it's by 
 
 test "from the closing time, no square changes and the terms are fixed" {
   on_sunday("17:29", manager => {
-    (id, di, (sam, _)) = (game_closing_at(manager, "17:30"), joined("di"), invited("sam", :staff))
+    (id, di, (sam, _)) =
+      (game_closing_at(manager, "17:30"), new_customer("di"), invited("sam", :staff))
     wait_until(sunday("17:30") - 1s)
     claim_all(di, id, [4])
     wait_until(sunday("17:30"))
@@ -75,7 +75,7 @@ test "from the closing time, no square changes and the terms are fixed" {
 
 test "a grid that closed with no claims can still be edited or deleted" {
   on_sunday("17:29", manager => {
-    (id, ann) = (game_closing_at(manager, "17:30"), joined("ann"))
+    (id, ann) = (game_closing_at(manager, "17:30"), new_customer("ann"))
     wait_until(sunday("17:31"))
     edit_game(manager, id, details => details.prizes.first = "Gum")
     expect claim_all(ann, id, [1]) fails e and e.message.contains("Claims have closed")
@@ -89,7 +89,7 @@ fn log_of(viewer: TestClient, id: Str) -> List<(Event, Text?)> {
 
 test "the grid locks itself, and the log says so and names nobody" with test_tabs {
   on_sunday("17:29", manager => {
-    (id, ann) = (game_closing_at(manager, "17:30"), joined("ann"))
+    (id, ann) = (game_closing_at(manager, "17:30"), new_customer("ann"))
     claim_all(ann, id, [1])
     wait_until(sunday("17:30") - 1s)
     expect draw_of(ann, id) is none
@@ -103,7 +103,7 @@ test "the grid locks itself, and the log says so and names nobody" with test_tab
 
 test "a grid whose time came while the server was down locks when it's back, and just once" {
   on_sunday("16:00", manager => {
-    (ids, ann) = (List.filled_by(3, _ => game_closing_at(manager, "17:30")), joined("ann"))
+    (ids, ann) = (List.filled_by(3, _ => game_closing_at(manager, "17:30")), new_customer("ann"))
     for id in ids { claim_all(ann, id, [1]) }
     since = checkpoint()
     lock_grid(manager, ids[0])
@@ -134,7 +134,7 @@ test "a grid whose time came while the server was down locks when it's back, and
 
 test "a grid with no claims doesn't lock, and moving or removing its time opens it again" {
   on_sunday("17:29", manager => {
-    (id, ann) = (game_closing_at(manager, "17:30"), joined("ann"))
+    (id, ann) = (game_closing_at(manager, "17:30"), new_customer("ann"))
     since = checkpoint()
     wait_until(sunday("17:35"))
     expect draw_of(ann, id) is none and since.outgoing_calls("MAIL").is_empty()
@@ -150,7 +150,7 @@ test "a grid with no claims doesn't lock, and moving or removing its time opens 
 
 test "a claim, a lock by hand and the closing time all at once make one draw" {
   on_sunday("17:29", manager => {
-    (id, ann) = (new_game(manager), joined("ann"))
+    (id, ann) = (new_game(manager), new_customer("ann"))
     claim_all(ann, id, [1])
     closing_time = server_time() + 2s
     close_at(manager, id, closing_time)

@@ -1,11 +1,11 @@
 // Setting a closing time, and what the screens say of it.
 import test_tabs { BrowserTab, css }
 import server/scenarios { TestClient, wait }
-import ../account { joined }
 import ../games
-import ../main { on_sunday, sunday, wait_until }
 import ../squares { claim_all }
 import ./closing { game_closing_at }
+import ../helpers/accounts { new_customer }
+import ../helpers/calendar { on_sunday, sunday, wait_until }
 
 with scenarios, test_tabs
 
@@ -56,7 +56,7 @@ fn open_screens(viewer: TestClient, id: Str) -> List<BrowserTab> {
 
 test "the card, the board and the TV show the closing time until the grid locks itself" {
   on_sunday("17:29", manager => {
-    (id, ann) = (game_closing_at(manager, "17:30"), joined("ann"))
+    (id, ann) = (game_closing_at(manager, "17:30"), new_customer("ann"))
     claim_all(ann, id, [1])
     screens = open_screens(ann, id)
     for tab in screens {
@@ -73,7 +73,7 @@ test "the card, the board and the TV show the closing time until the grid locks 
 test "a grid that closed with no claims says why, until the manager opens it again" {
   on_sunday("17:29", manager => {
     id = game_closing_at(manager, "17:30")
-    [list, board, tv] = open_screens(joined("ann"), id) else never
+    [list, board, tv] = open_screens(new_customer("ann"), id) else never
     wait_until(sunday("17:31"))
     expect list.is_visible("Claims closed") and list.is_visible("Nobody claimed a square in time")
     for tab in [copy board, tv] {
@@ -103,7 +103,7 @@ const stays_put = "Moving the kickoff doesn't move the closing time."
 
 test "the edit form says that the kickoff doesn't move the closing time, and it doesn't" {
   on_sunday("17:58", manager => {
-    (id, ann) = (game_closing_at(manager, "18:00"), joined("ann"))
+    (id, ann) = (game_closing_at(manager, "18:00"), new_customer("ann"))
     claim_all(ann, id, [1])
     tab = manager.open_tab("/games/{id}/edit")
     expect tab.is_visible(stays_put)

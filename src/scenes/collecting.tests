@@ -1,9 +1,8 @@
 import test_tabs { css }
 import server/scenarios { wait }
-import ../board { RowGame, row_game }
+import ../board { row_game }
 import ../main { play }
-import ../people { invited }
-import ../profile { set_phone_call }
+import ../helpers/accounts { invited, set_phone_call }
 
 with scenarios, test_tabs
 

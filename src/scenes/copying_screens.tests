@@ -2,13 +2,13 @@
 import calls { Seen }
 import test_tabs { BrowserTab, css }
 import server/scenarios { wait }
-import ../account { signed_in }
 import ../copying { Weeks, later_game, two_weeks, usual_squares }
 import ../games
 import ../locking { lock_grid }
 import ../main { play }
-import ../people { invited, listed_id }
+import ../people
 import ../squares { claim_all }
+import ../helpers/accounts { invited, listed_id, signed_in }
 
 with scenarios, test_tabs
 

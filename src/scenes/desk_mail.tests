@@ -2,8 +2,9 @@
 import test_tabs { css }
 import server/scenarios { PeerResponse, set_peer, start }
 import ../main { test_settings }
-import ../profile { set_mail }
-import ./pool { Pool, on_monday, skip_to }
+import ./pool { Pool, on_monday }
+import ../helpers/accounts { set_mail }
+import ../helpers/calendar { skip_to }
 
 with scenarios, test_tabs
 

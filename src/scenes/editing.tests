@@ -1,11 +1,11 @@
 import test_tabs { BrowserTab }
 import server/scenarios { TestClient, wait }
 import ../../share/details { Details }
-import ../account { joined, signed_in }
 import ../games { new_game, sample_details }
 import ../locking { lock_grid }
 import ../main { play }
 import ../squares { claim_all }
+import ../helpers/accounts { new_customer, signed_in }
 
 with scenarios, test_tabs
 
@@ -13,7 +13,7 @@ with scenarios, test_tabs
 // screen.
 fn edit_as_it_locks(manager: TestClient, field: Str, text: Str) -> (BrowserTab, Text) {
   id = new_game(manager)
-  claim_all(joined("ann"), id, [1])
+  claim_all(new_customer("ann"), id, [1])
   tab = manager.open_tab("/games/{id}/edit")
   tab.type("Title", "The replay")
   tab.type(field, text)

@@ -3,16 +3,15 @@ import test_tabs { BrowserTab, css }
 import server/scenarios
 import server/scenarios { TestClient }
 import ../../share/details { Prizes, Teams }
-import ../account { joined, signed_in }
-import ../board { RowGame, row_game }
+import ../../share/grid { Square }
+import ../board { row_game }
 import ../games { edit_game, new_game }
 import ../locking { lock_grid }
 import ../main { play }
 import ../prizes { hand_over_call, undo_call }
-import ../profile { set_phone_call, take_name }
 import ../scoring { finish_quarter }
 import ../squares { claim_all }
-import ../../share/grid { Square }
+import ../helpers/accounts { new_customer, set_phone_call, signed_in, take_name }
 
 with scenarios, test_tabs
 
@@ -40,7 +39,7 @@ fn widest(size: Int) -> Text { "W".repeat(size) }
 
 // Every text is as long as it may be, and one customer has every square.
 fn widest_game(quarters_ended: Int) -> (TestClient, TestClient, Text) {
-  (manager, ann) = (signed_in("manager"), joined("ann"))
+  (manager, ann) = (signed_in("manager"), new_customer("ann"))
   id = new_game(manager)
   edit_game(manager, id, details => {
     details.title = widest(60)
@@ -106,7 +105,7 @@ test "a copy's report lists a hundred squares within the screen's width, even if
   set_time_limit(2m)
   play(() => {
     (manager, _, _) = widest_game(0)
-    (id, bo) = (new_game(manager), joined("bo"))
+    (id, bo) = (new_game(manager), new_customer("bo"))
     edit_game(manager, id, details => details.allowance = 100)
     take_name(bo, widest(100))
     claim_all(bo, id, List.filled_by(100, i => Square(i + 1)))

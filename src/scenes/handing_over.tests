@@ -3,10 +3,10 @@ import calls { Seen }
 import test_tabs { BrowserTab, css }
 import server/scenarios { wait }
 import ../../share/grid { Square }
-import ../main { on_sunday }
 import ../prizes
 import ../prizes { DeskEntry, hand_over_call }
 import ./pool { Pool, finished_pool }
+import ../helpers/calendar { on_sunday }
 
 with scenarios, test_tabs
 

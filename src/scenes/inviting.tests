@@ -2,19 +2,18 @@
 import calls { Edit }
 import tasks
 import test_tabs { css, role }
-import server/scenarios {
-  Checkpoint, anonymous, becomes_true, checkpoint, move_clock, set_peer, start, wait,
-}
+import server/scenarios { anonymous, becomes_true, checkpoint, move_clock, set_peer, start, wait }
 import ../account
-import ../account { mailed_code, signed_in }
-import ../main { on_sunday, play }
+import ../main { play }
 import ../people
-import ../people { invited, listed_id }
 import ../prizes
 import ../reset
 import ../roles { Role }
 import ../squares { owners }
-import ./pool { Pool, finished_pool, mails_to }
+import ./pool { Pool, finished_pool }
+import ../helpers/accounts { invited, listed_id, signed_in }
+import ../helpers/calendar { on_sunday }
+import ../helpers/mailbox { mailed_code, mails_to }
 
 with scenarios, test_tabs
 

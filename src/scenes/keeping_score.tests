@@ -1,10 +1,10 @@
 import test_tabs { BrowserTab, css }
 import server/scenarios { wait }
 import ../../share/scoresheet { Side }
-import ../board { RowGame, row_game }
+import ../board { row_game }
 import ../main { play }
-import ../people { invited }
 import ../scoring { correct_to, finish_quarter, score, seen_score, totals }
+import ../helpers/accounts { invited }
 
 with scenarios, test_tabs
 

@@ -1,6 +1,6 @@
 import test_tabs { css, role }
 import server/scenarios { wait }
-import ../board { RowGame, row_game }
+import ../board { row_game }
 import ../games { new_game }
 import ../main { play }
 

@@ -2,8 +2,8 @@
 // corrections, outages, restarts and changes of mind.
 import server/scenarios { move_clock, set_peer, start, wait }
 import ../../share/grid { Square }
-import ../profile { set_mail }
 import ./pool { collect, on_monday }
+import ../helpers/accounts { set_mail }
 
 type Index = Int where 0 <= it <= 3
 

@@ -1,9 +1,11 @@
 // The mail about wins, when the relay or the server is in trouble.
 import server/scenarios {
-  Behavior, PeerResponse, kill, listen_at, set_peer, set_peer_behavior, start, wait, write,
+  Behavior, kill, listen_at, set_peer, set_peer_behavior, start, wait, write,
 }
 import ../main { test_settings }
-import ./pool { collect, mails_to, on_monday, skip_to }
+import ./pool { collect, on_monday }
+import ../helpers/calendar { skip_to }
+import ../helpers/mailbox { mails_to }
 
 with scenarios
 

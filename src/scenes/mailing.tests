@@ -1,12 +1,12 @@
 // The mail that gives each holder their digits.
 import server/scenarios { anonymous, set_peer, start, wait }
 import ../../share/draw { Draw }
-import ../account { mailed_code }
 import ../locking { draw_of }
-import ../main { on_sunday, sunday, wait_until }
-import ../profile { set_mail }
 import ../reset
-import ./pool { mails_to, open_pool }
+import ./pool { open_pool }
+import ../helpers/accounts { set_mail }
+import ../helpers/calendar { on_sunday, sunday, wait_until }
+import ../helpers/mailbox { mailed_code, mails_to }
 
 with scenarios
 

@@ -3,15 +3,15 @@ import tasks
 import test_tabs { css }
 import server/scenarios { TestClient }
 import ../../share/grid { Square }
-import ../account { id_of, joined, signed_in }
 import ../board
 import ../games { new_game }
 import ../locking { draw_of, lock_grid }
 import ../main { play }
-import ../people { invited }
+import ../people
 import ../prizes { first_prize, hand_over_call, undo_call }
 import ../scoring { correct_to, finish_quarter, score, seen_score, totals }
 import ../squares { claim_all }
+import ../helpers/accounts { id_of, invited, new_customer, signed_in }
 
 with scenarios, test_tabs
 
@@ -19,7 +19,7 @@ data Shop { id: Text, manager: TestClient, sam: TestClient, ann: TestClient, bo:
 
 // Ann has square 1 and Bo has square 2. The grid is locked, and Ann is made staff.
 fn shop() -> Shop {
-  (manager, ann, bo) = (signed_in("manager"), joined("ann"), joined("bo"))
+  (manager, ann, bo) = (signed_in("manager"), new_customer("ann"), new_customer("bo"))
   id = new_game(manager)
   claim_all(ann, id, [1])
   claim_all(bo, id, [2])
@@ -85,7 +85,7 @@ test "a player can't hand over another's prize, or undo as a manager, but works 
 
 test "someone whose square was freed before the lock works that game as usual" {
   play(() => {
-    (manager, di, bo) = (signed_in("manager"), joined("di"), joined("bo"))
+    (manager, di, bo) = (signed_in("manager"), new_customer("di"), new_customer("bo"))
     id = new_game(manager)
     claim_all(di, id, [5])
     claim_all(bo, id, [2])

@@ -1,16 +1,16 @@
 // The game and the people that the scenes about mail, handovers and invitations share.
-import server/scenarios { Checkpoint, OutgoingCall, TestClient, checkpoint, move_clock, wait }
+import server/scenarios { Checkpoint, TestClient, checkpoint, wait }
 import ../../share/grid { Square }
-import ../account { joined }
 import ../locking { draw_of, lock_grid }
-import ../main { monday, on_sunday, server_time }
 import ../people
-import ../people { invited, listed_id }
 import ../prizes
 import ../scoring { correct_to, finish_quarter, seen_score }
 import ../squares
 import ../squares { claim_all }
 import ./closing { game_closing_at }
+import ../helpers/accounts { invited, listed_id, new_customer }
+import ../helpers/calendar { on_sunday, skip_to }
+import ../helpers/mailbox { mails_to }
 
 // Ann has squares 1 and 12, Bo has 2, Cy has 3 and Di has 4. Cy hasn't accepted his invitation, and
 // Sam is staff. `since` is from before the lock.
@@ -25,19 +25,16 @@ pub data Pool {
 
 // It closes on Sunday at 17:30.
 pub fn open_pool(manager: TestClient) -> Pool {
-  (ann, bo, di, (sam, _)) = (joined("ann"), joined("bo"), joined("di"), invited("sam", :staff))
+  (ann, bo, di, (sam, _)) =
+    (new_customer("ann"), new_customer("bo"), new_customer("di"), invited("sam", :staff))
   sam.send(Server.people.invite("cy", "cy@example.com", :customer))
   id = game_closing_at(manager, "17:30")
   claim_all(ann, id, [12, 1])
   claim_all(bo, id, [2])
   sam.send(Server.squares.claim_for(id, 3, listed_id(sam, "cy")))
   claim_all(di, id, [4])
-  _ = joined("ed")
+  _ = new_customer("ed")
   Pool { id, manager, sam, ann, bo, since: checkpoint() }
-}
-
-pub fn mails_to(name: Str, since: Checkpoint) -> List<OutgoingCall> {
-  since.outgoing_calls("MAIL {name}@example.com")
 }
 
 // What each mail to them says, on one line, apart from what every mail has to have.
@@ -69,12 +66,6 @@ pub fn on_monday(scene: fn(Pool)) {
     skip_to("08:55")
     scene(Pool { ..pool, since: checkpoint() })
   })
-}
-
-// Moves the clock to that time, and gives the server a few seconds to do what's due by then.
-pub fn skip_to(clock: Str, seconds: Int = 0) {
-  move_clock(monday(clock) + 1s * seconds - server_time())
-  wait(3s)
 }
 
 // Gives each quarter that has begun a score that picks that square, or else the last one's score.

@@ -2,13 +2,12 @@
 import tasks
 import test_tabs { css }
 import server/scenarios { TestClient, kill, start, wait }
-import ../account { id_of }
 import ../board { RowGame, row_game }
 import ../main { play }
 import ../payouts { Win }
-import ../people { invited }
+import ../people
 import ../prizes { first_prize, hand_over_call, undo_call }
-import ../profile { take_name }
+import ../helpers/accounts { id_of, invited, take_name }
 
 with scenarios, test_tabs
 

@@ -1,19 +1,19 @@
 import test_tabs { BrowserTab, css }
 import server/scenarios { wait }
 import ../../share/grid { Square }
-import ../account { joined, signed_in }
-import ../board { RowGame, row_game }
+import ../board { row_game }
 import ../games { edit_game, new_game }
 import ../locking { draw_of, lock_grid }
 import ../main { play }
 import ../scoring { correct_to }
 import ../squares { claim_all }
+import ../helpers/accounts { new_customer, signed_in }
 
 with scenarios, test_tabs
 
 test "the manager locks the grid, and a customer's screen shows the digits" {
   play(() => {
-    (manager, ann) = (signed_in("manager"), joined("ann"))
+    (manager, ann) = (signed_in("manager"), new_customer("ann"))
     id = new_game(manager)
     claim_all(ann, id, [13])
     (office, phone) = (manager.open_tab("/games/{id}"), ann.open_tab("/games/{id}"))
@@ -92,7 +92,7 @@ test "the holder, the field goals and the next scores are right at every pair of
     names = ["Nobody", "ann", "bo", "cy", "di", "ed", "flo"]
     for remainder in 1..7 {
       squares = List.filled_by(100, i => Square(i + 1)).filter(square => square % 7 == remainder)
-      claim_all(joined(names[remainder]), id, squares)
+      claim_all(new_customer(names[remainder]), id, squares)
     }
 
     lock_grid(manager, id)
@@ -174,7 +174,7 @@ test "a finished game shows each quarter's result, and no holder" {
 
 test "the TV view follows a game from its claims to its score" {
   play(() => {
-    (manager, ann) = (signed_in("manager"), joined("ann"))
+    (manager, ann) = (signed_in("manager"), new_customer("ann"))
     id = new_game(manager)
     claim_all(ann, id, [12])
     tv = ann.open_tab("/games/{id}/tv")
