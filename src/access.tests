@@ -6,16 +6,18 @@ import server/two_worlds
 import ./account
 import ./board { RowGame, row_game }
 import ./copying
-import ./games { new_game }
-import ./locking { draw_of, lock_grid }
+import ./games
 import ./main { play }
 import ./people
-import ./prizes { first_prize, hand_over_call, undo_call }
-import ./scoring { correct_to, finish_quarter, score, seen_score }
-import ./squares { claim_all }
+import ./prizes
+import ./scoring
+import ./squares
 import ./helpers/accounts {
   id_of, invited, listed_id, new_customer, set_mail_call, set_phone_call, signed_in,
 }
+import ./helpers/grids { claim_all, draw_of, lock_grid, new_game }
+import ./helpers/handovers { first_prize, hand_over_call, undo_call }
+import ./helpers/scores { correct_to, finish_quarter, score, seen_score }
 
 // This fails if a user can see or change what's another's, or use what's only for staff. It finds
 // each export by itself, so this lists only what's meant to be shared.

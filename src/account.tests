@@ -1,11 +1,10 @@
 import test_tabs { css, open_tab }
 import server/scenarios { anonymous, checkpoint, wait }
-import ./games { new_game }
 import ./main { play }
 import ./people
 import ./reset
-import ./squares { owners }
 import ./helpers/accounts { invited, new_customer, sign_in_by_form, signed_in }
+import ./helpers/grids { new_game, owners }
 import ./helpers/mailbox { mailed_code }
 
 test "signing in takes the right password, which its owner can change" with scenarios, test_tabs {

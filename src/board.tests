@@ -1,11 +1,9 @@
 import server/scenarios { TestClient }
 import ../share/draw { Draw }
-import ./games { edit_game, new_game }
-import ./locking { draw_of, lock_grid }
 import ./main { play }
-import ./scoring { correct_to, finish_quarter }
-import ./squares { claim_all }
 import ./helpers/accounts { new_customer, signed_in }
+import ./helpers/grids { claim_all, draw_of, edit_game, lock_grid, new_game }
+import ./helpers/scores { correct_to, finish_quarter }
 
 // A locked game in which Ann has the top row, Bo has the second, and the rest is unclaimed.
 pub data RowGame { id: Text, draw: Draw, manager: TestClient, ann: TestClient, bo: TestClient }

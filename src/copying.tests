@@ -1,17 +1,14 @@
 import calls
 import tasks
 import server/scenarios { TestClient, anonymous, checkpoint, kill, start, wait }
-import ../share/details { Details }
 import ./board
-import ./games { edit_game, new_game, sample_details }
-import ./locking { lock_grid }
 import ./main { play }
 import ./people
-import ./scoring { finish_quarter }
-import ./squares { claim_all, owners }
 import ./helpers/accounts { id_of, invited, listed_id, new_customer, signed_in }
 import ./helpers/calendar { on_sunday, sunday, wait_until }
+import ./helpers/grids { claim_all, draw_of, edit_game, later_game, lock_grid, new_game, owners }
 import ./helpers/mailbox { mails_to }
+import ./helpers/scores { correct_to, finish_quarter }
 
 with scenarios
 
@@ -26,11 +23,6 @@ pub data Weeks {
   ed: TestClient,
 }
 
-pub fn later_game(manager: TestClient, title: Str, days_later: Int) -> Text {
-  kickoff = sample_details().kickoff + 24h * days_later
-  manager.send(Server.games.create(Details { ..sample_details(), title, kickoff }))
-}
-
 pub fn two_weeks() -> Weeks {
   (manager, (sam, _)) = (signed_in("manager"), invited("sam", :staff))
   (ann, bo, di, ed) =
@@ -42,8 +34,8 @@ pub fn two_weeks() -> Weeks {
   sam.send(Server.squares.claim_for(first, 3, listed_id(sam, "cy")))
   claim_all(di, first, [100])
   lock_grid(manager, first)
-  drawn = locking.draw_of(sam, first) else never
-  scoring.correct_to(sam, first, [(drawn.away[0], drawn.home[0])])
+  drawn = draw_of(sam, first) else never
+  correct_to(sam, first, [(drawn.away[0], drawn.home[0])])
   for _ in 0..4 { finish_quarter(sam, first) }
   wait(11m, jumps: 11)  // By then, Ann has been mailed that she won.
   Weeks { first, second: later_game(manager, "Week 2", 7), manager, sam, ann, ed }
@@ -57,7 +49,7 @@ fn Weeks.copy_over(self) -> (Int, List<Text>) {
   (report.added, report.left_out.map(describe))
 }
 
-pub fn describe(left: LeftOut) -> Text {
+fn describe(left: LeftOut) -> Text {
   why: Text = match left.reason {
     :taken_by(other) => "{other.name} has it"
     :disabled => "disabled"
@@ -157,7 +149,7 @@ test "a copied square can be given back, and the lock mails whoever has it then"
     since = checkpoint()
     lock_grid(weeks.manager, weeks.second)
     wait(1m)
-    drawn = locking.draw_of(weeks.ann, weeks.second) else never
+    drawn = draw_of(weeks.ann, weeks.second) else never
     for (name, square) in [("ann", 1), ("bo", 2), ("cy", 3), ("di", 100), ("ed", 12)] {
       [mail] = mails_to(name, since) else never
       (away, home) = (drawn.away[(square - 1) / 10], drawn.home[(square - 1) % 10])

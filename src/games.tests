@@ -1,28 +1,13 @@
 import test_tabs { css }
-import time
 import server/saved_state
 import server/scenarios { TestClient, anonymous, wait }
-import ../share/details { Prizes, Teams }
-import ./locking { lock_grid }
+import ../share/details { Teams }
 import ./main { play }
 import ./roles { Role }
-import ./scoring { finish_quarter }
-import ./squares { claim_all }
 import ./state { Claim }
 import ./helpers/accounts { invited, new_customer, signed_in }
-
-// A scene starts on the Monday before this game.
-pub fn sample_details() -> Details {
-  Details {
-    title: "Championship Sunday",
-    teams: Teams { home: "Bears", away: "Packers" },
-    kickoff: time.parse("2027-03-07T18:00:00Z") else never,
-    allowance: 3,
-    prizes: Prizes { first: "Tape", second: "Wrench", third: "Cutter", fourth: "Torch" },
-  }
-}
-
-pub fn new_game(manager: TestClient) -> Text { manager.send(Server.games.create(sample_details())) }
+import ./helpers/grids { claim_all, edit_game, lock_grid, new_game, sample_details }
+import ./helpers/scores { finish_quarter }
 
 test "only the manager sets up a game, and a visitor can't see it" with scenarios {
   play(() => {
@@ -95,13 +80,6 @@ test "a customer sees that there's no game, and then the new one" with scenarios
     wait(1s)
     expect tab.texts(css("h3")) == ["Packers at Bears"]
   })
-}
-
-pub fn edit_game(manager: TestClient, id: Str, change: fn(edit Details)) {
-  saved = manager.send(Server.games.setup(id)).details
-  var changed = copy saved
-  change(edit changed)
-  _ = manager.send(Server.games.update(id, Edit.of(saved, changed)))
 }
 
 test "the manager sets up a game, edits it and deletes it" with scenarios, test_tabs {

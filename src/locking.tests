@@ -3,26 +3,18 @@ import server/saved_state
 import server/scenarios { TestClient, kill, start }
 import ../share/details { Details }
 import ../share/draw { Draw }
-import ./board
-import ./games { edit_game, new_game, sample_details }
 import ./locking
 import ./main { play }
 import ./roles { Role }
-import ./squares { claim_all, owners }
+import ./squares
 import ./state { Claim, Game }
 import ./helpers/accounts { id_of, invited, new_customer, signed_in }
+import ./helpers/grids {
+  claim_all, delete_game, draw_of, edit_game, lock_call, lock_grid, new_game, owners,
+  sample_details,
+}
 
 with scenarios
-
-pub fn lock_call(manager: TestClient, id: Str) -> calls.ExportCall<()> {
-  Server.locking.lock(Seen.of(manager.send(Server.games.setup(id))))
-}
-
-pub fn lock_grid(manager: TestClient, id: Str) { manager.send(lock_call(manager, id)) }
-
-pub fn draw_of(viewer: TestClient, id: Str) -> Draw? {
-  viewer.send(Server.board.show(id)).play?.draw
-}
 
 // Returns the manager, Ann, and a game in which she has square 7.
 fn open_game() -> (TestClient, TestClient, Text) {
@@ -139,8 +131,7 @@ test "a locked game can be retitled or postponed, but keeps its teams and prizes
     expect edit_game(manager, id, details => details.prizes.third = "Gum") fails e
       and e.kind is :invalid
     expect edit_game(manager, id, details => details.allowance = 4) fails e and e.kind is :invalid
-    deleting = Server.games.delete(Seen.of(manager.send(Server.games.setup(id))))
-    expect manager.send(deleting) fails e and e.message.contains("can't be deleted")
+    expect delete_game(manager, id) fails e and e.message.contains("can't be deleted")
   })
 }
 

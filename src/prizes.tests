@@ -1,26 +1,17 @@
 import calls { Edit }
 import tasks
-import server/scenarios { TestClient, wait }
+import server/scenarios { wait }
 import ../share/scoresheet { Score }
 import ./board { row_game }
 import ./main { play }
 import ./people
 import ./prizes
-import ./scoring { correct_call, correct_to, seen_score }
+import ./scoring
 import ./helpers/accounts { id_of, invited }
+import ./helpers/handovers { first_prize, hand_over_call, undo_call }
+import ./helpers/scores { correct_call, correct_to, seen_score }
 
 with scenarios
-
-pub fn first_prize(winner: TestClient) -> WonPrize { copy winner.send(Server.prizes.own())[0] }
-
-pub fn hand_over_call(winner: TestClient) -> calls.ExportCall<()> {
-  Server.prizes.hand_over(Seen.of(first_prize(winner).win))
-}
-
-pub fn undo_call(winner: TestClient) -> calls.ExportCall<()> {
-  prize = first_prize(winner)
-  Server.prizes.undo_handover(prize.win, prize.receipt?.at else never)
-}
 
 test "a customer sees only their own prizes, and can't mark one as handed over" {
   play(() => {

@@ -1,11 +1,10 @@
 import test_tabs
 import server/scenarios
-import ./games { new_game }
 import ./main { play }
 import ./people
 import ./profile
-import ./squares { claim_all, owners }
 import ./helpers/accounts { new_customer, signed_in }
+import ./helpers/grids { claim_all, new_game, owners }
 
 test "a customer's new name shows on the board, and staff see their number until it's removed"
     with scenarios, test_tabs {

@@ -1,19 +1,9 @@
 import tasks
-import server/scenarios { TestClient, anonymous, kill, start }
-import ./board
-import ./games { edit_game, new_game }
+import server/scenarios { anonymous, kill, start }
 import ./main { play }
 import ./people
 import ./helpers/accounts { id_of, invited, listed_id, new_customer, signed_in }
-
-pub fn claim_all(customer: TestClient, game_id: Str, squares: [Square]) {
-  for square in squares { customer.send(Server.squares.claim_own(game_id, square)) }
-}
-
-// Lists the claimed squares, as in "7 ann".
-pub fn owners(viewer: TestClient, game_id: Str) -> List<Text> {
-  viewer.send(Server.board.show(game_id)).claims.map(held => "{held.square} {held.name}")
-}
+import ./helpers/grids { claim_all, delete_game, edit_game, new_game, owners }
 
 test "five customers claim one square at once, and exactly one gets it" with scenarios {
   play(() => {
@@ -106,7 +96,7 @@ test "deleting a game leaves the other games' squares alone" with scenarios {
     (manager, ann) = (signed_in("manager"), new_customer("ann"))
     (deleted, kept) = (new_game(manager), new_game(manager))
     for id in [copy deleted, copy kept] { claim_all(ann, id, [7]) }
-    manager.send(Server.games.delete(calls.Seen.of(manager.send(Server.games.setup(deleted)))))
+    delete_game(manager, deleted)
     expect claim_all(ann, deleted, [8]) fails e and e.kind is :not_found
     expect owners(ann, kept) == ["7 ann"]
   })
@@ -145,7 +135,7 @@ test "an invitation can't be deleted while it has squares" with scenarios {
       and e.message.contains("They have squares")
     expect owners(manager, id) == ["7 Lou"]
 
-    manager.send(Server.games.delete(calls.Seen.of(manager.send(Server.games.setup(id)))))
+    delete_game(manager, id)
     manager.send(Server.people.withdraw(lou_id))
   })
 }

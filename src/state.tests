@@ -3,7 +3,7 @@
 import ../share/details
 import ../share/draw
 import ../share/scoresheet { Score }
-import ./games { sample_details }
+import ./helpers/grids { sample_details }
 
 // One game is open, and Ann has used her allowance of three squares in it. The other is locked,
 // and she has square 1.

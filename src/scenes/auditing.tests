@@ -3,9 +3,9 @@ import server/scenarios { wait }
 import ../board { row_game }
 import ../main { play }
 import ../people
-import ../prizes { hand_over_call }
-import ../scoring { correct_to, finish_quarter }
 import ../helpers/accounts { invited, take_name }
+import ../helpers/handovers { hand_over_call }
+import ../helpers/scores { correct_to, finish_quarter }
 
 with scenarios, test_tabs
 

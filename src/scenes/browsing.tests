@@ -1,11 +1,9 @@
 import test_tabs { css }
 import server/scenarios { wait }
 import ../board { row_game }
-import ../games { edit_game, new_game }
-import ../locking { lock_grid }
 import ../main { play }
-import ../scoring { correct_to, finish_quarter }
-import ../squares { claim_all }
+import ../helpers/grids { claim_all, edit_game, lock_grid, new_game }
+import ../helpers/scores { correct_to, finish_quarter }
 
 with scenarios, test_tabs
 

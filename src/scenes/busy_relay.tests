@@ -4,12 +4,11 @@ import streams
 import tasks
 import server/scenarios { start, wait }
 import ../../share/grid { Square }
-import ../games { new_game }
-import ../locking { lock_grid }
 import ../main { play }
 import ../people
 import ../squares
 import ../helpers/accounts { signed_in }
+import ../helpers/grids { lock_grid, new_game }
 
 type FakeRelay { open: Int = 0, connections: Int = 0, recipients: List<Text> = [] }
 

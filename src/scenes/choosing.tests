@@ -2,10 +2,10 @@
 import test_tabs { BrowserTab, css, role }
 import server/scenarios { TestClient, wait }
 import ../board
-import ../games { edit_game, new_game }
 import ../main { play }
 import ../people
 import ../helpers/accounts { invited, signed_in }
+import ../helpers/grids { edit_game, new_game }
 
 with scenarios, test_tabs
 

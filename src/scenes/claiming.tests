@@ -1,10 +1,10 @@
 import test_tabs { BrowserTab, css, role }
 import server/scenarios { TestClient, wait }
 import ../../share/grid { Square }
-import ../games { edit_game, new_game }
 import ../main { play }
-import ../squares { claim_all, owners }
+import ../squares
 import ../helpers/accounts { id_of, new_customer, signed_in }
+import ../helpers/grids { claim_all, edit_game, new_game, owners }
 
 with scenarios, test_tabs
 

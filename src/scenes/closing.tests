@@ -1,32 +1,23 @@
 // A game's closing time. The kickoff is on Sunday at 18:00.
-import calls { Seen }
 import sim
 import tasks
 import test_tabs { css }
 import server/scenarios { TestClient, checkpoint, send_sigterm, start, wait }
-import ../../share/details { Details }
+import ../../share/details
 import ../board
-import ../games { sample_details }
-import ../games { edit_game, new_game }
-import ../locking { draw_of, lock_call, lock_grid }
 import ../squares
-import ../squares { claim_all, owners }
 import ../state { Event }
 import ../helpers/accounts { id_of, invited, new_customer }
 import ../helpers/calendar { on_sunday, server_time, sunday, wait_until }
+import ../helpers/grids {
+  claim_all, delete_game, draw_of, edit_game, game_closing_at, lock_call, lock_grid, new_game,
+  owners,
+}
 
 with scenarios
 
 fn close_at(manager: TestClient, id: Str, time: Moment?) {
   edit_game(manager, id, details => details.closing_time = time)
-}
-
-pub fn game_closing_at(manager: TestClient, time: Str) -> Text {
-  manager.send(Server.games.create(Details { ..sample_details(), closing_time: sunday(time) }))
-}
-
-fn delete_game(manager: TestClient, id: Str) {
-  manager.send(Server.games.delete(Seen.of(manager.send(Server.games.setup(id)))))
 }
 
 test "a closing time is still to come when it's set, and until the lock it's by the kickoff" {

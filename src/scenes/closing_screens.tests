@@ -2,10 +2,9 @@
 import test_tabs { BrowserTab, css }
 import server/scenarios { TestClient, wait }
 import ../games
-import ../squares { claim_all }
-import ./closing { game_closing_at }
 import ../helpers/accounts { new_customer }
 import ../helpers/calendar { on_sunday, sunday, wait_until }
+import ../helpers/grids { claim_all, game_closing_at }
 
 with scenarios, test_tabs
 

@@ -1,14 +1,12 @@
 // Copying another game's squares from the board.
-import calls { Seen }
 import test_tabs { BrowserTab, css }
 import server/scenarios { wait }
-import ../copying { Weeks, later_game, two_weeks, usual_squares }
+import ../copying { Weeks, two_weeks, usual_squares }
 import ../games
-import ../locking { lock_grid }
 import ../main { play }
 import ../people
-import ../squares { claim_all }
 import ../helpers/accounts { invited, listed_id, signed_in }
+import ../helpers/grids { claim_all, delete_game, later_game, lock_grid }
 
 with scenarios, test_tabs
 
@@ -106,7 +104,7 @@ test "other games with claims are offered by kickoff, and one that's then delete
     ]
 
     pick(office, "Thursday")
-    other.send(Server.games.delete(Seen.of(other.send(Server.games.setup(thursday)))))
+    delete_game(other, thursday)
     wait(2s)
     office.click("Copy the squares")
     expect office.is_visible("That game is gone, so nothing was copied.")

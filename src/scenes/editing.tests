@@ -1,11 +1,10 @@
 import test_tabs { BrowserTab }
 import server/scenarios { TestClient, wait }
 import ../../share/details { Details }
-import ../games { new_game, sample_details }
-import ../locking { lock_grid }
+import ../games
 import ../main { play }
-import ../squares { claim_all }
 import ../helpers/accounts { new_customer, signed_in }
+import ../helpers/grids { claim_all, lock_grid, new_game, sample_details }
 
 with scenarios, test_tabs
 

@@ -5,13 +5,11 @@ import server/scenarios { TestClient }
 import ../../share/details { Prizes, Teams }
 import ../../share/grid { Square }
 import ../board { row_game }
-import ../games { edit_game, new_game }
-import ../locking { lock_grid }
 import ../main { play }
-import ../prizes { hand_over_call, undo_call }
-import ../scoring { finish_quarter }
-import ../squares { claim_all }
 import ../helpers/accounts { new_customer, set_phone_call, signed_in, take_name }
+import ../helpers/grids { claim_all, edit_game, lock_grid, new_game }
+import ../helpers/handovers { hand_over_call, undo_call }
+import ../helpers/scores { finish_quarter }
 
 with scenarios, test_tabs
 

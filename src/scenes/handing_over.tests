@@ -4,9 +4,10 @@ import test_tabs { BrowserTab, css }
 import server/scenarios { wait }
 import ../../share/grid { Square }
 import ../prizes
-import ../prizes { DeskEntry, hand_over_call }
+import ../prizes { DeskEntry }
 import ./pool { Pool, finished_pool }
 import ../helpers/calendar { on_sunday }
+import ../helpers/handovers { hand_over_call }
 
 with scenarios, test_tabs
 

@@ -9,10 +9,10 @@ import ../people
 import ../prizes
 import ../reset
 import ../roles { Role }
-import ../squares { owners }
 import ./pool { Pool, finished_pool }
 import ../helpers/accounts { invited, listed_id, signed_in }
 import ../helpers/calendar { on_sunday }
+import ../helpers/grids { owners }
 import ../helpers/mailbox { mailed_code, mails_to }
 
 with scenarios, test_tabs

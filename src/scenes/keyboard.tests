@@ -1,8 +1,8 @@
 import test_tabs { css, role }
 import server/scenarios { wait }
 import ../board { row_game }
-import ../games { new_game }
 import ../main { play }
+import ../helpers/grids { new_game }
 
 with scenarios, test_tabs
 

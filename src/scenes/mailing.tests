@@ -1,11 +1,11 @@
 // The mail that gives each holder their digits.
 import server/scenarios { anonymous, set_peer, start, wait }
 import ../../share/draw { Draw }
-import ../locking { draw_of }
 import ../reset
 import ./pool { open_pool }
 import ../helpers/accounts { set_mail }
 import ../helpers/calendar { on_sunday, sunday, wait_until }
+import ../helpers/grids { draw_of }
 import ../helpers/mailbox { mailed_code, mails_to }
 
 with scenarios

@@ -2,11 +2,11 @@
 import test_tabs { css }
 import server/scenarios { checkpoint, wait }
 import ../board { row_game }
-import ../games { new_game }
+import ../games
 import ../main { main_with_old_account, main_with_old_games, test_settings }
-import ../scoring { finish_quarter }
-import ../squares { claim_all }
 import ../helpers/accounts { signed_in }
+import ../helpers/grids { claim_all, new_game }
+import ../helpers/scores { finish_quarter }
 
 test "a customer who joined by themselves still signs in, and has their squares" with scenarios {
   scenarios.run(main_with_old_account, settings: test_settings().map(it => it[..]), () => {

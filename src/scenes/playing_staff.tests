@@ -4,14 +4,14 @@ import test_tabs { css }
 import server/scenarios { TestClient }
 import ../../share/grid { Square }
 import ../board
-import ../games { new_game }
-import ../locking { draw_of, lock_grid }
 import ../main { play }
 import ../people
-import ../prizes { first_prize, hand_over_call, undo_call }
-import ../scoring { correct_to, finish_quarter, score, seen_score, totals }
-import ../squares { claim_all }
+import ../scoring
+import ../squares
 import ../helpers/accounts { id_of, invited, new_customer, signed_in }
+import ../helpers/grids { claim_all, draw_of, lock_grid, new_game }
+import ../helpers/handovers { first_prize, hand_over_call, undo_call }
+import ../helpers/scores { correct_to, finish_quarter, score, seen_score, totals }
 
 with scenarios, test_tabs
 

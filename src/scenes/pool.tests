@@ -1,16 +1,14 @@
 // The game and the people that the scenes about mail, handovers and invitations share.
 import server/scenarios { Checkpoint, TestClient, checkpoint, wait }
 import ../../share/grid { Square }
-import ../locking { draw_of, lock_grid }
 import ../people
 import ../prizes
-import ../scoring { correct_to, finish_quarter, seen_score }
 import ../squares
-import ../squares { claim_all }
-import ./closing { game_closing_at }
 import ../helpers/accounts { invited, listed_id, new_customer }
 import ../helpers/calendar { on_sunday, skip_to }
+import ../helpers/grids { claim_all, draw_of, game_closing_at, lock_grid }
 import ../helpers/mailbox { mails_to }
+import ../helpers/scores { correct_to, finish_quarter, seen_score }
 
 // Ann has squares 1 and 12, Bo has 2, Cy has 3 and Di has 4. Cy hasn't accepted his invitation, and
 // Sam is staff. `since` is from before the lock.

@@ -3,8 +3,8 @@ import test_tabs { css }
 import server/scenarios { wait }
 import ../board { row_game }
 import ../main { play }
-import ../scoring { correct_to, finish_quarter, score, seen_score, totals }
 import ../helpers/accounts { invited }
+import ../helpers/scores { correct_to, finish_quarter, score, seen_score, totals }
 
 with scenarios, test_tabs
 

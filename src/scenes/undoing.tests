@@ -6,8 +6,9 @@ import ../board { RowGame, row_game }
 import ../main { play }
 import ../payouts { Win }
 import ../people
-import ../prizes { first_prize, hand_over_call, undo_call }
+import ../prizes
 import ../helpers/accounts { id_of, invited, take_name }
+import ../helpers/handovers { first_prize, hand_over_call, undo_call }
 
 with scenarios, test_tabs
 

@@ -2,12 +2,10 @@ import test_tabs { BrowserTab, css }
 import server/scenarios { wait }
 import ../../share/grid { Square }
 import ../board { row_game }
-import ../games { edit_game, new_game }
-import ../locking { draw_of, lock_grid }
 import ../main { play }
-import ../scoring { correct_to }
-import ../squares { claim_all }
 import ../helpers/accounts { new_customer, signed_in }
+import ../helpers/grids { claim_all, draw_of, edit_game, lock_grid, new_game }
+import ../helpers/scores { correct_to }
 
 with scenarios, test_tabs
 

@@ -1,11 +1,11 @@
 // The mail about wins, for scores that Sam enters on Monday.
 import server/scenarios { checkpoint }
-import ../prizes { hand_over_call, undo_call }
 import ../scoring
-import ../scoring { score, seen_score }
 import ./pool { collect, on_monday }
 import ../helpers/accounts { set_mail }
 import ../helpers/calendar { skip_to }
+import ../helpers/handovers { hand_over_call, undo_call }
+import ../helpers/scores { score, seen_score }
 
 with scenarios
 

@@ -1,0 +1,15 @@
+// Handing over the first prize in a winner's list, and undoing that.
+import calls { Seen }
+import server/scenarios { TestClient }
+import ../prizes { WonPrize }
+
+pub fn first_prize(winner: TestClient) -> WonPrize { copy winner.send(Server.prizes.own())[0] }
+
+pub fn hand_over_call(winner: TestClient) -> calls.ExportCall<()> {
+  Server.prizes.hand_over(Seen.of(first_prize(winner).win))
+}
+
+pub fn undo_call(winner: TestClient) -> calls.ExportCall<()> {
+  prize = first_prize(winner)
+  Server.prizes.undo_handover(prize.win, prize.receipt?.at else never)
+}
