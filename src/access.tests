@@ -4,7 +4,7 @@ import server/request_search
 import server/scenarios { TestClient, anonymous, wait }
 import server/two_worlds
 import ./account
-import ./board { RowGame, row_game }
+import ./board
 import ./copying
 import ./games
 import ./main { play }
@@ -15,9 +15,10 @@ import ./squares
 import ./helpers/accounts {
   id_of, invited, listed_id, new_customer, set_mail_call, set_phone_call, signed_in,
 }
-import ./helpers/grids { claim_all, draw_of, lock_grid, new_game }
+import ./helpers/grids { claim_all, lock_grid, new_game }
 import ./helpers/handovers { first_prize, hand_over_call, undo_call }
-import ./helpers/scores { correct_to, finish_quarter, score, seen_score }
+import ./helpers/scores { end_on, finish_quarter, score, seen_score }
+import ./helpers/shop { Shop, anns_row, bos_row, shop_with_rows }
 
 // This fails if a user can see or change what's another's, or use what's only for staff. It finds
 // each export by itself, so this lists only what's meant to be shared.
@@ -42,7 +43,7 @@ test "no request breaks a rule or panics" (seed: request_search.Seed) with scena
 // The first test doesn't mind who calls a route that's `:shared`.
 test "a visitor sees no game, board or log" with scenarios {
   play(() => {
-    id = game_that_ann_has_won().id
+    id = shop_where_ann_has_won().game_id
     expect anonymous().send(Server.games.list(none)) fails e and e.kind is :signed_out
     expect anonymous().send(Server.board.show(id)) fails e and e.kind is :signed_out
     expect anonymous().send(Server.board.log(id, none)) fails e and e.kind is :signed_out
@@ -54,29 +55,29 @@ test "a visitor sees no game, board or log" with scenarios {
 test "only staff can tell what a customer's email address is" with scenarios {
   set_time_limit(5m)
   two_worlds.run(play, worlds => {
-    game = game_that_ann_has_won()
+    shop = shop_where_ann_has_won()
     _ = worlds.secretly_either(
-      owner: game.manager,
-      outsiders: [copy game.bo, anonymous()],
-      () => game.manager.post_call(Server.people.invite("Cy", "cy@example.com", :customer)),
-      () => game.manager.post_call(Server.people.invite("Cy", "si@example.com", :customer)),
+      owner: shop.manager,
+      outsiders: [copy shop.bo, anonymous()],
+      () => shop.manager.post_call(Server.people.invite("Cy", "cy@example.com", :customer)),
+      () => shop.manager.post_call(Server.people.invite("Cy", "si@example.com", :customer)),
     )
-    put_on_the_board(game, "Cy")
-    try_as_outsiders(game)
+    put_on_the_board(shop, "Cy")
+    try_as_outsiders(shop)
   })
 }
 
 test "only staff can tell what a customer's phone number is" with scenarios {
   set_time_limit(5m)
   two_worlds.run(play, worlds => {
-    game = game_that_ann_has_won()
-    saving = set_phone_call(game.ann, "555 0142")
+    shop = shop_where_ann_has_won()
+    saving = set_phone_call(shop.ann, "555 0142")
     _ = worlds.secretly(
-      owner: game.ann,
-      outsiders: [copy game.bo, anonymous()],
-      () => game.ann.post_call(saving),
+      owner: shop.ann,
+      outsiders: [copy shop.bo, anonymous()],
+      () => shop.ann.post_call(saving),
     )
-    try_as_outsiders(game)
+    try_as_outsiders(shop)
   })
 }
 
@@ -84,21 +85,21 @@ test "only staff can tell what a customer's phone number is" with scenarios {
 test "only a winner and the staff can tell whether they've collected" with scenarios {
   set_time_limit(5m)
   two_worlds.run(play, worlds => {
-    game = row_game()
-    game.play_out(["ann", "bo"])
-    handing_over = hand_over_call(game.ann)
+    shop = shop_with_rows()
+    shop.play_quarters([anns_row, bos_row])
+    handing_over = hand_over_call(shop.ann)
     _ = worlds.secretly(
-      owner: game.ann,
-      outsiders: [copy game.bo, anonymous()],
-      () => game.manager.post_call(handing_over),
+      owner: shop.ann,
+      outsiders: [copy shop.bo, anonymous()],
+      () => shop.manager.post_call(handing_over),
     )
-    try_as_outsiders(game)
+    try_as_outsiders(shop)
 
     // Nor can Bo tell from a try at undoing it, or from what happens at the counter afterwards.
-    undoing = Server.prizes.undo_handover(first_prize(game.ann).win, Moment.epoch())
-    expect game.bo.send(undoing) fails _
-    game.manager.send(hand_over_call(game.bo))
-    claim_all(game.bo, new_game(game.manager), [1])
+    undoing = Server.prizes.undo_handover(first_prize(shop.ann).win, Moment.epoch())
+    expect shop.bo.send(undoing) fails _
+    shop.manager.send(hand_over_call(shop.bo))
+    claim_all(shop.bo, new_game(shop.manager), [1])
   })
 }
 
@@ -106,76 +107,70 @@ test "only a winner and the staff can tell whether they've collected" with scena
 test "only staff can tell who undid a handover" with scenarios {
   set_time_limit(5m)
   two_worlds.run(play, worlds => {
-    game = game_that_ann_has_won()
-    game.manager.send(hand_over_call(game.ann))
+    shop = shop_where_ann_has_won()
+    shop.manager.send(hand_over_call(shop.ann))
     (other, _) = invited("max", :manager)
-    undoing = undo_call(game.ann)
+    undoing = undo_call(shop.ann)
     _ = worlds.secretly_either(
-      owner: game.manager,
-      outsiders: [copy game.ann, copy game.bo, anonymous()],
-      () => game.manager.post_call(undoing),
+      owner: shop.manager,
+      outsiders: [copy shop.ann, copy shop.bo, anonymous()],
+      () => shop.manager.post_call(undoing),
       () => other.post_call(undoing),
     )
-    try_as_outsiders(game)
-    seen = seen_score(game.ann, game.id)
-    expect game.ann.send(Server.scoring.add_points(seen, :home, 3)) fails _
-    expect game.ann.send(Server.scoring.reopen_quarter(seen)) fails _
+    try_as_outsiders(shop)
+    seen = seen_score(shop.ann, shop.game_id)
+    expect shop.ann.send(Server.scoring.add_points(seen, :home, 3)) fails _
+    expect shop.ann.send(Server.scoring.reopen_quarter(seen)) fails _
   })
 }
 
 test "other customers can't tell whether a winner was mailed" with scenarios {
   set_time_limit(5m)
   two_worlds.run(play, worlds => {
-    game = game_that_ann_has_won()
-    turning_off = set_mail_call(game.ann, false)
+    shop = shop_where_ann_has_won()
+    turning_off = set_mail_call(shop.ann, false)
     _ = worlds.secretly(
-      owner: game.ann,
-      outsiders: [copy game.bo, anonymous()],
-      () => game.ann.post_call(turning_off),
+      owner: shop.ann,
+      outsiders: [copy shop.bo, anonymous()],
+      () => shop.ann.post_call(turning_off),
     )
     wait(11m, jumps: 11)
-    try_as_outsiders(game)
+    try_as_outsiders(shop)
   })
 }
 
-fn game_that_ann_has_won() -> RowGame {
-  game = row_game()
-  game.play_out(["ann"])
-  game
+fn shop_where_ann_has_won() -> Shop {
+  shop = shop_with_rows()
+  shop.play_quarters([anns_row])
+  shop
 }
 
 // Gives that customer a win, and a square that Bo is then refused, since those show their name.
-fn put_on_the_board(game: RowGame, name: Str) {
-  customers = game.manager.send(Server.people.customers())
+fn put_on_the_board(shop: Shop, name: Str) {
+  customers = shop.manager.send(Server.people.customers())
   customer_id = customers.first_where(it => it.name == name)?.id else never
-  (open, won) = (new_game(game.manager), new_game(game.manager))
+  (open, won) = (new_game(shop.manager), new_game(shop.manager))
   for id in [copy open, copy won] {
-    game.manager.send(Server.squares.claim_for(id, 1, customer_id))
+    shop.manager.send(Server.squares.claim_for(id, 1, customer_id))
   }
 
-  expect claim_all(game.bo, open, [1]) fails _
-  expect game.bo.send(Server.squares.free(open, 1, id_of(game.bo))) fails _
-  for outsider in [copy game.bo, anonymous()] {
+  expect claim_all(shop.bo, open, [1]) fails _
+  expect shop.bo.send(Server.squares.free(open, 1, id_of(shop.bo))) fails _
+  for outsider in [copy shop.bo, anonymous()] {
     expect outsider.send(Server.people.withdraw(customer_id)) fails _
   }
 
-  lock_grid(game.manager, won)
-  win_first_quarter_on_square_one(game.manager, won)
-}
-
-fn win_first_quarter_on_square_one(manager: TestClient, id: Str) {
-  drawn = draw_of(manager, id) else never
-  correct_to(manager, id, [(drawn.away[0], drawn.home[0])])
-  finish_quarter(manager, id)
+  lock_grid(shop.manager, won)
+  end_on(shop.manager, won, [1])
 }
 
 // two_worlds can't make up the arguments for these calls.
-fn try_as_outsiders(game: RowGame) {
-  for outsider in [copy game.bo, anonymous()] {
-    seen = seen_score(game.bo, game.id)
+fn try_as_outsiders(shop: Shop) {
+  for outsider in [copy shop.bo, anonymous()] {
+    seen = seen_score(shop.bo, shop.game_id)
     expect outsider.send(Server.scoring.add_points(seen, :home, 3)) fails _
     expect outsider.send(Server.scoring.reopen_quarter(seen)) fails _
-    expect outsider.send(hand_over_call(game.ann)) fails _
+    expect outsider.send(hand_over_call(shop.ann)) fails _
   }
 
   _ = invited("di")  // A visitor chooses a password, with a link that works.
@@ -226,7 +221,7 @@ fn set_up_games(manager: TestClient, user: TestClient) {
   claim_all(user, ids[2], [2])
   _ = manager.send(Server.copying.copy_squares(ids[0], ids[2]))
   lock_grid(manager, ids[1])
-  win_first_quarter_on_square_one(manager, ids[1])
+  end_on(manager, ids[1], [1])
   finish_quarter(manager, ids[1])
   manager.send(hand_over_call(user))
   manager.send(undo_call(user))

@@ -1,9 +1,11 @@
 // Entering a locked game's score, and reading it back.
 import calls { Edit, Seen }
 import server/scenarios { TestClient }
+import ../../share/grid { Square }
 import ../../share/scoresheet { QuarterScore, Score, Scoresheet, Side, by_quarter }
 import ../board
 import ../scoring { Gain, GameScore }
+import ./grids { draw_of }
 
 pub fn seen_score(viewer: TestClient, game_id: Str) -> Seen<GameScore> {
   sheet = viewer.send(Server.board.show(game_id)).play?.sheet else Scoresheet()
@@ -35,4 +37,21 @@ pub fn correct_to(staff: TestClient, id: Str, totals: [(Int, Int)]) {
 
 pub fn totals(viewer: TestClient, id: Str) -> Text {
   seen_score(viewer, id).value.sheet.scores.map(it => "{it.away}-{it.home}").join(" ")
+}
+
+// Corrects each quarter that has begun to a score that picks that square, or else the last of them.
+// Each quarter's totals have the next tens digit, so none falls.
+pub fn land_on(staff: TestClient, id: Str, squares: [Square]) {
+  drawn = draw_of(staff, id) else never
+  begun = seen_score(staff, id).value.sheet.scores.size
+  correct_to(staff, id, List.filled_by(begun, i => {
+    square = squares[min(i, squares.size - 1)]
+    (10 * i + drawn.away[(square - 1) / 10], 10 * i + drawn.home[(square - 1) % 10])
+  }))
+}
+
+// The same, and then ends the quarter that's being played.
+pub fn end_on(staff: TestClient, id: Str, squares: [Square]) {
+  land_on(staff, id, squares)
+  finish_quarter(staff, id)
 }

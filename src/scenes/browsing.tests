@@ -1,22 +1,22 @@
 import test_tabs { css }
 import server/scenarios { wait }
-import ../board { row_game }
 import ../main { play }
 import ../helpers/grids { claim_all, edit_game, lock_grid, new_game }
 import ../helpers/scores { correct_to, finish_quarter }
+import ../helpers/shop { bos_row, shop_with_rows }
 
 with scenarios, test_tabs
 
 test "each card has its game's stage and standing, with the next to play and the last to finish first" {
   play(() => {
-    game = row_game()
-    correct_to(game.manager, game.id, [(3, 14)])
-    later = new_game(game.manager)
-    edit_game(game.manager, later, details => details.kickoff = details.kickoff + 168h)
-    claim_all(game.ann, later, [24])
-    claim_all(game.bo, later, [1, 2])
+    shop = shop_with_rows()
+    correct_to(shop.manager, shop.game_id, [(3, 14)])
+    later = new_game(shop.manager)
+    edit_game(shop.manager, later, details => details.kickoff = details.kickoff + 168h)
+    claim_all(shop.ann, later, [24])
+    claim_all(shop.bo, later, [1, 2])
 
-    tab = game.ann.open_tab("/")
+    tab = shop.ann.open_tab("/")
     expect tab.texts(css(".game-card .badge")) == ["1st quarter", "Claims open"]
     expect tab.texts(css(".standing")) == ["Packers 3, Bears 14", "97 squares left"]
     expect tab.texts(css(".own")) == ["You have 10 squares", "You've claimed 1 of your 3"]
@@ -24,12 +24,12 @@ test "each card has its game's stage and standing, with the next to play and the
     expect tab.attribute(own_tile, "x") == "41" and tab.attribute(own_tile, "y") == "31"
     expect tab.count(css(".game-card:nth-child(2) rect.claimed")) == 3
 
-    game.play_out(["bo", "bo", "bo", "bo"])
+    shop.play_quarters([bos_row, bos_row, bos_row, bos_row])
     wait(1s)
     expect tab.texts(css(".game-card .badge")) == ["Claims open", "Final"]
 
-    lock_grid(game.manager, later)
-    for _ in 0..4 { finish_quarter(game.manager, later) }
+    lock_grid(shop.manager, later)
+    for _ in 0..4 { finish_quarter(shop.manager, later) }
     wait(1s)
     expect tab.texts(css(".own")) == ["You have 1 square", "You have 10 squares"]
   })
@@ -37,9 +37,9 @@ test "each card has its game's stage and standing, with the next to play and the
 
 test "the game that's being played is on the first screen, with the whole season set up" {
   play(() => {
-    game = row_game()
-    correct_to(game.manager, game.id, [(3, 14)])
-    for _ in 0..24 { _ = new_game(game.manager) }
-    expect game.ann.open_tab("/").is_visible("Packers 3, Bears 14")
+    shop = shop_with_rows()
+    correct_to(shop.manager, shop.game_id, [(3, 14)])
+    for _ in 0..24 { _ = new_game(shop.manager) }
+    expect shop.ann.open_tab("/").is_visible("Packers 3, Bears 14")
   })
 }

@@ -1,17 +1,17 @@
 import test_tabs { css }
 import server/scenarios { wait }
-import ../board { row_game }
 import ../main { play }
-import ../helpers/accounts { invited, set_phone_call }
+import ../helpers/accounts { set_phone_call }
+import ../helpers/shop { anns_row, bos_row, empty_row, shop_with_rows }
 
 with scenarios, test_tabs
 
 test "a winner is told, staff hand the prize over, and both screens follow" {
   play(() => {
-    game = row_game()
-    _ = game.ann.send(set_phone_call(game.ann, "555 0142"))
-    game.play_out(["nobody", "ann", "bo", "ann"])
-    (phone, till) = (game.ann.open_tab("/"), invited("sam", :staff).0.open_tab("/"))
+    shop = shop_with_rows()
+    _ = shop.ann.send(set_phone_call(shop.ann, "555 0142"))
+    shop.play_quarters([empty_row, anns_row, bos_row, anns_row])
+    (phone, till) = (shop.ann.open_tab("/"), shop.sam.open_tab("/"))
     expect phone.has_text(css(".alert"), "at the counter: Tape, Wrench, and Torch.")
     expect not phone.is_visible("Prize desk")
 
@@ -33,7 +33,7 @@ test "a winner is told, staff hand the prize over, and both screens follow" {
     expect phone.texts(css("main li strong")) == ["Tape and Wrench", "Torch"]
     expect phone.texts(css("main li .badge")) == ["Collected Mar 1, 2027", "Waiting at the counter"]
 
-    office = game.manager.open_tab("/prize-desk")
+    office = shop.manager.open_tab("/prize-desk")
     office.click("Undo handing Tape and Wrench to ann")
     office.click("Undo it")
     wait(2s)
@@ -43,9 +43,9 @@ test "a winner is told, staff hand the prize over, and both screens follow" {
 
 test "both lists say so when nobody has won, and a customer is kept from the desk" {
   play(() => {
-    game = row_game()
-    expect game.manager.open_tab("/prize-desk").is_visible("Nobody has won a quarter yet.")
-    tab = game.ann.open_tab("/prizes")
+    shop = shop_with_rows()
+    expect shop.manager.open_tab("/prize-desk").is_visible("Nobody has won a quarter yet.")
+    tab = shop.ann.open_tab("/prizes")
     expect tab.has_text(css("main"), "Nothing yet.")
     tab.visit("/prize-desk")
     expect tab.is_visible("Only the counter staff can hand over prizes.")

@@ -4,12 +4,12 @@ import server/scenarios
 import server/scenarios { TestClient }
 import ../../share/details { Prizes, Teams }
 import ../../share/grid { Square }
-import ../board { row_game }
 import ../main { play }
 import ../helpers/accounts { new_customer, set_phone_call, signed_in, take_name }
 import ../helpers/grids { claim_all, edit_game, lock_grid, new_game }
 import ../helpers/handovers { hand_over_call, undo_call }
 import ../helpers/scores { finish_quarter }
+import ../helpers/shop { anns_row, bos_row, shop_with_rows }
 
 with scenarios, test_tabs
 
@@ -24,10 +24,10 @@ fn is_on_screen(tab: BrowserTab, target: Str, width: Int, height: Int) -> Bool {
 
 test "a firm's long name doesn't push the winners off the TV" {
   play(() => {
-    game = row_game()
-    game.play_out(["ann", "bo", "ann"])
-    take_name(game.ann, "Northern Illinois Plumbing, Heating and Drain Services")
-    tv = game.manager.open_tab("/games/{game.id}/tv")
+    shop = shop_with_rows()
+    shop.play_quarters([anns_row, bos_row, anns_row])
+    take_name(shop.ann, "Northern Illinois Plumbing, Heating and Drain Services")
+    tv = shop.manager.open_tab("/games/{shop.game_id}/tv")
     tv.resize(1920, 1080)
     expect is_on_screen(tv, css(".quarters li"), 1920, 1080)
   })

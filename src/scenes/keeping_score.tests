@@ -1,18 +1,17 @@
 import test_tabs { BrowserTab, css }
 import server/scenarios { wait }
 import ../../share/scoresheet { Side }
-import ../board { row_game }
 import ../main { play }
-import ../helpers/accounts { invited }
 import ../helpers/scores { correct_to, finish_quarter, score, seen_score, totals }
+import ../helpers/shop { bos_row, empty_row, shop_with_rows }
 
 with scenarios, test_tabs
 
 test "staff enter plays, end a quarter, correct it and reopen it, and a customer sees each" {
   play(() => {
-    game = row_game()
+    shop = shop_with_rows()
     (till, phone) =
-      (invited("sam", :staff).0.open_tab("/games/{game.id}"), game.ann.open_tab("/games/{game.id}"))
+      (shop.sam.open_tab("/games/{shop.game_id}"), shop.ann.open_tab("/games/{shop.game_id}"))
     expect not phone.is_visible("Enter the score") and not till.is_visible("Edit")
     expect till.texts(css(".gains.home button")) == ["+1", "+2", "+3", "+6", "+7"]
     for button in ["Bears +6", "Bears +1", "Packers +3", "End the 1st quarter"] {
@@ -52,10 +51,10 @@ test "staff enter plays, end a quarter, correct it and reopen it, and a customer
 
 test "staff are told who wins before they end a quarter" {
   play(() => {
-    game = row_game()
-    (row, warning) = each(("bo", "bo wins."), ("nobody", "the winning square is unclaimed."))
-    game.land_on([row])
-    tab = game.manager.open_tab("/games/{game.id}")
+    shop = shop_with_rows()
+    (row, warning) = each((bos_row, "bo wins."), (empty_row, "the winning square is unclaimed."))
+    shop.land_on([row])
+    tab = shop.manager.open_tab("/games/{shop.game_id}")
     tab.click("End the 1st quarter")
     expect tab.has_text(css("dialog"), warning)
   })
@@ -63,9 +62,9 @@ test "staff are told who wins before they end a quarter" {
 
 test "only the question for the fourth quarter says that overtime doesn't count" {
   play(() => {
-    game = row_game()
-    correct_to(game.manager, game.id, [(20, 20)])
-    tab = invited("sam", :staff).0.open_tab("/games/{game.id}")
+    shop = shop_with_rows()
+    correct_to(shop.manager, shop.game_id, [(20, 20)])
+    tab = shop.sam.open_tab("/games/{shop.game_id}")
     for quarter in ["1st", "2nd", "3rd"] {
       tab.click("End the {quarter} quarter")
       expect not tab.has_text(css("dialog"), "Overtime")
@@ -75,17 +74,15 @@ test "only the question for the fourth quarter says that overtime doesn't count"
     tab.click("End the 4th quarter")
     expect tab.has_text(css("dialog"), "At Packers 20, Bears 20,")
     expect tab.has_text(css("dialog"), "Overtime doesn't count")
-    expect game.ann.open_tab("/").has_text(css(".how"), "Overtime doesn't count")
+    expect shop.ann.open_tab("/").has_text(css(".how"), "Overtime doesn't count")
   })
 }
 
 test "a touchdown that a colleague has just entered isn't entered again by one press" {
   play(() => {
-    game = row_game()
-    (office, till) = (
-      game.manager.open_tab("/games/{game.id}"),
-      invited("sam", :staff).0.open_tab("/games/{game.id}"),
-    )
+    shop = shop_with_rows()
+    (office, till) =
+      (shop.manager.open_tab("/games/{shop.game_id}"), shop.sam.open_tab("/games/{shop.game_id}"))
     office.click("Bears +7")
     wait(2s)
     till.click("Bears +7")
@@ -98,8 +95,8 @@ test "a touchdown that a colleague has just entered isn't entered again by one p
 
 test "points are added once, whatever the network does" {
   play(() => {
-    game = row_game()
-    tab = game.manager.open_tab("/games/{game.id}")
+    shop = shop_with_rows()
+    tab = shop.manager.open_tab("/games/{shop.game_id}")
     tab.set_network(each(:lost_request(1), :lost_reply(1), :repeat(5s)))
     tab.click("Bears +3")
     wait(45s)
@@ -120,43 +117,43 @@ fn save_correction(tab: BrowserTab) -> Bool {
 
 test "correcting the first quarter doesn't erase a field goal that a colleague enters meanwhile" {
   play(() => {
-    game = row_game()
-    score(game.manager, game.id, :home, 7)
-    finish_quarter(game.manager, game.id)
-    till = invited("sam", :staff).0.open_tab("/games/{game.id}")
+    shop = shop_with_rows()
+    score(shop.manager, shop.game_id, :home, 7)
+    finish_quarter(shop.manager, shop.game_id)
+    till = shop.sam.open_tab("/games/{shop.game_id}")
     till.click("Correct the score")
     till.type("Bears, Q1", "6")
-    score(game.manager, game.id, :away, 3)
+    score(shop.manager, shop.game_id, :away, 3)
     wait(2s)
     _ = save_correction(till)
-    expect totals(game.ann, game.id) == "0-6 3-7"
+    expect totals(shop.ann, shop.game_id) == "0-6 3-7"
   })
 }
 
 test "a correction and a colleague's entry both count, and staff choose only if it's the same total" {
   play(() => {
-    game = row_game()
-    finish_quarter(game.manager, game.id)
-    correct_to(game.manager, game.id, [(3, 7), (10, 14)])
-    till = invited("sam", :staff).0.open_tab("/games/{game.id}")
-    before = seen_score(game.ann, game.id).value.sheet.scores
+    shop = shop_with_rows()
+    finish_quarter(shop.manager, shop.game_id)
+    correct_to(shop.manager, shop.game_id, [(3, 7), (10, 14)])
+    till = shop.sam.open_tab("/games/{shop.game_id}")
+    before = seen_score(shop.ann, shop.game_id).value.sheet.scores
     (i, side) = (each(0, 1), each(Side.away, Side.home))
     typed = before[i].of_side(side) - 1
     till.click("Correct the score")
     till.type("{if side is :home { "Bears" } else { "Packers" }}, Q{i + 1}", "{typed}")
 
     match each("away points", "home points", "quarter's end", "correction") {
-      "away points" => score(game.manager, game.id, :away, 3)
-      "home points" => score(game.manager, game.id, :home, 7)
-      "quarter's end" => finish_quarter(game.manager, game.id)
-      else => correct_to(game.manager, game.id, [(0, 7), (10, 14)])
+      "away points" => score(shop.manager, shop.game_id, :away, 3)
+      "home points" => score(shop.manager, shop.game_id, :home, 7)
+      "quarter's end" => finish_quarter(shop.manager, shop.game_id)
+      else => correct_to(shop.manager, shop.game_id, [(0, 7), (10, 14)])
     }
 
-    var due = copy seen_score(game.ann, game.id).value.sheet.scores
+    var due = copy seen_score(shop.ann, shop.game_id).value.sheet.scores
     is_same_total = due[i].of_side(side) != before[i].of_side(side)
     if side is :home { due[i].home = typed } else { due[i].away = typed }
     wait(2s)
     expect save_correction(till) == is_same_total
-    expect seen_score(game.ann, game.id).value.sheet.scores == due
+    expect seen_score(shop.ann, shop.game_id).value.sheet.scores == due
   })
 }

@@ -1,15 +1,15 @@
 import test_tabs { css, role }
 import server/scenarios { wait }
-import ../board { row_game }
 import ../main { play }
 import ../helpers/grids { new_game }
+import ../helpers/shop { anns_row, shop_with_rows }
 
 with scenarios, test_tabs
 
 test "a keyboard can find out which play each next score is" {
   play(() => {
-    game = row_game()
-    tab = game.ann.open_tab("/games/{game.id}")
+    shop = shop_with_rows()
+    tab = shop.ann.open_tab("/games/{shop.game_id}")
     tab.focus(css("#square-1"))
     tab.press("tab")
     wait(1s)
@@ -19,9 +19,9 @@ test "a keyboard can find out which play each next score is" {
 
 test "every tooltip on every screen is on something that the Tab key reaches" {
   play(() => {
-    game = row_game()
-    game.play_out(["ann"])
-    (locked, open) = ("/games/{game.id}", "/games/{new_game(game.manager)}")
+    shop = shop_with_rows()
+    shop.play_quarters([anns_row])
+    (locked, open) = ("/games/{shop.game_id}", "/games/{new_game(shop.manager)}")
     for_all: List<Text> = [
       "/",
       copy locked,
@@ -32,7 +32,7 @@ test "every tooltip on every screen is on something that the Tab key reaches" {
       "/account",
     ]
     for_manager = for_all + ["/new-game", "{open}/edit", "/prize-desk", "/people"]
-    for (person, addresses) in [(copy game.ann, for_all), (copy game.manager, for_manager)] {
+    for (person, addresses) in [(copy shop.ann, for_all), (copy shop.manager, for_manager)] {
       tab = person.open_tab("/")
       for address in addresses {
         tab.visit(address)

@@ -1,10 +1,9 @@
 // What staff are told before they reopen a quarter.
 import test_tabs { css }
 import server/scenarios { wait }
-import ../board { row_game }
 import ../main { play }
-import ../helpers/accounts { invited }
 import ../helpers/scores { correct_to, finish_quarter, score, seen_score, totals }
+import ../helpers/shop { shop_with_rows }
 
 with scenarios, test_tabs
 
@@ -12,18 +11,18 @@ const pointer = "To fix how that quarter ended, use “Correct the score” inst
 
 test "reopening warns that the total will take the place of the quarter's score" {
   play(() => {
-    game = row_game()
-    finish_quarter(game.manager, game.id)
-    correct_to(game.manager, game.id, [(9, 8), (19, 13)])
-    till = invited("sam", :staff).0.open_tab("/games/{game.id}")
+    shop = shop_with_rows()
+    finish_quarter(shop.manager, shop.game_id)
+    correct_to(shop.manager, shop.game_id, [(9, 8), (19, 13)])
+    till = shop.sam.open_tab("/games/{shop.game_id}")
     till.click("Reopen Q1")
     expect till.texts(css("dialog p")) == [
       "It ended at Packers 9, Bears 8, and has no winner until it's ended again. The total is now Packers 19, Bears 13, which will take the place of that score. {pointer}",
     ]
     till.click("Cancel")
-    expect totals(game.ann, game.id) == "9-8 19-13"
+    expect totals(shop.ann, shop.game_id) == "9-8 19-13"
 
-    for _ in 0..3 { finish_quarter(game.manager, game.id) }
+    for _ in 0..3 { finish_quarter(shop.manager, shop.game_id) }
     till.reload()
     till.click("Reopen Q4")
     expect till.texts(css("dialog p"))
@@ -44,16 +43,16 @@ test "reopening never replaces a score that the question didn't say it would" (
 ) {
   set_time_limit(5m)
   play(() => {
-    game = row_game()
+    shop = shop_with_rows()
     for i, (away, home) in gains {
       if i > ended { break }
-      if away > 0 { score(game.manager, game.id, :away, away) }
-      if home > 0 { score(game.manager, game.id, :home, home) }
-      if i < ended { finish_quarter(game.manager, game.id) }
+      if away > 0 { score(shop.manager, shop.game_id, :away, away) }
+      if home > 0 { score(shop.manager, shop.game_id, :home, home) }
+      if i < ended { finish_quarter(shop.manager, shop.game_id) }
     }
 
-    till = invited("sam", :staff).0.open_tab("/games/{game.id}")
-    was = seen_score(game.ann, game.id).value.sheet.scores[ended - 1]
+    till = shop.sam.open_tab("/games/{shop.game_id}")
+    was = seen_score(shop.ann, shop.game_id).value.sheet.scores[ended - 1]
     is_late = ended < 4 and late is not :nobodys
     if is_late and late is :sams_own {
       till.set_network(:late_request(2s))
@@ -65,12 +64,12 @@ test "reopening never replaces a score that the question didn't say it would" (
     till.click("Reopen Q{ended}")
     question = till.texts(css("dialog p")).join(" ")
     expect question.contains("It ended at Packers {was.away}, Bears {was.home},")
-    if is_late and late is :colleagues { score(game.manager, game.id, :home, 7) }
+    if is_late and late is :colleagues { score(shop.manager, shop.game_id, :home, 7) }
     wait(5s)
     till.click("Reopen it")
     wait(1s)
 
-    sheet = seen_score(game.ann, game.id).value.sheet
+    sheet = seen_score(shop.ann, shop.game_id).value.sheet
     expect sheet.quarters_ended() == if is_late { ended } else { ended - 1 }
     now = sheet.scores[ended - 1]
     if now != was {

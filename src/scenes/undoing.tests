@@ -2,34 +2,35 @@
 import tasks
 import test_tabs { css }
 import server/scenarios { TestClient, kill, start, wait }
-import ../board { RowGame, row_game }
+import ../../share/grid { Square }
 import ../main { play }
 import ../payouts { Win }
 import ../people
 import ../prizes
 import ../helpers/accounts { id_of, invited, take_name }
 import ../helpers/handovers { first_prize, hand_over_call, undo_call }
+import ../helpers/shop { Shop, anns_row, bos_row, empty_row, shop_with_rows }
 
 with scenarios, test_tabs
 
 // The first quarter is unclaimed and Bo wins the second, so Sam hands him Tape and Wrench.
-fn handed_to_bo() -> (RowGame, TestClient) {
-  (game, (sam, _)) = (row_game(), invited("sam", :staff))
-  game.play_out(["nobody", "bo"])
-  sam.send(hand_over_call(game.bo))
-  (game, sam)
+fn handed_to_bo() -> Shop {
+  shop = shop_with_rows()
+  shop.play_quarters([empty_row, bos_row])
+  shop.sam.send(hand_over_call(shop.bo))
+  shop
 }
 
 test "staff can't undo a handover, and are told that a manager has to" {
   play(() => {
-    (game, sam) = handed_to_bo()
-    expect sam.send(undo_call(game.bo)) fails e and e.kind is :forbidden
-    expect first_prize(game.bo).receipt is not none and listed(sam).is_empty()
-    expect sam.open_tab("/prize-desk").count(css("tbody button")) == 0
+    shop = handed_to_bo()
+    expect shop.sam.send(undo_call(shop.bo)) fails e and e.kind is :forbidden
+    expect first_prize(shop.bo).receipt is not none and listed(shop.sam).is_empty()
+    expect shop.sam.open_tab("/prize-desk").count(css("tbody button")) == 0
 
-    till = sam.open_tab("/games/{game.id}")
+    till = shop.sam.open_tab("/games/{shop.game_id}")
     till.click("Correct the score")
-    till.type("Packers, Q1", "{game.draw.away[0]}")
+    till.type("Packers, Q1", "{shop.draw().away[0]}")
     till.click("Save")
     expect till.has_text(css("dialog"), "A manager has to undo the handover")
   })
@@ -45,12 +46,12 @@ const bos_entry = "Q2 bo Tape+Wrench sam@example.com manager@example.com"
 
 test "the desk still shows an undoing once the prize has been handed over again" {
   play(() => {
-    (game, sam) = handed_to_bo()
-    till = sam.open_tab("/prize-desk")
+    shop = handed_to_bo()
+    till = shop.sam.open_tab("/prize-desk")
     expect till.is_visible("No handover has been undone.")
     wait(1h)
-    undoing = undo_call(game.bo)
-    for _ in 0..2 { game.manager.send(undoing) }
+    undoing = undo_call(shop.bo)
+    for _ in 0..2 { shop.manager.send(undoing) }
     wait(25h)
     till.click("Hand over Tape and Wrench to bo")
     till.click("Hand it over")
@@ -64,62 +65,65 @@ test "the desk still shows an undoing once the prize has been handed over again"
     ]
 
     // By now that undo is for an earlier handover.
-    expect game.manager.send(undoing) fails e and e.message.contains("handed over again")
-    expect listed(sam) == [bos_entry]
+    expect shop.manager.send(undoing) fails e and e.message.contains("handed over again")
+    expect listed(shop.sam) == [bos_entry]
   })
 }
 
 test "undoings outlast a correction that takes the win away or moves it, and a restart" {
   play(() => {
-    (game, sam) = handed_to_bo()
-    game.manager.send(undo_call(game.bo))
+    shop = handed_to_bo()
+    shop.manager.send(undo_call(shop.bo))
     wait(1h)
-    sam.send(hand_over_call(game.bo))
-    game.manager.send(undo_call(game.bo))
-    (first, second, winners): (Str, Str, List<Text>) =
-      each(("nobody", "nobody", []), ("nobody", "ann", ["ann"]), ("ann", "bo", ["ann", "bo"]))
-    game.land_on([first, second, second])
+    shop.sam.send(hand_over_call(shop.bo))
+    shop.manager.send(undo_call(shop.bo))
+    (first, second, winners): (Square, Square, List<Text>) = each(
+      (empty_row, empty_row, []),
+      (empty_row, anns_row, ["ann"]),
+      (anns_row, bos_row, ["ann", "bo"]),
+    )
+    shop.land_on([first, second, second])
     kill()
     start([])
-    expect sam.send(Server.prizes.desk()).map(it => it.winner) == winners
-    expect listed(sam) == [bos_entry, bos_entry]
-    expect sam.open_tab("/prize-desk").texts(css(".undone td:last-child small:last-child"))
+    expect shop.sam.send(Server.prizes.desk()).map(it => it.winner) == winners
+    expect listed(shop.sam) == [bos_entry, bos_entry]
+    expect shop.sam.open_tab("/prize-desk").texts(css(".undone td:last-child small:last-child"))
       == ["Mar 1, 2027, 10:00 AM", "Mar 1, 2027, 9:00 AM"]
-    expect listed(game.bo) fails e and e.kind is :forbidden
+    expect listed(shop.bo) fails e and e.kind is :forbidden
   })
 }
 
 test "an entry has what was handed over, whatever the undo says was won" {
   play(() => {
-    (game, sam) = handed_to_bo()
-    prize = first_prize(game.bo)
-    false_win = Win { ..prize.win, winner_id: id_of(game.ann), first_prize: 2 }
-    game.manager.send(Server.prizes.undo_handover(false_win, prize.receipt?.at else never))
-    expect listed(sam) == [bos_entry]
+    shop = handed_to_bo()
+    prize = first_prize(shop.bo)
+    false_win = Win { ..prize.win, winner_id: id_of(shop.ann), first_prize: 2 }
+    shop.manager.send(Server.prizes.undo_handover(false_win, prize.receipt?.at else never))
+    expect listed(shop.sam) == [bos_entry]
   })
 }
 
 test "an entry keeps everyone's address, whatever becomes of their names and accounts" {
   play(() => {
-    (game, sam) = handed_to_bo()
-    game.manager.send(undo_call(game.bo))
-    for person in [copy sam, copy game.bo] {
+    shop = handed_to_bo()
+    shop.manager.send(undo_call(shop.bo))
+    for person in [copy shop.sam, copy shop.bo] {
       take_name(person, "Counter manager")
-      game.manager.send(Server.people.set_disabled(id_of(person), true))
+      shop.manager.send(Server.people.set_disabled(id_of(person), true))
     }
 
-    expect game.manager.open_tab("/prize-desk").texts(css(".undone .email"))
+    expect shop.manager.open_tab("/prize-desk").texts(css(".undone .email"))
       == ["bo@example.com", "sam@example.com", "manager@example.com"]
   })
 }
 
 test "two managers who undo one handover at once leave one entry" {
   play(() => {
-    (game, sam) = handed_to_bo()
-    (managers, undoing) = ([copy game.manager, invited("max", :manager).0], undo_call(game.bo))
+    shop = handed_to_bo()
+    (managers, undoing) = ([copy shop.manager, invited("max", :manager).0], undo_call(shop.bo))
     simulate(only: [], () => {
       replies = tasks.map_index(2, i => managers[i].post_call(undoing))
-      expect replies.all(reply => reply.status() == 200) and listed(sam).size == 1
+      expect replies.all(reply => reply.status() == 200) and listed(shop.sam).size == 1
     })
   })
 }

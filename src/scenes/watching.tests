@@ -1,11 +1,12 @@
 import test_tabs { BrowserTab, css }
 import server/scenarios { wait }
+import ../../share/draw { Draw }
 import ../../share/grid { Square }
-import ../board { row_game }
 import ../main { play }
 import ../helpers/accounts { new_customer, signed_in }
 import ../helpers/grids { claim_all, draw_of, edit_game, lock_grid, new_game }
 import ../helpers/scores { correct_to }
+import ../helpers/shop { anns_row, bos_row, empty_row, shop_with_rows }
 
 with scenarios, test_tabs
 
@@ -45,9 +46,9 @@ fn look_at(tab: BrowserTab, away: Int, home: Int) -> Text {
 
 test "the board highlights the holder, and the two squares that are a field goal away" {
   play(() => {
-    game = row_game()
-    correct_to(game.manager, game.id, [(18, 24)])
-    tab = game.ann.open_tab("/games/{game.id}")
+    shop = shop_with_rows()
+    correct_to(shop.manager, shop.game_id, [(18, 24)])
+    tab = shop.ann.open_tab("/games/{shop.game_id}")
     expect tab.texts(css(".side")) == ["Packers 18", "Bears 24"]
     expect tab.texts(css(".digit.lit")) == ["4", "8"]
     expect tab.count(css(".square.holder")) == 1 and tab.count(css(".square.field-goal")) == 2
@@ -61,19 +62,19 @@ test "the board highlights the holder, and the two squares that are a field goal
 
 test "the next scores name whoever they would favor" {
   play(() => {
-    game = row_game()
-    tab = game.ann.open_tab("/games/{game.id}")
+    shop = shop_with_rows()
+    tab = shop.ann.open_tab("/games/{shop.game_id}")
     gains = [3, 7, 6, 8, 2, 1]
     for gain in gains {
       // The away team is put that many points short of Bo's row.
-      correct_to(game.manager, game.id, [(10 + game.draw.away[1] - gain, 0)])
+      correct_to(shop.manager, shop.game_id, [(10 + shop.draw().away[1] - gain, 0)])
       wait(1s)
       expect tab.texts(css(".next-scores .away li")).filter(it => it.ends_with(" bo"))
         == ["+{gain} bo"]
     }
 
     // The home team's scores only move along the row.
-    game.land_on(["ann"])
+    shop.land_on([anns_row])
     wait(1s)
     expect tab.texts(css(".next-scores .home li.mine")) == gains.map(gain => "+{gain} ann")
   })
@@ -128,13 +129,13 @@ fn read_off(edges: (List<Text>, List<Text>), away: Int, home: Int) -> Int {
 
 test "the scoreboard says who holds the quarter, and for which prizes" {
   play(() => {
-    game = row_game()
-    game.play_out(["nobody"])
-    tab = game.ann.open_tab("/games/{game.id}")
+    shop = shop_with_rows()
+    shop.play_quarters([empty_row])
+    tab = shop.ann.open_tab("/games/{shop.game_id}")
     expect tab.is_visible("2nd quarter")
     expect tab.texts(css(".holding > *"))
       == ["Holding now", "Nobody", "Tape and Wrench would pass on"]
-    game.land_on(["nobody", "bo"])
+    shop.land_on([empty_row, bos_row])
     wait(1s)
     expect tab.texts(css(".holding > *")) == ["Holding now", "bo", "for Tape and Wrench"]
   })
@@ -142,28 +143,32 @@ test "the scoreboard says who holds the quarter, and for which prizes" {
 
 test "in the fourth quarter, the scoreboard warns that an unclaimed square's prize would be lost" {
   play(() => {
-    game = row_game()
-    game.play_out(["ann", "ann", "ann"])
-    game.land_on(["ann", "ann", "ann", "nobody"])
-    expect game.ann.open_tab("/games/{game.id}").is_visible("Torch would go unawarded")
+    shop = shop_with_rows()
+    shop.play_quarters([anns_row, anns_row, anns_row])
+    shop.land_on([anns_row, anns_row, anns_row, empty_row])
+    expect shop.ann.open_tab("/games/{shop.game_id}").is_visible("Torch would go unawarded")
   })
 }
 
 test "a finished game shows each quarter's result, and no holder" {
   play(() => {
-    game = row_game()
-    game.play_out(["nobody", "bo", "ann", "nobody"])
-    tab = game.ann.open_tab("/games/{game.id}")
+    shop = shop_with_rows()
+    shop.play_quarters([empty_row, bos_row, anns_row, empty_row])
+    tab = shop.ann.open_tab("/games/{shop.game_id}")
     expect tab.texts(css(".quarters div > *")) == [
       "Unclaimed, passed on", "Tape",
       "bo", "Tape and Wrench",
       "ann", "Cutter",
       "Unclaimed, not awarded", "Torch",
     ]
-    away = game.draw.away
-    expect tab.texts(css(".quarters .number"))
-      == ["{away[2]}–0", "{10 + away[1]}–0", "{20 + away[0]}–0", "{30 + away[2]}–0"]
-    expect look_at(tab, away[1], 0).ends_with("bo, 2nd quarter's square")
+    Draw { away, home } = shop.draw()
+    expect tab.texts(css(".quarters .number")) == [
+      "{away[2]}–{home[0]}",
+      "{10 + away[1]}–{10 + home[0]}",
+      "{20 + away[0]}–{20 + home[0]}",
+      "{30 + away[2]}–{30 + home[0]}",
+    ]
+    expect look_at(tab, away[1], home[0]).ends_with("bo, 2nd quarter's square")
     expect tab.texts(css(".square .ended")) == ["Q3", "Q2", "Q1 Q4"]
     expect tab.texts(css(".winner .name")) == ["ann", "bo"]
     expect tab.is_visible("Final") and tab.count(css(".holder, .field-goal, .next-scores")) == 0
