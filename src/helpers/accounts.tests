@@ -42,6 +42,10 @@ pub fn listed_id(staff: TestClient, name: Str) -> Text {
   copy (everyone.first_where(it => it.email == "{name}@example.com") else panic("not listed")).id
 }
 
+pub fn set_disabled(staff: TestClient, name: Str, is_disabled: Bool) {
+  staff.send(Server.people.set_disabled(listed_id(staff, name), is_disabled))
+}
+
 pub fn set_phone_call(person: TestClient, phone: Phone) -> calls.ExportCall<Profile> {
   saved = person.send(Server.profile.own())
   Server.profile.update(Edit.of(saved, Profile { ..saved, phone }))

@@ -5,17 +5,18 @@ import server/scenarios { wait }
 import ../../share/grid { Square }
 import ../prizes
 import ../prizes { DeskEntry }
-import ./pool { Pool, finished_pool }
 import ../helpers/calendar { on_sunday }
-import ../helpers/handovers { hand_over_call }
+import ../helpers/handovers { desk_wins, hand_over_call }
+import ../helpers/regulars { Holder, shop_with_four_winners }
+import ../helpers/shop { Shop }
 
 with scenarios, test_tabs
 
 // Runs a scene with Sam at the prize desk.
-fn at_the_desk(scene: fn(Pool, BrowserTab)) {
-  on_sunday("17:00", manager => {
-    pool = finished_pool(manager)
-    scene(pool, pool.sam.open_tab("/prize-desk"))
+fn at_the_desk(scene: fn(Shop, BrowserTab)) {
+  on_sunday("17:00", _ => {
+    shop = shop_with_four_winners()
+    scene(shop, shop.sam.open_tab("/prize-desk"))
   })
 }
 
@@ -23,9 +24,9 @@ const top_button = css("tbody tr:first-child button")
 const accept = "Hand it over"
 
 test "a double click asks once, and a click where the button was records nobody else's prize" {
-  at_the_desk((pool, till) => {
+  at_the_desk((shop, till) => {
     till.double_click(top_button)
-    expect pool.wins(are_collected: true) == []
+    expect desk_wins(shop.sam, are_collected: true) == []
     expect till.texts(css("dialog h2, dialog p"))
       == ["Hand over Tape to ann?", "ann@example.com won Q1 of Packers at Bears on Mar 7, 2027."]
     till.click("Cancel")
@@ -35,40 +36,40 @@ test "a double click asks once, and a click where the button was records nobody 
     till.click(accept)
     wait(600ms)
     till.click(top_button)
-    expect pool.wins(are_collected: true) == ["Tape for ann"]
+    expect desk_wins(shop.sam, are_collected: true) == ["Tape for ann"]
   })
 }
 
 test "confirming records the win that was asked about, unless a correction has moved it" {
-  at_the_desk((pool, till) => {
+  at_the_desk((shop, till) => {
     till.click("Hand over Wrench to bo")
-    pool.manager.send(hand_over_call(pool.ann))
+    shop.manager.send(hand_over_call(shop.ann))
     wait(2s)
     till.click(accept)
-    expect pool.wins(are_collected: true) == ["Tape for ann", "Wrench for bo"]
+    expect desk_wins(shop.sam, are_collected: true) == ["Tape for ann", "Wrench for bo"]
     expect till.is_visible("Wrench handed to bo.")
 
     till.click("Hand over Torch to di")
-    pool.land_on([1, 2, 3, 1])
+    shop.land_on([1, 2, 3, 1])
     wait(2s)
     till.click(accept)
     expect till.has_text(css("body"), "The score has been changed")
-    expect pool.wins(are_collected: false) == ["Cutter for cy", "Torch for ann"]
+    expect desk_wins(shop.sam, are_collected: false) == ["Cutter for cy", "Torch for ann"]
   })
 }
 
 test "he's told if a colleague hands that win over, or it's taken away, while he's being asked" {
-  at_the_desk((pool, till) => {
+  at_the_desk((shop, till) => {
     till.click("Hand over Wrench to bo")
     is_handed_over = each(true, false)
     if is_handed_over {
-      pool.manager.send(hand_over_call(pool.bo))
+      shop.manager.send(hand_over_call(shop.bo))
     } else {
-      pool.land_on([1, 100, 3, 4])
+      shop.land_on([1, 100, 3, 4])
     }
 
     wait(2s)
-    before = pool.desk()
+    before = shop.desk()
     till.click(accept)
     refusal = if is_handed_over {
       "Counter manager has already"
@@ -76,12 +77,12 @@ test "he's told if a colleague hands that win over, or it's taken away, while he
       "The score has been changed"
     }
 
-    expect till.has_text(css("body"), refusal) and pool.desk() == before
+    expect till.has_text(css("body"), refusal) and shop.desk() == before
   })
 }
 
 test "a second press doesn't answer yes, however slow it is and however wide the screen" {
-  at_the_desk((pool, till) => {
+  at_the_desk((shop, till) => {
     for width in [320, 390, 640, 700, 1280] {
       till.resize(width, 800)
       button = till.bounding_box(top_button)
@@ -92,17 +93,11 @@ test "a second press doesn't answer yes, however slow it is and however wide the
       till.press("enter")
     }
 
-    expect pool.wins(are_collected: true) == []
+    expect desk_wins(shop.sam, are_collected: true) == []
   })
 }
 
 type Index = Int where 0 <= it <= 3
-
-table Holder | square: Square {
-  ann        | 1
-  bo         | 2
-  nobody     | 100
-}
 
 // What a colleague does, to the quarter that it gives.
 type Meddling = nothing | hands_over(Index) | undoes(Index) | corrects(Index, Holder)
@@ -111,10 +106,10 @@ type Meddling = nothing | hands_over(Index) | undoes(Index) | corrects(Index, Ho
 // with what was done before he answers.
 data Turn { place: Index, before: Meddling, meanwhile: Meddling, has_caught_up: Bool, agrees: Bool }
 
-fn Pool.desk(self) -> List<DeskEntry> { @manager.send(Server.prizes.desk()) }
+fn Shop.desk(self) -> List<DeskEntry> { @manager.send(Server.prizes.desk()) }
 
 // The server refuses some of these, which changes nothing.
-fn Pool.meddle(self, edit squares: List<Square>, meddling: Meddling) {
+fn Shop.meddle(self, edit squares: List<Square>, meddling: Meddling) {
   match meddling {
     :nothing => {}
     :hands_over(i) | :undoes(i) => {
@@ -156,28 +151,28 @@ fn question_about(entry: DeskEntry) -> List<Text> {
 
 test "whatever colleagues do, Sam records just what he reads and agrees to" (turns: [Turn; 4]) {
   set_time_limit(5m)
-  at_the_desk((pool, till) => {
+  at_the_desk((shop, till) => {
     var squares: List<Square> = [1, 2, 3, 4]
     for turn in turns {
-      pool.meddle(edit squares, turn.before)
+      shop.meddle(edit squares, turn.before)
       wait(2s)
-      (buttons, shown) = (till.count(css("tbody button")), pool.desk())
+      (buttons, shown) = (till.count(css("tbody button")), shop.desk())
       if buttons == 0 { continue }
       till.click(css("tbody tr:nth-child({turn.place % buttons + 1}) button"))
-      expect pool.desk() == shown
+      expect shop.desk() == shown
       question = till.texts(css("dialog h2, dialog p"))
       expect shown.count(it => question_about(it) == question) == 1
 
       if not turn.has_caught_up { till.set_network(:offline) }
-      pool.meddle(edit squares, turn.meanwhile)
+      shop.meddle(edit squares, turn.meanwhile)
       wait(2s)
-      waiting = pool.desk().filter(it => it.prize.receipt is none)
+      waiting = shop.desk().filter(it => it.prize.receipt is none)
       till.click(if turn.agrees { accept } else { "Cancel" })
       till.set_network(:ok)
       wait(5s)
 
       left = waiting.filter(it => not turn.agrees or question_about(it) != question)
-      expect pool.desk().filter(it => it.prize.receipt is none) == left
+      expect shop.desk().filter(it => it.prize.receipt is none) == left
       is_told = ["already handed that over", "The score has been changed"].any(
         refusal => till.has_text(css("body"), refusal)
       )

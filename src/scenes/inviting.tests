@@ -9,23 +9,25 @@ import ../people
 import ../prizes
 import ../reset
 import ../roles { Role }
-import ./pool { Pool, finished_pool }
-import ../helpers/accounts { invited, listed_id, signed_in }
+import ../helpers/accounts { invited, listed_id, set_disabled, signed_in }
 import ../helpers/calendar { on_sunday }
 import ../helpers/grids { owners }
+import ../helpers/handovers { desk_wins }
 import ../helpers/mailbox { mailed_code, mails_to }
+import ../helpers/regulars { shop_with_four_winners }
+import ../helpers/shop { Shop }
 
 with scenarios, test_tabs
 
 // Runs a scene once the game's mail has gone, and gives it the code in Cy's invitation.
-fn after_the_game(scene: fn(Pool, Text)) {
+fn after_the_game(scene: fn(Shop, Text)) {
   on_sunday("17:00", manager => {
     at_first = checkpoint()
-    pool = finished_pool(manager)
-    _ = pool.sam.send(Server.people.rename(listed_id(manager, "cy"), Edit.of("cy", "Cy Ortiz")))
+    shop = shop_with_four_winners()
+    _ = shop.sam.send(Server.people.rename(listed_id(manager, "cy"), Edit.of("cy", "Cy Ortiz")))
     wait(11m, jumps: 11)
     invitation = copy at_first.outgoing_calls("MAIL cy@example.com")[0].body.lines()[0]
-    scene(Pool { ..pool, since: checkpoint() }, Text(invitation.cut('#').1 else never))
+    scene(shop, Text(invitation.cut('#').1 else never))
   })
 }
 
@@ -34,9 +36,10 @@ fn link_works(code: Text) -> Bool {
 }
 
 test "an invitation to someone else's address is refused, and names them" {
-  after_the_game((pool, cys_code) => {
-    pool.set_disabled("di", true)
-    till = pool.sam.open_tab("/people")
+  after_the_game((shop, cys_code) => {
+    since = checkpoint()
+    set_disabled(shop.sam, "di", true)
+    till = shop.sam.open_tab("/people")
     till.click("Invite someone")
     till.type("Their name", "Dee Walsh")
     for (email, name) in [
@@ -47,14 +50,14 @@ test "an invitation to someone else's address is refused, and names them" {
     ] {
       till.type("Their email", email)
       till.click("Invite")
-      expect owners(pool.sam, pool.id)[2] == "3 Cy Ortiz"
+      expect owners(shop.sam, shop.game_id)[2] == "3 Cy Ortiz"
       expect till.has_text(css("dialog"), "That address is {name}'s.")
       wait(1s)
     }
 
     wait(1m)
-    expect pool.since.outgoing_calls("MAIL").is_empty()
-    expect pool.wins(are_collected: false)[2] == "Cutter for Cy Ortiz"
+    expect since.outgoing_calls("MAIL").is_empty()
+    expect desk_wins(shop.sam, are_collected: false)[2] == "Cutter for Cy Ortiz"
     expect link_works(cys_code)
   })
 }
@@ -135,7 +138,8 @@ test "no invitation changes an account that's there, whoever's it is and however
 }
 
 test "after eight days only Cy's latest link works, and he's still Cy Ortiz with his prize" {
-  after_the_game((pool, first_code) => {
+  after_the_game((shop, first_code) => {
+    after_game = checkpoint()
     move_clock(192h)
     sam = signed_in("sam")
     (till, before) = (sam.open_tab("/people"), sam.send(Server.people.list()))
@@ -149,7 +153,7 @@ test "after eight days only Cy's latest link works, and he's still Cy Ortiz with
       wait(10s)
     }
 
-    expect pool.since.outgoing_calls("MAIL").map(mail => mail.header("subject"))
+    expect after_game.outgoing_calls("MAIL").map(mail => mail.header("subject"))
       == ["You're invited", "You're invited"]
     expect sam.send(Server.people.list()) == before
     move_clock(167h)
@@ -162,27 +166,29 @@ test "after eight days only Cy's latest link works, and he's still Cy Ortiz with
 }
 
 test "the old link ends at once, even while the new one can't go" {
-  after_the_game((pool, code) => {
+  after_the_game((shop, code) => {
+    since = checkpoint()
     set_peer("smtp", :down, optional: true)
-    pool.sam.send(Server.people.send_new_link(listed_id(pool.sam, "cy")))
+    shop.sam.send(Server.people.send_new_link(listed_id(shop.sam, "cy")))
     expect not link_works(code)
     set_peer("smtp", :ok)
-    expect link_works(mailed_code("cy", pool.since))
+    expect link_works(mailed_code("cy", since))
   })
 }
 
 test "someone who was disabled before they accepted can be enabled and sent a new link" {
-  after_the_game((pool, _) => {
-    for is_disabled in [true, false] { pool.set_disabled("cy", is_disabled) }
-    pool.sam.send(Server.people.send_new_link(listed_id(pool.sam, "cy")))
-    expect link_works(mailed_code("cy", pool.since))
+  after_the_game((shop, _) => {
+    since = checkpoint()
+    for is_disabled in [true, false] { set_disabled(shop.sam, "cy", is_disabled) }
+    shop.sam.send(Server.people.send_new_link(listed_id(shop.sam, "cy")))
+    expect link_works(mailed_code("cy", since))
   })
 }
 
 test "a site that can't send mail refuses a new link, and keeps the old one" {
-  after_the_game((pool, code) => {
+  after_the_game((shop, code) => {
     start(["MAIL_FROM="])
-    expect pool.sam.send(Server.people.send_new_link(listed_id(pool.sam, "cy"))) fails e
+    expect shop.sam.send(Server.people.send_new_link(listed_id(shop.sam, "cy"))) fails e
       and e.message == "This site can't send email yet."
     expect link_works(code)
   })

@@ -1,17 +1,11 @@
 // Compares the mail about wins with a plain model of the ticket's rules, through random
 // corrections, outages, restarts and changes of mind.
 import server/scenarios { move_clock, set_peer, start, wait }
-import ../../share/grid { Square }
-import ./pool { collect, on_monday }
 import ../helpers/accounts { set_mail }
+import ../helpers/mailbox { collect, told }
+import ../helpers/regulars { Holder, on_monday }
 
 type Index = Int where 0 <= it <= 3
-
-table Holder | square: Square {
-  ann        | 1
-  bo         | 2
-  nobody     | 100
-}
 
 // A turn takes six minutes, so wins have to stand for two.
 type Act = nothing | correct(Index, Holder) | switch_anns_mail | switch_relay | restart
@@ -66,10 +60,10 @@ fn Player.end_turn(edit self, is_relay_up: Bool) {
 
 test "the mail about wins is just what a plain model sends" (turns: [Turn; 8]) with scenarios {
   set_time_limit(5m)
-  on_monday(pool => {
+  on_monday((shop, since) => {
     var quarters: List<Holder> = [:ann, :nobody, :ann, :bo], is_relay_up = true
     var players = [Player { holder: :ann }, Player { holder: :bo }]
-    for _ in 0..4 { pool.end_on(quarters.map(holder => holder.square)) }
+    for _ in 0..4 { shop.end_on(quarters.map(holder => holder.square)) }
     for edit player in players { player.follow(quarters) }
 
     for turn in turns {
@@ -78,14 +72,14 @@ test "the mail about wins is just what a plain model sends" (turns: [Turn; 8]) w
           :nothing => {}
           :correct(i, holder) => {
             quarters[i] = holder
-            pool.land_on(quarters.map(it => it.square))
+            shop.land_on(quarters.map(it => it.square))
             for edit player in players { player.follow(quarters) }
           }
           :switch_anns_mail => {
             edit ann = players[0]
             ann.wants_mail = not ann.wants_mail
             if ann.turns_unchanged >= 2 { ann.has_missed_them = true }
-            set_mail(pool.ann, ann.wants_mail)
+            set_mail(shop.ann, ann.wants_mail)
           }
           :switch_relay => is_relay_up = not is_relay_up
           :restart => start([])
@@ -97,7 +91,7 @@ test "the mail about wins is just what a plain model sends" (turns: [Turn; 8]) w
       wait(1m)
       for edit player in players {
         player.end_turn(is_relay_up)
-        expect pool.told(player.holder.name, pool.since) == player.inbox
+        expect told(player.holder.name, shop.game_id, since) == player.inbox
       }
     }
   })

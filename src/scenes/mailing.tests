@@ -1,66 +1,65 @@
 // The mail that gives each holder their digits.
-import server/scenarios { anonymous, set_peer, start, wait }
+import server/scenarios { anonymous, checkpoint, set_peer, start, wait }
 import ../../share/draw { Draw }
 import ../reset
-import ./pool { open_pool }
-import ../helpers/accounts { set_mail }
+import ../helpers/accounts { set_disabled, set_mail }
 import ../helpers/calendar { on_sunday, sunday, wait_until }
-import ../helpers/grids { draw_of }
-import ../helpers/mailbox { mailed_code, mails_to }
+import ../helpers/mailbox { mailed_code, mails_to, told }
+import ../helpers/regulars { shop_with_regulars }
 
 with scenarios
 
 test "when the grid locks itself, each holder gets one mail with their own digits" {
-  on_sunday("17:29", manager => {
-    pool = open_pool(manager)
+  on_sunday("17:29", _ => {
+    (shop, since) = (shop_with_regulars(), checkpoint())
     wait_until(sunday("17:31"))
-    Draw { away, home } = draw_of(manager, pool.id) else never
+    Draw { away, home } = shop.draw()
     opening = "The grid is locked, and these are your digits."
-    expect pool.told("ann", pool.since) == [
+    expect told("ann", shop.game_id, since) == [
       "{opening} Square 1: Packers {away[0]}, Bears {home[0]} Square 12: Packers {away[1]}, Bears {home[1]}",
     ]
     for i, name in ["bo", "cy", "di"] {
-      expect pool.told(name, pool.since)
+      expect told(name, shop.game_id, since)
         == ["{opening} Square {i + 2}: Packers {away[0]}, Bears {home[i + 1]}"]
     }
 
     start([])
     wait(1m)
-    expect pool.since.outgoing_calls("MAIL").size == 4
+    expect since.outgoing_calls("MAIL").size == 4
   })
 }
 
 test "someone who is disabled or has turned mail off gets no digits, then or later" {
-  on_sunday("17:29", manager => {
-    pool = open_pool(manager)
-    set_mail(pool.bo, false)
-    pool.set_disabled("di", true)
+  on_sunday("17:29", _ => {
+    (shop, since) = (shop_with_regulars(), checkpoint())
+    set_mail(shop.bo, false)
+    set_disabled(shop.sam, "di", true)
     wait_until(sunday("17:31"))
     anonymous().send(Server.reset.send_link("bo@example.com"))
-    expect mailed_code("bo", pool.since) != ""
+    expect mailed_code("bo", since) != ""
 
-    set_mail(pool.bo, true)
-    pool.set_disabled("di", false)
+    set_mail(shop.bo, true)
+    set_disabled(shop.sam, "di", false)
     wait(2m)
-    expect mails_to("bo", pool.since).map(mail => mail.header("subject")) == ["Reset your password"]
-    expect mails_to("di", pool.since).is_empty() and mails_to("ann", pool.since).size == 1
+    expect mails_to("bo", since).map(mail => mail.header("subject")) == ["Reset your password"]
+    expect mails_to("di", since).is_empty() and mails_to("ann", since).size == 1
   })
 }
 
 test "digits wait through an outage and a restart, but not for someone who stopped getting mail" {
-  on_sunday("17:29", manager => {
-    pool = open_pool(manager)
+  on_sunday("17:29", _ => {
+    (shop, since) = (shop_with_regulars(), checkpoint())
     set_peer("smtp", :down)
     wait_until(sunday("17:35"))
     for is_stopped in [true, false] {
-      set_mail(pool.bo, not is_stopped)
-      pool.set_disabled("di", is_stopped)
+      set_mail(shop.bo, not is_stopped)
+      set_disabled(shop.sam, "di", is_stopped)
     }
 
-    set_mail(pool.ann, true)
+    set_mail(shop.ann, true)
     start([])
     set_peer("smtp", :ok)
     wait(1m)
-    expect ["ann", "bo", "cy", "di"].map(name => mails_to(name, pool.since).size) == [1, 0, 1, 0]
+    expect ["ann", "bo", "cy", "di"].map(name => mails_to(name, since).size) == [1, 0, 1, 0]
   })
 }
