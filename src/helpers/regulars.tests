@@ -6,7 +6,7 @@ import ../people
 import ../squares
 import ./accounts { listed_id, new_customer }
 import ./calendar { on_sunday, skip_to, sunday }
-import ./grids { claim_all, sample_details }
+import ./grids { claim_all, later_game, sample_details }
 import ./shop { Shop, new_shop }
 
 // Its game is open, and unless it's given other details it closes on Sunday at 17:30. Ann has
@@ -61,3 +61,15 @@ pub fn play_a_quarter_a_minute(shop: Shop) {
     shop.end_on(squares[..i + 1])
   }
 }
+
+// Returns a shop whose game is Week 2, which is empty, and the id of Week 1, which is finished and
+// has the `usual_squares`.
+pub fn two_weeks() -> (Shop, Text) {
+  shop = shop_with_regulars(Details { ..sample_details(), title: "Week 1" }, dis_square: 100)
+  shop.lock()
+  shop.play_quarters([1, 1, 1, 1])
+  wait(11m, jumps: 11)  // By then, Ann has been mailed that she won.
+  (Shop { ..shop, game_id: later_game(shop.manager, "Week 2", 7) }, copy shop.game_id)
+}
+
+pub const usual_squares: List<Text> = ["1 ann", "2 bo", "3 cy", "12 ann", "100 di"]

@@ -5,7 +5,7 @@ import ../../share/draw { Draw }
 import ../../share/grid { Square }
 import ../games
 import ./accounts { invited, new_customer, signed_in }
-import ./grids { claim_all, draw_of, lock_grid, sample_details }
+import ./grids { claim_all, draw_of, lock_grid, owners, sample_details }
 import ./scores { end_on, land_on }
 
 // Sam is staff, and Ann and Bo are customers who have accepted.
@@ -23,6 +23,8 @@ pub fn new_shop(details: Details = sample_details()) -> Shop {
   (ann, bo) = (new_customer("ann"), new_customer("bo"))
   Shop { game_id: manager.send(Server.games.create(details)), manager, sam, ann, bo }
 }
+
+pub fn Shop.owners(self) -> List<Text> { owners(@manager, @game_id) }
 
 pub fn Shop.lock(self) { lock_grid(@manager, @game_id) }
 

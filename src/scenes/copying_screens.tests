@@ -1,19 +1,21 @@
 // Copying another game's squares from the board.
 import test_tabs { BrowserTab, css }
 import server/scenarios { wait }
-import ../copying { Weeks, two_weeks, usual_squares }
+import ../copying
 import ../games
 import ../main { play }
 import ../people
-import ../helpers/accounts { invited, listed_id, signed_in }
-import ../helpers/grids { claim_all, delete_game, later_game, lock_grid }
+import ../helpers/accounts { invited, listed_id, set_disabled, signed_in }
+import ../helpers/grids { claim_all, delete_game, later_game }
+import ../helpers/regulars { two_weeks, usual_squares }
+import ../helpers/shop { Shop }
 
 with scenarios, test_tabs
 
 const offer = "Copy squares from another game"
 
-fn open_picker(weeks: Weeks) -> BrowserTab {
-  tab = weeks.manager.open_tab("/games/{weeks.second}")
+fn open_picker(shop: Shop) -> BrowserTab {
+  tab = shop.manager.open_tab("/games/{shop.game_id}")
   tab.click(offer)
   tab
 }
@@ -24,11 +26,11 @@ fn summary(tab: BrowserTab) -> List<Text> { tab.texts(css("dialog hgroup > *")) 
 
 test "the manager confirms a copy and is told how it went, and an open board shows it" {
   play(() => {
-    weeks = two_weeks()
-    (phone, office) = (weeks.ann.open_tab("/games/{weeks.second}"), open_picker(weeks))
+    (shop, _) = two_weeks()
+    (phone, office) = (shop.ann.open_tab("/games/{shop.game_id}"), open_picker(shop))
     pick(office, "Week 1")
     office.click(css(".confirm button", text: "Cancel"))
-    expect weeks.grid().is_empty()
+    expect shop.owners().is_empty()
 
     pick(office, "Week 1")
     office.click("Copy the squares")
@@ -45,15 +47,15 @@ test "the manager confirms a copy and is told how it went, and an open board sho
 
 test "each square that's left out is listed with whom it was for and why, even after a lock" {
   play(() => {
-    weeks = two_weeks()
-    claim_all(weeks.ann, weeks.second, [98, 99])
-    claim_all(weeks.ed, weeks.second, [2])
-    weeks.manager.send(Server.people.set_role(listed_id(weeks.sam, "cy"), :staff))
-    weeks.set_disabled("di", true)
-    office = open_picker(weeks)
+    (shop, _) = two_weeks()
+    claim_all(shop.ann, shop.game_id, [98, 99])
+    claim_all(signed_in("ed"), shop.game_id, [2])
+    shop.manager.send(Server.people.set_role(listed_id(shop.sam, "cy"), :staff))
+    set_disabled(shop.manager, "di", true)
+    office = open_picker(shop)
     pick(office, "Week 1")
     office.click("Copy the squares")
-    lock_grid(weeks.manager, weeks.second)
+    shop.lock()
     wait(2s)
     expect summary(office) == ["1 square was added", "4 were left out."]
     expect office.texts(css("dialog tbody td")) == [
@@ -69,35 +71,36 @@ test "each square that's left out is listed with whom it was for and why, even a
 
 test "the report arrives though the copy is slow or its reply is lost" {
   play(() => {
-    weeks = two_weeks()
-    office = open_picker(weeks)
+    (shop, _) = two_weeks()
+    office = open_picker(shop)
     pick(office, "Week 1")
     office.set_network(each(:lost_reply(1), :late_request(5s)))
     office.click("Copy the squares")
     if summary(office).is_empty() { office.press("escape") }
     wait(20s)
     expect summary(office) == ["5 squares were added", "None was left out."]
-    expect weeks.grid() == usual_squares
+    expect shop.owners() == usual_squares
   })
 }
 
 test "neither staff nor customers are offered the copy" {
   play(() => {
-    weeks = two_weeks()
-    for other in [copy weeks.sam, copy weeks.ann] {
-      tab = other.open_tab("/games/{weeks.second}")
+    (shop, _) = two_weeks()
+    for other in [copy shop.sam, copy shop.ann] {
+      tab = other.open_tab("/games/{shop.game_id}")
       expect tab.is_visible("Square 1, free") and not tab.is_visible(offer)
-      expect other.send(Server.copying.sources(weeks.second)) fails e and e.kind is :forbidden
+      expect other.send(Server.copying.sources(shop.game_id)) fails e and e.kind is :forbidden
     }
   })
 }
 
 test "other games with claims are offered by kickoff, and one that's then deleted is refused" {
   play(() => {
-    (weeks, (other, _)) = (two_weeks(), invited("max", :manager))
+    (shop, _) = two_weeks()
+    (other, _) = invited("max", :manager)
     (thursday, _) = (later_game(other, "Thursday", 4), later_game(other, "Week 3", 14))
-    claim_all(weeks.ed, thursday, [7])
-    office = open_picker(weeks)
+    claim_all(signed_in("ed"), thursday, [7])
+    office = open_picker(shop)
     expect office.texts(css("[role=option]")) == [
       "Thursday Packers at Bears · Mar 11, 2027, 6:00 PM",
       "Week 1 Packers at Bears · Mar 7, 2027, 6:00 PM",
@@ -108,19 +111,19 @@ test "other games with claims are offered by kickoff, and one that's then delete
     wait(2s)
     office.click("Copy the squares")
     expect office.is_visible("That game is gone, so nothing was copied.")
-    expect weeks.grid().is_empty() and office.count(css("[role=option]")) == 1
+    expect shop.owners().is_empty() and office.count(css("[role=option]")) == 1
   })
 }
 
 test "the offer goes by kickoff and not by when a game was set up, and never has the game itself" {
   play(() => {
-    weeks = two_weeks()
-    claim_all(weeks.ed, weeks.second, [7])
+    (shop, _) = two_weeks()
+    claim_all(signed_in("ed"), shop.game_id, [7])
     for (title, days_later) in [("Week 3", 14), ("Friday", -2), ("Thursday", 4)] {
-      claim_all(weeks.ed, later_game(weeks.manager, title, days_later), [7])
+      claim_all(signed_in("ed"), later_game(shop.manager, title, days_later), [7])
     }
 
-    office = open_picker(weeks)
+    office = open_picker(shop)
     expect office.texts(css("[role=option] strong")) == ["Week 3", "Thursday", "Week 1", "Friday"]
     office.type("Game to copy from", "week")
     expect office.texts(css("[role=option] strong")) == ["Week 3", "Week 1"]
