@@ -12,7 +12,9 @@ import ./people
 import ./prizes
 import ./scoring
 import ./squares
-import ./helpers/accounts { id_of, invited, listed_id, new_customer, set_mail_call, set_phone_call, signed_in }
+import ./helpers/accounts {
+  id_of, invited, listed_id, new_customer, set_mail_call, set_phone_call, signed_in,
+}
 import ./helpers/grids { claim_all, lock_grid, new_game }
 import ./helpers/handovers { first_prize, hand_over_call, undo_call }
 import ./helpers/scores { end_on, finish_quarter, score, seen_score }

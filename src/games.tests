@@ -1,4 +1,4 @@
-import test_tabs { css }
+import test_tabs { BrowserTab, css }
 import server/saved_state
 import server/scenarios { TestClient, anonymous, wait }
 import ../share/details { Teams }
@@ -6,8 +6,11 @@ import ./main { play }
 import ./roles { Role }
 import ./state { Claim }
 import ./helpers/accounts { invited, new_customer, signed_in }
-import ./helpers/grids { claim_all, edit_game, lock_grid, new_game, sample_details }
+import ./helpers/grids {
+  claim_all, delete_game, edit_game, later_game, lock_grid, new_game, sample_details,
+}
 import ./helpers/scores { finish_quarter }
+import ./helpers/shop { new_shop }
 
 test "only the manager sets up a game, and a visitor can't see it" with scenarios {
   play(() => {
@@ -153,4 +156,43 @@ test "a game's terms are already fixed between its closing time and its lock" {
   seen = Seen.of(Setup { id: "game", details: saved, is_locked: false })
   expect delete(edit db, edit tx, seen) fails _
   _ = update(edit db, edit tx, "game", Edit.of(saved, Details { ..saved, title: "The replay" }))
+}
+
+test "the first screen has 24 finished games, and links to the older ones and back"
+    with scenarios, test_tabs {
+  play(() => {
+    (manager, ann) = (signed_in("manager"), new_customer("ann"))
+    for week in 1..=25 {
+      finish_game(manager, ann, later_game(manager, "Week {week}", week))
+    }
+
+    tab = ann.open_tab("/")
+    newest: List<Text> = List.filled_by(24, i => "Week {25 - i}")
+    expect titles(tab) == newest and not tab.is_visible("Newest games")
+    tab.click("Older games")
+    expect titles(tab) == ["Week 1"] and not tab.is_visible("Older games")
+    tab.click("Newest games")
+    expect titles(tab) == newest
+  })
+}
+
+fn titles(tab: BrowserTab) -> List<Text> {
+  tab.texts(css(".game-card h3 + p")).map(line => Text(line.cut_text(" · ").0))
+}
+
+test "a board whose game is deleted says so, and leads back to the games"
+    with scenarios, test_tabs {
+  play(() => {
+    shop = new_shop()
+    address: Text = "/games/{shop.game_id}"
+    watching = shop.ann.open_tab(address)
+    expect watching.is_visible("Square 1, free")
+    delete_game(shop.manager, shop.game_id)
+    wait(2s)
+    for tab in [watching, shop.ann.open_tab(address)] {
+      expect tab.is_visible("That game isn't here. It may have been deleted.")
+      tab.click("Go to the games")
+      expect tab.address() == "/" and tab.texts(css("h1")) == ["Games"]
+    }
+  })
 }

@@ -9,7 +9,10 @@ import ./roles { Role }
 import ./squares
 import ./state { Claim, Game }
 import ./helpers/accounts { id_of, invited, new_customer, signed_in }
-import ./helpers/grids { claim_all, delete_game, draw_of, edit_game, lock_call, lock_grid, new_game, owners, sample_details }
+import ./helpers/grids {
+  claim_all, delete_game, draw_of, edit_game, lock_call, lock_grid, new_game, owners,
+  sample_details,
+}
 
 with scenarios
 

@@ -1,9 +1,10 @@
 import test_tabs { css }
-import server/scenarios { anonymous, checkpoint }
+import server/scenarios { anonymous, checkpoint, start }
 import ./main { play }
 import ./people
 import ./reset
 import ./helpers/accounts { invited, listed_id, signed_in }
+import ./helpers/grids { new_game }
 import ./helpers/mailbox { mailed_code }
 
 test "a manager invites someone as staff, demotes them, and disables them"
@@ -66,5 +67,17 @@ test "staff can rename a customer, but not the manager" with scenarios, test_tab
 
     renaming = Server.people.rename(listed_id(sam, "manager"), Edit.of("Counter manager", "Boss"))
     for other in [sam, ann] { expect other.send(renaming) fails e and e.kind is :forbidden }
+  })
+}
+
+test "a new ADMIN_EMAIL adds a manager, and the first is still one" with scenarios {
+  play(() => {
+    start(["ADMIN_EMAIL=new@example.com"])
+    for name in ["new", "manager"] {
+      everyone = signed_in(name).send(Server.people.list())
+      expect everyone.map(it => (it.email, it.role)).sorted_by(it => copy it.0)
+        == [("manager@example.com", :manager), ("new@example.com", :manager)]
+      _ = new_game(signed_in(name))
+    }
   })
 }

@@ -1,10 +1,11 @@
 import test_tabs
-import server/scenarios
+import server/scenarios { becomes_true }
 import ./main { play }
 import ./people
 import ./profile
-import ./helpers/accounts { new_customer, signed_in }
+import ./helpers/accounts { new_customer, set_disabled, sign_in_by_form, signed_in }
 import ./helpers/grids { claim_all, new_game, owners }
+import ./helpers/shop { new_shop }
 
 test "a customer's new name shows on the board, and staff see their number until it's removed"
     with scenarios, test_tabs {
@@ -35,5 +36,23 @@ test "anyone turns their mail off and on again on their account page" with scena
       tab.click("Save")
       expect ann.send(Server.profile.own()).wants_mail == wants_mail
     }
+  })
+}
+
+test "a name that was being typed as a session ended is still there to save after signing in"
+    with scenarios, test_tabs {
+  play(() => {
+    shop = new_shop()
+    tab = shop.ann.open_tab("/account")
+    tab.type("Name on the board", "Ann Lee")
+    set_disabled(shop.sam, "ann", true)
+    expect becomes_true(1m, () => tab.is_visible("Your session has ended."))
+
+    set_disabled(shop.sam, "ann", false)
+    sign_in_by_form(tab, "ann", "a-password")
+    expect tab.value("Name on the board") == "Ann Lee"
+    expect signed_in("ann").send(Server.profile.own()).name == "ann"
+    tab.click("Save")
+    expect signed_in("ann").send(Server.profile.own()).name == "Ann Lee"
   })
 }

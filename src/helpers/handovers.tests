@@ -20,4 +20,3 @@ pub fn desk_wins(staff: TestClient, are_collected: Bool) -> List<Text> {
     .filter(entry => (entry.prize.receipt is not none) == are_collected)
     .map(entry => "{entry.prize.prizes.join(" and ")} for {entry.winner}")
 }
-

@@ -28,4 +28,3 @@ pub fn told(name: Str, game_id: Str, since: Checkpoint) -> List<Text> {
 }
 
 pub const collect = "Collect at the counter, if you haven't yet."
-

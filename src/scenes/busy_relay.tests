@@ -1,4 +1,4 @@
-// A full grid's digits, through a relay that limits its connections or stops answering.
+// A grid's digits, through a relay that limits its connections, stops answering or refuses some.
 import net
 import streams
 import tasks
@@ -7,12 +7,27 @@ import ../../share/grid { Square }
 import ../main { play }
 import ../people
 import ../squares
-import ../helpers/accounts { signed_in }
-import ../helpers/grids { lock_grid, new_game }
+import ../helpers/accounts { new_customer, signed_in }
+import ../helpers/grids { claim_all, lock_grid, new_game }
+import ../helpers/shop { new_shop }
 
-type FakeRelay { open: Int = 0, connections: Int = 0, recipients: List<Text> = [] }
+type FakeRelay {
+  open: Int = 0,
+  connections: Int = 0,
+  recipients: List<Text> = [],
+  refusals: Map<Text, Text> = Map(),  // by address
+}
 
-shared port Relay = FakeRelay { admit, leave, accept, connection_count, mailed }
+shared port Relay = FakeRelay {
+  admit,
+  leave,
+  accept,
+  connection_count,
+  mailed,
+  refuse,
+  relent,
+  refusal_of,
+}
 
 fn FakeRelay.admit(edit self, limit: Int) -> Bool {
   @connections += 1
@@ -23,6 +38,9 @@ fn FakeRelay.admit(edit self, limit: Int) -> Bool {
 
 fn FakeRelay.leave(edit self) { @open -= 1 }
 fn FakeRelay.accept(edit self, address: Text) { @recipients.push(address) }
+fn FakeRelay.refuse(edit self, address: Text, reply: Text) { @refusals[address] = reply }
+fn FakeRelay.relent(edit self) { @refusals = Map() }
+fn FakeRelay.refusal_of(self, address: Text) -> Text? { @refusals.get(address) }
 fn FakeRelay.connection_count(self) -> Int { @connections }
 fn FakeRelay.mailed(self) -> List<Text> { @recipients.sorted() }
 
@@ -52,6 +70,11 @@ fn converse(client: net.Conn, stuck: [Text]) {
     line = lines.line().utf8_lossy()
     if line.strip_prefix("RCPT TO:<") is some(rest) { address = rest.cut('>').0 }
     if stuck.has(address) { continue }
+    if line.starts_with("RCPT") and Relay.refusal_of(address) is some(reply) {
+      client.add("{reply}\r\n")
+      continue
+    }
+
     if line.trim() == "DATA" {
       client.add("354 go ahead\r\n")
       while lines.line().trim() != ".".bytes {
@@ -124,4 +147,28 @@ test "while the relay has room for one mail, all but the stuck go in time and in
     refusal: refusal,
   )
   expect Relay.connection_count() <= 500
+}
+
+test "a mailbox that's full for good loses its digits, and one that's full for now gets them later" {
+  play(() => {
+    shop = new_shop()
+    for i, customer in [copy shop.ann, copy shop.bo, new_customer("cy")] {
+      claim_all(customer, shop.game_id, [Square(i + 1)])
+    }
+
+    start(["SMTP=127.0.0.1:2525"])
+    Relay.refuse("ann@example.com", "552 5.2.2 mailbox full")
+    Relay.refuse("bo@example.com", "452 4.2.2 mailbox full")
+    tasks.cancel_when(
+      () => {
+        shop.lock()
+        wait(10s)
+        expect Relay.mailed() == ["cy@example.com"]
+        Relay.relent()
+        wait(1m)
+        expect Relay.mailed() == ["bo@example.com", "cy@example.com"]
+      },
+      () => serve(limit: 100, stuck: [], refusal: too_many),
+    )
+  })
 }

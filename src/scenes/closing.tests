@@ -9,7 +9,10 @@ import ../squares
 import ../state { Event }
 import ../helpers/accounts { id_of, invited, new_customer }
 import ../helpers/calendar { on_sunday, server_time, sunday, wait_until }
-import ../helpers/grids { claim_all, delete_game, draw_of, edit_game, game_closing_at, lock_call, lock_grid, new_game, owners }
+import ../helpers/grids {
+  claim_all, delete_game, draw_of, edit_game, game_closing_at, lock_call, lock_grid, new_game,
+  owners,
+}
 
 with scenarios
 

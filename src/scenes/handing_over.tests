@@ -3,12 +3,14 @@ import calls { Seen }
 import test_tabs { BrowserTab, css }
 import server/scenarios { wait }
 import ../../share/grid { Square }
+import ../main { play }
 import ../prizes
 import ../prizes { DeskEntry }
+import ../helpers/accounts { set_phone_call }
 import ../helpers/calendar { on_sunday }
 import ../helpers/handovers { desk_wins, hand_over_call }
 import ../helpers/regulars { Holder, shop_with_four_winners }
-import ../helpers/shop { Shop }
+import ../helpers/shop { Shop, anns_row, bos_row, shop_with_rows }
 
 with scenarios, test_tabs
 
@@ -178,5 +180,23 @@ test "whatever colleagues do, Sam records just what he reads and agrees to" (tur
       )
       expect is_told == (turn.agrees and left == waiting)
     }
+  })
+}
+
+test "a search by phone number leaves one row, whose button hands over that row's prize" {
+  play(() => {
+    shop = shop_with_rows()
+    _ = shop.bo.send(set_phone_call(shop.bo, "555 0142"))
+    shop.play_quarters([anns_row, anns_row, anns_row, bos_row])
+    till = shop.sam.open_tab("/prize-desk")
+    till.type(css("input[type=search]:not(.undone input)"), "0142")
+    wait(1s)
+    expect till.texts(css("tbody strong")) == ["bo"]
+    till.click(top_button)
+    expect till.texts(css("dialog h2")) == ["Hand over Torch to bo?"]
+    till.click(accept)
+    expect desk_wins(shop.sam, are_collected: true) == ["Torch for bo"]
+    expect desk_wins(shop.sam, are_collected: false)
+      == ["Tape for ann", "Wrench for ann", "Cutter for ann"]
   })
 }

@@ -9,13 +9,13 @@ import ../people
 import ../prizes
 import ../reset
 import ../roles { Role }
-import ../helpers/accounts { invited, listed_id, set_disabled, signed_in }
+import ../helpers/accounts { id_of, invited, listed_id, set_disabled, signed_in }
 import ../helpers/calendar { on_sunday }
 import ../helpers/grids { owners }
 import ../helpers/handovers { desk_wins }
 import ../helpers/mailbox { mailed_code, mails_to }
 import ../helpers/regulars { shop_with_four_winners }
-import ../helpers/shop { Shop }
+import ../helpers/shop { Shop, new_shop }
 
 with scenarios, test_tabs
 
@@ -221,5 +221,26 @@ test "a new link is offered just when it would be sent, and changes nobody's rol
       expect mails_to("mo", since).size == if is_due { 1 } else { 0 }
       expect manager.send(Server.people.list()) == before
     }
+  })
+}
+
+test "deleting an invitation ends its link and frees its address, until it's been accepted" {
+  play(() => {
+    (shop, since) = (new_shop(), checkpoint())
+    shop.sam.send(Server.people.invite("Lou Park", "lou@example.com", :customer))
+    (code, till) = (mailed_code("lou", since), shop.sam.open_tab("/people"))
+    expect till.has_text(css("tbody"), "Lou Park")
+    till.click("Change lou@example.com")
+    till.click("Delete the invitation")
+    expect not till.has_text(css("tbody"), "Lou Park") and not link_works(code)
+
+    shop.sam.send(Server.people.invite("Dee Walsh", "lou@example.com", :customer))
+    everyone = shop.sam.send(Server.people.list())
+    expect everyone.filter(it => it.email == "lou@example.com").map(it => it.name) == ["Dee Walsh"]
+
+    till.click("Change ann@example.com")
+    expect till.texts(role(:menuitem)) == ["Rename", "Disable"]
+    expect shop.sam.send(Server.people.withdraw(id_of(shop.ann))) fails e and e.code == "in_use"
+    expect shop.sam.send(Server.people.list()) == everyone
   })
 }
