@@ -1,8 +1,26 @@
-// The tests behind `State.rules`. Each compares the State before a change with the State after it,
-// and looks only at the rows that changed. The last, for `State.invariants`, looks at them all.
+// The conditions of `State.rules`, in the same groups. Each compares the State before a change with
+// the State after it, and looks only at the rows that changed. The last, for `State.invariants`,
+// looks at them all.
 import ../share/scoresheet { Scoresheet }
 import ./payouts { Win }
 import ./state { Event, Game, State, Undoing }
+
+// ## People
+
+pub fn only_own_name_changes(before: State, after: State, user_id: Str) -> Bool {
+  after.names.all_changes(before.names, (id, _, _) => id == user_id)
+}
+
+// A number is saved under its owner's id, and is private to that same account.
+pub fn only_own_phone_changes(before: State, after: State, user_id: Str) -> Bool {
+  after.phones.all_changes(before.phones, (id, _, now) => {
+    id == user_id and (now?.owner else id) == id
+  })
+}
+
+pub fn only_own_mail_is_switched(before: State, after: State, user_id: Str) -> Bool {
+  after.mail_turned_off.all_changes(before.mail_turned_off, (id, _, _) => id == user_id)
+}
 
 // ## Games
 
@@ -30,6 +48,37 @@ pub fn only_grids_close(before: State, after: State, time: Moment) -> Bool {
       }
   })
 }
+
+// This also stops a locked game from being unlocked or deleted.
+pub fn locked_games_stand(before: State, after: State) -> Bool {
+  after.games.all_changes(before.games, (_, was, now) => {
+    old_game = was else return true
+    old_play = old_game.play else return true
+    now is some(game) and game.play?.draw == old_play.draw and keeps_terms(old_game, game)
+  })
+}
+
+// This covers the time between the closing and the lock, however long the server was down.
+pub fn closed_games_stand(before: State, after: State, time: Moment) -> Bool {
+  after.games.all_changes(before.games, (id, was, now) => {
+    old_game = was else return true
+    if not is_past_closing(before, id, time) or before.squares.count_under(id) == 0 { return true }
+    now is some(game) and keeps_terms(old_game, game)
+  })
+}
+
+fn keeps_terms(was: Game, now: Game) -> Bool {
+  now.details.teams == was.details.teams
+    and now.details.prizes == was.details.prizes
+    and now.details.allowance == was.details.allowance
+    and now.details.closing_time == was.details.closing_time
+}
+
+fn is_past_closing(db: State, game_id: Str, time: Moment) -> Bool {
+  db.games.get(game_id)?.details.closing_time is some(closing_time) and time >= closing_time
+}
+
+// ## The log
 
 // A new score is the game's next entry, under the name of whoever gave it, and no entry is ever
 // edited or removed.
@@ -68,35 +117,6 @@ fn is_what_happened(event: Event, earlier: Scoresheet?, now: Scoresheet) -> Bool
     :quarter_reopened => was.quarters_ended() > 0 and was.with_quarter_reopened() == now
     :corrected => was.quarters_ended() == now.quarters_ended()
   }
-}
-
-// This also stops a locked game from being unlocked or deleted.
-pub fn locked_games_stand(before: State, after: State) -> Bool {
-  after.games.all_changes(before.games, (_, was, now) => {
-    old_game = was else return true
-    old_play = old_game.play else return true
-    now is some(game) and game.play?.draw == old_play.draw and keeps_terms(old_game, game)
-  })
-}
-
-// This covers the time between the closing and the lock, however long the server was down.
-pub fn closed_games_stand(before: State, after: State, time: Moment) -> Bool {
-  after.games.all_changes(before.games, (id, was, now) => {
-    old_game = was else return true
-    if not is_past_closing(before, id, time) or before.squares.count_under(id) == 0 { return true }
-    now is some(game) and keeps_terms(old_game, game)
-  })
-}
-
-fn keeps_terms(was: Game, now: Game) -> Bool {
-  now.details.teams == was.details.teams
-    and now.details.prizes == was.details.prizes
-    and now.details.allowance == was.details.allowance
-    and now.details.closing_time == was.details.closing_time
-}
-
-fn is_past_closing(db: State, game_id: Str, time: Moment) -> Bool {
-  db.games.get(game_id)?.details.closing_time is some(closing_time) and time >= closing_time
 }
 
 // ## Squares
@@ -138,7 +158,21 @@ pub fn only_others_gain_squares(before: State, after: State, user_id: Str) -> Bo
   after.squares.all_new_values(before.squares, square => square.owner_id, id => id != user_id)
 }
 
-// ## Prizes
+// ## Handovers
+
+pub fn no_handover_changes(before: State, after: State) -> Bool {
+  after.handovers.all_changes(before.handovers, (_, _, _) => false)
+}
+
+pub fn no_handover_is_overwritten(before: State, after: State) -> Bool {
+  after.handovers.all_changes(before.handovers, (_, was, now) => was is none or now is none)
+}
+
+pub fn handovers_are_signed(before: State, after: State, user_id: Str, time: Moment) -> Bool {
+  after.handovers.all_changes(before.handovers, (_, _, now) => {
+    now is none or (now?.staff_id == user_id and now?.at == time)
+  })
+}
 
 // Either a wrong handover or a later change to the score could break this. A locked game's squares
 // and digits can't, since other rules fix those.
@@ -154,6 +188,24 @@ pub fn handovers_stand(before: State, after: State) -> Bool {
   })
 
   are_right and stay_right
+}
+
+// Whoever changes a locked game's score or its handovers has no stake in it. The lock itself isn't
+// held to this, since nobody chooses the digits.
+pub fn worker_holds_no_square(before: State, after: State, user_id: Str) -> Bool {
+  are_scores_fair = after.games.all_changes(before.games, (id, was, now) => {
+    was?.play is none or was?.play == now?.play or not before.holds_square(user_id, id)
+  })
+
+  are_scores_fair and after.handovers.all_changes(before.handovers, ((game_id, _), _, _) => {
+    not before.holds_square(user_id, game_id)
+  })
+}
+
+// ## Undoings
+
+pub fn no_handover_is_undone(before: State, after: State) -> Bool {
+  after.handovers.all_old_rows(before.handovers, _ => false)
 }
 
 // A handover that goes is the next undoing, just as it was, with who undid it and when. No undoing
@@ -174,20 +226,6 @@ pub fn undoings_are_true(before: State, after: State) -> Bool {
     undoing = now else return true
     key = (undoing.game_id, undoing.quarter)
     number == before.undoings.size() and before.handovers.has(key) and not after.handovers.has(key)
-  })
-}
-
-// ## Staff who play
-
-// Whoever changes a locked game's score or its handovers has no stake in it. The lock itself isn't
-// held to this, since nobody chooses the digits.
-pub fn worker_holds_no_square(before: State, after: State, user_id: Str) -> Bool {
-  are_scores_fair = after.games.all_changes(before.games, (id, was, now) => {
-    was?.play is none or was?.play == now?.play or not before.holds_square(user_id, id)
-  })
-
-  are_scores_fair and after.handovers.all_changes(before.handovers, ((game_id, _), _, _) => {
-    not before.holds_square(user_id, game_id)
   })
 }
 

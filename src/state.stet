@@ -186,167 +186,190 @@ pub State is saved_state.Stored {
   keeps_jobs = true
   staff_role = Role.staff.rank()  // The lowest rank for an export that takes `Staff`.
 
-  // This runs after every change, whichever mutation, job or sign-up made it. If a rule is broken,
-  // nothing is saved. Each `proved require` has `stet prove` show that no mutation breaks its rule.
+  // This runs after every change, whether a mutation, a job or the server's start made it. If a
+  // rule is broken, nothing is saved. Each rule has a name, a condition from rules.stet and any
+  // role that it goes by. Its `proved require` has `stet prove` show that no change can break it,
+  // and has to be in this function itself.
   fn rules(before: State, after: State, edit tx: saved_state.Tx) {
-    // A new table won't compile until it's listed here.
+    // A new table won't compile until it's listed here, which is a reminder to give it rules.
     State {
-      names,
-      phones,
+      names: _,
+      phones: _,
       games: _,
       squares: _,
       log: _,
-      handovers,
+      handovers: _,
       undoings: _,
       mailings: _,
-      mail_turned_off,
+      mail_turned_off: _,
     } = after
 
     is_staff = tx.role >= Role.staff.rank()
     is_manager = tx.role >= Role.manager.rank()
 
-    only_own_name = names.all_changes(before.names, (id, _, _) => id == tx.user_id)
-    tx.guard_rule("only staff can set someone else's name", only_own_name or is_staff)
+    // ## People
 
-    only_own_phone = phones.all_changes(before.phones, (id, _, now) => {
-      id == tx.user_id and (now?.owner else id) == id
-    })
+    tx.guard_rule(
+      "only staff can set someone else's name",
+      rules.only_own_name_changes(before, after, tx.user_id) or is_staff,
+    )
 
-    kept_phones = tx.keeps_rule("only its owner sets a phone number", only_own_phone)
-    proved require kept_phones
+    owner_sets_phone = tx.keeps_rule(
+      "only its owner sets a phone number",
+      rules.only_own_phone_changes(before, after, tx.user_id),
+    )
+    proved require owner_sets_phone
 
-    kept_choice = tx.keeps_rule(
+    owner_switches_mail = tx.keeps_rule(
       "only its owner turns mail off or on",
-      mail_turned_off.all_changes(before.mail_turned_off, (id, _, _) => id == tx.user_id),
+      rules.only_own_mail_is_switched(before, after, tx.user_id),
     )
-    proved require kept_choice
+    proved require owner_switches_mail
 
-    is_closing = tx.user_id == "" and rules.only_grids_close(before, after, tx.now)
-    kept_manager = tx.keeps_rule(
+    // ## Games
+
+    // At its closing time a grid locks itself, which draws its digits and starts its score with
+    // nobody signed in. So that one change needs neither a manager nor staff.
+    is_closed_by_the_clock = tx.user_id == "" and rules.only_grids_close(before, after, tx.now)
+
+    manager_runs_games = tx.keeps_rule(
       "only a manager sets up or locks a game",
-      is_manager or is_closing or rules.only_scores_change(before, after),
+      is_manager or is_closed_by_the_clock or rules.only_scores_change(before, after),
     )
-    proved require kept_manager
+    proved require manager_runs_games
 
-    kept_draw = tx.keeps_rule(
+    locked_games_stand = tx.keeps_rule(
       "a locked game keeps its digits and its terms",
       rules.locked_games_stand(before, after),
     )
-    proved require kept_draw
+    proved require locked_games_stand
 
-    kept_scorer = tx.keeps_rule(
-      "only staff change a score",
-      is_staff or is_closing or rules.no_game_changes(before, after),
-    )
-    proved require kept_scorer
-
-    kept_log = tx.keeps_rule(
-      "each score is logged for good",
-      rules.scores_are_logged(before, after, tx.user_id),
-    )
-    proved require kept_log
-
-    kept_truth = tx.keeps_rule(
-      "the log tells only what happened",
-      rules.entries_are_true(before, after, tx.user_id, tx.now),
-    )
-    proved require kept_truth
-
-    kept_closed = tx.keeps_rule(
-      "no square changes once there are digits",
-      rules.squares_change_only_while_open(before, after),
-    )
-    proved require kept_closed
-
-    kept_deadline = tx.keeps_rule(
-      "no square changes once the closing time has come",
-      rules.squares_change_only_in_time(before, after, tx.now),
-    )
-    proved require kept_deadline
-
-    kept_terms = tx.keeps_rule(
+    closed_games_stand = tx.keeps_rule(
       "a game that has closed with claims keeps its terms",
       rules.closed_games_stand(before, after, tx.now),
     )
-    proved require kept_terms
+    proved require closed_games_stand
 
-    kept_owners = tx.keeps_rule("a square has one owner", rules.owners_stay(before, after))
-    proved require kept_owners
+    staff_keep_score = tx.keeps_rule(
+      "only staff change a score",
+      is_staff or is_closed_by_the_clock or rules.no_game_changes(before, after),
+    )
+    proved require staff_keep_score
 
-    kept_allowance = tx.keeps_rule(
+    // ## The log
+
+    scores_are_logged = tx.keeps_rule(
+      "each score is logged for good",
+      rules.scores_are_logged(before, after, tx.user_id),
+    )
+    proved require scores_are_logged
+
+    log_is_true = tx.keeps_rule(
+      "the log tells only what happened",
+      rules.entries_are_true(before, after, tx.user_id, tx.now),
+    )
+    proved require log_is_true
+
+    // ## Squares
+
+    digits_fix_squares = tx.keeps_rule(
+      "no square changes once there are digits",
+      rules.squares_change_only_while_open(before, after),
+    )
+    proved require digits_fix_squares
+
+    closing_fixes_squares = tx.keeps_rule(
+      "no square changes once the closing time has come",
+      rules.squares_change_only_in_time(before, after, tx.now),
+    )
+    proved require closing_fixes_squares
+
+    owners_stay = tx.keeps_rule("a square has one owner", rules.owners_stay(before, after))
+    proved require owners_stay
+
+    within_allowance = tx.keeps_rule(
       "nobody claims more than the allowance",
       rules.claims_are_within_allowance(before, after),
     )
-    proved require kept_allowance
+    proved require within_allowance
 
     // That rule counts with an index. This is the same rule, by the squares themselves.
     proved require tx.skips_proof or allowance.is_kept(before, after)
 
-    kept_own = tx.keeps_rule(
+    customers_change_own_squares = tx.keeps_rule(
       "a customer changes only their own squares",
       is_staff or rules.only_own_squares_change(before, after, tx.user_id),
     )
-    proved require kept_own
+    proved require customers_change_own_squares
 
-    kept_fair = tx.keeps_rule(
+    staff_claim_for_others = tx.keeps_rule(
       "staff can't claim a square for themselves",
       not is_staff or rules.only_others_gain_squares(before, after, tx.user_id),
     )
-    proved require kept_fair
+    proved require staff_claim_for_others
 
-    only_once = handovers.all_changes(
-      before.handovers,
-      (_, was, now) => is_staff and (was is none or now is none),
+    // ## Handovers
+
+    staff_hand_over_once = tx.keeps_rule(
+      "only staff hand a prize over, and only once",
+      if is_staff {
+        rules.no_handover_is_overwritten(before, after)
+      } else {
+        rules.no_handover_changes(before, after)
+      },
     )
-    kept_once = tx.keeps_rule("only staff hand a prize over, and only once", only_once)
-    proved require kept_once
+    proved require staff_hand_over_once
 
-    signed = handovers.all_changes(before.handovers, (_, _, now) => {
-      now is none or (now?.staff_id == tx.user_id and now?.at == tx.now)
-    })
+    handovers_are_signed = tx.keeps_rule(
+      "a handover says who made it and when",
+      rules.handovers_are_signed(before, after, tx.user_id, tx.now),
+    )
+    proved require handovers_are_signed
 
-    kept_signed = tx.keeps_rule("a handover says who made it and when", signed)
-    proved require kept_signed
-
-    kept_handovers = tx.keeps_rule(
+    winners_get_prizes = tx.keeps_rule(
       "a prize that's handed over is the winner's",
       rules.handovers_stand(before, after),
     )
-    proved require kept_handovers
+    proved require winners_get_prizes
 
-    kept_neutral = tx.keeps_rule(
+    // This one covers scores and undoings too.
+    worker_holds_no_square = tx.keeps_rule(
       "nobody works a game in which they hold a square",
       rules.worker_holds_no_square(before, after, tx.user_id),
     )
-    proved require kept_neutral
+    proved require worker_holds_no_square
 
-    kept_undoer = tx.keeps_rule(
+    // ## Undoings
+
+    manager_undoes = tx.keeps_rule(
       "only a manager undoes a handover",
-      is_manager or handovers.all_old_rows(before.handovers, _ => false),
+      is_manager or rules.no_handover_is_undone(before, after),
     )
-    proved require kept_undoer
+    proved require manager_undoes
 
-    kept_undoings = tx.keeps_rule(
+    undoings_are_kept = tx.keeps_rule(
       "each undoing is kept for good",
       rules.undoings_are_kept(before, after, tx.user_id, tx.now),
     )
-    proved require kept_undoings
+    proved require undoings_are_kept
 
-    kept_only_undoings =
+    undoings_are_true =
       tx.keeps_rule("only what was undone is listed", rules.undoings_are_true(before, after))
-    proved require kept_only_undoings
+    proved require undoings_are_true
 
-    kept_waits = tx.keeps_rule(
+    // ## Mail
+
+    wins_start_a_wait = tx.keeps_rule(
       "whoever's wins change is due a mail ten minutes later",
       rules.changed_wins_start_a_wait(before, after, tx.now),
     )
-    proved require kept_waits
+    proved require wins_start_a_wait
 
-    kept_old_games = tx.keeps_rule(
+    mail_starts_at_the_lock = tx.keeps_rule(
       "only a game's lock starts its mail",
       rules.mail_starts_at_the_lock(before, after),
     )
-    proved require kept_old_games
+    proved require mail_starts_at_the_lock
   }
 
   // A new build starts by running this with an empty `before`. From then on, the last line proves
