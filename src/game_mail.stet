@@ -6,8 +6,10 @@ import server/mail
 import server/rules
 import ./account
 import ./letters { Letter }
+import ./mail_news
+import ./mail_record { Fate }
 import ./mail_settings { Mailer }
-import ./mailings { Errand, Errands, Fate }
+import ./mailings { Errand, Errands }
 import ./state { database }
 
 // Each person's mail about a game is paced by itself, so one that's stuck holds up nobody else's.
@@ -27,7 +29,7 @@ pub fn queue_settled_wins() {
 }
 
 pub fn send_queued() {
-  Errands {}.run(database, :peer_per_owner, run_errand, mailings.finish, options)
+  Errands {}.run(database, :peer_per_owner, run_errand, mail_record.finish, options)
 }
 
 fn run_errand(job: jobs.Job<Errand>) -> Fate {
@@ -38,7 +40,7 @@ fn run_errand(job: jobs.Job<Errand>) -> Fate {
     tasks.uncanceled(1s, () => {
       database.change(
         rules.no_caller(),
-        (db, tx) => mailings.finish(edit db, edit tx, job.value, fate),
+        (db, tx) => mail_record.finish(edit db, edit tx, job.value, fate),
       )
     })
   }
@@ -55,8 +57,8 @@ fn read_settings() -> (Mailer, Href)? {
 
 // Fails if it should be tried again.
 fn send(errand: Errand) -> Fate {
-  letter = mailings.letter(database.state(), errand) else return :no_news
-  obstacle = mailings.obstacle(database.state(), database.members(), errand.user_id)
+  letter = mail_news.letter(database.state(), errand) else return :no_news
+  obstacle = mail_record.obstacle(database.state(), database.members(), errand.user_id)
   if obstacle is some(reason) { return :dropped(reason) }
   (mailer, site_url) = read_settings() else return :dropped(:no_settings)
   address = smtp.Address.parse_international(account.email_of(errand.user_id))
@@ -76,7 +78,7 @@ fn deliver(relay: mail.Relay, errand: Errand, letter: Letter, take email: smtp.M
   var released_at: Moment? = none
   verdict = mail.try_send_smtp_if(relay, "", email, () => {
     released_at = database.change(rules.no_caller(), (db, tx) => {
-      if mailings.release(edit db, tx, errand, letter) { some(tx.now) } else { none }
+      if mail_record.release(edit db, tx, errand, letter) { some(tx.now) } else { none }
     })
 
     released_at is not none
@@ -89,7 +91,7 @@ fn deliver(relay: mail.Relay, errand: Errand, letter: Letter, take email: smtp.M
       return :sent(letter.news, at, verdict is :done(_))
     }
 
-    database.change(rules.no_caller(), (db, _) => mailings.undo_release(edit db, errand))
+    database.change(rules.no_caller(), (db, _) => mail_record.undo_release(edit db, errand))
   }
 
   match verdict {

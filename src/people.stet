@@ -13,7 +13,7 @@ import ./access
 import ./account
 import ./account { UserName }
 import ./account_mail
-import ./mailings
+import ./mail_record
 import ./roles
 import ./roles { Role }
 import ./state { database, State }
@@ -163,7 +163,7 @@ export mutation set_disabled(
   if is_disabled {
     members.disable(edit tx, id, members.as_staff(staff), database)
   } else {
-    mailings.drop_missed(edit db, tx, id)
+    mail_record.drop_missed(edit db, tx, id)
     members.enable(edit tx, id, members.as_staff(staff), database)
   }
 }

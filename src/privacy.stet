@@ -5,6 +5,7 @@ import server/backend { Now, User }
 import ../share/scoresheet { Quarter }
 import ./board
 import ./games
+import ./mail_news
 import ./mailings { Errand }
 import ./payouts
 import ./prizes
@@ -101,7 +102,7 @@ pub fn mail_hides_it(edit db: State, errand: Errand, secret: Secret) -> ProofOnl
   claim result
 
   if secret is :mailing(_, _) { return proof_only(true) }
-  before = mailings.letter(db, errand)
+  before = mail_news.letter(db, errand)
   secret.save(edit db)
-  proof_only(identical(before, mailings.letter(db, errand)))
+  proof_only(identical(before, mail_news.letter(db, errand)))
 }

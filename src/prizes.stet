@@ -5,7 +5,7 @@ import ../share/scoresheet { Quarter }
 import ./access
 import ./account
 import ./game_mail
-import ./mailings { MailStatus }
+import ./mail_status { MailStatus }
 import ./payouts { Win }
 import ./roles { Role }
 import ./state { database, Handover, State, Undoing }
@@ -61,7 +61,7 @@ export query desk(user: User) -> List<DeskEntry> {
     staff_email: db.handovers.get((prize.win.game_id, prize.win.quarter))
       .map(it => account.email_of(it.staff_id)),
     is_playing: access.is_playing(db, user, prize.win.game_id),
-    mail: mailings.status(db, database.members(), prize.win, has_settings),
+    mail: mail_status.of_win(db, database.members(), prize.win, has_settings),
   })
 }
 

@@ -4,7 +4,7 @@ import server/backend { Tx, User }
 import server/private_rows { Private }
 import ./access
 import ./account
-import ./mailings
+import ./mail_record
 import ./state { Phone, State, UserName }
 
 pub data Profile { name: UserName, phone: Phone?, wants_mail: Bool }
@@ -26,7 +26,7 @@ export mutation update(user: User, edit db: State, edit tx: Tx, change: Edit<Pro
   }
 
   if profile.wants_mail {
-    mailings.drop_missed(edit db, tx, tx.user_id)
+    mail_record.drop_missed(edit db, tx, tx.user_id)
     db.mail_turned_off.remove(tx.user_id)
   } else if not db.mail_turned_off.has(tx.user_id) {
     db.mail_turned_off.insert(tx.user_id, tx.now)

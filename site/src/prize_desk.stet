@@ -4,7 +4,7 @@ import locale
 import extra/data_table { DataTable }
 import widgets/dialog
 import ../../src/account
-import ../../src/mailings { MailStatus }
+import ../../src/mail_status { MailStatus }
 import ../../src/prizes { DeskEntry, Receipt }
 import ./handover_question { HandoverQuestion }
 import ./layout { Shell }
