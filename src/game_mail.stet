@@ -8,6 +8,7 @@ import ./account
 import ./letters { Letter }
 import ./mail_news
 import ./mail_record { Fate }
+import ./mail_relay { Setback }
 import ./mail_settings { Mailer }
 import ./mailings { Errand, Errands }
 import ./state { database }
@@ -19,9 +20,6 @@ const options = jobs.Options {
   give_up: :not_ever,
   max_concurrent_per_owner: 1,
 }
-
-// It's woken each time that a mail has finished with a connection to the relay.
-const relay_has_room = tasks.Notify.new()
 
 // This and `send_queued` run until the server stops.
 pub fn queue_settled_wins() {
@@ -74,37 +72,32 @@ fn send(errand: Errand) -> Fate {
 }
 
 fn deliver(relay: mail.Relay, errand: Errand, letter: Letter, take email: smtp.Mail) -> Fate {
-  // A relay may be slow to start, so the letter is checked again at the last moment.
-  var released_at: Moment? = none
-  verdict = mail.try_send_smtp_if(relay, "", email, () => {
-    released_at = database.change(rules.no_caller(), (db, tx) => {
-      if mail_record.release(edit db, tx, errand, letter) { some(tx.now) } else { none }
-    })
-
-    released_at is not none
-  })
-
-  if verdict is not :busy(_) { relay_has_room.wake_one() }
-  if released_at is some(at) {
-    // A relay that has had the whole mail isn't given it again, even if it never answered.
-    if verdict is :done(_) | :outcome_unknown(_) {
-      return :sent(letter.news, at, verdict is :done(_))
+  match mail_relay.offer(relay, email, () => release(errand, letter)) {
+    :taken(at, is_confirmed) => :sent(letter.news, at, is_confirmed)
+    :not_taken(setback, was_released) => {
+      if was_released { undo_release(errand) }
+      drop_or_retry(setback)
     }
-
-    database.change(rules.no_caller(), (db, _) => mail_record.undo_release(edit db, errand))
-  }
-
-  match verdict {
-    :give_up(_, _) => :dropped(:rejected)
-    :busy(trouble) => fail if waits_for_room() { jobs.again_in(0s) } else { trouble }
-    :retry(trouble) | :outcome_unknown(trouble) => fail trouble
-    :done(_) => panic("a mail goes only once it's released")
   }
 }
 
-// A mail that the relay has turned away takes over the next connection that another finishes with.
-// Returns false if none comes, as when the relay is down. The limit is random, so that mails which
-// were turned away together don't all come back together.
-fn waits_for_room() -> Bool {
-  relay_has_room.wait(Duration.from_ms(Random.below(10_000))) is :woke
+// A relay may be slow to start, so the letter is checked again at the last moment. Returns when it
+// was released, or none if it mustn't go.
+fn release(errand: Errand, letter: Letter) -> Moment? {
+  database.change(rules.no_caller(), (db, tx) => {
+    if mail_record.release(edit db, tx, errand, letter) { some(tx.now) } else { none }
+  })
+}
+
+fn undo_release(errand: Errand) {
+  database.change(rules.no_caller(), (db, _) => mail_record.undo_release(edit db, errand))
+}
+
+// Fails if it should be tried again, which is at once if its turn at the relay has come.
+fn drop_or_retry(setback: Setback) -> Fate {
+  match setback {
+    :rejected => :dropped(:rejected)
+    :no_room(trouble) => fail if mail_relay.waits_for_room() { jobs.again_in(0s) } else { trouble }
+    :other(trouble) => fail trouble
+  }
 }
