@@ -9,7 +9,7 @@ import ./letters { Letter }
 import ./mail_news
 import ./mail_record { Fate }
 import ./mail_relay { Setback }
-import ./mail_settings { Mailer }
+import ./mail_settings
 import ./mailings { Errand, Errands }
 import ./state { database }
 
@@ -46,26 +46,19 @@ fn run_errand(job: jobs.Job<Errand>) -> Fate {
   fate
 }
 
-pub fn has_settings() -> Bool { read_settings() is not none }
-
-fn read_settings() -> (Mailer, Href)? {
-  if mail_settings.has_no_settings() { return none }
-  (mail_settings.mailer(), mail_settings.site_url()) catch _ { return none }
-}
-
 // Fails if it should be tried again.
 fn send(errand: Errand) -> Fate {
   letter = mail_news.letter(database.state(), errand) else return :no_news
   obstacle = mail_record.obstacle(database.state(), database.members(), errand.user_id)
   if obstacle is some(reason) { return :dropped(reason) }
-  (mailer, site_url) = read_settings() else return :dropped(:no_settings)
+  mailer = mail_settings.for_games() else return :dropped(:no_settings)
   address = smtp.Address.parse_international(account.email_of(errand.user_id))
     else return :dropped(:rejected)
   email = smtp.Mail {
     sender: smtp.Mailbox { name: "Trade Counter Squares", address: mailer.sender },
     to: [smtp.Mailbox { name: "", address }],
     subject: letter.subject(),
-    text: letter.body(site_url),
+    text: letter.body(mailer.site_url),
   }
 
   deliver(mailer.relay, errand, letter, email)

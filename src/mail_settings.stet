@@ -1,33 +1,44 @@
 // Reads the settings for sending mail:
 // - SMTP: the mail relay's HOST:PORT. It has to offer TLS, unless it needs no login and has a local
 //   address, such as 10.0.0.5 or mail.internal. To print each mail instead, on your own machine,
-//   set it to log. `stet run` does that by itself if none of these is set.
+//   set it to log.
 // - SMTP_LOGIN: user:password@HOST, if the relay needs a login.
 // - MAIL_FROM: the sender's address.
-// - SITE_URL: where links lead, if a mail has any, such as https://app.example.com. To use it in
-//   place of HOSTS as well, pass it as `public_url` in `http.Config`.
-//
-// To have the server refuse to start without them, call `mailer` in main too.
+// - SITE_URL: where a mail's links lead, such as https://app.example.com.
 import error
 import settings
 import smtp
 import web
 import server/mail
 
-pub type Mailer { pub readonly relay: mail.Relay, pub readonly sender: smtp.Address }
+pub type Mailer {
+  pub readonly relay: mail.Relay,
+  pub readonly sender: smtp.Address,
+  pub readonly site_url: Href,
+}
 
-// Fails if a setting is missing or wrong, with a message that names it.
-pub fn mailer() -> Mailer {
+// For invitations and forgotten passwords. Fails if a setting is missing or wrong, with a message
+// that names it. With no settings at all, `stet run` prints this mail, since nobody could accept an
+// invitation without its link. Any other build fails then too.
+pub fn for_links() -> Mailer { from_settings() }
+
+// Returns none if a setting is missing or wrong. A game can be played without its mail, so with no
+// settings at all that's dropped even under `stet run`, just as it would be at the shop.
+pub fn for_games() -> Mailer? {
+  if has_no_settings() { return none }
+  from_settings() catch _ { return none }
+}
+
+fn from_settings() -> Mailer {
   relay = relay_from_settings()
   sender = Env.get("MAIL_FROM") else if prints_mail() { "app@example.com" } else { "" }
   address = smtp.Address.parse(sender)
     else fail error.new(500, "mail: set MAIL_FROM to the sender's address, such as app@example.com")
 
-  Mailer { relay, sender: address }
+  Mailer { relay, sender: address, site_url: site_url() }
 }
 
-// Start a link with this, as in "{site_url}/items/{id}", which escapes the values.
-pub fn site_url() -> Href {
+fn site_url() -> Href {
   url = settings.url("SITE_URL") catch invalid { fail error.other("mail: {invalid}") }
   if url is some(public_url) { return "{public_url}" }
   if not prints_mail() {
@@ -41,7 +52,7 @@ pub fn site_url() -> Href {
 
 fn prints_mail() -> Bool { has_no_settings() or Env.get("SMTP") == "log" }
 
-pub fn has_no_settings() -> Bool {
+fn has_no_settings() -> Bool {
   not (settings.has("SMTP")
     or settings.has("SMTP_LOGIN")
     or settings.has("MAIL_FROM")

@@ -4,7 +4,7 @@ import server/backend { Tx, User }
 import ../share/scoresheet { Quarter }
 import ./access
 import ./account
-import ./game_mail
+import ./mail_settings
 import ./mail_status { MailStatus }
 import ./payouts { Win }
 import ./roles { Role }
@@ -52,7 +52,7 @@ export query desk(user: User) -> List<DeskEntry> {
     any desk_prizes() returned prizes { result.map(entry => entry.prize) == prizes }
   }
 
-  (db, has_settings) = (database.state(), game_mail.has_settings())
+  (db, has_settings) = (database.state(), mail_settings.for_games() is not none)
   desk_prizes(db, user).map(prize => DeskEntry {
     prize,
     winner: account.name_of(db, prize.win.winner_id),
