@@ -1,10 +1,9 @@
 // The terms in which copying.stet makes its claims. None of this runs.
 import server/backend { Tx }
 import ../share/grid { Square }
-import ./account
+import ./account { Contact }
 import ./allowance { squares_held }
 import ./copying { LeftOut }
-import ./prizes { Party }
 import ./roles { Role }
 import ./state { SquareKey, State }
 
@@ -47,7 +46,7 @@ pub spec fn is_missing(db: State, game_id: Str, source_id: Str, square: Square) 
   db.squares.row((source_id, square)) is some(usual) and db.squares.row((game_id, square)) != usual
 }
 
-spec fn names(person: Party, db: State, tx: Tx, id: Str) -> Bool {
+spec fn names(person: Contact, db: State, tx: Tx, id: Str) -> Bool {
   person.name == account.name_of(db, id) and tx.members.get(id)?.name == person.email
 }
 

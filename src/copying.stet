@@ -1,18 +1,16 @@
 // Giving everyone the squares that they have in another game.
 import calls
 import server/backend { Tx, User }
-import server/members { Member }
 import ../share/details { Details }
 import ../share/grid { Square }
 import ./access
-import ./account
+import ./account { Contact }
 import ./allowance {
   index_agrees, index_counts_everyone, index_counts_squares, is_kept, squares_held,
 }
 import ./copy_terms {
   filled_through, is_missing, is_source, is_true, lower_squares_stay, only_adds_copies,
 }
-import ./prizes { Party }
 import ./roles { Role }
 import ./squares
 import ./state { Game, SquareKey, State }
@@ -52,9 +50,9 @@ fn latest_first(found: [Source]) -> List<Source> {
   found.sorted_by(source => source.details.kickoff).reversed()
 }
 
-pub type Reason = taken_by(Party) | disabled | now_staff | allowance_reached
+pub type Reason = taken_by(Contact) | disabled | now_staff | allowance_reached
 
-pub data LeftOut { square: Square, person: Party, reason: Reason }
+pub data LeftOut { square: Square, person: Contact, reason: Reason }
 
 // `left_out` is in the order of the squares' numbers.
 pub data Report { added: Int, left_out: List<LeftOut> }
@@ -131,7 +129,7 @@ export mutation copy_squares(
     if db.squares.get((game_id, square))?.owner_id == owner_id { continue }
     proof index_counts_squares(db, game_id, owner_id)
     if why_not(db, tx, game_id, game, square, owner_id) is some(reason) {
-      left_out.push(LeftOut { square, person: party(db, tx, owner_id), reason })
+      left_out.push(LeftOut { square, person: Contact(db, tx.members, owner_id), reason })
     } else {
       spec earlier = db
       squares.add_claim(edit db, game_id, square, owner_id, tx.now)
@@ -158,21 +156,17 @@ fn check_source(db: State, game_id: Str, source_id: Str) {
 // Returns none if they can be given this square, which they don't have yet.
 fn why_not(db: State, tx: Tx, game_id: Str, game: Game, square: Square, owner_id: Str) -> Reason? {
   if db.squares.get((game_id, square)) is some(held) {
-    return :taken_by(party(db, tx, held.owner_id))
+    return :taken_by(Contact(db, tx.members, held.owner_id))
   }
 
   if not access.may_claim_for(tx, owner_id) {
-    return if holder(tx, owner_id).disabled { :disabled } else { :now_staff }
+    return if account.lasting_account(tx.members, owner_id).disabled {
+      :disabled
+    } else {
+      :now_staff
+    }
   }
 
   held_count = db.squares.count_by(it => it.holder, (owner_id, game_id))
   if held_count >= game.details.allowance { :allowance_reached } else { none }
-}
-
-fn party(db: State, tx: Tx, id: Str) -> Party {
-  Party { name: account.name_of(db, id), email: holder(tx, id).name }
-}
-
-fn holder(tx: Tx, id: Str) -> Member {
-  tx.members.get(id) else panic("an account that holds a square is never removed")
 }

@@ -10,6 +10,7 @@ import ./helpers/grids { claim_all, edit_game, new_game, owners }
 import ./helpers/mailbox { mails_to }
 import ./helpers/regulars { two_weeks, usual_squares }
 import ./helpers/shop { Shop }
+import ./prizes
 
 with scenarios
 

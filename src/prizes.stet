@@ -1,7 +1,6 @@
 // The prizes that have been won, and handing them over at the counter.
 import calls { Seen }
 import server/backend { Tx, User }
-import ../share/scoresheet { Quarter }
 import ./access
 import ./account
 import ./mail_settings
@@ -9,6 +8,7 @@ import ./mail_status { MailStatus }
 import ./payouts { Win }
 import ./roles { Role }
 import ./state { database, Handover, State, Undoing }
+import ./undo_history { HistoryEntry }
 
 pub data Receipt { staff: Text, at: Moment }
 
@@ -147,81 +147,11 @@ export mutation undo_handover(edit db: State, edit tx: Tx, win: Win, at: Moment)
   db.undoings.insert(db.undoings.size(), undoing)
 }
 
-pub data Undone {
-  number: Int,
-  game_id: Text,
-  game: Text,
-  kickoff: Moment,
-  quarter: Quarter,
-  prizes: List<Text>,
-  winner_id: Text,
-  staff_id: Text,
-  handed_at: Moment,
-  manager_id: Text,
-  undone_at: Moment,
-}
-
-// The score has no part in this, so no correction can change what an entry says.
-spec fn Undone.is_true_of(self, db: State, saved: Undoing) -> Bool {
-  (@game_id, @quarter, @manager_id, @undone_at)
-      == (saved.game_id, saved.quarter, saved.manager_id, saved.at)
-    and (@winner_id, @staff_id, @handed_at)
-      == (saved.handover.winner_id, saved.handover.staff_id, saved.handover.at)
-    and db.games.row(@game_id) is some(game)
-    and game.details.prizes.are_listed(@prizes, saved.handover.first_prize, @quarter)
-}
-
-pub data Party { name: Text, email: Text }
-
-pub data UndoneEntry { undone: Undone, winner: Party, staff: Party, manager: Party }
-
-export query undoings(user: User) -> List<UndoneEntry> {
+export query undoings(user: User) -> List<HistoryEntry> {
   claim if succeeds {
-    any all_undone() returned listed { result.map(entry => entry.undone) == listed }
+    any undo_history.facts() returned listed { result.map(entry => entry.undone) == listed }
   }
 
   db = database.state()
-  all_undone(db, user).map(undone => UndoneEntry {
-    undone,
-    winner: party(db, undone.winner_id),
-    staff: party(db, undone.staff_id),
-    manager: party(db, undone.manager_id),
-  })
-}
-
-fn party(db: State, id: Str) -> Party {
-  Party { name: account.name_of(db, id), email: account.email_of(id) }
-}
-
-fn all_undone(db: State, user: User) -> List<Undone> {
-  claim succeeds == (user.role >= Role.staff.rank())
-
-  // Each undoing is listed once, and the newest is first.
-  spec saved = db.undoings.entries()
-  claim if succeeds {
-    result.size == saved.size
-      and every i in 0..saved.size { result[i].is_true_of(db, saved[saved.size - 1 - i].1) }
-  }
-
-  access.undoings(db, user).map(((number, undoing)) => describe_undoing(db, number, undoing))
-}
-
-fn describe_undoing(db: State, number: Int, undoing: Undoing) -> Undone {
-  claim result.is_true_of(db, undoing)
-
-  Undoing { game_id, quarter, handover, manager_id, at } = undoing
-  details = db.games.get(game_id)?.details else panic("a locked game is never deleted")
-  Undone {
-    number,
-    game_id,
-    game: details.teams.matchup(),
-    kickoff: details.kickoff,
-    quarter,
-    prizes: details.prizes.of_quarters(handover.first_prize, quarter),
-    winner_id: handover.winner_id,
-    staff_id: handover.staff_id,
-    handed_at: handover.at,
-    manager_id,
-    undone_at: at,
-  }
+  undo_history.facts(db, user).map(undone => HistoryEntry(db, database.members(), undone))
 }

@@ -2,7 +2,8 @@
 import fields
 import locale
 import extra/data_table { DataTable }
-import ../../src/prizes { Party, UndoneEntry }
+import ../../src/account { Contact }
+import ../../src/undo_history { HistoryEntry }
 
 // The text that the table searches.
 data Line {
@@ -29,7 +30,7 @@ const columns = [
   data_table.column("undone", "Undone by", sortable: false, cell_class: "typed"),
 ]
 
-fn Line.new(position: Int, entry: UndoneEntry) -> Line {
+fn Line.new(position: Int, entry: HistoryEntry) -> Line {
   undone = entry.undone
   Line {
     number: undone.number,
@@ -43,7 +44,7 @@ fn Line.new(position: Int, entry: UndoneEntry) -> Line {
   }
 }
 
-pub view UndoneHandovers(entries: List<UndoneEntry>) {
+pub view UndoneHandovers(entries: List<HistoryEntry>) {
   live lines = List.filled_by(entries.size, i => Line(i, entries[i]))
   live table = data_table.table(@lines, line => "{line.number}", columns)
 
@@ -69,7 +70,7 @@ pub view UndoneHandovers(entries: List<UndoneEntry>) {
   </section>
 }
 
-view WhoAndWhen(person: Party, at: Moment) {
+view WhoAndWhen(person: Contact, at: Moment) {
   <span class="two-lines">
     {person.name}
     <small class="email">{person.email}</small>
