@@ -6,6 +6,7 @@ import extra/data_table { Query }
 import widgets/combobox { Combobox }
 import widgets/dialog
 import ../../src/copying { LeftOut, Reason, Report, Source }
+import ./table_cells { PersonCell }
 
 pub view CopyDialog(game_id: Text, on.close) {
   var report: Report? = none
@@ -109,9 +110,7 @@ view Outcome(report: Report, on.close) {
       <data_table.Table table={@table} label="Squares that were left out">
         view cell(line, field) {
           match field {
-            "name" => <span class="two-lines">
-              <strong>{line.name}</strong> <small class="email">{line.email}</small>
-            </span>
+            "name" => <PersonCell name={line.name} contact={line.email}/>
             else => "{@table.cell_text(line, field)}"
           }
         }

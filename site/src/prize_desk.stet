@@ -8,20 +8,20 @@ import ../../src/mail_status { MailStatus }
 import ../../src/prizes { DeskEntry, Receipt }
 import ./handover_question { HandoverQuestion }
 import ./layout { Shell }
+import ./table_cells { GameCell, PersonCell }
 import ./undone_handovers { UndoneHandovers }
 
 type Status = waiting | collected
 
-// The text that the table sorts and searches.
+// An entry, with the text that the table sorts and searches it by.
 data Line {
-  entry_id: Text,
+  entry: DeskEntry,
   winner: Text,
   contact: Text,
   prizes: Text,
   game: Text,
   mail: Text,
   status: Status,
-  position: Int,
 }
 
 Line is fields.Fields
@@ -35,19 +35,20 @@ const columns = [
   data_table.actions_column("Hand over", width: 130),
 ]
 
-fn Line.new(position: Int, entry: DeskEntry) -> Line {
+fn Line.new(entry: DeskEntry) -> Line {
   prize = entry.prize
   Line {
-    entry_id: "{prize.win.game_id} {prize.win.quarter}",
+    entry,
     winner: entry.winner,
     contact: if entry.phone is some(phone) { "{entry.email} · {phone}" } else { entry.email },
     prizes: locale.list(prize.prizes),
     game: "{prize.game}, Q{prize.win.quarter}",
     mail: describe_mail(entry.mail).0,
     status: if prize.receipt is none { :waiting } else { :collected },
-    position,
   }
 }
+
+fn Line.id(self) -> Text { "{@entry.prize.win.game_id} {@entry.prize.win.quarter}" }
 
 // Gives what became of it, and then when or why.
 fn describe_mail(mail: MailStatus) -> (Text, Text) {
@@ -67,8 +68,8 @@ view PrizeDesk() at "/prize-desk" in Shell {
   live entries = await Server.prizes.desk()
   live undone = await Server.prizes.undoings()
   live me = await Server.account.me()
-  live lines = List.filled_by(@entries.size, i => Line(i, @entries[i]))
-  live table = data_table.table(@lines, line => line.entry_id, columns, default_sort: "status")
+  live lines = @entries.map(entry => Line(entry))
+  live table = data_table.table(@lines, line => line.id(), columns, default_sort: "status")
   var asked_about: DeskEntry? = none
 
   <title>"Prize desk"</title>
@@ -80,22 +81,20 @@ view PrizeDesk() at "/prize-desk" in Shell {
   </hgroup>
   <DataTable table={@table} label="Winners" empty="Nobody has won a quarter yet.">
     view cell(line, field) {
-      entry = @entries.get(line.position) else return
+      entry = line.entry
       match field {
-        "winner" => <span class="two-lines">
-          <strong>{line.winner}</strong> <small>{line.contact}</small>
-        </span>
-        "game" => <span class="two-lines">
-          <a href="/games/{entry.prize.win.game_id}">{line.game}</a>
-          <small>{locale.moment_date(entry.prize.kickoff)}</small>
-        </span>
+        "winner" => <PersonCell name={line.winner} contact={line.contact}/>
+        "game" => <GameCell
+          game_id={entry.prize.win.game_id}
+          label={line.game}
+          kickoff={entry.prize.kickoff}
+        />
         "mail" => <span class="two-lines mail">
           "{line.mail} " <small>{describe_mail(entry.mail).1}</small>
         </span>
         "status" => <StatusCell entry={entry}/>
-        "actions" => <HandoverButton
-          entry={entry}
-          prizes={line.prizes}
+        "actions" => <ActionCell
+          line={line}
           may_undo={@me.may.has(:undo_handovers)}
           on.hand_over={@asked_about = entry}
         />
@@ -121,33 +120,42 @@ view StatusCell(entry: DeskEntry) {
   }
 }
 
-view HandoverButton(entry: DeskEntry, prizes: Text, may_undo: Bool, on.hand_over) {
-  fn undo(receipt: Receipt) {
+// What this user can do about a win, or why they can't.
+view ActionCell(line: Line, may_undo: Bool, on.hand_over) {
+  if line.entry.is_playing {
+    <small class="muted why-not">"You have a square in this game, so ask a colleague."</small>
+  } else if line.entry.prize.receipt is some(receipt) {
+    if may_undo { <UndoButton line={line} receipt={receipt}/> }
+  } else {
+    <HandoverButton line={line} on.hand_over={on.hand_over()}/>
+  }
+}
+
+view HandoverButton(line: Line, on.hand_over) {
+  <button
+    class="small"
+    aria-label="Hand over {line.prizes} to {line.winner}"
+    on.click={on.hand_over()}
+  >
+    "Hand over"
+  </button>
+}
+
+view UndoButton(line: Line, receipt: Receipt) {
+  // The question is about the receipt that was pressed, even if there's a newer one by the answer.
+  fn undo(pressed: Receipt) {
     detail =
-      "{prizes} will show as waiting for {entry.winner} again, and the undoing stays on record."
+      "{line.prizes} will show as waiting for {line.winner} again, and the undoing stays on record."
     if await dialog.confirm("Undo this handover?", detail, accept: "Undo it") {
-      await Server.prizes.undo_handover(entry.prize.win, receipt.at)
+      await Server.prizes.undo_handover(line.entry.prize.win, pressed.at)
     }
   }
 
-  if entry.is_playing {
-    <small class="muted why-not">"You have a square in this game, so ask a colleague."</small>
-  } else if entry.prize.receipt is some(receipt) {
-    if not may_undo { return }
-    <button
-      class="small ghost"
-      aria-label="Undo handing {prizes} to {entry.winner}"
-      on.click={await undo(receipt)}
-    >
-      "Undo"
-    </button>
-  } else {
-    <button
-      class="small"
-      aria-label="Hand over {prizes} to {entry.winner}"
-      on.click={on.hand_over()}
-    >
-      "Hand over"
-    </button>
-  }
+  <button
+    class="small ghost"
+    aria-label="Undo handing {line.prizes} to {line.winner}"
+    on.click={await undo(receipt)}
+  >
+    "Undo"
+  </button>
 }

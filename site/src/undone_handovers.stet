@@ -4,17 +4,17 @@ import locale
 import extra/data_table { DataTable }
 import ../../src/account { Contact }
 import ../../src/undo_history { HistoryEntry }
+import ./table_cells { GameCell, PersonCell }
 
-// The text that the table searches.
+// An entry, with the text that the table searches it by.
 data Line {
-  number: Int,
+  entry: HistoryEntry,
   winner: Text,
   email: Text,
   prizes: Text,
   game: Text,
   handed: Text,
   undone: Text,
-  position: Int,
 }
 
 Line is fields.Fields
@@ -30,37 +30,35 @@ const columns = [
   data_table.column("undone", "Undone by", sortable: false, cell_class: "typed"),
 ]
 
-fn Line.new(position: Int, entry: HistoryEntry) -> Line {
+fn Line.new(entry: HistoryEntry) -> Line {
   undone = entry.undone
   Line {
-    number: undone.number,
+    entry,
     winner: entry.winner.name,
     email: entry.winner.email,
     prizes: locale.list(undone.prizes),
     game: "{undone.game}, Q{undone.quarter}",
     handed: "{entry.staff.name} {entry.staff.email}",
     undone: "{entry.manager.name} {entry.manager.email}",
-    position,
   }
 }
 
 pub view UndoneHandovers(entries: List<HistoryEntry>) {
-  live lines = List.filled_by(entries.size, i => Line(i, entries[i]))
-  live table = data_table.table(@lines, line => "{line.number}", columns)
+  live lines = entries.map(entry => Line(entry))
+  live table = data_table.table(@lines, line => "{line.entry.undone.number}", columns)
 
   <section class="undone">
     <h2>"Undone handovers"</h2>
     <DataTable table={@table} label="Undone handovers" empty="No handover has been undone.">
       view cell(line, field) {
-        entry = entries.get(line.position) else return
+        entry = line.entry
         match field {
-          "winner" => <span class="two-lines">
-            <strong>{line.winner}</strong> <small class="email">{line.email}</small>
-          </span>
-          "game" => <span class="two-lines">
-            <a href="/games/{entry.undone.game_id}">{line.game}</a>
-            <small>{locale.moment_date(entry.undone.kickoff)}</small>
-          </span>
+          "winner" => <PersonCell name={line.winner} contact={line.email}/>
+          "game" => <GameCell
+            game_id={entry.undone.game_id}
+            label={line.game}
+            kickoff={entry.undone.kickoff}
+          />
           "handed" => <WhoAndWhen person={entry.staff} at={entry.undone.handed_at}/>
           "undone" => <WhoAndWhen person={entry.manager} at={entry.undone.undone_at}/>
           else => "{@table.cell_text(line, field)}"

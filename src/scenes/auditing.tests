@@ -38,7 +38,7 @@ test "staff can tell who entered each score and handed each prize over, whatever
     expect office.texts(css(".score-log .email"))
       == ["sam@example.com", "manager@example.com", "manager@example.com"]
     office.click("Prize desk")
-    expect office.texts(css("tbody .email")) == ["sam@example.com"]
+    expect office.texts(css("tbody .email")) == ["ann@example.com", "sam@example.com"]
 
     // Customers get no addresses, since the author may be a customer by now.
     phone.click("Your prizes")
