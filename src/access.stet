@@ -1,14 +1,15 @@
 // Who may see and do what. Queries and mutations ask these functions, and don't test the user
-// themselves.
+// themselves. A function here returns rows only if that depends on who is asking. people.stet says
+// which of its changes Stet's sign-in checks instead.
 import calls
 import server/backend { Tx, User }
 import server/members { Member }
 import server/private_rows
-import server/store
+import ./lookup
 import ./payouts { Win }
 import ./roles
 import ./roles { Role }
-import ./state { Claim, Game, LogEntry, Phone, Play, SquareKey, State, Undoing }
+import ./state { Game, Phone, Play, State, Undoing }
 
 pub type Action =
   | play
@@ -132,51 +133,9 @@ pub fn phone(db: State, user: User, owner_id: Str) -> Phone? {
 // ## Games
 // Everyone who is signed in may see every game, and who has each square.
 
-const games_per_page = 24
-
-pub fn unfinished_games(db: State) -> List<(Text, Game)> {
-  db.games.all().reversed().to_list().filter(((_, game)) => not game.is_finished())
-}
-
-pub fn finished_games(db: State, cursor: Str) -> store.Page<(Text, Game)> {
-  db.games.all().reversed().page(cursor, games_per_page, (id, game) => {
-    if game.is_finished() { some((copy id, copy game)) } else { none }
-  })
-}
-
-pub fn games_with_claims(db: State) -> List<(Text, Game)> {
-  claim every found in result { db.games.row(found.0) == found.1 and db.has_claims(found.0) }
-  claim every id: Text {
-    if db.games.row(id) is not none and db.has_claims(id) {
-      any found in result { found.0 == id }
-    }
-  }
-
-  db.games.all().to_list().filter(((id, _)) => db.squares.count_under(id) > 0)
-}
-
-pub fn newest_game(db: State) -> Game? { db.games.all().reversed().limit(1).values().first() }
-
-pub fn game(db: State, id: Str) -> Game {
-  db.games.get(id) else fail calls.not_found("That game isn't here. It may have been deleted.")
-}
-
-pub fn game_to_claim_in(db: State, id: Str, now: Moment) -> Game {
-  found = game(db, id)
-  if found.is_locked() {
-    fail calls.invalid("Claims have closed, since the grid is locked.")
-  }
-
-  if not found.is_open(now) {
-    fail calls.invalid("Claims have closed, since the closing time has come.")
-  }
-
-  found
-}
-
 pub fn game_to_run(db: State, rank: Int, id: Str) -> Game {
   permit(rank, :run_games)
-  game(db, id)
+  lookup.game(db, id)
 }
 
 // For the score and the prizes, a role isn't enough, since a player may have been given one.
@@ -192,31 +151,7 @@ pub fn is_playing(db: State, user: User, game_id: Str) -> Bool { db.holds_square
 
 pub fn play_to_score(db: State, tx: Tx, id: Str) -> Play {
   permit_working(db, tx, :keep_score, id)
-  game(db, id).play else fail calls.invalid("The manager has to lock the grid first.")
-}
-
-// They're in the order of their numbers.
-pub fn claims(db: State, game_id: Str) -> List<(SquareKey, Claim)> {
-  db.squares.all().under(game_id).to_list()
-}
-
-// A game usually has a few dozen entries, which fit on one page.
-const entries_per_page = 500
-
-pub fn log_page(db: State, game_id: Str, before: Size?) -> List<(Size, LogEntry)> {
-  end = before else db.log.count_under(game_id)
-  numbers = List.filled_by(min(end, entries_per_page), i => Size(end - 1 - i))
-  prove every number in end - numbers.size..end {
-    numbers[end - 1 - number] == number and numbers.has(Size(number))
-  }
-
-  numbers.filter_map(number => db.log.get((game_id, number)).map(entry => (number, entry)))
-}
-
-// The ids of those who are in this game's log.
-pub fn scorers(db: State, user: User, game_id: Str) -> Set<Text> {
-  permit(user.role, :see_people)
-  Set.of(db.log.all().under(game_id).map(row => row.value().staff_id).filter(id => id != ""))
+  lookup.game(db, id).play else fail calls.invalid("The manager has to lock the grid first.")
 }
 
 // ## Prizes
@@ -228,7 +163,7 @@ pub fn own_wins(db: State, user: User) -> List<Win> {
     if won.is_due(db) and won.winner_id == user.id { result.has(won) }
   }
 
-  newest_wins(db).filter(win => win.winner_id == user.id)
+  payouts.newest_wins(db).filter(win => win.winner_id == user.id)
 }
 
 pub fn all_wins(db: State, user: User) -> List<Win> {
@@ -244,25 +179,11 @@ pub fn all_wins(db: State, user: User) -> List<Win> {
   }
 
   permit(user.role, :hand_over_prizes)
-  newest_wins(db)
+  payouts.newest_wins(db)
 }
 
 // The newest is first.
 pub fn undoings(db: State, user: User) -> List<(Int, Undoing)> {
   permit(user.role, :hand_over_prizes)
   db.undoings.all().to_list().reversed()
-}
-
-fn newest_wins(db: State) -> List<Win> {
-  claim every won in result { won.is_due(db) }
-  claim every won: Win {
-    if won.is_due(db) { result.has(won) }
-  }
-
-  ids = db.games.all().reversed().keys()
-  prove every won: Win {
-    if won.is_due(db) { ids.has(won.game_id) }
-  }
-
-  ids.flat_map(id => payouts.wins_in(db, id))
 }

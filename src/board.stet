@@ -3,8 +3,8 @@ import server/backend { Now, User }
 import ../share/details { Details }
 import ../share/grid { Square }
 import ../share/scoresheet { Quarter, Scoresheet }
-import ./access
 import ./account
+import ./lookup
 import ./payouts { Outcome }
 import ./state { Event, Game, LogEntry, Play, State }
 
@@ -59,7 +59,7 @@ export query show(_user: User, db: State, now: Now, id: Text) -> Board {
     }
   }
 
-  game = access.game(db, id)
+  game = lookup.game(db, id)
   quarters = scoresheet.quarters.map(quarter => quarter_result(db, id, game, quarter))
   Board {
     id,
@@ -82,7 +82,7 @@ fn quarter_result(db: State, id: Str, game: Game, quarter: Quarter) -> QuarterRe
 }
 
 fn holdings(db: State, game_id: Str) -> List<Holding> {
-  access.claims(db, game_id).map(((key, held)) => Holding {
+  lookup.claims(db, game_id).map(((key, held)) => Holding {
     square: key.1,
     owner_id: held.owner_id,
     name: account.name_of(db, held.owner_id),
@@ -122,7 +122,7 @@ export query log(_user: User, db: State, game_id: Text, before: Size?) -> List<L
     }
   }
 
-  access.log_page(db, game_id, before).map(((number, entry)) => Logged {
+  log_page(db, game_id, before).map(((number, entry)) => Logged {
     number,
     event: entry.event,
     sheet: entry.sheet,
@@ -130,4 +130,17 @@ export query log(_user: User, db: State, game_id: Text, before: Size?) -> List<L
     staff: if entry.event is :locked_itself { none } else { account.name_of(db, entry.staff_id) },
     at: entry.at,
   })
+}
+
+// A game usually has a few dozen entries, which fit on one page.
+const entries_per_page = 500
+
+fn log_page(db: State, game_id: Str, before: Size?) -> List<(Size, LogEntry)> {
+  end = before else db.log.count_under(game_id)
+  numbers = List.filled_by(min(end, entries_per_page), i => Size(end - 1 - i))
+  prove every number in end - numbers.size..end {
+    numbers[end - 1 - number] == number and numbers.has(Size(number))
+  }
+
+  numbers.filter_map(number => db.log.get((game_id, number)).map(entry => (number, entry)))
 }

@@ -39,8 +39,19 @@ export query sources(user: User, db: State, game_id: Text) -> List<Source> {
   }
 
   access.permit(user.role, :copy_squares)
-  others = access.games_with_claims(db).filter(((id, _)) => id != game_id)
+  others = games_with_claims(db).filter(((id, _)) => id != game_id)
   latest_first(others.map(((id, game)) => Source { id, details: game.details }))
+}
+
+fn games_with_claims(db: State) -> List<(Text, Game)> {
+  claim every found in result { db.games.row(found.0) == found.1 and db.has_claims(found.0) }
+  claim every id: Text {
+    if db.games.row(id) is not none and db.has_claims(id) {
+      any found in result { found.0 == id }
+    }
+  }
+
+  db.games.all().to_list().filter(((id, _)) => db.squares.count_under(id) > 0)
 }
 
 fn latest_first(found: [Source]) -> List<Source> {
@@ -94,7 +105,7 @@ export mutation copy_squares(
   }
 
   access.permit(tx.role, :copy_squares)
-  game = access.game_to_claim_in(db, game_id, tx.now)
+  game = squares.game_to_claim_in(db, game_id, tx.now)
   check_source(db, game_id, source_id)
   var added = 0, left_out = List<LeftOut>()
   for square in 1..=100 {

@@ -1,10 +1,12 @@
 // The list of games, and what the manager does to set one up.
 import calls { Edit, Seen }
 import server/backend { Now, Tx, User }
+import server/store
 import ../share/details { Allowance, Details }
 import ../share/grid { Square }
 import ../share/scoresheet { Scoresheet }
 import ./access
+import ./lookup
 import ./state { Game, SquareKey, State }
 
 // `sheet` is none until the grid is locked. `own` is those of the claimed squares that are the
@@ -24,14 +26,26 @@ pub data GamePage { games: List<Summary>, next: Text? }
 // Only finished games are paged, so the first page has all the others. In each group, those that
 // were set up last come first.
 export query list(user: User, db: State, now: Now, before: Text?) -> GamePage {
-  unfinished = if before is none { access.unfinished_games(db) } else { [] }
-  page = access.finished_games(db, before else "")
+  unfinished = if before is none { unfinished_games(db) } else { [] }
+  page = finished_games(db, before else "")
   games = (unfinished + page.items).map(((id, game)) => summarize(db, user, now, id, game))
   GamePage { games, next: page.next }
 }
 
+const games_per_page = 24
+
+fn unfinished_games(db: State) -> List<(Text, Game)> {
+  db.games.all().reversed().to_list().filter(((_, game)) => not game.is_finished())
+}
+
+fn finished_games(db: State, cursor: Str) -> store.Page<(Text, Game)> {
+  db.games.all().reversed().page(cursor, games_per_page, (id, game) => {
+    if game.is_finished() { some((copy id, copy game)) } else { none }
+  })
+}
+
 fn summarize(db: State, user: User, now: Moment, id: Str, game: Game) -> Summary {
-  claims = access.claims(db, id)
+  claims = lookup.claims(db, id)
   Summary {
     id,
     details: game.details,
@@ -45,8 +59,10 @@ fn summarize(db: State, user: User, now: Moment, id: Str, game: Game) -> Summary
 // What a new game's form starts with, which is the last game's allowance.
 export query usual_allowance(user: User, db: State) -> Allowance {
   access.permit(user.role, :run_games)
-  access.newest_game(db)?.details.allowance else 5
+  newest_game(db)?.details.allowance else 5
 }
+
+fn newest_game(db: State) -> Game? { db.games.all().reversed().limit(1).values().first() }
 
 // Returns the new game's id.
 export mutation create(edit db: State, edit tx: Tx, details: Details) -> Text {

@@ -71,6 +71,21 @@ pub fn wins_in(db: State, game_id: Str) -> List<Win> {
   scoresheet.quarters.filter_map(quarter => win(db, game_id, quarter))
 }
 
+// Every win in every game, with the game that was set up last first.
+pub fn newest_wins(db: State) -> List<Win> {
+  claim every won in result { won.is_due(db) }
+  claim every won: Win {
+    if won.is_due(db) { result.has(won) }
+  }
+
+  ids = db.games.all().reversed().keys()
+  prove every won: Win {
+    if won.is_due(db) { ids.has(won.game_id) }
+  }
+
+  ids.flat_map(id => wins_in(db, id))
+}
+
 pub spec fn are_all_wins_of(db: State, wins: [Win], game_id: Str, user_id: Str) -> Bool {
   every won: Win {
     wins.has(won) == (won.is_due(db) and won.game_id == game_id and won.winner_id == user_id)

@@ -3,6 +3,7 @@ import calls { Seen }
 import server/backend { Tx, User }
 import ./access
 import ./account
+import ./lookup
 import ./mail_settings
 import ./mail_status { MailStatus }
 import ./payouts { Win }
@@ -86,7 +87,7 @@ fn describe(db: State, win: Win) -> WonPrize {
   proved require win.is_due(db)
   claim succeeds and result.win == win and result.is_true_of(db)
 
-  details = access.game(db, win.game_id).details
+  details = lookup.game(db, win.game_id).details
   handover = db.handovers.get((win.game_id, win.quarter))
   WonPrize {
     win,

@@ -143,9 +143,12 @@ pub data Scorer { key id: Text, email: Text }
 
 // Anyone can take any name, so staff get the address of each person in the log.
 export query scorers(user: User, game_id: Text) -> List<Scorer> {
-  access.scorers(database.state(), user, game_id)
-    .keys()
-    .map(id => Scorer { id, email: account.email_of(id) })
+  access.permit(user.role, :see_people)
+  scorer_ids(database.state(), game_id).keys().map(id => Scorer { id, email: account.email_of(id) })
+}
+
+fn scorer_ids(db: State, game_id: Str) -> Set<Text> {
+  Set.of(db.log.all().under(game_id).map(row => row.value().staff_id).filter(id => id != ""))
 }
 
 fn sheet_as_seen(db: State, tx: Tx, seen: Seen<GameScore>) -> Scoresheet {

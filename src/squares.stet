@@ -5,8 +5,9 @@ import ../share/grid { Square }
 import ./access
 import ./account
 import ./allowance { index_counts_squares, is_kept, one_square_counts_once, squares_held }
+import ./lookup
 import ./roles { Role }
-import ./state { Claim, State }
+import ./state { Claim, Game, State }
 
 // The rules would all hold if every claim were refused, so this says which go through. Asking again
 // for one's own square is harmless.
@@ -58,7 +59,7 @@ export mutation free(edit db: State, edit tx: Tx, game_id: Text, square: Square,
   claim db.squares.differs_only_at((old db).squares, (game_id, square))
 
   access.permit_acting_for(tx, owner_id)
-  _ = access.game_to_claim_in(db, game_id, tx.now)
+  _ = game_to_claim_in(db, game_id, tx.now)
   held = db.squares.get((game_id, square)) else return
   if held.owner_id != owner_id {
     fail calls.invalid("Square {square} now belongs to {account.name_of(db, held.owner_id)}.")
@@ -78,7 +79,7 @@ pub fn add_claim(edit db: State, game_id: Str, square: Square, owner_id: Str, no
   }
 
   proof index_counts_squares(db, game_id, owner_id)
-  game = access.game_to_claim_in(db, game_id, now)
+  game = game_to_claim_in(db, game_id, now)
   if db.squares.get((game_id, square)) is some(held) {
     if held.owner_id == owner_id { return }
     fail calls.invalid("{account.name_of(db, held.owner_id)} got to square {square} first.")
@@ -99,4 +100,17 @@ pub fn add_claim(edit db: State, game_id: Str, square: Square, owner_id: Str, no
   } by {
     one_square_counts_once(old db, db, game_id, square, id, 100)
   }
+}
+
+pub fn game_to_claim_in(db: State, id: Str, now: Moment) -> Game {
+  found = lookup.game(db, id)
+  if found.is_locked() {
+    fail calls.invalid("Claims have closed, since the grid is locked.")
+  }
+
+  if not found.is_open(now) {
+    fail calls.invalid("Claims have closed, since the closing time has come.")
+  }
+
+  found
 }
