@@ -71,12 +71,16 @@ pub fn may_change_account(user: User, member: Member) -> Bool {
   member.role < user.role or (user.role >= Role.manager.rank() and member.id != user.id)
 }
 
-pub fn permit_renaming(user: User, tx: Tx, id: Str) {
-  permit(tx.role, :help_customers)
+// Fails with `why_not` if they're staff, but that account isn't theirs to change.
+fn account_to_change(user: User, tx: Tx, id: Str, why_not: Str) -> Member {
+  permit(user.role, :help_customers)
   member = tx.members.get(id) else fail calls.not_found("That account isn't here.")
-  if not may_change_account(user, member) {
-    fail calls.forbidden("That name isn't yours to change.")
-  }
+  if not may_change_account(user, member) { fail calls.forbidden(why_not) }
+  member
+}
+
+pub fn permit_renaming(user: User, tx: Tx, id: Str) {
+  _ = account_to_change(user, tx, id, "That name isn't yours to change.")
 }
 
 pub fn permit_new_link(user: User, tx: Tx, id: Str) {
@@ -88,12 +92,7 @@ pub fn permit_new_link(user: User, tx: Tx, id: Str) {
       and (invitee.role < user.role
         or (user.role >= Role.manager.rank() and invitee.id != user.id)))
 
-  permit(user.role, :help_customers)
-  member = tx.members.get(id) else fail calls.not_found("That account isn't here.")
-  if not may_change_account(user, member) {
-    fail calls.forbidden("Only a manager can send them a new link.")
-  }
-
+  member = account_to_change(user, tx, id, "Only a manager can send them a new link.")
   if not member.invited {
     fail calls.invalid("They've already accepted their invitation.")
   }

@@ -69,6 +69,11 @@ export query customers(user: User) -> List<Customer> {
   })
 }
 
+// ## Changes that Stet's sign-in checks
+// It makes these only with a permission from `members.as_staff`, so each takes `Staff`. It then
+// refuses an account whose rank is too high. It would let staff give their own role, so the two
+// that give one ask access.stet as well.
+
 // Adds an account, and mails them a link. Checking the mail settings needs a port, which a
 // transaction can't use. So this returns `After`, and Invitation's `save` is the transaction.
 export mutation invite(_: Staff, name: UserName, email: Text, role: Role) -> After<Invitation, ()> {
@@ -104,23 +109,6 @@ Invitation is backend.Change {
   }
 }
 
-// For someone who hasn't accepted. It mails a fresh invitation, and ends their old link.
-export mutation send_new_link(_: User, id: Text) -> After<NewLink, ()> {
-  account_mail.check_can_send()
-  After(NewLink { id })
-}
-
-data NewLink { id: Text }
-
-NewLink is backend.Change {
-  fn save(self, user: User, edit db: State, edit tx: Tx) {
-    claim identical(db, old db) and tx.members.new_roles() == (old tx).members.new_roles()
-
-    access.permit_new_link(user, tx, @id)
-    password_reset.queue_code(edit tx, @id, database)
-  }
-}
-
 // Removes someone who hasn't accepted, which ends their link and frees their address.
 export mutation withdraw(staff: Staff, edit db: State, edit tx: Tx, id: Text) {
   members.withdraw_invitation(edit tx, id, members.as_staff(staff), database)
@@ -131,20 +119,6 @@ export mutation withdraw(staff: Staff, edit db: State, edit tx: Tx, id: Text) {
   }
 
   db.names.remove(id)
-}
-
-// For a name that was mistyped, or that shouldn't be on the shop's television.
-export mutation rename(
-  user: User,
-  edit db: State,
-  edit tx: Tx,
-  id: Text,
-  change: Edit<UserName>,
-) -> UserName {
-  access.permit_renaming(user, tx, id)
-  name = change.over(db.names.get(id) else fail calls.not_found())
-  db.names.put(id, name)
-  name
 }
 
 export mutation set_role(staff: Staff, edit _db: State, edit tx: Tx, id: Text, role: Role) {
@@ -165,5 +139,40 @@ export mutation set_disabled(
   } else {
     mail_record.drop_missed(edit db, tx, id)
     members.enable(edit tx, id, members.as_staff(staff), database)
+  }
+}
+
+// ## Changes that the app checks
+// Stet's sign-in asks for no permission for these, so each takes `User` and asks access.stet, which
+// goes by rank in the same way.
+
+// For a name that was mistyped, or that shouldn't be on the shop's television.
+export mutation rename(
+  user: User,
+  edit db: State,
+  edit tx: Tx,
+  id: Text,
+  change: Edit<UserName>,
+) -> UserName {
+  access.permit_renaming(user, tx, id)
+  name = change.over(db.names.get(id) else fail calls.not_found())
+  db.names.put(id, name)
+  name
+}
+
+// For someone who hasn't accepted. It mails a fresh invitation, and ends their old link.
+export mutation send_new_link(_: User, id: Text) -> After<NewLink, ()> {
+  account_mail.check_can_send()
+  After(NewLink { id })
+}
+
+data NewLink { id: Text }
+
+NewLink is backend.Change {
+  fn save(self, user: User, edit db: State, edit tx: Tx) {
+    claim identical(db, old db) and tx.members.new_roles() == (old tx).members.new_roles()
+
+    access.permit_new_link(user, tx, @id)
+    password_reset.queue_code(edit tx, @id, database)
   }
 }
