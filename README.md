@@ -99,7 +99,7 @@ Everything else is only tested. That includes all that the pages show and ask, w
 ## Finding your way
 
 - share/ has the grid, the draw and the scoresheet, which both sides use.
-- src/ is the server. Start at state.stet, access.stet and payouts.stet. mailings.stet works out what mail is owed, letters.stet words it, and game_mail.stet sends it. allowance.stet, copy_terms.stet and privacy.stet have only proofs. src/scenes/ tests the pages with several people at once.
+- src/ is the server. Start at state.stet, access.stet and payouts.stet. mailings.stet works out what mail is owed, letters.stet words it, and game_mail.stet sends it. allowance.stet, copy_spec.stet and privacy.stet have only proofs. src/scenes/ tests the pages with several people at once.
 - site/ is the page, which starts in site/src/app.stet.
 
 The prize desk's two lists, the list of people and a copy's report use extra/data_table. The grid doesn't, since it's a fixed board with a heading on two edges and no records to sort or filter. Nor does it use that package's cell cursor, which is for editing text. The short lists beside it are plain lists. The question before a handover is a `dialog.AlertDialog`, since one from `dialog.confirm` can vanish when the row that asked it moves or goes.

@@ -3,9 +3,7 @@ import server/backend { Password, Session, User }
 import server/members { Member, Members }
 import ./access
 import ./access { Action }
-import ./state { database, State }
-
-pub type UserName = state.UserName
+import ./state { database, State, UserName }
 
 pub fn name_of(db: State, user_id: Str) -> UserName { db.names.get(user_id) else "Someone" }
 

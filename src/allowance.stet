@@ -25,17 +25,17 @@ pub spec fn is_kept(before: State, after: State) -> Bool {
 }
 
 pub proof fn index_counts_squares(db: State, game_id: Str, owner_id: Str) {
-  claim db.squares.count_by(it => it.holder, (owner_id, game_id))
+  claim db.squares.count_by(it => it.by_owner, (owner_id, game_id))
     == squares_held(db, game_id, owner_id)
 
-  indexed = db.squares.count_by(it => it.holder, (owner_id, game_id))
-  rows = db.squares.rows_with(it => it.holder, (owner_id, game_id))
+  indexed = db.squares.count_by(it => it.by_owner, (owner_id, game_id))
+  rows = db.squares.rows_with(it => it.by_owner, (owner_id, game_id))
   prove indexed == min(rows.size(), 1 << 50)
   rows_are_counted(db, game_id, owner_id, 100, rows)
 }
 
 pub spec fn index_agrees(db: State, game_id: Str, owner_id: Str) -> Bool {
-  if db.squares.count_by(it => it.holder, (owner_id, game_id)) returns count {
+  if db.squares.count_by(it => it.by_owner, (owner_id, game_id)) returns count {
     count == squares_held(db, game_id, owner_id)
   }
 }
@@ -44,7 +44,7 @@ pub proof fn index_counts_everyone(db: State, game_id: Str) {
   claim every id: Text { index_agrees(db, game_id, id) }
 
   prove every id: Text { index_agrees(db, game_id, id) } by {
-    if db.squares.count_by(it => it.holder, (id, game_id)) returns _ {
+    if db.squares.count_by(it => it.by_owner, (id, game_id)) returns _ {
       index_counts_squares(db, game_id, id)
     }
   }

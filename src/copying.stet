@@ -8,7 +8,7 @@ import ./account { Contact }
 import ./allowance {
   index_agrees, index_counts_everyone, index_counts_squares, is_kept, squares_held,
 }
-import ./copy_terms {
+import ./copy_spec {
   filled_through, is_missing, is_source, is_true, lower_squares_stay, only_adds_copies,
 }
 import ./roles { Role }
@@ -178,6 +178,6 @@ fn why_not(db: State, tx: Tx, game_id: Str, game: Game, square: Square, owner_id
     }
   }
 
-  held_count = db.squares.count_by(it => it.holder, (owner_id, game_id))
+  held_count = db.squares.count_by(it => it.by_owner, (owner_id, game_id))
   if held_count >= game.details.allowance { :allowance_reached } else { none }
 }

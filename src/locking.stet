@@ -55,11 +55,11 @@ Lock is backend.Change {
       fail calls.invalid("Nobody has claimed a square yet, so nobody could win.")
     }
 
-    draw_digits(edit db, edit tx, id, @seed, :locked)
+    draw_and_queue_mail(edit db, edit tx, id, @seed, :locked)
   }
 }
 
-fn draw_digits(edit db: State, edit tx: Tx, id: Str, seed: u64, event: Event) {
+fn draw_and_queue_mail(edit db: State, edit tx: Tx, id: Str, seed: u64, event: Event) {
   db.save_play(tx, id, Play { draw: draw.shuffled(seed), sheet: Scoresheet() }, event)
   mailings.start(edit db, edit tx, id)
 }
@@ -93,5 +93,5 @@ fn close(edit db: State, edit tx: Tx, id: Str) {
     return
   }
 
-  draw_digits(edit db, edit tx, id, Random.bytes(8).load_le64(0), :locked_itself)
+  draw_and_queue_mail(edit db, edit tx, id, Random.bytes(8).load_le64(0), :locked_itself)
 }

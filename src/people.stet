@@ -11,12 +11,11 @@ import server/members
 import server/password_reset
 import ./access
 import ./account
-import ./account { UserName }
 import ./account_mail
 import ./mail_record
 import ./roles
 import ./roles { Role }
-import ./state { database, State }
+import ./state { database, State, UserName }
 
 // A new server has nobody to send an invitation. If no manager can sign in, a new ADMIN_EMAIL adds
 // another, who can then disable the old ones.
@@ -99,8 +98,8 @@ Invitation is backend.Change {
     if @role is not :customer { access.permit(staff.role, :give_roles) }
 
     // The library would hand a pending account to the newcomer.
-    if tx.members.by_name(@email) is some(holder) {
-      fail calls.invalid("That address is {account.name_of(db, holder.id)}'s.", field: "email")
+    if tx.members.by_name(@email) is some(existing) {
+      fail calls.invalid("That address is {account.name_of(db, existing.id)}'s.", field: "email")
     }
 
     member = password_reset.invite(edit tx, @email, members.as_staff(staff), database)
@@ -112,7 +111,7 @@ Invitation is backend.Change {
 // Removes someone who hasn't accepted, which ends their link and frees their address.
 export mutation withdraw(staff: Staff, edit db: State, edit tx: Tx, id: Text) {
   members.withdraw_invitation(edit tx, id, members.as_staff(staff), database)
-  if db.squares.all_by(it => it.holder).under(id).count() > 0 {
+  if db.squares.all_by(it => it.by_owner).under(id).count() > 0 {
     fail calls.invalid(
       "They have squares, so their name has to stay. You can disable them instead."
     )

@@ -144,7 +144,7 @@ pub fn claims_are_within_allowance(before: State, after: State) -> Bool {
   after.squares.all_changes(before.squares, ((game_id, _), _, now) => {
     claimed = now else return true
     after.games.get(game_id) is some(game)
-      and after.squares.count_by(it => it.holder, (claimed.owner_id, game_id))
+      and after.squares.count_by(it => it.by_owner, (claimed.owner_id, game_id))
         <= game.details.allowance
   })
 }

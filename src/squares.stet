@@ -86,7 +86,7 @@ pub fn add_claim(edit db: State, game_id: Str, square: Square, owner_id: Str, no
   }
 
   allowance = game.details.allowance
-  held_count = db.squares.count_by(it => it.holder, (owner_id, game_id))
+  held_count = db.squares.count_by(it => it.by_owner, (owner_id, game_id))
   if held_count >= allowance {
     limit = allowance.with_noun("square", "squares")
     advice = if held_count == allowance { " Give one back to pick another." } else { "" }

@@ -53,11 +53,11 @@ pub data Claim { owner_id: Text }
 // A game's id and a square's number. A key has one row, so a square can't have two owners.
 pub type SquareKey = (Text, Square)
 
-// `holder` is the owner's id and then the game's.
-pub data ClaimIndexes { holder: store.Index<(Text, Text)> }
+// `by_owner` has the owner's id and then the game's.
+pub data ClaimIndexes { by_owner: store.Index<(Text, Text)> }
 
 pub ClaimIndexes is store.Indexes<SquareKey, Claim> {
-  fn add_keys(edit self, key: SquareKey, held: Claim) { @holder.add((held.owner_id, key.0)) }
+  fn add_keys(edit self, key: SquareKey, held: Claim) { @by_owner.add((held.owner_id, key.0)) }
 }
 
 pub type Event =
@@ -147,7 +147,7 @@ pub fn State.holds_square(self, user_id: Str, game_id: Str) -> Bool {
   // A rule and the code both call this, so only this claim would notice a mistake in it.
   claim result == any square: Square { @squares.row((game_id, square))?.owner_id == user_id }
 
-  @squares.count_by(it => it.holder, (user_id, game_id)) > 0
+  @squares.count_by(it => it.by_owner, (user_id, game_id)) > 0
 }
 
 pub spec fn State.has_claims(self, game_id: Str) -> Bool {

@@ -64,8 +64,8 @@ thead td { width: 5.2cqw }
 .field-goal { background: color-mix(in srgb, var(--team) 35%, var(--card)); font-weight: 700 }
 .marked { background: var(--marked); color: white; font-weight: 700 }
 
-.holder { background: var(--amber); color: var(--night); font-weight: 800 }
-.square.holder { z-index: 1; box-shadow: 0 0 0 2px var(--night), 0 0 1em 0.3em var(--amber) }
+.leading { background: var(--amber); color: var(--night); font-weight: 800 }
+.square.leading { z-index: 1; box-shadow: 0 0 0 2px var(--night), 0 0 1em 0.3em var(--amber) }
 .field-goal { box-shadow: 0 0 0 2px var(--background), 0 0 0 4px var(--team) }
 
 .tag { position: absolute; z-index: 2; padding: 0 0.35em; border-radius: 1em; color: white; font-size: 0.9em; font-weight: 700; line-height: 1.35; white-space: nowrap }

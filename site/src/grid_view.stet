@@ -83,7 +83,7 @@ view Cell(game: Board, square: Square, marked_id: Str, ...button) {
     class.claimed={@held is not none}
     class.marked={@held?.owner_id == marked_id}
     class.winner={@held is not none and not @ended.is_empty()}
-    class.holder={highlights.holding_square(game) == square}
+    class.leading={highlights.leading_square(game) == square}
     class.field-goal={@kicker is not none}
     aria-label={highlights.describe(game, square)}
     ...
@@ -103,8 +103,8 @@ view Cell(game: Board, square: Square, marked_id: Str, ...button) {
 
 pub view Legend(game: Board, marked_id: Str) {
   <ul class="row legend">
-    if highlights.holding_square(game) is not none {
-      <li><span class="swatch holder"></span>"Holding now"</li>
+    if highlights.leading_square(game) is not none {
+      <li><span class="swatch leading"></span>"Holding now"</li>
       for side in Side.all {
         <li>
           <span class="swatch field-goal {side.name}"></span>

@@ -39,7 +39,7 @@ pub fn square_after(game: Board, side: Side, points: Points) -> Square? {
   play.draw.square_for(try play.sheet.score().plus(side, points))
 }
 
-pub fn holding_square(game: Board) -> Square? {
+pub fn leading_square(game: Board) -> Square? {
   claim every square: Square { (result == square) == would_lead(game, square, :home, 0) }
   claim (result is not none) == (game.play?.sheet.is_final == false)
 
@@ -70,7 +70,7 @@ pub fn quarters_ended_on(game: Board, square: Square) -> List<Quarter> {
 
 // Nobody is shown as the holder and then loses the quarter with no more points scored.
 pub proof fn the_holder_wins_if_the_quarter_ends(game: Board, ended: Board, square: Square) {
-  claim if holding_square(game) == square
+  claim if leading_square(game) == square
       and game.play is some(before)
       and ended.play is some(after)
       and after.draw == before.draw
@@ -86,7 +86,7 @@ pub proof fn the_favored_square_takes_over(game: Board, scored: Board, side: Sid
       and scored.play is some(after)
       and after.draw == before.draw
       and before.sheet.with_points(side, points) == after.sheet {
-    holding_square(scored) == square
+    leading_square(scored) == square
   }
 }
 
@@ -94,7 +94,7 @@ pub proof fn the_favored_square_takes_over(game: Board, scored: Board, side: Sid
 pub fn describe(game: Board, square: Square) -> Text {
   var parts: List<Text> = ["Square {square}"]
   parts.push(holding_at(game, square)?.name else if game.is_open { "free" } else { "unclaimed" })
-  if holding_square(game) == square { parts.push("holding now") }
+  if leading_square(game) == square { parts.push("holding now") }
   if field_goal_side(game, square) is some(side) {
     parts.push("a {game.details.teams.name_of(side)} field goal away")
   }

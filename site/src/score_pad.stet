@@ -80,7 +80,7 @@ pub view ScorePad(game: Board, sheet: Scoresheet) {
 
 fn what_ending_means(game: Board, sheet: Scoresheet) -> Text {
   score = game.details.teams.with_score(sheet.score())
-  if highlights.holding_square(game) is some(square) and holding_at(game, square) is some(held) {
+  if highlights.leading_square(game) is some(square) and holding_at(game, square) is some(held) {
     return "At {score}, {held.name} wins."
   }
 

@@ -19,7 +19,7 @@ pub view Scoreboard(game: Board, sheet: Scoresheet) {
         </span>
       </p>
     }
-    if highlights.holding_square(game) is some(square) {
+    if highlights.leading_square(game) is some(square) {
       prizes = locale.list(game.quarters[sheet.quarter() - 1].prizes)
       <p class="holding">
         <small>"Holding now"</small>

@@ -26,8 +26,8 @@ h1,
 
 h1 { margin: 0; font-size: 1.6em; text-align: center }
 h1 a { color: inherit; text-decoration: none }
-.invitation { font-size: 1.3em; text-align: center }
-.invitation strong { color: var(--amber); font-size: 2.4em }
+.notice { font-size: 1.3em; text-align: center }
+.notice strong { color: var(--amber); font-size: 2.4em }
 
 @media (orientation: portrait) {
   .tv { grid-template-columns: minmax(0, 1fr); align-content: start; padding: 1em; font-size: max(0.85rem, 1.6vw) }

@@ -24,9 +24,9 @@ view TvScreen(id: Text) at "/games/{id}/tv" in Layout {
         <Scoreboard game={@game} sheet={play.sheet}/>
         if not play.sheet.is_final { <NextScores game={@game} my_id=""/> }
       } else if @game.is_open {
-        <Invitation game={@game}/>
+        <SquaresLeft game={@game}/>
       } else {
-        <section class="card invitation">
+        <section class="card notice">
           <strong>"Claims closed"</strong>
           <p>{why_closed(@game)}</p>
         </section>
@@ -36,10 +36,10 @@ view TvScreen(id: Text) at "/games/{id}/tv" in Layout {
   </main>
 }
 
-view Invitation(game: Board) {
+view SquaresLeft(game: Board) {
   live left = 100 - game.claims.size
 
-  <section class="card invitation">
+  <section class="card notice">
     <strong>"{@left.with_noun("square", "squares")} left"</strong>
     if @left > 0 {
       <p>"It's free, with up to {game.details.allowance} each. Ask at the counter."</p>

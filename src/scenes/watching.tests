@@ -51,8 +51,8 @@ test "the board highlights the holder, and the two squares that are a field goal
     tab = shop.ann.open_tab("/games/{shop.game_id}")
     expect tab.texts(css(".side")) == ["Packers 18", "Bears 24"]
     expect tab.texts(css(".digit.lit")) == ["4", "8"]
-    expect tab.count(css(".square.holder")) == 1 and tab.count(css(".square.field-goal")) == 2
-    expect look_at(tab, 8, 4).contains("holder") and look_at(tab, 8, 4).ends_with("holding now")
+    expect tab.count(css(".square.leading")) == 1 and tab.count(css(".square.field-goal")) == 2
+    expect look_at(tab, 8, 4).contains("leading") and look_at(tab, 8, 4).ends_with("holding now")
     expect look_at(tab, 1, 4).contains("field-goal")
       and look_at(tab, 1, 4).ends_with("a Packers field goal away")
     expect look_at(tab, 8, 7).contains("field-goal")
@@ -102,7 +102,7 @@ test "the holder, the field goals and the next scores are right at every pair of
       wait(1s)
       edges = (tab.texts(css("tbody .digit")), tab.texts(css("thead .digit")))
       holder = read_off(edges, away, home)
-      expect tab.attribute(css(".square.holder"), "id") == "square-{holder}"
+      expect tab.attribute(css(".square.leading"), "id") == "square-{holder}"
       expect tab.texts(css(".holding strong")) == [names[holder % 7]]
       expect tab.texts(css(".digit.lit")) == ["{home % 10}", "{away % 10}"]
       expect tab.attribute(css(".square.field-goal.away"), "id")
@@ -171,7 +171,7 @@ test "a finished game shows each quarter's result, and no holder" {
     expect look_at(tab, away[1], home[0]).ends_with("bo, 2nd quarter's square")
     expect tab.texts(css(".square .ended")) == ["Q3", "Q2", "Q1 Q4"]
     expect tab.texts(css(".winner .name")) == ["ann", "bo"]
-    expect tab.is_visible("Final") and tab.count(css(".holder, .field-goal, .next-scores")) == 0
+    expect tab.is_visible("Final") and tab.count(css(".leading, .field-goal, .next-scores")) == 0
   })
 }
 

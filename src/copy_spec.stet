@@ -1,4 +1,4 @@
-// The terms in which copying.stet makes its claims. None of this runs.
+// The spec functions for copying.stet's claims, and a lemma for their proof. None of this runs.
 import server/backend { Tx }
 import ../share/grid { Square }
 import ./account { Contact }
