@@ -26,12 +26,8 @@
 td.typed { min-width: 9rem; white-space: normal; overflow-wrap: anywhere }
 .why-not { display: block; padding-block: 0.375rem; white-space: normal; line-height: 1.35 }
 
-/* A question, and the list of games to copy from, both quote what people have typed. */
-dialog.confirm, .source { white-space: normal; overflow-wrap: anywhere }
-.source { padding-block: 0.375rem }
-[role=listbox]:has(.source) { max-height: 50dvh; overflow-y: auto }
-dialog.copy-report:has(table) { width: 44rem }
-.copy-report h2 { outline: none }
+/* A question may quote what people have typed. */
+dialog.confirm { white-space: normal; overflow-wrap: anywhere }
 
 .account { display: flex; align-items: center; gap: 0.5rem; color: inherit; text-decoration: none }
 
