@@ -4,13 +4,13 @@ import server/scenarios { anonymous, checkpoint, kill, start, wait }
 import ./board
 import ./main { play }
 import ./people
+import ./prizes
 import ./helpers/accounts { id_of, invited, listed_id, set_disabled, signed_in }
 import ./helpers/calendar { on_sunday, sunday, wait_until }
 import ./helpers/grids { claim_all, edit_game, new_game, owners }
 import ./helpers/mailbox { mails_to }
 import ./helpers/regulars { two_weeks, usual_squares }
 import ./helpers/shop { Shop }
-import ./prizes
 
 with scenarios
 

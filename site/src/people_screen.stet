@@ -48,7 +48,8 @@ view PeopleScreen() at "/people" in Shell {
 }
 
 view PersonName(person: Person) {
-  "{person.name} "
+  // As its cell's first element, a badge would be pulled back over the end of the name.
+  <span>{person.name}</span> " "
   if person.is_disabled {
     <span class="badge danger">"Disabled"</span>
   } else if person.is_invited {

@@ -5,7 +5,8 @@ import server/scenarios { TestClient }
 import ../../share/details { Prizes, Teams }
 import ../../share/grid { Square }
 import ../main { play }
-import ../helpers/accounts { new_customer, set_phone_call, signed_in, take_name }
+import ../people
+import ../helpers/accounts { new_customer, set_disabled, set_phone_call, signed_in, take_name }
 import ../helpers/grids { claim_all, edit_game, lock_grid, new_game }
 import ../helpers/handovers { hand_over_call, undo_call }
 import ../helpers/scores { finish_quarter }
@@ -86,6 +87,21 @@ test "the staff's tables keep their buttons in view, whatever people have typed"
     tab = manager.open_tab(each("/prize-desk", "/people"))
     tab.resize(1280, 2000)
     expect is_on_screen(tab, css("tbody button, .undone td"), 1280, 2000)
+  })
+}
+
+test "a badge in People leaves all of the name in view" {
+  play(() => {
+    manager = signed_in("manager")
+    manager.send(Server.people.invite("Lou Park", "lou@example.com", :customer))
+    if each(false, true) { set_disabled(manager, "lou", true) }
+    tab = manager.open_tab("/people")
+    for width in [390, 1280] {
+      tab.resize(width, 800)
+      (name, badge) =
+        (tab.bounding_box(css("td span", text: "Lou Park")), tab.bounding_box(css("td .badge")))
+      expect name.x + name.width < badge.x
+    }
   })
 }
 
